@@ -1,0 +1,44 @@
+// The messages that have yet to be delivered, by recipient.
+import server/store
+import ./terms { Body, Phone, Sender }
+
+// Ids count from 1, in the order that messages were accepted.
+pub type MessageId = Int
+
+// A lower priority goes first. Priorities are saved in keys, so they mustn't be renumbered.
+pub table Kind | priority: Int {
+  notice       | 0
+  text         | 1
+}
+
+// A phone's messages sort in the order that it should get them.
+pub data MessageKey { phone: Phone, priority: Int, id: MessageId }
+pub MessageKey is Ordered
+
+pub data Message { kind: Kind, sender: Sender, body: Body }
+
+pub type Backlog {
+  pub readonly messages: store.Table<MessageKey, Message> = store.Table(),
+  pub readonly accepted: Int = 0,
+}
+
+pub Backlog is store.Tables
+
+pub fn Backlog.new() -> Backlog { Backlog {} }
+
+pub fn Backlog.add(edit self, phone: Phone, take message: Message) -> MessageId {
+  @accepted += 1
+  @messages.insert(MessageKey { phone, priority: message.kind.priority, id: @accepted }, message)
+  @accepted
+}
+
+// Returns a phone's messages: its notices and then its texts, each from oldest to newest.
+pub fn Backlog.queue_of(self, phone: Phone) -> store.Iter<MessageKey, Message> {
+  first = MessageKey { phone, priority: Int.min_value(), id: Int.min_value() }
+  last = MessageKey { phone, priority: Int.max_value(), id: Int.max_value() }
+  @messages.all().from(first).through(last)
+}
+
+pub fn Backlog.next_for(self, phone: Phone) -> MessageKey? {
+  @queue_of(phone).limit(1).keys().first()
+}

@@ -1,0 +1,35 @@
+import cli
+import net
+import system
+import tasks
+import server/listener
+import server/saved_state
+import ./center { database }
+import ./talk
+
+// Holds texts for unreachable phones, and drains them through recovering towers.
+data Options is cli.Cli {
+  listen: net.Address,  // where clients connect
+  data: cli.File,       // the folder that holds the backlog
+}
+
+// The exit code is 2 for a bad setting, 3 if the data is in use, 4 if it's damaged, and 1 for any
+// other failure.
+fn main() {
+  system.private_file_modes()  // This machine's other users mustn't read people's texts.
+  options = cli.read<Options>("drain")
+  address = options.listen
+  with saved_state.Store = database.open_in(options.data.path()) {
+    database.upkeep().run(() => {
+      has_listened = listener.serve(
+        address.host,
+        address.port,
+        talk.options,
+        port => Console.line("listening on {address.line_with_port(port)}"),
+        connection => talk.handle_connection(edit connection),
+        talk.send_goodbye,
+      )
+      if not has_listened { tasks.quit(1) }
+    })
+  }
+}

@@ -1,0 +1,25 @@
+test "a body is kept exactly as it was sent" {
+  expect parse("TEXT +639170000001 Nanay  Nasa Parañaque  kami ")
+    == :submit("+639170000001", Message {
+      kind: :text,
+      sender: "Nanay",
+      body: " Nasa Parañaque  kami ",
+    })
+}
+
+test "a phone has only one spelling" {
+  phone = each("09170000001", "639170000001", "+0639170000001", "+63-917-000", "+63917", "+", "")
+  expect parse("TEXT {phone} Nanay hello") fails :bad
+}
+
+test "a body has a size limit, and no control characters" {
+  longest = "x".repeat(terms.max_body_size)
+  expect parse("NOTICE +639170000001 NDRRMC {longest}") is :submit(_, _)
+
+  body = each("", "{longest}x", "one\rDELIVER 1")
+  expect parse("NOTICE +639170000001 NDRRMC {body}") fails :bad
+}
+
+expect parse("") fails :unknown
+expect parse("text +639170000001 Nanay hello") fails :unknown
+expect parse(concat(["TEXT +639170000001 Nanay ", [0xff]])) fails :bad

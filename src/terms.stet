@@ -1,0 +1,23 @@
+// The values that requests carry. Each one's form is part of its type, so it's checked once, where
+// it's read from a request or from the disk.
+
+pub const max_body_size = 1_600  // In bytes, which is about ten joined SMS parts.
+
+// Only the international form is accepted, so that one phone can't have two queues.
+pub type Phone = Text where is_phone(it)
+
+// Who a message says it's from: a number, or a label such as NDRRMC.
+pub type Sender = Text where 1 <= it.size <= 32 and it.bytes.all(byte => byte is '!'..='~')
+
+// A body has no control characters, so it can't end the line that it's delivered in.
+pub type Body = Text where 1 <= it.size <= max_body_size and it.bytes.all(byte => byte >= ' ')
+
+fn is_phone(text: Str) -> Bool {
+  digits = text.strip_prefix("+") else return false
+  7 <= digits.size <= 15 and digits[0] != '0' and digits.bytes.all(byte => byte.is_digit())
+}
+
+// Why a request was rejected. The reply is `ERR` and the case's name.
+pub type Rejection =
+  | unknown  // The line isn't a command.
+  | bad      // An argument is missing, extra or malformed.
