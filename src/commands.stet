@@ -1,8 +1,15 @@
 // Carries out a command, and words its reply. Nothing here waits.
+import ./access { Role }
 import ./center { Center }
 import ./protocol { Command }
+import ./terms { Rejection }
 
-pub fn run(edit center: Center, command: Command) -> Text {
+pub fn respond(edit center: Center, role: Role, line: [u8]) -> Text {
+  run(edit center, role, protocol.parse(line)) catch reason { "ERR {reason.name}" }
+}
+
+fn run(edit center: Center, role: Role, command: Command) -> Text {
+  if not command.is_open_to(role) { fail Rejection.denied }
   match command {
     :submit(phone, message) => "OK {center.submit(phone, message)}"
   }

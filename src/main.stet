@@ -4,6 +4,7 @@ import system
 import tasks
 import server/listener
 import server/saved_state
+import ./access
 import ./center { database }
 import ./talk
 
@@ -11,6 +12,7 @@ import ./talk
 data Options is cli.Cli {
   listen: net.Address,  // where clients connect
   data: cli.File,       // the folder that holds the backlog
+  tokens: cli.File,     // a file with a line for each client: its name, role and token
 }
 
 // The exit code is 2 for a bad setting, 3 if the data is in use, 4 if it's damaged, and 1 for any
@@ -18,6 +20,7 @@ data Options is cli.Cli {
 fn main() {
   system.private_file_modes()  // This machine's other users mustn't read people's texts.
   options = cli.read<Options>("drain")
+  roster = access.read_roster(options.tokens.path())
   address = options.listen
   with saved_state.Store = database.open_in(options.data.path()) {
     database.upkeep().run(() => {
@@ -26,7 +29,7 @@ fn main() {
         address.port,
         talk.options,
         port => Console.line("listening on {address.line_with_port(port)}"),
-        connection => talk.handle_connection(edit connection),
+        connection => talk.handle_connection(edit connection, roster),
         talk.send_goodbye,
       )
       if not has_listened { tasks.quit(1) }

@@ -1,13 +1,22 @@
 // These tests run the real main on a simulated network, disk and clock.
 import tasks
-import server/scenarios { power_loss, start, write_bytes }
+import server/scenarios { checkpoint, power_loss, start, write_bytes }
 
 with scenarios
 
 const ana = "+639170000001"
 
+const arguments: [Str] = ["--listen", "127.0.0.1:8090", "--data", "data", "--tokens", "tokens"]
+
+const tokens = """
+  palo 0 secret-token-of-palo
+  tanauan 0 secret-token-of-tanauan
+  gateway 1 secret-token-of-gateway
+  ops 2 secret-token-of-ops
+  """
+
 fn with_server(scenario: fn()) {
-  scenarios.run(main, settings: ["--listen", "127.0.0.1:8090", "--data", "data"], scenario)
+  scenarios.run(main, settings: arguments, files: [("tokens", tokens)], scenario)
 }
 
 // Sends lines on the named connection, which stays open, and returns what comes back.
@@ -15,13 +24,48 @@ fn send(connection: Str, lines: Str) -> Text {
   write_bytes(connection, "{lines}\n", 1s).bytes().utf8_lossy().trim_end()
 }
 
+// Opens a connection, and signs in on it.
+fn sign_in(connection: Str, client: Str) {
+  expect send(connection, "HELLO secret-token-of-{client}").starts_with("OK ")
+}
+
+test "a client that doesn't begin with a valid token is dropped" {
+  greeting = each("HELLO secret-token-of-nobody", "HELLO", "TEXT {ana} Nanay hi")
+  with_server(() => {
+    reply = write_bytes("stranger", "{greeting}\nTEXT {ana} Nanay hi\n", 1s)
+    expect reply.bytes() == "BYE denied\n"
+    expect reply.is_closed()
+  })
+}
+
+test "the server doesn't start with a client whose name or role is unclear" {
+  line = each("palo 2", "Guiuan 0", "guiuan 3")
+  file = "{tokens}\n{line} one-more-secret-token\n"
+  scenarios.run(main, autostart: false, settings: arguments, files: [("tokens", file)], () => {
+    since = checkpoint()
+    start([])
+    expect since.exit_codes() == [2]
+  })
+}
+
+test "only an operator may send a notice, and a tower may send nothing" {
+  with_server(() => {
+    for client in ["palo", "gateway", "ops"] { sign_in(client, client) }
+    expect send("palo", "TEXT {ana} Nanay hi") == "ERR denied"
+    expect send("gateway", "NOTICE {ana} NDRRMC Lumikas na") == "ERR denied"
+    expect send("ops", "NOTICE {ana} NDRRMC Lumikas na") == "OK 1"
+  })
+}
+
 test "clients that submit at once each get a different id, which a restart doesn't reuse" {
   with_server(() => {
+    for i in 0..3 { sign_in("{i}", "gateway") }
     replies = simulate(only: [], () => tasks.map_index(3, i => send("{i}", "TEXT {ana} Nanay hi")))
     expect replies.sorted() == ["OK 1", "OK 2", "OK 3"]
 
     power_loss()
     start([])
+    sign_in("later", "gateway")
     expect send("later", "TEXT {ana} Nanay hi") == "OK 4"
   })
 }

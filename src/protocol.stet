@@ -1,8 +1,15 @@
 // Parses a line into a command. README.md describes the protocol.
+import ./access { Role }
 import ./backlog { Kind, Message }
 import ./terms { Body, Phone, Rejection, Sender }
 
 pub type Command = | submit(Phone, Message)
+
+pub fn Command.is_open_to(self, role: Role) -> Bool {
+  match self {
+    :submit(_, message) => role is :operator or (role is :sender and message.kind is :text)
+  }
+}
 
 pub fn parse(line: [u8]) -> Command {
   text = line.utf8() else fail Rejection.bad

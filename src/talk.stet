@@ -3,9 +3,9 @@ import error
 import net
 import server/listener
 import server/rules
+import ./access { Client, Roster }
 import ./center { database }
 import ./commands
-import ./protocol
 
 const max_line_size = 4_096
 
@@ -16,18 +16,30 @@ pub const options: listener.Options = listener.Options {
   files_per_connection: 0,
 }
 
-pub fn handle_connection(edit connection: listener.Connection) {
+pub fn handle_connection(edit connection: listener.Connection, roster: Roster) {
+  connection.mark_idle()
+  greeting = connection.read_line(max_line_size).utf8_lossy()
+  token = greeting.strip_prefix("HELLO ") else return connection.send("BYE denied\n")
+  client = match roster.sign_in(connection.socket, token) {
+    :valid(client) => client
+    :invalid => return connection.send("BYE denied\n")
+    :try_later => return connection.send("BYE busy\n")
+  }
+
+  serve(edit connection, client) catch error.Error(failure) {
+    connection.send(report_unsaved(failure))
+  }
+}
+
+fn serve(edit connection: listener.Connection, client: Client) {
+  connection.send("OK {client.role.name} {client.name}\n")
   loop {
     connection.mark_idle()
     line = connection.read_line(max_line_size)
-    command = protocol.parse(line) catch reason { return connection.send("ERR {reason.name}\n") }
     reply = database.change(
       rules.no_caller(),
-      (center, _) => commands.run(edit center, command),
-    ) catch failure {
-      return connection.send(report_unsaved(failure))
-    }
-
+      (center, _) => commands.respond(edit center, client.role, line),
+    )
     connection.send("{reply}\n")
   }
 }

@@ -3,6 +3,9 @@
 
 pub const max_body_size = 1_600  // In bytes, which is about ten joined SMS parts.
 
+// The name of a link, a tower or a client.
+pub type Name = Text where is_name(it)
+
 // Only the international form is accepted, so that one phone can't have two queues.
 pub type Phone = Text where is_phone(it)
 
@@ -11,6 +14,12 @@ pub type Sender = Text where 1 <= it.size <= 32 and it.bytes.all(byte => byte is
 
 // A body has no control characters, so it can't end the line that it's delivered in.
 pub type Body = Text where 1 <= it.size <= max_body_size and it.bytes.all(byte => byte >= ' ')
+
+fn is_name(text: Str) -> Bool {
+  1 <= text.size <= 64
+    and text[0] is 'a'..='z'
+    and text.bytes.all(byte => byte is 'a'..='z' | '0'..='9' | '-')
+}
 
 fn is_phone(text: Str) -> Bool {
   digits = text.strip_prefix("+") else return false
@@ -21,3 +30,4 @@ fn is_phone(text: Str) -> Bool {
 pub type Rejection =
   | unknown  // The line isn't a command.
   | bad      // An argument is missing, extra or malformed.
+  | denied   // The client's role doesn't allow the command.
