@@ -2,9 +2,13 @@
 import server/saved_state
 import server/store
 import ./backlog { Backlog, Message, MessageId }
-import ./terms { Phone }
+import ./network { Network, Node }
+import ./terms { Capacity, Name, Phone, Rejection }
 
-pub type Center { pub readonly backlog: Backlog = Backlog() }
+pub type Center {
+  pub readonly backlog: Backlog = Backlog(),
+  pub readonly network: Network = Network(),
+}
 
 pub Center is store.Tables
 
@@ -20,4 +24,13 @@ pub fn Center.new() -> Center { Center {} }
 
 pub fn Center.submit(edit self, phone: Phone, take message: Message) -> MessageId {
   @backlog.add(phone, message)
+}
+
+// ## The network
+
+pub fn Center.place(edit self, name: Name, take node: Node) { @network.place(name, node) }
+
+pub fn Center.set_capacity(edit self, name: Name, capacity: Capacity) {
+  node = @network.nodes.get(name) else fail Rejection.missing
+  @place(name, Node { ..node, capacity })
 }

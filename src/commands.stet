@@ -11,6 +11,10 @@ pub fn respond(edit center: Center, role: Role, line: [u8]) -> Text {
 fn run(edit center: Center, role: Role, command: Command) -> Text {
   if not command.is_open_to(role) { fail Rejection.denied }
   match command {
-    :submit(phone, message) => "OK {center.submit(phone, message)}"
+    :submit(phone, message) => return "OK {center.submit(phone, message)}"
+    :place(name, node) => center.place(name, node)
+    :set_capacity(name, capacity) => center.set_capacity(name, capacity)
   }
+
+  "OK"
 }

@@ -23,3 +23,15 @@ test "a body has a size limit, and no control characters" {
 expect parse("") fails :unknown
 expect parse("text +639170000001 Nanay hello") fails :unknown
 expect parse(concat(["TEXT +639170000001 Nanay ", [0xff]])) fails :bad
+
+fn roles_for(line: Str) -> List<Role> {
+  command = parse(line)
+  Role.all.filter(role => command.is_open_to(role))
+}
+
+test "each command is open to just the roles that need it" {
+  expect roles_for("TEXT +639170000001 Nanay hi") == [:sender, :operator]
+  for line in ["NOTICE +639170000001 NDRRMC hi", "LINK a - 1", "TOWER a - 1", "CAPACITY a 1"] {
+    expect roles_for(line) == [:operator]
+  }
+}
