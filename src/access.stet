@@ -12,7 +12,7 @@ pub table Role | number: Int {
 }
 
 // A tower's agent has the name of its tower.
-pub type Client { pub readonly name: Name, pub readonly role: Role }
+pub data Client { name: Name, role: Role }
 
 pub type Roster { tokens: config.Tokens, clients: Map<Text, Client> }
 

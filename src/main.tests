@@ -1,6 +1,6 @@
 // These tests run the real main on a simulated network, disk and clock.
 import tasks
-import server/scenarios { checkpoint, power_loss, start, write_bytes }
+import server/scenarios { checkpoint, close, power_loss, start, wait, write_bytes }
 
 with scenarios
 
@@ -24,9 +24,27 @@ fn send(connection: Str, lines: Str) -> Text {
   write_bytes(connection, "{lines}\n", 1s).bytes().utf8_lossy().trim_end()
 }
 
+fn receive(connection: Str) -> Text {
+  write_bytes(connection, "", 1s).bytes().utf8_lossy().trim_end()
+}
+
 // Opens a connection, and signs in on it.
 fn sign_in(connection: Str, client: Str) {
   expect send(connection, "HELLO secret-token-of-{client}").starts_with("OK ")
+}
+
+// Starts a server with two towers that share a link. Their agents and ops are signed in.
+fn with_towers(link_capacity: Int, scenario: fn()) {
+  with_server(() => {
+    sign_in("ops", "ops")
+    expect send("ops", "LINK leyte - {link_capacity}") == "OK"
+    for tower in ["palo", "tanauan"] {
+      expect send("ops", "TOWER {tower} leyte 10") == "OK"
+      sign_in(tower, tower)
+    }
+
+    scenario()
+  })
 }
 
 test "a client that doesn't begin with a valid token is dropped" {
@@ -49,8 +67,8 @@ test "the server doesn't start with a client whose name or role is unclear" {
 }
 
 test "only an operator may send a notice, and a tower may send nothing" {
-  with_server(() => {
-    for client in ["palo", "gateway", "ops"] { sign_in(client, client) }
+  with_towers(1, () => {
+    sign_in("gateway", "gateway")
     expect send("palo", "TEXT {ana} Nanay hi") == "ERR denied"
     expect send("gateway", "NOTICE {ana} NDRRMC Lumikas na") == "ERR denied"
     expect send("ops", "NOTICE {ana} NDRRMC Lumikas na") == "OK 1"
@@ -67,5 +85,32 @@ test "clients that submit at once each get a different id, which a restart doesn
     start([])
     sign_in("later", "gateway")
     expect send("later", "TEXT {ana} Nanay hi") == "OK 4"
+  })
+}
+
+test "an agent can't call in for a tower that isn't in the network" {
+  with_server(() => {
+    expect send("palo", "HELLO secret-token-of-palo") == "BYE missing"
+  })
+}
+
+test "a tower's phones become unreachable when its agent hangs up" {
+  with_towers(1, () => {
+    expect send("palo", "REACH {ana}") == "OK"
+    close("palo")
+    wait(1s)
+    expect send("ops", "PHONE {ana}") == "OK held=0 tower=-"
+  })
+}
+
+test "an agent's new call replaces its old one, and starts with no phones" {
+  with_towers(1, () => {
+    expect send("palo", "REACH {ana}") == "OK"
+    sign_in("again", "palo")
+    expect receive("palo") == "BYE replaced"
+    expect send("ops", "PHONE {ana}") == "OK held=0 tower=-"
+
+    expect send("again", "REACH {ana}") == "OK"
+    expect send("ops", "PHONE {ana}") == "OK held=0 tower=palo"
   })
 }

@@ -4,12 +4,21 @@ import ./backlog { Kind, Message }
 import ./network { Node, NodeKind }
 import ./terms { Body, Capacity, Name, Phone, Rejection, Sender }
 
-pub type Command = submit(Phone, Message) | place(Name, Node) | set_capacity(Name, Capacity)
+pub type Command =
+  | ping
+  | submit(Phone, Message)
+  | place(Name, Node)
+  | set_capacity(Name, Capacity)
+  | show_phone(Phone)
+  | reach(List<Phone>)
+  | lose(List<Phone>)
 
 pub fn Command.is_open_to(self, role: Role) -> Bool {
   match self {
+    :ping => true
     :submit(_, message) => role is :operator or (role is :sender and message.kind is :text)
-    :place(_, _) | :set_capacity(_, _) => role is :operator
+    :place(_, _) | :set_capacity(_, _) | :show_phone(_) => role is :operator
+    :reach(_) | :lose(_) => role is :tower
   }
 }
 
@@ -23,6 +32,10 @@ pub fn parse(line: [u8]) -> Command {
     "LINK" => parse_node(:link, arguments)
     "TOWER" => parse_node(:tower, arguments)
     "CAPACITY" => parse_capacity(arguments)
+    "PHONE" => Phone.of(arguments).map(phone => Command.show_phone(phone))
+    "REACH" => parse_phones(arguments).map(phones => Command.reach(phones))
+    "LOST" => parse_phones(arguments).map(phones => Command.lose(phones))
+    "PING" => if arguments.is_empty() { Command.ping } else { none }
     else => fail Rejection.unknown
   }
 
@@ -45,4 +58,11 @@ fn parse_node(kind: NodeKind, arguments: Str) -> Command? {
 fn parse_capacity(arguments: Str) -> Command? {
   [name, digits] = arguments.words().list() else return none
   :set_capacity(try Name.of(name), try Capacity.of(try digits.parse_digits(10)))
+}
+
+fn parse_phones(arguments: Str) -> List<Phone>? {
+  var phones = List<Phone>()
+  for word in arguments.words() { phones.push(try Phone.of(word)) }
+
+  phones
 }

@@ -31,11 +31,12 @@ fn is_phone(text: Str) -> Bool {
 
 // Why a request was rejected. The reply is `ERR` and the case's name.
 pub type Rejection =
-  | unknown  // The line isn't a command.
-  | bad      // An argument is missing, extra or malformed.
-  | denied   // The client's role doesn't allow the command.
-  | missing  // There's no such link or tower.
-  | kind     // A link was named where a tower belongs, or the other way round.
-  | cycle    // A link would be below itself.
-  | deep     // A route would be too long.
-  | full     // A quota is used up.
+  | unknown   // The line isn't a command.
+  | bad       // An argument is missing, extra or malformed.
+  | denied    // The client's role doesn't allow the command.
+  | missing   // There's no such link or tower.
+  | kind      // A link was named where a tower belongs, or the other way round.
+  | cycle     // A link would be below itself.
+  | deep      // A route would be too long.
+  | full      // A quota is used up.
+  | replaced  // The tower's agent has called in on another connection.

@@ -1,0 +1,68 @@
+// Which towers' agents are connected, and which phones they can reach. None of this is saved, since
+// after a restart every agent has to call in and report again.
+import server/store
+import ./terms { Phone, Rejection }
+
+// This also limits the work of the one change that forgets a tower's phones.
+const max_phones_per_tower = 50_000
+
+// Tells one connection of a tower's agent from the next.
+pub type CallId = Int
+
+pub data Agent { call: CallId }
+
+// The tower that last reported a phone as reachable.
+data Contact { tower: Text }
+
+data ContactIndexes { tower: store.Index<Text> }
+
+ContactIndexes is store.Indexes<Phone, Contact> {
+  fn add_keys(edit self, _phone: Phone, contact: Contact) { @tower.add(contact.tower) }
+}
+
+pub type Coverage {
+  pub readonly agents: store.Table<Text, Agent, store.Unsaved> = store.Table(),
+  contacts: store.Table<Phone, Contact, store.Unsaved, ContactIndexes> = store.Table(),
+}
+
+pub Coverage is store.Tables
+
+pub fn Coverage.new() -> Coverage { Coverage {} }
+
+// ## Agents
+
+pub fn Coverage.is_on_call(self, tower: Str, call: CallId) -> Bool {
+  @agents.get(tower)?.call == call
+}
+
+pub fn Coverage.connect(edit self, tower: Str, call: CallId) {
+  @agents.insert(tower, Agent { call })
+}
+
+// Returns the phones that are no longer reachable.
+pub fn Coverage.disconnect(edit self, tower: Str) -> List<Phone> {
+  @agents.remove(tower)
+  phones = @contacts.all_with_key(it => it.tower, tower).keys()
+  for phone in phones { @contacts.remove(phone) }
+
+  phones
+}
+
+// ## Phones
+
+pub fn Coverage.tower_of(self, phone: Phone) -> Text? { @contacts.get(phone)?.tower }
+
+pub fn Coverage.phone_count(self, tower: Str) -> Int { @contacts.count_by(it => it.tower, tower) }
+
+pub fn Coverage.reach(edit self, tower: Str, phones: [Phone]) {
+  require @agents.has(tower)
+
+  arrivals = Set.of(phones.filter(phone => @tower_of(phone) != tower))
+  if @phone_count(tower) + arrivals.size > max_phones_per_tower { fail Rejection.full }
+  for phone in arrivals { @contacts.put(phone, Contact { tower }) }
+}
+
+// A tower may report a loss after the phone has moved to another, which changes nothing.
+pub fn Coverage.lose(edit self, tower: Str, phone: Phone) {
+  if @tower_of(phone) == tower { @contacts.remove(phone) }
+}
