@@ -19,6 +19,8 @@ pub data Message { kind: Kind, sender: Sender, body: Body }
 
 pub type Backlog {
   pub readonly messages: store.Table<MessageKey, Message> = store.Table(),
+  // How many turns each phone has had since its queue was last empty.
+  turns: store.Table<Phone, Int> = store.Table(),
   pub readonly accepted: Int = 0,
 }
 
@@ -41,4 +43,17 @@ pub fn Backlog.queue_of(self, phone: Phone) -> store.Iter<MessageKey, Message> {
 
 pub fn Backlog.next_for(self, phone: Phone) -> MessageKey? {
   @queue_of(phone).limit(1).keys().first()
+}
+
+pub fn Backlog.message(self, key: MessageKey) -> Message {
+  @messages.get(key) else panic("a message is held for as long as it has a delivery")
+}
+
+pub fn Backlog.turns_of(self, phone: Phone) -> Int { @turns.get(phone) else 0 }
+
+pub fn Backlog.count_turn(edit self, phone: Phone) { @turns.put(phone, @turns_of(phone) + 1) }
+
+pub fn Backlog.remove(edit self, key: MessageKey) {
+  @messages.remove(key)
+  if @next_for(key.phone) is none { @turns.remove(key.phone) }
 }

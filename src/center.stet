@@ -1,15 +1,21 @@
 // The message center's whole state, and the events that change it.
+part dispatch
+
 import server/saved_state
 import server/store
-import ./backlog { Backlog, Message, MessageId }
+import ./backlog { Backlog, Message, MessageId, MessageKey }
 import ./coverage { CallId, Coverage }
-import ./network { Network, Node }
+import ./deliveries { Deliveries, DeliveryId }
+import ./lineup { Candidate, Lineup, Offer }
+import ./network { Network, Node, root }
 import ./terms { Capacity, Name, Phone, Rejection }
 
 pub type Center {
   pub readonly backlog: Backlog = Backlog(),
   pub readonly network: Network = Network(),
   pub readonly coverage: Coverage = Coverage(),
+  pub readonly deliveries: Deliveries = Deliveries(),
+  lineup: Lineup = Lineup(),
 }
 
 pub Center is store.Tables
@@ -25,12 +31,17 @@ pub fn Center.new() -> Center { Center {} }
 // ## Messages
 
 pub fn Center.submit(edit self, phone: Phone, take message: Message) -> MessageId {
-  @backlog.add(phone, message)
+  id = @backlog.add(phone, message)
+  @refresh_phone(phone)
+  id
 }
 
 // ## The network
 
-pub fn Center.place(edit self, name: Name, take node: Node) { @network.place(name, node) }
+pub fn Center.place(edit self, name: Name, take node: Node) {
+  @network.place(name, node)
+  @refresh_node(name)
+}
 
 pub fn Center.set_capacity(edit self, name: Name, capacity: Capacity) {
   node = @network.nodes.get(name) else fail Rejection.missing
@@ -51,10 +62,28 @@ pub fn Center.hang_up(edit self, tower: Name, call: CallId) {
   if @coverage.is_on_call(tower, call) { @disconnect(tower) }
 }
 
-fn Center.disconnect(edit self, tower: Name) { _ = @coverage.disconnect(tower) }
+fn Center.disconnect(edit self, tower: Name) {
+  for phone in @coverage.disconnect(tower) { @refresh_phone(phone) }
+}
 
-pub fn Center.reach(edit self, tower: Name, phones: [Phone]) { @coverage.reach(tower, phones) }
+pub fn Center.reach(edit self, tower: Name, phones: [Phone]) {
+  @coverage.reach(tower, phones)
+  for phone in phones { @refresh_phone(phone) }
+}
 
 pub fn Center.lose(edit self, tower: Name, phones: [Phone]) {
-  for phone in phones { @coverage.lose(tower, phone) }
+  for phone in phones {
+    @coverage.lose(tower, phone)
+    @refresh_phone(phone)
+  }
+}
+
+// ## How a delivery ends
+
+pub fn Center.acknowledge(edit self, tower: Name, id: DeliveryId) {
+  (message, delivery) = @deliveries.find(tower, id) else fail Rejection.stale
+  @deliveries.remove(message)
+  @backlog.count_turn(message.phone)
+  @backlog.remove(message)
+  @refresh_route(message.phone, delivery.route)
 }

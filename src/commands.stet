@@ -18,6 +18,7 @@ fn run(edit center: Center, client: Client, command: Command) -> Text {
     :show_phone(phone) => return "OK {reports.on_phone(center, phone)}"
     :reach(phones) => center.reach(client.name, phones)
     :lose(phones) => center.lose(client.name, phones)
+    :acknowledge(id) => center.acknowledge(client.name, id)
     :ping => {}
   }
 

@@ -1,10 +1,15 @@
 // The center's behavior, as its clients see it, with no disk or sockets.
 const ana = "+639170000001"
 const ben = "+639170000002"
+const cora = "+639170000003"
 
 type Bench { center: Center = Center() }
 
-fn Bench.send(edit self, client: Client, line: Str) -> Text { respond(edit @center, client, line) }
+fn Bench.send(edit self, client: Client, line: Str) -> Text {
+  reply = respond(edit @center, client, line)
+  @center.dispatch()
+  reply
+}
 
 fn Bench.operator(edit self, line: Str) -> Text {
   @send(Client { name: "ops", role: :operator }, line)
@@ -12,6 +17,20 @@ fn Bench.operator(edit self, line: Str) -> Text {
 
 fn Bench.agent(edit self, tower: Str, line: Str) -> Text {
   @send(Client { name: tower, role: :tower }, line)
+}
+
+// Returns the bodies of the messages in flight, in the order that they were sent.
+fn Bench.in_flight(self) -> List<Text> {
+  rows = @center.deliveries.latest.all().to_list()
+  rows.sorted_by(row => row.1.id).map(row => Text(@center.backlog.message(row.0).body))
+}
+
+// Has a tower answer the latest delivery of the message with this body.
+fn Bench.answer(edit self, verb: Str, body: Str) {
+  rows = @center.deliveries.latest.all().to_list()
+  (_, delivery) = rows.first_where(row => @center.backlog.message(row.0).body == body)
+    else panic("that message hasn't been sent")
+  expect @agent(delivery.tower, "{verb} {delivery.id}") == "OK"
 }
 
 // Starts with two connected towers that share a link, and then runs the operator's lines.
@@ -52,4 +71,52 @@ test "a phone is at the tower that reported it last, and only that tower can los
   expect bench.agent("palo", "LOST {ana} {ben}") == "OK"
   expect bench.operator("PHONE {ana}") == "OK held=0 tower=tanauan"
   expect bench.operator("PHONE {ben}") == "OK held=0 tower=-"
+}
+
+test "texts are held until the phone is reachable, and then go one at a time, in order" {
+  var bench = leyte(5, ["TEXT {ana} Nanay one", "TEXT {ana} Tatay two"])
+  expect bench.in_flight() == []
+
+  _ = bench.agent("palo", "REACH {ana}")
+  expect bench.in_flight() == ["one"]
+  _ = bench.agent("tanauan", "REACH {ana}")
+  expect bench.in_flight() == ["one"]
+  bench.answer("ACK", "one")
+  expect bench.in_flight() == ["two"]
+}
+
+test "across towers, a shared link carries notices first, and then everyone's first text" {
+  var bench = leyte(0, [
+    "TEXT {ana} x ana-1",
+    "TEXT {ana} x ana-2",
+    "TEXT {ben} x ben-1",
+    "NOTICE {cora} x surge",
+  ])
+  _ = bench.agent("palo", "REACH {ana}")
+  _ = bench.agent("tanauan", "REACH {ben} {cora}")
+  _ = bench.operator("CAPACITY leyte 1")
+  for body in ["surge", "ana-1", "ben-1", "ana-2"] {
+    expect bench.in_flight() == [body]
+    bench.answer("ACK", body)
+  }
+}
+
+test "a link whose capacity is cut takes nothing new until it's back under it" {
+  var bench = leyte(2, ["TEXT {ana} x a", "TEXT {ben} x b", "TEXT {cora} x c"])
+  _ = bench.agent("palo", "REACH {ana} {ben}")
+  _ = bench.agent("tanauan", "REACH {cora}")
+  _ = bench.operator("CAPACITY leyte 1")
+  bench.answer("ACK", "a")
+  expect bench.in_flight() == ["b"]
+  bench.answer("ACK", "b")
+  expect bench.in_flight() == ["c"]
+}
+
+test "a delivery can be acknowledged only once, and only by its own tower" {
+  var bench = leyte(5, ["TEXT {ana} x one", "TEXT {ana} x two"])
+  _ = bench.agent("palo", "REACH {ana}")
+  expect bench.agent("tanauan", "ACK 1") == "ERR stale"
+  expect bench.agent("palo", "ACK 1") == "OK"
+  expect bench.agent("palo", "ACK 1") == "ERR stale"
+  expect bench.in_flight() == ["two"]
 }

@@ -114,3 +114,26 @@ test "an agent's new call replaces its old one, and starts with no phones" {
     expect send("ops", "PHONE {ana}") == "OK held=0 tower=palo"
   })
 }
+
+test "a text is pushed to a waiting agent, and is held until it's acknowledged" {
+  with_towers(1, () => {
+    expect send("palo", "REACH {ana}") == "OK"
+    expect send("ops", "TEXT {ana} Nanay Ligtas kami") == "OK 1"
+    expect receive("palo") == "DELIVER 1 1 text {ana} Nanay Ligtas kami"
+    expect send("ops", "PHONE {ana}") == "OK held=1 tower=palo"
+    expect send("palo", "ACK 1") == "OK"
+    expect send("ops", "PHONE {ana}") == "OK held=0 tower=palo"
+  })
+}
+
+test "when two towers report at once, only one gets the last place on their link" {
+  with_towers(1, () => {
+    for i in 0..2 { expect send("ops", "TEXT {ana}{i} Nanay hi") == "OK {i + 1}" }
+    replies = simulate(
+      only: [],
+      () => tasks.map_index(2, i => send(["palo", "tanauan"][i], "REACH {ana}{i}")),
+    )
+    everything = replies + [receive("palo"), receive("tanauan")]
+    expect everything.sum(text => text.count("DELIVER")) == 1
+  })
+}

@@ -1,6 +1,7 @@
-// Parses a line into a command. README.md describes the protocol.
+// Parses commands, and words deliveries. README.md describes the protocol.
 import ./access { Role }
-import ./backlog { Kind, Message }
+import ./backlog { Kind, Message, MessageKey }
+import ./deliveries { DeliveryId }
 import ./network { Node, NodeKind }
 import ./terms { Body, Capacity, Name, Phone, Rejection, Sender }
 
@@ -12,13 +13,14 @@ pub type Command =
   | show_phone(Phone)
   | reach(List<Phone>)
   | lose(List<Phone>)
+  | acknowledge(DeliveryId)
 
 pub fn Command.is_open_to(self, role: Role) -> Bool {
   match self {
     :ping => true
     :submit(_, message) => role is :operator or (role is :sender and message.kind is :text)
     :place(_, _) | :set_capacity(_, _) | :show_phone(_) => role is :operator
-    :reach(_) | :lose(_) => role is :tower
+    :reach(_) | :lose(_) | :acknowledge(_) => role is :tower
   }
 }
 
@@ -35,6 +37,7 @@ pub fn parse(line: [u8]) -> Command {
     "PHONE" => Phone.of(arguments).map(phone => Command.show_phone(phone))
     "REACH" => parse_phones(arguments).map(phones => Command.reach(phones))
     "LOST" => parse_phones(arguments).map(phones => Command.lose(phones))
+    "ACK" => arguments.to_int().map(id => Command.acknowledge(id))
     "PING" => if arguments.is_empty() { Command.ping } else { none }
     else => fail Rejection.unknown
   }
@@ -65,4 +68,8 @@ fn parse_phones(arguments: Str) -> List<Phone>? {
   for word in arguments.words() { phones.push(try Phone.of(word)) }
 
   phones
+}
+
+pub fn delivery_line(id: DeliveryId, key: MessageKey, message: Message) -> Text {
+  "DELIVER {id} {key.id} {message.kind.name} {key.phone} {message.sender} {message.body}"
 }

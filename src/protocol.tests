@@ -32,7 +32,10 @@ fn roles_for(line: Str) -> List<Role> {
 test "each command is open to just the roles that need it" {
   expect roles_for("TEXT +639170000001 Nanay hi") == [:sender, :operator]
   expect roles_for("PING") == [:tower, :sender, :operator]
-  for line in ["REACH +639170000001", "LOST +639170000001"] { expect roles_for(line) == [:tower] }
+  for line in ["REACH +639170000001", "LOST +639170000001", "ACK 1"] {
+    expect roles_for(line) == [:tower]
+  }
+
   for line in [
     "NOTICE +639170000001 NDRRMC hi",
     "LINK a - 1",

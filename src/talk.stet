@@ -2,11 +2,13 @@
 import error
 import net
 import server/listener
-import server/rules
 import ./access { Client, Roster }
 import ./center { database }
+import ./changes
 import ./commands
 import ./coverage { CallId }
+import ./deliveries { DeliveryId }
+import ./protocol
 import ./terms { Name, Rejection }
 
 const max_line_size = 4_096
@@ -47,8 +49,7 @@ fn serve_client(edit connection: listener.Connection, client: Client) {
   loop {
     connection.mark_idle()
     line = connection.read_line(max_line_size)
-    reply =
-      database.change(rules.no_caller(), (center, _) => commands.respond(edit center, client, line))
+    reply = changes.apply((center, _) => commands.respond(edit center, client, line))
     connection.send("{reply}\n")
   }
 }
@@ -57,28 +58,51 @@ fn serve_client(edit connection: listener.Connection, client: Client) {
 unique type Call { tower: Name, id: CallId } cleanup hang_up(tower, id)
 
 fn hang_up(tower: Name, call: CallId) {
-  database.change(rules.no_caller(), (center, _) => center.hang_up(tower, call)) catch e {
+  changes.apply((center, _) => center.hang_up(tower, call)) catch e {
     Log.line("can't record that {tower} hung up: {e}")
   }
 }
 
 fn serve_agent(edit connection: listener.Connection, client: Client) {
   call = Call { tower: client.name, id: Random.below(1 << 62) }
-  database.change(rules.no_caller(), (center, _) => center.call_in(call.tower, call.id))
+
+  // What was started before this call isn't sent again, since it may still be on its way.
+  var last_sent = changes.apply((center, _) => {
+    center.call_in(call.tower, call.id)
+    center.deliveries.last_id
+  })
+
   connection.send("OK tower {call.tower}\n")
   loop {
-    if not database.state().coverage.is_on_call(call.tower, call.id) { fail Rejection.replaced }
+    send_deliveries(edit connection, call, edit last_sent)
+    news = database.watch(center => {
+      not center.coverage.is_on_call(call.tower, call.id)
+        or center.deliveries.next_at(call.tower, last_sent) is not none
+    })
 
-    news = database.watch(center => not center.coverage.is_on_call(call.tower, call.id))
     connection.mark_idle()
     line = connection.read_line_or(max_line_size, news.key, () => news.is_due()) else continue
-    reply = database.change(rules.no_caller(), (center, _) => {
+    reply = changes.apply((center, _) => {
       if not center.coverage.is_on_call(call.tower, call.id) { fail Rejection.replaced }
       commands.respond(edit center, client, line)
     })
 
     connection.send("{reply}\n")
   }
+}
+
+fn send_deliveries(edit connection: listener.Connection, call: Call, edit last_sent: DeliveryId) {
+  while next_delivery(call, last_sent) is some((id, line)) {
+    connection.send("{line}\n")
+    last_sent = id
+  }
+}
+
+fn next_delivery(call: Call, after: DeliveryId) -> (DeliveryId, Text)? {
+  center = database.state()
+  if not center.coverage.is_on_call(call.tower, call.id) { fail Rejection.replaced }
+  (key, delivery) = try center.deliveries.next_at(call.tower, after)
+  (delivery.id, protocol.delivery_line(delivery.id, key, center.backlog.message(key)))
 }
 
 // Logs a change that the store didn't confirm, and returns the client's last line.

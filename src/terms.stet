@@ -40,3 +40,4 @@ pub type Rejection =
   | deep      // A route would be too long.
   | full      // A quota is used up.
   | replaced  // The tower's agent has called in on another connection.
+  | stale     // No such delivery is waiting for this tower's answer.

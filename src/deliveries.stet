@@ -1,0 +1,63 @@
+// The attempts to deliver messages, and the load that they put on the network.
+import server/store
+import ./backlog { MessageKey }
+import ./terms { Phone }
+
+// Each attempt has a new id, so an answer to one can't be taken for an answer to the next.
+pub type DeliveryId = Int
+
+pub data Delivery {
+  id: DeliveryId,
+  tower: Text,
+  // The tower and the links that it was sent through. It stays on those if the tower is rerouted.
+  route: List<Text>,
+}
+
+data DeliveryIndexes {
+  by_tower: store.Index<(Text, DeliveryId)>,
+  in_flight_through: store.Index<Text>,
+  in_flight_to: store.Index<Phone>,
+}
+
+DeliveryIndexes is store.Indexes<MessageKey, Delivery> {
+  fn add_keys(edit self, message: MessageKey, delivery: Delivery) {
+    @by_tower.add_unique((delivery.tower, delivery.id))
+    @in_flight_to.add(message.phone)
+    for hop in delivery.route { @in_flight_through.add(hop) }
+  }
+}
+
+// These are saved, since what was sent before a crash may still be on its links after the restart.
+pub type Deliveries {
+  pub readonly latest: store.Table<MessageKey, Delivery, store.InMemory, DeliveryIndexes> =
+    store.Table(),
+  pub readonly last_id: DeliveryId = 0,
+}
+
+pub Deliveries is store.Tables
+
+pub fn Deliveries.new() -> Deliveries { Deliveries {} }
+
+pub fn Deliveries.load_on(self, node: Str) -> Int {
+  @latest.count_by(it => it.in_flight_through, node)
+}
+
+pub fn Deliveries.is_in_flight_to(self, phone: Phone) -> Bool {
+  @latest.count_by(it => it.in_flight_to, phone) > 0
+}
+
+pub fn Deliveries.find(self, tower: Str, id: DeliveryId) -> (MessageKey, Delivery)? {
+  @latest.find(it => it.by_tower, (tower, id))
+}
+
+// Returns the first delivery that was started at a tower after the given one.
+pub fn Deliveries.next_at(self, tower: Str, after: DeliveryId) -> (MessageKey, Delivery)? {
+  @latest.all_by(it => it.by_tower).under(tower).after((tower, after)).limit(1).to_list().first()
+}
+
+pub fn Deliveries.start(edit self, message: MessageKey, tower: Str, take route: List<Text>) {
+  @last_id += 1
+  @latest.insert(message, Delivery { id: @last_id, tower, route })
+}
+
+pub fn Deliveries.remove(edit self, message: MessageKey) { @latest.remove(message) }

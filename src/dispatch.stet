@@ -1,0 +1,45 @@
+// Decides what to send next. Whatever changes the facts that `phone_offer` or `node_offer` reads
+// has to refresh that phone or node, or the lineup goes stale.
+part of center
+
+// Starts deliveries, best first, until there's no room for any that are waiting.
+pub fn Center.dispatch(edit self) {
+  while @lineup.best_at(root) is some(best) { @start_delivery(best.message) }
+}
+
+fn Center.start_delivery(edit self, message: MessageKey) {
+  tower = @coverage.tower_of(message.phone) else panic("only a reachable phone makes an offer")
+  route = @network.route_to(tower)
+  @deliveries.start(message, tower, route)
+  @refresh_route(message.phone, route)
+}
+
+// A phone is sent one message at a time, and only its first, which keeps its texts in order.
+fn Center.phone_offer(self, phone: Phone) -> Offer? {
+  tower = try @coverage.tower_of(phone)
+  message = try @backlog.next_for(phone)
+  if @deliveries.is_in_flight_to(phone) { return none }
+  Offer { to: tower, candidate: Candidate { message, turns: @backlog.turns_of(phone) } }
+}
+
+fn Center.node_offer(self, name: Str) -> Offer? {
+  candidate = try @lineup.best_at(name)
+  node = @network.node(name)
+  if @deliveries.load_on(name) >= node.capacity { return none }
+  Offer { to: node.parent, candidate }
+}
+
+fn Center.refresh_phone(edit self, phone: Phone) {
+  for tower in @lineup.set_offer(phone, @phone_offer(phone)) { @refresh_node(tower) }
+}
+
+fn Center.refresh_node(edit self, name: Str) {
+  if name == root { return }
+  for parent in @lineup.set_offer(name, @node_offer(name)) { @refresh_node(parent) }
+}
+
+// For when a delivery starts or stops being in flight.
+fn Center.refresh_route(edit self, phone: Phone, route: [Text]) {
+  @refresh_phone(phone)
+  for hop in route { @refresh_node(hop) }
+}
