@@ -5,10 +5,15 @@ import server/saved_state
 import server/store
 import ./backlog { Backlog, Message, MessageId, MessageKey }
 import ./coverage { CallId, Coverage }
-import ./deliveries { Deliveries, DeliveryId }
+import ./deliveries { Deliveries, Delivery, DeliveryId }
 import ./lineup { Candidate, Lineup, Offer }
 import ./network { Network, Node, root }
 import ./terms { Capacity, Name, Phone, Rejection }
+
+// The most deliveries that one change starts or times out, since other changes wait for it.
+const batch_size = 1_000
+
+pub data Timing { timeout: Duration, retry_delay: Duration }
 
 pub type Center {
   pub readonly backlog: Backlog = Backlog(),
@@ -83,7 +88,38 @@ pub fn Center.lose(edit self, tower: Name, phones: [Phone]) {
 pub fn Center.acknowledge(edit self, tower: Name, id: DeliveryId) {
   (message, delivery) = @deliveries.find(tower, id) else fail Rejection.stale
   @deliveries.remove(message)
-  @backlog.count_turn(message.phone)
+  if delivery.stage is :in_flight { @backlog.count_turn(message.phone) }
   @backlog.remove(message)
   @refresh_route(message.phone, delivery.route)
+}
+
+// A timeout costs the phone a turn, or a few silent phones could keep a tower to themselves.
+fn Center.time_out(edit self, message: MessageKey, delivery: Delivery, now: Moment) {
+  @deliveries.mark_timed_out(message, now)
+  @backlog.count_turn(message.phone)
+  @refresh_route(message.phone, delivery.route)
+}
+
+// ## Time
+
+pub fn Center.needs_tending(self, timing: Timing, now: Moment) -> Bool {
+  @lineup.best_at(root) is not none
+    or not @deliveries.in_flight_since(now - timing.timeout, 1).is_empty()
+    or not @deliveries.resting_since(now - timing.retry_delay, 1).is_empty()
+    or not @deliveries.dated_after(now, 1).is_empty()
+}
+
+// Ends a batch of the waits that are over.
+pub fn Center.tend(edit self, timing: Timing, now: Moment) {
+  for (message, delivery) in @deliveries.in_flight_since(now - timing.timeout, batch_size) {
+    @time_out(message, delivery, now)
+  }
+
+  for message in @deliveries.resting_since(now - timing.retry_delay, batch_size) {
+    @deliveries.remove(message)
+    @refresh_phone(message.phone)
+  }
+
+  // Otherwise, setting the clock back a day would leave links blocked for a day.
+  for message in @deliveries.dated_after(now, batch_size) { @deliveries.restart_wait(message, now) }
 }

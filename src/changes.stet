@@ -8,7 +8,7 @@ import ./center { Center, database }
 pub fn apply<T: Copy + Owned, E: Copy + Owned>(event: saved_state.Edit<Center, T, E>) -> T {
   database.change(rules.no_caller(), (center, tx) => {
     outcome = event(edit center, edit tx)
-    center.dispatch()
+    center.dispatch(tx.now)
     outcome
   })
 }

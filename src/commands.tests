@@ -1,13 +1,16 @@
 // The center's behavior, as its clients see it, with no disk or sockets.
+import ./center { Timing }
+
+const timing = Timing { timeout: 30s, retry_delay: 1m }
 const ana = "+639170000001"
 const ben = "+639170000002"
 const cora = "+639170000003"
 
-type Bench { center: Center = Center() }
+type Bench { center: Center = Center(), now: Moment = Moment.epoch() }
 
 fn Bench.send(edit self, client: Client, line: Str) -> Text {
   reply = respond(edit @center, client, line)
-  @center.dispatch()
+  @center.dispatch(@now)
   reply
 }
 
@@ -19,9 +22,15 @@ fn Bench.agent(edit self, tower: Str, line: Str) -> Text {
   @send(Client { name: tower, role: :tower }, line)
 }
 
+fn Bench.wait(edit self, time: Duration) {
+  @now += time
+  @center.tend(timing, @now)
+  @center.dispatch(@now)
+}
+
 // Returns the bodies of the messages in flight, in the order that they were sent.
 fn Bench.in_flight(self) -> List<Text> {
-  rows = @center.deliveries.latest.all().to_list()
+  rows = @center.deliveries.latest.all().to_list().filter(row => row.1.stage is :in_flight)
   rows.sorted_by(row => row.1.id).map(row => Text(@center.backlog.message(row.0).body))
 }
 
@@ -119,4 +128,36 @@ test "a delivery can be acknowledged only once, and only by its own tower" {
   expect bench.agent("palo", "ACK 1") == "OK"
   expect bench.agent("palo", "ACK 1") == "ERR stale"
   expect bench.in_flight() == ["two"]
+}
+
+test "a timeout frees the link, and the text is retried later with nothing overtaking it" {
+  var bench = leyte(1, ["TEXT {ana} x ana-1", "TEXT {ana} x ana-2", "TEXT {ben} x ben-1"])
+  _ = bench.agent("palo", "REACH {ana} {ben}")
+  bench.wait(30s - 1ms)
+  expect bench.in_flight() == ["ana-1"]
+  bench.wait(1ms)
+  expect bench.in_flight() == ["ben-1"]
+
+  bench.answer("ACK", "ben-1")
+  bench.wait(1m - 1ms)
+  expect bench.in_flight() == []
+  bench.wait(1ms)
+  expect bench.in_flight() == ["ana-1"]
+  expect bench.agent("palo", "ACK 1") == "ERR stale"
+}
+
+test "a late acknowledgment saves the phone a second copy" {
+  var bench = leyte(1, ["TEXT {ana} x one", "TEXT {ana} x two"])
+  _ = bench.agent("palo", "REACH {ana}")
+  bench.wait(40s)
+  bench.answer("ACK", "one")
+  expect bench.in_flight() == ["two"]
+}
+
+test "a notice doesn't wait out the retry delay of a text" {
+  var bench = leyte(1, ["TEXT {ana} x hello"])
+  _ = bench.agent("palo", "REACH {ana}")
+  bench.wait(30s)
+  _ = bench.operator("NOTICE {ana} x surge")
+  expect bench.in_flight() == ["surge"]
 }

@@ -6,15 +6,24 @@ import ./terms { Phone }
 // Each attempt has a new id, so an answer to one can't be taken for an answer to the next.
 pub type DeliveryId = Int
 
+// Only a delivery in flight loads the network. One that timed out rests until its message is due
+// to be tried again, and can still be answered until then.
+pub type Stage = in_flight | timed_out
+
 pub data Delivery {
   id: DeliveryId,
   tower: Text,
   // The tower and the links that it was sent through. It stays on those if the tower is rerouted.
   route: List<Text>,
+  stage: Stage,
+  since: Moment,  // When it reached this stage.
 }
 
 data DeliveryIndexes {
   by_tower: store.Index<(Text, DeliveryId)>,
+  in_flight_since: store.Index<Moment>,
+  resting_since: store.Index<Moment>,
+  in_flight_at: store.Index<(Text, DeliveryId)>,
   in_flight_through: store.Index<Text>,
   in_flight_to: store.Index<Phone>,
 }
@@ -22,6 +31,10 @@ data DeliveryIndexes {
 DeliveryIndexes is store.Indexes<MessageKey, Delivery> {
   fn add_keys(edit self, message: MessageKey, delivery: Delivery) {
     @by_tower.add_unique((delivery.tower, delivery.id))
+    if delivery.stage is not :in_flight { return @resting_since.add(delivery.since) }
+
+    @in_flight_since.add(delivery.since)
+    @in_flight_at.add((delivery.tower, delivery.id))
     @in_flight_to.add(message.phone)
     for hop in delivery.route { @in_flight_through.add(hop) }
   }
@@ -50,14 +63,52 @@ pub fn Deliveries.find(self, tower: Str, id: DeliveryId) -> (MessageKey, Deliver
   @latest.find(it => it.by_tower, (tower, id))
 }
 
-// Returns the first delivery that was started at a tower after the given one.
+// Returns the first delivery in flight that was started at a tower after the given one.
 pub fn Deliveries.next_at(self, tower: Str, after: DeliveryId) -> (MessageKey, Delivery)? {
-  @latest.all_by(it => it.by_tower).under(tower).after((tower, after)).limit(1).to_list().first()
+  @latest
+    .all_by(it => it.in_flight_at)
+    .under(tower)
+    .after((tower, after))
+    .limit(1)
+    .to_list()
+    .first()
 }
 
-pub fn Deliveries.start(edit self, message: MessageKey, tower: Str, take route: List<Text>) {
+// Returns up to `limit` deliveries that have been in flight since this time or earlier.
+pub fn Deliveries.in_flight_since(self, time: Moment, limit: Int) -> List<(MessageKey, Delivery)> {
+  @latest.all_by(it => it.in_flight_since).through(time).limit(limit).to_list()
+}
+
+pub fn Deliveries.resting_since(self, time: Moment, limit: Int) -> List<MessageKey> {
+  @latest.all_by(it => it.resting_since).through(time).limit(limit).keys()
+}
+
+// There are only such deliveries after the clock has been set back.
+pub fn Deliveries.dated_after(self, now: Moment, limit: Int) -> List<MessageKey> {
+  @latest.all_by(it => it.in_flight_since).after(now).limit(limit).keys()
+    + @latest.all_by(it => it.resting_since).after(now).limit(limit).keys()
+}
+
+pub fn Deliveries.start(
+  edit self,
+  message: MessageKey,
+  tower: Str,
+  take route: List<Text>,
+  now: Moment,
+) {
   @last_id += 1
-  @latest.insert(message, Delivery { id: @last_id, tower, route })
+  @latest.insert(message, Delivery { id: @last_id, tower, route, stage: :in_flight, since: now })
+}
+
+pub fn Deliveries.mark_timed_out(edit self, message: MessageKey, now: Moment) {
+  _ = @latest.update(message, delivery => {
+    delivery.stage = :timed_out
+    delivery.since = now
+  })
+}
+
+pub fn Deliveries.restart_wait(edit self, message: MessageKey, now: Moment) {
+  _ = @latest.update(message, delivery => { delivery.since = now })
 }
 
 pub fn Deliveries.remove(edit self, message: MessageKey) { @latest.remove(message) }

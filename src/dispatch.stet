@@ -2,15 +2,19 @@
 // has to refresh that phone or node, or the lineup goes stale.
 part of center
 
-// Starts deliveries, best first, until there's no room for any that are waiting.
-pub fn Center.dispatch(edit self) {
-  while @lineup.best_at(root) is some(best) { @start_delivery(best.message) }
+// Starts deliveries, best first, until there's no room for any that are waiting. If that's more
+// than a batch, `needs_tending` stays true.
+pub fn Center.dispatch(edit self, now: Moment) {
+  for _ in 0..batch_size {
+    best = @lineup.best_at(root) else return
+    @start_delivery(best.message, now)
+  }
 }
 
-fn Center.start_delivery(edit self, message: MessageKey) {
+fn Center.start_delivery(edit self, message: MessageKey, now: Moment) {
   tower = @coverage.tower_of(message.phone) else panic("only a reachable phone makes an offer")
   route = @network.route_to(tower)
-  @deliveries.start(message, tower, route)
+  @deliveries.start(message, tower, route, now)
   @refresh_route(message.phone, route)
 }
 
@@ -18,7 +22,8 @@ fn Center.start_delivery(edit self, message: MessageKey) {
 fn Center.phone_offer(self, phone: Phone) -> Offer? {
   tower = try @coverage.tower_of(phone)
   message = try @backlog.next_for(phone)
-  if @deliveries.is_in_flight_to(phone) { return none }
+  is_resting = @deliveries.latest.has(message)
+  if is_resting or @deliveries.is_in_flight_to(phone) { return none }
   Offer { to: tower, candidate: Candidate { message, turns: @backlog.turns_of(phone) } }
 }
 

@@ -5,14 +5,19 @@ import tasks
 import server/listener
 import server/saved_state
 import ./access
-import ./center { database }
+import ./center { database, Timing }
 import ./talk
+import ./timers
+
+type Delay = Duration where it > 0s, "has to be more than zero"
 
 // Holds texts for unreachable phones, and drains them through recovering towers.
 data Options is cli.Cli {
-  listen: net.Address,  // where clients connect
-  data: cli.File,       // the folder that holds the backlog
-  tokens: cli.File,     // a file with a line for each client: its name, role and token
+  listen: net.Address,      // where clients connect
+  data: cli.File,           // the folder that holds the backlog
+  tokens: cli.File,         // a file with a line for each client: its name, role and token
+  timeout: Delay = 30s,     // how long a tower has to answer a delivery
+  retry_delay: Delay = 1m,  // how long a message waits before it's tried again
 }
 
 // The exit code is 2 for a bad setting, 3 if the data is in use, 4 if it's damaged, and 1 for any
@@ -21,6 +26,7 @@ fn main() {
   system.private_file_modes()  // This machine's other users mustn't read people's texts.
   options = cli.read<Options>("drain")
   roster = access.read_roster(options.tokens.path())
+  timing = Timing { timeout: options.timeout, retry_delay: options.retry_delay }
   address = options.listen
   with saved_state.Store = database.open_in(options.data.path()) {
     database.upkeep().run(() => {
@@ -31,6 +37,7 @@ fn main() {
         port => Console.line("listening on {address.line_with_port(port)}"),
         connection => talk.handle_connection(edit connection, roster),
         talk.send_goodbye,
+        background: () => timers.run(timing),
       )
       if not has_listened { tasks.quit(1) }
     })

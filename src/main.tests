@@ -1,6 +1,6 @@
 // These tests run the real main on a simulated network, disk and clock.
 import tasks
-import server/scenarios { checkpoint, close, power_loss, start, wait, write_bytes }
+import server/scenarios { checkpoint, close, move_clock, power_loss, start, wait, write_bytes }
 
 with scenarios
 
@@ -135,5 +135,29 @@ test "when two towers report at once, only one gets the last place on their link
     )
     everything = replies + [receive("palo"), receive("tanauan")]
     expect everything.sum(text => text.count("DELIVER")) == 1
+  })
+}
+
+test "a delivery keeps its place on the link through a power loss, until it times out" {
+  with_towers(1, () => {
+    for i in 0..2 { expect send("ops", "TEXT {ana}{i} Nanay hi") == "OK {i + 1}" }
+    expect send("palo", "REACH {ana}0") == "OK\nDELIVER 1 1 text {ana}0 Nanay hi"
+
+    power_loss()
+    start([])
+    sign_in("again", "tanauan")
+    expect send("again", "REACH {ana}1") == "OK"
+    wait(30s)
+    expect receive("again") == "DELIVER 2 2 text {ana}1 Nanay hi"
+  })
+}
+
+test "setting the clock back doesn't hold up a retry" {
+  with_towers(1, () => {
+    expect send("ops", "TEXT {ana} Nanay hi") == "OK 1"
+    expect send("palo", "REACH {ana}") == "OK\nDELIVER 1 1 text {ana} Nanay hi"
+    move_clock(-24h)
+    wait(91s)
+    expect receive("palo") == "DELIVER 2 1 text {ana} Nanay hi"
   })
 }
