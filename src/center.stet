@@ -88,7 +88,11 @@ pub fn Center.lose(edit self, tower: Name, phones: [Phone]) {
 pub fn Center.acknowledge(edit self, tower: Name, id: DeliveryId) {
   (message, delivery) = @deliveries.find(tower, id) else fail Rejection.stale
   @deliveries.remove(message)
-  if delivery.stage is :in_flight { @backlog.count_turn(message.phone) }
+  if delivery.stage is :in_flight {
+    @backlog.count_turn(message.phone)
+    @coverage.record_success(tower, @network.node(tower).capacity)
+  }
+
   @backlog.remove(message)
   @refresh_route(message.phone, delivery.route)
 }
@@ -96,6 +100,7 @@ pub fn Center.acknowledge(edit self, tower: Name, id: DeliveryId) {
 // A timeout costs the phone a turn, or a few silent phones could keep a tower to themselves.
 fn Center.time_out(edit self, message: MessageKey, delivery: Delivery, now: Moment) {
   @deliveries.mark_timed_out(message, now)
+  @coverage.record_timeout(delivery.tower)
   @backlog.count_turn(message.phone)
   @refresh_route(message.phone, delivery.route)
 }

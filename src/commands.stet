@@ -16,6 +16,7 @@ fn run(edit center: Center, client: Client, command: Command) -> Text {
     :place(name, node) => center.place(name, node)
     :set_capacity(name, capacity) => center.set_capacity(name, capacity)
     :show_phone(phone) => return "OK {reports.on_phone(center, phone)}"
+    :show_node(name) => return "OK {reports.on_node(center, name)}"
     :reach(phones) => center.reach(client.name, phones)
     :lose(phones) => center.lose(client.name, phones)
     :acknowledge(id) => center.acknowledge(client.name, id)

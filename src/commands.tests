@@ -161,3 +161,27 @@ test "a notice doesn't wait out the retry delay of a text" {
   _ = bench.operator("NOTICE {ana} x surge")
   expect bench.in_flight() == ["surge"]
 }
+
+test "an allowance grows to the tower's capacity, halves with each timeout, and never runs out" {
+  var bench = leyte(100, [])
+  for i in 0..30 {
+    _ = bench.operator("TEXT {ana}{i} x {i}")
+    _ = bench.agent("palo", "REACH {ana}{i}")
+  }
+
+  expect bench.operator("NODE palo") == "OK parent=leyte capacity=10 load=2 allowance=2 phones=30"
+  bench.wait(10s)
+  bench.answer("ACK", "1")
+  expect bench.operator("NODE palo").contains("load=3 allowance=3 ")
+  for i in 2..15 { bench.answer("ACK", "{i}") }
+  expect bench.operator("NODE palo").contains("load=10 allowance=10 ")
+  expect bench.operator("NODE leyte") == "OK parent=- capacity=100 load=10"
+
+  bench.wait(20s)  // Only the first delivery times out.
+  expect bench.operator("NODE palo").contains("load=9 allowance=5 ")
+  bench.wait(10s)
+  expect bench.operator("NODE palo").contains("load=1 allowance=1 ")
+  bench.answer("ACK", "0")  // A late success earns nothing.
+  expect bench.operator("NODE palo").contains("load=1 allowance=1 ")
+  expect bench.operator("NODE tanauan").contains("load=0 allowance=2 ")
+}

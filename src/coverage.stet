@@ -1,7 +1,8 @@
 // Which towers' agents are connected, and which phones they can reach. None of this is saved, since
 // after a restart every agent has to call in and report again.
 import server/store
-import ./terms { Phone, Rejection }
+import ./allowance { Allowance }
+import ./terms { Capacity, Phone, Rejection }
 
 // This also limits the work of the one change that forgets a tower's phones.
 const max_phones_per_tower = 50_000
@@ -9,7 +10,7 @@ const max_phones_per_tower = 50_000
 // Tells one connection of a tower's agent from the next.
 pub type CallId = Int
 
-pub data Agent { call: CallId }
+pub data Agent { call: CallId, allowance: Allowance = allowance.initial }
 
 // The tower that last reported a phone as reachable.
 data Contact { tower: Text }
@@ -46,6 +47,18 @@ pub fn Coverage.disconnect(edit self, tower: Str) -> List<Phone> {
   for phone in phones { @contacts.remove(phone) }
 
   phones
+}
+
+pub fn Coverage.allowance_of(self, tower: Str) -> Int { @agents.get(tower)?.allowance else 0 }
+
+pub fn Coverage.record_success(edit self, tower: Str, capacity: Capacity) {
+  edit agent = @agents.get_to_edit(tower) else panic("only a connected agent can answer")
+  agent.allowance = allowance.after_success(agent.allowance, capacity)
+}
+
+pub fn Coverage.record_timeout(edit self, tower: Str) {
+  edit agent = @agents.get_to_edit(tower) else return  // It has hung up since.
+  agent.allowance = allowance.after_timeout(agent.allowance)
 }
 
 // ## Phones

@@ -30,7 +30,9 @@ fn Center.phone_offer(self, phone: Phone) -> Offer? {
 fn Center.node_offer(self, name: Str) -> Offer? {
   candidate = try @lineup.best_at(name)
   node = @network.node(name)
-  if @deliveries.load_on(name) >= node.capacity { return none }
+  load = @deliveries.load_on(name)
+  if load >= node.capacity { return none }
+  if node.kind is :tower and load >= @coverage.allowance_of(name) { return none }
   Offer { to: node.parent, candidate }
 }
 

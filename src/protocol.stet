@@ -11,6 +11,7 @@ pub type Command =
   | place(Name, Node)
   | set_capacity(Name, Capacity)
   | show_phone(Phone)
+  | show_node(Name)
   | reach(List<Phone>)
   | lose(List<Phone>)
   | acknowledge(DeliveryId)
@@ -19,7 +20,7 @@ pub fn Command.is_open_to(self, role: Role) -> Bool {
   match self {
     :ping => true
     :submit(_, message) => role is :operator or (role is :sender and message.kind is :text)
-    :place(_, _) | :set_capacity(_, _) | :show_phone(_) => role is :operator
+    :place(_, _) | :set_capacity(_, _) | :show_phone(_) | :show_node(_) => role is :operator
     :reach(_) | :lose(_) | :acknowledge(_) => role is :tower
   }
 }
@@ -35,6 +36,7 @@ pub fn parse(line: [u8]) -> Command {
     "TOWER" => parse_node(:tower, arguments)
     "CAPACITY" => parse_capacity(arguments)
     "PHONE" => Phone.of(arguments).map(phone => Command.show_phone(phone))
+    "NODE" => Name.of(arguments).map(name => Command.show_node(name))
     "REACH" => parse_phones(arguments).map(phones => Command.reach(phones))
     "LOST" => parse_phones(arguments).map(phones => Command.lose(phones))
     "ACK" => arguments.to_int().map(id => Command.acknowledge(id))

@@ -41,6 +41,7 @@ test "each command is open to just the roles that need it" {
     "LINK a - 1",
     "TOWER a - 1",
     "CAPACITY a 1",
+    "NODE a",
     "PHONE +639170000001",
   ] {
     expect roles_for(line) == [:operator]

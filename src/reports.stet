@@ -1,7 +1,16 @@
 // The answers to an operator's questions.
 import ./center { Center }
-import ./terms { Phone }
+import ./terms { Name, Phone, Rejection }
 
 pub fn on_phone(center: Center, phone: Phone) -> Text {
   "held={center.backlog.queue_of(phone).count()} tower={center.coverage.tower_of(phone) else "-"}"
+}
+
+pub fn on_node(center: Center, name: Name) -> Text {
+  node = center.network.nodes.get(name) else fail Rejection.missing
+  report = "parent={node.parent} capacity={node.capacity} load={center.deliveries.load_on(name)}"
+  if node.kind is :link { return report }
+
+  coverage = center.coverage
+  "{report} allowance={coverage.allowance_of(name)} phones={coverage.phone_count(name)}"
 }
