@@ -15,13 +15,19 @@ pub table Kind | priority: Int {
 pub data MessageKey { phone: Phone, priority: Int, id: MessageId }
 pub MessageKey is Ordered
 
-pub data Message { kind: Kind, sender: Sender, body: Body }
+const max_retries = 4
+
+pub type Retries = Int where 0 <= it <= max_retries
+
+pub data Message { kind: Kind, sender: Sender, body: Body, retries_left: Retries = max_retries }
 
 pub type Backlog {
   pub readonly messages: store.Table<MessageKey, Message> = store.Table(),
   // How many turns each phone has had since its queue was last empty.
   turns: store.Table<Phone, Int> = store.Table(),
   pub readonly accepted: Int = 0,
+  pub readonly delivered: Int = 0,
+  pub readonly abandoned: Int = 0,
 }
 
 pub Backlog is store.Tables
@@ -53,7 +59,26 @@ pub fn Backlog.turns_of(self, phone: Phone) -> Int { @turns.get(phone) else 0 }
 
 pub fn Backlog.count_turn(edit self, phone: Phone) { @turns.put(phone, @turns_of(phone) + 1) }
 
-pub fn Backlog.remove(edit self, key: MessageKey) {
+pub fn Backlog.record_delivery(edit self, key: MessageKey) {
+  @delivered += 1
+  @remove(key)
+}
+
+pub type Fate = kept | abandoned
+
+pub fn Backlog.record_failure(edit self, key: MessageKey) -> Fate {
+  message = @message(key)
+  if message.retries_left == 0 {
+    @abandoned += 1
+    @remove(key)
+    return :abandoned
+  }
+
+  @messages.put(key, Message { ..message, retries_left: message.retries_left - 1 })
+  :kept
+}
+
+fn Backlog.remove(edit self, key: MessageKey) {
   @messages.remove(key)
   if @next_for(key.phone) is none { @turns.remove(key.phone) }
 }

@@ -85,21 +85,59 @@ pub fn Center.lose(edit self, tower: Name, phones: [Phone]) {
 
 // ## How a delivery ends
 
-pub fn Center.acknowledge(edit self, tower: Name, id: DeliveryId) {
+// What a tower says of a delivery.
+pub type Answer = delivered | failed | unreachable
+
+pub fn Center.answer(
+  edit self,
+  edit tx: saved_state.Tx,
+  tower: Name,
+  id: DeliveryId,
+  answer: Answer,
+) {
   (message, delivery) = @deliveries.find(tower, id) else fail Rejection.stale
-  @deliveries.remove(message)
-  if delivery.stage is :in_flight {
-    @backlog.count_turn(message.phone)
-    @coverage.record_success(tower, @network.node(tower).capacity)
+  if delivery.stage is :failed { fail Rejection.stale }
+
+  // A late answer's turn was counted when it timed out.
+  is_in_time = delivery.stage is :in_flight
+  match answer {
+    :delivered => {
+      if is_in_time {
+        @backlog.count_turn(message.phone)
+        @coverage.record_success(tower, @network.node(tower).capacity)
+      }
+
+      @deliveries.remove(message)
+      @backlog.record_delivery(message)
+    }
+    :failed if @coverage.tower_of(message.phone) == tower => {
+      if is_in_time { @backlog.count_turn(message.phone) }
+      @retry_or_abandon(edit tx, message)
+    }
+
+    // A failure doesn't count if the phone had left the tower, since that may be what caused it.
+    :failed | :unreachable => {
+      @coverage.lose(tower, message.phone)
+      @deliveries.remove(message)
+    }
   }
 
-  @backlog.remove(message)
   @refresh_route(message.phone, delivery.route)
+}
+
+fn Center.retry_or_abandon(edit self, edit tx: saved_state.Tx, message: MessageKey) {
+  match @backlog.record_failure(message) {
+    :kept => @deliveries.rest(message, :failed, tx.now)
+    :abandoned => {
+      @deliveries.remove(message)
+      tx.log_after_commit("message {message.id} is out of retries, and was abandoned")
+    }
+  }
 }
 
 // A timeout costs the phone a turn, or a few silent phones could keep a tower to themselves.
 fn Center.time_out(edit self, message: MessageKey, delivery: Delivery, now: Moment) {
-  @deliveries.mark_timed_out(message, now)
+  @deliveries.rest(message, :timed_out, now)
   @coverage.record_timeout(delivery.tower)
   @backlog.count_turn(message.phone)
   @refresh_route(message.phone, delivery.route)

@@ -1,15 +1,16 @@
 // Carries out a command, and words its reply. Nothing here waits.
+import server/saved_state { Tx }
 import ./access { Client }
 import ./center { Center }
 import ./protocol { Command }
 import ./reports
 import ./terms { Rejection }
 
-pub fn respond(edit center: Center, client: Client, line: [u8]) -> Text {
-  run(edit center, client, protocol.parse(line)) catch reason { "ERR {reason.name}" }
+pub fn respond(edit center: Center, edit tx: Tx, client: Client, line: [u8]) -> Text {
+  run(edit center, edit tx, client, protocol.parse(line)) catch reason { "ERR {reason.name}" }
 }
 
-fn run(edit center: Center, client: Client, command: Command) -> Text {
+fn run(edit center: Center, edit tx: Tx, client: Client, command: Command) -> Text {
   if not command.is_open_to(client.role) { fail Rejection.denied }
   match command {
     :submit(phone, message) => return "OK {center.submit(phone, message)}"
@@ -17,9 +18,10 @@ fn run(edit center: Center, client: Client, command: Command) -> Text {
     :set_capacity(name, capacity) => center.set_capacity(name, capacity)
     :show_phone(phone) => return "OK {reports.on_phone(center, phone)}"
     :show_node(name) => return "OK {reports.on_node(center, name)}"
+    :show_totals => return "OK {reports.totals(center)}"
     :reach(phones) => center.reach(client.name, phones)
     :lose(phones) => center.lose(client.name, phones)
-    :acknowledge(id) => center.acknowledge(client.name, id)
+    :answer(id, answer) => center.answer(edit tx, client.name, id, answer)
     :ping => {}
   }
 

@@ -1,4 +1,5 @@
 // The center's behavior, as its clients see it, with no disk or sockets.
+import server/saved_state
 import ./center { Timing }
 
 const timing = Timing { timeout: 30s, retry_delay: 1m }
@@ -9,7 +10,8 @@ const cora = "+639170000003"
 type Bench { center: Center = Center(), now: Moment = Moment.epoch() }
 
 fn Bench.send(edit self, client: Client, line: Str) -> Text {
-  reply = respond(edit @center, client, line)
+  var tx = saved_state.fake_tx("", @now)
+  reply = respond(edit @center, edit tx, client, line)
   @center.dispatch(@now)
   reply
 }
@@ -184,4 +186,66 @@ test "an allowance grows to the tower's capacity, halves with each timeout, and 
   bench.answer("ACK", "0")  // A late success earns nothing.
   expect bench.operator("NODE palo").contains("load=1 allowance=1 ")
   expect bench.operator("NODE tanauan").contains("load=0 allowance=2 ")
+}
+
+// Expects Ana's text "one" to have all its retries, and uses them up.
+fn Bench.fail_five_times(edit self) {
+  for _ in 0..4 {
+    @answer("FAIL", "one")
+    expect @in_flight() == []
+    @wait(1m)
+    expect @in_flight() == ["one"]
+  }
+
+  @answer("FAIL", "one")
+  expect @in_flight() == ["two"]
+  expect @operator("TOTALS") == "OK held=1 delivered=0 abandoned=1"
+}
+
+test "a text that keeps failing at a reachable phone is abandoned, and the next one goes" {
+  var bench = leyte(5, ["TEXT {ana} x one", "TEXT {ana} x two"])
+  _ = bench.agent("palo", "REACH {ana}")
+  bench.fail_five_times()
+}
+
+test "a failure that's reported twice counts once" {
+  var bench = leyte(5, ["TEXT {ana} x one"])
+  _ = bench.agent("palo", "REACH {ana}")
+  expect bench.agent("palo", "FAIL 1") == "OK"
+  expect bench.agent("palo", "FAIL 1") == "ERR stale"
+}
+
+type Absence = missed | lost | moved | silent | tower_down
+
+test "however a phone is unreachable, and however often, its text keeps every retry" {
+  absence = each(Absence.all)
+  var bench = leyte(5, ["TEXT {ana} x one", "TEXT {ana} x two"])
+  for _ in 0..10 {
+    _ = bench.agent("palo", "REACH {ana}")
+    expect bench.in_flight() == ["one"]
+    match absence {
+      :missed => bench.answer("MISS", "one")
+      :lost => {
+        _ = bench.agent("palo", "LOST {ana}")
+        bench.answer("FAIL", "one")
+      }
+      :moved => {
+        _ = bench.agent("tanauan", "REACH {ana}")
+        bench.answer("FAIL", "one")
+        bench.answer("MISS", "one")
+      }
+      :silent => bench.wait(30s)
+      :tower_down => {
+        bench.center.hang_up("palo", 1)
+        bench.wait(30s)
+        bench.center.call_in("palo", 1)
+      }
+    }
+
+    expect bench.in_flight() == []
+    bench.wait(1m)
+  }
+
+  _ = bench.agent("palo", "REACH {ana}")
+  bench.fail_five_times()
 }

@@ -6,9 +6,9 @@ import ./terms { Phone }
 // Each attempt has a new id, so an answer to one can't be taken for an answer to the next.
 pub type DeliveryId = Int
 
-// Only a delivery in flight loads the network. One that timed out rests until its message is due
-// to be tried again, and can still be answered until then.
-pub type Stage = in_flight | timed_out
+// Only a delivery in flight loads the network. The others are resting, until their messages are due
+// to be tried again. One that timed out can still be answered until then.
+pub type Stage = in_flight | timed_out | failed
 
 pub data Delivery {
   id: DeliveryId,
@@ -100,9 +100,11 @@ pub fn Deliveries.start(
   @latest.insert(message, Delivery { id: @last_id, tower, route, stage: :in_flight, since: now })
 }
 
-pub fn Deliveries.mark_timed_out(edit self, message: MessageKey, now: Moment) {
+pub fn Deliveries.rest(edit self, message: MessageKey, stage: Stage, now: Moment) {
+  require stage is not :in_flight
+
   _ = @latest.update(message, delivery => {
-    delivery.stage = :timed_out
+    delivery.stage = stage
     delivery.since = now
   })
 }

@@ -1,6 +1,7 @@
 // Parses commands, and words deliveries. README.md describes the protocol.
 import ./access { Role }
 import ./backlog { Kind, Message, MessageKey }
+import ./center { Answer }
 import ./deliveries { DeliveryId }
 import ./network { Node, NodeKind }
 import ./terms { Body, Capacity, Name, Phone, Rejection, Sender }
@@ -12,16 +13,18 @@ pub type Command =
   | set_capacity(Name, Capacity)
   | show_phone(Phone)
   | show_node(Name)
+  | show_totals
   | reach(List<Phone>)
   | lose(List<Phone>)
-  | acknowledge(DeliveryId)
+  | answer(DeliveryId, Answer)
 
 pub fn Command.is_open_to(self, role: Role) -> Bool {
   match self {
     :ping => true
     :submit(_, message) => role is :operator or (role is :sender and message.kind is :text)
-    :place(_, _) | :set_capacity(_, _) | :show_phone(_) | :show_node(_) => role is :operator
-    :reach(_) | :lose(_) | :acknowledge(_) => role is :tower
+    :place(_, _) | :set_capacity(_, _) => role is :operator
+    :show_phone(_) | :show_node(_) | :show_totals => role is :operator
+    :reach(_) | :lose(_) | :answer(_, _) => role is :tower
   }
 }
 
@@ -39,7 +42,10 @@ pub fn parse(line: [u8]) -> Command {
     "NODE" => Name.of(arguments).map(name => Command.show_node(name))
     "REACH" => parse_phones(arguments).map(phones => Command.reach(phones))
     "LOST" => parse_phones(arguments).map(phones => Command.lose(phones))
-    "ACK" => arguments.to_int().map(id => Command.acknowledge(id))
+    "ACK" => arguments.to_int().map(id => Command.answer(id, :delivered))
+    "FAIL" => arguments.to_int().map(id => Command.answer(id, :failed))
+    "MISS" => arguments.to_int().map(id => Command.answer(id, :unreachable))
+    "TOTALS" => if arguments.is_empty() { Command.show_totals } else { none }
     "PING" => if arguments.is_empty() { Command.ping } else { none }
     else => fail Rejection.unknown
   }

@@ -32,7 +32,7 @@ fn roles_for(line: Str) -> List<Role> {
 test "each command is open to just the roles that need it" {
   expect roles_for("TEXT +639170000001 Nanay hi") == [:sender, :operator]
   expect roles_for("PING") == [:tower, :sender, :operator]
-  for line in ["REACH +639170000001", "LOST +639170000001", "ACK 1"] {
+  for line in ["REACH +639170000001", "LOST +639170000001", "ACK 1", "FAIL 1", "MISS 1"] {
     expect roles_for(line) == [:tower]
   }
 
@@ -42,6 +42,7 @@ test "each command is open to just the roles that need it" {
     "TOWER a - 1",
     "CAPACITY a 1",
     "NODE a",
+    "TOTALS",
     "PHONE +639170000001",
   ] {
     expect roles_for(line) == [:operator]

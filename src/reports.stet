@@ -14,3 +14,8 @@ pub fn on_node(center: Center, name: Name) -> Text {
   coverage = center.coverage
   "{report} allowance={coverage.allowance_of(name)} phones={coverage.phone_count(name)}"
 }
+
+pub fn totals(center: Center) -> Text {
+  backlog = center.backlog
+  "held={backlog.messages.size()} delivered={backlog.delivered} abandoned={backlog.abandoned}"
+}

@@ -49,7 +49,7 @@ fn serve_client(edit connection: listener.Connection, client: Client) {
   loop {
     connection.mark_idle()
     line = connection.read_line(max_line_size)
-    reply = changes.apply((center, _) => commands.respond(edit center, client, line))
+    reply = changes.apply((center, tx) => commands.respond(edit center, edit tx, client, line))
     connection.send("{reply}\n")
   }
 }
@@ -82,9 +82,9 @@ fn serve_agent(edit connection: listener.Connection, client: Client) {
 
     connection.mark_idle()
     line = connection.read_line_or(max_line_size, news.key, () => news.is_due()) else continue
-    reply = changes.apply((center, _) => {
+    reply = changes.apply((center, tx) => {
       if not center.coverage.is_on_call(call.tower, call.id) { fail Rejection.replaced }
-      commands.respond(edit center, client, line)
+      commands.respond(edit center, edit tx, client, line)
     })
 
     connection.send("{reply}\n")
