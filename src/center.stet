@@ -1,5 +1,5 @@
 // The message center's whole state, and the events that change it.
-part dispatch
+part dispatch, rules
 
 import server/saved_state
 import server/store
@@ -24,10 +24,6 @@ pub type Center {
 }
 
 pub Center is store.Tables
-
-pub Center is saved_state.Stored {
-  fn rules(_before: Center, _after: Center, edit _tx: saved_state.Tx) {}
-}
 
 pub const database = saved_state.Database<Center>.new()
 

@@ -55,8 +55,8 @@ pub fn Deliveries.load_on(self, node: Str) -> Int {
   @latest.count_by(it => it.in_flight_through, node)
 }
 
-pub fn Deliveries.is_in_flight_to(self, phone: Phone) -> Bool {
-  @latest.count_by(it => it.in_flight_to, phone) > 0
+pub fn Deliveries.in_flight_to(self, phone: Phone) -> Int {
+  @latest.count_by(it => it.in_flight_to, phone)
 }
 
 pub fn Deliveries.find(self, tower: Str, id: DeliveryId) -> (MessageKey, Delivery)? {

@@ -23,7 +23,7 @@ fn Center.phone_offer(self, phone: Phone) -> Offer? {
   tower = try @coverage.tower_of(phone)
   message = try @backlog.next_for(phone)
   is_resting = @deliveries.latest.has(message)
-  if is_resting or @deliveries.is_in_flight_to(phone) { return none }
+  if is_resting or @deliveries.in_flight_to(phone) > 0 { return none }
   Offer { to: tower, candidate: Candidate { message, turns: @backlog.turns_of(phone) } }
 }
 
