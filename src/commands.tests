@@ -1,6 +1,8 @@
 // The center's behavior, as its clients see it, with no disk or sockets.
+import random
 import server/saved_state
 import ./center { Timing }
+import ./model { Model }
 
 const timing = Timing { timeout: 30s, retry_delay: 1m }
 const ana = "+639170000001"
@@ -248,4 +250,102 @@ test "however a phone is unreachable, and however often, its text keeps every re
 
   _ = bench.agent("palo", "REACH {ana}")
   bench.fail_five_times()
+}
+
+// ## Random storms, compared with a plain model
+
+const links: [Str] = ["cebu", "leyte", "samar"]
+const towers: [Str] = ["palo", "tanauan", "guiuan"]
+
+type Storm { rng: random.Rng, bench: Bench = Bench {}, model: Model = Model {} }
+
+// A node goes below the root or one of `parents`.
+fn Storm.place(edit self, verb: Str, name: Str, parents: [Str]) {
+  parent = parents.get(@rng.below(parents.size + 1)) else "-"
+  capacity = @rng.below(6)
+  expect @bench.operator("{verb} {name} {parent} {capacity}") == "OK"
+  @model.parents[name] = parent
+  @model.capacities[name] = capacity
+}
+
+fn Storm.call_in(edit self, tower: Str) {
+  @bench.center.call_in(tower, 1)
+  @model.call_in(tower)
+}
+
+fn Storm.answer(edit self, tower: Str, failure_percent: Int) {
+  verb = if @rng.below(100) < failure_percent {
+    "FAIL"
+  } else {
+    ["ACK", "ACK", "MISS"][@rng.below(3)]
+  }
+
+  // Most answers are to one of the tower's deliveries in flight, and the rest to any recent one.
+  open = @model.in_flight().filter(sent => sent.2 == tower)
+  id = open.get(@rng.below(open.size + 1))?.0 else (@model.attempt_count - @rng.below(6))
+  reply = if @model.answer(tower, verb, id) { "OK" } else { "ERR stale" }
+  expect @bench.agent(tower, "{verb} {id}") == reply
+}
+
+fn Storm.take_step(edit self, failure_percent: Int) {
+  (tower, phone) = (towers[@rng.below(3)], "{ana}{@rng.below(12)}")
+  if not @model.allowances.has(tower) and @rng.below(4) == 0 { @call_in(tower) }
+  match @rng.below(100) {
+    0..=11 => {
+      verb = if @rng.below(4) == 0 { "NOTICE" } else { "TEXT" }
+      @model.submit(phone, verb == "NOTICE")
+      expect @bench.operator("{verb} {phone} x hi") == "OK {@model.message_count}"
+    }
+    12..=14 => {
+      at = @rng.below(3)
+      @place("LINK", links[at], links[..at])
+    }
+    15..=17 => @place("TOWER", tower, links)
+    18..=27 => {
+      time = 10s * @rng.below(5)
+      @bench.wait(time)
+      @model.wait(time)
+    }
+    28 => {
+      @bench.center.hang_up(tower, 1)
+      @model.hang_up(tower)
+    }
+    29 => @call_in(tower)
+    _ if not @model.allowances.has(tower) => {}
+    30..=47 => {
+      expect @bench.agent(tower, "REACH {phone}") == "OK"
+      @model.towers[phone] = tower
+    }
+    48..=52 => {
+      expect @bench.agent(tower, "LOST {phone}") == "OK"
+      @model.lose(tower, phone)
+    }
+    else => @answer(tower, failure_percent)
+  }
+}
+
+fn Storm.expect_agreement(edit self) {
+  @bench.center.dispatch(@bench.now)
+  @model.dispatch()
+  rows = @bench.center.deliveries.latest.all().to_list().filter(row => row.1.stage is :in_flight)
+  in_flight = rows.map(((message, delivery)) => (delivery.id, message.id, delivery.tower))
+  expect in_flight.sorted() == @model.in_flight().sorted()
+  expect @bench.operator("TOTALS")
+    == "OK held={@model.held.size} delivered={@model.delivered} abandoned={@model.abandoned}"
+}
+
+test "the center starts exactly the deliveries that a plain model does" {
+  set_time_limit(120s)
+  failure_percent = each(15, 85)
+  var storm = Storm { rng: random.new(each(0..15)) }
+  for at, link in links { storm.place("LINK", link, links[..at]) }
+  for tower in towers { storm.place("TOWER", tower, links) }
+  for _ in 0..1_500 {
+    storm.take_step(failure_percent)
+    storm.expect_agreement()
+  }
+
+  // A storm in which nothing gets through would show nothing.
+  expect storm.model.delivered > 0
+  expect storm.model.abandoned > 0 or failure_percent == 15
 }

@@ -1,0 +1,141 @@
+// A slow, plain message center, written from NOTES.md and README.md. It calls none of the real
+// one's code, keeps no index, and searches every message to choose each delivery.
+
+data Attempt { id: Int, route: List<Text>, is_in_flight: Bool, is_answered: Bool, ends: Moment }
+
+data Held { id: Int, phone: Text, is_notice: Bool, failures: Int = 0, attempt: Attempt? = none }
+
+pub data Model {
+  now: Moment = Moment.epoch(),
+  parents: Map<Text, Text> = Map(),
+  capacities: Map<Text, Int> = Map(),
+  allowances: Map<Text, Int> = Map(),
+  towers: Map<Text, Text> = Map(),  // By phone.
+  turns: Map<Text, Int> = Map(),
+  held: List<Held> = [],
+  message_count: Int = 0,
+  attempt_count: Int = 0,
+  delivered: Int = 0,
+  abandoned: Int = 0,
+}
+
+pub fn Model.submit(edit self, phone: Str, is_notice: Bool) {
+  @message_count += 1
+  @held.push(Held { id: @message_count, phone, is_notice })
+}
+
+pub fn Model.hang_up(edit self, tower: Str) {
+  @allowances.swap_remove(tower)
+  @towers.retain((_, at) => at != tower)
+}
+
+pub fn Model.call_in(edit self, tower: Str) {
+  @hang_up(tower)
+  @allowances[tower] = 2
+}
+
+pub fn Model.lose(edit self, tower: Str, phone: Str) {
+  if @towers.get(phone) == tower { @towers.swap_remove(phone) }
+}
+
+// Returns whether the answer is accepted.
+pub fn Model.answer(edit self, tower: Str, verb: Str, id: Int) -> Bool {
+  at = @held.find_where(message => message.attempt?.id == id) else return false
+  attempt = @held[at].attempt else return false
+  if attempt.route[0] != tower or attempt.is_answered { return false }
+
+  phone = @held[at].phone
+  if verb == "MISS" or (verb == "FAIL" and @towers.get(phone) != tower) {
+    @lose(tower, phone)
+    @held[at].attempt = none
+    return true
+  }
+
+  if attempt.is_in_flight { @turns.increment(phone) }
+  if verb == "ACK" {
+    if attempt.is_in_flight and @allowances[tower] < @capacities[tower] { @allowances[tower] += 1 }
+    @delivered += 1
+    _ = @held.remove(at)
+  } else if @held[at].failures == 4 {
+    @abandoned += 1
+    _ = @held.remove(at)
+  } else {
+    @held[at].failures += 1
+    @held[at].attempt = Attempt {
+      ..attempt,
+      is_in_flight: false,
+      is_answered: true,
+      ends: @now + 1m,
+    }
+  }
+
+  if not @held.any(message => message.phone == phone) { @turns.swap_remove(phone) }
+  true
+}
+
+pub fn Model.wait(edit self, time: Duration) {
+  @now += time
+  for edit message in @held {
+    attempt = copy message.attempt else continue
+    if attempt.ends > @now { continue }
+
+    message.attempt = none
+    if attempt.is_in_flight {
+      @turns.increment(message.phone)
+      if edit @allowances.get(attempt.route[0]) is some(allowance) {
+        allowance = max(allowance / 2, 1)
+      }
+
+      message.attempt = Attempt { ..attempt, is_in_flight: false, ends: @now + 1m }
+    }
+  }
+}
+
+// Returns the id of each delivery in flight, with its message's id and its tower.
+pub fn Model.in_flight(self) -> List<(Int, Int, Text)> {
+  @held.filter_map(message => {
+    attempt = try message.attempt
+    if attempt.is_in_flight { (attempt.id, message.id, attempt.route[0]) } else { none }
+  })
+}
+
+// Returns the way that a message would go, if it can be sent now.
+fn Model.open_route(self, message: Held) -> List<Text>? {
+  if message.attempt is not none { return none }
+  for other in @held {
+    if other.phone != message.phone { continue }
+    is_ahead = (not other.is_notice, other.id) < (not message.is_notice, message.id)
+    if is_ahead or other.attempt?.is_in_flight == true { return none }
+  }
+
+  var route = List<Text>(), hop: Text = try @towers.get(message.phone)
+  while hop != "-" {
+    load = @held.count(
+      other => other.attempt is some(sent) and sent.is_in_flight and sent.route.has(hop)
+    )
+    if load >= @capacities[hop] or (route.is_empty() and load >= @allowances[hop]) { return none }
+    route.push(hop)
+    hop = @parents[hop]
+  }
+
+  route
+}
+
+pub fn Model.dispatch(edit self) {
+  loop {
+    ready = @held.filter(message => @open_route(message) is not none)
+    best = ready.min_by(
+      message => (not message.is_notice, @turns.get(message.phone) else 0, message.id)
+    ) else return
+    route = @open_route(best) else panic("it's ready")
+    @attempt_count += 1
+    edit chosen = @held.first_where(message => message.id == best.id) else panic("it's held")
+    chosen.attempt = Attempt {
+      id: @attempt_count,
+      route,
+      is_in_flight: true,
+      is_answered: false,
+      ends: @now + 30s,
+    }
+  }
+}
