@@ -6,7 +6,17 @@ import ./protocol { Command }
 import ./reports
 import ./terms { Rejection }
 
-pub fn respond(edit center: Center, edit tx: Tx, client: Client, line: [u8]) -> Text {
+// The lines share one change, so a command that's rejected has to fail before it edits anything.
+pub fn respond_to_all(edit center: Center, edit tx: Tx, client: Client, lines: [List<u8>]) -> Text {
+  var replies = ""
+  for line in lines {
+    replies.add("{respond(edit center, edit tx, client, line)}\n")
+  }
+
+  replies
+}
+
+fn respond(edit center: Center, edit tx: Tx, client: Client, line: [u8]) -> Text {
   run(edit center, edit tx, client, protocol.parse(line)) catch reason { "ERR {reason.name}" }
 }
 

@@ -1,6 +1,8 @@
 // These tests run the real main on a simulated network, disk and clock.
 import tasks
-import server/scenarios { checkpoint, close, move_clock, power_loss, start, wait, write_bytes }
+import server/scenarios {
+  checkpoint, close, move_clock, power_loss, send_sigterm, set_disk_fault, start, wait, write_bytes,
+}
 
 with scenarios
 
@@ -159,5 +161,70 @@ test "setting the clock back doesn't hold up a retry" {
     move_clock(-24h)
     wait(91s)
     expect receive("palo") == "DELIVER 2 1 text {ana} Nanay hi"
+  })
+}
+
+test "lines that arrive together are each answered, up to one that's too long" {
+  with_server(() => {
+    sign_in("gateway", "gateway")
+    lines =
+      "TEXT {ana} x one\nTEXT 0917 x two\nHELP\r\nTEXT {ana} x three\r\n{"x".repeat(4_097)}\nPING"
+    expect send("gateway", lines) == "OK 1\nERR bad\nERR unknown\nOK 2\nBYE long"
+  })
+}
+
+test "an agent that falls silent is dropped, and a shutdown says goodbye to the others" {
+  with_towers(1, () => {
+    wait(100s)
+    expect send("tanauan", "PING") == "OK"
+    wait(30s)
+    expect receive("palo") == "BYE idle"
+
+    since = checkpoint()
+    send_sigterm()
+    expect since.exit_codes() == [0]
+    expect receive("tanauan") == "BYE shutdown"
+  })
+}
+
+test "a text that can't be saved is neither confirmed nor delivered" {
+  with_towers(1, () => {
+    expect send("palo", "REACH {ana}") == "OK"
+    set_disk_fault(:full)
+    expect send("ops", "TEXT {ana} Nanay one") == "BYE unsaved"
+    set_disk_fault(:ok)
+
+    sign_in("gateway", "gateway")
+    expect send("gateway", "TEXT {ana} Nanay two") == "OK 1"
+    expect receive("palo") == "DELIVER 1 1 text {ana} Nanay two"
+  })
+}
+
+// This runs many times, with a crash, a power loss or a bad disk at each write in turn.
+test "whatever fails, a confirmed text still arrives, and an acknowledged one isn't sent again" {
+  set_time_limit(120s)
+  with_towers(1, () => {
+    expect send("ops", "TEXT {ana} Nanay one") == "OK 1"
+    expect send("palo", "REACH {ana}") == "OK\nDELIVER 1 1 text {ana} Nanay one"
+    (submitted, acknowledged) =
+      simulate(() => (send("ops", "TEXT {ana} Nanay two"), send("palo", "ACK 1")))
+
+    // Ana leaves Palo, and any delivery there times out and rests.
+    close("palo")
+    for _ in 0..2 {
+      move_clock(1m)
+      wait(6s)
+    }
+
+    sign_in("again", "tanauan")
+    var bodies = List<Text>(), reply = send("again", "REACH {ana}")
+    while reply.words().list() is ["OK", "DELIVER", id, _, _, _, _, body] {
+      bodies.push(body)
+      reply = send("again", "ACK {id}")
+    }
+
+    expect bodies[..] is [] | ["one"] | ["two"] | ["one", "two"]
+    if submitted == "OK 2" { expect bodies.has("two") }
+    if acknowledged.starts_with("OK") { expect not bodies.has("one") }
   })
 }

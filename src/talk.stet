@@ -12,6 +12,7 @@ import ./protocol
 import ./terms { Name, Rejection }
 
 const max_line_size = 4_096
+const max_batch_size = 500
 
 pub const options: listener.Options = listener.Options {
   idle_timeout: 2m,
@@ -48,10 +49,23 @@ fn serve_client(edit connection: listener.Connection, client: Client) {
   connection.send("OK {client.role.name} {client.name}\n")
   loop {
     connection.mark_idle()
-    line = connection.read_line(max_line_size)
-    reply = changes.apply((center, tx) => commands.respond(edit center, edit tx, client, line))
-    connection.send("{reply}\n")
+    lines = read_batch(edit connection, connection.read_line(max_line_size))
+    replies =
+      changes.apply((center, tx) => commands.respond_to_all(edit center, edit tx, client, lines))
+    connection.send(replies)
   }
+}
+
+// Adds the lines that have already arrived to the first, so that they share one write to the disk.
+fn read_batch(edit connection: listener.Connection, take first: List<u8>) -> List<List<u8>> {
+  var lines: List<List<u8>> = [first]
+  while lines.size < max_batch_size
+      and connection.buffered().find('\n') is some(end)
+      and end <= max_line_size {
+    lines.push(connection.read_line(max_line_size))
+  }
+
+  lines
 }
 
 // However an agent's connection ends, its phones become unreachable.
@@ -82,12 +96,13 @@ fn serve_agent(edit connection: listener.Connection, client: Client) {
 
     connection.mark_idle()
     line = connection.read_line_or(max_line_size, news.key, () => news.is_due()) else continue
-    reply = changes.apply((center, tx) => {
+    lines = read_batch(edit connection, line)
+    replies = changes.apply((center, tx) => {
       if not center.coverage.is_on_call(call.tower, call.id) { fail Rejection.replaced }
-      commands.respond(edit center, edit tx, client, line)
+      commands.respond_to_all(edit center, edit tx, client, lines)
     })
 
-    connection.send("{reply}\n")
+    connection.send(replies)
   }
 }
 
