@@ -1,0 +1,123 @@
+// Drains a large backlog through the built server, over real sockets, after killing it once. Set
+// PHONES_PER_TOWER for a larger storm.
+import exec
+import io
+import net
+import settings
+import server/listener
+
+const link_count = 10
+const link_capacity = 300
+const tower_count = 100
+const texts_per_phone = 5
+
+type Client { socket: net.Conn, connection: listener.Connection }
+
+fn Client.new(port: net.Port, name: Str) -> Client {
+  socket = net.connect("127.0.0.1", port)
+  var client = Client { connection: listener.wrap_outgoing(socket.id(), 1m), socket }
+  _ = client.ask(["HELLO the-secret-token-of-{name}"])
+  client
+}
+
+// Sends commands that all have to succeed, and returns the deliveries that arrive meanwhile.
+fn Client.ask(edit self, commands: [Text]) -> List<Text> {
+  @connection.send(commands.map(command => "{command}\n").join(""))
+  var deliveries = List<Text>(), reply_count = 0
+  while reply_count < commands.size {
+    line = @connection.read_line(4_096).utf8_lossy()
+    match line.cut(' ').0 {
+      "OK" => reply_count += 1
+      "DELIVER" => deliveries.push(line)
+      else => panic("the server said {line}")
+    }
+  }
+
+  deliveries
+}
+
+fn start_server(port: net.Port) -> exec.Child {
+  program = Env.get("PROGRAM") else panic("PROGRAM isn't set")
+  command = exec.any_program(program, [
+    "--listen",
+    "127.0.0.1:{port}",
+    "--data",
+    "data",
+    "--tokens",
+    "tokens",
+    "--timeout",
+    "10m",
+  ])
+  :started(server) = exec.start(command, exec.Start { output: :pipe, error: :inherit })
+    else panic("the server didn't start")
+  if Exec.stream(server, :output)?.next() is none { panic("the server didn't listen") }
+  server
+}
+
+fn phone(tower: Int, number: Int) -> Text { "+639{tower.zero_pad(3)}{number.zero_pad(6)}" }
+
+fn build_backlog(port: net.Port, phones_per_tower: Int) {
+  var ops = Client(port, "ops")
+  _ = ops.ask(List.filled_by(link_count, link => "LINK link-{link} - {link_capacity}"))
+  for tower in 0..tower_count {
+    _ = ops.ask(["TOWER tower-{tower} link-{tower % link_count} 100"])
+    for text in 0..texts_per_phone {
+      _ = ops.ask(List.filled_by(phones_per_tower, i => "TEXT {phone(tower, i)} Nanay {text}"))
+    }
+  }
+}
+
+// In each round, every agent collects its deliveries before any acknowledges one, so all that
+// they hold were in flight together.
+fn drain(port: net.Port, phones_per_tower: Int) {
+  var agents = List<Client>(), holding = List<List<Text>>(), received = Map<Text, Int>()
+  for tower in 0..tower_count {
+    agents.push(Client(port, "tower-{tower}"))
+    holding.push(
+      agents[tower].ask(List.filled_by(phones_per_tower, i => "REACH {phone(tower, i)}"))
+    )
+  }
+
+  var left = tower_count * phones_per_tower * texts_per_phone
+  while left > 0 {
+    var loads = [0; link_count]
+    for tower in 0..tower_count {
+      holding[tower].append(agents[tower].ask(["PING"]))
+      loads[tower % link_count] += holding[tower].size
+    }
+
+    if loads.any(load => load > link_capacity) { panic("a link was overloaded") }
+    left -= loads.sum()
+    for tower in 0..tower_count {
+      answers = holding[tower].map(line => receive(edit received, line))
+      holding[tower] = agents[tower].ask(answers)
+    }
+  }
+}
+
+// Records a delivery, and returns its acknowledgment. A text's body is its place in line.
+fn receive(edit received: Map<Text, Int>, line: Str) -> Text {
+  [_, id, _, _, to, _, body] = line.words().list() else panic("a delivery was malformed")
+  if body.to_int() != (received.get(to) else 0) { panic("a text came twice or out of order") }
+  received.increment(to)
+  "ACK {id}"
+}
+
+fn main() {
+  port = settings.port("PORT") else panic("PORT isn't set")
+  phones_per_tower = settings.int("PHONES_PER_TOWER", 1, 50_000) else 200
+  names = List.filled_by(tower_count, tower => "tower-{tower}")
+  io.save(
+    "tokens",
+    names.map(name => "{name} 0 the-secret-token-of-{name}\n").join("")
+      + "ops 2 the-secret-token-of-ops\n",
+  )
+
+  first = start_server(port)
+  build_backlog(port, phones_per_tower)
+  _ = exec.stop(first, :kill, 10s)
+
+  second = start_server(port)
+  drain(port, phones_per_tower)
+  if exec.stop(second, :term, 30s) is not :exited(0) { panic("the server didn't stop cleanly") }
+}
