@@ -47,9 +47,9 @@ test "what doesn't fit in one batch is left for the timer" {
     _ = center.submit(phone(i), Message { kind: :text, sender: "x", body: "hi" })
   }
 
-  center.dispatch(Moment.epoch())
+  _ = center.dispatch(Moment.epoch())
   expect center.needs_tending(timing, Moment.epoch())
-  center.dispatch(Moment.epoch())
+  _ = center.dispatch(Moment.epoch())
   expect not center.needs_tending(timing, Moment.epoch())
   expect center.deliveries.latest.size() == batch_size + 1
 }

@@ -1,14 +1,24 @@
 // The one way to change the stored center.
+import tasks
 import server/rules
 import server/saved_state
 import ./center { Center, database }
 
+const news = tasks.Notify.new()
+
+// Is woken when there may be something to tell a tower's agent. `database.watch` would wake every
+// agent at every save, which swamps the server once there are thousands.
+pub fn news_for(tower: Str) -> tasks.Notify { news.derive_from_text(tower) }
+
 // Applies an event and starts the deliveries that it made possible, and returns once both are on
-// disk.
+// disk. If the task is stopped before it wakes their agents, they time out and are retried.
 pub fn apply<T: Copy + Owned, E: Copy + Owned>(event: saved_state.Edit<Center, T, E>) -> T {
-  database.change(rules.no_caller(), (center, tx) => {
-    outcome = event(edit center, edit tx)
-    center.dispatch(tx.now)
-    outcome
+  (outcome, towers) = database.change(rules.no_caller(), (center, tx) => {
+    value = event(edit center, edit tx)
+    (value, center.dispatch(tx.now))
   })
+
+  for tower in towers { news_for(tower).wake_all() }
+
+  outcome
 }

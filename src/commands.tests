@@ -14,7 +14,7 @@ type Bench { center: Center = Center(), now: Moment = Moment.epoch() }
 fn Bench.send(edit self, client: Client, line: Str) -> Text {
   var tx = saved_state.fake_tx("", @now)
   reply = respond(edit @center, edit tx, client, line)
-  @center.dispatch(@now)
+  _ = @center.dispatch(@now)
   reply
 }
 
@@ -29,7 +29,7 @@ fn Bench.agent(edit self, tower: Str, line: Str) -> Text {
 fn Bench.wait(edit self, time: Duration) {
   @now += time
   @center.tend(timing, @now)
-  @center.dispatch(@now)
+  _ = @center.dispatch(@now)
 }
 
 // Returns the bodies of the messages in flight, in the order that they were sent.
@@ -325,7 +325,7 @@ fn Storm.take_step(edit self, failure_percent: Int) {
 }
 
 fn Storm.expect_agreement(edit self) {
-  @bench.center.dispatch(@bench.now)
+  _ = @bench.center.dispatch(@bench.now)
   @model.dispatch()
   rows = @bench.center.deliveries.latest.all().to_list().filter(row => row.1.stage is :in_flight)
   in_flight = rows.map(((message, delivery)) => (delivery.id, message.id, delivery.tower))

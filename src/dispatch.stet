@@ -2,20 +2,20 @@
 // has to refresh that phone or node, or the lineup goes stale.
 part of center
 
-// Starts deliveries, best first, until there's no room for any that are waiting. If that's more
-// than a batch, `needs_tending` stays true.
-pub fn Center.dispatch(edit self, now: Moment) {
+// Starts deliveries, best first, until there's no room for any that are waiting, and returns their
+// towers. If there's room for more than a batch, `needs_tending` stays true.
+pub fn Center.dispatch(edit self, now: Moment) -> Set<Text> {
+  var towers = Set<Text>()
   for _ in 0..batch_size {
-    best = @lineup.best_at(root) else return
-    @start_delivery(best.message, now)
+    message = @lineup.best_at(root)?.message else break
+    tower = @coverage.tower_of(message.phone) else panic("only a reachable phone makes an offer")
+    route = @network.route_to(tower)
+    @deliveries.start(message, tower, route, now)
+    @refresh_route(message.phone, route)
+    towers.add(tower)
   }
-}
 
-fn Center.start_delivery(edit self, message: MessageKey, now: Moment) {
-  tower = @coverage.tower_of(message.phone) else panic("only a reachable phone makes an offer")
-  route = @network.route_to(tower)
-  @deliveries.start(message, tower, route, now)
-  @refresh_route(message.phone, route)
+  towers
 }
 
 // A phone is sent one message at a time, and only its first, which keeps its texts in order.

@@ -86,16 +86,14 @@ fn serve_agent(edit connection: listener.Connection, client: Client) {
     center.deliveries.last_id
   })
 
+  news = changes.news_for(call.tower)
+  news.wake_all()  // An earlier call has to learn that it was replaced.
   connection.send("OK tower {call.tower}\n")
   loop {
     send_deliveries(edit connection, call, edit last_sent)
-    news = database.watch(center => {
-      not center.coverage.is_on_call(call.tower, call.id)
-        or center.deliveries.next_at(call.tower, last_sent) is not none
-    })
-
     connection.mark_idle()
-    line = connection.read_line_or(max_line_size, news.key, () => news.is_due()) else continue
+    line =
+      connection.read_line_or(max_line_size, news, () => has_news(call, last_sent)) else continue
     lines = read_batch(edit connection, line)
     replies = changes.apply((center, tx) => {
       if not center.coverage.is_on_call(call.tower, call.id) { fail Rejection.replaced }
@@ -104,6 +102,12 @@ fn serve_agent(edit connection: listener.Connection, client: Client) {
 
     connection.send(replies)
   }
+}
+
+fn has_news(call: Call, last_sent: DeliveryId) -> Bool {
+  center = database.state()
+  not center.coverage.is_on_call(call.tower, call.id)
+    or center.deliveries.next_at(call.tower, last_sent) is not none
 }
 
 fn send_deliveries(edit connection: listener.Connection, call: Call, edit last_sent: DeliveryId) {
