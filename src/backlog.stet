@@ -15,6 +15,15 @@ pub table Kind | priority: Int {
 pub data MessageKey { phone: Phone, priority: Int, id: MessageId }
 pub MessageKey is Ordered
 
+// All of a phone's keys, and no others, lie from its first key through its last.
+pub fn first_key(phone: Phone) -> MessageKey {
+  MessageKey { phone, priority: Int.min_value(), id: Int.min_value() }
+}
+
+pub fn last_key(phone: Phone) -> MessageKey {
+  MessageKey { phone, priority: Int.max_value(), id: Int.max_value() }
+}
+
 const max_retries = 4
 
 pub type Retries = Int where 0 <= it <= max_retries
@@ -42,9 +51,7 @@ pub fn Backlog.add(edit self, phone: Phone, take message: Message) -> MessageId 
 
 // Returns a phone's messages: its notices and then its texts, each from oldest to newest.
 pub fn Backlog.queue_of(self, phone: Phone) -> store.Iter<MessageKey, Message> {
-  first = MessageKey { phone, priority: Int.min_value(), id: Int.min_value() }
-  last = MessageKey { phone, priority: Int.max_value(), id: Int.max_value() }
-  @messages.all().from(first).through(last)
+  @messages.all().from(first_key(phone)).through(last_key(phone))
 }
 
 pub fn Backlog.next_for(self, phone: Phone) -> MessageKey? {

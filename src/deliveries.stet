@@ -1,6 +1,6 @@
 // The attempts to deliver messages, and the load that they put on the network.
 import server/store
-import ./backlog { MessageKey }
+import ./backlog { first_key, last_key, MessageKey }
 import ./terms { Phone }
 
 // Each attempt has a new id, so an answer to one can't be taken for an answer to the next.
@@ -25,7 +25,6 @@ data DeliveryIndexes {
   resting_since: store.Index<Moment>,
   in_flight_at: store.Index<(Text, DeliveryId)>,
   in_flight_through: store.Index<Text>,
-  in_flight_to: store.Index<Phone>,
 }
 
 DeliveryIndexes is store.Indexes<MessageKey, Delivery> {
@@ -35,7 +34,6 @@ DeliveryIndexes is store.Indexes<MessageKey, Delivery> {
 
     @in_flight_since.add(delivery.since)
     @in_flight_at.add((delivery.tower, delivery.id))
-    @in_flight_to.add(message.phone)
     for hop in delivery.route { @in_flight_through.add(hop) }
   }
 }
@@ -44,6 +42,7 @@ DeliveryIndexes is store.Indexes<MessageKey, Delivery> {
 pub type Deliveries {
   pub readonly latest: store.Table<MessageKey, Delivery, store.InMemory, DeliveryIndexes> =
     store.Table(),
+  loads: store.Table<Text, Size> = store.Table(),
   pub readonly last_id: DeliveryId = 0,
 }
 
@@ -51,12 +50,24 @@ pub Deliveries is store.Tables
 
 pub fn Deliveries.new() -> Deliveries { Deliveries {} }
 
-pub fn Deliveries.load_on(self, node: Str) -> Int {
-  @latest.count_by(it => it.in_flight_through, node)
+pub fn Deliveries.load_on(self, node: Str) -> Int { @loads.get(node) else 0 }
+
+// Recounts the load on each node whose deliveries differ from `before`. Inside a change, counting
+// is too slow for `load_on` to do it.
+pub fn Deliveries.loads_add_up(self, before: Deliveries) -> Bool {
+  var nodes = Set<Text>()
+  _ = @latest.all_changes(before.latest, (_, earlier, later) => {
+    if earlier is some(delivery) { nodes.extend(delivery.route) }
+    if later is some(delivery) { nodes.extend(delivery.route) }
+    true
+  })
+
+  nodes.all(node => @load_on(node) == @latest.count_by(it => it.in_flight_through, node))
 }
 
 pub fn Deliveries.in_flight_to(self, phone: Phone) -> Int {
-  @latest.count_by(it => it.in_flight_to, phone)
+  attempts = @latest.all().from(first_key(phone)).through(last_key(phone)).values()
+  attempts.count(delivery => delivery.stage is :in_flight)
 }
 
 pub fn Deliveries.find(self, tower: Str, id: DeliveryId) -> (MessageKey, Delivery)? {
@@ -96,6 +107,8 @@ pub fn Deliveries.start(
   take route: List<Text>,
   now: Moment,
 ) {
+  for hop in route { @loads.put(hop, @load_on(hop) + 1) }
+
   @last_id += 1
   @latest.insert(message, Delivery { id: @last_id, tower, route, stage: :in_flight, since: now })
 }
@@ -103,6 +116,7 @@ pub fn Deliveries.start(
 pub fn Deliveries.rest(edit self, message: MessageKey, stage: Stage, now: Moment) {
   require stage is not :in_flight
 
+  @unload(message)
   _ = @latest.update(message, delivery => {
     delivery.stage = stage
     delivery.since = now
@@ -113,4 +127,13 @@ pub fn Deliveries.restart_wait(edit self, message: MessageKey, now: Moment) {
   _ = @latest.update(message, delivery => { delivery.since = now })
 }
 
-pub fn Deliveries.remove(edit self, message: MessageKey) { @latest.remove(message) }
+pub fn Deliveries.remove(edit self, message: MessageKey) {
+  @unload(message)
+  @latest.remove(message)
+}
+
+fn Deliveries.unload(edit self, message: MessageKey) {
+  delivery = @latest.get(message) else panic("only a delivery that was started can end")
+  if delivery.stage is not :in_flight { return }
+  for hop in delivery.route { @loads.put(hop, @load_on(hop) - 1) }
+}

@@ -5,6 +5,11 @@ part of center
 pub Center is saved_state.Stored {
   fn rules(before: Center, after: Center, edit tx: saved_state.Tx) {
     tx.guard_rule(
+      "a node's load is the number of deliveries in flight through it",
+      after.deliveries.loads_add_up(before.deliveries),
+    )
+
+    tx.guard_rule(
       "a new delivery fits every link on its way",
       all_started(before, after, (_, delivery) => fits_network(after, delivery)),
     )
