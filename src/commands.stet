@@ -8,6 +8,9 @@ import ./terms { Rejection }
 
 // The lines share one change, so a command that's rejected has to fail before it edits anything.
 pub fn respond_to_all(edit center: Center, edit tx: Tx, client: Client, lines: [List<u8>]) -> Text {
+  // The store's last reserve is for notices and for draining, and not for more texts.
+  if lines.all(line => protocol.submitted_kind(line) != :text) { tx.allow_when_full() }
+
   var replies = ""
   for line in lines {
     replies.add("{respond(edit center, edit tx, client, line)}\n")

@@ -28,6 +28,17 @@ pub fn Command.is_open_to(self, role: Role) -> Bool {
   }
 }
 
+// Returns the kind of message that a line submits, going by its first word alone.
+pub fn submitted_kind(line: [u8]) -> Kind? {
+  if line.starts_with("TEXT ") {
+    :text
+  } else if line.starts_with("NOTICE ") {
+    :notice
+  } else {
+    none
+  }
+}
+
 pub fn parse(line: [u8]) -> Command {
   text = line.utf8() else fail Rejection.bad
   (verb, rest) = text.cut(' ')

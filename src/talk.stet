@@ -1,9 +1,12 @@
 // Handles one connection. Nothing is sent to a client until the change behind it is on disk.
 import error
 import net
+import runtime
+import server/config
 import server/listener
 import ./access { Client, Roster }
 import ./center { database }
+import ./backlog { Kind }
 import ./changes
 import ./commands
 import ./coverage { CallId }
@@ -50,18 +53,36 @@ fn serve_client(edit connection: listener.Connection, client: Client) {
   loop {
     connection.mark_idle()
     lines = read_batch(edit connection, connection.read_line(max_line_size))
+
+    // This ends the connection, so that a later text can't overtake one that was refused.
+    if protocol.submitted_kind(lines[0]) is some(kind) and not has_room_for(kind) {
+      fail Rejection.full
+    }
+
     replies =
       changes.apply((center, tx) => commands.respond_to_all(edit center, edit tx, client, lines))
     connection.send(replies)
   }
 }
 
+// Draining needs memory too, so a backlog that filled it could never be delivered. The library's
+// test fails at 70% of the memory limit, so these margins stop texts at 50% and notices at 60%.
+fn has_room_for(kind: Kind) -> Bool {
+  limit = runtime.read(:memory_limit) else return config.has_memory_for_growth()
+  config.has_memory_for_growth(match kind {
+    :text => limit / 5
+    :notice => limit / 10
+  })
+}
+
 // Adds the lines that have already arrived to the first, so that they share one write to the disk.
+// Each kind of message gets batches of its own, so that it can be refused when there's no room.
 fn read_batch(edit connection: listener.Connection, take first: List<u8>) -> List<List<u8>> {
+  kind = protocol.submitted_kind(first)
   var lines: List<List<u8>> = [first]
-  while lines.size < max_batch_size
-      and connection.buffered().find('\n') is some(end)
-      and end <= max_line_size {
+  while lines.size < max_batch_size {
+    end = connection.buffered().find('\n') else break
+    if end > max_line_size or protocol.submitted_kind(connection.buffered()) != kind { break }
     lines.push(connection.read_line(max_line_size))
   }
 
@@ -72,7 +93,10 @@ fn read_batch(edit connection: listener.Connection, take first: List<u8>) -> Lis
 unique type Call { tower: Name, id: CallId } cleanup hang_up(tower, id)
 
 fn hang_up(tower: Name, call: CallId) {
-  changes.apply((center, _) => center.hang_up(tower, call)) catch e {
+  changes.apply((center, tx) => {
+    tx.allow_when_full()
+    center.hang_up(tower, call)
+  }) catch e {
     Log.line("can't record that {tower} hung up: {e}")
   }
 }
@@ -81,7 +105,8 @@ fn serve_agent(edit connection: listener.Connection, client: Client) {
   call = Call { tower: client.name, id: Random.below(1 << 62) }
 
   // What was started before this call isn't sent again, since it may still be on its way.
-  var last_sent = changes.apply((center, _) => {
+  var last_sent = changes.apply((center, tx) => {
+    tx.allow_when_full()
     center.call_in(call.tower, call.id)
     center.deliveries.last_id
   })

@@ -20,6 +20,7 @@ pub fn run(timing: Timing) {
 fn catch_up(timing: Timing) {
   loop {
     has_more = changes.apply((center, tx) => {
+      tx.allow_when_full()
       center.tend(timing, tx.now)
       center.needs_tending(timing, tx.now)
     })
