@@ -4,6 +4,7 @@ must not panic
 
 import ./terms { Capacity }
 
+// A tower with no allowance could never succeed, and so could never earn one.
 pub type Allowance = Int where it >= 1
 
 pub const initial: Allowance = 2
@@ -16,9 +17,6 @@ pub fn after_success(allowance: Allowance, capacity: Capacity) -> Allowance {
 
 pub fn after_timeout(allowance: Allowance) -> Allowance {
   claim result < allowance or result == 1
-
-  // A tower with no allowance could never succeed, and so could never earn one.
-  claim result >= 1
 
   max(allowance / 2, 1)
 }

@@ -11,18 +11,9 @@ pub table Kind | priority: Int {
   text         | 1
 }
 
-// A phone's messages sort in the order that it should get them.
-pub data MessageKey { phone: Phone, priority: Int, id: MessageId }
-pub MessageKey is Ordered
-
-// All of a phone's keys, and no others, lie from its first key through its last.
-pub fn first_key(phone: Phone) -> MessageKey {
-  MessageKey { phone, priority: Int.min_value(), id: Int.min_value() }
-}
-
-pub fn last_key(phone: Phone) -> MessageKey {
-  MessageKey { phone, priority: Int.max_value(), id: Int.max_value() }
-}
+// A message's phone, priority and id, so a phone's messages sort in the order that it should get
+// them.
+pub type MessageKey = (Phone, Int, MessageId)
 
 const max_retries = 4
 
@@ -43,19 +34,28 @@ pub Backlog is store.Tables
 
 pub fn Backlog.new() -> Backlog { Backlog {} }
 
+pub spec fn Backlog.keeps_all_of(self, earlier: Backlog) -> Bool {
+  every key: MessageKey {
+    if earlier.messages.row(key) is some(message) { @messages.row(key) == message }
+  }
+}
+
 pub fn Backlog.add(edit self, phone: Phone, take message: Message) -> MessageId {
   @accepted += 1
-  @messages.insert(MessageKey { phone, priority: message.kind.priority, id: @accepted }, message)
+  @messages.insert((phone, message.kind.priority, @accepted), message)
   @accepted
 }
 
-// Returns a phone's messages: its notices and then its texts, each from oldest to newest.
-pub fn Backlog.queue_of(self, phone: Phone) -> store.Iter<MessageKey, Message> {
-  @messages.all().from(first_key(phone)).through(last_key(phone))
-}
-
+// Returns the phone's oldest notice, or else its oldest text.
 pub fn Backlog.next_for(self, phone: Phone) -> MessageKey? {
-  @queue_of(phone).limit(1).keys().first()
+  claim if result is some(next) { next.0 == phone and @messages.row(next) is not none }
+
+  // No message of the phone's is overlooked, or overtaken by a less urgent or a newer one.
+  claim every key: MessageKey {
+    if key.0 == phone and @messages.row(key) is not none { result is some(next) and next <= key }
+  }
+
+  @messages.all().under(phone).limit(1).keys().first()
 }
 
 pub fn Backlog.message(self, key: MessageKey) -> Message {
@@ -86,6 +86,7 @@ pub fn Backlog.record_failure(edit self, key: MessageKey) -> Fate {
 }
 
 fn Backlog.remove(edit self, key: MessageKey) {
+  (phone, _, _) = key
   @messages.remove(key)
-  if @next_for(key.phone) is none { @turns.remove(key.phone) }
+  if @next_for(phone) is none { @turns.remove(phone) }
 }

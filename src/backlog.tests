@@ -9,8 +9,8 @@ test "a phone's next message is its oldest notice, or else its oldest text" {
   expect backlog.next_for(ana) is none
 
   for _ in 0..2 { _ = backlog.add(ana, message(:text)) }
-  expect backlog.next_for(ana)?.id == 2
+  expect backlog.next_for(ana) == (ana, 1, 2)
 
   for _ in 0..2 { _ = backlog.add(ana, message(:notice)) }
-  expect backlog.next_for(ana)?.id == 4
+  expect backlog.next_for(ana) == (ana, 0, 4)
 }

@@ -15,6 +15,7 @@ const batch_size = 1_000
 
 pub data Timing { timeout: Duration, retry_delay: Duration }
 
+// Only `answer` can remove a message or spend a retry. Every other event claims to keep them all.
 pub type Center {
   pub readonly backlog: Backlog = Backlog(),
   pub readonly network: Network = Network(),
@@ -32,6 +33,8 @@ pub fn Center.new() -> Center { Center {} }
 // ## Messages
 
 pub fn Center.submit(edit self, phone: Phone, take message: Message) -> MessageId {
+  claim @backlog.keeps_all_of(old @backlog)
+
   id = @backlog.add(phone, message)
   @refresh_phone(phone)
   id
@@ -40,11 +43,15 @@ pub fn Center.submit(edit self, phone: Phone, take message: Message) -> MessageI
 // ## The network
 
 pub fn Center.place(edit self, name: Name, take node: Node) {
+  claim @backlog.keeps_all_of(old @backlog)
+
   @network.place(name, node)
   @refresh_node(name)
 }
 
 pub fn Center.set_capacity(edit self, name: Name, capacity: Capacity) {
+  claim @backlog.keeps_all_of(old @backlog)
+
   node = @network.nodes.get(name) else fail Rejection.missing
   @place(name, Node { ..node, capacity })
 }
@@ -53,6 +60,8 @@ pub fn Center.set_capacity(edit self, name: Name, capacity: Capacity) {
 
 // A new call replaces the tower's last one, whose connection may have died without a word.
 pub fn Center.call_in(edit self, tower: Name, call: CallId) {
+  claim @backlog.keeps_all_of(old @backlog)
+
   node = @network.nodes.get(tower) else fail Rejection.missing
   if node.kind is not :tower { fail Rejection.kind }
   @disconnect(tower)
@@ -60,6 +69,8 @@ pub fn Center.call_in(edit self, tower: Name, call: CallId) {
 }
 
 pub fn Center.hang_up(edit self, tower: Name, call: CallId) {
+  claim @backlog.keeps_all_of(old @backlog)
+
   if @coverage.is_on_call(tower, call) { @disconnect(tower) }
 }
 
@@ -68,11 +79,15 @@ fn Center.disconnect(edit self, tower: Name) {
 }
 
 pub fn Center.reach(edit self, tower: Name, phones: [Phone]) {
+  claim @backlog.keeps_all_of(old @backlog)
+
   @coverage.reach(tower, phones)
   for phone in phones { @refresh_phone(phone) }
 }
 
 pub fn Center.lose(edit self, tower: Name, phones: [Phone]) {
+  claim @backlog.keeps_all_of(old @backlog)
+
   for phone in phones {
     @coverage.lose(tower, phone)
     @refresh_phone(phone)
@@ -91,34 +106,57 @@ pub fn Center.answer(
   id: DeliveryId,
   answer: Answer,
 ) {
+  // An answer only touches a message that this tower was sent, in this delivery. Unless it arrived,
+  // that takes a failure while the tower reaches its phone.
+  claim every key: MessageKey {
+    if @backlog.messages.row(key) != (old @backlog).messages.row(key) {
+      (old @deliveries).latest.row(key) is some(sent)
+        and sent.id == id
+        and sent.tower == tower
+        and (answer is :delivered
+          or (answer is :failed and (old @coverage).tower_of(key.0) == tower))
+    }
+  }
+
+  // A message that hasn't arrived is never dropped while it has a retry, and loses one at most.
+  claim every key: MessageKey {
+    if answer is not :delivered
+        and (old @backlog).messages.row(key) is some(was)
+        and was.retries_left > 0 {
+      @backlog.messages.row(key) is some(kept) and kept.retries_left >= was.retries_left - 1
+    }
+  }
+
   (message, delivery) = @deliveries.find(tower, id) else fail Rejection.stale
   if delivery.stage is :failed { fail Rejection.stale }
+
+  (phone, _, _) = message
 
   // A late answer's turn was counted when it timed out.
   is_in_time = delivery.stage is :in_flight
   match answer {
     :delivered => {
       if is_in_time {
-        @backlog.count_turn(message.phone)
+        @backlog.count_turn(phone)
         @coverage.record_success(tower, @network.node(tower).capacity)
       }
 
       @deliveries.remove(message)
       @backlog.record_delivery(message)
     }
-    :failed if @coverage.tower_of(message.phone) == tower => {
-      if is_in_time { @backlog.count_turn(message.phone) }
+    :failed if @coverage.tower_of(phone) == tower => {
+      if is_in_time { @backlog.count_turn(phone) }
       @retry_or_abandon(edit tx, message)
     }
 
     // A failure doesn't count if the phone had left the tower, since that may be what caused it.
     :failed | :unreachable => {
-      @coverage.lose(tower, message.phone)
+      @coverage.lose(tower, phone)
       @deliveries.remove(message)
     }
   }
 
-  @refresh_route(message.phone, delivery.route)
+  @refresh_route(phone, delivery.route)
 }
 
 fn Center.retry_or_abandon(edit self, edit tx: saved_state.Tx, message: MessageKey) {
@@ -126,17 +164,19 @@ fn Center.retry_or_abandon(edit self, edit tx: saved_state.Tx, message: MessageK
     :kept => @deliveries.rest(message, :failed, tx.now)
     :abandoned => {
       @deliveries.remove(message)
-      tx.log_after_commit("message {message.id} is out of retries, and was abandoned")
+      (_, _, id) = message
+      tx.log_after_commit("message {id} is out of retries, and was abandoned")
     }
   }
 }
 
 // A timeout costs the phone a turn, or a few silent phones could keep a tower to themselves.
 fn Center.time_out(edit self, message: MessageKey, delivery: Delivery, now: Moment) {
+  (phone, _, _) = message
   @deliveries.rest(message, :timed_out, now)
   @coverage.record_timeout(delivery.tower)
-  @backlog.count_turn(message.phone)
-  @refresh_route(message.phone, delivery.route)
+  @backlog.count_turn(phone)
+  @refresh_route(phone, delivery.route)
 }
 
 // ## Time
@@ -150,13 +190,16 @@ pub fn Center.needs_tending(self, timing: Timing, now: Moment) -> Bool {
 
 // Ends a batch of the waits that are over.
 pub fn Center.tend(edit self, timing: Timing, now: Moment) {
+  claim @backlog.keeps_all_of(old @backlog)
+
   for (message, delivery) in @deliveries.in_flight_since(now - timing.timeout, batch_size) {
     @time_out(message, delivery, now)
   }
 
   for message in @deliveries.resting_since(now - timing.retry_delay, batch_size) {
+    (phone, _, _) = message
     @deliveries.remove(message)
-    @refresh_phone(message.phone)
+    @refresh_phone(phone)
   }
 
   // Otherwise, setting the clock back a day would leave links blocked for a day.

@@ -21,7 +21,7 @@ fn rule_broken_by(ids: [MessageId], link_capacity: Capacity) -> Text {
   before = waiting_center(link_capacity)
   var after = copy before, tx = saved_state.fake_tx("", Moment.epoch())
   for id in ids {
-    message = MessageKey { phone: phone((id - 1) % 4), priority: 1, id }
+    message = (phone((id - 1) % 4), 1, id)
     after.deliveries.start(message, "palo", ["palo", "leyte"], tx.now)
   }
 

@@ -328,7 +328,7 @@ fn Storm.expect_agreement(edit self) {
   _ = @bench.center.dispatch(@bench.now)
   @model.dispatch()
   rows = @bench.center.deliveries.latest.all().to_list().filter(row => row.1.stage is :in_flight)
-  in_flight = rows.map(((message, delivery)) => (delivery.id, message.id, delivery.tower))
+  in_flight = rows.map((((_, _, id), delivery)) => (delivery.id, id, delivery.tower))
   expect in_flight.sorted() == @model.in_flight().sorted()
   expect @bench.operator("TOTALS")
     == "OK held={@model.held.size} delivered={@model.delivered} abandoned={@model.abandoned}"

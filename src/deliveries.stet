@@ -1,6 +1,6 @@
 // The attempts to deliver messages, and the load that they put on the network.
 import server/store
-import ./backlog { first_key, last_key, MessageKey }
+import ./backlog { MessageKey }
 import ./terms { Phone }
 
 // Each attempt has a new id, so an answer to one can't be taken for an answer to the next.
@@ -29,6 +29,10 @@ data DeliveryIndexes {
 
 DeliveryIndexes is store.Indexes<MessageKey, Delivery> {
   fn add_keys(edit self, message: MessageKey, delivery: Delivery) {
+    claim every key: (Text, DeliveryId) {
+      @by_tower.has(key) == ((old @by_tower).has(key) or key == (delivery.tower, delivery.id))
+    }
+
     @by_tower.add_unique((delivery.tower, delivery.id))
     if delivery.stage is not :in_flight { return @resting_since.add(delivery.since) }
 
@@ -66,11 +70,15 @@ pub fn Deliveries.loads_add_up(self, before: Deliveries) -> Bool {
 }
 
 pub fn Deliveries.in_flight_to(self, phone: Phone) -> Int {
-  attempts = @latest.all().from(first_key(phone)).through(last_key(phone)).values()
+  attempts = @latest.all().under(phone).values()
   attempts.count(delivery => delivery.stage is :in_flight)
 }
 
 pub fn Deliveries.find(self, tower: Str, id: DeliveryId) -> (MessageKey, Delivery)? {
+  claim if result is some((message, delivery)) {
+    @latest.row(message) == delivery and delivery.tower == tower and delivery.id == id
+  }
+
   @latest.find(it => it.by_tower, (tower, id))
 }
 

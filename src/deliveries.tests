@@ -1,5 +1,5 @@
 test "a load that drifts from its deliveries is noticed" {
-  message = MessageKey { phone: "+639170000001", priority: 1, id: 1 }
+  message: MessageKey = ("+639170000001", 1, 1)
   before = Deliveries()
   var after = copy before
   after.start(message, "palo", ["palo", "leyte"], Moment.epoch())

@@ -5,13 +5,16 @@ part of center
 // Starts deliveries, best first, until there's no room for any that are waiting, and returns their
 // towers. If there's room for more than a batch, `needs_tending` stays true.
 pub fn Center.dispatch(edit self, now: Moment) -> Set<Text> {
+  claim @backlog.keeps_all_of(old @backlog)
+
   var towers = Set<Text>()
   for _ in 0..batch_size {
     message = @lineup.best_at(root)?.message else break
-    tower = @coverage.tower_of(message.phone) else panic("only a reachable phone makes an offer")
+    (phone, _, _) = message
+    tower = @coverage.tower_of(phone) else panic("only a reachable phone makes an offer")
     route = @network.route_to(tower)
     @deliveries.start(message, tower, route, now)
-    @refresh_route(message.phone, route)
+    @refresh_route(phone, route)
     towers.add(tower)
   }
 
@@ -42,6 +45,8 @@ fn Center.refresh_phone(edit self, phone: Phone) {
 
 fn Center.refresh_node(edit self, name: Str) {
   if name == root { return }
+
+  // allow(may-not-terminate): it climbs a tree, whose depth `Network.place` limits.
   for parent in @lineup.set_offer(name, @node_offer(name)) { @refresh_node(parent) }
 }
 

@@ -14,8 +14,8 @@ data OfferIndexes { rank: store.Index<(Text, Int, Int, Int)> }
 OfferIndexes is store.Indexes<Text, Offer> {
   // Notices go first, then the phones that have had the fewest turns, and then older messages.
   fn add_keys(edit self, _source: Text, offer: Offer) {
-    message = offer.candidate.message
-    @rank.add((offer.to, message.priority, offer.candidate.turns, message.id))
+    (_, priority, id) = offer.candidate.message
+    @rank.add((offer.to, priority, offer.candidate.turns, id))
   }
 }
 

@@ -1,15 +1,12 @@
 fn offer(to: Str, priority: Int, turns: Int, id: Int) -> Offer {
-  Offer {
-    to,
-    candidate: Candidate { message: MessageKey { phone: "+639170000001", priority, id }, turns },
-  }
+  Offer { to, candidate: Candidate { message: ("+639170000001", priority, id), turns } }
 }
 
 test "offers rank by priority, then by turns, and then by age" {
   var lineup = Lineup()
   for (priority, turns, id) in [(1, 1, 2), (1, 1, 1), (1, 0, 3), (0, 9, 4)] {
     _ = lineup.set_offer("+{id}", offer("palo", priority, turns, id))
-    expect lineup.best_at("palo")?.message.id == id
+    expect lineup.best_at("palo")?.message.2 == id
   }
 
   expect lineup.best_at("pal") is none

@@ -68,5 +68,7 @@ fn Network.check_parent(self, name: Name, parent: Str) {
 // Counts the nodes on the longest way down from this one, including itself.
 fn Network.height(self, name: Str) -> Int {
   children = @nodes.all_with_key(it => it.parent, name).keys()
+
+  // allow(may-not-terminate): `check_parent` rules out cycles, and limits the depth.
   1 + (children.map(child => @height(child)).max() else 0)
 }

@@ -90,5 +90,6 @@ fn parse_phones(arguments: Str) -> List<Phone>? {
 }
 
 pub fn delivery_line(id: DeliveryId, key: MessageKey, message: Message) -> Text {
-  "DELIVER {id} {key.id} {message.kind.name} {key.phone} {message.sender} {message.body}"
+  (phone, _, message_id) = key
+  "DELIVER {id} {message_id} {message.kind.name} {phone} {message.sender} {message.body}"
 }

@@ -3,7 +3,7 @@ import ./center { Center }
 import ./terms { Name, Phone, Rejection }
 
 pub fn on_phone(center: Center, phone: Phone) -> Text {
-  "held={center.backlog.queue_of(phone).count()} tower={center.coverage.tower_of(phone) else "-"}"
+  "held={center.backlog.messages.count_under(phone)} tower={center.coverage.tower_of(phone) else "-"}"
 }
 
 pub fn on_node(center: Center, name: Name) -> Text {

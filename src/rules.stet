@@ -24,15 +24,15 @@ pub Center is saved_state.Stored {
     tx.guard_rule(
       "a phone is only sent its first message, and one at a time",
       all_started(before, after, (message, _) => {
-        after.backlog.next_for(message.phone) == message
-          and after.deliveries.in_flight_to(message.phone) == 1
+        (phone, _, _) = message
+        after.backlog.next_for(phone) == message and after.deliveries.in_flight_to(phone) == 1
       }),
     )
 
     tx.guard_rule(
       "a phone is only sent a message through the tower that reaches it",
-      all_started(before, after, (message, delivery) => {
-        after.coverage.tower_of(message.phone) == delivery.tower
+      all_started(before, after, ((phone, _, _), delivery) => {
+        after.coverage.tower_of(phone) == delivery.tower
       }),
     )
   }
