@@ -17,3 +17,30 @@
 6. Nobody gets another turn while someone who has had fewer could be sent the same kind of message.
 7. A tower's allowance grows with success and shrinks with timeouts. A new delivery never exceeds
    it, and it never falls to nothing.
+
+## Other rules
+- A phone is written as `+` and 7 to 15 digits. Local forms, such as 0917…, are refused.
+- A name is up to 64 lower-case letters, digits and hyphens, and begins with a letter.
+- A body is 1 to 1,600 bytes, with no line break, tab or other byte below a space. Its `from` is up
+  to 32 visible ASCII characters.
+- A phone has one delivery in flight at a time. So a notice waits for a text that's already on its
+  way to that phone, though not for that text's retry delay.
+- A phone's texts wait for all of its notices, even one that's waiting to be retried.
+- A turn is a delivery that arrived, failed at a reachable phone or timed out. A phone's turns are
+  forgotten when it has no more messages.
+- A message is abandoned at its fifth failure. That's logged and counted, but its sender isn't told.
+- A delivery that timed out can still be answered until its retry delay ends. If it isn't, the
+  message is sent again, so a phone may get a second copy.
+- Submitting a message again makes a second message.
+- A phone is at the tower that reported it last. Only that tower can report it lost.
+- An agent's new call replaces its old one, and starts with no reachable phones. Deliveries from an
+  earlier call, or from before a restart, hold their capacity until they're answered or time out.
+- Cutting a capacity or moving a node recalls nothing. A delivery counts against the links that it
+  was sent through.
+- Timeouts go by the machine's clock, so setting it forward ends them early.
+- A link or a tower is never removed. Set its capacity to 0.
+- The tokens file is read only at startup.
+- The quotas are 200,000 links and towers, 32 of them on one route, 50,000 reachable phones at one
+  tower, a capacity of 1,000,000,000, and 4,096 bytes in a line.
+- The backlog is held in memory. Texts are refused once half of the memory limit (`STET_MEMORY`) is
+  in use, and notices at 60%, which leaves room to drain. All senders share that room.

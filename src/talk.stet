@@ -5,8 +5,8 @@ import runtime
 import server/config
 import server/listener
 import ./access { Client, Roster }
-import ./center { database }
 import ./backlog { Kind }
+import ./center { database }
 import ./changes
 import ./commands
 import ./coverage { CallId }
