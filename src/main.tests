@@ -1,4 +1,5 @@
 // These tests run the real main on a simulated network, disk and clock.
+import net
 import tasks
 import server/scenarios {
   checkpoint, close, move_clock, power_loss, send_sigterm, set_disk_fault, start, wait, write_bytes,
@@ -55,6 +56,33 @@ test "a client that doesn't begin with a valid token is dropped" {
     reply = write_bytes("stranger", "{greeting}\nTEXT {ana} Nanay hi\n", 1s)
     expect reply.bytes() == "BYE denied\n"
     expect reply.is_closed()
+  })
+}
+
+// A scene's clients are local, and local guesses aren't limited. This gives them a public address.
+type PublicClients {}
+
+PublicClients is Net {
+  fn peer_key(self, _socket: net.Conn) -> net.PeerKey? {
+    net.PeerKey { network: 7, subnet: 7, is_public: true }
+  }
+
+  forward listen, listen_as, accept, connect, connect_public, read, write, write_pieces
+  forward write_counted, read_some, peek, write_some, wait_for_any, wait_for_close, bytes_written
+  forward unacked_bytes, cancel_on_close, shutdown, cancel_holder, close, reset_on_close, is_open
+  forward keep_open, attach_to_task
+}
+
+fn main_on_the_internet() -> u8 {
+  with Net = PublicClients {} { main() }
+}
+
+test "a public address that keeps guessing gets BYE busy, but a long token still works there" {
+  scenarios.run(main_on_the_internet, settings: arguments, files: [("tokens", tokens)], () => {
+    replies = List.filled_by(40, i => send("{i}", "HELLO guess-{i}"))
+    expect replies[..30].all(reply => reply == "BYE denied")
+    expect replies.has("BYE busy")
+    sign_in("ops", "ops")
   })
 }
 
@@ -197,6 +225,17 @@ test "a text that can't be saved is neither confirmed nor delivered" {
     sign_in("gateway", "gateway")
     expect send("gateway", "TEXT {ana} Nanay two") == "OK 1"
     expect receive("palo") == "DELIVER 1 1 text {ana} Nanay two"
+  })
+}
+
+test "a text whose write can't be confirmed gets BYE unsure, and isn't sent meanwhile" {
+  with_towers(1, () => {
+    expect send("palo", "REACH {ana}") == "OK"
+    set_disk_fault(:error)
+    reply = write_bytes("ops", "TEXT {ana} Nanay one\n", 10s)
+    expect reply.bytes().utf8_lossy() == "BYE unsure\n"
+    expect reply.is_closed()
+    expect not receive("palo").contains("DELIVER")
   })
 }
 

@@ -39,3 +39,15 @@ test "no route grows past the limit, even when a whole branch is moved" {
   network.place("cebu", link("hop-29"))
   expect network.route_to("palo").size == 32
 }
+
+test "the network takes 200,000 links and towers, and when it's full they can still be changed" {
+  set_time_limit(120s)
+  var network = visayas()
+  for i in 3..200_000 { network.place("tower-{i}", tower(root)) }
+
+  expect network.place("samar", link(root)) fails :full
+  expect network.place("guiuan", tower("leyte")) fails :full
+  network.place("palo", tower("cebu"))
+  expect network.route_to("palo") == ["palo", "cebu"]
+  expect network.nodes.size() == 200_000
+}

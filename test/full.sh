@@ -1,6 +1,6 @@
 #!/bin/bash
-# Fills the built server's memory with texts, and checks that it still takes a notice and delivers
-# it. The test runner sets PROGRAM and PORT.
+# Fills the built server's memory with texts and then with notices, and checks that each is refused
+# in its turn, and that the server still delivers. The test runner sets PROGRAM and PORT.
 set -e
 trap 'kill "$server" 2> /dev/null || true' EXIT
 
@@ -17,6 +17,18 @@ sign_in() {
   expect "$socket" 'OK *'
 }
 
+body=$(printf '%01600d' 0)
+
+# Sends the command $1 until the server says that it's full, and leaves the count in $accepted.
+flood() {
+  sign_in ops
+  yes "$1 +639170000001 Nanay $body" | head -n 100000 >&"$socket" 2> /dev/null &
+  sed '/^OK/!q' <&"$socket" > replies
+  wait $! || true  # Its writes fail once the server hangs up.
+  expect 0 'BYE full' < <(tail -n 1 replies)
+  accepted=$(grep -c '^OK' replies)
+}
+
 printf '%s\n' 'palo 0 the-secret-token-of-palo' 'ops 2 the-secret-token-of-ops' > tokens
 mkfifo output
 STET_MEMORY=64M "$PROGRAM" --listen "127.0.0.1:$PORT" --data data --tokens tokens > output &
@@ -24,13 +36,8 @@ server=$!
 exec 3< output
 expect 3 'listening on *'
 
-body=$(printf '%01600d' 0)
-sign_in ops
-yes "TEXT +639170000001 Nanay $body" | head -n 100000 >&"$socket" 2> /dev/null &
-flood=$!
-refusal=$(grep -m 1 -v '^OK' <&"$socket")
-[ "$refusal" = 'BYE full' ]
-wait "$flood" || true  # Its writes fail once the server hangs up.
+flood TEXT
+texts=$accepted
 
 sign_in ops
 echo 'TOWER palo - 5' >&"$socket"
@@ -39,6 +46,18 @@ for _ in {1..1000}; do
   echo "NOTICE +639170000001 NDRRMC $body" >&"$socket"
   expect "$socket" 'OK *'
 done
+
+# Notices get the tenth of the memory between 50% and 60%. That's less than 4,200 of these bodies,
+# and the server only looks once in each batch, which may add up to 500.
+flood NOTICE
+notices=$((1000 + accepted))
+echo "took $texts texts and $notices notices"
+((notices < 4700))
+
+# Nothing that was refused is held.
+sign_in ops
+echo TOTALS >&"$socket"
+expect "$socket" "OK held=$((texts + notices)) *"
 
 sign_in palo
 echo 'REACH +639170000001' >&"$socket"
