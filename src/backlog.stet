@@ -34,10 +34,21 @@ pub Backlog is store.Tables
 
 pub fn Backlog.new() -> Backlog { Backlog {} }
 
+pub spec fn Backlog.is_valid(self) -> Bool {
+  every key: MessageKey {
+    if @messages.row(key) is some(message) { key.1 == message.kind.priority and key.2 <= @accepted }
+  }
+}
+
 pub spec fn Backlog.keeps_all_of(self, earlier: Backlog) -> Bool {
   every key: MessageKey {
     if earlier.messages.row(key) is some(message) { @messages.row(key) == message }
   }
+}
+
+// How many more failures it would take to abandon the message.
+pub spec fn Backlog.tries_left(self, key: MessageKey) -> Int {
+  if @messages.row(key) is some(message) { message.retries_left + 1 } else { 0 }
 }
 
 pub fn Backlog.add(edit self, phone: Phone, take message: Message) -> MessageId {

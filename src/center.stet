@@ -35,6 +35,20 @@ pub fn Center.new() -> Center { Center {} }
 pub fn Center.submit(edit self, phone: Phone, take message: Message) -> MessageId {
   claim @backlog.keeps_all_of(old @backlog)
 
+  // It's held as it was given, under the id that its sender is told, and nothing else is added.
+  spec added = (phone, (old message).kind.priority, result)
+  claim @backlog.messages.row(added) == old message
+  claim every key: MessageKey {
+    key == added or @backlog.messages.row(key) == (old @backlog).messages.row(key)
+  }
+
+  // It's newer than every held message, and sorts after the phone's others of its kind.
+  claim every key: MessageKey {
+    if (old @backlog).is_valid() and (old @backlog).messages.row(key) is some(earlier) {
+      key.2 < result and (key.0 != phone or earlier.kind != (old message).kind or key < added)
+    }
+  }
+
   id = @backlog.add(phone, message)
   @refresh_phone(phone)
   id
@@ -126,6 +140,30 @@ pub fn Center.answer(
       @backlog.messages.row(key) is some(kept) and kept.retries_left >= was.retries_left - 1
     }
   }
+
+  // A message that's still held has its kind, its sender and its body, and has gained no retry.
+  claim every key: MessageKey {
+    if @backlog.messages.row(key) is some(kept) {
+      (old @backlog).messages.row(key) is some(was)
+        and kept == Message { ..was, retries_left: kept.retries_left }
+        and kept.retries_left <= was.retries_left
+    }
+  }
+
+  // An answer that's awaited is taken. An acknowledgment removes its message, and a failure at a
+  // reachable phone spends a retry, or removes a message that has none.
+  claim every key: MessageKey {
+    if (old @deliveries).awaits(key, tower, id) {
+      succeeds and match answer {
+        :delivered => @backlog.messages.row(key) is none
+        :failed if (old @coverage).tower_of(key.0) == tower =>
+          @backlog.tries_left(key) == (old @backlog).tries_left(key) - 1
+        :failed | :unreachable => @backlog.messages.row(key) == (old @backlog).messages.row(key)
+      }
+    }
+  }
+
+  claim if fails { identical(self, old self) }
 
   (message, delivery) = @deliveries.find(tower, id) else fail Rejection.stale
   if delivery.stage is :failed { fail Rejection.stale }

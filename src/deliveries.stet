@@ -74,9 +74,21 @@ pub fn Deliveries.in_flight_to(self, phone: Phone) -> Int {
   attempts.count(delivery => delivery.stage is :in_flight)
 }
 
+// Whether the tower may answer for this message, under this id.
+pub spec fn Deliveries.awaits(self, message: MessageKey, tower: Str, id: DeliveryId) -> Bool {
+  @latest.row(message) is some(sent)
+    and sent.tower == tower
+    and sent.id == id
+    and sent.stage is not :failed
+}
+
 pub fn Deliveries.find(self, tower: Str, id: DeliveryId) -> (MessageKey, Delivery)? {
   claim if result is some((message, delivery)) {
     @latest.row(message) == delivery and delivery.tower == tower and delivery.id == id
+  }
+
+  claim every message: MessageKey {
+    if @awaits(message, tower, id) { result is some((found, _)) and found == message }
   }
 
   @latest.find(it => it.by_tower, (tower, id))
