@@ -165,6 +165,32 @@ pub fn Center.answer(
 
   claim if fails { identical(self, old self) }
 
+  // A timely acknowledgment raises its tower's allowance, up to its capacity. No other moves.
+  spec answered = (old @deliveries).find(tower, id)
+  spec is_timely = answered is some((_, sent)) and sent.stage is :in_flight
+  claim every name: Text {
+    (was, now) = ((old @coverage).allowance_of(name), @coverage.allowance_of(name))
+    capacity = @network.nodes.row(name)?.capacity else 0
+    if name == tower and is_timely and answer is :delivered and was < capacity {
+      was < now <= capacity
+    } else {
+      now == was
+    }
+  }
+
+  // A timely answer is a turn unless the phone was unreachable. Turns are forgotten with the
+  // phone's last message.
+  claim every phone: Phone {
+    (was, now) = ((old @backlog).turns_of(phone), @backlog.turns_of(phone))
+    was_reached =
+      answer is :delivered or (answer is :failed and (old @coverage).tower_of(phone) == tower)
+    if succeeds and answered is some((key, _)) and key.0 == phone and was_reached {
+      now == if @backlog.next_for(phone) is none { 0 } else if is_timely { was + 1 } else { was }
+    } else {
+      now == was
+    }
+  }
+
   (message, delivery) = @deliveries.find(tower, id) else fail Rejection.stale
   if delivery.stage is :failed { fail Rejection.stale }
 
@@ -210,6 +236,8 @@ fn Center.retry_or_abandon(edit self, edit tx: saved_state.Tx, message: MessageK
 
 // A timeout costs the phone a turn, or a few silent phones could keep a tower to themselves.
 fn Center.time_out(edit self, message: MessageKey, delivery: Delivery, now: Moment) {
+  claim @backlog.turns_of(message.0) == (old @backlog).turns_of(message.0) + 1
+
   (phone, _, _) = message
   @deliveries.rest(message, :timed_out, now)
   @coverage.record_timeout(delivery.tower)
@@ -226,20 +254,45 @@ pub fn Center.needs_tending(self, timing: Timing, now: Moment) -> Bool {
     or not @deliveries.dated_after(now, 1).is_empty()
 }
 
+// Each delivery that was in flight, and no longer is, has cost its phone a turn and lowered its
+// tower's allowance, unless that was down to 1. No allowance has grown, or fallen to nothing.
+pub spec fn Center.has_charged_timeouts(self, earlier: Center) -> Bool {
+  every key: MessageKey {
+    if earlier.deliveries.flight_of(key) is some(sent) and @deliveries.flight_of(key) is none {
+      @backlog.turns_of(key.0) > earlier.backlog.turns_of(key.0)
+        and @coverage.allowance_of(sent.tower) < max(earlier.coverage.allowance_of(sent.tower), 2)
+    }
+  }
+    and every tower: Text {
+      was = earlier.coverage.allowance_of(tower)
+      min(was, 1) <= @coverage.allowance_of(tower) <= was
+    }
+    and every phone: Phone { @backlog.turns_of(phone) >= earlier.backlog.turns_of(phone) }
+}
+
 // Ends a batch of the waits that are over.
 pub fn Center.tend(edit self, timing: Timing, now: Moment) {
   claim @backlog.keeps_all_of(old @backlog)
+  claim @has_charged_timeouts(old self)
 
   for (message, delivery) in @deliveries.in_flight_since(now - timing.timeout, batch_size) {
+    invariant @has_charged_timeouts(old self)
+
     @time_out(message, delivery, now)
   }
 
   for message in @deliveries.resting_since(now - timing.retry_delay, batch_size) {
+    invariant @has_charged_timeouts(old self)
+
     (phone, _, _) = message
-    @deliveries.remove(message)
+    @deliveries.end_rest(message)
     @refresh_phone(phone)
   }
 
   // Otherwise, setting the clock back a day would leave links blocked for a day.
-  for message in @deliveries.dated_after(now, batch_size) { @deliveries.restart_wait(message, now) }
+  for message in @deliveries.dated_after(now, batch_size) {
+    invariant @has_charged_timeouts(old self)
+
+    @deliveries.restart_wait(message, now)
+  }
 }

@@ -52,13 +52,16 @@ pub fn Coverage.disconnect(edit self, tower: Str) -> List<Phone> {
 pub fn Coverage.allowance_of(self, tower: Str) -> Int { @agents.get(tower)?.allowance else 0 }
 
 pub fn Coverage.record_success(edit self, tower: Str, capacity: Capacity) {
-  edit agent = @agents.get_to_edit(tower) else panic("only a connected agent can answer")
-  agent.allowance = allowance.after_success(agent.allowance, capacity)
+  agent = @agents.get(tower) else panic("only a connected agent can answer")
+  @agents.put(tower, Agent {
+    ..agent,
+    allowance: allowance.after_success(agent.allowance, capacity),
+  })
 }
 
 pub fn Coverage.record_timeout(edit self, tower: Str) {
-  edit agent = @agents.get_to_edit(tower) else return  // It has hung up since.
-  agent.allowance = allowance.after_timeout(agent.allowance)
+  agent = @agents.get(tower) else return  // It has hung up since.
+  @agents.put(tower, Agent { ..agent, allowance: allowance.after_timeout(agent.allowance) })
 }
 
 // ## Phones

@@ -54,6 +54,11 @@ pub Deliveries is store.Tables
 
 pub fn Deliveries.new() -> Deliveries { Deliveries {} }
 
+// The message's delivery, if that's in flight.
+pub spec fn Deliveries.flight_of(self, message: MessageKey) -> Delivery? {
+  if @latest.row(message) is some(sent) and sent.stage is :in_flight { sent } else { none }
+}
+
 pub fn Deliveries.load_on(self, node: Str) -> Int { @loads.get(node) else 0 }
 
 // Recounts the load on each node whose deliveries differ from `before`. Inside a change, counting
@@ -107,6 +112,8 @@ pub fn Deliveries.next_at(self, tower: Str, after: DeliveryId) -> (MessageKey, D
 
 // Returns up to `limit` deliveries that have been in flight since this time or earlier.
 pub fn Deliveries.in_flight_since(self, time: Moment, limit: Int) -> List<(MessageKey, Delivery)> {
+  claim every (message, delivery) in result { @latest.row(message) == delivery }
+
   @latest.all_by(it => it.in_flight_since).through(time).limit(limit).to_list()
 }
 
@@ -141,6 +148,12 @@ pub fn Deliveries.rest(edit self, message: MessageKey, stage: Stage, now: Moment
     delivery.stage = stage
     delivery.since = now
   })
+}
+
+pub fn Deliveries.end_rest(edit self, message: MessageKey) {
+  require @latest.get(message)?.stage != :in_flight
+
+  @latest.remove(message)
 }
 
 pub fn Deliveries.restart_wait(edit self, message: MessageKey, now: Moment) {
