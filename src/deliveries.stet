@@ -19,6 +19,14 @@ pub data Delivery {
   since: Moment,  // When it reached this stage.
 }
 
+pub spec fn Delivery.loads(self, node: Str) -> Bool { @stage is :in_flight and @route.has(node) }
+
+spec fn has_no_repeats(route: [Text]) -> Bool {
+  every j in 0..route.size {
+    every i in 0..j { route[i] != route[j] }
+  }
+}
+
 data DeliveryIndexes {
   by_tower: store.Index<(Text, DeliveryId)>,
   in_flight_since: store.Index<Moment>,
@@ -31,6 +39,10 @@ DeliveryIndexes is store.Indexes<MessageKey, Delivery> {
   fn add_keys(edit self, message: MessageKey, delivery: Delivery) {
     claim every key: (Text, DeliveryId) {
       @by_tower.has(key) == ((old @by_tower).has(key) or key == (delivery.tower, delivery.id))
+    }
+
+    claim every node: Text {
+      @in_flight_through.has(node) == ((old @in_flight_through).has(node) or delivery.loads(node))
     }
 
     @by_tower.add_unique((delivery.tower, delivery.id))
@@ -60,6 +72,17 @@ pub spec fn Deliveries.flight_of(self, message: MessageKey) -> Delivery? {
 }
 
 pub fn Deliveries.load_on(self, node: Str) -> Int { @loads.get(node) else 0 }
+
+// The number of deliveries in flight through a node, of which `loads` is a running total.
+pub spec fn Deliveries.true_load(self, node: Str) -> Int {
+  @latest.sum(delivery => if delivery.loads(node) { 1 } else { 0 })
+}
+
+pub spec fn Deliveries.is_valid(self) -> Bool {
+  every node: Text { @load_on(node) == @true_load(node) } and every message: MessageKey {
+    if @latest.row(message) is some(sent) { has_no_repeats(sent.route) }
+  }
+}
 
 // Recounts the load on each node whose deliveries differ from `before`. Inside a change, counting
 // is too slow for `load_on` to do it.
@@ -134,7 +157,9 @@ pub fn Deliveries.start(
   take route: List<Text>,
   now: Moment,
 ) {
-  for hop in route { @loads.put(hop, @load_on(hop) + 1) }
+  claim if (old self).is_valid() and has_no_repeats(old route) { @is_valid() }
+
+  @add_load(route, 1)
 
   @last_id += 1
   @latest.insert(message, Delivery { id: @last_id, tower, route, stage: :in_flight, since: now })
@@ -142,6 +167,7 @@ pub fn Deliveries.start(
 
 pub fn Deliveries.rest(edit self, message: MessageKey, stage: Stage, now: Moment) {
   require stage is not :in_flight
+  claim if (old self).is_valid() { @is_valid() }
 
   @unload(message)
   _ = @latest.update(message, delivery => {
@@ -152,21 +178,43 @@ pub fn Deliveries.rest(edit self, message: MessageKey, stage: Stage, now: Moment
 
 pub fn Deliveries.end_rest(edit self, message: MessageKey) {
   require @latest.get(message)?.stage != :in_flight
+  claim if (old self).is_valid() { @is_valid() }
 
   @latest.remove(message)
 }
 
 pub fn Deliveries.restart_wait(edit self, message: MessageKey, now: Moment) {
+  claim if (old self).is_valid() { @is_valid() }
+
   _ = @latest.update(message, delivery => { delivery.since = now })
 }
 
 pub fn Deliveries.remove(edit self, message: MessageKey) {
+  claim if (old self).is_valid() { @is_valid() }
+
   @unload(message)
   @latest.remove(message)
 }
 
 fn Deliveries.unload(edit self, message: MessageKey) {
   delivery = @latest.get(message) else panic("only a delivery that was started can end")
-  if delivery.stage is not :in_flight { return }
-  for hop in delivery.route { @loads.put(hop, @load_on(hop) - 1) }
+  if delivery.stage is :in_flight { @add_load(delivery.route, -1) }
+}
+
+fn Deliveries.add_load(edit self, route: [Text], amount: Int) {
+  claim every node: Text {
+    if has_no_repeats(route) {
+      @load_on(node) == (old self).load_on(node) + if route.has(node) { amount } else { 0 }
+    }
+  }
+
+  for at, hop in route {
+    invariant every node: Text {
+      if has_no_repeats(route) {
+        @load_on(node) == (old self).load_on(node) + if route[..at].has(node) { amount } else { 0 }
+      }
+    }
+
+    @loads.put(hop, @load_on(hop) + amount)
+  }
 }

@@ -1,6 +1,6 @@
 // The tree of shared links and towers. Its root is the message center itself.
 import server/store
-import ./terms { Capacity, Name, Rejection }
+import ./terms { Capacity, Name, Phone, Rejection }
 
 const max_nodes = 200_000
 const max_route_size = 32
@@ -26,6 +26,49 @@ pub Network is store.Tables
 
 pub fn Network.new() -> Network { Network {} }
 
+pub spec fn Network.knows(self, name: Str) -> Bool { name == root or @nodes.row(name) is not none }
+
+// Each node's parent exists, and no node can be taken for the root or for a phone.
+pub spec fn Network.is_valid(self) -> Bool {
+  @nodes.row(root) is none and every phone: Phone { not @knows(phone) } and every name: Text {
+    if @nodes.row(name) is some(node) { @knows(node.parent) }
+  }
+}
+
+// Whether this is the named node, then its parent, and so on for every link below the root.
+pub spec fn Network.is_route(self, name: Str, route: [Text]) -> Bool {
+  hop_at(route, 0) == name and every i in 0..route.size {
+    route[i] != root and @nodes.row(route[i]) is some(node) and node.parent == hop_at(route, i + 1)
+  }
+}
+
+pub spec fn hop_at(route: [Text], i: Int) -> Str {
+  if 0 <= i < route.size { route[i] } else { root }
+}
+
+pub proof fn route_is_unique(network: Network, name: Str, one: [Text], other: [Text]) {
+  require network.is_route(name, one), network.is_route(name, other)
+  claim one == other
+
+  prove every i in 0..one.size + 1 { hop_at(one, i) == hop_at(other, i) }
+  prove hop_at(one, one.size) == hop_at(other, one.size)
+  prove one.size == other.size
+}
+
+// A route that came back to a node would never reach the root.
+pub proof fn route_has_no_repeats(network: Network, name: Str, route: [Text]) {
+  require network.is_route(name, route)
+  claim every j in 0..route.size {
+    every i in 0..j { route[i] != route[j] }
+  }
+
+  prove every j in 0..route.size {
+    every i in 0..j { route[i] != route[j] }
+  } by {
+    if route[i] == route[j] { route_is_unique(network, route[i], route[i..], route[j..]) }
+  }
+}
+
 // Looks up a name that's known to be in the network.
 pub fn Network.node(self, name: Str) -> Node {
   @nodes.get(name) else panic("a node is never removed")
@@ -33,8 +76,17 @@ pub fn Network.node(self, name: Str) -> Node {
 
 // Returns the node and each link above it, from the bottom up.
 pub fn Network.route_to(self, name: Str) -> List<Text> {
+  claim @is_route(name, result)
+
   var route = List<Text>(), hop: Text = name
   while hop != root {
+    invariant (if route.size > 0 { route[0] } else { hop }) == name
+    invariant every i in 0..route.size {
+      route[i] != root
+        and @nodes.row(route[i]) is some(node)
+        and node.parent == if i + 1 < route.size { route[i + 1] } else { hop }
+    }
+
     route.push(hop)
     hop = @node(hop).parent
   }
@@ -44,6 +96,8 @@ pub fn Network.route_to(self, name: Str) -> List<Text> {
 
 // Adds a node, or gives one a new parent and capacity.
 pub fn Network.place(edit self, name: Name, take node: Node) {
+  claim if (old self).is_valid() { @is_valid() }
+
   was = @nodes.get(name)
   match was {
     some(existing) => if existing.kind != node.kind { fail Rejection.kind }
