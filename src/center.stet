@@ -1,5 +1,5 @@
 // The message center's whole state, and the events that change it.
-part dispatch, rules
+part dispatch, rules, validity
 
 import server/saved_state
 import server/store

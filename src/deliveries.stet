@@ -98,6 +98,8 @@ pub fn Deliveries.loads_add_up(self, before: Deliveries) -> Bool {
 }
 
 pub fn Deliveries.in_flight_to(self, phone: Phone) -> Int {
+  claim (result == 0) == every key: MessageKey { key.0 != phone or @flight_of(key) is none }
+
   attempts = @latest.all().under(phone).values()
   attempts.count(delivery => delivery.stage is :in_flight)
 }

@@ -23,6 +23,8 @@ pub fn Center.dispatch(edit self, now: Moment) -> Set<Text> {
 
 // A phone is sent one message at a time, and only its first, which keeps its texts in order.
 fn Center.phone_offer(self, phone: Phone) -> Offer? {
+  claim @is_phone_offer(phone, result)
+
   tower = try @coverage.tower_of(phone)
   message = try @backlog.next_for(phone)
   is_resting = @deliveries.latest.has(message)
@@ -40,18 +42,65 @@ fn Center.node_offer(self, name: Str) -> Offer? {
 }
 
 fn Center.refresh_phone(edit self, phone: Phone) {
-  for tower in @lineup.set_offer(phone, @phone_offer(phone)) { @refresh_node(tower) }
+  claim if (old self).names_are_known() { @is_as_current_as(old self) and @is_current(phone) }
+
+  towers = @lineup.set_offer(phone, @phone_offer(phone))
+  prove if (old self).names_are_known() { @names_are_known() and @is_current(phone) }
+  prove every source: Text {
+    if (old self).names_are_known() and (old self).is_current(source) and not towers.has(source) {
+      @is_current(source)
+    }
+  }
+
+  @refresh_nodes(towers)
 }
 
 fn Center.refresh_node(edit self, name: Str) {
+  claim if (old self).names_are_known() and @network.knows(name) {
+    @is_as_current_as(old self) and (name == root or @is_current(name))
+  }
+
   if name == root { return }
 
+  parents = @lineup.set_offer(name, @node_offer(name))
+  prove if (old self).names_are_known() and @network.knows(name) {
+    @names_are_known() and (parents.has(name) or @is_current(name))
+  }
+
+  prove every source: Text {
+    if source != name and (old self).is_current(source) and not parents.has(source) {
+      @is_current(source)
+    }
+  }
+
   // allow(may-not-terminate): it climbs a tree, whose depth `Network.place` limits.
-  for parent in @lineup.set_offer(name, @node_offer(name)) { @refresh_node(parent) }
+  @refresh_nodes(parents)
+}
+
+fn Center.refresh_nodes(edit self, names: [Text]) {
+  spec is_known = (old self).names_are_known()
+    and every name in names { (old @network).knows(name) }
+  claim if is_known {
+    @is_as_current_as(old self) and every name in names { name == root or @is_current(name) }
+  }
+
+  for at, name in names {
+    invariant if is_known {
+      @is_as_current_as(old self) and every i in 0..at { names[i] == root or @is_current(names[i]) }
+    }
+
+    @refresh_node(name)
+  }
 }
 
 // For when a delivery starts or stops being in flight.
 fn Center.refresh_route(edit self, phone: Phone, route: [Text]) {
+  claim if (old self).names_are_known() and every hop in route { @network.knows(hop) } {
+    @is_as_current_as(old self)
+      and @is_current(phone)
+      and every hop in route { hop == root or @is_current(hop) }
+  }
+
   @refresh_phone(phone)
-  for hop in route { @refresh_node(hop) }
+  @refresh_nodes(route)
 }

@@ -26,12 +26,44 @@ pub Lineup is store.Tables
 
 pub fn Lineup.new() -> Lineup { Lineup {} }
 
+pub spec fn Candidate.rank(self) -> (Int, Int, Int) { (@message.1, @turns, @message.2) }
+
+pub spec fn Lineup.offer_from(self, source: Str) -> Offer? { @offers.row(source) }
+
+// Whether `best` is the best of what the node is offered, or is none if it's offered nothing.
+pub spec fn Lineup.is_best_at(self, node: Str, best: Candidate?) -> Bool {
+  every source: Text {
+    if @offer_from(source) is some(offer) and offer.to == node {
+      best is some(candidate) and candidate.rank() <= offer.candidate.rank()
+    }
+  }
+    and (best is none or any source: Text {
+      @offer_from(source) is some(offer) and offer.to == node and offer.candidate == best
+    })
+}
+
 pub fn Lineup.best_at(self, node: Str) -> Candidate? {
+  claim @is_best_at(node, result)
+
   @offers.all_by(it => it.rank).under(node).limit(1).values().first()?.candidate
 }
 
 // Replaces or withdraws a source's offer, and returns the nodes whose best may have changed.
 pub fn Lineup.set_offer(edit self, source: Str, offer: Offer?) -> List<Text> {
+  claim every other: Text {
+    @offer_from(other) == if other == source { offer } else { (old self).offer_from(other) }
+  }
+
+  claim every node in result {
+    offer?.to == node or (old self).offer_from(source)?.to == node
+  }
+
+  claim every node: Text {
+    every best: Candidate? {
+      if not result.has(node) and (old self).is_best_at(node, best) { @is_best_at(node, best) }
+    }
+  }
+
   earlier = @offers.get(source)
   if earlier == offer { return [] }
 

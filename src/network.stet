@@ -28,6 +28,10 @@ pub fn Network.new() -> Network { Network {} }
 
 pub spec fn Network.knows(self, name: Str) -> Bool { name == root or @nodes.row(name) is not none }
 
+pub spec fn Network.is_tower(self, name: Str) -> Bool {
+  @nodes.row(name) is some(node) and node.kind is :tower
+}
+
 // Each node's parent exists, and no node can be taken for the root or for a phone.
 pub spec fn Network.is_valid(self) -> Bool {
   @nodes.row(root) is none and every phone: Phone { not @knows(phone) } and every name: Text {
