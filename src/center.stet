@@ -33,6 +33,7 @@ pub fn Center.new() -> Center { Center {} }
 // ## Messages
 
 pub fn Center.submit(edit self, phone: Phone, take message: Message) -> MessageId {
+  claim if (old self).is_valid() { @is_valid() }
   claim @backlog.keeps_all_of(old @backlog)
 
   // It's held as it was given, under the id that its sender is told, and nothing else is added.
@@ -50,6 +51,8 @@ pub fn Center.submit(edit self, phone: Phone, take message: Message) -> MessageI
   }
 
   id = @backlog.add(phone, message)
+  proof stays_current(old self, self)
+  prove every source: Text { source == phone or @agrees_on(old self, source) }
   @refresh_phone(phone)
   id
 }
@@ -57,6 +60,7 @@ pub fn Center.submit(edit self, phone: Phone, take message: Message) -> MessageI
 // ## The network
 
 pub fn Center.place(edit self, name: Name, take node: Node) {
+  claim if (old self).is_valid() { @is_valid() }
   claim @backlog.keeps_all_of(old @backlog)
 
   @network.place(name, node)
@@ -64,6 +68,7 @@ pub fn Center.place(edit self, name: Name, take node: Node) {
 }
 
 pub fn Center.set_capacity(edit self, name: Name, capacity: Capacity) {
+  claim if (old self).is_valid() { @is_valid() }
   claim @backlog.keeps_all_of(old @backlog)
 
   node = @network.nodes.get(name) else fail Rejection.missing
@@ -74,32 +79,47 @@ pub fn Center.set_capacity(edit self, name: Name, capacity: Capacity) {
 
 // A new call replaces the tower's last one, whose connection may have died without a word.
 pub fn Center.call_in(edit self, tower: Name, call: CallId) {
+  claim if (old self).is_valid() { @is_valid() }
   claim @backlog.keeps_all_of(old @backlog)
 
   node = @network.nodes.get(tower) else fail Rejection.missing
   if node.kind is not :tower { fail Rejection.kind }
   @disconnect(tower)
   @coverage.connect(tower, call)
+  @refresh_node(tower)
 }
 
 pub fn Center.hang_up(edit self, tower: Name, call: CallId) {
+  claim if (old self).is_valid() { @is_valid() }
   claim @backlog.keeps_all_of(old @backlog)
 
   if @coverage.is_on_call(tower, call) { @disconnect(tower) }
 }
 
 fn Center.disconnect(edit self, tower: Name) {
-  for phone in @coverage.disconnect(tower) { @refresh_phone(phone) }
+  claim if (old self).is_valid() and @network.is_tower(tower) { @is_valid() }
+
+  phones = @coverage.disconnect(tower)
+  proof stays_current(old self, self)
+  prove if (old self).names_are_known() { @names_are_known() }
+  prove every source: Text {
+    source == tower or @agrees_on(old self, source) or any phone in phones { phone == source }
+  }
+
+  @refresh_phones(phones)
+  @refresh_node(tower)
 }
 
 pub fn Center.reach(edit self, tower: Name, phones: [Phone]) {
+  claim if (old self).is_valid() { @is_valid() }
   claim @backlog.keeps_all_of(old @backlog)
 
   @coverage.reach(tower, phones)
-  for phone in phones { @refresh_phone(phone) }
+  @refresh_phones(phones)
 }
 
 pub fn Center.lose(edit self, tower: Name, phones: [Phone]) {
+  claim if (old self).is_valid() { @is_valid() }
   claim @backlog.keeps_all_of(old @backlog)
 
   for phone in phones {
@@ -120,6 +140,8 @@ pub fn Center.answer(
   id: DeliveryId,
   answer: Answer,
 ) {
+  claim if (old self).is_valid() { @is_valid() }
+
   // An answer only touches a message that this tower was sent, in this delivery. Unless it arrived,
   // that takes a failure while the tower reaches its phone.
   claim every key: MessageKey {
@@ -220,6 +242,15 @@ pub fn Center.answer(
     }
   }
 
+  proof stays_current(old self, self)
+  prove if (old self).is_valid() { @has_valid_records() }
+  prove every source: Text {
+    if (old self).is_valid() and source != phone and not delivery.route.has(source) {
+      @agrees_on(old self, source)
+    }
+  }
+
+  prove if (old self).is_valid() { @is_valid_but_for(phone, delivery.route) }
   @refresh_route(phone, delivery.route)
 }
 
@@ -237,11 +268,22 @@ fn Center.retry_or_abandon(edit self, edit tx: saved_state.Tx, message: MessageK
 // A timeout costs the phone a turn, or a few silent phones could keep a tower to themselves.
 fn Center.time_out(edit self, message: MessageKey, delivery: Delivery, now: Moment) {
   claim @backlog.turns_of(message.0) == (old @backlog).turns_of(message.0) + 1
+  spec was_valid = (old self).is_valid() and (old @deliveries).goes_as(message, delivery)
+  claim if was_valid { @is_valid() }
 
   (phone, _, _) = message
   @deliveries.rest(message, :timed_out, now)
   @coverage.record_timeout(delivery.tower)
   @backlog.count_turn(phone)
+  proof stays_current(old self, self)
+  prove if was_valid { @has_valid_records() }
+  prove every source: Text {
+    if was_valid and source != phone and not delivery.route.has(source) {
+      @agrees_on(old self, source)
+    }
+  }
+
+  prove if was_valid { @is_valid_but_for(phone, delivery.route) }
   @refresh_route(phone, delivery.route)
 }
 
@@ -272,27 +314,48 @@ pub spec fn Center.has_charged_timeouts(self, earlier: Center) -> Bool {
 
 // Ends a batch of the waits that are over.
 pub fn Center.tend(edit self, timing: Timing, now: Moment) {
+  claim if (old self).is_valid() { @is_valid() }
   claim @backlog.keeps_all_of(old @backlog)
   claim @has_charged_timeouts(old self)
 
-  for (message, delivery) in @deliveries.in_flight_since(now - timing.timeout, batch_size) {
+  overdue = @deliveries.in_flight_since(now - timing.timeout, batch_size)
+  for (message, delivery) in overdue {
+    invariant every (key, sent) in overdue { @deliveries.goes_as(key, sent) }
+    invariant if (old self).is_valid() { @is_valid() }
     invariant @has_charged_timeouts(old self)
 
     @time_out(message, delivery, now)
   }
 
   for message in @deliveries.resting_since(now - timing.retry_delay, batch_size) {
+    invariant if (old self).is_valid() { @is_valid() }
     invariant @has_charged_timeouts(old self)
 
-    (phone, _, _) = message
-    @deliveries.end_rest(message)
-    @refresh_phone(phone)
+    @end_rest(message)
   }
 
   // Otherwise, setting the clock back a day would leave links blocked for a day.
   for message in @deliveries.dated_after(now, batch_size) {
+    invariant if (old self).is_valid() { @is_valid() }
     invariant @has_charged_timeouts(old self)
 
-    @deliveries.restart_wait(message, now)
+    @restart_wait(message, now)
   }
+}
+
+fn Center.end_rest(edit self, message: MessageKey) {
+  claim if (old self).is_valid() { @is_valid() }
+
+  (phone, _, _) = message
+  @deliveries.end_rest(message)
+  proof stays_current(old self, self)
+  prove every source: Text { source == phone or @agrees_on(old self, source) }
+  @refresh_phone(phone)
+}
+
+fn Center.restart_wait(edit self, message: MessageKey, now: Moment) {
+  claim if (old self).is_valid() { @is_valid() }
+
+  @deliveries.restart_wait(message, now)
+  prove every key: MessageKey { @is_ready(key) == (old self).is_ready(key) }
 }

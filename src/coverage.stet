@@ -42,6 +42,12 @@ pub fn Coverage.connect(edit self, tower: Str, call: CallId) {
 
 // Returns the phones that are no longer reachable.
 pub fn Coverage.disconnect(edit self, tower: Str) -> List<Phone> {
+  claim every phone: Phone {
+    @tower_of(phone) == if result.has(phone) { none } else { (old self).tower_of(phone) }
+  }
+
+  claim every phone: Phone { result.has(phone) == ((old self).tower_of(phone) == tower) }
+
   @agents.remove(tower)
   phones = @contacts.all_with_key(it => it.tower, tower).keys()
   for phone in phones { @contacts.remove(phone) }
@@ -72,6 +78,13 @@ pub fn Coverage.phone_count(self, tower: Str) -> Int { @contacts.count_by(it => 
 
 pub fn Coverage.reach(edit self, tower: Str, phones: [Phone]) {
   require @agents.has(tower)
+  claim every phone: Phone {
+    if succeeds and phones.has(phone) {
+      @tower_of(phone) == tower
+    } else {
+      @tower_of(phone) == (old self).tower_of(phone)
+    }
+  }
 
   arrivals = Set.of(phones.filter(phone => @tower_of(phone) != tower))
   if @phone_count(tower) + arrivals.size > max_phones_per_tower { fail Rejection.full }

@@ -71,6 +71,13 @@ pub spec fn Deliveries.flight_of(self, message: MessageKey) -> Delivery? {
   if @latest.row(message) is some(sent) and sent.stage is :in_flight { sent } else { none }
 }
 
+// Whether the message's delivery has the tower and the route of this one.
+pub spec fn Deliveries.goes_as(self, message: MessageKey, delivery: Delivery) -> Bool {
+  @latest.row(message) is some(sent)
+    and sent.tower == delivery.tower
+    and sent.route == delivery.route
+}
+
 pub fn Deliveries.load_on(self, node: Str) -> Int { @loads.get(node) else 0 }
 
 // The number of deliveries in flight through a node, of which `loads` is a running total.

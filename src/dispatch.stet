@@ -55,6 +55,20 @@ fn Center.refresh_phone(edit self, phone: Phone) {
   @refresh_nodes(towers)
 }
 
+fn Center.refresh_phones(edit self, phones: [Phone]) {
+  claim if (old self).names_are_known() {
+    @is_as_current_as(old self) and every phone in phones { @is_current(phone) }
+  }
+
+  for at, phone in phones {
+    invariant if (old self).names_are_known() {
+      @is_as_current_as(old self) and every i in 0..at { @is_current(phones[i]) }
+    }
+
+    @refresh_phone(phone)
+  }
+}
+
 fn Center.refresh_node(edit self, name: Str) {
   claim if (old self).names_are_known() and @network.knows(name) {
     @is_as_current_as(old self) and (name == root or @is_current(name))
@@ -95,11 +109,7 @@ fn Center.refresh_nodes(edit self, names: [Text]) {
 
 // For when a delivery starts or stops being in flight.
 fn Center.refresh_route(edit self, phone: Phone, route: [Text]) {
-  claim if (old self).names_are_known() and every hop in route { @network.knows(hop) } {
-    @is_as_current_as(old self)
-      and @is_current(phone)
-      and every hop in route { hop == root or @is_current(hop) }
-  }
+  claim if (old self).is_valid_but_for(phone, route) { @is_valid() }
 
   @refresh_phone(phone)
   @refresh_nodes(route)

@@ -3,17 +3,17 @@
 part of center
 
 pub spec fn Center.is_valid(self) -> Bool {
-  @backlog.is_valid()
-    and @deliveries.is_valid()
-    and @routes_are_known()
-    and @names_are_known()
-    and every source: Text { @is_current(source) }
+  @has_valid_records() and every source: Text { @is_current(source) }
+}
+
+spec fn Center.has_valid_records(self) -> Bool {
+  @backlog.is_valid() and @deliveries.is_valid() and @routes_are_known() and @names_are_known()
 }
 
 spec fn Center.routes_are_known(self) -> Bool {
   every key: MessageKey {
     if @deliveries.latest.row(key) is some(sent) {
-      sent.route.has(sent.tower) and every hop in sent.route { @network.knows(hop) }
+      sent.route.has(sent.tower) and every hop in sent.route { @network.nodes.row(hop) is not none }
     }
   }
 }
@@ -50,6 +50,36 @@ spec fn Center.is_phone_offer(self, phone: Str, offer: Offer?) -> Bool {
     and @is_ready(key)
     and made.to == @coverage.tower_of(key.0)
     and made.candidate.turns == @backlog.turns_of(key.0)
+}
+
+// Partway through an event, one phone and the nodes on its route have yet to be refreshed.
+spec fn Center.is_valid_but_for(self, phone: Phone, route: [Text]) -> Bool {
+  @has_valid_records()
+    and every hop in route { @network.nodes.row(hop) is not none }
+    and every source: Text { source == phone or route.has(source) or @is_current(source) }
+}
+
+// Whether nothing that a source's offer depends on has changed.
+spec fn Center.agrees_on(self, earlier: Center, source: Str) -> Bool {
+  @has_room(source) == earlier.has_room(source) and every key: MessageKey {
+    if key.0 == source {
+      @backlog.messages.row(key) == earlier.backlog.messages.row(key)
+        and @backlog.turns_of(key.0) == earlier.backlog.turns_of(key.0)
+        and @coverage.tower_of(key.0) == earlier.coverage.tower_of(key.0)
+        and @deliveries.latest.row(key) == earlier.deliveries.latest.row(key)
+    }
+  }
+}
+
+proof fn stays_current(before: Center, after: Center) {
+  require identical(after.lineup, before.lineup), identical(after.network, before.network)
+  claim every source: Text {
+    if before.is_current(source) and after.agrees_on(before, source) { after.is_current(source) }
+  }
+
+  prove every key: MessageKey {
+    if after.agrees_on(before, key.0) { after.is_ready(key) == before.is_ready(key) }
+  }
 }
 
 // A refresh makes nothing else stale.
