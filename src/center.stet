@@ -1,5 +1,5 @@
 // The message center's whole state, and the events that change it.
-part dispatch, rules, validity
+part dispatch, promises, proofs/tournament, rules, validity
 
 import server/saved_state
 import server/store
@@ -7,7 +7,7 @@ import ./backlog { Backlog, Message, MessageId, MessageKey }
 import ./coverage { CallId, Coverage }
 import ./deliveries { Deliveries, Delivery, DeliveryId }
 import ./lineup { Candidate, Lineup, Offer }
-import ./network { Network, Node, root }
+import ./network { Network, Node, hop_at, root, route_has_no_repeats, route_is_unique }
 import ./terms { Capacity, Name, Phone, Rejection }
 
 // The most deliveries that one change starts or times out, since other changes wait for it.
@@ -290,7 +290,16 @@ fn Center.time_out(edit self, message: MessageKey, delivery: Delivery, now: Mome
 // ## Time
 
 pub fn Center.needs_tending(self, timing: Timing, now: Moment) -> Bool {
-  @lineup.best_at(root) is not none
+  claim every key: MessageKey {
+    if @is_valid() and @can_send(key) { result }
+  }
+
+  best = @lineup.best_at(root)
+  proof {
+    if @is_valid() { nothing_is_overlooked(self, best) }
+  }
+
+  best is not none
     or not @deliveries.in_flight_since(now - timing.timeout, 1).is_empty()
     or not @deliveries.resting_since(now - timing.retry_delay, 1).is_empty()
     or not @deliveries.dated_after(now, 1).is_empty()

@@ -5,20 +5,77 @@ part of center
 // Starts deliveries, best first, until there's no room for any that are waiting, and returns their
 // towers. If there's room for more than a batch, `needs_tending` stays true.
 pub fn Center.dispatch(edit self, now: Moment) -> Set<Text> {
+  claim if (old self).is_valid() { @is_valid() }
   claim @backlog.keeps_all_of(old @backlog)
 
+  // Each message that's sent has room on its whole route, and is first in line of all that do.
+  claim before Center.send(center, message, route, _) {
+    if (old self).is_valid() {
+      center.is_next(message) and center.leads_to(message.0, route) and center.is_open(route)
+    }
+  }
+
+  // Nothing that could be sent is left waiting, short of a whole batch.
+  claim if (old self).is_valid() and @deliveries.last_id < (old @deliveries).last_id + batch_size {
+    every key: MessageKey { not @can_send(key) }
+  }
+
   var towers = Set<Text>()
-  for _ in 0..batch_size {
-    message = @lineup.best_at(root)?.message else break
-    (phone, _, _) = message
-    tower = @coverage.tower_of(phone) else panic("only a reachable phone makes an offer")
-    route = @network.route_to(tower)
-    @deliveries.start(message, tower, route, now)
-    @refresh_route(phone, route)
-    towers.add(tower)
+  for sent in 0..batch_size {
+    invariant if (old self).is_valid() { @is_valid() }
+    invariant @deliveries.last_id == (old @deliveries).last_id + sent
+
+    (message, route) = @choose() else break
+    @send(message, route, now)
+    towers.add(route[0])
   }
 
   towers
+}
+
+// Returns the next message to send, and its route.
+fn Center.choose(self) -> (MessageKey, List<Text>)? {
+  claim if @is_valid() {
+    match result {
+      some((message, route)) =>
+        @is_next(message) and @leads_to(message.0, route) and @is_open(route)
+      none => every key: MessageKey { not @can_send(key) }
+    }
+  }
+
+  best = @lineup.best_at(root)
+  proof {
+    if @is_valid() { nothing_is_overlooked(self, best) }
+  }
+
+  winner = try best
+  (phone, _, _) = winner.message
+  tower = @coverage.tower_of(phone) else panic("only a reachable phone makes an offer")
+  route = @network.route_to(tower)
+  proof {
+    if @is_valid() { winner_has_room(self, winner, route) }
+  }
+
+  (winner.message, route)
+}
+
+fn Center.send(edit self, message: MessageKey, route: [Text], now: Moment) {
+  spec was_valid = (old self).is_valid() and (old self).leads_to(message.0, route)
+  claim if was_valid { @is_valid() }
+
+  (phone, _, _) = message
+  proof {
+    if was_valid { route_has_no_repeats(@network, hop_at(route, 0), route) }
+  }
+
+  @deliveries.start(message, route[0], route, now)
+  proof stays_current(old self, self)
+  prove if was_valid { @has_valid_records() }
+  prove every source: Text {
+    if was_valid and source != phone and not route.has(source) { @agrees_on(old self, source) }
+  }
+
+  @refresh_route(phone, route)
 }
 
 // A phone is sent one message at a time, and only its first, which keeps its texts in order.

@@ -89,22 +89,4 @@ spec fn Center.is_as_current_as(self, earlier: Center) -> Bool {
   }
 }
 
-// Whether a message could be sent, if the network had room for it.
-pub spec fn Center.is_ready(self, key: MessageKey) -> Bool {
-  @backlog.messages.row(key) is not none
-    and @coverage.tower_of(key.0) is not none
-    and @deliveries.latest.row(key) is none
-    and every other: MessageKey {
-      if other.0 == key.0 {
-        @deliveries.flight_of(other) is none
-          and (@backlog.messages.row(other) is none or key <= other)
-      }
-    }
-}
-
-pub spec fn Center.has_room(self, name: Str) -> Bool {
-  load = @deliveries.load_on(name)
-  @network.nodes.row(name) is some(node)
-    and load < node.capacity
-    and (node.kind is :link or load < @coverage.allowance_of(name))
-}
+spec fn Center.has_room(self, name: Str) -> Bool { @deliveries.load_on(name) < @limit_of(name) }

@@ -1,0 +1,74 @@
+// What may be sent, and in what order, in the terms of NOTES.md. Nothing here reads the lineup or
+// the running loads, so dispatch's claims don't share a mistake in those. None of this runs.
+part of center
+
+// Whether the phone holds nothing that has to reach it before this message.
+pub spec fn Center.is_first(self, key: MessageKey) -> Bool {
+  @backlog.messages.row(key) is not none and every other: MessageKey {
+    if other.0 == key.0 and @backlog.messages.row(other) is not none { key <= other }
+  }
+}
+
+// Whether a message could be sent, if the network had room for it.
+pub spec fn Center.is_ready(self, key: MessageKey) -> Bool {
+  @is_first(key)
+    and @coverage.tower_of(key.0) is not none
+    and @deliveries.latest.row(key) is none
+    and every other: MessageKey { other.0 != key.0 or @deliveries.flight_of(other) is none }
+}
+
+// The most that a link or a tower may be given to carry.
+pub spec fn Center.limit_of(self, name: Str) -> Int {
+  node = @network.nodes.row(name) else return 0
+  if node.kind is :link { node.capacity } else { min(node.capacity, @coverage.allowance_of(name)) }
+}
+
+pub spec fn Center.leads_to(self, phone: Phone, route: [Text]) -> Bool {
+  @coverage.tower_of(phone) is some(tower) and @network.is_route(tower, route)
+}
+
+pub spec fn Center.is_open(self, route: [Text]) -> Bool {
+  every hop in route { @deliveries.true_load(hop) < @limit_of(hop) }
+}
+
+pub spec fn Center.can_send(self, key: MessageKey) -> Bool {
+  @is_ready(key) and any route: List<Text> { @leads_to(key.0, route) and @is_open(route) }
+}
+
+// Notices go first, then the phones that have had the fewest turns, and then older messages.
+pub spec fn Center.place_in_line(self, key: MessageKey) -> (Int, Int, Int) {
+  is_notice = @backlog.messages.row(key) is some(message) and message.kind is :notice
+  (if is_notice { 0 } else { 1 }, @backlog.turns_of(key.0), key.2)
+}
+
+// Whether this message can be sent, and no other that can be is ahead of it.
+pub spec fn Center.is_next(self, key: MessageKey) -> Bool {
+  @can_send(key) and every other: MessageKey {
+    if @can_send(other) { @place_in_line(key) <= @place_in_line(other) }
+  }
+}
+
+// What that rules out, from the side of the person whose `other` message is kept waiting.
+pub proof fn nobody_is_passed_over(
+  center: Center,
+  key: MessageKey,
+  sent: Message,
+  other: MessageKey,
+  waiting: Message,
+) {
+  require center.is_valid(), center.is_next(key)
+  require center.backlog.messages.row(key) == sent, center.backlog.messages.row(other) == waiting
+
+  // A text doesn't go ahead of a notice that could be sent, or of any notice for the same phone.
+  claim if sent.kind is :text and waiting.kind is :notice {
+    other.0 != key.0 and not center.can_send(other)
+  }
+
+  // A message doesn't overtake an older one of its kind to the same phone.
+  claim if sent.kind == waiting.kind and other.0 == key.0 { key.2 <= other.2 }
+
+  // Nobody gets a turn while someone who has had fewer could be sent the same kind of message.
+  claim if sent.kind == waiting.kind and center.can_send(other) {
+    center.backlog.turns_of(key.0) <= center.backlog.turns_of(other.0)
+  }
+}
