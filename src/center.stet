@@ -33,7 +33,7 @@ pub fn Center.new() -> Center { Center {} }
 // ## Messages
 
 pub fn Center.submit(edit self, phone: Phone, take message: Message) -> MessageId {
-  claim if (old self).is_valid() { @is_valid() }
+  claim @follows_event(old self)
   claim @backlog.keeps_all_of(old @backlog)
 
   // It's held as it was given, under the id that its sender is told, and nothing else is added.
@@ -60,7 +60,7 @@ pub fn Center.submit(edit self, phone: Phone, take message: Message) -> MessageI
 // ## The network
 
 pub fn Center.place(edit self, name: Name, take node: Node) {
-  claim if (old self).is_valid() { @is_valid() }
+  claim @follows_event(old self)
   claim @backlog.keeps_all_of(old @backlog)
 
   @network.place(name, node)
@@ -68,7 +68,7 @@ pub fn Center.place(edit self, name: Name, take node: Node) {
 }
 
 pub fn Center.set_capacity(edit self, name: Name, capacity: Capacity) {
-  claim if (old self).is_valid() { @is_valid() }
+  claim @follows_event(old self)
   claim @backlog.keeps_all_of(old @backlog)
 
   node = @network.nodes.get(name) else fail Rejection.missing
@@ -79,7 +79,7 @@ pub fn Center.set_capacity(edit self, name: Name, capacity: Capacity) {
 
 // A new call replaces the tower's last one, whose connection may have died without a word.
 pub fn Center.call_in(edit self, tower: Name, call: CallId) {
-  claim if (old self).is_valid() { @is_valid() }
+  claim @follows_event(old self)
   claim @backlog.keeps_all_of(old @backlog)
 
   node = @network.nodes.get(tower) else fail Rejection.missing
@@ -90,14 +90,14 @@ pub fn Center.call_in(edit self, tower: Name, call: CallId) {
 }
 
 pub fn Center.hang_up(edit self, tower: Name, call: CallId) {
-  claim if (old self).is_valid() { @is_valid() }
+  claim @follows_event(old self)
   claim @backlog.keeps_all_of(old @backlog)
 
   if @coverage.is_on_call(tower, call) { @disconnect(tower) }
 }
 
 fn Center.disconnect(edit self, tower: Name) {
-  claim if (old self).is_valid() and @network.is_tower(tower) { @is_valid() }
+  claim if @network.is_tower(tower) { @follows_event(old self) }
 
   phones = @coverage.disconnect(tower)
   proof stays_current(old self, self)
@@ -111,7 +111,7 @@ fn Center.disconnect(edit self, tower: Name) {
 }
 
 pub fn Center.reach(edit self, tower: Name, phones: [Phone]) {
-  claim if (old self).is_valid() { @is_valid() }
+  claim @follows_event(old self)
   claim @backlog.keeps_all_of(old @backlog)
 
   @coverage.reach(tower, phones)
@@ -119,7 +119,7 @@ pub fn Center.reach(edit self, tower: Name, phones: [Phone]) {
 }
 
 pub fn Center.lose(edit self, tower: Name, phones: [Phone]) {
-  claim if (old self).is_valid() { @is_valid() }
+  claim @follows_event(old self)
   claim @backlog.keeps_all_of(old @backlog)
 
   for phone in phones {
@@ -140,7 +140,7 @@ pub fn Center.answer(
   id: DeliveryId,
   answer: Answer,
 ) {
-  claim if (old self).is_valid() { @is_valid() }
+  claim @follows_event(old self)
 
   // An answer only touches a message that this tower was sent, in this delivery. Unless it arrived,
   // that takes a failure while the tower reaches its phone.
@@ -269,7 +269,7 @@ fn Center.retry_or_abandon(edit self, edit tx: saved_state.Tx, message: MessageK
 fn Center.time_out(edit self, message: MessageKey, delivery: Delivery, now: Moment) {
   claim @backlog.turns_of(message.0) == (old @backlog).turns_of(message.0) + 1
   spec was_valid = (old self).is_valid() and (old @deliveries).goes_as(message, delivery)
-  claim if was_valid { @is_valid() }
+  claim if was_valid { @follows_event(old self) }
 
   (phone, _, _) = message
   @deliveries.rest(message, :timed_out, now)
@@ -323,21 +323,21 @@ pub spec fn Center.has_charged_timeouts(self, earlier: Center) -> Bool {
 
 // Ends a batch of the waits that are over.
 pub fn Center.tend(edit self, timing: Timing, now: Moment) {
-  claim if (old self).is_valid() { @is_valid() }
+  claim @follows_event(old self)
   claim @backlog.keeps_all_of(old @backlog)
   claim @has_charged_timeouts(old self)
 
   overdue = @deliveries.in_flight_since(now - timing.timeout, batch_size)
   for (message, delivery) in overdue {
     invariant every (key, sent) in overdue { @deliveries.goes_as(key, sent) }
-    invariant if (old self).is_valid() { @is_valid() }
+    invariant @follows_event(old self)
     invariant @has_charged_timeouts(old self)
 
     @time_out(message, delivery, now)
   }
 
   for message in @deliveries.resting_since(now - timing.retry_delay, batch_size) {
-    invariant if (old self).is_valid() { @is_valid() }
+    invariant @follows_event(old self)
     invariant @has_charged_timeouts(old self)
 
     @end_rest(message)
@@ -345,7 +345,7 @@ pub fn Center.tend(edit self, timing: Timing, now: Moment) {
 
   // Otherwise, setting the clock back a day would leave links blocked for a day.
   for message in @deliveries.dated_after(now, batch_size) {
-    invariant if (old self).is_valid() { @is_valid() }
+    invariant @follows_event(old self)
     invariant @has_charged_timeouts(old self)
 
     @restart_wait(message, now)
@@ -353,7 +353,7 @@ pub fn Center.tend(edit self, timing: Timing, now: Moment) {
 }
 
 fn Center.end_rest(edit self, message: MessageKey) {
-  claim if (old self).is_valid() { @is_valid() }
+  claim @follows_event(old self)
 
   (phone, _, _) = message
   @deliveries.end_rest(message)
@@ -363,7 +363,7 @@ fn Center.end_rest(edit self, message: MessageKey) {
 }
 
 fn Center.restart_wait(edit self, message: MessageKey, now: Moment) {
-  claim if (old self).is_valid() { @is_valid() }
+  claim @follows_event(old self)
 
   @deliveries.restart_wait(message, now)
   prove every key: MessageKey { @is_ready(key) == (old self).is_ready(key) }

@@ -8,11 +8,15 @@ import ./terms { Rejection }
 
 // The lines share one change, so a command that's rejected has to fail before it edits anything.
 pub fn respond_to_all(edit center: Center, edit tx: Tx, client: Client, lines: [List<u8>]) -> Text {
+  claim center.follows_event(old center)
+
   // The store's last reserve is for notices and for draining, and not for more texts.
   if lines.all(line => protocol.submitted_kind(line) != :text) { tx.allow_when_full() }
 
   var replies = ""
   for line in lines {
+    invariant center.follows_event(old center)
+
     replies.add("{respond(edit center, edit tx, client, line)}\n")
   }
 
@@ -20,10 +24,14 @@ pub fn respond_to_all(edit center: Center, edit tx: Tx, client: Client, lines: [
 }
 
 fn respond(edit center: Center, edit tx: Tx, client: Client, line: [u8]) -> Text {
+  claim center.follows_event(old center)
+
   run(edit center, edit tx, client, protocol.parse(line)) catch reason { "ERR {reason.name}" }
 }
 
 fn run(edit center: Center, edit tx: Tx, client: Client, command: Command) -> Text {
+  claim center.follows_event(old center)
+
   if not command.is_open_to(client.role) { fail Rejection.denied }
   match command {
     :submit(phone, message) => return "OK {center.submit(phone, message)}"

@@ -71,6 +71,10 @@ pub spec fn Deliveries.flight_of(self, message: MessageKey) -> Delivery? {
   if @latest.row(message) is some(sent) and sent.stage is :in_flight { sent } else { none }
 }
 
+pub spec fn Deliveries.has_started(self, message: MessageKey, earlier: Deliveries) -> Bool {
+  @flight_of(message) is some(sent) and earlier.flight_of(message)?.id != sent.id
+}
+
 // Whether the message's delivery has the tower and the route of this one.
 pub spec fn Deliveries.goes_as(self, message: MessageKey, delivery: Delivery) -> Bool {
   @latest.row(message) is some(sent)
@@ -104,11 +108,35 @@ pub fn Deliveries.loads_add_up(self, before: Deliveries) -> Bool {
   nodes.all(node => @load_on(node) == @latest.count_by(it => it.in_flight_through, node))
 }
 
+pub spec fn Deliveries.has_one_at_most(self, phone: Phone) -> Bool {
+  every (one, _) in @latest.entries() {
+    every (other, _) in @latest.entries() {
+      if one.0 == phone and other.0 == phone and one != other {
+        @flight_of(one) is none or @flight_of(other) is none
+      }
+    }
+  }
+}
+
 pub fn Deliveries.in_flight_to(self, phone: Phone) -> Int {
   claim (result == 0) == every key: MessageKey { key.0 != phone or @flight_of(key) is none }
+  claim if @has_one_at_most(phone) { result <= 1 }
 
-  attempts = @latest.all().under(phone).values()
-  attempts.count(delivery => delivery.stage is :in_flight)
+  attempts = @latest.all().under(phone).to_list()
+  prove every (key, sent) in attempts { key.0 == phone and @latest.row(key) == sent }
+  prove every j in 0..attempts.size {
+    every i in 0..j { attempts[i].0 != attempts[j].0 }
+  }
+
+  prove if @has_one_at_most(phone) {
+    every j in 0..attempts.size {
+      every i in 0..j {
+        attempts[i].1.stage is not :in_flight or attempts[j].1.stage is not :in_flight
+      }
+    }
+  }
+
+  attempts.count(((_, delivery)) => delivery.stage is :in_flight)
 }
 
 // Whether the tower may answer for this message, under this id.

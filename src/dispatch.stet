@@ -5,8 +5,10 @@ part of center
 // Starts deliveries, best first, until there's no room for any that are waiting, and returns their
 // towers. If there's room for more than a batch, `needs_tending` stays true.
 pub fn Center.dispatch(edit self, now: Moment) -> Set<Text> {
-  claim if (old self).is_valid() { @is_valid() }
+  claim if (old self).is_valid() { @is_valid() and @has_started_fairly(old self) }
   claim @backlog.keeps_all_of(old @backlog)
+
+  claim if (old self).is_valid() { @overloads_nothing(old self) }
 
   // Each message that's sent has room on its whole route, and is first in line of all that do.
   claim before Center.send(center, message, route, _) {
@@ -22,7 +24,8 @@ pub fn Center.dispatch(edit self, now: Moment) -> Set<Text> {
 
   var towers = Set<Text>()
   for sent in 0..batch_size {
-    invariant if (old self).is_valid() { @is_valid() }
+    invariant if (old self).is_valid() { @is_valid() and @has_started_fairly(old self) }
+    invariant if (old self).is_valid() { @overloads_nothing(old self) }
     invariant @deliveries.last_id == (old @deliveries).last_id + sent
 
     (message, route) = @choose() else break
@@ -62,6 +65,21 @@ fn Center.choose(self) -> (MessageKey, List<Text>)? {
 fn Center.send(edit self, message: MessageKey, route: [Text], now: Moment) {
   spec was_valid = (old self).is_valid() and (old self).leads_to(message.0, route)
   claim if was_valid { @is_valid() }
+  claim every name: Text {
+    @deliveries.true_load(name)
+      == (old @deliveries).true_load(name) + if route.has(name) { 1 } else { 0 }
+  }
+
+  claim every key: MessageKey {
+    if was_valid
+        and (old self).is_ready(message)
+        and (old self).is_open(route)
+        and (key == message or (old self).is_fair(key)) {
+      @is_fair(key)
+    }
+  }
+
+  claim @deliveries.latest.differs_only_at((old @deliveries).latest, message)
 
   (phone, _, _) = message
   proof {

@@ -35,6 +35,33 @@ pub spec fn Center.can_send(self, key: MessageKey) -> Bool {
   @is_ready(key) and any route: List<Text> { @leads_to(key.0, route) and @is_open(route) }
 }
 
+// Whether a delivery that's now in flight is within every rule.
+pub spec fn Center.is_fair(self, key: MessageKey) -> Bool {
+  sent = @deliveries.flight_of(key) else return false
+  @is_first(key)
+    and @coverage.tower_of(key.0) == sent.tower
+    and @network.is_route(sent.tower, sent.route)
+    and every hop in sent.route { @deliveries.true_load(hop) <= @limit_of(hop) }
+    and every other: MessageKey {
+      other.0 != key.0 or other == key or @deliveries.flight_of(other) is none
+    }
+}
+
+pub spec fn Center.has_started_fairly(self, earlier: Center) -> Bool {
+  every key: MessageKey {
+    if @deliveries.has_started(key, earlier.deliveries) { @is_fair(key) }
+  }
+}
+
+// A link or a tower is only over its capacity if that was cut, and then it's given nothing more.
+pub spec fn Center.overloads_nothing(self, earlier: Center) -> Bool {
+  every name: Text {
+    if @network.nodes.row(name) is some(node) {
+      @deliveries.true_load(name) <= max(node.capacity, earlier.deliveries.true_load(name))
+    }
+  }
+}
+
 // Notices go first, then the phones that have had the fewest turns, and then older messages.
 pub spec fn Center.place_in_line(self, key: MessageKey) -> (Int, Int, Int) {
   is_notice = @backlog.messages.row(key) is some(message) and message.kind is :notice

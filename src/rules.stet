@@ -9,32 +9,34 @@ pub Center is saved_state.Stored {
       after.deliveries.loads_add_up(before.deliveries),
     )
 
-    tx.guard_rule(
-      "a new delivery fits every link on its way",
-      all_started(before, after, (_, delivery) => fits_network(after, delivery)),
-    )
+    fits_links = all_started(before, after, (_, delivery) => fits_network(after, delivery))
+    tx.guard_rule("a new delivery fits every link on its way", fits_links)
 
-    tx.guard_rule(
-      "a new delivery fits its tower's allowance",
-      all_started(before, after, (_, delivery) => {
-        after.deliveries.load_on(delivery.tower) <= after.coverage.allowance_of(delivery.tower)
-      }),
-    )
+    fits_allowance = all_started(before, after, (_, delivery) => {
+      after.deliveries.load_on(delivery.tower) <= after.coverage.allowance_of(delivery.tower)
+    })
 
-    tx.guard_rule(
-      "a phone is only sent its first message, and one at a time",
-      all_started(before, after, (message, _) => {
-        (phone, _, _) = message
-        after.backlog.next_for(phone) == message and after.deliveries.in_flight_to(phone) == 1
-      }),
-    )
+    tx.guard_rule("a new delivery fits its tower's allowance", fits_allowance)
 
-    tx.guard_rule(
-      "a phone is only sent a message through the tower that reaches it",
-      all_started(before, after, ((phone, _, _), delivery) => {
-        after.coverage.tower_of(phone) == delivery.tower
-      }),
-    )
+    is_in_order = all_started(before, after, (message, _) => is_first_and_alone(after, message))
+    tx.guard_rule("a phone is only sent its first message, and one at a time", is_in_order)
+
+    is_reachable = all_started(before, after, ((phone, _, _), delivery) => {
+      after.coverage.tower_of(phone) == delivery.tower
+    })
+
+    tx.guard_rule("a phone is only sent a message through the tower that reaches it", is_reachable)
+
+    // Every change dispatches, so a dispatch that broke a rule would have every later change
+    // refused too. These lines prove that none does. Only the tests that break a rule on purpose
+    // skip them.
+    if not tx.skips_proof {
+      proved require if before.is_valid() { after.is_valid() and after.has_started_fairly(before) }
+      proved require if before.is_valid() { fits_links }
+      proved require if before.is_valid() { fits_allowance }
+      proved require if before.is_valid() { is_in_order }
+      proved require if before.is_valid() { is_reachable }
+    }
   }
 }
 
@@ -48,8 +50,27 @@ fn all_started(before: Center, after: Center, rule: fn(MessageKey, Delivery) -> 
 }
 
 fn fits_network(center: Center, delivery: Delivery) -> Bool {
-  delivery.route == center.network.route_to(delivery.tower)
-    and delivery.route.all(
-      hop => center.deliveries.load_on(hop) <= center.network.node(hop).capacity
-    )
+  claim result
+    == (center.network.is_route(delivery.tower, delivery.route) and every hop in delivery.route {
+      center.network.nodes.row(hop) is some(node)
+        and center.deliveries.load_on(hop) <= node.capacity
+    })
+
+  route = center.network.route_to(delivery.tower)
+  proof {
+    if center.network.is_route(delivery.tower, delivery.route) {
+      route_is_unique(center.network, delivery.tower, delivery.route, route)
+    }
+  }
+
+  delivery.route == route
+    and route.all(hop => center.deliveries.load_on(hop) <= center.network.node(hop).capacity)
+}
+
+fn is_first_and_alone(center: Center, message: MessageKey) -> Bool {
+  claim if center.is_fair(message) { result }
+
+  (phone, _, _) = message
+  prove if center.is_fair(message) { center.deliveries.has_one_at_most(phone) }
+  center.backlog.next_for(phone) == message and center.deliveries.in_flight_to(phone) == 1
 }

@@ -6,6 +6,20 @@ pub spec fn Center.is_valid(self) -> Bool {
   @has_valid_records() and every source: Text { @is_current(source) }
 }
 
+// What each event claims: the center stays valid, and nothing is put in flight.
+pub spec fn Center.follows_event(self, earlier: Center) -> Bool {
+  if not earlier.is_valid() { return true }
+  @is_valid() and every key: MessageKey { not @deliveries.has_started(key, earlier.deliveries) }
+}
+
+pub proof fn new_center_is_valid() { claim Center().is_valid() }
+
+// The coverage and the lineup aren't saved.
+pub proof fn restarted_center_is_valid(center: Center) {
+  require center.is_valid()
+  claim Center { ..center, coverage: Coverage(), lineup: Lineup() }.is_valid()
+}
+
 spec fn Center.has_valid_records(self) -> Bool {
   @backlog.is_valid() and @deliveries.is_valid() and @routes_are_known() and @names_are_known()
 }
