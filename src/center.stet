@@ -62,6 +62,10 @@ pub fn Center.submit(edit self, phone: Phone, take message: Message) -> MessageI
 pub fn Center.place(edit self, name: Name, take node: Node) {
   claim @follows_event(old self)
   claim @backlog.keeps_all_of(old @backlog)
+  claim every other: Text {
+    @network.nodes.row(other)
+      == if succeeds and other == name { some(old node) } else { (old @network).nodes.row(other) }
+  }
 
   @network.place(name, node)
   @refresh_node(name)
@@ -70,6 +74,9 @@ pub fn Center.place(edit self, name: Name, take node: Node) {
 pub fn Center.set_capacity(edit self, name: Name, capacity: Capacity) {
   claim @follows_event(old self)
   claim @backlog.keeps_all_of(old @backlog)
+  claim if (old @network).nodes.row(name) is some(was) {
+    succeeds and @network.nodes.row(name) == Node { ..was, capacity }
+  }
 
   node = @network.nodes.get(name) else fail Rejection.missing
   @place(name, Node { ..node, capacity })
@@ -92,6 +99,9 @@ pub fn Center.call_in(edit self, tower: Name, call: CallId) {
 pub fn Center.hang_up(edit self, tower: Name, call: CallId) {
   claim @follows_event(old self)
   claim @backlog.keeps_all_of(old @backlog)
+  claim if (old @coverage).is_on_call(tower, call) {
+    every phone: Phone { @coverage.tower_of(phone) != tower }
+  }
 
   if @coverage.is_on_call(tower, call) { @disconnect(tower) }
 }
@@ -121,6 +131,7 @@ pub fn Center.reach(edit self, tower: Name, phones: [Phone]) {
 pub fn Center.lose(edit self, tower: Name, phones: [Phone]) {
   claim @follows_event(old self)
   claim @backlog.keeps_all_of(old @backlog)
+  claim every phone in phones { @coverage.tower_of(phone) != tower }
 
   for phone in phones {
     @coverage.lose(tower, phone)

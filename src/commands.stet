@@ -32,6 +32,21 @@ fn respond(edit center: Center, edit tx: Tx, client: Client, line: [u8]) -> Text
 fn run(edit center: Center, edit tx: Tx, client: Client, command: Command) -> Text {
   claim center.follows_event(old center)
 
+  // A text from a sender or an operator is always held, and the reply has its id.
+  claim if command is :submit(phone, message)
+      and (client.role is :operator or (client.role is :sender and message.kind is :text)) {
+    id = center.backlog.accepted
+    succeeds
+      and result == "OK {id}"
+      and center.backlog.messages.row((phone, message.kind.priority, id)) == message
+  }
+
+  // Only a tower's answer can cost a message anything, and it's taken as that tower's own.
+  claim center.backlog.keeps_all_of((old center).backlog) or command is :answer(_, _)
+  claim before Center.answer(_, _, tower, id, answer) {
+    client.role is :tower and tower == client.name and command == :answer(id, answer)
+  }
+
   if not command.is_open_to(client.role) { fail Rejection.denied }
   match command {
     :submit(phone, message) => return "OK {center.submit(phone, message)}"

@@ -5,9 +5,22 @@ import tasks
 import server/listener
 import server/saved_state
 import ./access
-import ./center { database, Timing }
+import ./backlog { Backlog }
+import ./center { Center, database, Timing }
+import ./coverage { Coverage }
+import ./deliveries { Deliveries }
 import ./talk
 import ./timers
+
+// No other code can get round the claims of `dispatch`, `answer` and `tend`.
+claim never uses Deliveries.start except [Center.send]
+claim never uses Center.send except [Center.dispatch]
+claim never uses Deliveries.unload except [Center.answer, Center.tend]
+claim never uses Backlog.remove except [Center.answer]
+claim never uses Backlog.record_failure except [Center.answer]
+claim never uses Backlog.count_turn except [Center.answer, Center.tend]
+claim never uses Coverage.record_success except [Center.answer]
+claim never uses Coverage.record_timeout except [Center.tend]
 
 type Delay = Duration where it > 0s, "has to be more than zero"
 
