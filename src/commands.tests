@@ -114,6 +114,20 @@ test "across towers, a shared link carries notices first, and then everyone's fi
   }
 }
 
+test "a phone's turns are forgotten once it has no more messages, and not before" {
+  has_run_out = each(true, false)
+  var bench = leyte(1, ["TEXT {ana} x ana-1"])
+  _ = bench.agent("palo", "REACH {ana} {ben}")
+  _ = bench.operator("CAPACITY leyte 0")
+  if has_run_out { bench.answer("ACK", "ana-1") }
+  _ = bench.operator("TEXT {ana} x ana-2")
+  if not has_run_out { bench.answer("ACK", "ana-1") }
+
+  _ = bench.operator("TEXT {ben} x ben-1")
+  _ = bench.operator("CAPACITY leyte 1")
+  expect bench.in_flight() == [if has_run_out { "ana-2" } else { "ben-1" }]
+}
+
 test "a link whose capacity is cut takes nothing new until it's back under it" {
   var bench = leyte(2, ["TEXT {ana} x a", "TEXT {ben} x b", "TEXT {cora} x c"])
   _ = bench.agent("palo", "REACH {ana} {ben}")
@@ -341,8 +355,12 @@ test "the center starts exactly the deliveries that a plain model does" {
   for at, link in links { storm.place("LINK", link, links[..at]) }
   for tower in towers { storm.place("TOWER", tower, links) }
   for _ in 0..1_500 {
+    before = copy storm.bench.center.deliveries
     storm.take_step(failure_percent)
     storm.expect_agreement()
+
+    // This is the one rule of the store's that isn't proved to pass.
+    expect storm.bench.center.deliveries.loads_add_up(before)
   }
 
   // A storm in which nothing gets through would show nothing.

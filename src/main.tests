@@ -267,3 +267,27 @@ test "whatever fails, a confirmed text still arrives, and an acknowledged one is
     if acknowledged.starts_with("OK") { expect not bodies.has("one") }
   })
 }
+
+// Returns all that's told to everyone but Palo, while a text is delivered there.
+fn overheard(body: Str) -> List<Text> {
+  var replies = List<Text>()
+  with_towers(1, () => {
+    since = checkpoint()
+    sign_in("gateway", "gateway")
+    replies.push(send("gateway", "TEXT {ana} Nanay {body}"))
+    expect send("palo", "REACH {ana}") == "OK\nDELIVER 1 1 text {ana} Nanay {body}"
+    for client in ["gateway", "tanauan", "ops"] {
+      replies.push(send(client, "PHONE {ana}\nNODE palo\nTOTALS\nFAIL 1\nLOST {ana}"))
+    }
+
+    expect send("palo", "FAIL 1") == "OK"
+    expect since.places_reached(body) == []
+    expect since.places_reached("secret-token") == []
+  })
+
+  replies
+}
+
+test "only the tower that reaches a phone learns what its text says, and no token is logged" {
+  expect overheard("Ligtas kami") == overheard("Nasa evacuation center kami")
+}
