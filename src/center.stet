@@ -52,7 +52,6 @@ pub fn Center.submit(edit self, phone: Phone, take message: Message) -> MessageI
 
   id = @backlog.add(phone, message)
   proof stays_current(old self, self)
-  prove every source: Text { source == phone or @agrees_on(old self, source) }
   @refresh_phone(phone)
   id
 }
@@ -112,9 +111,6 @@ fn Center.disconnect(edit self, tower: Name) {
   phones = @coverage.disconnect(tower)
   proof stays_current(old self, self)
   prove if (old self).names_are_known() { @names_are_known() }
-  prove every source: Text {
-    source == tower or @agrees_on(old self, source) or any phone in phones { phone == source }
-  }
 
   @refresh_phones(phones)
   @refresh_node(tower)
@@ -254,13 +250,13 @@ pub fn Center.answer(
   }
 
   proof stays_current(old self, self)
-  prove if (old self).is_valid() { @has_valid_records() }
   prove every source: Text {
     if (old self).is_valid() and source != phone and not delivery.route.has(source) {
       @agrees_on(old self, source)
     }
   }
 
+  // Only this phone and its route can have gone stale.
   prove if (old self).is_valid() { @is_valid_but_for(phone, delivery.route) }
   @refresh_route(phone, delivery.route)
 }

@@ -15,8 +15,6 @@ pub fn respond_to_all(edit center: Center, edit tx: Tx, client: Client, lines: [
 
   var replies = ""
   for line in lines {
-    invariant center.follows_event(old center)
-
     replies.add("{respond(edit center, edit tx, client, line)}\n")
   }
 

@@ -245,13 +245,5 @@ fn Deliveries.add_load(edit self, route: [Text], amount: Int) {
     }
   }
 
-  for at, hop in route {
-    invariant every node: Text {
-      if has_no_repeats(route) {
-        @load_on(node) == (old self).load_on(node) + if route[..at].has(node) { amount } else { 0 }
-      }
-    }
-
-    @loads.put(hop, @load_on(hop) + amount)
-  }
+  for hop in route { @loads.put(hop, @load_on(hop) + amount) }
 }

@@ -88,7 +88,6 @@ fn Center.send(edit self, message: MessageKey, route: [Text], now: Moment) {
 
   @deliveries.start(message, route[0], route, now)
   proof stays_current(old self, self)
-  prove if was_valid { @has_valid_records() }
   prove every source: Text {
     if was_valid and source != phone and not route.has(source) { @agrees_on(old self, source) }
   }
@@ -120,7 +119,6 @@ fn Center.refresh_phone(edit self, phone: Phone) {
   claim if (old self).names_are_known() { @is_as_current_as(old self) and @is_current(phone) }
 
   towers = @lineup.set_offer(phone, @phone_offer(phone))
-  prove if (old self).names_are_known() { @names_are_known() and @is_current(phone) }
   prove every source: Text {
     if (old self).names_are_known() and (old self).is_current(source) and not towers.has(source) {
       @is_current(source)
@@ -135,13 +133,7 @@ fn Center.refresh_phones(edit self, phones: [Phone]) {
     @is_as_current_as(old self) and every phone in phones { @is_current(phone) }
   }
 
-  for at, phone in phones {
-    invariant if (old self).names_are_known() {
-      @is_as_current_as(old self) and every i in 0..at { @is_current(phones[i]) }
-    }
-
-    @refresh_phone(phone)
-  }
+  for phone in phones { @refresh_phone(phone) }
 }
 
 fn Center.refresh_node(edit self, name: Str) {
@@ -173,13 +165,7 @@ fn Center.refresh_nodes(edit self, names: [Text]) {
     @is_as_current_as(old self) and every name in names { name == root or @is_current(name) }
   }
 
-  for at, name in names {
-    invariant if is_known {
-      @is_as_current_as(old self) and every i in 0..at { names[i] == root or @is_current(names[i]) }
-    }
-
-    @refresh_node(name)
-  }
+  for name in names { @refresh_node(name) }
 }
 
 // For when a delivery starts or stops being in flight.

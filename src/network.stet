@@ -53,10 +53,6 @@ pub spec fn hop_at(route: [Text], i: Int) -> Str {
 pub proof fn route_is_unique(network: Network, name: Str, one: [Text], other: [Text]) {
   require network.is_route(name, one), network.is_route(name, other)
   claim one == other
-
-  prove every i in 0..one.size + 1 { hop_at(one, i) == hop_at(other, i) }
-  prove hop_at(one, one.size) == hop_at(other, one.size)
-  prove one.size == other.size
 }
 
 // A route that came back to a node would never reach the root.

@@ -71,6 +71,5 @@ fn is_first_and_alone(center: Center, message: MessageKey) -> Bool {
   claim if center.is_fair(message) { result }
 
   (phone, _, _) = message
-  prove if center.is_fair(message) { center.deliveries.has_one_at_most(phone) }
   center.backlog.next_for(phone) == message and center.deliveries.in_flight_to(phone) == 1
 }

@@ -90,10 +90,6 @@ proof fn stays_current(before: Center, after: Center) {
   claim every source: Text {
     if before.is_current(source) and after.agrees_on(before, source) { after.is_current(source) }
   }
-
-  prove every key: MessageKey {
-    if after.agrees_on(before, key.0) { after.is_ready(key) == before.is_ready(key) }
-  }
 }
 
 // A refresh makes nothing else stale.

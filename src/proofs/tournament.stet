@@ -32,9 +32,6 @@ proof fn offer_climbs(center: Center, key: MessageKey, route: [Text], at: Int) {
 
   if at > 0 { offer_climbs(center, key, route, at - 1) }
   prove center.is_current(key.0) and center.is_current(route[at]) and center.has_room(route[at])
-  prove center.lineup.offer_from(key.0) is some(own)
-    and own.to == route[0]
-    and own.candidate.rank() == center.place_in_line(key)
 }
 
 // The winner's message is ready, and every node on its route has room.
@@ -45,9 +42,6 @@ proof fn winner_has_room(center: Center, winner: Candidate, route: [Text]) {
   claim has_way(center, winner, route)
 
   spec names = center.network.nodes.entries().map(entry => entry.0)
-  prove every name: Text {
-    if center.network.nodes.row(name) is not none { names.has(name) }
-  }
 
   prove every source: Text {
     if center.lineup.offer_from(source) is some(offer)
@@ -87,22 +81,15 @@ proof fn offer_descends(
   decreases unvisited.size
   claim has_way(center, winner, route)
 
-  prove center.is_current(source)
-
   if center.network.nodes.row(source) is none {
     route_is_unique(center.network, hop_at(above, 0), above, route)
   } else {
     spec longer = [source] + above
     spec rest = unvisited.filter(name => name != source)
-    prove center.network.is_route(source, longer)
+
+    // This is why the descent ends.
     route_has_no_repeats(center.network, source, longer)
-    prove every i in 0..above.size { above[i] == longer[i + 1] and longer[0] != longer[i + 1] }
     prove unvisited.has(source)
-    prove rest.size < unvisited.size
-    prove center.is_open(longer)
-    prove every name: Text {
-      if center.network.nodes.row(name) is not none { longer.has(name) or rest.has(name) }
-    }
 
     prove every child: Text {
       if center.lineup.offer_from(child) is some(made)
