@@ -192,6 +192,12 @@ pub fn Center.answer(
     }
   }
 
+  // It frees no other delivery's place on a link.
+  claim every key: MessageKey {
+    (old @deliveries).awaits(key, tower, id)
+      or @deliveries.latest.row(key) == (old @deliveries).latest.row(key)
+  }
+
   claim if fails { identical(self, old self) }
 
   // A timely acknowledgment raises its tower's allowance, up to its capacity. No other moves.
