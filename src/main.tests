@@ -133,6 +133,22 @@ test "a tower's phones become unreachable when its agent hangs up" {
   })
 }
 
+test "a hang-up that comes while the disk is failing takes effect once it works again" {
+  with_towers(1, () => {
+    expect send("palo", "REACH {ana}") == "OK"
+    sign_in("gateway", "gateway")
+    set_disk_fault(:error)
+    expect send("gateway", "TEXT {ana}1 Nanay hi") == "BYE unsure"
+    close("palo")
+    wait(10s)
+    set_disk_fault(:ok)
+    wait(30s)
+
+    expect send("ops", "NOTICE {ana} NDRRMC Lumikas na") == "OK 1"
+    expect send("ops", "NODE palo") == "OK parent=leyte capacity=10 load=0 allowance=0 phones=0"
+  })
+}
+
 test "an agent's new call replaces its old one, and starts with no phones" {
   with_towers(1, () => {
     expect send("palo", "REACH {ana}") == "OK"
