@@ -2,7 +2,8 @@
 import net
 import tasks
 import server/scenarios {
-  checkpoint, close, move_clock, power_loss, send_sigterm, set_disk_fault, start, wait, write_bytes,
+  becomes_true, checkpoint, close, move_clock, power_loss, send_sigterm, set_disk_fault, start,
+  wait, write_bytes,
 }
 
 with scenarios
@@ -146,6 +147,38 @@ test "a hang-up that comes while the disk is failing takes effect once it works 
 
     expect send("ops", "NOTICE {ana} NDRRMC Lumikas na") == "OK 1"
     expect send("ops", "NODE palo") == "OK parent=leyte capacity=10 load=0 allowance=0 phones=0"
+  })
+}
+
+type Ending = closed | too_long | silent
+
+test "however a call ends and whatever the disk does, only a connected agent reaches phones" {
+  set_time_limit(120s)
+  ending = each(Ending.all)
+  fault = each(scenarios.DiskFault.ok, :full, :error, :slow(8s))
+  calls_again = each(false, true)
+  with_towers(1, () => {
+    expect send("palo", "REACH {ana}") == "OK"
+    if ending is :silent { wait(115s) }
+    set_disk_fault(fault)
+    _ = send("ops", "TEXT {ana}1 Nanay hi")
+    match ending {
+      :closed => close("palo")
+      :too_long => _ = send("palo", "x".repeat(4_097))
+      :silent => {}
+    }
+
+    wait(10s)
+    set_disk_fault(:ok)
+    if calls_again {
+      while send("again", "HELLO secret-token-of-palo") == "BYE unsaved" { close("again") }
+      expect send("again", "REACH {ana}") == "OK"
+    }
+
+    wait(30s)
+    sign_in("later", "ops")
+    tower = if calls_again { "palo" } else { "-" }
+    expect send("later", "PHONE {ana}") == "OK held=0 tower={tower}"
   })
 }
 
