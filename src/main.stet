@@ -6,6 +6,7 @@ import server/listener
 import server/saved_state
 import ./access
 import ./backlog { Backlog }
+import ./calls
 import ./center { Center, database, Timing }
 import ./coverage { Coverage }
 import ./deliveries { Deliveries }
@@ -50,7 +51,9 @@ fn main() {
         port => Console.line("listening on {address.line_with_port(port)}"),
         connection => talk.handle_connection(edit connection, roster),
         talk.send_goodbye,
-        background: () => timers.run(timing),
+        background: () => {
+          _ = tasks.all(() => timers.run(timing), calls.retry_hang_ups)
+        },
       )
       if not has_listened { tasks.quit(1) }
     })

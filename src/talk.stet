@@ -6,13 +6,13 @@ import server/config
 import server/listener
 import ./access { Client, Roster }
 import ./backlog { Kind }
+import ./calls { Call }
 import ./center { database }
 import ./changes
 import ./commands
-import ./coverage { CallId }
 import ./deliveries { DeliveryId }
 import ./protocol
-import ./terms { Name, Rejection }
+import ./terms { Rejection }
 
 const max_line_size = 4_096
 const max_batch_size = 500
@@ -89,20 +89,8 @@ fn read_batch(edit connection: listener.Connection, take first: List<u8>) -> Lis
   lines
 }
 
-// However an agent's connection ends, its phones become unreachable.
-unique type Call { tower: Name, id: CallId } cleanup hang_up(tower, id)
-
-fn hang_up(tower: Name, call: CallId) {
-  changes.apply((center, tx) => {
-    tx.allow_when_full()
-    center.hang_up(tower, call)
-  }) catch e {
-    Log.line("can't record that {tower} hung up: {e}")
-  }
-}
-
 fn serve_agent(edit connection: listener.Connection, client: Client) {
-  call = Call { tower: client.name, id: Random.below(1 << 62) }
+  call = Call(client.name)
 
   // What was started before this call isn't sent again, since it may still be on its way.
   var last_sent = changes.apply((center, tx) => {

@@ -1,0 +1,56 @@
+// However an agent's connection ends, its phones become unreachable. If the store can't take that
+// change at once, it's tried until it can.
+import tasks
+import ./changes
+import ./coverage { CallId }
+import ./terms { Name }
+
+const retry_interval = 1s
+
+pub unique type Call { pub readonly tower: Name, pub readonly id: CallId }
+  cleanup hang_up(tower, id)
+
+pub fn Call.new(tower: Name) -> Call { Call { tower, id: Random.below(1 << 62) } }
+
+// The calls that have ended, but that the store still takes to be open.
+pub shared port EndedCalls = CallSet { add, remove, first }
+
+default EndedCalls = CallSet {}
+
+pub type CallSet { calls: Set<(Name, CallId)> = Set() }
+
+fn CallSet.add(edit self, tower: Name, id: CallId) { @calls.add((tower, id)) }
+
+fn CallSet.remove(edit self, tower: Name, id: CallId) { @calls.swap_remove((tower, id)) }
+
+fn CallSet.first(self) -> (Name, CallId)? {
+  for call in @calls { return call }
+
+  none
+}
+
+fn hang_up(tower: Name, id: CallId) {
+  EndedCalls.add(tower, id)  // This comes first, since a limit may stop the task in the change.
+  record_hang_up(tower, id) catch e { Log.line("can't yet record that {tower} hung up: {e}") }
+}
+
+fn record_hang_up(tower: Name, id: CallId) {
+  changes.apply((center, tx) => {
+    tx.allow_when_full()
+    center.hang_up(tower, id)
+  })
+
+  EndedCalls.remove(tower, id)
+}
+
+pub fn retry_hang_ups() {
+  while tasks.sleep(retry_interval) is :woke {
+    if EndedCalls.first() is none { continue }
+
+    tasks.isolated(() => {
+      while EndedCalls.first() is some((tower, id)) { record_hang_up(tower, id) }
+    }) catch e {
+      Log.line("still can't record a hang-up: {e}")
+    }
+  }
+}
