@@ -231,6 +231,20 @@ test "a delivery keeps its place on the link through a power loss, until it time
   })
 }
 
+test "a delivery that was slow to be saved still keeps its place on the link once it's sent" {
+  with_towers(1, () => {
+    for i in 0..2 { expect send("ops", "TEXT {ana}{i} Nanay hi") == "OK {i + 1}" }
+    set_disk_fault(:slow(30s))
+    expect send("palo", "REACH {ana}0 {ana}1") == ""
+    set_disk_fault(:ok)
+    wait(27s)
+    expect receive("palo") == ""
+
+    wait(3s)
+    expect receive("palo") == "OK\nDELIVER 1 1 text {ana}0 Nanay hi"
+  })
+}
+
 test "setting the clock back doesn't hold up a retry" {
   with_towers(1, () => {
     expect send("ops", "TEXT {ana} Nanay hi") == "OK 1"
