@@ -245,6 +245,28 @@ test "a delivery that was slow to be saved still keeps its place on the link onc
   })
 }
 
+test "whatever the disk and the clock do, a tower has its time to answer what it's sent" {
+  set_time_limit(120s)
+  (first_stall, second_stall) = (each(4s, 35s), each(2s, 35s))
+  jump = each(0s, 1h, -40s, -1h)
+  with_towers(1, () => {
+    sign_in("gateway", "gateway")
+    expect send("palo", "REACH {ana}0 {ana}1") == "OK"
+
+    // The first write starts a delivery. Palo's connection is busy until the second is done.
+    set_disk_fault(:slow(first_stall))
+    expect send("ops", "TEXT {ana}0 Nanay hi") == ""
+    set_disk_fault(:slow(second_stall))
+    expect send("gateway", "TEXT {ana}1 Nanay hi") == ""
+    expect write_bytes("palo", "PING\n", 80s).bytes() == "OK\nDELIVER 1 1 text {ana}0 Nanay hi\n"
+    set_disk_fault(:ok)
+
+    move_clock(jump)
+    expect write_bytes("palo", "", 29s).bytes() == ""
+    expect write_bytes("palo", "", 2s).bytes() == "DELIVER 2 2 text {ana}1 Nanay hi\n"
+  })
+}
+
 test "setting the clock back doesn't hold up a retry" {
   with_towers(1, () => {
     expect send("ops", "TEXT {ana} Nanay hi") == "OK 1"
