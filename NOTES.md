@@ -37,7 +37,9 @@
   earlier call, or from before a restart, hold their capacity until they're answered or time out.
 - Cutting a capacity or moving a node recalls nothing. A delivery counts against the links that it
   was sent through.
-- Timeouts go by the machine's clock, so setting it forward ends them early.
+- A delivery's time to be answered begins once it's on disk, and begins again after a restart. A
+  stall of the server or its disk counts as half a second at most, and setting the date has no effect.
+- Retry delays go by the machine's date, so setting it forward ends them early.
 - A link or a tower is never removed. Set its capacity to 0.
 - The tokens file is read only at startup.
 - The quotas are 200,000 links and towers, 32 of them on one route, 50,000 reachable phones at one

@@ -13,7 +13,10 @@ import ./terms { Capacity, Name, Phone, Rejection }
 // The most deliveries that one change starts or times out, since other changes wait for it.
 const batch_size = 1_000
 
-pub data Timing { timeout: Duration, retry_delay: Duration }
+pub data Timing {
+  last_overdue: DeliveryId,  // The deliveries up to this one have had their time to be answered.
+  retry_delay: Duration,
+}
 
 // Only `answer` can remove a message or spend a retry. Every other event claims to keep them all.
 pub type Center {
@@ -313,7 +316,7 @@ pub fn Center.needs_tending(self, timing: Timing, now: Moment) -> Bool {
   }
 
   best is not none
-    or not @deliveries.in_flight_since(now - timing.timeout, 1).is_empty()
+    or not @deliveries.in_flight_up_to(timing.last_overdue, 1).is_empty()
     or not @deliveries.resting_since(now - timing.retry_delay, 1).is_empty()
     or not @deliveries.dated_after(now, 1).is_empty()
 }
@@ -340,7 +343,7 @@ pub fn Center.tend(edit self, timing: Timing, now: Moment) {
   claim @backlog.keeps_all_of(old @backlog)
   claim @has_charged_timeouts(old self)
 
-  overdue = @deliveries.in_flight_since(now - timing.timeout, batch_size)
+  overdue = @deliveries.in_flight_up_to(timing.last_overdue, batch_size)
   for (message, delivery) in overdue {
     invariant every (key, sent) in overdue { @deliveries.goes_as(key, sent) }
     invariant @follows_event(old self)
@@ -356,7 +359,7 @@ pub fn Center.tend(edit self, timing: Timing, now: Moment) {
     @end_rest(message)
   }
 
-  // Otherwise, setting the clock back a day would leave links blocked for a day.
+  // Otherwise, setting the clock back a day would hold up retries for a day.
   for message in @deliveries.dated_after(now, batch_size) {
     invariant @follows_event(old self)
     invariant @has_charged_timeouts(old self)

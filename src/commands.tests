@@ -3,13 +3,17 @@ import random
 import server/saved_state
 import ./center { Timing }
 import ./model { Model }
+import ./stopwatch { Stopwatch }
 
-const timing = Timing { timeout: 30s, retry_delay: 1m }
 const ana = "+639170000001"
 const ben = "+639170000002"
 const cora = "+639170000003"
 
-type Bench { center: Center = Center(), now: Moment = Moment.epoch() }
+type Bench {
+  center: Center = Center(),
+  now: Moment = Moment.epoch(),
+  stopwatch: Stopwatch = Stopwatch(30s),
+}
 
 fn Bench.send(edit self, client: Client, line: Str) -> Text {
   var tx = saved_state.fake_tx("", @now)
@@ -28,7 +32,9 @@ fn Bench.agent(edit self, tower: Str, line: Str) -> Text {
 
 fn Bench.wait(edit self, time: Duration) {
   @now += time
-  @center.tend(timing, @now)
+  @stopwatch.start(@center.deliveries.last_id)
+  @stopwatch.advance(time)
+  @center.tend(Timing { last_overdue: @stopwatch.last_overdue, retry_delay: 1m }, @now)
   _ = @center.dispatch(@now)
 }
 

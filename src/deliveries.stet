@@ -29,7 +29,7 @@ spec fn has_no_repeats(route: [Text]) -> Bool {
 
 data DeliveryIndexes {
   by_tower: store.Index<(Text, DeliveryId)>,
-  in_flight_since: store.Index<Moment>,
+  in_flight: store.Index<DeliveryId>,
   resting_since: store.Index<Moment>,
   in_flight_at: store.Index<(Text, DeliveryId)>,
   in_flight_through: store.Index<Text>,
@@ -48,7 +48,7 @@ DeliveryIndexes is store.Indexes<MessageKey, Delivery> {
     @by_tower.add_unique((delivery.tower, delivery.id))
     if delivery.stage is not :in_flight { return @resting_since.add(delivery.since) }
 
-    @in_flight_since.add(delivery.since)
+    @in_flight.add(delivery.id)
     @in_flight_at.add((delivery.tower, delivery.id))
     for hop in delivery.route { @in_flight_through.add(hop) }
   }
@@ -170,21 +170,24 @@ pub fn Deliveries.next_at(self, tower: Str, after: DeliveryId) -> (MessageKey, D
     .first()
 }
 
-// Returns up to `limit` deliveries that have been in flight since this time or earlier.
-pub fn Deliveries.in_flight_since(self, time: Moment, limit: Int) -> List<(MessageKey, Delivery)> {
+// Returns at most `limit` of the deliveries in flight that have this id or an earlier one.
+pub fn Deliveries.in_flight_up_to(
+  self,
+  id: DeliveryId,
+  limit: Int,
+) -> List<(MessageKey, Delivery)> {
   claim every (message, delivery) in result { @latest.row(message) == delivery }
 
-  @latest.all_by(it => it.in_flight_since).through(time).limit(limit).to_list()
+  @latest.all_by(it => it.in_flight).through(id).limit(limit).to_list()
 }
 
 pub fn Deliveries.resting_since(self, time: Moment, limit: Int) -> List<MessageKey> {
   @latest.all_by(it => it.resting_since).through(time).limit(limit).keys()
 }
 
-// There are only such deliveries after the clock has been set back.
+// Returns the resting deliveries that are dated in the future, as when the clock is set back.
 pub fn Deliveries.dated_after(self, now: Moment, limit: Int) -> List<MessageKey> {
-  @latest.all_by(it => it.in_flight_since).after(now).limit(limit).keys()
-    + @latest.all_by(it => it.resting_since).after(now).limit(limit).keys()
+  @latest.all_by(it => it.resting_since).after(now).limit(limit).keys()
 }
 
 pub fn Deliveries.start(

@@ -7,7 +7,7 @@ import server/saved_state
 import ./access
 import ./backlog { Backlog }
 import ./calls
-import ./center { Center, database, Timing }
+import ./center { Center, database }
 import ./coverage { Coverage }
 import ./deliveries { Deliveries }
 import ./talk
@@ -34,13 +34,16 @@ data Options is cli.Cli {
   retry_delay: Delay = 1m,  // how long a message waits before it's tried again
 }
 
+fn work_in_background(options: Options) {
+  _ = tasks.all(() => timers.run(options.timeout, options.retry_delay), calls.retry_hang_ups)
+}
+
 // The exit code is 2 for a bad setting, 3 if the data is in use, 4 if it's damaged, and 1 for any
 // other failure.
 fn main() {
   system.private_file_modes()  // This machine's other users mustn't read people's texts.
   options = cli.read<Options>("drain")
   roster = access.read_roster(options.tokens.path())
-  timing = Timing { timeout: options.timeout, retry_delay: options.retry_delay }
   address = options.listen
   with saved_state.Store = database.open_in(options.data.path()) {
     database.upkeep().run(() => {
@@ -51,9 +54,7 @@ fn main() {
         port => Console.line("listening on {address.line_with_port(port)}"),
         connection => talk.handle_connection(edit connection, roster),
         talk.send_goodbye,
-        background: () => {
-          _ = tasks.all(() => timers.run(timing), calls.retry_hang_ups)
-        },
+        background: () => work_in_background(options),
       )
       if not has_listened { tasks.quit(1) }
     })

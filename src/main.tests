@@ -258,8 +258,8 @@ test "whatever the disk and the clock do, a tower has its time to answer what it
     expect send("ops", "TEXT {ana}0 Nanay hi") == ""
     set_disk_fault(:slow(second_stall))
     expect send("gateway", "TEXT {ana}1 Nanay hi") == ""
-    expect write_bytes("palo", "PING\n", 80s).bytes() == "OK\nDELIVER 1 1 text {ana}0 Nanay hi\n"
     set_disk_fault(:ok)
+    expect write_bytes("palo", "PING\n", 80s).bytes() == "OK\nDELIVER 1 1 text {ana}0 Nanay hi\n"
 
     move_clock(jump)
     expect write_bytes("palo", "", 29s).bytes() == ""
@@ -335,10 +335,9 @@ test "whatever fails, a confirmed text still arrives, and an acknowledged one is
 
     // Ana leaves Palo, and any delivery there times out and rests.
     close("palo")
-    for _ in 0..2 {
-      move_clock(1m)
-      wait(6s)
-    }
+    wait(36s)
+    move_clock(1m)
+    wait(6s)
 
     sign_in("again", "tanauan")
     var bodies = List<Text>(), reply = send("again", "REACH {ana}")
