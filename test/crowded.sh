@@ -1,0 +1,75 @@
+#!/bin/bash
+# Fills the built server's memory with texts and then with reachable phones, and checks that it
+# still takes a notice and drains. The test runner sets PROGRAM and PORT.
+set -e
+trap 'kill "$server" 2> /dev/null || true' EXIT
+
+# Reads a line from the descriptor $1, and fails unless it matches the pattern $2.
+expect() {
+  read -r -t 30 line <&"$1" || line='no reply'
+  [[ $line == $2 ]] || { echo "expected $2, but got $line"; exit 1; }
+}
+
+# Sends the line $2 on the descriptor $1, and expects the reply to match $3.
+ask() {
+  echo "$2" >&"$1"
+  expect "$1" "$3"
+}
+
+# Connects as the client $1, and leaves the descriptor in $socket.
+sign_in() {
+  exec {socket}<> "/dev/tcp/127.0.0.1/$PORT"
+  ask "$socket" "HELLO the-secret-token-of-$1" 'OK *'
+}
+
+# As the client $1, sends $2 lines that are numbered by the format $3, until one is refused. Leaves
+# the refusal in $refusal.
+flood() {
+  sign_in "$1"
+  seq -f "$3" "$2" >&"$socket" 2> /dev/null &
+  head -n "$2" <&"$socket" > replies 2> /dev/null || true
+  wait $! || true  # Its writes fail if the server hangs up.
+  refusal=$(grep -m 1 -v '^OK' replies || true)
+}
+
+fill_with_texts() {
+  flood ops 20000 "TEXT +63918%07.0f Nanay $body"
+  expect 0 'BYE full' <<< "$refusal"
+}
+
+fill_with_phones() {
+  for tower in {10..99}; do
+    ask "$ops" "TOWER tower-$tower - 0" OK
+    flood "tower-$tower" 20000 "REACH +6392$tower%06.0f"
+    [ -z "$refusal" ] || break
+  done
+}
+
+body=$(printf '%01600d' 0)
+echo 'ops 2 the-secret-token-of-ops' > tokens
+for name in palo tower-{10..99}; do echo "$name 0 the-secret-token-of-$name"; done >> tokens
+mkfifo output
+
+STET_MEMORY=64M "$PROGRAM" --listen "127.0.0.1:$PORT" --data data --tokens tokens > output &
+server=$!
+exec 3< output
+expect 3 'listening on *'
+
+sign_in ops
+ops=$socket
+ask "$ops" 'TOWER palo - 5' OK
+ask "$ops" 'TEXT +639170000001 Nanay Ligtas kami' 'OK 1'
+sign_in palo
+palo=$socket
+ask "$palo" 'REACH +639170000001' OK
+expect "$palo" 'DELIVER 1 1 text *'
+
+fill_with_texts
+fill_with_phones
+
+ask "$ops" 'NOTICE +639170000001 NDRRMC Lumikas na' 'OK *'
+ask "$palo" 'ACK 1' OK
+expect "$palo" 'DELIVER 2 * notice *'
+
+kill "$server"
+wait "$server"
