@@ -1,8 +1,8 @@
 #!/bin/bash
-# Fills the built server's memory with texts and then with reachable phones, and checks that it
-# still takes a notice and drains. The test runner sets PROGRAM and PORT.
+# Fills the built server's memory with each thing that clients can add, and then with each other one.
+# It always has to go on draining, and notices and reachable phones mustn't shut each other out. The
+# test runner sets PROGRAM and PORT.
 set -e
-trap 'kill "$server" 2> /dev/null || true' EXIT
 
 # Reads a line from the descriptor $1, and fails unless it matches the pattern $2.
 expect() {
@@ -37,12 +37,62 @@ fill_with_texts() {
   expect 0 'BYE full' <<< "$refusal"
 }
 
+fill_with_notices() {
+  flood ops 25000 "NOTICE +63919%07.0f NDRRMC $body"
+  expect 0 'BYE full' <<< "$refusal"
+}
+
 fill_with_phones() {
   for tower in {10..99}; do
-    ask "$ops" "TOWER tower-$tower - 0" OK
     flood "tower-$tower" 20000 "REACH +6392$tower%06.0f"
     [ -z "$refusal" ] || break
   done
+  expect 0 'ERR full' <<< "$refusal"
+}
+
+fill_with_links() {
+  flood ops 200000 "LINK link-%06.0f-${body::50} - 1"
+  expect 0 'ERR full' <<< "$refusal"
+}
+
+# Starts a new server, and fills it with $1 and then with $2.
+try_filling() {
+  echo "filling with $1 and then $2"
+  rm -rf data
+  STET_MEMORY=64M "$PROGRAM" --listen "127.0.0.1:$PORT" --data data --tokens tokens > output &
+  server=$!
+  exec 3< output
+  expect 3 'listening on *'
+  trap 'kill "$server" 2> /dev/null || true' EXIT
+
+  sign_in ops
+  ops=$socket
+  for name in palo tower-{10..99}; do ask "$ops" "TOWER $name - 5" OK; done
+  ask "$ops" 'TEXT +639170000001 Nanay Ligtas kami' 'OK 1'
+  ask "$ops" 'TEXT +639170000001 Nanay Tumawag ka' 'OK 2'
+  ask "$ops" 'TEXT +639170000002 Kuya Nasaan ka?' 'OK 3'
+  sign_in palo
+  palo=$socket
+  ask "$palo" 'REACH +639170000001' OK
+  expect "$palo" 'DELIVER 1 1 text *'
+
+  "fill_with_$1"
+  "fill_with_$2"
+
+  ask "$palo" 'REACH +639170000001' OK
+  ask "$palo" 'ACK 1' OK
+  expect "$palo" 'DELIVER 2 2 text *'
+  ask "$palo" 'ACK 2' OK
+  if [[ $* != *notices* ]]; then
+    ask "$ops" 'NOTICE +639170000001 NDRRMC Lumikas na' 'OK *'
+    expect "$palo" 'DELIVER 3 * notice *'
+  elif [[ $* == *texts* ]]; then
+    ask "$palo" 'REACH +639170000002' OK
+    expect "$palo" 'DELIVER 3 3 text *'
+  fi
+
+  kill "$server"
+  wait "$server"
 }
 
 body=$(printf '%01600d' 0)
@@ -50,26 +100,8 @@ echo 'ops 2 the-secret-token-of-ops' > tokens
 for name in palo tower-{10..99}; do echo "$name 0 the-secret-token-of-$name"; done >> tokens
 mkfifo output
 
-STET_MEMORY=64M "$PROGRAM" --listen "127.0.0.1:$PORT" --data data --tokens tokens > output &
-server=$!
-exec 3< output
-expect 3 'listening on *'
-
-sign_in ops
-ops=$socket
-ask "$ops" 'TOWER palo - 5' OK
-ask "$ops" 'TEXT +639170000001 Nanay Ligtas kami' 'OK 1'
-sign_in palo
-palo=$socket
-ask "$palo" 'REACH +639170000001' OK
-expect "$palo" 'DELIVER 1 1 text *'
-
-fill_with_texts
-fill_with_phones
-
-ask "$ops" 'NOTICE +639170000001 NDRRMC Lumikas na' 'OK *'
-ask "$palo" 'ACK 1' OK
-expect "$palo" 'DELIVER 2 * notice *'
-
-kill "$server"
-wait "$server"
+for first in texts notices phones links; do
+  for second in texts notices phones links; do
+    [ "$first" = "$second" ] || (try_filling "$first" "$second")
+  done
+done
