@@ -45,4 +45,6 @@
 - The quotas are 200,000 links and towers, 32 of them on one route, 50,000 reachable phones at one
   tower, a capacity of 1,000,000,000, and 4,096 bytes in a line.
 - The backlog is held in memory. Texts are refused once half of the memory limit (`STET_MEMORY`) is
-  in use, and notices at 60%, which leaves room to drain. All senders share that room.
+  in use, and notices at 60%, or at 70% while notices hold less than 5%. All senders share that room.
+- So that there's room to drain, a new link, tower or reachable phone gets `ERR full` if it could
+  take the memory past 65%. These shares need a limit of 64 MB or more.

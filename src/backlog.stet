@@ -21,8 +21,23 @@ pub type Retries = Int where 0 <= it <= max_retries
 
 pub data Message { kind: Kind, sender: Sender, body: Body, retries_left: Retries = max_retries }
 
+const message_overhead = 100  // About what a message's keys and other fields take, in bytes.
+
+data MessageIndexes { memory: store.Index<Int> }  // By priority.
+
+MessageIndexes is store.Indexes<MessageKey, Message> {
+  // Texts are left out, since an entry takes as much memory as a short one does.
+  fn add_keys(edit self, _key: MessageKey, message: Message) {
+    if message.kind is :notice {
+      size = message_overhead + message.sender.size + message.body.size
+      @memory.add_amount(message.kind.priority, size)
+    }
+  }
+}
+
 pub type Backlog {
-  pub readonly messages: store.Table<MessageKey, Message> = store.Table(),
+  pub readonly messages: store.Table<MessageKey, Message, store.InMemory, MessageIndexes> =
+    store.Table(),
   // How many turns each phone has had since its queue was last empty.
   turns: store.Table<Phone, Int> = store.Table(),
   pub readonly accepted: Int = 0,
@@ -71,6 +86,11 @@ pub fn Backlog.next_for(self, phone: Phone) -> MessageKey? {
 
 pub fn Backlog.message(self, key: MessageKey) -> Message {
   @messages.get(key) else panic("a message is held for as long as it has a delivery")
+}
+
+// Estimates how many bytes the held notices take.
+pub fn Backlog.notice_memory(self) -> Int {
+  @messages.sum_by(it => it.memory, Kind.notice.priority)
 }
 
 pub fn Backlog.turns_of(self, phone: Phone) -> Int { @turns.get(phone) else 0 }

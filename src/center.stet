@@ -61,6 +61,9 @@ pub fn Center.submit(edit self, phone: Phone, take message: Message) -> MessageI
 
 // ## The network
 
+// Counts the links, the towers and the reachable phones.
+pub fn Center.network_size(self) -> Int { @network.nodes.size() + @coverage.total_phones() }
+
 pub fn Center.place(edit self, name: Name, take node: Node) {
   claim @follows_event(old self)
   claim @backlog.keeps_all_of(old @backlog)

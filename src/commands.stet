@@ -7,7 +7,13 @@ import ./reports
 import ./terms { Rejection }
 
 // The lines share one change, so a command that's rejected has to fail before it edits anything.
-pub fn respond_to_all(edit center: Center, edit tx: Tx, client: Client, lines: [List<u8>]) -> Text {
+pub fn respond_to_all(
+  edit center: Center,
+  edit tx: Tx,
+  client: Client,
+  lines: [List<u8>],
+  max_network_size: Int,
+) -> Text {
   claim center.follows_event(old center)
 
   // The store's last reserve is for notices and for draining, and not for more texts.
@@ -15,19 +21,33 @@ pub fn respond_to_all(edit center: Center, edit tx: Tx, client: Client, lines: [
 
   var replies = ""
   for line in lines {
-    replies.add("{respond(edit center, edit tx, client, line)}\n")
+    replies.add("{respond(edit center, edit tx, client, line, max_network_size)}\n")
   }
 
   replies
 }
 
-fn respond(edit center: Center, edit tx: Tx, client: Client, line: [u8]) -> Text {
+fn respond(
+  edit center: Center,
+  edit tx: Tx,
+  client: Client,
+  line: [u8],
+  max_network_size: Int,
+) -> Text {
   claim center.follows_event(old center)
 
-  run(edit center, edit tx, client, protocol.parse(line)) catch reason { "ERR {reason.name}" }
+  run(edit center, edit tx, client, protocol.parse(line), max_network_size) catch reason {
+    "ERR {reason.name}"
+  }
 }
 
-fn run(edit center: Center, edit tx: Tx, client: Client, command: Command) -> Text {
+fn run(
+  edit center: Center,
+  edit tx: Tx,
+  client: Client,
+  command: Command,
+  max_network_size: Int,
+) -> Text {
   claim center.follows_event(old center)
 
   // A text from a sender or an operator is always held, and the reply has its id.
@@ -46,6 +66,9 @@ fn run(edit center: Center, edit tx: Tx, client: Client, command: Command) -> Te
   }
 
   if not command.is_open_to(client.role) { fail Rejection.denied }
+  growth = network_growth(center, command)
+  if growth > 0 and center.network_size() + growth > max_network_size { fail Rejection.full }
+
   match command {
     :submit(phone, message) => return "OK {center.submit(phone, message)}"
     :place(name, node) => center.place(name, node)
@@ -60,4 +83,13 @@ fn run(edit center: Center, edit tx: Tx, client: Client, command: Command) -> Te
   }
 
   "OK"
+}
+
+// Counts the links, towers and reachable phones that a command would add.
+fn network_growth(center: Center, command: Command) -> Int {
+  match command {
+    :place(name, _) if not center.network.nodes.has(name) => 1
+    :reach(phones) => phones.count(phone => center.coverage.tower_of(phone) is none)
+    else => 0
+  }
 }

@@ -13,11 +13,12 @@ type Bench {
   center: Center = Center(),
   now: Moment = Moment.epoch(),
   stopwatch: Stopwatch = Stopwatch(30s),
+  max_network_size: Int = Int.max_value(),
 }
 
 fn Bench.send(edit self, client: Client, line: Str) -> Text {
   var tx = saved_state.fake_tx("", @now)
-  reply = respond(edit @center, edit tx, client, line)
+  reply = respond(edit @center, edit tx, client, line, @max_network_size)
   _ = @center.dispatch(@now)
   reply
 }
@@ -90,6 +91,23 @@ test "a phone is at the tower that reported it last, and only that tower can los
   expect bench.agent("palo", "LOST {ana} {ben}") == "OK"
   expect bench.operator("PHONE {ana}") == "OK held=0 tower=tanauan"
   expect bench.operator("PHONE {ben}") == "OK held=0 tower=-"
+}
+
+test "with no room, nothing joins the network, but what's there can still move" {
+  var bench = leyte(5, [])
+  bench.max_network_size = 4
+  expect bench.agent("palo", "REACH {ana} {ben}") == "ERR full"
+  expect bench.agent("palo", "REACH {ana}") == "OK"
+
+  bench.max_network_size = each(4, 0)
+  expect bench.operator("LINK samar - 5") == "ERR full"
+  expect bench.operator("TOWER guiuan leyte 5") == "ERR full"
+  expect bench.agent("tanauan", "REACH {ana} {ben}") == "ERR full"
+  expect bench.operator("NODE tanauan").ends_with("phones=0")
+
+  expect bench.operator("TOWER tanauan - 5") == "OK"
+  expect bench.agent("tanauan", "REACH {ana}") == "OK"
+  expect bench.operator("NODE tanauan") == "OK parent=- capacity=5 load=0 allowance=2 phones=1"
 }
 
 test "texts are held until the phone is reachable, and then go one at a time, in order" {

@@ -76,6 +76,8 @@ pub fn Coverage.tower_of(self, phone: Phone) -> Text? { @contacts.get(phone)?.to
 
 pub fn Coverage.phone_count(self, tower: Str) -> Int { @contacts.count_by(it => it.tower, tower) }
 
+pub fn Coverage.total_phones(self) -> Int { @contacts.size() }
+
 pub fn Coverage.reach(edit self, tower: Str, phones: [Phone]) {
   require @agents.has(tower)
   claim every phone: Phone {

@@ -39,6 +39,11 @@ pub fn submitted_kind(line: [u8]) -> Kind? {
   }
 }
 
+// Whether a line may add a link, a tower or a reachable phone, going by its first word alone.
+pub fn may_grow_network(line: [u8]) -> Bool {
+  ["LINK ", "TOWER ", "REACH "].any(verb => line.starts_with(verb))
+}
+
 pub fn parse(line: [u8]) -> Command {
   text = line.utf8() else fail Rejection.bad
   (verb, rest) = text.cut(' ')

@@ -1,17 +1,16 @@
 // Handles one connection. Nothing is sent to a client until the change behind it is on disk.
 import error
 import net
-import runtime
-import server/config
 import server/listener
 import ./access { Client, Roster }
-import ./backlog { Kind }
 import ./calls { Call }
 import ./center { database }
 import ./changes
 import ./commands
+import ./coverage { CallId }
 import ./deliveries { DeliveryId }
 import ./protocol
+import ./room
 import ./terms { Rejection }
 
 const max_line_size = 4_096
@@ -55,24 +54,12 @@ fn serve_client(edit connection: listener.Connection, client: Client) {
     lines = read_batch(edit connection, connection.read_line(max_line_size))
 
     // This ends the connection, so that a later text can't overtake one that was refused.
-    if protocol.submitted_kind(lines[0]) is some(kind) and not has_room_for(kind) {
+    if protocol.submitted_kind(lines[0]) is some(kind) and not room.has_room_for_message(kind) {
       fail Rejection.full
     }
 
-    replies =
-      changes.apply((center, tx) => commands.respond_to_all(edit center, edit tx, client, lines))
-    connection.send(replies)
+    connection.send(carry_out(client, lines))
   }
-}
-
-// Draining needs memory too, so a backlog that filled it could never be delivered. The library's
-// test fails at 70% of the memory limit, so these margins stop texts at 50% and notices at 60%.
-fn has_room_for(kind: Kind) -> Bool {
-  limit = runtime.read(:memory_limit) else return config.has_memory_for_growth()
-  config.has_memory_for_growth(match kind {
-    :text => limit / 5
-    :notice => limit / 10
-  })
 }
 
 // Adds the lines that have already arrived to the first, so that they share one write to the disk.
@@ -87,6 +74,24 @@ fn read_batch(edit connection: listener.Connection, take first: List<u8>) -> Lis
   }
 
   lines
+}
+
+// Makes one change of a batch, and returns its replies. An agent's batch comes with its call.
+fn carry_out(client: Client, lines: [List<u8>], call: CallId? = none) -> Text {
+  may_grow = lines.any(line => protocol.may_grow_network(line))
+  loop {
+    network_room = room.for_network()
+    replies = changes.apply((center, tx) => {
+      if call is some(id) and not center.coverage.is_on_call(client.name, id) {
+        fail Rejection.replaced
+      }
+
+      if may_grow and network_room.is_stale(center.network_size()) { return none }
+      some(commands.respond_to_all(edit center, edit tx, client, lines, network_room.max_size()))
+    })
+
+    return replies else continue
+  }
 }
 
 fn serve_agent(edit connection: listener.Connection, client: Client) {
@@ -108,12 +113,7 @@ fn serve_agent(edit connection: listener.Connection, client: Client) {
     line =
       connection.read_line_or(max_line_size, news, () => has_news(call, last_sent)) else continue
     lines = read_batch(edit connection, line)
-    replies = changes.apply((center, tx) => {
-      if not center.coverage.is_on_call(call.tower, call.id) { fail Rejection.replaced }
-      commands.respond_to_all(edit center, edit tx, client, lines)
-    })
-
-    connection.send(replies)
+    connection.send(carry_out(client, lines, call.id))
   }
 }
 

@@ -22,37 +22,47 @@ sign_in() {
   ask "$socket" "HELLO the-secret-token-of-$1" 'OK *'
 }
 
-# As the client $1, sends $2 lines that are numbered by the format $3, until one is refused. Leaves
-# the refusal in $refusal.
+# Sends $1 lines on $socket, numbered by the format $2, and prints each kind of reply once.
 flood() {
-  sign_in "$1"
-  seq -f "$3" "$2" >&"$socket" 2> /dev/null &
-  head -n "$2" <&"$socket" > replies 2> /dev/null || true
+  seq -f "$2" "$1" >&"$socket" 2> /dev/null &
+  head -n "$1" <&"$socket" 2> /dev/null | tr -d 0-9 | sort -u
   wait $! || true  # Its writes fail if the server hangs up.
-  refusal=$(grep -m 1 -v '^OK' replies || true)
+}
+
+# Expects the file of replies to have the refusal $1, and no other.
+expect_refusal() {
+  expect 0 "$1" < <(grep -v '^OK' replies | sort -u | paste -s)
 }
 
 fill_with_texts() {
-  flood ops 20000 "TEXT +63918%07.0f Nanay $body"
-  expect 0 'BYE full' <<< "$refusal"
+  sign_in ops
+  flood 20000 "TEXT +63918%07.0f Nanay $body" > replies
+  expect_refusal 'BYE full'
 }
 
 fill_with_notices() {
-  flood ops 25000 "NOTICE +63919%07.0f NDRRMC $body"
-  expect 0 'BYE full' <<< "$refusal"
+  sign_in ops
+  flood 25000 "NOTICE +63919%07.0f NDRRMC $body" > replies
+  expect_refusal 'BYE full'
 }
 
+# The towers all report at once.
 fill_with_phones() {
-  for tower in {10..99}; do
-    flood "tower-$tower" 20000 "REACH +6392$tower%06.0f"
-    [ -z "$refusal" ] || break
+  floods=()
+  : > replies
+  for tower in {10..39}; do
+    sign_in "tower-$tower-$padding"
+    flood 20000 "REACH +6392$tower%06.0f" >> replies &
+    floods+=($!)
   done
-  expect 0 'ERR full' <<< "$refusal"
+  wait "${floods[@]}"
+  expect_refusal 'ERR full'
 }
 
 fill_with_links() {
-  flood ops 200000 "LINK link-%06.0f-${body::50} - 1"
-  expect 0 'ERR full' <<< "$refusal"
+  sign_in ops
+  flood 200000 "LINK link-%06.0f-$padding - 1" > replies
+  expect_refusal 'ERR full'
 }
 
 # Starts a new server, and fills it with $1 and then with $2.
@@ -67,7 +77,7 @@ try_filling() {
 
   sign_in ops
   ops=$socket
-  for name in palo tower-{10..99}; do ask "$ops" "TOWER $name - 5" OK; done
+  for name in palo tower-{10..39}-$padding; do ask "$ops" "TOWER $name - 5" OK; done
   ask "$ops" 'TEXT +639170000001 Nanay Ligtas kami' 'OK 1'
   ask "$ops" 'TEXT +639170000001 Nanay Tumawag ka' 'OK 2'
   ask "$ops" 'TEXT +639170000002 Kuya Nasaan ka?' 'OK 3'
@@ -96,8 +106,9 @@ try_filling() {
 }
 
 body=$(printf '%01600d' 0)
+padding=${body::50}  # Long names fill the memory sooner.
 echo 'ops 2 the-secret-token-of-ops' > tokens
-for name in palo tower-{10..99}; do echo "$name 0 the-secret-token-of-$name"; done >> tokens
+for name in palo tower-{10..39}-$padding; do echo "$name 0 the-secret-token-of-$name"; done >> tokens
 mkfifo output
 
 for first in texts notices phones links; do
