@@ -65,9 +65,8 @@ fill_with_links() {
   expect_refusal 'ERR full'
 }
 
-# Starts a new server, and fills it with $1 and then with $2.
-try_filling() {
-  echo "filling with $1 and then $2"
+# Starts a new server that has the towers, and leaves an operator's descriptor in $ops.
+start_server() {
   rm -rf data
   STET_MEMORY=64M "$PROGRAM" --listen "127.0.0.1:$PORT" --data data --tokens tokens > output &
   server=$!
@@ -78,6 +77,11 @@ try_filling() {
   sign_in ops
   ops=$socket
   for name in palo tower-{10..39}-$padding; do ask "$ops" "TOWER $name - 5" OK; done
+}
+
+try_filling() {
+  echo "filling with $1 and then $2"
+  start_server
   ask "$ops" 'TEXT +639170000001 Nanay Ligtas kami' 'OK 1'
   ask "$ops" 'TEXT +639170000001 Nanay Tumawag ka' 'OK 2'
   ask "$ops" 'TEXT +639170000002 Kuya Nasaan ka?' 'OK 3'
@@ -105,6 +109,27 @@ try_filling() {
   wait "$server"
 }
 
+try_hanging_up() {
+  echo 'hanging up at the largest tower, with the memory full'
+  start_server
+  sign_in palo
+  palo=$socket
+  expect 0 OK < <(flood 50000 'REACH +63917%07.0f')
+  fill_with_texts
+  fill_with_phones
+
+  exec {palo}>&-
+  for _ in {1..200}; do
+    ask "$ops" 'NODE palo' 'OK *'
+    [[ $line != *'allowance=0 phones=0' ]] || break
+    sleep 0.1
+  done
+  ask "$ops" 'NODE palo' '* allowance=0 phones=0'
+
+  kill "$server"
+  wait "$server"
+}
+
 body=$(printf '%01600d' 0)
 padding=${body::50}  # Long names fill the memory sooner.
 echo 'ops 2 the-secret-token-of-ops' > tokens
@@ -116,3 +141,4 @@ for first in texts notices phones links; do
     [ "$first" = "$second" ] || (try_filling "$first" "$second")
   done
 done
+(try_hanging_up)
