@@ -6,6 +6,7 @@ import ./coverage { CallId }
 import ./terms { Name }
 
 const retry_interval = 1s
+const phones_per_change = 500
 
 pub unique type Call { pub readonly tower: Name, pub readonly id: CallId }
   cleanup hang_up(tower, id)
@@ -43,12 +44,28 @@ fn record_hang_up(tower: Name, id: CallId) {
   EndedCalls.remove(tower, id)
 }
 
+// There may not be the memory to forget a large tower's phones in one change. Returns false once
+// the call has none.
+fn lose_some_phones(tower: Name, id: CallId) -> Bool {
+  changes.apply((center, tx) => {
+    if not center.coverage.is_on_call(tower, id) { return false }
+
+    tx.allow_when_full()
+    phones = center.coverage.phones_at(tower, phones_per_change)
+    center.lose(tower, phones)
+    not phones.is_empty()
+  })
+}
+
 pub fn retry_hang_ups() {
   while tasks.sleep(retry_interval) is :woke {
     if EndedCalls.first() is none { continue }
 
     tasks.isolated(() => {
-      while EndedCalls.first() is some((tower, id)) { record_hang_up(tower, id) }
+      while EndedCalls.first() is some((tower, id)) {
+        while lose_some_phones(tower, id) {}
+        record_hang_up(tower, id)
+      }
     }) catch e {
       Log.line("still can't record a hang-up: {e}")
     }
