@@ -59,6 +59,17 @@ fn run(
       and center.backlog.messages.row((phone, message.kind.priority, id)) == message
   }
 
+  // The capacity that dispatch keeps to is the one that the operator stated.
+  claim if succeeds and command is :place(name, node) { center.network.nodes.row(name) == node }
+  claim if succeeds and command is :set_capacity(name, capacity) {
+    center.network.nodes.row(name)?.capacity == capacity
+  }
+
+  // A tower's report of lost phones is always taken, for every one of them.
+  claim if command is :lose(phones) and client.role is :tower {
+    succeeds and every phone in phones { center.coverage.tower_of(phone) != client.name }
+  }
+
   // Only a tower's answer can cost a message anything, and it's taken as that tower's own.
   claim center.backlog.keeps_all_of((old center).backlog) or command is :answer(_, _)
   claim before Center.answer(_, _, tower, id, answer) {
