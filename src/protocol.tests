@@ -48,3 +48,22 @@ test "each command is open to just the roles that need it" {
     expect roles_for(line) == [:operator]
   }
 }
+
+// The checks on memory go by a line's first word, before it's parsed.
+test "a line's first word says what it can add, however the line goes on" (ending: List<u8>) {
+  start = each(
+    "TEXT +639170000001 Nanay hi",
+    "NOTICE +639170000001 NDRRMC hi",
+    "LINK a - 1",
+    "TOWER a - 1",
+    "REACH +639170000001",
+    "ACK 1",
+    "",
+  )
+  line = concat([start, ending])
+  command = parse(line) catch _ { return }
+  expect submitted_kind(line)
+    == if command is :submit(_, message) { some(message.kind) } else { none }
+  if command == :reach([]) { return }  // It adds nothing, so either answer will do.
+  expect may_grow_network(line) == (command is :place(_, _) | :reach(_))
+}
