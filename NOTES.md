@@ -7,6 +7,22 @@
   unreachable. Only a failure at a reachable phone does. So a message that's never answered is
   retried for ever.
 - **How long is a message held?** The spec gives no expiry, so there is none.
+- **Should a phone's turns outlast its queue?** Here they don't, so phones that keep getting single
+  new texts can hold back someone's second text for as long as they fill the link.
+- **Is a `MISS` a turn?** Here it isn't, and it has no retry delay. So a phone that's reported again
+  with each `MISS` keeps its place on the link.
+- **Should a notice's place in line depend on texts?** Here both kinds share one count of turns, so
+  someone who has had many texts gets a notice after everyone else.
+- **Does a `FAIL` count if the phone was lost and found again since the delivery?** Here it does,
+  since an agent should say `MISS` for an unreachable phone. Five of those abandon a message.
+- **Does a tower start slowly again after its capacity was 0?** Here it keeps its allowance, unless
+  its agent calls in anew.
+- **May any tower claim any phone?** Here it may, so one tower's token can read and acknowledge
+  anyone's messages.
+- **May a body have Unicode's own line breaks,** such as U+2028? Here it may. An agent that split
+  lines on them could be sent a forged `DELIVER` by any sender.
+- **What gives way if memory can't hold every reachable phone?** Here later ones are refused, and
+  their messages wait, even if the phones that are kept have none.
 
 ## Rules that must always hold
 1. A new delivery never pushes a shared link, or a tower, beyond its stated capacity.
@@ -21,7 +37,7 @@
 ## Other rules
 - A phone is written as `+` and 7 to 15 digits. Local forms, such as 0917…, are refused.
 - A name is up to 64 lower-case letters, digits and hyphens, and begins with a letter.
-- A body is 1 to 1,600 bytes, with no line break, tab or other byte below a space. Its `from` is up
+- A body is 1 to 1,600 bytes, with no LF, CR, tab or other byte below a space. Its `from` is up
   to 32 visible ASCII characters.
 - A phone has one delivery in flight at a time. So a notice waits for a text that's already on its
   way to that phone, though not for that text's retry delay.
@@ -35,6 +51,8 @@
 - A phone is at the tower that reported it last. Only that tower can report it lost.
 - An agent's new call replaces its old one, and starts with no reachable phones. Deliveries from an
   earlier call, or from before a restart, hold their capacity until they're answered or time out.
+- If memory is too short to forget a large tower's phones at once, its agent's new calls are dropped
+  until the old one has ended.
 - Cutting a capacity or moving a node recalls nothing. A delivery counts against the links that it
   was sent through.
 - A delivery's time to be answered begins once it's on disk, and begins again after a restart. A
