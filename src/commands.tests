@@ -290,6 +290,47 @@ test "however a phone is unreachable, and however often, its text keeps every re
   bench.fail_five_times()
 }
 
+type Lapse = lost | moved | hung_up | called_anew
+
+test "a failure is free if the phone was away during the delivery, even though it's back" {
+  lapse = each(Lapse.all)
+  is_late = each(false, true)
+  var bench = leyte(1, ["TEXT {ana} x one", "TEXT {ana} x two"])
+  _ = bench.agent("palo", "REACH {ana}")
+  for _ in 0..6 {
+    if is_late { bench.wait(30s) }
+    match lapse {
+      :lost => _ = bench.agent("palo", "LOST {ana}")
+      :moved => _ = bench.agent("tanauan", "REACH {ana}")
+      :hung_up => {
+        bench.center.hang_up("palo", 1)
+        bench.center.call_in("palo", 1)
+      }
+      :called_anew => bench.center.call_in("palo", 1)
+    }
+
+    _ = bench.agent("palo", "REACH {ana}")
+    bench.answer("FAIL", "one")
+    expect bench.in_flight() == ["one"]
+  }
+
+  expect bench.operator("TOTALS") == "OK held=2 delivered=0 abandoned=0"
+  bench.fail_five_times()
+}
+
+test "reporting a reachable phone again doesn't make a failure free" {
+  var bench = leyte(1, ["TEXT {ana} x one"])
+  _ = bench.agent("palo", "REACH {ana}")
+  for _ in 0..5 {
+    _ = bench.agent("palo", "REACH {ana}")
+    bench.answer("FAIL", "one")
+    expect bench.in_flight() == []
+    bench.wait(1m)
+  }
+
+  expect bench.operator("TOTALS") == "OK held=0 delivered=0 abandoned=1"
+}
+
 // ## Random storms, compared with a plain model
 
 const links: [Str] = ["cebu", "leyte", "samar"]

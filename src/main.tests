@@ -231,6 +231,20 @@ test "a delivery keeps its place on the link through a power loss, until it time
   })
 }
 
+test "a failure is free if the server restarted during the delivery" {
+  with_towers(1, () => {
+    expect send("ops", "TEXT {ana} Nanay hi") == "OK 1"
+    expect send("palo", "REACH {ana}") == "OK\nDELIVER 1 1 text {ana} Nanay hi"
+    for id in 1..=6 {
+      power_loss()
+      start([])
+      sign_in("{id}", "palo")
+      expect send("{id}", "REACH {ana}") == "OK"
+      expect send("{id}", "FAIL {id}") == "OK\nDELIVER {id + 1} 1 text {ana} Nanay hi"
+    }
+  })
+}
+
 test "a delivery that was slow to be saved still keeps its place on the link once it's sent" {
   with_towers(1, () => {
     for i in 0..2 { expect send("ops", "TEXT {ana}{i} Nanay hi") == "OK {i + 1}" }
