@@ -156,14 +156,13 @@ pub fn Center.answer(
   claim @follows_event(old self)
 
   // An answer only touches a message that this tower was sent, in this delivery. Unless it arrived,
-  // that takes a failure while the tower reaches its phone.
+  // that takes a failure at a phone that stayed.
   claim every key: MessageKey {
     if @backlog.messages.row(key) != (old @backlog).messages.row(key) {
       (old @deliveries).latest.row(key) is some(sent)
         and sent.id == id
         and sent.tower == tower
-        and (answer is :delivered
-          or (answer is :failed and (old @coverage).tower_of(key.0) == tower))
+        and (answer is :delivered or (answer is :failed and (old self).has_stayed(key)))
     }
   }
 
@@ -186,12 +185,12 @@ pub fn Center.answer(
   }
 
   // An answer that's awaited is taken. An acknowledgment removes its message, and a failure at a
-  // reachable phone spends a retry, or removes a message that has none.
+  // phone that stayed spends a retry, or removes a message that has none.
   claim every key: MessageKey {
     if (old @deliveries).awaits(key, tower, id) {
       succeeds and match answer {
         :delivered => @backlog.messages.row(key) is none
-        :failed if (old @coverage).tower_of(key.0) == tower =>
+        :failed if (old self).has_stayed(key) =>
           @backlog.tries_left(key) == (old @backlog).tries_left(key) - 1
         :failed | :unreachable => @backlog.messages.row(key) == (old @backlog).messages.row(key)
       }

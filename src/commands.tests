@@ -405,6 +405,7 @@ fn Storm.take_step(edit self, failure_percent: Int) {
 
 fn Storm.expect_agreement(edit self) {
   _ = @bench.center.dispatch(@bench.now)
+  @model.look_for_absences()
   @model.dispatch()
   rows = @bench.center.deliveries.latest.all().to_list().filter(row => row.1.stage is :in_flight)
   in_flight = rows.map((((_, _, id), delivery)) => (delivery.id, id, delivery.tower))

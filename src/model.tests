@@ -1,7 +1,14 @@
 // A slow, plain message center, written from NOTES.md and README.md. It calls none of the real
 // one's code, keeps no index, and searches every message to choose each delivery.
 
-data Attempt { id: Int, route: List<Text>, is_in_flight: Bool, is_answered: Bool, ends: Moment }
+data Attempt {
+  id: Int,
+  route: List<Text>,
+  is_in_flight: Bool,
+  is_answered: Bool,
+  ends: Moment,
+  was_away: Bool = false,  // Whether its phone has ever been anywhere but at its tower.
+}
 
 data Held { id: Int, phone: Text, is_notice: Bool, failures: Int = 0, attempt: Attempt? = none }
 
@@ -45,8 +52,8 @@ pub fn Model.answer(edit self, tower: Str, verb: Str, id: Int) -> Bool {
   if attempt.route[0] != tower or attempt.is_answered { return false }
 
   phone = @held[at].phone
-  if verb == "MISS" or (verb == "FAIL" and @towers.get(phone) != tower) {
-    @lose(tower, phone)
+  if verb == "MISS" or (verb == "FAIL" and attempt.was_away) {
+    if verb == "MISS" { @lose(tower, phone) }
     @held[at].attempt = none
     return true
   }
@@ -88,6 +95,14 @@ pub fn Model.wait(edit self, time: Duration) {
 
       message.attempt = Attempt { ..attempt, is_in_flight: false, ends: @now + 1m }
     }
+  }
+}
+
+// This is called after every step.
+pub fn Model.look_for_absences(edit self) {
+  for edit message in @held {
+    edit attempt = message.attempt else continue
+    if @towers.get(message.phone) != attempt.route[0] { attempt.was_away = true }
   }
 }
 

@@ -17,6 +17,18 @@ pub spec fn Center.is_ready(self, key: MessageKey) -> Bool {
     and every other: MessageKey { other.0 != key.0 or @deliveries.flight_of(other) is none }
 }
 
+// Whether the center takes the phone to have been at this message's tower ever since its delivery
+// began. That's false while the phone is anywhere else, and no event makes it true again.
+pub spec fn Center.has_stayed(self, key: MessageKey) -> Bool {
+  @deliveries.latest.row(key) is some(sent) and @coverage.tower_of(key.0) == sent.tower
+}
+
+pub spec fn Center.mends_no_stay(self, earlier: Center) -> Bool {
+  every key: MessageKey {
+    if @has_stayed(key) { earlier.has_stayed(key) }
+  }
+}
+
 // The most that a link or a tower may be given to carry.
 pub spec fn Center.limit_of(self, name: Str) -> Int {
   node = @network.nodes.row(name) else return 0

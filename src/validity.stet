@@ -6,10 +6,13 @@ pub spec fn Center.is_valid(self) -> Bool {
   @has_valid_records() and every source: Text { @is_current(source) }
 }
 
-// What each event claims: the center stays valid, and nothing is put in flight.
+// What each event claims: the center stays valid, nothing is put in flight, and a phone that left
+// during a delivery isn't taken to have stayed.
 pub spec fn Center.follows_event(self, earlier: Center) -> Bool {
   if not earlier.is_valid() { return true }
-  @is_valid() and every key: MessageKey { not @deliveries.has_started(key, earlier.deliveries) }
+  @is_valid()
+    and @mends_no_stay(earlier)
+    and every key: MessageKey { not @deliveries.has_started(key, earlier.deliveries) }
 }
 
 pub proof fn new_center_is_valid() { claim Center().is_valid() }
