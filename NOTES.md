@@ -13,8 +13,6 @@
   with each `MISS` keeps its place on the link.
 - **Should a notice's place in line depend on texts?** Here both kinds share one count of turns, so
   someone who has had many texts gets a notice after everyone else.
-- **Does a `FAIL` count if the phone was lost and found again since the delivery?** Here it does,
-  since an agent should say `MISS` for an unreachable phone. Five of those abandon a message.
 - **Does a tower start slowly again after its capacity was 0?** Here it keeps its allowance, unless
   its agent calls in anew.
 - **May any tower claim any phone?** Here it may, so one tower's token can read and acknowledge
@@ -28,7 +26,8 @@
 1. A new delivery never pushes a shared link, or a tower, beyond its stated capacity.
 2. Emergency notices go first. No ordinary text is sent while a notice could be sent in its place.
 3. My texts reach me in the order that the center accepted them.
-4. While my phone is unreachable, my messages lose none of their retries.
+4. If my phone was unreachable at any time during a delivery, that delivery uses none of my message's
+   retries.
 5. An accepted message is kept, even through a crash, until it's delivered or out of retries.
 6. Nobody gets another turn while someone who has had fewer could be sent the same kind of message.
 7. A tower's allowance grows with success and shrinks with timeouts. A new delivery never exceeds
@@ -44,7 +43,11 @@
 - A phone's texts wait for all of its notices, even one that's waiting to be retried.
 - A turn is a delivery that arrived, failed at a reachable phone or timed out. A phone's turns are
   forgotten when it has no more messages.
-- A message is abandoned at its fifth failure. That's logged and counted, but its sender isn't told.
+- A `FAIL` uses a retry only if the phone stayed at that tower from the delivery's start. A `LOST`, a
+  `MISS`, a move, a hang-up, a new call or a restart breaks the stay, and a repeated `REACH` doesn't.
+  Any other `FAIL` has no retry delay, and leaves the phone's reachability as it is.
+- A message is abandoned at the fifth failure that counts. That's logged and counted, but its
+  sender isn't told.
 - A delivery that timed out can still be answered until its retry delay ends. If it isn't, the
   message is sent again, so a phone may get a second copy.
 - Submitting a message again makes a second message.

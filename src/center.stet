@@ -93,6 +93,7 @@ pub fn Center.set_capacity(edit self, name: Name, capacity: Capacity) {
 pub fn Center.call_in(edit self, tower: Name, call: CallId) {
   claim @follows_event(old self)
   claim @backlog.keeps_all_of(old @backlog)
+  claim every phone: Phone { fails or @coverage.tower_of(phone) != tower }
 
   node = @network.nodes.get(tower) else fail Rejection.missing
   if node.kind is not :tower { fail Rejection.kind }
@@ -126,7 +127,23 @@ pub fn Center.reach(edit self, tower: Name, phones: [Phone]) {
   claim @follows_event(old self)
   claim @backlog.keeps_all_of(old @backlog)
 
-  @coverage.reach(tower, phones)
+  // Reporting a phone where it already is doesn't break its stay, and nor does reporting others.
+  claim every key: MessageKey {
+    if (old self).has_stayed(key) and @coverage.tower_of(key.0) == (old @coverage).tower_of(key.0) {
+      @has_stayed(key)
+    }
+  }
+
+  claim every phone in phones { fails or @coverage.tower_of(phone) == tower }
+
+  arrivals = @coverage.reach(tower, phones)
+  @deliveries.interrupt(arrivals)
+  proof stays_current(old self, self)
+  prove if (old self).is_valid() { @has_valid_records() }
+  prove every source: Text {
+    phones.any(phone => phone == source) or @agrees_on(old self, source)
+  }
+
   @refresh_phones(phones)
 }
 
@@ -222,9 +239,10 @@ pub fn Center.answer(
   // phone's last message.
   claim every phone: Phone {
     (was, now) = ((old @backlog).turns_of(phone), @backlog.turns_of(phone))
-    was_reached =
-      answer is :delivered or (answer is :failed and (old @coverage).tower_of(phone) == tower)
-    if succeeds and answered is some((key, _)) and key.0 == phone and was_reached {
+    if succeeds
+        and answered is some((key, _))
+        and key.0 == phone
+        and (answer is :delivered or (answer is :failed and (old self).has_stayed(key))) {
       now == if @backlog.next_for(phone) is none { 0 } else if is_timely { was + 1 } else { was }
     } else {
       now == was
@@ -248,13 +266,14 @@ pub fn Center.answer(
       @deliveries.remove(message)
       @backlog.record_delivery(message)
     }
-    :failed if @coverage.tower_of(phone) == tower => {
+    :failed if @coverage.tower_of(phone) == tower and not delivery.was_interrupted => {
       if is_in_time { @backlog.count_turn(phone) }
       @retry_or_abandon(edit tx, message)
     }
 
     // A failure doesn't count if the phone had left the tower, since that may be what caused it.
-    :failed | :unreachable => {
+    :failed => @deliveries.remove(message)
+    :unreachable => {
       @coverage.lose(tower, phone)
       @deliveries.remove(message)
     }

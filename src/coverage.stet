@@ -82,7 +82,8 @@ pub fn Coverage.phones_at(self, tower: Str, limit: Int) -> List<Phone> {
 
 pub fn Coverage.total_phones(self) -> Int { @contacts.size() }
 
-pub fn Coverage.reach(edit self, tower: Str, phones: [Phone]) {
+// Returns the phones that weren't at this tower already.
+pub fn Coverage.reach(edit self, tower: Str, phones: [Phone]) -> Set<Phone> {
   require @agents.has(tower)
   claim every phone: Phone {
     if succeeds and phones.has(phone) {
@@ -92,9 +93,17 @@ pub fn Coverage.reach(edit self, tower: Str, phones: [Phone]) {
     }
   }
 
+  claim every phone: Phone {
+    if succeeds {
+      result.has(phone) == (phones.has(phone) and (old self).tower_of(phone) != tower)
+    }
+  }
+
   arrivals = Set.of(phones.filter(phone => @tower_of(phone) != tower))
   if @phone_count(tower) + arrivals.size > max_phones_per_tower { fail Rejection.full }
   for phone in arrivals { @contacts.put(phone, Contact { tower }) }
+
+  arrivals
 }
 
 // A tower may report a loss after the phone has moved to another, which changes nothing.

@@ -17,6 +17,8 @@ pub data Delivery {
   route: List<Text>,
   stage: Stage,
   since: Moment,  // When it reached this stage.
+  // Whether its phone has since come back to this tower, or turned up at another.
+  was_interrupted: Bool = false,
 }
 
 pub spec fn Delivery.loads(self, node: Str) -> Bool { @stage is :in_flight and @route.has(node) }
@@ -203,6 +205,45 @@ pub fn Deliveries.start(
 
   @last_id += 1
   @latest.insert(message, Delivery { id: @last_id, tower, route, stage: :in_flight, since: now })
+}
+
+// Marks each delivery to these phones, including those that are resting.
+pub fn Deliveries.interrupt(edit self, phones: Set<Phone>) {
+  claim if (old self).is_valid() { @is_valid() }
+  claim every key: MessageKey { @is_marked_if(phones.has(key.0), key, old self) }
+  claim identical(self, Deliveries { ..old self, latest: @latest })
+
+  for phone in phones {
+    invariant if (old self).is_valid() { @is_valid() }
+    invariant every key: MessageKey {
+      @is_marked_if(phones.has(key.0) and not _rest.has(key.0), key, old self)
+    }
+
+    @interrupt_phone(phone)
+  }
+}
+
+fn Deliveries.interrupt_phone(edit self, phone: Phone) {
+  claim if (old self).is_valid() { @is_valid() }
+  claim every key: MessageKey { @is_marked_if(key.0 == phone, key, old self) }
+
+  messages = @latest.all().under(phone).keys()
+  for done, message in messages {
+    invariant every key: MessageKey { @is_marked_if(messages[..done].has(key), key, old self) }
+
+    _ = @latest.update(message, delivery => { delivery.was_interrupted = true })
+  }
+}
+
+// Whether the message's delivery is as it was, except that it's been marked if it should be.
+pub spec fn Deliveries.is_marked_if(
+  self,
+  should_be: Bool,
+  message: MessageKey,
+  earlier: Deliveries,
+) -> Bool {
+  was = earlier.latest.row(message) else return @latest.row(message) is none
+  @latest.row(message) == Delivery { ..was, was_interrupted: was.was_interrupted or should_be }
 }
 
 pub fn Deliveries.rest(edit self, message: MessageKey, stage: Stage, now: Moment) {

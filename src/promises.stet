@@ -20,7 +20,9 @@ pub spec fn Center.is_ready(self, key: MessageKey) -> Bool {
 // Whether the center takes the phone to have been at this message's tower ever since its delivery
 // began. That's false while the phone is anywhere else, and no event makes it true again.
 pub spec fn Center.has_stayed(self, key: MessageKey) -> Bool {
-  @deliveries.latest.row(key) is some(sent) and @coverage.tower_of(key.0) == sent.tower
+  @deliveries.latest.row(key) is some(sent)
+    and @coverage.tower_of(key.0) == sent.tower
+    and not sent.was_interrupted
 }
 
 pub spec fn Center.mends_no_stay(self, earlier: Center) -> Bool {
@@ -51,7 +53,7 @@ pub spec fn Center.can_send(self, key: MessageKey) -> Bool {
 pub spec fn Center.is_fair(self, key: MessageKey) -> Bool {
   sent = @deliveries.flight_of(key) else return false
   @is_first(key)
-    and @coverage.tower_of(key.0) == sent.tower
+    and @has_stayed(key)
     and @network.is_route(sent.tower, sent.route)
     and every hop in sent.route { @deliveries.true_load(hop) <= @limit_of(hop) }
     and every other: MessageKey {

@@ -20,7 +20,9 @@ pub proof fn new_center_is_valid() { claim Center().is_valid() }
 // The coverage and the lineup aren't saved.
 pub proof fn restarted_center_is_valid(center: Center) {
   require center.is_valid()
-  claim Center { ..center, coverage: Coverage(), lineup: Lineup() }.is_valid()
+
+  spec restarted = Center { ..center, coverage: Coverage(), lineup: Lineup() }
+  claim restarted.is_valid() and every key: MessageKey { not restarted.has_stayed(key) }
 }
 
 spec fn Center.has_valid_records(self) -> Bool {
