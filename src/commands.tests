@@ -138,7 +138,7 @@ test "across towers, a shared link carries notices first, and then everyone's fi
   }
 }
 
-test "a phone's turns are forgotten once it has no more messages, and not before" {
+test "a phone's turns are kept, whether or not it has run out of messages" {
   has_run_out = each(true, false)
   var bench = leyte(1, ["TEXT {ana} x ana-1"])
   _ = bench.agent("palo", "REACH {ana} {ben}")
@@ -149,7 +149,25 @@ test "a phone's turns are forgotten once it has no more messages, and not before
 
   _ = bench.operator("TEXT {ben} x ben-1")
   _ = bench.operator("CAPACITY leyte 1")
-  expect bench.in_flight() == [if has_run_out { "ana-2" } else { "ben-1" }]
+  expect bench.in_flight() == ["ben-1"]
+}
+
+test "phones that keep getting single new texts don't hold back someone's second" {
+  var bench = leyte(1, [
+    "TEXT {ana} x ana-1",
+    "TEXT {ana} x ana-2",
+    "TEXT {ana} x ana-3",
+    "TEXT {ben} x ben-1",
+    "TEXT {cora} x cora-1",
+  ])
+  _ = bench.agent("palo", "REACH {ana} {ben} {cora}")
+  for round in 1..=3 {
+    for (name, phone) in [("ana", ana), ("ben", ben), ("cora", cora)] {
+      expect bench.in_flight() == ["{name}-{round}"]
+      bench.answer("ACK", "{name}-{round}")
+      if phone != ana { _ = bench.operator("TEXT {phone} x {name}-{round + 1}") }
+    }
+  }
 }
 
 test "a link whose capacity is cut takes nothing new until it's back under it" {

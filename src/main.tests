@@ -2,13 +2,14 @@
 import net
 import tasks
 import server/scenarios {
-  becomes_true, checkpoint, close, move_clock, power_loss, send_sigterm, set_disk_fault, start,
-  wait, write_bytes,
+  becomes_true, checkpoint, close, kill, move_clock, power_loss, send_sigterm, set_disk_fault,
+  start, wait, write_bytes,
 }
 
 with scenarios
 
 const ana = "+639170000001"
+const ben = "+639170000002"
 
 const arguments: [Str] = ["--listen", "127.0.0.1:8090", "--data", "data", "--tokens", "tokens"]
 
@@ -242,6 +243,33 @@ test "a failure is free if the server restarted during the delivery" {
       expect send("{id}", "REACH {ana}") == "OK"
       expect send("{id}", "FAIL {id}") == "OK\nDELIVER {id + 1} 1 text {ana} Nanay hi"
     }
+  })
+}
+
+// Delivers Ana's only text, and then takes the link down.
+fn serve_ana_once() {
+  expect send("ops", "TEXT {ana} Nanay hi") == "OK 1"
+  expect send("palo", "REACH {ana}") == "OK\nDELIVER 1 1 text {ana} Nanay hi"
+  expect send("palo", "ACK 1") == "OK"
+  expect send("ops", "CAPACITY leyte 0") == "OK"
+}
+
+// Sends a text to Ana and then one to Ben, and returns the phone that's served first.
+fn first_served() -> Text {
+  sign_in("later", "ops")
+  expect send("later", "TEXT {ana} x hi\nTEXT {ben} x hi") == "OK 2\nOK 3"
+  sign_in("again", "palo")
+  expect send("again", "REACH {ana} {ben}") == "OK"
+  expect send("later", "CAPACITY leyte 1") == "OK"
+  receive("again").words().get(4) else panic("nothing was delivered")
+}
+
+test "the turns of a phone with nothing held survive a restart" {
+  with_towers(1, () => {
+    serve_ana_once()
+    kill()
+    start([])
+    expect first_served() == ben
   })
 }
 
