@@ -235,15 +235,14 @@ pub fn Center.answer(
     }
   }
 
-  // A timely answer is a turn unless the phone was unreachable. Turns are forgotten with the
-  // phone's last message.
+  // A timely answer is a turn unless the phone was unreachable. No answer takes a turn away.
   claim every phone: Phone {
     (was, now) = ((old @backlog).turns_of(phone), @backlog.turns_of(phone))
     if succeeds
         and answered is some((key, _))
         and key.0 == phone
         and (answer is :delivered or (answer is :failed and (old self).has_stayed(key))) {
-      now == if @backlog.next_for(phone) is none { 0 } else if is_timely { was + 1 } else { was }
+      now == if is_timely { was + 1 } else { was }
     } else {
       now == was
     }

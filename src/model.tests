@@ -1,6 +1,8 @@
 // A slow, plain message center, written from NOTES.md and README.md. It calls none of the real
 // one's code, keeps no index, and searches every message to choose each delivery.
 
+pub const quiet_time = 2m
+
 data Attempt {
   id: Int,
   route: List<Text>,
@@ -19,6 +21,7 @@ pub data Model {
   allowances: Map<Text, Int> = Map(),
   towers: Map<Text, Text> = Map(),  // By phone.
   turns: Map<Text, Int> = Map(),
+  last_held: Map<Text, Moment> = Map(),  // When each phone last had a message.
   held: List<Held> = [],
   message_count: Int = 0,
   attempt_count: Int = 0,
@@ -29,6 +32,7 @@ pub data Model {
 pub fn Model.submit(edit self, phone: Str, is_notice: Bool) {
   @message_count += 1
   @held.push(Held { id: @message_count, phone, is_notice })
+  @last_held[phone] = @now
 }
 
 pub fn Model.hang_up(edit self, tower: Str) {
@@ -76,12 +80,14 @@ pub fn Model.answer(edit self, tower: Str, verb: Str, id: Int) -> Bool {
     }
   }
 
-  if not @held.any(message => message.phone == phone) { @turns.swap_remove(phone) }
   true
 }
 
 pub fn Model.wait(edit self, time: Duration) {
   @now += time
+  for message in @held { @last_held[message.phone] = @now }
+
+  @turns.retain((phone, _) => @now - @last_held[phone] < quiet_time)
   for edit message in @held {
     attempt = copy message.attempt else continue
     if attempt.ends > @now { continue }
