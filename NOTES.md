@@ -7,8 +7,6 @@
   unreachable. Only a failure at a reachable phone does. So a message that's never answered is
   retried for ever.
 - **How long is a message held?** The spec gives no expiry, so there is none.
-- **Should a phone's turns outlast its queue?** Here they don't, so phones that keep getting single
-  new texts can hold back someone's second text for as long as they fill the link.
 - **Is a `MISS` a turn?** Here it isn't, and it has no retry delay. So a phone that's reported again
   with each `MISS` keeps its place on the link.
 - **Should a notice's place in line depend on texts?** Here both kinds share one count of turns, so
@@ -41,8 +39,7 @@
 - A phone has one delivery in flight at a time. So a notice waits for a text that's already on its
   way to that phone, though not for that text's retry delay.
 - A phone's texts wait for all of its notices, even one that's waiting to be retried.
-- A turn is a delivery that arrived, failed at a reachable phone or timed out. A phone's turns are
-  forgotten when it has no more messages.
+- A turn is a delivery that arrived, failed at a reachable phone or timed out.
 - A `FAIL` uses a retry only if the phone stayed at that tower from the delivery's start. A `LOST`, a
   `MISS`, a move, a hang-up, a new call or a restart breaks the stay, and a repeated `REACH` doesn't.
   Any other `FAIL` has no retry delay, and leaves the phone's reachability as it is.
@@ -60,7 +57,8 @@
   was sent through.
 - A delivery's time to be answered begins once it's on disk, and begins again after a restart. A
   stall of the server or its disk counts as half a second at most, and setting the date has no effect.
-- Retry delays go by the machine's date, so setting it forward ends them early.
+- Retry delays and quiet times go by the machine's date, so they run while the server is down.
+  Setting the date forward ends them early, and setting it back to before one began restarts it.
 - A link or a tower is never removed. Set its capacity to 0.
 - The tokens file is read only at startup.
 - The quotas are 200,000 links and towers, 32 of them on one route, 50,000 reachable phones at one

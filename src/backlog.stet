@@ -35,11 +35,18 @@ MessageIndexes is store.Indexes<MessageKey, Message> {
   }
 }
 
+data QuietIndexes { since: store.Index<Moment> }
+
+QuietIndexes is store.Indexes<Phone, Moment> {
+  fn add_keys(edit self, _phone: Phone, since: Moment) { @since.add(since) }
+}
+
 pub type Backlog {
   pub readonly messages: store.Table<MessageKey, Message, store.InMemory, MessageIndexes> =
     store.Table(),
-  // How many turns each phone has had since its queue was last empty.
   turns: store.Table<Phone, Int> = store.Table(),
+  // A phone is quiet from when its last message goes, until it gets another or is forgotten.
+  pub readonly quiet: store.Table<Phone, Moment, store.InMemory, QuietIndexes> = store.Table(),
   pub readonly accepted: Int = 0,
   pub readonly delivered: Int = 0,
   pub readonly abandoned: Int = 0,
@@ -51,7 +58,9 @@ pub fn Backlog.new() -> Backlog { Backlog {} }
 
 pub spec fn Backlog.is_valid(self) -> Bool {
   every key: MessageKey {
-    if @messages.row(key) is some(message) { key.1 == message.kind.priority and key.2 <= @accepted }
+    if @messages.row(key) is some(message) {
+      key.1 == message.kind.priority and key.2 <= @accepted and @quiet.row(key.0) is none
+    }
   }
 }
 
@@ -68,6 +77,7 @@ pub spec fn Backlog.tries_left(self, key: MessageKey) -> Int {
 
 pub fn Backlog.add(edit self, phone: Phone, take message: Message) -> MessageId {
   @accepted += 1
+  @quiet.remove(phone)
   @messages.insert((phone, message.kind.priority, @accepted), message)
   @accepted
 }
@@ -93,22 +103,18 @@ pub fn Backlog.notice_memory(self) -> Int {
   @messages.sum_by(it => it.memory, Kind.notice.priority)
 }
 
-pub fn Backlog.turns_of(self, phone: Phone) -> Int { @turns.get(phone) else 0 }
-
-pub fn Backlog.count_turn(edit self, phone: Phone) { @turns.put(phone, @turns_of(phone) + 1) }
-
-pub fn Backlog.record_delivery(edit self, key: MessageKey) {
+pub fn Backlog.record_delivery(edit self, key: MessageKey, now: Moment) {
   @delivered += 1
-  @remove(key)
+  @remove(key, now)
 }
 
 pub type Fate = kept | abandoned
 
-pub fn Backlog.record_failure(edit self, key: MessageKey) -> Fate {
+pub fn Backlog.record_failure(edit self, key: MessageKey, now: Moment) -> Fate {
   message = @message(key)
   if message.retries_left == 0 {
     @abandoned += 1
-    @remove(key)
+    @remove(key, now)
     return :abandoned
   }
 
@@ -116,8 +122,44 @@ pub fn Backlog.record_failure(edit self, key: MessageKey) -> Fate {
   :kept
 }
 
-fn Backlog.remove(edit self, key: MessageKey) {
+fn Backlog.remove(edit self, key: MessageKey, now: Moment) {
   (phone, _, _) = key
   @messages.remove(key)
-  if @next_for(phone) is none { @turns.remove(phone) }
+  if @next_for(phone) is none { @quiet.put(phone, now) }
+}
+
+// ## Turns
+
+pub fn Backlog.turns_of(self, phone: Phone) -> Int { @turns.get(phone) else 0 }
+
+pub fn Backlog.count_turn(edit self, phone: Phone) { @turns.put(phone, @turns_of(phone) + 1) }
+
+pub fn Backlog.is_quiet_since(self, phone: Phone, time: Moment) -> Bool {
+  @quiet.get(phone) is some(since) and since <= time
+}
+
+// Whether every phone still has its turns, apart from those that have been quiet since this time.
+pub spec fn Backlog.keeps_turns_of(self, earlier: Backlog, time: Moment) -> Bool {
+  every phone: Phone {
+    @turns_of(phone) >= earlier.turns_of(phone) or earlier.is_quiet_since(phone, time)
+  }
+}
+
+// Returns at most `limit` of the phones that have been quiet since this time, longest first.
+pub fn Backlog.quiet_since(self, time: Moment, limit: Int) -> List<Phone> {
+  @quiet.all_by(it => it.since).through(time).limit(limit).keys()
+}
+
+// Returns the quiet phones that are dated in the future, as when the clock is set back.
+pub fn Backlog.dated_after(self, now: Moment, limit: Int) -> List<Phone> {
+  @quiet.all_by(it => it.since).after(now).limit(limit).keys()
+}
+
+pub fn Backlog.restart_quiet(edit self, phone: Phone, now: Moment) {
+  _ = @quiet.update(phone, since => { since = now })
+}
+
+pub fn Backlog.forget_turns(edit self, phone: Phone) {
+  @quiet.remove(phone)
+  @turns.remove(phone)
 }

@@ -10,12 +10,14 @@ import ./lineup { Candidate, Lineup, Offer }
 import ./network { Network, Node, hop_at, root, route_has_no_repeats, route_is_unique }
 import ./terms { Capacity, Name, Phone, Rejection }
 
-// The most deliveries that one change starts or times out, since other changes wait for it.
+// The most deliveries that one change starts or times out, or phones that it forgets, since other
+// changes wait for it.
 const batch_size = 1_000
 
 pub data Timing {
   last_overdue: DeliveryId,  // The deliveries up to this one have had their time to be answered.
   retry_delay: Duration,
+  quiet_time: Duration,
 }
 
 // Only `answer` can remove a message or spend a retry. Every other event claims to keep them all.
@@ -248,6 +250,12 @@ pub fn Center.answer(
     }
   }
 
+  // A phone's quiet time is never backdated.
+  claim every phone: Phone {
+    @backlog.quiet.row(phone) == (old @backlog).quiet.row(phone)
+      or @backlog.quiet.row(phone) == tx.now
+  }
+
   (message, delivery) = @deliveries.find(tower, id) else fail Rejection.stale
   if delivery.stage is :failed { fail Rejection.stale }
 
@@ -263,7 +271,7 @@ pub fn Center.answer(
       }
 
       @deliveries.remove(message)
-      @backlog.record_delivery(message)
+      @backlog.record_delivery(message, tx.now)
     }
     :failed if @coverage.tower_of(phone) == tower and not delivery.was_interrupted => {
       if is_in_time { @backlog.count_turn(phone) }
@@ -278,6 +286,9 @@ pub fn Center.answer(
     }
   }
 
+  prove @deliveries.latest.differs_only_at((old @deliveries).latest, message)
+  prove @deliveries.flight_of(message) is none
+  prove @mends_no_stay(old self)
   proof stays_current(old self, self)
   prove every source: Text {
     if (old self).is_valid() and source != phone and not delivery.route.has(source) {
@@ -291,7 +302,7 @@ pub fn Center.answer(
 }
 
 fn Center.retry_or_abandon(edit self, edit tx: saved_state.Tx, message: MessageKey) {
-  match @backlog.record_failure(message) {
+  match @backlog.record_failure(message, tx.now) {
     :kept => @deliveries.rest(message, :failed, tx.now)
     :abandoned => {
       @deliveries.remove(message)
@@ -339,6 +350,8 @@ pub fn Center.needs_tending(self, timing: Timing, now: Moment) -> Bool {
     or not @deliveries.in_flight_up_to(timing.last_overdue, 1).is_empty()
     or not @deliveries.resting_since(now - timing.retry_delay, 1).is_empty()
     or not @deliveries.dated_after(now, 1).is_empty()
+    or not @backlog.quiet_since(now - timing.quiet_time, 1).is_empty()
+    or not @backlog.dated_after(now, 1).is_empty()
 }
 
 // Each delivery that was in flight, and no longer is, has cost its phone a turn and lowered its
@@ -386,6 +399,13 @@ pub fn Center.tend(edit self, timing: Timing, now: Moment) {
 
     @restart_wait(message, now)
   }
+
+  for phone in @backlog.dated_after(now, batch_size) {
+    invariant @follows_event(old self)
+    invariant @has_charged_timeouts(old self)
+
+    @restart_quiet(phone, now)
+  }
 }
 
 fn Center.end_rest(edit self, message: MessageKey) {
@@ -403,4 +423,36 @@ fn Center.restart_wait(edit self, message: MessageKey, now: Moment) {
 
   @deliveries.restart_wait(message, now)
   prove every key: MessageKey { @is_ready(key) == (old self).is_ready(key) }
+}
+
+fn Center.restart_quiet(edit self, phone: Phone, now: Moment) {
+  claim @follows_event(old self)
+
+  @backlog.restart_quiet(phone, now)
+  prove every key: MessageKey { @is_ready(key) == (old self).is_ready(key) }
+}
+
+// ## Forgetting turns
+
+// Forgets the turns of a batch of the phones that have had nothing held since this time.
+pub fn Center.forget_turns(edit self, quiet_since: Moment) {
+  claim @follows_event(old self)
+  claim @backlog.keeps_all_of(old @backlog)
+  claim @backlog.keeps_turns_of(old @backlog, quiet_since)
+
+  for phone in @backlog.quiet_since(quiet_since, batch_size) {
+    invariant @follows_event(old self)
+    invariant @backlog.keeps_turns_of(old @backlog, quiet_since)
+
+    @forget_turns_of(phone, quiet_since)
+  }
+}
+
+// A quiet phone makes no offer, so there's nothing to refresh.
+pub fn Center.forget_turns_of(edit self, phone: Phone, quiet_since: Moment) {
+  claim @follows_event(old self)
+  claim @backlog.keeps_all_of(old @backlog)
+
+  if @backlog.is_quiet_since(phone, quiet_since) { @backlog.forget_turns(phone) }
+  proof stays_current(old self, self)
 }

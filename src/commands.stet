@@ -13,6 +13,7 @@ pub fn respond_to_all(
   client: Client,
   lines: [List<u8>],
   max_network_size: Int,
+  quiet_time: Duration,
 ) -> Text {
   claim center.follows_event(old center)
 
@@ -21,7 +22,7 @@ pub fn respond_to_all(
 
   var replies = ""
   for line in lines {
-    replies.add("{respond(edit center, edit tx, client, line, max_network_size)}\n")
+    replies.add("{respond(edit center, edit tx, client, line, max_network_size, quiet_time)}\n")
   }
 
   replies
@@ -33,10 +34,18 @@ fn respond(
   client: Client,
   line: [u8],
   max_network_size: Int,
+  quiet_time: Duration,
 ) -> Text {
   claim center.follows_event(old center)
 
-  run(edit center, edit tx, client, protocol.parse(line), max_network_size) catch reason {
+  run(
+    edit center,
+    edit tx,
+    client,
+    protocol.parse(line),
+    max_network_size,
+    quiet_time,
+  ) catch reason {
     "ERR {reason.name}"
   }
 }
@@ -47,6 +56,7 @@ fn run(
   client: Client,
   command: Command,
   max_network_size: Int,
+  quiet_time: Duration,
 ) -> Text {
   claim center.follows_event(old center)
 
@@ -57,6 +67,14 @@ fn run(
     succeeds
       and result == "OK {id}"
       and center.backlog.messages.row((phone, message.kind.priority, id)) == message
+  }
+
+  // Turns are kept for the whole quiet time, and a message that comes after it starts afresh.
+  claim center.backlog.keeps_turns_of((old center).backlog, tx.now - quiet_time)
+  claim if succeeds
+      and command is :submit(phone, _)
+      and (old center).backlog.is_quiet_since(phone, tx.now - quiet_time) {
+    center.backlog.turns_of(phone) == 0
   }
 
   // The capacity that dispatch keeps to is the one that the operator stated.
@@ -81,7 +99,10 @@ fn run(
   if growth > 0 and center.network_size() + growth > max_network_size { fail Rejection.full }
 
   match command {
-    :submit(phone, message) => return "OK {center.submit(phone, message)}"
+    :submit(phone, message) => {
+      center.forget_turns_of(phone, tx.now - quiet_time)  // The timer may not have got to it yet.
+      return "OK {center.submit(phone, message)}"
+    }
     :place(name, node) => center.place(name, node)
     :set_capacity(name, capacity) => center.set_capacity(name, capacity)
     :show_phone(phone) => return "OK {reports.on_phone(center, phone)}"

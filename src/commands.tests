@@ -2,7 +2,7 @@
 import random
 import server/saved_state
 import ./center { Timing }
-import ./model { Model }
+import ./model { Model, quiet_time }
 import ./stopwatch { Stopwatch }
 
 const ana = "+639170000001"
@@ -18,7 +18,7 @@ type Bench {
 
 fn Bench.send(edit self, client: Client, line: Str) -> Text {
   var tx = saved_state.fake_tx("", @now)
-  reply = respond(edit @center, edit tx, client, line, @max_network_size)
+  reply = respond(edit @center, edit tx, client, line, @max_network_size, quiet_time)
   _ = @center.dispatch(@now)
   reply
 }
@@ -35,7 +35,8 @@ fn Bench.wait(edit self, time: Duration) {
   @now += time
   @stopwatch.start(@center.deliveries.last_id)
   @stopwatch.advance(time)
-  @center.tend(Timing { last_overdue: @stopwatch.last_overdue, retry_delay: 1m }, @now)
+  @center.tend(Timing { last_overdue: @stopwatch.last_overdue, retry_delay: 1m, quiet_time }, @now)
+  @center.forget_turns(@now - quiet_time)
   _ = @center.dispatch(@now)
 }
 
@@ -150,6 +151,23 @@ test "a phone's turns are kept, whether or not it has run out of messages" {
   _ = bench.operator("TEXT {ben} x ben-1")
   _ = bench.operator("CAPACITY leyte 1")
   expect bench.in_flight() == ["ben-1"]
+}
+
+test "turns are forgotten just as the quiet time ends, even if the timer is behind" {
+  time = each(quiet_time - 1ms, quiet_time)
+  has_timer_run = each(true, false)
+  var bench = leyte(1, ["TEXT {ana} x ana-1"])
+  _ = bench.agent("palo", "REACH {ana} {ben}")
+  bench.answer("ACK", "ana-1")
+  _ = bench.operator("CAPACITY leyte 0")
+  if has_timer_run { bench.wait(time) } else { bench.now += time }
+  expect bench.center.backlog.quiet.has(ana) == (time < quiet_time or not has_timer_run)
+
+  for line in ["TEXT {ana} x ana-2", "TEXT {ben} x ben-1"] { _ = bench.operator(line) }
+
+  bench.wait(quiet_time * 2)  // This doesn't count, since they have texts held.
+  _ = bench.operator("CAPACITY leyte 1")
+  expect bench.in_flight() == [if time < quiet_time { "ben-1" } else { "ana-2" }]
 }
 
 test "phones that keep getting single new texts don't hold back someone's second" {

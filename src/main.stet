@@ -20,6 +20,7 @@ claim never uses Deliveries.unload except [Center.answer, Center.tend]
 claim never uses Backlog.remove except [Center.answer]
 claim never uses Backlog.record_failure except [Center.answer]
 claim never uses Backlog.count_turn except [Center.answer, Center.tend]
+claim never uses Backlog.forget_turns except [Center.forget_turns_of]
 claim never uses Coverage.record_success except [Center.answer]
 claim never uses Coverage.record_timeout except [Center.tend]
 
@@ -32,10 +33,14 @@ data Options is cli.Cli {
   tokens: cli.File,         // a file with a line for each client: its name, role and token
   timeout: Delay = 30s,     // how long a tower has to answer a delivery
   retry_delay: Delay = 1m,  // how long a message waits before it's tried again
+  quiet_time: Delay = 1h,   // how long a phone's turns are kept once it has nothing held
 }
 
 fn work_in_background(options: Options) {
-  _ = tasks.all(() => timers.run(options.timeout, options.retry_delay), calls.retry_hang_ups)
+  _ = tasks.all(
+    () => timers.run(options.timeout, options.retry_delay, options.quiet_time),
+    calls.retry_hang_ups,
+  )
 }
 
 // The exit code is 2 for a bad setting, 3 if the data is in use, 4 if it's damaged, and 1 for any
@@ -52,7 +57,7 @@ fn main() {
         address.port,
         talk.options,
         port => Console.line("listening on {address.line_with_port(port)}"),
-        connection => talk.handle_connection(edit connection, roster),
+        connection => talk.handle_connection(edit connection, roster, options.quiet_time),
         talk.send_goodbye,
         background: () => work_in_background(options),
       )

@@ -20,8 +20,8 @@ const tokens = """
   ops 2 secret-token-of-ops
   """
 
-fn with_server(scenario: fn()) {
-  scenarios.run(main, settings: arguments, files: [("tokens", tokens)], scenario)
+fn with_server(options: [Str] = [], scenario: fn()) {
+  scenarios.run(main, settings: arguments + options, files: [("tokens", tokens)], scenario)
 }
 
 // Sends lines on the named connection, which stays open, and returns what comes back.
@@ -39,8 +39,8 @@ fn sign_in(connection: Str, client: Str) {
 }
 
 // Starts a server with two towers that share a link. Their agents and ops are signed in.
-fn with_towers(link_capacity: Int, scenario: fn()) {
-  with_server(() => {
+fn with_towers(link_capacity: Int, options: [Str] = [], scenario: fn()) {
+  with_server(options, () => {
     sign_in("ops", "ops")
     expect send("ops", "LINK leyte - {link_capacity}") == "OK"
     for tower in ["palo", "tanauan"] {
@@ -270,6 +270,38 @@ test "the turns of a phone with nothing held survive a restart" {
     kill()
     start([])
     expect first_served() == ben
+  })
+}
+
+test "turns are kept for an hour, unless another quiet time is given" {
+  has_passed = each(false, true)
+  with_towers(1, () => {
+    serve_ana_once()
+    move_clock(if has_passed { 1h } else { 59m })
+    expect first_served() == if has_passed { ana } else { ben }
+  })
+}
+
+type Meanwhile = running | down | clock_set_back
+
+test "turns are forgotten after the quiet time, whatever happens meanwhile" {
+  meanwhile = each(Meanwhile.all)
+  with_towers(1, ["--quiet-time", "2s"], () => {
+    serve_ana_once()
+    if meanwhile is :down { kill() }
+    if meanwhile is :clock_set_back { move_clock(-24h) }
+    wait(3s)
+    if meanwhile is :down { start([]) }
+    expect first_served() == ana
+  })
+}
+
+test "the server doesn't start with a quiet time of zero" {
+  settings = arguments + ["--quiet-time", "0s"]
+  scenarios.run(main, autostart: false, settings: settings, files: [("tokens", tokens)], () => {
+    since = checkpoint()
+    start([])
+    expect since.exit_codes() == [2]
   })
 }
 

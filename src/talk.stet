@@ -23,7 +23,11 @@ pub const options: listener.Options = listener.Options {
   files_per_connection: 0,
 }
 
-pub fn handle_connection(edit connection: listener.Connection, roster: Roster) {
+pub fn handle_connection(
+  edit connection: listener.Connection,
+  roster: Roster,
+  quiet_time: Duration,
+) {
   connection.mark_idle()
   greeting = connection.read_line(max_line_size).utf8_lossy()
   token = greeting.strip_prefix("HELLO ") else return connection.send("BYE denied\n")
@@ -35,8 +39,8 @@ pub fn handle_connection(edit connection: listener.Connection, roster: Roster) {
 
   {
     match client.role {
-      :tower => serve_agent(edit connection, client)
-      :sender | :operator => serve_client(edit connection, client)
+      :tower => serve_agent(edit connection, client, quiet_time)
+      :sender | :operator => serve_client(edit connection, client, quiet_time)
     }
   } catch e {
     match e {
@@ -47,7 +51,7 @@ pub fn handle_connection(edit connection: listener.Connection, roster: Roster) {
   }
 }
 
-fn serve_client(edit connection: listener.Connection, client: Client) {
+fn serve_client(edit connection: listener.Connection, client: Client, quiet_time: Duration) {
   connection.send("OK {client.role.name} {client.name}\n")
   loop {
     connection.mark_idle()
@@ -58,7 +62,7 @@ fn serve_client(edit connection: listener.Connection, client: Client) {
       fail Rejection.full
     }
 
-    connection.send(carry_out(client, lines))
+    connection.send(carry_out(client, lines, quiet_time))
   }
 }
 
@@ -77,7 +81,12 @@ fn read_batch(edit connection: listener.Connection, take first: List<u8>) -> Lis
 }
 
 // Makes one change of a batch, and returns its replies. An agent's batch comes with its call.
-fn carry_out(client: Client, lines: [List<u8>], call: CallId? = none) -> Text {
+fn carry_out(
+  client: Client,
+  lines: [List<u8>],
+  quiet_time: Duration,
+  call: CallId? = none,
+) -> Text {
   may_grow = lines.any(line => protocol.may_grow_network(line))
   loop {
     network_room = room.for_network()
@@ -87,14 +96,15 @@ fn carry_out(client: Client, lines: [List<u8>], call: CallId? = none) -> Text {
       }
 
       if may_grow and network_room.is_stale(center.network_size()) { return none }
-      some(commands.respond_to_all(edit center, edit tx, client, lines, network_room.max_size()))
+      max_size = network_room.max_size()
+      some(commands.respond_to_all(edit center, edit tx, client, lines, max_size, quiet_time))
     })
 
     return replies else continue
   }
 }
 
-fn serve_agent(edit connection: listener.Connection, client: Client) {
+fn serve_agent(edit connection: listener.Connection, client: Client, quiet_time: Duration) {
   call = Call(client.name)
 
   // What was started before this call isn't sent again, since it may still be on its way.
@@ -113,7 +123,7 @@ fn serve_agent(edit connection: listener.Connection, client: Client) {
     line =
       connection.read_line_or(max_line_size, news, () => has_news(call, last_sent)) else continue
     lines = read_batch(edit connection, line)
-    connection.send(carry_out(client, lines, call.id))
+    connection.send(carry_out(client, lines, quiet_time, call.id))
   }
 }
 

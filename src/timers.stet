@@ -1,4 +1,4 @@
-// Background work: times deliveries out, retries them, and finishes a large dispatch.
+// Background work: times deliveries out, retries them, forgets turns and finishes a large dispatch.
 import tasks
 import ./center { database, Timing }
 import ./changes
@@ -11,7 +11,7 @@ const pause_after_failure = 5s
 // isn't the tower's time, so a tick counts for this much at most.
 const longest_tick = 500ms
 
-pub fn run(timeout: Duration, retry_delay: Duration) {
+pub fn run(timeout: Duration, retry_delay: Duration, quiet_time: Duration) {
   var stopwatch = Stopwatch(timeout), last_tick = Clock.monotonic()
   while tasks.sleep(tick) is :woke {
     now = Clock.monotonic()
@@ -20,7 +20,7 @@ pub fn run(timeout: Duration, retry_delay: Duration) {
 
     // A delivery is sent once it's on disk, so that's when its time begins.
     stopwatch.start(database.state().deliveries.last_id)
-    timing = Timing { last_overdue: stopwatch.last_overdue, retry_delay }
+    timing = Timing { last_overdue: stopwatch.last_overdue, retry_delay, quiet_time }
 
     // While the stopwatch runs, each tick waits its turn at the store, and so stalls with it.
     if stopwatch.is_running() or database.state().needs_tending(timing, Clock.now()) {
@@ -37,6 +37,7 @@ fn catch_up(timing: Timing) {
     has_more = changes.apply((center, tx) => {
       tx.allow_when_full()
       center.tend(timing, tx.now)
+      center.forget_turns(tx.now - timing.quiet_time)
       center.needs_tending(timing, tx.now)
     })
 
