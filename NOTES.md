@@ -67,3 +67,5 @@
   in use, and notices at 60%, or at 70% while notices hold less than 5%. All senders share that room.
 - So that there's room to drain, a new link, tower or reachable phone gets `ERR full` if it could
   take the memory past 65%. These shares need a limit of 64 MB or more.
+- Once 45% of the memory is in use, the turns of phones with nothing held are forgotten early, longest
+  quiet first. So they never cause a refusal, but live chat can then hold back a backlog.

@@ -3,6 +3,7 @@ import tasks
 import server/rules
 import server/saved_state
 import ./center { Center, database }
+import ./room
 
 const news = tasks.Notify.new()
 
@@ -13,12 +14,23 @@ pub fn news_for(tower: Str) -> tasks.Notify { news.derive_from_text(tower) }
 // Applies an event and starts the deliveries that it made possible, and returns once both are on
 // disk. If the task is stopped before it wakes their agents, they time out and are retried.
 pub fn apply<T: Copy + Owned, E: Copy + Owned>(event: saved_state.Edit<Center, T, E>) -> T {
+  is_short = room.is_short()
   (outcome, towers) = database.change(rules.no_caller(), (center, tx) => {
     value = event(edit center, edit tx)
+
+    // A quiet phone takes more memory than its last text did, so otherwise a drain would fill it.
+    if is_short { center.forget_turns(tx.now) }
     (value, center.dispatch(tx.now))
   })
 
   for tower in towers { news_for(tower).wake_all() }
 
   outcome
+}
+
+// Forgets quiet phones for as long as memory is short, so that nothing is refused for their sake.
+pub fn make_room() {
+  while room.is_short() and not database.state().backlog.quiet_since(Clock.now(), 1).is_empty() {
+    apply((_, tx) => tx.allow_when_full())
+  }
 }

@@ -7,6 +7,7 @@ import ./backlog { Kind }
 import ./center { database }
 
 // Each is a percentage of the memory limit. The store begins to refuse changes at 75.
+const quiet_ceiling = 45  // This is below the rest, since quiet phones' turns give way to anything.
 const text_ceiling = 50
 const notice_ceiling = 60
 const network_ceiling = 65  // This is above the messages', which can't drain without phones.
@@ -27,6 +28,12 @@ pub fn has_room_for_message(kind: Kind) -> Bool {
   }
 
   config.has_memory_for_growth(limit * (library_ceiling - ceiling) / 100)
+}
+
+// Whether the turns of phones with nothing held should be forgotten before their time.
+pub fn is_short() -> Bool {
+  limit = runtime.read(:memory_limit) else return not config.has_memory_for_growth()
+  not config.has_memory_for_growth(limit * (library_ceiling - quiet_ceiling) / 100)
 }
 
 // When the network had `size` links, towers and reachable phones, there was room for `spare` more.

@@ -56,6 +56,7 @@ fn serve_client(edit connection: listener.Connection, client: Client, quiet_time
   loop {
     connection.mark_idle()
     lines = read_batch(edit connection, connection.read_line(max_line_size))
+    changes.make_room()
 
     // This ends the connection, so that a later text can't overtake one that was refused.
     if protocol.submitted_kind(lines[0]) is some(kind) and not room.has_room_for_message(kind) {
@@ -123,6 +124,7 @@ fn serve_agent(edit connection: listener.Connection, client: Client, quiet_time:
     line =
       connection.read_line_or(max_line_size, news, () => has_news(call, last_sent)) else continue
     lines = read_batch(edit connection, line)
+    changes.make_room()
     connection.send(carry_out(client, lines, quiet_time, call.id))
   }
 }
