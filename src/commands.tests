@@ -188,6 +188,27 @@ test "phones that keep getting single new texts don't hold back someone's second
   }
 }
 
+test "a phone's texts don't put its notices back, nor its notices its texts" {
+  var bench = leyte(1, ["TEXT {ana} x ana-1", "TEXT {ana} x ana-2", "TEXT {ana} x ana-3"])
+  _ = bench.agent("palo", "REACH {ana} {ben}")
+  _ = bench.operator("CAPACITY leyte 0")
+  bench.answer("ACK", "ana-1")
+  for line in [
+    "NOTICE {ana} x ana-surge",
+    "NOTICE {ana} x ana-flood",
+    "NOTICE {ben} x ben-surge",
+    "TEXT {ben} x ben-1",
+    "CAPACITY leyte 1",
+  ] {
+    _ = bench.operator(line)
+  }
+
+  for body in ["ana-surge", "ben-surge", "ana-flood", "ben-1", "ana-2", "ana-3"] {
+    expect bench.in_flight() == [body]
+    bench.answer("ACK", body)
+  }
+}
+
 test "a link whose capacity is cut takes nothing new until it's back under it" {
   var bench = leyte(2, ["TEXT {ana} x a", "TEXT {ben} x b", "TEXT {cora} x c"])
   _ = bench.agent("palo", "REACH {ana} {ben}")
