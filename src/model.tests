@@ -19,9 +19,9 @@ pub data Model {
   parents: Map<Text, Text> = Map(),
   capacities: Map<Text, Int> = Map(),
   allowances: Map<Text, Int> = Map(),
-  towers: Map<Text, Text> = Map(),  // By phone.
-  turns: Map<Text, Int> = Map(),
-  last_held: Map<Text, Moment> = Map(),  // When each phone last had a message.
+  towers: Map<Text, Text> = Map(),        // By phone.
+  turns: Map<(Text, Bool), Int> = Map(),  // By phone, and whether they were for notices.
+  last_held: Map<Text, Moment> = Map(),   // When each phone last had a message.
   held: List<Held> = [],
   message_count: Int = 0,
   attempt_count: Int = 0,
@@ -62,7 +62,7 @@ pub fn Model.answer(edit self, tower: Str, verb: Str, id: Int) -> Bool {
     return true
   }
 
-  if attempt.is_in_flight { @turns.increment(phone) }
+  if attempt.is_in_flight { @turns.increment((phone, @held[at].is_notice)) }
   if verb == "ACK" {
     if attempt.is_in_flight and @allowances[tower] < @capacities[tower] { @allowances[tower] += 1 }
     @delivered += 1
@@ -87,14 +87,14 @@ pub fn Model.wait(edit self, time: Duration) {
   @now += time
   for message in @held { @last_held[message.phone] = @now }
 
-  @turns.retain((phone, _) => @now - @last_held[phone] < quiet_time)
+  @turns.retain(((phone, _), _) => @now - @last_held[phone] < quiet_time)
   for edit message in @held {
     attempt = copy message.attempt else continue
     if attempt.ends > @now { continue }
 
     message.attempt = none
     if attempt.is_in_flight {
-      @turns.increment(message.phone)
+      @turns.increment((message.phone, message.is_notice))
       if edit @allowances.get(attempt.route[0]) is some(allowance) {
         allowance = max(allowance / 2, 1)
       }
@@ -145,9 +145,11 @@ fn Model.open_route(self, message: Held) -> List<Text>? {
 pub fn Model.dispatch(edit self) {
   loop {
     ready = @held.filter(message => @open_route(message) is not none)
-    best = ready.min_by(
-      message => (not message.is_notice, @turns.get(message.phone) else 0, message.id)
-    ) else return
+    best = ready.min_by(message => {
+      turns = @turns.get((message.phone, message.is_notice)) else 0
+      (not message.is_notice, turns, message.id)
+    }) else return
+
     route = @open_route(best) else panic("it's ready")
     @attempt_count += 1
     edit chosen = @held.first_where(message => message.id == best.id) else panic("it's held")
