@@ -9,8 +9,6 @@
 - **How long is a message held?** The spec gives no expiry, so there is none.
 - **Is a `MISS` a turn?** Here it isn't, and it has no retry delay. So a phone that's reported again
   with each `MISS` keeps its place on the link.
-- **Should a notice's place in line depend on texts?** Here both kinds share one count of turns, so
-  someone who has had many texts gets a notice after everyone else.
 - **Does a tower start slowly again after its capacity was 0?** Here it keeps its allowance, unless
   its agent calls in anew.
 - **May any tower claim any phone?** Here it may, so one tower's token can read and acknowledge
@@ -27,7 +25,8 @@
 4. If my phone was unreachable at any time during a delivery, that delivery uses none of my message's
    retries.
 5. An accepted message is kept, even through a crash, until it's delivered or out of retries.
-6. Nobody gets another turn while someone who has had fewer could be sent the same kind of message.
+6. Nobody gets another turn while someone who has had fewer of that kind could be sent that kind of
+   message.
 7. A tower's allowance grows with success and shrinks with timeouts. A new delivery never exceeds
    it, and it never falls to nothing.
 
@@ -40,6 +39,8 @@
   way to that phone, though not for that text's retry delay.
 - A phone's texts wait for all of its notices, even one that's waiting to be retried.
 - A turn is a delivery that arrived, failed at a reachable phone or timed out.
+- A phone's turns for notices and for texts are forgotten together. Turns that were saved before the
+  two were counted apart are turns for texts.
 - A `FAIL` uses a retry only if the phone stayed at that tower from the delivery's start. A `LOST`, a
   `MISS`, a move, a hang-up, a new call or a restart breaks the stay, and a repeated `REACH` doesn't.
   Any other `FAIL` has no retry delay, and leaves the phone's reachability as it is.

@@ -15,6 +15,10 @@ pub table Kind | priority: Int {
 // them.
 pub type MessageKey = (Phone, Int, MessageId)
 
+pub fn kind_of(key: MessageKey) -> Kind {
+  if key.1 == Kind.notice.priority { :notice } else { :text }
+}
+
 const max_retries = 4
 
 pub type Retries = Int where 0 <= it <= max_retries
@@ -44,7 +48,8 @@ QuietIndexes is store.Indexes<Phone, Moment> {
 pub type Backlog {
   pub readonly messages: store.Table<MessageKey, Message, store.InMemory, MessageIndexes> =
     store.Table(),
-  turns: store.Table<Phone, Int> = store.Table(),
+  text_turns: store.Table<Phone, Int> = store.Table(),
+  notice_turns: store.Table<Phone, Int> = store.Table(),
   // A phone is quiet from when its last message goes, until it gets another or is forgotten.
   pub readonly quiet: store.Table<Phone, Moment, store.InMemory, QuietIndexes> = store.Table(),
   pub readonly accepted: Int = 0,
@@ -52,7 +57,8 @@ pub type Backlog {
   pub readonly abandoned: Int = 0,
 }
 
-pub Backlog is store.Tables
+// In older data, that one table has the turns of both kinds. They count as turns for texts.
+pub Backlog is store.Tables { text_turns as "turns" }
 
 pub fn Backlog.new() -> Backlog { Backlog {} }
 
@@ -130,9 +136,23 @@ fn Backlog.remove(edit self, key: MessageKey, now: Moment) {
 
 // ## Turns
 
-pub fn Backlog.turns_of(self, phone: Phone) -> Int { @turns.get(phone) else 0 }
+pub fn Backlog.turns_of(self, phone: Phone, kind: Kind) -> Int {
+  match kind {
+    :notice => @notice_turns.get(phone) else 0
+    :text => @text_turns.get(phone) else 0
+  }
+}
 
-pub fn Backlog.count_turn(edit self, phone: Phone) { @turns.put(phone, @turns_of(phone) + 1) }
+// The turns that the message's phone has had of its kind.
+pub fn Backlog.turns_for(self, key: MessageKey) -> Int { @turns_of(key.0, kind_of(key)) }
+
+pub fn Backlog.count_turn(edit self, key: MessageKey) {
+  turns = @turns_for(key) + 1
+  match kind_of(key) {
+    :notice => @notice_turns.put(key.0, turns)
+    :text => @text_turns.put(key.0, turns)
+  }
+}
 
 pub fn Backlog.is_quiet_since(self, phone: Phone, time: Moment) -> Bool {
   @quiet.get(phone) is some(since) and since <= time
@@ -140,8 +160,8 @@ pub fn Backlog.is_quiet_since(self, phone: Phone, time: Moment) -> Bool {
 
 // Whether every phone still has its turns, apart from those that have been quiet since this time.
 pub spec fn Backlog.keeps_turns_of(self, earlier: Backlog, time: Moment) -> Bool {
-  every phone: Phone {
-    @turns_of(phone) >= earlier.turns_of(phone) or earlier.is_quiet_since(phone, time)
+  every key: MessageKey {
+    @turns_for(key) >= earlier.turns_for(key) or earlier.is_quiet_since(key.0, time)
   }
 }
 
@@ -161,5 +181,6 @@ pub fn Backlog.restart_quiet(edit self, phone: Phone, now: Moment) {
 
 pub fn Backlog.forget_turns(edit self, phone: Phone) {
   @quiet.remove(phone)
-  @turns.remove(phone)
+  @text_turns.remove(phone)
+  @notice_turns.remove(phone)
 }

@@ -3,7 +3,7 @@ part dispatch, promises, proofs/tournament, rules, validity
 
 import server/saved_state
 import server/store
-import ./backlog { Backlog, Message, MessageId, MessageKey }
+import ./backlog { Backlog, Message, MessageId, MessageKey, kind_of }
 import ./coverage { CallId, Coverage }
 import ./deliveries { Deliveries, Delivery, DeliveryId }
 import ./lineup { Candidate, Lineup, Offer }
@@ -237,12 +237,13 @@ pub fn Center.answer(
     }
   }
 
-  // A timely answer is a turn unless the phone was unreachable. No answer takes a turn away.
-  claim every phone: Phone {
-    (was, now) = ((old @backlog).turns_of(phone), @backlog.turns_of(phone))
+  // A timely answer is a turn of its kind, unless the phone was unreachable. None takes one away.
+  claim every other: MessageKey {
+    (was, now) = ((old @backlog).turns_for(other), @backlog.turns_for(other))
     if succeeds
         and answered is some((key, _))
-        and key.0 == phone
+        and key.0 == other.0
+        and kind_of(key) == kind_of(other)
         and (answer is :delivered or (answer is :failed and (old self).has_stayed(key))) {
       now == if is_timely { was + 1 } else { was }
     } else {
@@ -266,7 +267,7 @@ pub fn Center.answer(
   match answer {
     :delivered => {
       if is_in_time {
-        @backlog.count_turn(phone)
+        @backlog.count_turn(message)
         @coverage.record_success(tower, @network.node(tower).capacity)
       }
 
@@ -274,7 +275,7 @@ pub fn Center.answer(
       @backlog.record_delivery(message, tx.now)
     }
     :failed if @coverage.tower_of(phone) == tower and not delivery.was_interrupted => {
-      if is_in_time { @backlog.count_turn(phone) }
+      if is_in_time { @backlog.count_turn(message) }
       @retry_or_abandon(edit tx, message)
     }
 
@@ -314,14 +315,14 @@ fn Center.retry_or_abandon(edit self, edit tx: saved_state.Tx, message: MessageK
 
 // A timeout costs the phone a turn, or a few silent phones could keep a tower to themselves.
 fn Center.time_out(edit self, message: MessageKey, delivery: Delivery, now: Moment) {
-  claim @backlog.turns_of(message.0) == (old @backlog).turns_of(message.0) + 1
+  claim @backlog.turns_for(message) == (old @backlog).turns_for(message) + 1
   spec was_valid = (old self).is_valid() and (old @deliveries).goes_as(message, delivery)
   claim if was_valid { @follows_event(old self) }
 
   (phone, _, _) = message
   @deliveries.rest(message, :timed_out, now)
   @coverage.record_timeout(delivery.tower)
-  @backlog.count_turn(phone)
+  @backlog.count_turn(message)
   proof stays_current(old self, self)
   prove if was_valid { @has_valid_records() }
   prove every source: Text {
@@ -359,7 +360,7 @@ pub fn Center.needs_tending(self, timing: Timing, now: Moment) -> Bool {
 pub spec fn Center.has_charged_timeouts(self, earlier: Center) -> Bool {
   every key: MessageKey {
     if earlier.deliveries.flight_of(key) is some(sent) and @deliveries.flight_of(key) is none {
-      @backlog.turns_of(key.0) > earlier.backlog.turns_of(key.0)
+      @backlog.turns_for(key) > earlier.backlog.turns_for(key)
         and @coverage.allowance_of(sent.tower) < max(earlier.coverage.allowance_of(sent.tower), 2)
     }
   }
@@ -367,7 +368,7 @@ pub spec fn Center.has_charged_timeouts(self, earlier: Center) -> Bool {
       was = earlier.coverage.allowance_of(tower)
       min(was, 1) <= @coverage.allowance_of(tower) <= was
     }
-    and every phone: Phone { @backlog.turns_of(phone) >= earlier.backlog.turns_of(phone) }
+    and every key: MessageKey { @backlog.turns_for(key) >= earlier.backlog.turns_for(key) }
 }
 
 // Ends a batch of the waits that are over.

@@ -74,7 +74,7 @@ fn run(
   claim if succeeds
       and command is :submit(phone, _)
       and (old center).backlog.is_quiet_since(phone, tx.now - quiet_time) {
-    center.backlog.turns_of(phone) == 0
+    center.backlog.turns_of(phone, :text) == 0 and center.backlog.turns_of(phone, :notice) == 0
   }
 
   // The capacity that dispatch keeps to is the one that the operator stated.

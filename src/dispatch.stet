@@ -108,7 +108,7 @@ fn Center.phone_offer(self, phone: Phone) -> Offer? {
   message = try @backlog.next_for(phone)
   is_resting = @deliveries.latest.has(message)
   if is_resting or @deliveries.in_flight_to(phone) > 0 { return none }
-  Offer { to: tower, candidate: Candidate { message, turns: @backlog.turns_of(phone) } }
+  Offer { to: tower, candidate: Candidate { message, turns: @backlog.turns_for(message) } }
 }
 
 fn Center.node_offer(self, name: Str) -> Offer? {

@@ -4,7 +4,7 @@
 import server/store
 import ./backlog { MessageKey }
 
-// A message that's ready to be sent, and the number of turns that its phone has had.
+// A message that's ready to be sent, and the number of turns that its phone has had of that kind.
 pub data Candidate { message: MessageKey, turns: Int }
 
 pub data Offer { to: Text, candidate: Candidate }

@@ -76,10 +76,15 @@ pub spec fn Center.overloads_nothing(self, earlier: Center) -> Bool {
   }
 }
 
-// Notices go first, then the phones that have had the fewest turns, and then older messages.
+// Notices go first, then the phones that have had the fewest turns of that kind, and then older
+// messages.
 pub spec fn Center.place_in_line(self, key: MessageKey) -> (Int, Int, Int) {
   is_notice = @backlog.messages.row(key) is some(message) and message.kind is :notice
-  (if is_notice { 0 } else { 1 }, @backlog.turns_of(key.0), key.2)
+  if is_notice {
+    (0, @backlog.turns_of(key.0, :notice), key.2)
+  } else {
+    (1, @backlog.turns_of(key.0, :text), key.2)
+  }
 }
 
 // Whether this message can be sent, and no other that can be is ahead of it.
@@ -108,8 +113,8 @@ pub proof fn nobody_is_passed_over(
   // A message doesn't overtake an older one of its kind to the same phone.
   claim if sent.kind == waiting.kind and other.0 == key.0 { key.2 <= other.2 }
 
-  // Nobody gets a turn while someone who has had fewer could be sent the same kind of message.
+  // Nobody gets a turn while someone who has had fewer of that kind could be sent one.
   claim if sent.kind == waiting.kind and center.can_send(other) {
-    center.backlog.turns_of(key.0) <= center.backlog.turns_of(other.0)
+    center.backlog.turns_of(key.0, sent.kind) <= center.backlog.turns_of(other.0, sent.kind)
   }
 }

@@ -68,7 +68,7 @@ spec fn Center.is_phone_offer(self, phone: Str, offer: Offer?) -> Bool {
   key.0 == phone
     and @is_ready(key)
     and made.to == @coverage.tower_of(key.0)
-    and made.candidate.turns == @backlog.turns_of(key.0)
+    and made.candidate.turns == @backlog.turns_for(key)
 }
 
 // Partway through an event, one phone and the nodes on its route have yet to be refreshed.
@@ -83,7 +83,7 @@ spec fn Center.agrees_on(self, earlier: Center, source: Str) -> Bool {
   @has_room(source) == earlier.has_room(source) and every key: MessageKey {
     if key.0 == source {
       @backlog.messages.row(key) == earlier.backlog.messages.row(key)
-        and @backlog.turns_of(key.0) == earlier.backlog.turns_of(key.0)
+        and @backlog.turns_for(key) == earlier.backlog.turns_for(key)
         and @coverage.tower_of(key.0) == earlier.coverage.tower_of(key.0)
         and @deliveries.latest.row(key) == earlier.deliveries.latest.row(key)
     }

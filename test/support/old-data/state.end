@@ -1,0 +1,2 @@
+
+258656213 3274 9 2 2518

@@ -1,0 +1,1 @@
+ๆรปZAฉๆสl—’ภ^ไ€.Qe#Bๆ ู|üร
