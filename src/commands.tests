@@ -209,6 +209,28 @@ test "a phone's texts don't put its notices back, nor its notices its texts" {
   }
 }
 
+test "a phone that keeps dropping out doesn't keep a link to itself" {
+  verb = each("MISS", "FAIL")
+  var bench = leyte(1, ["TEXT {ana} x ana-1", "TEXT {ben} x ben-1"])
+  _ = bench.agent("palo", "REACH {ana} {ben}")
+  _ = bench.operator("CAPACITY leyte 0")
+  if verb == "FAIL" { _ = bench.agent("palo", "LOST {ana}") }
+  bench.answer(verb, "ana-1")
+  _ = bench.agent("palo", "REACH {ana}")
+  _ = bench.operator("CAPACITY leyte 1")
+  expect bench.in_flight() == ["ben-1"]
+}
+
+test "an answer after a timeout isn't a second turn" {
+  verb = each("ACK", "FAIL", "MISS")
+  var bench = leyte(1, ["TEXT {ana} x ana-1"])
+  _ = bench.agent("palo", "REACH {ana}")
+  _ = bench.operator("CAPACITY leyte 0")
+  bench.wait(30s)
+  bench.answer(verb, "ana-1")
+  expect bench.center.backlog.turns_of(ana, :text) == 1
+}
+
 test "a link whose capacity is cut takes nothing new until it's back under it" {
   var bench = leyte(2, ["TEXT {ana} x a", "TEXT {ben} x b", "TEXT {cora} x c"])
   _ = bench.agent("palo", "REACH {ana} {ben}")
