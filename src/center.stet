@@ -237,15 +237,16 @@ pub fn Center.answer(
     }
   }
 
-  // A timely answer is a turn of its kind, unless the phone was unreachable. None takes one away.
-  claim every other: MessageKey {
-    (was, now) = ((old @backlog).turns_for(other), @backlog.turns_for(other))
-    if succeeds
-        and answered is some((key, _))
-        and key.0 == other.0
-        and kind_of(key) == kind_of(other)
-        and (answer is :delivered or (answer is :failed and (old self).has_stayed(key))) {
-      now == if is_timely { was + 1 } else { was }
+  // A delivery costs one turn of its kind as it stops being in flight, whatever the answer. No
+  // other count moves.
+  claim every key: MessageKey {
+    (was, now) = ((old @backlog).turns_for(key), @backlog.turns_for(key))
+    if answered is some((sent, _))
+        and (old @deliveries).flight_of(sent) is not none
+        and @deliveries.flight_of(sent) is none
+        and sent.0 == key.0
+        and kind_of(sent) == kind_of(key) {
+      now == was + 1
     } else {
       now == was
     }

@@ -56,13 +56,13 @@ pub fn Model.answer(edit self, tower: Str, verb: Str, id: Int) -> Bool {
   if attempt.route[0] != tower or attempt.is_answered { return false }
 
   phone = @held[at].phone
+  if attempt.is_in_flight { @turns.increment((phone, @held[at].is_notice)) }
   if verb == "MISS" or (verb == "FAIL" and attempt.was_away) {
     if verb == "MISS" { @lose(tower, phone) }
     @held[at].attempt = none
     return true
   }
 
-  if attempt.is_in_flight { @turns.increment((phone, @held[at].is_notice)) }
   if verb == "ACK" {
     if attempt.is_in_flight and @allowances[tower] < @capacities[tower] { @allowances[tower] += 1 }
     @delivered += 1
