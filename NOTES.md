@@ -7,8 +7,6 @@
   unreachable. Only a failure at a reachable phone does. So a message that's never answered is
   retried for ever.
 - **How long is a message held?** The spec gives no expiry, so there is none.
-- **Is a `MISS` a turn?** Here it isn't, and it has no retry delay. So a phone that's reported again
-  with each `MISS` keeps its place on the link.
 - **Does a tower start slowly again after its capacity was 0?** Here it keeps its allowance, unless
   its agent calls in anew.
 - **May any tower claim any phone?** Here it may, so one tower's token can read and acknowledge
@@ -26,7 +24,7 @@
    retries.
 5. An accepted message is kept, even through a crash, until it's delivered or out of retries.
 6. Nobody gets another turn while someone who has had fewer of that kind could be sent that kind of
-   message.
+   message, however new messages arrive and however deliveries end.
 7. A tower's allowance grows with success and shrinks with timeouts. A new delivery never exceeds
    it, and it never falls to nothing.
 
@@ -38,7 +36,7 @@
 - A phone has one delivery in flight at a time. So a notice waits for a text that's already on its
   way to that phone, though not for that text's retry delay.
 - A phone's texts wait for all of its notices, even one that's waiting to be retried.
-- A turn is a delivery that arrived, failed at a reachable phone or timed out.
+- Every delivery costs exactly one turn, however it ends. An answer after a timeout isn't a second.
 - A phone's turns for notices and for texts are forgotten together. Turns that were saved before the
   two were counted apart are turns for texts.
 - A `FAIL` uses a retry only if the phone stayed at that tower from the delivery's start. A `LOST`, a

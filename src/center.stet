@@ -265,20 +265,19 @@ pub fn Center.answer(
 
   // A late answer's turn was counted when it timed out.
   is_in_time = delivery.stage is :in_flight
+  if is_in_time { @backlog.count_turn(message) }
+
   match answer {
     :delivered => {
       if is_in_time {
-        @backlog.count_turn(message)
         @coverage.record_success(tower, @network.node(tower).capacity)
       }
 
       @deliveries.remove(message)
       @backlog.record_delivery(message, tx.now)
     }
-    :failed if @coverage.tower_of(phone) == tower and not delivery.was_interrupted => {
-      if is_in_time { @backlog.count_turn(message) }
+    :failed if @coverage.tower_of(phone) == tower and not delivery.was_interrupted =>
       @retry_or_abandon(edit tx, message)
-    }
 
     // A failure doesn't count if the phone had left the tower, since that may be what caused it.
     :failed => @deliveries.remove(message)
