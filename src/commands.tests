@@ -85,6 +85,20 @@ test "a rejected change to the network is told why" {
   }
 }
 
+test "a body with one of Unicode's line breaks is refused, and uses up no id" {
+  var bench = Bench {}
+  for verb in ["TEXT", "NOTICE"] {
+    for body in ["a\u{85}b", "a\u{2028}b", "a\u{2029}b"] {
+      expect bench.operator("{verb} {ana} x {body}") == "ERR bad"
+    }
+  }
+
+  // The first two of these share bytes with a line break.
+  for at, body in ["a…b", "aÅb", "añb"] {
+    expect bench.operator("TEXT {ana} x {body}") == "OK {at + 1}"
+  }
+}
+
 test "a phone is at the tower that reported it last, and only that tower can lose it" {
   var bench = leyte(5, [])
   expect bench.agent("palo", "REACH {ana} {ben}") == "OK"
