@@ -20,6 +20,32 @@ test "a body has a size limit, and no control characters" {
   expect parse("NOTICE +639170000001 NDRRMC {body}") fails :bad
 }
 
+// All that ends a line in Unicode's rules, or for Python's `splitlines`.
+const line_breaks: [u32] = [0x0a, 0x0b, 0x0c, 0x0d, 0x1c, 0x1d, 0x1e, 0x85, 0x2028, 0x2029]
+
+// Returns what an agent would be sent for a line, if that's accepted.
+fn delivery_of(line: Str) -> Text? {
+  command = parse(line) catch _ { return none }
+  :submit(phone, message) = command else return none
+  delivery_line(1, (phone, message.kind.priority, 1), message)
+}
+
+test "whatever character is in a message, it's delivered as one line or it's refused" {
+  set_time_limit(120s)
+  for code in u32(0)..0x110000 {
+    char = Char.of(code) else continue
+    is_break = line_breaks.has(code)
+    expected = "DELIVER 1 1 text +639170000001 x {char}"
+    expect delivery_of("TEXT +639170000001 x {char}")
+      == if is_break or code < 0x20 { none } else { some(expected) }
+    if not is_break { continue }
+
+    for rest in ["{char}x hi", "x{char} hi", "x {char}hi", "x h{char}i", "x hi{char}"] {
+      for verb in ["TEXT", "NOTICE"] { expect delivery_of("{verb} +639170000001 {rest}") is none }
+    }
+  }
+}
+
 expect parse("") fails :unknown
 expect parse("text +639170000001 Nanay hello") fails :unknown
 expect parse(concat(["TEXT +639170000001 Nanay ", [0xff]])) fails :bad
