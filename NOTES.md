@@ -11,8 +11,6 @@
   its agent calls in anew.
 - **May any tower claim any phone?** Here it may, so one tower's token can read and acknowledge
   anyone's messages.
-- **May a body have Unicode's own line breaks,** such as U+2028? Here it may. An agent that split
-  lines on them could be sent a forged `DELIVER` by any sender.
 - **What gives way if memory can't hold every reachable phone?** Here later ones are refused, and
   their messages wait, even if the phones that are kept have none.
 
@@ -27,12 +25,13 @@
    message, however new messages arrive and however deliveries end.
 7. A tower's allowance grows with success and shrinks with timeouts. A new delivery never exceeds
    it, and it never falls to nothing.
+8. No newly accepted message can be read as more than one line.
 
 ## Other rules
 - A phone is written as `+` and 7 to 15 digits. Local forms, such as 0917…, are refused.
 - A name is up to 64 lower-case letters, digits and hyphens, and begins with a letter.
-- A body is 1 to 1,600 bytes, with no LF, CR, tab or other byte below a space. Its `from` is up
-  to 32 visible ASCII characters.
+- A body is 1 to 1,600 bytes, with no LF, CR, tab or other byte below a space, and no U+0085, U+2028
+  or U+2029. Its `from` is up to 32 visible ASCII characters.
 - A phone has one delivery in flight at a time. So a notice waits for a text that's already on its
   way to that phone, though not for that text's retry delay.
 - A phone's texts wait for all of its notices, even one that's waiting to be retried.

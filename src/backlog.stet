@@ -25,6 +25,11 @@ pub type Retries = Int where 0 <= it <= max_retries
 
 pub data Message { kind: Kind, sender: Sender, body: Body, retries_left: Retries = max_retries }
 
+// An agent may split lines on Unicode's own breaks, and take the rest of a body for a delivery.
+// This isn't part of `Body`, since older data may have them and still has to load.
+pub type NewMessage = Message
+  where not it.body.chars.any(char => char is '\u{85}' | '\u{2028}' | '\u{2029}')
+
 const message_overhead = 100  // About what a message's keys and other fields take, in bytes.
 
 data MessageIndexes { memory: store.Index<Int> }  // By priority.
@@ -81,7 +86,7 @@ pub spec fn Backlog.tries_left(self, key: MessageKey) -> Int {
   if @messages.row(key) is some(message) { message.retries_left + 1 } else { 0 }
 }
 
-pub fn Backlog.add(edit self, phone: Phone, take message: Message) -> MessageId {
+pub fn Backlog.add(edit self, phone: Phone, take message: NewMessage) -> MessageId {
   @accepted += 1
   @quiet.remove(phone)
   @messages.insert((phone, message.kind.priority, @accepted), message)

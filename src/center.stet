@@ -3,7 +3,7 @@ part dispatch, promises, proofs/tournament, rules, validity
 
 import server/saved_state
 import server/store
-import ./backlog { Backlog, Message, MessageId, MessageKey, kind_of }
+import ./backlog { Backlog, Message, MessageId, MessageKey, NewMessage, kind_of }
 import ./coverage { CallId, Coverage }
 import ./deliveries { Deliveries, Delivery, DeliveryId }
 import ./lineup { Candidate, Lineup, Offer }
@@ -37,7 +37,7 @@ pub fn Center.new() -> Center { Center {} }
 
 // ## Messages
 
-pub fn Center.submit(edit self, phone: Phone, take message: Message) -> MessageId {
+pub fn Center.submit(edit self, phone: Phone, take message: NewMessage) -> MessageId {
   claim @follows_event(old self)
   claim @backlog.keeps_all_of(old @backlog)
 

@@ -1,6 +1,6 @@
 // Parses commands, and words deliveries. README.md describes the protocol.
 import ./access { Role }
-import ./backlog { Kind, Message, MessageKey }
+import ./backlog { Kind, Message, MessageKey, NewMessage }
 import ./center { Answer }
 import ./deliveries { DeliveryId }
 import ./network { Node, NodeKind }
@@ -8,7 +8,7 @@ import ./terms { Body, Capacity, Name, Phone, Rejection, Sender }
 
 pub type Command =
   | ping
-  | submit(Phone, Message)
+  | submit(Phone, NewMessage)
   | place(Name, Node)
   | set_capacity(Name, Capacity)
   | show_phone(Phone)
@@ -73,7 +73,7 @@ fn parse_message(kind: Kind, arguments: Str) -> Command? {
   (phone, rest) = arguments.cut(' ')
   (sender, body) = (try rest).cut(' ')
   message = Message { kind, sender: try Sender.of(sender), body: try Body.of(try body) }
-  :submit(try Phone.of(phone), message)
+  :submit(try Phone.of(phone), try NewMessage.of(message))
 }
 
 fn parse_node(kind: NodeKind, arguments: Str) -> Command? {

@@ -15,7 +15,7 @@ pub type Phone = Text where is_phone(it)
 // Who a message says it's from: a number, or a label such as NDRRMC.
 pub type Sender = Text where 1 <= it.size <= 32 and it.bytes.all(byte => byte is '!'..='~')
 
-// A body has no byte below a space, so it can't end the line that it's delivered in.
+// A body has no byte below a space, so it has none of ASCII's line breaks.
 pub type Body = Text where 1 <= it.size <= max_body_size and it.bytes.all(byte => byte >= ' ')
 
 fn is_name(text: Str) -> Bool {
