@@ -1,18 +1,7 @@
 # Notes
 
 ## Open questions
-- **What does a capacity measure?** The spec gives no unit. Here it's the number of deliveries in
-  flight at once, and not a rate. One that times out is taken to have left the network.
-- **Does a timeout use up a retry?** Here it doesn't, since silence may mean that the phone is
-  unreachable. Only a failure at a reachable phone does. So a message that's never answered is
-  retried for ever.
-- **How long is a message held?** The spec gives no expiry, so there is none.
-- **Does a tower start slowly again after its capacity was 0?** Here it keeps its allowance, unless
-  its agent calls in anew.
-- **May any tower claim any phone?** Here it may, so one tower's token can read and acknowledge
-  anyone's messages.
-- **What gives way if memory can't hold every reachable phone?** Here later ones are refused, and
-  their messages wait, even if the phones that are kept have none.
+None.
 
 ## Rules that must always hold
 1. A new delivery never pushes a shared link, or a tower, beyond its stated capacity.
@@ -28,6 +17,11 @@
 8. No newly accepted message can be read as more than one line.
 
 ## Other rules
+- A capacity is a number of deliveries in flight, and not a rate. One that times out is taken to have
+  left the network.
+- A timeout uses no retry, and a message doesn't expire. So one that's never answered is retried for
+  ever.
+- A tower keeps its allowance through a capacity of 0.
 - A phone is written as `+` and 7 to 15 digits. Local forms, such as 0917…, are refused.
 - A name is up to 64 lower-case letters, digits and hyphens, and begins with a letter.
 - A body is 1 to 1,600 bytes, with no LF, CR, tab or other byte below a space, and no U+0085, U+2028
@@ -46,7 +40,8 @@
 - A delivery that timed out can still be answered until its retry delay ends. If it isn't, the
   message is sent again, so a phone may get a second copy.
 - Submitting a message again makes a second message.
-- A phone is at the tower that reported it last. Only that tower can report it lost.
+- Any tower may claim any phone. A phone is at the tower that reported it last, and only that tower
+  can report it lost.
 - An agent's new call replaces its old one, and starts with no reachable phones. Deliveries from an
   earlier call, or from before a restart, hold their capacity until they're answered or time out.
 - If memory is too short to forget a large tower's phones at once, its agent's new calls are dropped
