@@ -1,7 +1,10 @@
 # Notes
 
 ## Open questions
-None.
+- **What gives way if memory can't hold the turns of phones that still have messages?** Here the
+  turns are kept, for rule 6, and `REACH` is refused. Since a `MISS` is a turn, that can stall a drain
+  until the limit is raised: in 64 MB, with 1,443,500 one-text phones, it did once 562,750 had been
+  missed and none served. Forgetting those turns would keep it going, but be unfair.
 
 ## Rules that must always hold
 1. A new delivery never pushes a shared link, or a tower, beyond its stated capacity.
@@ -59,6 +62,8 @@ None.
 - The backlog is held in memory. Texts are refused once half of the memory limit (`STET_MEMORY`) is
   in use, and notices at 60%, or at 70% while notices hold less than 5%. All senders share that room.
 - So that there's room to drain, a new link, tower or reachable phone gets `ERR full` if it could
-  take the memory past 65%. These shares need a limit of 64 MB or more.
+  take the memory past 65%. No reachable phone is dropped to make room for another. These shares need
+  a limit of 64 MB or more.
 - Once 45% of the memory is in use, the turns of phones with nothing held are forgotten early, longest
-  quiet first. So they never cause a refusal, but live chat can then hold back a backlog.
+  quiet first. That leaves their room to messages and phones, but live chat can then hold back a
+  backlog.
