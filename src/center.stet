@@ -380,14 +380,12 @@ pub fn Center.tend(edit self, timing: Timing, now: Moment) {
   overdue = @deliveries.in_flight_up_to(timing.last_overdue, batch_size)
   for (message, delivery) in overdue {
     invariant every (key, sent) in overdue { @deliveries.goes_as(key, sent) }
-    invariant @follows_event(old self)
     invariant @has_charged_timeouts(old self)
 
     @time_out(message, delivery, now)
   }
 
   for message in @deliveries.resting_since(now - timing.retry_delay, batch_size) {
-    invariant @follows_event(old self)
     invariant @has_charged_timeouts(old self)
 
     @end_rest(message)
@@ -395,18 +393,12 @@ pub fn Center.tend(edit self, timing: Timing, now: Moment) {
 
   // Otherwise, setting the clock back a day would hold up retries for a day.
   for message in @deliveries.dated_after(now, batch_size) {
-    invariant @follows_event(old self)
     invariant @has_charged_timeouts(old self)
 
     @restart_wait(message, now)
   }
 
-  for phone in @backlog.dated_after(now, batch_size) {
-    invariant @follows_event(old self)
-    invariant @has_charged_timeouts(old self)
-
-    @restart_quiet(phone, now)
-  }
+  for phone in @backlog.dated_after(now, batch_size) { @restart_quiet(phone, now) }
 }
 
 fn Center.end_rest(edit self, message: MessageKey) {
@@ -430,7 +422,6 @@ fn Center.restart_quiet(edit self, phone: Phone, now: Moment) {
   claim @follows_event(old self)
 
   @backlog.restart_quiet(phone, now)
-  prove every key: MessageKey { @is_ready(key) == (old self).is_ready(key) }
 }
 
 // ## Forgetting turns
@@ -455,5 +446,4 @@ pub fn Center.forget_turns_of(edit self, phone: Phone, quiet_since: Moment) {
   claim @backlog.keeps_all_of(old @backlog)
 
   if @backlog.is_quiet_since(phone, quiet_since) { @backlog.forget_turns(phone) }
-  proof stays_current(old self, self)
 }

@@ -214,7 +214,6 @@ pub fn Deliveries.interrupt(edit self, phones: Set<Phone>) {
   claim identical(self, Deliveries { ..old self, latest: @latest })
 
   for phone in phones {
-    invariant if (old self).is_valid() { @is_valid() }
     invariant every key: MessageKey {
       @is_marked_if(phones.has(key.0) and not _rest.has(key.0), key, old self)
     }
