@@ -159,14 +159,11 @@ pub fn Backlog.count_turn(edit self, key: MessageKey) {
   }
 }
 
-pub fn Backlog.is_quiet_since(self, phone: Phone, time: Moment) -> Bool {
-  @quiet.get(phone) is some(since) and since <= time
-}
-
 // Whether every phone still has its turns, apart from those that have been quiet since this time.
 pub spec fn Backlog.keeps_turns_of(self, earlier: Backlog, time: Moment) -> Bool {
   every key: MessageKey {
-    @turns_for(key) >= earlier.turns_for(key) or earlier.is_quiet_since(key.0, time)
+    @turns_for(key) >= earlier.turns_for(key)
+      or (earlier.quiet.row(key.0) is some(since) and since <= time)
   }
 }
 

@@ -207,7 +207,7 @@ pub fn Center.answer(
   // phone that stayed spends a retry, or removes a message that has none.
   claim every key: MessageKey {
     if (old @deliveries).awaits(key, tower, id) {
-      succeeds and match answer {
+      succeeds and @deliveries.flight_of(key) is none and match answer {
         :delivered => @backlog.messages.row(key) is none
         :failed if (old self).has_stayed(key) =>
           @backlog.tries_left(key) == (old @backlog).tries_left(key) - 1
@@ -445,5 +445,7 @@ pub fn Center.forget_turns_of(edit self, phone: Phone, quiet_since: Moment) {
   claim @follows_event(old self)
   claim @backlog.keeps_all_of(old @backlog)
 
-  if @backlog.is_quiet_since(phone, quiet_since) { @backlog.forget_turns(phone) }
+  if @backlog.quiet.get(phone) is some(since) and since <= quiet_since {
+    @backlog.forget_turns(phone)
+  }
 }

@@ -73,7 +73,8 @@ fn run(
   claim center.backlog.keeps_turns_of((old center).backlog, tx.now - quiet_time)
   claim if succeeds
       and command is :submit(phone, _)
-      and (old center).backlog.is_quiet_since(phone, tx.now - quiet_time) {
+      and (old center).backlog.quiet.row(phone) is some(since)
+      and since <= tx.now - quiet_time {
     center.backlog.turns_of(phone, :text) == 0 and center.backlog.turns_of(phone, :notice) == 0
   }
 
@@ -81,6 +82,11 @@ fn run(
   claim if succeeds and command is :place(name, node) { center.network.nodes.row(name) == node }
   claim if succeeds and command is :set_capacity(name, capacity) {
     center.network.nodes.row(name)?.capacity == capacity
+  }
+
+  // A phone that's reported is at that tower, and so has left any other.
+  claim if succeeds and command is :reach(phones) {
+    every phone in phones { center.coverage.tower_of(phone) == client.name }
   }
 
   // A tower's report of lost phones is always taken, for every one of them.

@@ -10,9 +10,11 @@ pub fn Center.dispatch(edit self, now: Moment) -> Set<Text> {
 
   claim if (old self).is_valid() { @overloads_nothing(old self) }
 
-  // It leaves each earlier delivery, and so its phone's stay, as it was.
+  // It leaves each earlier delivery, and its phone's stay, as it was.
   claim every key: MessageKey {
-    if (old @deliveries).latest.row(key) is some(sent) { @deliveries.latest.row(key) == sent }
+    if (old @deliveries).latest.row(key) is some(sent) {
+      @deliveries.latest.row(key) == sent and @has_stayed(key) == (old self).has_stayed(key)
+    }
   }
 
   // Each message that's sent has room on its whole route, and is first in line of all that do.

@@ -58,9 +58,25 @@ fn flood(port: net.Port, verb: Str) -> Int {
   }
 }
 
+// Wave 0 has had a turn. Returns whether its new texts wait for the newer ones of wave 1.
+fn has_kept_turns(port: net.Port) -> Bool {
+  send_texts(port, 2)
+  var agent = Client(port, "palo"), ops = Client(port, "ops")
+  _ = ops.ask(["CAPACITY palo 0"])
+  _ = agent.ask(for_wave(0, "REACH") + for_wave(1, "REACH"))
+  _ = ops.ask(["CAPACITY palo 1"])
+  agent.connection.read_line(4_096).contains("+639000001000")
+}
+
 fn main() {
   port = settings.port("PORT") else panic("PORT isn't set")
   io.save("tokens", "palo 0 the-secret-token-of-palo\nops 2 the-secret-token-of-ops\n")
+
+  with_server(port, () => {
+    send_texts(port, 1)
+    drain(port, 1)
+    if not has_kept_turns(port) { panic("turns were forgotten with memory to spare") }
+  })
 
   var usual_count = 0
   with_server(port, () => { usual_count = flood(port, "TEXT") })
