@@ -1,7 +1,7 @@
 #!/bin/bash
 # Fills the built server's memory with each thing that clients can add, and then with each other one.
-# It always has to go on draining, and notices and reachable phones mustn't shut each other out. The
-# test runner sets PROGRAM and PORT.
+# It always has to go on draining, and notices and reachable phones mustn't shut each other out. It
+# takes over a minute, so run it by hand in an empty folder, with PROGRAM and PORT set.
 set -e
 
 # Reads a line from the descriptor $1, and fails unless it matches the pattern $2.
