@@ -1,10 +1,7 @@
 # Notes
 
 ## Open questions
-- **What gives way if memory can't hold the turns of phones that still have messages?** Here the
-  turns are kept, for rule 6, and `REACH` is refused. Since a `MISS` is a turn, that can stall a drain
-  until the limit is raised: in 64 MB, with 1,443,500 one-text phones, it did once 562,750 had been
-  missed and none served. Forgetting those turns would keep it going, but be unfair.
+None.
 
 ## Rules that must always hold
 1. A new delivery never pushes a shared link, or a tower, beyond its stated capacity.
@@ -12,18 +9,24 @@
 3. My texts reach me in the order that the center accepted them.
 4. If my phone was unreachable at any time during a delivery, that delivery uses none of my message's
    retries.
-5. An accepted message is kept, even through a crash, until it's delivered or out of retries.
+5. An accepted message is kept, even through a crash, until it's delivered or out of retries. So is
+   a copy of an alert, until that alert ends.
 6. Nobody gets another turn while someone who has had fewer of that kind could be sent that kind of
    message, however new messages arrive and however deliveries end.
 7. A tower's allowance grows with success and shrinks with timeouts. A new delivery never exceeds
    it, and it never falls to nothing.
 8. No newly accepted message can be read as more than one line.
+9. While an alert is live, no text starts for a phone in its area until that phone's copy is
+   delivered or abandoned.
+10. Retries aside, nobody is sent an alert twice, or without having been in its area while it was
+    live.
+11. No delivery of an alert starts after it has ended.
 
 ## Other rules
 - A capacity is a number of deliveries in flight, and not a rate. One that times out is taken to have
   left the network.
-- A timeout uses no retry, and a message doesn't expire. So one that's never answered is retried for
-  ever.
+- A timeout uses no retry, and only an alert expires. So a text or a `NOTICE` that's never answered
+  is retried for ever.
 - A tower keeps its allowance through a capacity of 0.
 - A phone is written as `+` and 7 to 15 digits. Local forms, such as 0917…, are refused.
 - A name is up to 64 lower-case letters, digits and hyphens, and begins with a letter.
@@ -53,7 +56,7 @@
   was sent through.
 - A delivery's time to be answered begins once it's on disk, and begins again after a restart. A
   stall of the server or its disk counts as half a second at most, and setting the date has no effect.
-- Retry delays and quiet times go by the machine's date, so they run while the server is down.
+- Retry delays, quiet times and alerts go by the machine's date, so they run while the server is down.
   Setting the date forward ends them early, and setting it back to before one began restarts it.
 - A link or a tower is never removed. Set its capacity to 0.
 - The tokens file is read only at startup.
@@ -67,3 +70,11 @@
 - Once 45% of the memory is in use, the turns of phones with nothing held are forgotten early, longest
   quiet first. That leaves their room to messages and phones, but live chat can then hold back a
   backlog.
+- The turns of a phone that has a message held are never forgotten. If they fill the memory, `REACH`
+  is refused until the limit is raised.
+- An alert's copies share the notices' room. An `ALERT`, a `REACH` or a move whose new copies wouldn't
+  fit there gets `ERR full`. One that makes no copy is never refused for that.
+- A copy is a message held, so it ends its phone's quiet time, even if it's later dropped.
+- An alert's counts are kept for ever. `TOTALS` doesn't count dropped copies.
+- An `ALERT` whose node isn't `-` or a well-formed name gets `ERR bad`, as does a `CANCEL` or a
+  `STATUS` whose id isn't a number.
