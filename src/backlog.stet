@@ -86,11 +86,16 @@ pub spec fn Backlog.tries_left(self, key: MessageKey) -> Int {
   if @messages.row(key) is some(message) { message.retries_left + 1 } else { 0 }
 }
 
-pub fn Backlog.add(edit self, phone: Phone, take message: NewMessage) -> MessageId {
+pub fn Backlog.take_id(edit self) -> MessageId {
   @accepted += 1
-  @quiet.remove(phone)
-  @messages.insert((phone, message.kind.priority, @accepted), message)
   @accepted
+}
+
+pub fn Backlog.add(edit self, phone: Phone, take message: NewMessage) -> MessageId {
+  id = @take_id()
+  @quiet.remove(phone)
+  @messages.insert((phone, message.kind.priority, id), message)
+  id
 }
 
 // Returns the phone's oldest notice, or else its oldest text.

@@ -1,8 +1,9 @@
 // The message center's whole state, and the events that change it.
-part dispatch, promises, proofs/tournament, rules, validity
+part alerting, dispatch, promises, proofs/tournament, rules, validity
 
 import server/saved_state
 import server/store
+import ./alerts { Alerts, NewAlert, max_live_alerts }
 import ./backlog { Backlog, Message, MessageId, MessageKey, NewMessage, kind_of }
 import ./coverage { CallId, Coverage }
 import ./deliveries { Deliveries, Delivery, DeliveryId }
@@ -23,6 +24,7 @@ pub data Timing {
 // Only `answer` can remove a message or spend a retry. Every other event claims to keep them all.
 pub type Center {
   pub readonly backlog: Backlog = Backlog(),
+  pub readonly alerts: Alerts = Alerts(),
   pub readonly network: Network = Network(),
   pub readonly coverage: Coverage = Coverage(),
   pub readonly deliveries: Deliveries = Deliveries(),
@@ -353,6 +355,7 @@ pub fn Center.needs_tending(self, timing: Timing, now: Moment) -> Bool {
     or not @deliveries.dated_after(now, 1).is_empty()
     or not @backlog.quiet_since(now - timing.quiet_time, 1).is_empty()
     or not @backlog.dated_after(now, 1).is_empty()
+    or @alerts.are_out_of_date(now)
 }
 
 // Each delivery that was in flight, and no longer is, has cost its phone a turn and lowered its

@@ -16,6 +16,7 @@ pub fn news_for(tower: Str) -> tasks.Notify { news.derive_from_text(tower) }
 pub fn apply<T: Copy + Owned, E: Copy + Owned>(event: saved_state.Edit<Center, T, E>) -> T {
   is_short = room.is_short()
   (outcome, towers) = database.change(rules.no_caller(), (center, tx) => {
+    center.expire_alerts(tx.now)
     value = event(edit center, edit tx)
 
     // A quiet phone takes more memory than its last text did, so otherwise a drain would fill it.

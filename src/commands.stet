@@ -109,10 +109,13 @@ fn run(
       center.forget_turns_of(phone, tx.now - quiet_time)  // The timer may not have got to it yet.
       return "OK {center.submit(phone, message)}"
     }
+    :alert(alert) => return "OK {center.raise_alert(alert, tx.now)}"
+    :cancel(id) => center.cancel_alert(id)
     :place(name, node) => center.place(name, node)
     :set_capacity(name, capacity) => center.set_capacity(name, capacity)
     :show_phone(phone) => return "OK {reports.on_phone(center, phone)}"
     :show_node(name) => return "OK {reports.on_node(center, name)}"
+    :show_alert(id) => return "OK {reports.on_alert(center, id)}"
     :show_totals => return "OK {reports.totals(center)}"
     :reach(phones) => center.reach(client.name, phones)
     :lose(phones) => center.lose(client.name, phones)

@@ -18,6 +18,7 @@ type Bench {
 
 fn Bench.send(edit self, client: Client, line: Str) -> Text {
   var tx = saved_state.fake_tx("", @now)
+  @center.expire_alerts(@now)
   reply = respond(edit @center, edit tx, client, line, @max_network_size, quiet_time)
   _ = @center.dispatch(@now)
   reply
@@ -35,6 +36,7 @@ fn Bench.wait(edit self, time: Duration) {
   @now += time
   @stopwatch.start(@center.deliveries.last_id)
   @stopwatch.advance(time)
+  @center.expire_alerts(@now)
   @center.tend(Timing { last_overdue: @stopwatch.last_overdue, retry_delay: 1m, quiet_time }, @now)
   @center.forget_turns(@now - quiet_time)
   _ = @center.dispatch(@now)

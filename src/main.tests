@@ -16,6 +16,9 @@ const arguments: [Str] = ["--listen", "127.0.0.1:8090", "--data", "data", "--tok
 const tokens = """
   palo 0 secret-token-of-palo
   tanauan 0 secret-token-of-tanauan
+  ta 0 secret-token-of-ta
+  tb 0 secret-token-of-tb
+  tc 0 secret-token-of-tc
   gateway 1 secret-token-of-gateway
   ops 2 secret-token-of-ops
   """
@@ -448,4 +451,75 @@ fn overheard(body: Str) -> List<Text> {
 
 test "only the tower that reaches a phone learns what its text says, and no token is logged" {
   expect overheard("Ligtas kami") == overheard("Nasa evacuation center kami")
+}
+
+// ## Alerts
+
+const the_alert = "ALERT leyte 3600 NDRRMC Lumikas na"
+
+// Starts a server whose towers ta and tb share Leyte's link, and whose tower tc doesn't.
+fn with_area(options: [Str] = [], scenario: fn()) {
+  with_server(options, () => {
+    sign_in("ops", "ops")
+    for line in ["LINK leyte - 1", "TOWER ta leyte 5", "TOWER tb leyte 5", "TOWER tc - 5"] {
+      expect send("ops", line) == "OK"
+    }
+
+    for tower in ["ta", "tb", "tc"] { sign_in(tower, tower) }
+
+    scenario()
+  })
+}
+
+// Kills the server and starts it again, with ops and ta signed in.
+fn restart(downtime: Duration = 0s) {
+  kill()
+  wait(downtime)
+  start([])
+  for client in ["ops", "ta"] {
+    close(client)
+    sign_in(client, client)
+  }
+}
+
+test "an alert that's malformed, denied or one too many is refused, and uses no id" {
+  with_area(() => {
+    for rest in ["0 x hi", "604801 x hi", "1h x hi", "60 x", "60 x ", "60 x a\u{2028}b"] {
+      expect send("ops", "ALERT leyte {rest}") == "ERR bad"
+    }
+
+    expect send("ops", "ALERT Leyte 60 x hi\nCANCEL one\nSTATUS") == "ERR bad\nERR bad\nERR bad"
+    expect send("ops", "ALERT samar 3600 NDRRMC Lumikas na") == "ERR missing"
+    sign_in("gateway", "gateway")
+    for line in [the_alert, "CANCEL 1", "STATUS 1"] {
+      for client in ["gateway", "ta"] { expect send(client, line) == "ERR denied" }
+    }
+
+    expect send("ops", "NOTICE {ana} NDRRMC hi") == "OK 1"
+    expect send("ops", "CANCEL 1") == "ERR missing"
+    expect send("ops", "STATUS 1") == "ERR missing"
+
+    longest = "ALERT leyte 604800 NDRRMC Lumikas na"
+    for id in 2..=101 { expect send("ops", longest) == "OK {id}" }
+    expect send("ops", longest) == "ERR full"
+    expect send("ops", "CANCEL 2") == "OK"
+    expect send("ops", longest) == "OK 102"
+  })
+}
+
+test "an alert expires whatever happens meanwhile, and an ending is final" {
+  meanwhile = each(Meanwhile.all)
+  with_area(() => {
+    for id in 1..=2 { expect send("ops", "ALERT - 5 x hi") == "OK {id}" }
+    expect send("ops", "CANCEL 2") == "OK"
+    expect send("ops", "STATUS 1") == "OK state=live held=0 delivered=0 abandoned=0 dropped=0"
+    if meanwhile is :clock_set_back { move_clock(-24h) }
+    if meanwhile is :down { restart(6s) } else { wait(6s) }
+
+    move_clock(-1h)
+    restart()
+    expect send("ops", "CANCEL 1") == "OK"
+    expect send("ops", "STATUS 1").starts_with("OK state=expired ")
+    expect send("ops", "STATUS 2").starts_with("OK state=cancelled ")
+  })
 }

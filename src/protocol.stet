@@ -1,18 +1,22 @@
 // Parses commands, and words deliveries. README.md describes the protocol.
 import ./access { Role }
-import ./backlog { Kind, Message, MessageKey, NewMessage }
+import ./alerts { NewAlert }
+import ./backlog { Kind, Message, MessageId, MessageKey, NewMessage }
 import ./center { Answer }
 import ./deliveries { DeliveryId }
-import ./network { Node, NodeKind }
-import ./terms { Body, Capacity, Name, Phone, Rejection, Sender }
+import ./network { Node, NodeKind, root }
+import ./terms { Body, Capacity, Lifetime, Name, Phone, Rejection, Sender }
 
 pub type Command =
   | ping
   | submit(Phone, NewMessage)
+  | alert(NewAlert)
+  | cancel(MessageId)
   | place(Name, Node)
   | set_capacity(Name, Capacity)
   | show_phone(Phone)
   | show_node(Name)
+  | show_alert(MessageId)
   | show_totals
   | reach(List<Phone>)
   | lose(List<Phone>)
@@ -22,6 +26,7 @@ pub fn Command.is_open_to(self, role: Role) -> Bool {
   match self {
     :ping => true
     :submit(_, message) => role is :operator or (role is :sender and message.kind is :text)
+    :alert(_) | :cancel(_) | :show_alert(_) => role is :operator
     :place(_, _) | :set_capacity(_, _) => role is :operator
     :show_phone(_) | :show_node(_) | :show_totals => role is :operator
     :reach(_) | :lose(_) | :answer(_, _) => role is :tower
@@ -32,7 +37,7 @@ pub fn Command.is_open_to(self, role: Role) -> Bool {
 pub fn submitted_kind(line: [u8]) -> Kind? {
   if line.starts_with("TEXT ") {
     :text
-  } else if line.starts_with("NOTICE ") {
+  } else if line.starts_with("NOTICE ") or line.starts_with("ALERT ") {
     :notice
   } else {
     none
@@ -51,6 +56,9 @@ pub fn parse(line: [u8]) -> Command {
   command = match verb {
     "TEXT" => parse_message(:text, arguments)
     "NOTICE" => parse_message(:notice, arguments)
+    "ALERT" => parse_alert(arguments)
+    "CANCEL" => arguments.to_int().map(id => Command.cancel(id))
+    "STATUS" => arguments.to_int().map(id => Command.show_alert(id))
     "LINK" => parse_node(:link, arguments)
     "TOWER" => parse_node(:tower, arguments)
     "CAPACITY" => parse_capacity(arguments)
@@ -71,9 +79,21 @@ pub fn parse(line: [u8]) -> Command {
 
 fn parse_message(kind: Kind, arguments: Str) -> Command? {
   (phone, rest) = arguments.cut(' ')
-  (sender, body) = (try rest).cut(' ')
-  message = Message { kind, sender: try Sender.of(sender), body: try Body.of(try body) }
-  :submit(try Phone.of(phone), try NewMessage.of(message))
+  :submit(try Phone.of(phone), try parse_contents(kind, try rest))
+}
+
+fn parse_alert(arguments: Str) -> Command? {
+  (area, rest) = arguments.cut(' ')
+  if area != root and Name.of(area) is none { return none }
+
+  (digits, contents) = (try rest).cut(' ')
+  seconds = try Lifetime.of(try digits.parse_digits(10))
+  :alert(NewAlert { area, seconds, notice: try parse_contents(:notice, try contents) })
+}
+
+fn parse_contents(kind: Kind, contents: Str) -> NewMessage? {
+  (sender, body) = contents.cut(' ')
+  NewMessage.of(Message { kind, sender: try Sender.of(sender), body: try Body.of(try body) })
 }
 
 fn parse_node(kind: NodeKind, arguments: Str) -> Command? {

@@ -42,6 +42,7 @@ test "whatever character is in a message, it's delivered as one line or it's ref
 
     for rest in ["{char}x hi", "x{char} hi", "x {char}hi", "x h{char}i", "x hi{char}"] {
       for verb in ["TEXT", "NOTICE"] { expect delivery_of("{verb} +639170000001 {rest}") is none }
+      expect parse("ALERT - 60 {rest}") fails :bad
     }
   }
 }
@@ -64,6 +65,9 @@ test "each command is open to just the roles that need it" {
 
   for line in [
     "NOTICE +639170000001 NDRRMC hi",
+    "ALERT - 60 NDRRMC hi",
+    "CANCEL 1",
+    "STATUS 1",
     "LINK a - 1",
     "TOWER a - 1",
     "CAPACITY a 1",
@@ -80,6 +84,7 @@ test "a line's first word says what it can add, however the line goes on" (endin
   start = each(
     "TEXT +639170000001 Nanay hi",
     "NOTICE +639170000001 NDRRMC hi",
+    "ALERT - 60 NDRRMC hi",
     "LINK a - 1",
     "TOWER a - 1",
     "REACH +639170000001",
@@ -88,8 +93,12 @@ test "a line's first word says what it can add, however the line goes on" (endin
   )
   line = concat([start, ending])
   command = parse(line) catch _ { return }
-  expect submitted_kind(line)
-    == if command is :submit(_, message) { some(message.kind) } else { none }
+  expect submitted_kind(line) == match command {
+    :submit(_, message) => some(message.kind)
+    :alert(alert) => some(alert.notice.kind)
+    else => none
+  }
+
   if command == :reach([]) { return }  // It adds nothing, so either answer will do.
   expect may_grow_network(line) == (command is :place(_, _) | :reach(_))
 }

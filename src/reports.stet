@@ -1,4 +1,5 @@
 // The answers to an operator's questions.
+import ./backlog { MessageId }
 import ./center { Center }
 import ./terms { Name, Phone, Rejection }
 
@@ -13,6 +14,12 @@ pub fn on_node(center: Center, name: Name) -> Text {
 
   coverage = center.coverage
   "{report} allowance={coverage.allowance_of(name)} phones={coverage.phone_count(name)}"
+}
+
+pub fn on_alert(center: Center, id: MessageId) -> Text {
+  tally = center.alerts.tallies.get(id) else fail Rejection.missing
+  gone = "delivered={tally.delivered} abandoned={tally.abandoned} dropped={tally.dropped}"
+  "state={center.alerts.endings.get(id)?.name else "live"} held={tally.held} {gone}"
 }
 
 pub fn totals(center: Center) -> Text {

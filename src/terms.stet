@@ -9,6 +9,9 @@ pub type Name = Text where is_name(it)
 // How many deliveries a link or a tower may have in flight at once.
 pub type Capacity = Int where 0 <= it <= 1_000_000_000
 
+// How many seconds an alert is live for.
+pub type Lifetime = Int where 1 <= it <= 604_800
+
 // Only the international form is accepted, so that one phone can't have two queues.
 pub type Phone = Text where is_phone(it)
 
@@ -34,7 +37,7 @@ pub type Rejection =
   | unknown   // The line isn't a command.
   | bad       // An argument is missing, extra or malformed.
   | denied    // The client's role doesn't allow the command.
-  | missing   // There's no such link or tower.
+  | missing   // There's no such link, tower or alert.
   | kind      // A link was named where a tower belongs, or the other way round.
   | cycle     // A link would be below itself.
   | deep      // A route would be too long.

@@ -1,0 +1,58 @@
+// The warnings to whole areas: which are live, and what has become of the others.
+import server/store
+import ./backlog { MessageId, NewMessage }
+import ./terms { Lifetime }
+
+pub const max_live_alerts = 100
+
+// An area is a link or a tower and everything below it, or else the root.
+pub data NewAlert { area: Text, seconds: Lifetime, notice: NewMessage }
+
+pub data LiveAlert { area: Text, seconds: Lifetime, since: Moment }
+
+pub fn LiveAlert.is_due(self, now: Moment) -> Bool { now - @since >= 1s * @seconds }
+
+pub type Ending = cancelled | expired
+
+// Each of an alert's copies is in one of these counts.
+pub data Tally { held: Size = 0, delivered: Int = 0, abandoned: Int = 0, dropped: Int = 0 }
+
+pub type Alerts {
+  pub readonly live: store.Table<MessageId, LiveAlert> = store.Table(),
+  pub readonly endings: store.Table<MessageId, Ending> = store.Table(),
+  pub readonly tallies: store.Table<MessageId, Tally> = store.Table(),
+}
+
+pub Alerts is store.Tables
+
+pub fn Alerts.new() -> Alerts { Alerts {} }
+
+pub fn Alerts.add(edit self, id: MessageId, alert: NewAlert, now: Moment) {
+  @live.insert(id, LiveAlert { area: alert.area, seconds: alert.seconds, since: now })
+  @tallies.insert(id, Tally {})
+}
+
+pub fn Alerts.end(edit self, id: MessageId, ending: Ending) {
+  if not @live.has(id) { return }
+
+  @live.remove(id)
+  @endings.insert(id, ending)
+}
+
+// ## Time
+
+pub fn Alerts.are_out_of_date(self, now: Moment) -> Bool {
+  @live.all().values().any(alert => alert.is_due(now) or alert.since > now)
+}
+
+// An expiry is saved, so that setting the clock back can't revive the alert.
+pub fn Alerts.expire(edit self, now: Moment) {
+  for (id, alert) in @live.all().to_list() {
+    if alert.is_due(now) {
+      @end(id, :expired)
+    } else if alert.since > now {
+      // Otherwise, putting right a clock that was a year fast would keep it live for a year.
+      _ = @live.update(id, early => { early.since = now })
+    }
+  }
+}
