@@ -1,7 +1,8 @@
 // The warnings to whole areas: which are live, and what has become of the others.
 import server/store
-import ./backlog { MessageId, NewMessage }
-import ./terms { Lifetime }
+import ./backlog { Message, MessageId, NewMessage }
+import ./network { root }
+import ./terms { Lifetime, Phone }
 
 pub const max_live_alerts = 100
 
@@ -14,6 +15,8 @@ pub fn LiveAlert.is_due(self, now: Moment) -> Bool { now - @since >= 1s * @secon
 
 pub type Ending = cancelled | expired
 
+pub type Outcome = delivered | abandoned | dropped
+
 // Each of an alert's copies is in one of these counts.
 pub data Tally { held: Size = 0, delivered: Int = 0, abandoned: Int = 0, dropped: Int = 0 }
 
@@ -21,6 +24,10 @@ pub type Alerts {
   pub readonly live: store.Table<MessageId, LiveAlert> = store.Table(),
   pub readonly endings: store.Table<MessageId, Ending> = store.Table(),
   pub readonly tallies: store.Table<MessageId, Tally> = store.Table(),
+  // What each alert says. Its copies all share this.
+  pub readonly notices: store.Table<MessageId, Message> = store.Table(),
+  // The phones that have had a copy, whatever became of it. Only the keys matter.
+  pub readonly recipients: store.Table<(MessageId, Phone), Bool> = store.Table(),
 }
 
 pub Alerts is store.Tables
@@ -30,6 +37,7 @@ pub fn Alerts.new() -> Alerts { Alerts {} }
 pub fn Alerts.add(edit self, id: MessageId, alert: NewAlert, now: Moment) {
   @live.insert(id, LiveAlert { area: alert.area, seconds: alert.seconds, since: now })
   @tallies.insert(id, Tally {})
+  @notices.insert(id, alert.notice)
 }
 
 pub fn Alerts.end(edit self, id: MessageId, ending: Ending) {
@@ -37,6 +45,39 @@ pub fn Alerts.end(edit self, id: MessageId, ending: Ending) {
 
   @live.remove(id)
   @endings.insert(id, ending)
+}
+
+// ## Copies
+
+// Returns the live alerts whose areas have the node at the bottom of this route.
+pub fn Alerts.over(self, route: [Text]) -> List<MessageId> {
+  @live.all()
+    .to_list()
+    .filter_map(((id, alert)) => if is_in_area(route, alert.area) { some(id) } else { none })
+}
+
+pub fn is_in_area(route: [Text], area: Str) -> Bool { area == root or route.has(area) }
+
+// Returns those of the alerts of which the phone has never had a copy.
+pub fn Alerts.new_to(self, phone: Phone, ids: [MessageId]) -> List<MessageId> {
+  ids.filter(id => not @recipients.has((id, phone)))
+}
+
+pub fn Alerts.record_copy(edit self, id: MessageId, phone: Phone) {
+  @recipients.insert((id, phone), true)
+  _ = @tallies.update(id, tally => { tally.held += 1 })
+}
+
+// This does nothing for a message that isn't an alert.
+pub fn Alerts.record_outcome(edit self, id: MessageId, outcome: Outcome) {
+  _ = @tallies.update(id, tally => {
+    tally.held -= 1
+    match outcome {
+      :delivered => tally.delivered += 1
+      :abandoned => tally.abandoned += 1
+      :dropped => tally.dropped += 1
+    }
+  })
 }
 
 // ## Time

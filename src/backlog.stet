@@ -19,6 +19,11 @@ pub fn kind_of(key: MessageKey) -> Kind {
   if key.1 == Kind.notice.priority { :notice } else { :text }
 }
 
+// A copy of an alert is a notice with that alert's id.
+pub fn copy_key(phone: Phone, alert: MessageId) -> MessageKey {
+  (phone, Kind.notice.priority, alert)
+}
+
 const max_retries = 4
 
 pub type Retries = Int where 0 <= it <= max_retries
@@ -53,6 +58,8 @@ QuietIndexes is store.Indexes<Phone, Moment> {
 pub type Backlog {
   pub readonly messages: store.Table<MessageKey, Message, store.InMemory, MessageIndexes> =
     store.Table(),
+  // The copies of alerts are held apart, since they have no sender or body of their own.
+  pub readonly copies: store.Table<MessageKey, Retries> = store.Table(),
   text_turns: store.Table<Phone, Int> = store.Table(),
   notice_turns: store.Table<Phone, Int> = store.Table(),
   // A phone is quiet from when its last message goes, until it gets another or is forgotten.
@@ -73,6 +80,10 @@ pub spec fn Backlog.is_valid(self) -> Bool {
       key.1 == message.kind.priority and key.2 <= @accepted and @quiet.row(key.0) is none
     }
   }
+}
+
+pub spec fn Backlog.holds(self, key: MessageKey) -> Bool {
+  @messages.row(key) is not none or @copies.row(key) is not none
 }
 
 pub spec fn Backlog.keeps_all_of(self, earlier: Backlog) -> Bool {
@@ -98,16 +109,29 @@ pub fn Backlog.add(edit self, phone: Phone, take message: NewMessage) -> Message
   id
 }
 
+pub fn Backlog.add_copy(edit self, phone: Phone, alert: MessageId) {
+  @quiet.remove(phone)
+  @copies.insert(copy_key(phone, alert), max_retries)
+}
+
+pub fn Backlog.held(self) -> Int { @messages.size() + @copies.size() }
+
+pub fn Backlog.held_for(self, phone: Phone) -> Int {
+  @messages.count_under(phone) + @copies.count_under(phone)
+}
+
 // Returns the phone's oldest notice, or else its oldest text.
 pub fn Backlog.next_for(self, phone: Phone) -> MessageKey? {
-  claim if result is some(next) { next.0 == phone and @messages.row(next) is not none }
+  claim if result is some(next) { next.0 == phone and @holds(next) }
 
   // No message of the phone's is overlooked, or overtaken by a less urgent or a newer one.
   claim every key: MessageKey {
-    if key.0 == phone and @messages.row(key) is not none { result is some(next) and next <= key }
+    if key.0 == phone and @holds(key) { result is some(next) and next <= key }
   }
 
-  @messages.all().under(phone).limit(1).keys().first()
+  own = @messages.all().under(phone).limit(1).keys().first()
+  alert = @copies.all().under(phone).limit(1).keys().first() else return own
+  if own is some(key) and key < alert { key } else { alert }
 }
 
 pub fn Backlog.message(self, key: MessageKey) -> Message {
@@ -127,20 +151,25 @@ pub fn Backlog.record_delivery(edit self, key: MessageKey, now: Moment) {
 pub type Fate = kept | abandoned
 
 pub fn Backlog.record_failure(edit self, key: MessageKey, now: Moment) -> Fate {
-  message = @message(key)
-  if message.retries_left == 0 {
+  retries_left = @copies.get(key) else @message(key).retries_left
+  if retries_left == 0 {
     @abandoned += 1
     @remove(key, now)
     return :abandoned
   }
 
-  @messages.put(key, Message { ..message, retries_left: message.retries_left - 1 })
+  if @copies.has(key) {
+    @copies.put(key, retries_left - 1)
+  } else {
+    @messages.put(key, Message { ..@message(key), retries_left: retries_left - 1 })
+  }
+
   :kept
 }
 
 fn Backlog.remove(edit self, key: MessageKey, now: Moment) {
   (phone, _, _) = key
-  @messages.remove(key)
+  if @copies.has(key) { @copies.remove(key) } else { @messages.remove(key) }
   if @next_for(phone) is none { @quiet.put(phone, now) }
 }
 

@@ -3,8 +3,8 @@ part alerting, dispatch, promises, proofs/tournament, rules, validity
 
 import server/saved_state
 import server/store
-import ./alerts { Alerts, NewAlert, max_live_alerts }
-import ./backlog { Backlog, Message, MessageId, MessageKey, NewMessage, kind_of }
+import ./alerts { Alerts, NewAlert, is_in_area, max_live_alerts }
+import ./backlog { Backlog, Kind, Message, MessageId, MessageKey, NewMessage, kind_of }
 import ./coverage { CallId, Coverage }
 import ./deliveries { Deliveries, Delivery, DeliveryId }
 import ./lineup { Candidate, Lineup, Offer }
@@ -61,6 +61,13 @@ pub fn Center.submit(edit self, phone: Phone, take message: NewMessage) -> Messa
   proof stays_current(old self, self)
   @refresh_phone(phone)
   id
+}
+
+// Returns a held message, which may be a copy of an alert.
+pub fn Center.message(self, key: MessageKey) -> Message {
+  retries_left = @backlog.copies.get(key) else return @backlog.message(key)
+  notice = @alerts.notices.get(key.2) else panic("an alert's body is kept while it has copies")
+  Message { ..notice, retries_left }
 }
 
 // ## The network
@@ -277,6 +284,7 @@ pub fn Center.answer(
 
       @deliveries.remove(message)
       @backlog.record_delivery(message, tx.now)
+      @alerts.record_outcome(message.2, :delivered)
     }
     :failed if @coverage.tower_of(phone) == tower and not delivery.was_interrupted =>
       @retry_or_abandon(edit tx, message)
@@ -310,6 +318,7 @@ fn Center.retry_or_abandon(edit self, edit tx: saved_state.Tx, message: MessageK
     :abandoned => {
       @deliveries.remove(message)
       (_, _, id) = message
+      @alerts.record_outcome(id, :abandoned)
       tx.log_after_commit("message {id} is out of retries, and was abandoned")
     }
   }

@@ -104,20 +104,31 @@ fn run(
   growth = network_growth(center, command)
   if growth > 0 and center.network_size() + growth > max_network_size { fail Rejection.full }
 
+  quiet_since = tx.now - quiet_time
   match command {
     :submit(phone, message) => {
-      center.forget_turns_of(phone, tx.now - quiet_time)  // The timer may not have got to it yet.
+      center.forget_turns_of(phone, quiet_since)  // The timer may not have got to it yet.
       return "OK {center.submit(phone, message)}"
     }
-    :alert(alert) => return "OK {center.raise_alert(alert, tx.now)}"
+    :alert(alert) => {
+      id = center.raise_alert(alert, tx.now)
+      center.warn_area(alert.area, quiet_since)
+      return "OK {id}"
+    }
     :cancel(id) => center.cancel_alert(id)
-    :place(name, node) => center.place(name, node)
+    :place(name, node) => {
+      center.place(name, node)
+      center.warn_area(name, quiet_since)
+    }
     :set_capacity(name, capacity) => center.set_capacity(name, capacity)
     :show_phone(phone) => return "OK {reports.on_phone(center, phone)}"
     :show_node(name) => return "OK {reports.on_node(center, name)}"
     :show_alert(id) => return "OK {reports.on_alert(center, id)}"
     :show_totals => return "OK {reports.totals(center)}"
-    :reach(phones) => center.reach(client.name, phones)
+    :reach(phones) => {
+      center.reach(client.name, phones)
+      center.warn_phones(client.name, phones, quiet_since)
+    }
     :lose(phones) => center.lose(client.name, phones)
     :answer(id, answer) => center.answer(edit tx, client.name, id, answer)
     :ping => {}

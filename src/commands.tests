@@ -45,13 +45,13 @@ fn Bench.wait(edit self, time: Duration) {
 // Returns the bodies of the messages in flight, in the order that they were sent.
 fn Bench.in_flight(self) -> List<Text> {
   rows = @center.deliveries.latest.all().to_list().filter(row => row.1.stage is :in_flight)
-  rows.sorted_by(row => row.1.id).map(row => Text(@center.backlog.message(row.0).body))
+  rows.sorted_by(row => row.1.id).map(row => Text(@center.message(row.0).body))
 }
 
 // Has a tower answer the latest delivery of the message with this body.
 fn Bench.answer(edit self, verb: Str, body: Str) {
   rows = @center.deliveries.latest.all().to_list()
-  (_, delivery) = rows.first_where(row => @center.backlog.message(row.0).body == body)
+  (_, delivery) = rows.first_where(row => @center.message(row.0).body == body)
     else panic("that message hasn't been sent")
   expect @agent(delivery.tower, "{verb} {delivery.id}") == "OK"
 }

@@ -2,21 +2,26 @@
 // offers its next message to its tower, and each tower or link with room passes its best offer to
 // its parent. So the best offer at the root is the best that can be sent anywhere.
 import server/store
-import ./backlog { MessageKey }
+import ./backlog { MessageKey, kind_of }
 
 // A message that's ready to be sent, and the number of turns that its phone has had of that kind.
 pub data Candidate { message: MessageKey, turns: Int }
 
 pub data Offer { to: Text, candidate: Candidate }
 
-data OfferIndexes { rank: store.Index<(Text, Int, Int, Int)> }
+data OfferIndexes { rank: store.Index<(Text, Int, Int, Int, Text)> }
 
 OfferIndexes is store.Indexes<Text, Offer> {
   // Notices go first, then the phones that have had the fewest turns, and then older messages.
   fn add_keys(edit self, _source: Text, offer: Offer) {
     (_, priority, id) = offer.candidate.message
-    @rank.add((offer.to, priority, offer.candidate.turns, id))
+    @rank.add((offer.to, priority, offer.candidate.turns, id, tie_break(offer.candidate.message)))
   }
+}
+
+// An alert's copies share its id, so they go by their phones. Texts never tie, and save the memory.
+fn tie_break(message: MessageKey) -> Text {
+  if kind_of(message) is :notice { message.0 } else { "" }
 }
 
 // An offer's key is its source, which is a phone or a node. Only a phone begins with a plus.
@@ -26,7 +31,9 @@ pub Lineup is store.Tables
 
 pub fn Lineup.new() -> Lineup { Lineup {} }
 
-pub spec fn Candidate.rank(self) -> (Int, Int, Int) { (@message.1, @turns, @message.2) }
+pub spec fn Candidate.rank(self) -> (Int, Int, Int, Text) {
+  (@message.1, @turns, @message.2, tie_break(@message))
+}
 
 pub spec fn Lineup.offer_from(self, source: Str) -> Offer? { @offers.row(source) }
 

@@ -10,6 +10,7 @@ with scenarios
 
 const ana = "+639170000001"
 const ben = "+639170000002"
+const cora = "+639170000003"
 
 const arguments: [Str] = ["--listen", "127.0.0.1:8090", "--data", "data", "--tokens", "tokens"]
 
@@ -521,5 +522,87 @@ test "an alert expires whatever happens meanwhile, and an ending is final" {
     expect send("ops", "CANCEL 1") == "OK"
     expect send("ops", "STATUS 1").starts_with("OK state=expired ")
     expect send("ops", "STATUS 2").starts_with("OK state=cancelled ")
+  })
+}
+
+test "each phone in an alert's area gets a copy, and copies that tie go by their phones" {
+  with_area(() => {
+    for (tower, phone) in [("ta", ben), ("tb", ana), ("tc", cora)] {
+      expect send(tower, "REACH {phone}") == "OK"
+    }
+
+    expect send("ops", the_alert) == "OK 1"
+    expect receive("tb") == "DELIVER 1 1 notice {ana} NDRRMC Lumikas na"
+    expect receive("ta") == "" and receive("tc") == ""
+    expect send("ops", "STATUS 1") == "OK state=live held=2 delivered=0 abandoned=0 dropped=0"
+
+    expect send("ops", "ALERT - 60 PAGASA Signal 4") == "OK 2"
+    expect send("ops", "PHONE {ben}") == "OK held=2 tower=ta"
+    expect send("ops", "TOTALS") == "OK held=5 delivered=0 abandoned=0"
+    expect receive("tc") == "DELIVER 2 2 notice {cora} PAGASA Signal 4"
+    expect send("tc", "ACK 2") == "OK"
+    expect send("tb", "ACK 1") == "OK"
+    expect receive("ta") == "DELIVER 3 1 notice {ben} NDRRMC Lumikas na"
+    expect send("ta", "ACK 3") == "OK"
+    expect receive("tb") == "DELIVER 4 2 notice {ana} PAGASA Signal 4"
+    expect send("tb", "ACK 4") == "OK"
+    expect receive("ta") == "DELIVER 5 2 notice {ben} PAGASA Signal 4"
+    expect send("ta", "ACK 5") == "OK"
+    expect send("ops", "TOTALS") == "OK held=0 delivered=5 abandoned=0"
+  })
+}
+
+test "a phone that's reported later gets a copy with the alert's age, and never another" {
+  with_area(() => {
+    expect send("ops", "TEXT {ana} x hi") == "OK 1"
+    expect send("ops", the_alert) == "OK 2"
+    expect send("ops", "NOTICE {ana} x surge") == "OK 3"
+    expect send("ta", "REACH {ana}") == "OK\nDELIVER 1 2 notice {ana} NDRRMC Lumikas na"
+    expect send("ta", "ACK 1") == "OK\nDELIVER 2 3 notice {ana} x surge"
+    expect send("ta", "ACK 2") == "OK\nDELIVER 3 1 text {ana} x hi"
+    expect send("ta", "ACK 3\nLOST {ana}") == "OK\nOK"
+    expect send("tb", "REACH {ana}") == "OK"
+
+    restart()
+    expect send("ta", "REACH {ana}") == "OK"
+    expect send("ta", "REACH {ben}") == "OK\nDELIVER 4 2 notice {ben} NDRRMC Lumikas na"
+    expect send("ops", "STATUS 2") == "OK state=live held=1 delivered=1 abandoned=0 dropped=0"
+  })
+}
+
+test "a copy follows its phone out of the area, and a tower that's moved in gets copies" {
+  with_area(() => {
+    expect send("ops", "CAPACITY leyte 0") == "OK"
+    expect send("ta", "REACH {ana}") == "OK"
+    expect send("tc", "REACH {cora}") == "OK"
+    expect send("ops", the_alert) == "OK 1"
+    expect send("tc", "REACH {ana}") == "OK\nDELIVER 1 1 notice {ana} NDRRMC Lumikas na"
+    expect send("tc", "ACK 1") == "OK"
+    expect send("ops", "CAPACITY leyte 1") == "OK"
+    expect receive("ta") == "" and receive("tc") == ""
+
+    expect send("ops", "TOWER tc leyte 5") == "OK"
+    expect receive("tc") == "DELIVER 2 1 notice {cora} NDRRMC Lumikas na"
+    expect send("tc", "ACK 2") == "OK"
+    expect send("ops", "STATUS 1") == "OK state=live held=0 delivered=2 abandoned=0 dropped=0"
+  })
+}
+
+test "a copy has its own retries, and isn't made again once it's abandoned" {
+  with_area(["--retry-delay", "200ms"], () => {
+    expect send("ta", "REACH {ana} {ben}") == "OK"
+    expect send("ops", the_alert) == "OK 1"
+    expect receive("ta") == "DELIVER 1 1 notice {ana} NDRRMC Lumikas na"
+    expect send("ta", "FAIL 1") == "OK\nDELIVER 2 1 notice {ben} NDRRMC Lumikas na"
+    expect send("ta", "ACK 2") == "OK"
+    for id in 3..=6 {
+      expect receive("ta") == "DELIVER {id} 1 notice {ana} NDRRMC Lumikas na"
+      expect send("ta", "FAIL {id}") == "OK"
+    }
+
+    expect send("ta", "LOST {ana}\nREACH {ana}") == "OK\nOK"
+    expect receive("ta") == ""
+    expect send("ops", "STATUS 1") == "OK state=live held=0 delivered=1 abandoned=1 dropped=0"
+    expect send("ops", "TOTALS") == "OK held=0 delivered=1 abandoned=1"
   })
 }

@@ -4,8 +4,8 @@ part of center
 
 // Whether the phone holds nothing that has to reach it before this message.
 pub spec fn Center.is_first(self, key: MessageKey) -> Bool {
-  @backlog.messages.row(key) is not none and every other: MessageKey {
-    if other.0 == key.0 and @backlog.messages.row(other) is not none { key <= other }
+  @backlog.holds(key) and every other: MessageKey {
+    if other.0 == key.0 and @backlog.holds(other) { key <= other }
   }
 }
 
@@ -76,14 +76,22 @@ pub spec fn Center.overloads_nothing(self, earlier: Center) -> Bool {
   }
 }
 
-// Notices go first, then the phones that have had the fewest turns of that kind, and then older
-// messages.
-pub spec fn Center.place_in_line(self, key: MessageKey) -> (Int, Int, Int) {
-  is_notice = @backlog.messages.row(key) is some(message) and message.kind is :notice
-  if is_notice {
-    (0, @backlog.turns_of(key.0, :notice), key.2)
+// A copy of an alert is a notice.
+pub spec fn Center.kind_held(self, key: MessageKey) -> Kind? {
+  if @backlog.copies.row(key) is not none {
+    some(:notice)
   } else {
-    (1, @backlog.turns_of(key.0, :text), key.2)
+    @backlog.messages.row(key)?.kind
+  }
+}
+
+// Notices go first, then the phones that have had the fewest turns of that kind, and then older
+// messages. Copies of one alert go by their phones.
+pub spec fn Center.place_in_line(self, key: MessageKey) -> (Int, Int, Int, Text) {
+  if @kind_held(key) == :notice {
+    (0, @backlog.turns_of(key.0, :notice), key.2, key.0)
+  } else {
+    (1, @backlog.turns_of(key.0, :text), key.2, "")
   }
 }
 
@@ -98,23 +106,21 @@ pub spec fn Center.is_next(self, key: MessageKey) -> Bool {
 pub proof fn nobody_is_passed_over(
   center: Center,
   key: MessageKey,
-  sent: Message,
+  sent: Kind,
   other: MessageKey,
-  waiting: Message,
+  waiting: Kind,
 ) {
   require center.is_valid(), center.is_next(key)
-  require center.backlog.messages.row(key) == sent, center.backlog.messages.row(other) == waiting
+  require center.kind_held(key) == sent, center.kind_held(other) == waiting
 
   // A text doesn't go ahead of a notice that could be sent, or of any notice for the same phone.
-  claim if sent.kind is :text and waiting.kind is :notice {
-    other.0 != key.0 and not center.can_send(other)
-  }
+  claim if sent is :text and waiting is :notice { other.0 != key.0 and not center.can_send(other) }
 
   // A message doesn't overtake an older one of its kind to the same phone.
-  claim if sent.kind == waiting.kind and other.0 == key.0 { key.2 <= other.2 }
+  claim if sent == waiting and other.0 == key.0 { key.2 <= other.2 }
 
   // Nobody gets a turn while someone who has had fewer of that kind could be sent one.
-  claim if sent.kind == waiting.kind and center.can_send(other) {
-    center.backlog.turns_of(key.0, sent.kind) <= center.backlog.turns_of(other.0, sent.kind)
+  claim if sent == waiting and center.can_send(other) {
+    center.backlog.turns_of(key.0, sent) <= center.backlog.turns_of(other.0, sent)
   }
 }

@@ -4,7 +4,7 @@ import ./center { Center }
 import ./terms { Name, Phone, Rejection }
 
 pub fn on_phone(center: Center, phone: Phone) -> Text {
-  "held={center.backlog.messages.count_under(phone)} tower={center.coverage.tower_of(phone) else "-"}"
+  "held={center.backlog.held_for(phone)} tower={center.coverage.tower_of(phone) else "-"}"
 }
 
 pub fn on_node(center: Center, name: Name) -> Text {
@@ -24,5 +24,5 @@ pub fn on_alert(center: Center, id: MessageId) -> Text {
 
 pub fn totals(center: Center) -> Text {
   backlog = center.backlog
-  "held={backlog.messages.size()} delivered={backlog.delivered} abandoned={backlog.abandoned}"
+  "held={backlog.held()} delivered={backlog.delivered} abandoned={backlog.abandoned}"
 }

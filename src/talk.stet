@@ -146,7 +146,7 @@ fn next_delivery(call: Call, after: DeliveryId) -> (DeliveryId, Text)? {
   center = database.state()
   if not center.coverage.is_on_call(call.tower, call.id) { fail Rejection.replaced }
   (key, delivery) = try center.deliveries.next_at(call.tower, after)
-  (delivery.id, protocol.delivery_line(delivery.id, key, center.backlog.message(key)))
+  (delivery.id, protocol.delivery_line(delivery.id, key, center.message(key)))
 }
 
 // Logs a change that the store didn't confirm, and returns the client's last line.
