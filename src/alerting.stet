@@ -1,4 +1,4 @@
-// The events that begin and end an alert, and that give out its copies.
+// The events that begin and end an alert, and that give out and drop its copies.
 part of center
 
 pub fn Center.raise_alert(edit self, alert: NewAlert, now: Moment) -> MessageId {
@@ -10,13 +10,17 @@ pub fn Center.raise_alert(edit self, alert: NewAlert, now: Moment) -> MessageId 
   id
 }
 
-pub fn Center.cancel_alert(edit self, id: MessageId) {
+pub fn Center.cancel_alert(edit self, id: MessageId, now: Moment) {
   if not @alerts.tallies.has(id) { fail Rejection.missing }
   @alerts.end(id, :cancelled)
+  @clear_alert(id, now)
 }
 
 // Every change begins with this, so no event takes an alert to be live after its time.
-pub fn Center.expire_alerts(edit self, now: Moment) { @alerts.expire(now) }
+pub fn Center.expire_alerts(edit self, now: Moment) {
+  @alerts.expire(now)
+  while @alerts.next_to_clear() is some(id) { @clear_alert(id, now) }
+}
 
 // ## Giving out copies
 
@@ -56,5 +60,30 @@ fn Center.give_copies(edit self, phone: Phone, ids: [MessageId]) {
     @backlog.add_copy(phone, id)
   }
 
+  @refresh_phone(phone)
+}
+
+// ## Dropping copies
+
+// Whether this is a copy of an alert that has ended.
+pub fn Center.is_withdrawn(self, message: MessageKey) -> Bool {
+  @backlog.copies.has(message) and not @alerts.live.has(message.2)
+}
+
+// Drops an ended alert's copies. One that's in flight is left until its delivery ends.
+fn Center.clear_alert(edit self, id: MessageId, now: Moment) {
+  phones = @alerts.recipients_of(id, Int.max_value())
+  for phone in phones { @drop_if_withdrawn(copy_key(phone, id), now) }
+
+  @alerts.forget_recipients(id, phones)
+}
+
+fn Center.drop_if_withdrawn(edit self, message: MessageKey, now: Moment) {
+  if not @is_withdrawn(message) or @deliveries.latest.get(message)?.stage == :in_flight { return }
+
+  (phone, _, id) = message
+  @deliveries.end_rest(message)
+  @backlog.drop_copy(message, now)
+  @alerts.record_outcome(id, :dropped)
   @refresh_phone(phone)
 }

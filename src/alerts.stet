@@ -80,6 +80,30 @@ pub fn Alerts.record_outcome(edit self, id: MessageId, outcome: Outcome) {
   })
 }
 
+// ## Clearing up after an alert
+
+pub fn Alerts.recipients_of(self, id: MessageId, limit: Int) -> List<Phone> {
+  @recipients.all().under(id).limit(limit).keys().map(key => key.1)
+}
+
+// Returns an ended alert that still keeps something that it no longer needs.
+pub fn Alerts.next_to_clear(self) -> MessageId? {
+  if @notices.size() == @live.size() { return none }
+
+  @notices.all().keys().first_where(id => {
+    not @live.has(id) and (@tallies.get(id)?.held == 0 or not @recipients_of(id, 1).is_empty())
+  })
+}
+
+pub fn Alerts.forget_recipients(edit self, id: MessageId, phones: [Phone]) {
+  require not @live.has(id)
+
+  for phone in phones { @recipients.remove((id, phone)) }
+
+  // A copy that's in flight may have yet to be written to its agent.
+  if @tallies.get(id)?.held == 0 and @recipients_of(id, 1).is_empty() { @notices.remove(id) }
+}
+
 // ## Time
 
 pub fn Alerts.are_out_of_date(self, now: Moment) -> Bool {

@@ -173,6 +173,14 @@ fn Backlog.remove(edit self, key: MessageKey, now: Moment) {
   if @next_for(phone) is none { @quiet.put(phone, now) }
 }
 
+// A phone that has had no turn has nothing to keep through a quiet time.
+pub fn Backlog.drop_copy(edit self, key: MessageKey, now: Moment) {
+  (phone, _, _) = key
+  @copies.remove(key)
+  has_turns = @notice_turns.has(phone) or @text_turns.has(phone)
+  if has_turns and @next_for(phone) is none { @quiet.put(phone, now) }
+}
+
 // ## Turns
 
 pub fn Backlog.turns_of(self, phone: Phone, kind: Kind) -> Int {

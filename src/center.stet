@@ -4,7 +4,7 @@ part alerting, dispatch, promises, proofs/tournament, rules, validity
 import server/saved_state
 import server/store
 import ./alerts { Alerts, NewAlert, is_in_area, max_live_alerts }
-import ./backlog { Backlog, Kind, Message, MessageId, MessageKey, NewMessage, kind_of }
+import ./backlog { Backlog, Kind, Message, MessageId, MessageKey, NewMessage, copy_key, kind_of }
 import ./coverage { CallId, Coverage }
 import ./deliveries { Deliveries, Delivery, DeliveryId }
 import ./lineup { Candidate, Lineup, Offer }
@@ -286,6 +286,7 @@ pub fn Center.answer(
       @backlog.record_delivery(message, tx.now)
       @alerts.record_outcome(message.2, :delivered)
     }
+    :failed if @is_withdrawn(message) => @deliveries.remove(message)
     :failed if @coverage.tower_of(phone) == tower and not delivery.was_interrupted =>
       @retry_or_abandon(edit tx, message)
 
@@ -310,6 +311,7 @@ pub fn Center.answer(
   // Only this phone and its route can have gone stale.
   prove if (old self).is_valid() { @is_valid_but_for(phone, delivery.route) }
   @refresh_route(phone, delivery.route)
+  @drop_if_withdrawn(message, tx.now)
 }
 
 fn Center.retry_or_abandon(edit self, edit tx: saved_state.Tx, message: MessageKey) {
@@ -395,6 +397,7 @@ pub fn Center.tend(edit self, timing: Timing, now: Moment) {
     invariant @has_charged_timeouts(old self)
 
     @time_out(message, delivery, now)
+    @drop_if_withdrawn(message, now)
   }
 
   for message in @deliveries.resting_since(now - timing.retry_delay, batch_size) {

@@ -115,7 +115,7 @@ fn run(
       center.warn_area(alert.area, quiet_since)
       return "OK {id}"
     }
-    :cancel(id) => center.cancel_alert(id)
+    :cancel(id) => center.cancel_alert(id, tx.now)
     :place(name, node) => {
       center.place(name, node)
       center.warn_area(name, quiet_since)

@@ -426,6 +426,46 @@ test "reporting a reachable phone again doesn't make a failure free" {
   expect bench.operator("TOTALS") == "OK held=0 delivered=0 abandoned=1"
 }
 
+// ## Alerts
+
+test "a copy in its retry delay is dropped as its alert ends, and its late answer is stale" {
+  (verb, is_cancelled) = (each("ACK", "FAIL", "MISS"), each(true, false))
+  var bench = leyte(1, ["ALERT leyte 40 x surge", "TEXT {ana} x hi"])
+  _ = bench.agent("palo", "REACH {ana}")
+  bench.wait(40s - 1ms)
+  expect bench.operator("STATUS 1") == "OK state=live held=1 delivered=0 abandoned=0 dropped=0"
+  if is_cancelled { _ = bench.operator("CANCEL 1") } else { bench.now += 1ms }
+
+  expect bench.agent("palo", "{verb} 1") == "ERR stale"
+  expect bench.in_flight() == ["hi"]
+  expect bench.operator("STATUS 1").ends_with("held=0 delivered=0 abandoned=0 dropped=1")
+  expect bench.center.backlog.turns_of(ana, :notice) == 1
+}
+
+test "a fifth failure drops a copy whose alert has ended, and doesn't abandon it" {
+  var bench = leyte(1, ["ALERT leyte 3600 x surge"])
+  _ = bench.agent("palo", "REACH {ana}")
+  for _ in 0..4 {
+    bench.answer("FAIL", "surge")
+    bench.wait(1m)
+  }
+
+  _ = bench.operator("CANCEL 1")
+  bench.answer("FAIL", "surge")
+  expect bench.operator("STATUS 1") == "OK state=cancelled held=0 delivered=0 abandoned=0 dropped=1"
+}
+
+test "an ended alert leaves only its counts, and the turns of the phones that it was sent to" {
+  var bench = leyte(1, ["ALERT leyte 3600 x surge"])
+  _ = bench.agent("palo", "REACH {ana} {ben} {cora}")
+  _ = bench.operator("CANCEL 1")
+  bench.answer("ACK", "surge")
+  bench.wait(1s)
+  center = bench.center
+  expect center.alerts.recipients.size() == 0 and center.alerts.notices.size() == 0
+  expect center.backlog.held() == 0 and center.backlog.quiet.all().keys() == [ana]
+}
+
 // ## Random storms, compared with a plain model
 
 const links: [Str] = ["cebu", "leyte", "samar"]

@@ -606,3 +606,55 @@ test "a copy has its own retries, and isn't made again once it's abandoned" {
     expect send("ops", "TOTALS") == "OK held=0 delivered=1 abandoned=1"
   })
 }
+
+test "a cancel drops the waiting copies, and leaves one in flight until it ends" {
+  ending = each("ACK", "FAIL", "MISS", "timeout")
+  with_area(() => {
+    expect send("ta", "REACH {ana} {ben}") == "OK"
+    expect send("ops", the_alert) == "OK 1"
+    expect receive("ta") == "DELIVER 1 1 notice {ana} NDRRMC Lumikas na"
+    expect send("ops", "TEXT {ben} x hi") == "OK 2"
+    expect send("ops", "CANCEL 1") == "OK"
+    expect receive("ta") == ""
+    expect send("ops", "NODE leyte") == "OK parent=- capacity=1 load=1"
+    expect send("ops", "STATUS 1") == "OK state=cancelled held=1 delivered=0 abandoned=0 dropped=1"
+
+    text = "DELIVER 2 2 text {ben} x hi"
+    if ending == "timeout" {
+      wait(30s)
+      expect receive("ta") == text
+      expect send("ta", "ACK 1") == "ERR stale"
+    } else {
+      expect send("ta", "{ending} 1") == "OK\n{text}"
+    }
+
+    delivered = if ending == "ACK" { 1 } else { 0 }
+    expect send("ops", "STATUS 1")
+      == "OK state=cancelled held=0 delivered={delivered} abandoned=0 dropped={2 - delivered}"
+  })
+}
+
+test "an expiry frees the text behind a resting copy, even if the server was down for it" {
+  is_killed = each(false, true)
+  with_area(() => {
+    expect send("ta", "REACH {ana}") == "OK"
+    expect send("ops", "ALERT ta 2 NDRRMC Lumikas na") == "OK 1"
+    expect send("ops", "TEXT {ana} x hi") == "OK 2"
+    expect receive("ta") == "DELIVER 1 1 notice {ana} NDRRMC Lumikas na"
+    expect send("ta", "FAIL 1") == "OK"
+    expect receive("ta") == ""
+
+    text = "DELIVER 2 2 text {ana} x hi"
+    if is_killed {
+      restart(3s)
+      expect send("ta", "REACH {ana}") == "OK\n{text}"
+    } else {
+      wait(1s)
+      expect receive("ta") == text
+    }
+
+    expect send("ta", "ACK 2\nREACH {ben}") == "OK\nOK"
+    expect send("ops", "CANCEL 1") == "OK"
+    expect send("ops", "STATUS 1") == "OK state=expired held=0 delivered=0 abandoned=0 dropped=1"
+  })
+}
