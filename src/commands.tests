@@ -538,26 +538,49 @@ fn Storm.take_step(edit self, failure_percent: Int) {
   }
 }
 
+fn Storm.raise_or_cancel_alert(edit self) {
+  if @rng.below(3) == 0 {
+    id = @model.alerts.keys().last_items(3).get(@rng.below(4)) else @model.message_count
+    reply = if @model.alerts.has(id) { "OK" } else { "ERR missing" }
+    expect @bench.operator("CANCEL {id}") == reply
+    return @model.cancel(id)
+  }
+
+  area = (links + towers).get(@rng.below(7)) else "-"
+  seconds = [10, 40, 150, 1_500][@rng.below(4)]
+  @model.alert(area, 1s * seconds)
+  expect @bench.operator("ALERT {area} {seconds} x hi") == "OK {@model.message_count}"
+}
+
 fn Storm.expect_agreement(edit self) {
   _ = @bench.center.dispatch(@bench.now)
   @model.look_for_absences()
+  @model.make_and_drop_copies()
   @model.dispatch()
   rows = @bench.center.deliveries.latest.all().to_list().filter(row => row.1.stage is :in_flight)
-  in_flight = rows.map((((_, _, id), delivery)) => (delivery.id, id, delivery.tower))
+  in_flight =
+    rows.map((((phone, _, id), delivery)) => (delivery.id, id, Text(phone), delivery.tower))
   expect in_flight.sorted() == @model.in_flight().sorted()
   expect @bench.operator("TOTALS")
     == "OK held={@model.held.size} delivered={@model.delivered} abandoned={@model.abandoned}"
+  for id in @model.alerts.keys() { expect @bench.operator("STATUS {id}") == @model.status(id) }
 }
 
 test "the center starts exactly the deliveries that a plain model does" {
   set_time_limit(120s)
   failure_percent = each(15, 85)
+  has_alerts = each(false, true)
   var storm = Storm { rng: random.new(each(0..15)) }
   for at, link in links { storm.place("LINK", link, links[..at]) }
   for tower in towers { storm.place("TOWER", tower, links) }
   for _ in 0..1_500 {
     before = copy storm.bench.center.deliveries
-    storm.take_step(failure_percent)
+    if has_alerts and storm.rng.below(60) == 0 {
+      storm.raise_or_cancel_alert()
+    } else {
+      storm.take_step(failure_percent)
+    }
+
     storm.expect_agreement()
 
     // This is the one rule of the store's that isn't proved to pass.
@@ -567,4 +590,6 @@ test "the center starts exactly the deliveries that a plain model does" {
   // A storm in which nothing gets through would show nothing.
   expect storm.model.delivered > 0
   expect storm.model.abandoned > 0 or failure_percent == 15
+  expect storm.bench.center.alerts.tallies.all().values().any(tally => tally.dropped > 0)
+    == has_alerts
 }

@@ -14,6 +14,15 @@ data Attempt {
 
 data Held { id: Int, phone: Text, is_notice: Bool, failures: Int = 0, attempt: Attempt? = none }
 
+data Alert {
+  area: Text,
+  ends: Moment,
+  state: Text = "live",
+  warned: Set<Text> = Set(),
+  delivered: Int = 0,
+  abandoned: Int = 0,
+}
+
 pub data Model {
   now: Moment = Moment.epoch(),
   parents: Map<Text, Text> = Map(),
@@ -23,6 +32,7 @@ pub data Model {
   turns: Map<(Text, Bool), Int> = Map(),  // By phone, and whether they were for notices.
   last_held: Map<Text, Moment> = Map(),   // When each phone last had a message.
   held: List<Held> = [],
+  alerts: Map<Int, Alert> = Map(),
   message_count: Int = 0,
   attempt_count: Int = 0,
   delivered: Int = 0,
@@ -33,6 +43,44 @@ pub fn Model.submit(edit self, phone: Str, is_notice: Bool) {
   @message_count += 1
   @held.push(Held { id: @message_count, phone, is_notice })
   @last_held[phone] = @now
+}
+
+pub fn Model.alert(edit self, area: Str, time: Duration) {
+  @message_count += 1
+  @alerts[@message_count] = Alert { area, ends: @now + time }
+}
+
+pub fn Model.cancel(edit self, id: Int) {
+  if edit @alerts.get(id) is some(alert) and alert.state == "live" { alert.state = "cancelled" }
+}
+
+pub fn Model.status(self, id: Int) -> Text {
+  alert = @alerts[id]
+  held = @held.count(message => message.id == id)
+  dropped = alert.warned.size - held - alert.delivered - alert.abandoned
+  "OK state={alert.state} held={held} delivered={alert.delivered}"
+    + " abandoned={alert.abandoned} dropped={dropped}"
+}
+
+fn Model.is_below(self, node: Str, area: Str) -> Bool {
+  node == area or (node != "-" and @is_below(@parents[node], area))
+}
+
+// This is called after every step.
+pub fn Model.make_and_drop_copies(edit self) {
+  for id, alert in copy @alerts {
+    if alert.state != "live" {
+      @held.retain(message => message.id != id or message.attempt?.is_in_flight == true)
+      continue
+    }
+
+    for phone, tower in copy @towers {
+      if @is_below(tower, alert.area) and @alerts[id].warned.add(phone) {
+        @held.push(Held { id, phone, is_notice: true })
+        @last_held[phone] = @now
+      }
+    }
+  }
 }
 
 pub fn Model.hang_up(edit self, tower: Str) {
@@ -57,7 +105,8 @@ pub fn Model.answer(edit self, tower: Str, verb: Str, id: Int) -> Bool {
 
   phone = @held[at].phone
   if attempt.is_in_flight { @turns.increment((phone, @held[at].is_notice)) }
-  if verb == "MISS" or (verb == "FAIL" and attempt.was_away) {
+  has_ended = @alerts.get(@held[at].id) is some(alert) and alert.state != "live"
+  if verb == "MISS" or (verb == "FAIL" and (attempt.was_away or has_ended)) {
     if verb == "MISS" { @lose(tower, phone) }
     @held[at].attempt = none
     return true
@@ -66,9 +115,11 @@ pub fn Model.answer(edit self, tower: Str, verb: Str, id: Int) -> Bool {
   if verb == "ACK" {
     if attempt.is_in_flight and @allowances[tower] < @capacities[tower] { @allowances[tower] += 1 }
     @delivered += 1
+    if edit @alerts.get(@held[at].id) is some(alert) { alert.delivered += 1 }
     _ = @held.remove(at)
   } else if @held[at].failures == 4 {
     @abandoned += 1
+    if edit @alerts.get(@held[at].id) is some(alert) { alert.abandoned += 1 }
     _ = @held.remove(at)
   } else {
     @held[at].failures += 1
@@ -85,6 +136,10 @@ pub fn Model.answer(edit self, tower: Str, verb: Str, id: Int) -> Bool {
 
 pub fn Model.wait(edit self, time: Duration) {
   @now += time
+  for _, edit alert in @alerts {
+    if alert.state == "live" and alert.ends <= @now { alert.state = "expired" }
+  }
+
   for message in @held { @last_held[message.phone] = @now }
 
   @turns.retain(((phone, _), _) => @now - @last_held[phone] < quiet_time)
@@ -112,11 +167,15 @@ pub fn Model.look_for_absences(edit self) {
   }
 }
 
-// Returns the id of each delivery in flight, with its message's id and its tower.
-pub fn Model.in_flight(self) -> List<(Int, Int, Text)> {
+// Returns the id of each delivery in flight, with its message's id, its phone and its tower.
+pub fn Model.in_flight(self) -> List<(Int, Int, Text, Text)> {
   @held.filter_map(message => {
     attempt = try message.attempt
-    if attempt.is_in_flight { (attempt.id, message.id, attempt.route[0]) } else { none }
+    if attempt.is_in_flight {
+      (attempt.id, message.id, message.phone, attempt.route[0])
+    } else {
+      none
+    }
   })
 }
 
@@ -147,12 +206,12 @@ pub fn Model.dispatch(edit self) {
     ready = @held.filter(message => @open_route(message) is not none)
     best = ready.min_by(message => {
       turns = @turns.get((message.phone, message.is_notice)) else 0
-      (not message.is_notice, turns, message.id)
+      (not message.is_notice, turns, message.id, message.phone[..])
     }) else return
 
     route = @open_route(best) else panic("it's ready")
     @attempt_count += 1
-    edit chosen = @held.first_where(message => message.id == best.id) else panic("it's held")
+    edit chosen = @held.first_where(message => message == best) else panic("it's held")
     chosen.attempt = Attempt {
       id: @attempt_count,
       route,
