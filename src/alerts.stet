@@ -58,10 +58,7 @@ pub fn Alerts.over(self, route: [Text]) -> List<MessageId> {
 
 pub fn is_in_area(route: [Text], area: Str) -> Bool { area == root or route.has(area) }
 
-// Returns those of the alerts of which the phone has never had a copy.
-pub fn Alerts.new_to(self, phone: Phone, ids: [MessageId]) -> List<MessageId> {
-  ids.filter(id => not @recipients.has((id, phone)))
-}
+pub fn Alerts.has_warned(self, id: MessageId, phone: Phone) -> Bool { @recipients.has((id, phone)) }
 
 pub fn Alerts.record_copy(edit self, id: MessageId, phone: Phone) {
   @recipients.insert((id, phone), true)
@@ -82,16 +79,19 @@ pub fn Alerts.record_outcome(edit self, id: MessageId, outcome: Outcome) {
 
 // ## Clearing up after an alert
 
+// The last in line come first, since dropping their copies seldom changes a tower's best offer.
 pub fn Alerts.recipients_of(self, id: MessageId, limit: Int) -> List<Phone> {
-  @recipients.all().under(id).limit(limit).keys().map(key => key.1)
+  @recipients.all().under(id).reversed().limit(limit).keys().map(key => key.1)
 }
+
+pub fn Alerts.has_recipients(self, id: MessageId) -> Bool { not @recipients_of(id, 1).is_empty() }
 
 // Returns an ended alert that still keeps something that it no longer needs.
 pub fn Alerts.next_to_clear(self) -> MessageId? {
   if @notices.size() == @live.size() { return none }
 
   @notices.all().keys().first_where(id => {
-    not @live.has(id) and (@tallies.get(id)?.held == 0 or not @recipients_of(id, 1).is_empty())
+    not @live.has(id) and (@tallies.get(id)?.held == 0 or @has_recipients(id))
   })
 }
 
@@ -101,7 +101,7 @@ pub fn Alerts.forget_recipients(edit self, id: MessageId, phones: [Phone]) {
   for phone in phones { @recipients.remove((id, phone)) }
 
   // A copy that's in flight may have yet to be written to its agent.
-  if @tallies.get(id)?.held == 0 and @recipients_of(id, 1).is_empty() { @notices.remove(id) }
+  if @tallies.get(id)?.held == 0 and not @has_recipients(id) { @notices.remove(id) }
 }
 
 // ## Time

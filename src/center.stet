@@ -9,11 +9,12 @@ import ./coverage { CallId, Coverage }
 import ./deliveries { Deliveries, Delivery, DeliveryId }
 import ./lineup { Candidate, Lineup, Offer }
 import ./network { Network, Node, hop_at, root, route_has_no_repeats, route_is_unique }
+import ./rounds { Rounds }
 import ./terms { Capacity, Name, Phone, Rejection }
 
-// The most deliveries that one change starts or times out, or phones that it forgets, since other
-// changes wait for it.
-const batch_size = 1_000
+// The most deliveries that one change starts or times out, phones that it forgets, or copies of an
+// alert that it makes or drops, since other changes wait for it.
+pub const batch_size = 1_000
 
 pub data Timing {
   last_overdue: DeliveryId,  // The deliveries up to this one have had their time to be answered.
@@ -28,6 +29,7 @@ pub type Center {
   pub readonly network: Network = Network(),
   pub readonly coverage: Coverage = Coverage(),
   pub readonly deliveries: Deliveries = Deliveries(),
+  rounds: Rounds = Rounds(),
   lineup: Lineup = Lineup(),
 }
 
@@ -269,6 +271,7 @@ pub fn Center.answer(
 
   (message, delivery) = @deliveries.find(tower, id) else fail Rejection.stale
   if delivery.stage is :failed { fail Rejection.stale }
+  if delivery.stage is :timed_out and @is_withdrawn(message) { fail Rejection.stale }
 
   (phone, _, _) = message
 

@@ -7,6 +7,8 @@ import ./room
 
 const news = tasks.Notify.new()
 
+pub const progress = tasks.Notify.new()  // Is woken after every change.
+
 // Is woken when there may be something to tell a tower's agent. `database.watch` would wake every
 // agent at every save, which swamps the server once there are thousands.
 pub fn news_for(tower: Str) -> tasks.Notify { news.derive_from_text(tower) }
@@ -26,6 +28,7 @@ pub fn apply<T: Copy + Owned, E: Copy + Owned>(event: saved_state.Edit<Center, T
 
   for tower in towers { news_for(tower).wake_all() }
 
+  progress.wake_all()
   outcome
 }
 

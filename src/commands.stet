@@ -1,28 +1,50 @@
 // Carries out a command, and words its reply. Nothing here waits.
 import server/saved_state { Tx }
 import ./access { Client }
-import ./center { Center }
+import ./backlog { MessageId }
+import ./center { Center, batch_size }
 import ./protocol { Command }
 import ./reports
 import ./terms { Rejection }
 
+// Work on an alert's copies that can outlast its command's change, and that the reply waits for.
+pub type Chore = warn(Text) | clear(MessageId)
+
+pub fn Chore.is_done(self, center: Center) -> Bool {
+  match self {
+    :warn(area) => not center.is_warning(area)
+    :clear(id) => not center.alerts.has_recipients(id)
+  }
+}
+
+data Reply { text: Text, ends_change: Bool = false, chore: Chore? = none }
+
+// The replies to the first `count` lines of a batch.
+pub data Replies { text: Text = "", count: Int = 0, chore: Chore? = none }
+
 // The lines share one change, so a command that's rejected has to fail before it edits anything.
-pub fn respond_to_all(
+// It stops early after work on alerts, which later lines have to see, and other clients wait for.
+pub fn respond_to_batch(
   edit center: Center,
   edit tx: Tx,
   client: Client,
   lines: [List<u8>],
   max_network_size: Int,
   quiet_time: Duration,
-) -> Text {
+) -> Replies {
   claim center.follows_event(old center)
 
   // The store's last reserve is for notices and for draining, and not for more texts.
   if lines.all(line => protocol.submitted_kind(line) != :text) { tx.allow_when_full() }
 
-  var replies = ""
+  max_copies = center.backlog.copies.size() + batch_size
+  var replies = Replies {}
   for line in lines {
-    replies.add("{respond(edit center, edit tx, client, line, max_network_size, quiet_time)}\n")
+    reply = respond(edit center, edit tx, client, line, max_network_size, quiet_time)
+    replies.text.add("{reply.text}\n")
+    replies.count += 1
+    replies.chore = reply.chore
+    if reply.ends_change or center.backlog.copies.size() >= max_copies { break }
   }
 
   replies
@@ -35,18 +57,26 @@ fn respond(
   line: [u8],
   max_network_size: Int,
   quiet_time: Duration,
-) -> Text {
+) -> Reply {
   claim center.follows_event(old center)
 
-  run(
-    edit center,
-    edit tx,
-    client,
-    protocol.parse(line),
-    max_network_size,
-    quiet_time,
-  ) catch reason {
-    "ERR {reason.name}"
+  command = protocol.parse(line) catch reason { return Reply { text: "ERR {reason.name}" } }
+  chore = chore_of(center, command)
+  ends_change = chore is not none
+  text = run(edit center, edit tx, client, command, max_network_size, quiet_time) catch reason {
+    return Reply { text: "ERR {reason.name}", ends_change }
+  }
+
+  Reply { text, ends_change, chore }
+}
+
+fn chore_of(center: Center, command: Command) -> Chore? {
+  match command {
+    :alert(alert) => :warn(alert.area)
+    :place(name, node) if center.alerts.live.size() > 0 and center.network.is_move(name, node) =>
+      :warn(name)
+    :cancel(id) => :clear(id)
+    else => none
   }
 }
 
@@ -112,13 +142,14 @@ fn run(
     }
     :alert(alert) => {
       id = center.raise_alert(alert, tx.now)
-      center.warn_area(alert.area, quiet_since)
+      center.warn_area(alert.area, [id], quiet_since)
       return "OK {id}"
     }
     :cancel(id) => center.cancel_alert(id, tx.now)
     :place(name, node) => {
+      ids = center.alerts_gained(name, node)
       center.place(name, node)
-      center.warn_area(name, quiet_since)
+      center.warn_area(name, ids, quiet_since)
     }
     :set_capacity(name, capacity) => center.set_capacity(name, capacity)
     :show_phone(phone) => return "OK {reports.on_phone(center, phone)}"

@@ -21,7 +21,7 @@ fn Bench.send(edit self, client: Client, line: Str) -> Text {
   @center.expire_alerts(@now)
   reply = respond(edit @center, edit tx, client, line, @max_network_size, quiet_time)
   _ = @center.dispatch(@now)
-  reply
+  reply.text
 }
 
 fn Bench.operator(edit self, line: Str) -> Text {
@@ -460,10 +460,71 @@ test "an ended alert leaves only its counts, and the turns of the phones that it
   _ = bench.agent("palo", "REACH {ana} {ben} {cora}")
   _ = bench.operator("CANCEL 1")
   bench.answer("ACK", "surge")
-  bench.wait(1s)
+  bench.finish_alert_work()
   center = bench.center
   expect center.alerts.recipients.size() == 0 and center.alerts.notices.size() == 0
   expect center.backlog.held() == 0 and center.backlog.quiet.all().keys() == [ana]
+}
+
+fn crowd(number: Int) -> Text { "+63918{number.zero_pad(7)}" }
+
+// Palo reaches more phones than one change deals with, and its round comes before Tanauan's.
+fn crowded_leyte() -> Bench {
+  var bench = leyte(5, ["CAPACITY palo 0"])
+  expect bench.agent("palo", "REACH {List.filled_by(2_500, crowd).join(" ")}") == "OK"
+  expect bench.agent("tanauan", "REACH {ana}") == "OK"
+  bench
+}
+
+fn Bench.finish_alert_work(edit self) {
+  while @center.has_alert_work() { @center.work_on_alerts(@now, @now - quiet_time) }
+}
+
+test "a message doesn't slip ahead of a copy that a large alert has yet to make" {
+  verb = each("TEXT", "NOTICE")
+  var bench = crowded_leyte()
+  _ = bench.operator("ALERT leyte 60 x surge")
+  expect bench.in_flight() == []
+  _ = bench.operator("{verb} {ana} x hi")
+  expect bench.in_flight() == ["surge"]
+
+  bench.answer("ACK", "surge")
+  bench.finish_alert_work()
+  expect bench.operator("STATUS 1") == "OK state=live held=2500 delivered=1 abandoned=0 dropped=0"
+}
+
+test "a copy that a large alert has yet to drop is neither sent nor answered late" {
+  var bench = crowded_leyte()
+  _ = bench.operator("ALERT leyte 60 x surge")
+  bench.finish_alert_work()
+  _ = bench.operator("TEXT {crowd(2_499)} x hi")
+  bench.wait(30s)
+  if each(true, false) { _ = bench.operator("CANCEL 1") } else { bench.now += 30s }
+
+  expect bench.agent("tanauan", "ACK 1") == "ERR stale"
+  _ = bench.operator("CAPACITY palo 5")
+  bench.wait(0s)
+  expect bench.in_flight() == ["hi"]
+
+  bench.finish_alert_work()
+  expect bench.operator("STATUS 1").ends_with("held=0 delivered=0 abandoned=0 dropped=2501")
+}
+
+test "a round stops if its alert ends or its tower leaves, and misses nobody if it starts again" {
+  var bench = crowded_leyte()
+  for line in ["ALERT leyte 60 x a", "TOWER palo - 0"] { _ = bench.operator(line) }
+  _ = bench.agent("palo", "REACH {crowd(5_000)}")
+  bench.finish_alert_work()
+  expect bench.operator("PHONE {crowd(5_000)}") == "OK held=0 tower=palo"
+
+  for line in ["TOWER palo leyte 0", "ALERT - 60 x b", "ALERT palo 60 x c", "CANCEL 2"] {
+    _ = bench.operator(line)
+  }
+
+  bench.finish_alert_work()
+  for (id, held) in [(1, 2_502), (2, 0), (3, 2_501)] {
+    expect bench.operator("STATUS {id}").contains(" held={held} ")
+  }
 }
 
 // ## Random storms, compared with a plain model

@@ -76,8 +76,8 @@ pub fn Coverage.tower_of(self, phone: Phone) -> Text? { @contacts.get(phone)?.to
 
 pub fn Coverage.phone_count(self, tower: Str) -> Int { @contacts.count_by(it => it.tower, tower) }
 
-pub fn Coverage.phones_at(self, tower: Str, limit: Int) -> List<Phone> {
-  @contacts.all_with_key(it => it.tower, tower).limit(limit).keys()
+pub fn Coverage.phones_at(self, tower: Str, limit: Int, after: Phone? = none) -> List<Phone> {
+  @contacts.all_with_key(it => it.tower, tower).after(after).limit(limit).keys()
 }
 
 pub fn Coverage.total_phones(self) -> Int { @contacts.size() }

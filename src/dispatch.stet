@@ -36,8 +36,16 @@ pub fn Center.dispatch(edit self, now: Moment) -> Set<Text> {
     invariant @deliveries.last_id == (old @deliveries).last_id + sent
 
     (message, route) = @choose() else break
-    @send(message, route, now)
-    towers.add(route[0])
+
+    // A large alert's copies are made and dropped in batches, which may not have got this far.
+    if @is_withdrawn(message) {
+      @drop_if_withdrawn(message, now)
+    } else if @alert_owed_before(message, route) is some(id) {
+      @give_copy(message.0, id)
+    } else {
+      @send(message, route, now)
+      towers.add(route[0])
+    }
   }
 
   towers

@@ -39,6 +39,7 @@ data Options is cli.Cli {
 fn work_in_background(options: Options) {
   _ = tasks.all(
     () => timers.run(options.timeout, options.retry_delay, options.quiet_time),
+    () => timers.work_on_alerts(options.quiet_time),
     calls.retry_hang_ups,
   )
 }

@@ -658,3 +658,66 @@ test "an expiry frees the text behind a resting copy, even if the server was dow
     expect send("ops", "STATUS 1") == "OK state=expired held=0 delivered=0 abandoned=0 dropped=1"
   })
 }
+
+// Reports 1,250 phones, which is more than one change gives copies to.
+fn report_crowd(tower: Str, prefix: Int) -> Text {
+  lines = List.filled_by(5, line => {
+    "REACH {List.filled_by(250, i => "+639{prefix}{line}{i.zero_pad(4)}").join(" ")}"
+  })
+
+  send_all(tower, lines)
+}
+
+// Sends the lines together, and waits for all their replies.
+fn send_all(connection: Str, lines: [Text]) -> Text {
+  var replies = send(connection, lines.join("\n"))
+  for _ in lines {
+    if replies.lines().size < lines.size { replies.add("\n{receive(connection)}") }
+  }
+
+  replies
+}
+
+test "a reply, and the lines that came with it, wait until its copies are made or dropped" {
+  with_area(() => {
+    expect send("ops", "CAPACITY leyte 0") == "OK"
+    for prefix, tower in ["ta", "tc"] { expect report_crowd(tower, prefix).count("OK") == 5 }
+    lines: List<Text> = [
+      the_alert,
+      "STATUS 1",
+      "TOWER tc leyte 5",
+      "STATUS 1",
+      "CANCEL 1",
+      "STATUS 1",
+    ]
+    expect send_all("ops", lines).lines() == [
+      "OK 1",
+      "OK state=live held=1250 delivered=0 abandoned=0 dropped=0",
+      "OK",
+      "OK state=live held=2500 delivered=0 abandoned=0 dropped=0",
+      "OK",
+      "OK state=cancelled held=0 delivered=0 abandoned=0 dropped=2500",
+    ]
+  })
+}
+
+test "when alerts, reports and a move come at once, each phone gets one copy of each" {
+  set_time_limit(120s)
+  with_area(() => {
+    expect send("ops", "CAPACITY leyte 0") == "OK"
+    expect report_crowd("tc", 0).count("OK") == 5
+    for name in ["second", "third"] { sign_in(name, "ops") }
+    replies = simulate(only: [], () => tasks.map_index(4, i => match i {
+      0 => send("ops", the_alert)
+      1 => send("second", the_alert)
+      2 => send("third", "TOWER tc leyte 5")
+      else => send("ta", "REACH {ana} +639000000 +639040249")
+    }))
+
+    expect replies.sorted() == ["OK", "OK", "OK 1", "OK 2"]
+    for id in 1..=2 {
+      expect send("ops", "STATUS {id}")
+        == "OK state=live held=1251 delivered=0 abandoned=0 dropped=0"
+    }
+  })
+}

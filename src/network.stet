@@ -98,6 +98,15 @@ pub fn Network.route_to(self, name: Str) -> List<Text> {
 pub fn Network.place(edit self, name: Name, take node: Node) {
   claim if (old self).is_valid() { @is_valid() }
 
+  @check_place(name, node)
+  @nodes.put(name, node)
+}
+
+pub fn Network.is_move(self, name: Name, node: Node) -> Bool {
+  @nodes.get(name) is some(was) and was.parent != node.parent
+}
+
+pub fn Network.check_place(self, name: Name, node: Node) {
   was = @nodes.get(name)
   match was {
     some(existing) => if existing.kind != node.kind { fail Rejection.kind }
@@ -105,7 +114,6 @@ pub fn Network.place(edit self, name: Name, take node: Node) {
   }
 
   if was?.parent != node.parent { @check_parent(name, node.parent) }
-  @nodes.put(name, node)
 }
 
 fn Network.check_parent(self, name: Name, parent: Str) {

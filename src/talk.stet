@@ -6,7 +6,7 @@ import ./access { Client, Roster }
 import ./calls { Call }
 import ./center { database }
 import ./changes
-import ./commands
+import ./commands { Replies }
 import ./coverage { CallId }
 import ./deliveries { DeliveryId }
 import ./protocol
@@ -53,9 +53,13 @@ pub fn handle_connection(
 
 fn serve_client(edit connection: listener.Connection, client: Client, quiet_time: Duration) {
   connection.send("OK {client.role.name} {client.name}\n")
+  var lines = List<List<u8>>()
   loop {
-    connection.mark_idle()
-    lines = read_batch(edit connection, connection.read_line(max_line_size))
+    if lines.is_empty() {
+      connection.mark_idle()
+      lines = read_batch(edit connection, connection.read_line(max_line_size))
+    }
+
     changes.make_room()
 
     // This ends the connection, so that a later text can't overtake one that was refused.
@@ -63,7 +67,7 @@ fn serve_client(edit connection: listener.Connection, client: Client, quiet_time
       fail Rejection.full
     }
 
-    connection.send(carry_out(client, lines, quiet_time))
+    send_replies(edit connection, edit lines, carry_out(client, lines, quiet_time))
   }
 }
 
@@ -81,13 +85,13 @@ fn read_batch(edit connection: listener.Connection, take first: List<u8>) -> Lis
   lines
 }
 
-// Makes one change of a batch, and returns its replies. An agent's batch comes with its call.
+// Makes one change of a batch, or of its first lines. An agent's batch comes with its call.
 fn carry_out(
   client: Client,
   lines: [List<u8>],
   quiet_time: Duration,
   call: CallId? = none,
-) -> Text {
+) -> Replies {
   may_grow = lines.any(line => protocol.may_grow_network(line))
   loop {
     network_room = room.for_network()
@@ -98,11 +102,28 @@ fn carry_out(
 
       if may_grow and network_room.is_stale(center.network_size()) { return none }
       max_size = network_room.max_size()
-      some(commands.respond_to_all(edit center, edit tx, client, lines, max_size, quiet_time))
+      some(commands.respond_to_batch(edit center, edit tx, client, lines, max_size, quiet_time))
     })
 
     return replies else continue
   }
+}
+
+// Sends the replies once their work is done, and removes the lines that they answer.
+fn send_replies(
+  edit connection: listener.Connection,
+  edit lines: List<List<u8>>,
+  replies: Replies,
+) {
+  if replies.chore is some(chore) {
+    connection.flush()  // Earlier replies may have been held back.
+    is_done = changes.progress.wait_until(forever, () => chore.is_done(database.state()))
+    if not is_done { fail listener.EndReason.aborted }
+  }
+
+  connection.send(replies.text)
+  lines.remove_range(0, replies.count)
+  if not lines.is_empty() { connection.flush() }
 }
 
 fn serve_agent(edit connection: listener.Connection, client: Client, quiet_time: Duration) {
@@ -118,14 +139,18 @@ fn serve_agent(edit connection: listener.Connection, client: Client, quiet_time:
   news = changes.news_for(call.tower)
   news.wake_all()  // An earlier call has to learn that it was replaced.
   connection.send("OK tower {call.tower}\n")
+  var lines = List<List<u8>>()
   loop {
     send_deliveries(edit connection, call, edit last_sent)
-    connection.mark_idle()
-    line =
-      connection.read_line_or(max_line_size, news, () => has_news(call, last_sent)) else continue
-    lines = read_batch(edit connection, line)
+    if lines.is_empty() {
+      connection.mark_idle()
+      line =
+        connection.read_line_or(max_line_size, news, () => has_news(call, last_sent)) else continue
+      lines = read_batch(edit connection, line)
+    }
+
     changes.make_room()
-    connection.send(carry_out(client, lines, quiet_time, call.id))
+    send_replies(edit connection, edit lines, carry_out(client, lines, quiet_time, call.id))
   }
 }
 

@@ -1,4 +1,5 @@
-// Background work: times deliveries out, retries them, forgets turns and finishes a large dispatch.
+// Background work: times deliveries out, retries them, forgets turns, expires alerts, and finishes
+// a large dispatch or alert.
 import tasks
 import ./center { database, Timing }
 import ./changes
@@ -42,5 +43,22 @@ fn catch_up(timing: Timing) {
     })
 
     if not has_more { return }
+  }
+}
+
+// This has a task of its own, so that a large alert doesn't hold up the stopwatch.
+pub fn work_on_alerts(quiet_time: Duration) {
+  while not tasks.is_canceled() {
+    // It looks every second regardless, since a task may be stopped between its change and its
+    // wake.
+    if not changes.progress.wait_until(1s, () => database.state().has_alert_work()) { continue }
+
+    tasks.isolated(() => changes.apply((center, tx) => {
+      tx.allow_when_full()
+      center.work_on_alerts(tx.now, tx.now - quiet_time)
+    })) catch e {
+      Log.line("can't make or drop an alert's copies: {e}")
+      _ = tasks.sleep(pause_after_failure)
+    }
   }
 }
