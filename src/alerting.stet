@@ -2,12 +2,21 @@
 // one batch of that work, and leaves the rest to `work_on_alerts`.
 part of center
 
-pub fn Center.raise_alert(edit self, alert: NewAlert, now: Moment) -> MessageId {
+// `room` is the bytes that its copies may take.
+pub fn Center.raise_alert(
+  edit self,
+  alert: NewAlert,
+  room: Int,
+  now: Moment,
+  quiet_since: Moment,
+) -> MessageId {
   if alert.area != root and not @network.nodes.has(alert.area) { fail Rejection.missing }
   if @alerts.live.size() >= max_live_alerts { fail Rejection.full }
 
+  plan = @plan_rounds(alert.area, [@backlog.accepted + 1], room)
   id = @backlog.take_id()
   @alerts.add(id, alert, now)
+  @start_rounds(plan, quiet_since)
   id
 }
 
@@ -42,15 +51,10 @@ pub fn Center.warn_phones(edit self, tower: Name, phones: [Phone], quiet_since: 
   for phone in phones { @warn(phone, ids, quiet_since) }
 }
 
-// Starts to give the phones in an area their copies of alerts that have just come to cover it.
-pub fn Center.warn_area(edit self, area: Str, ids: [MessageId], quiet_since: Moment) {
-  if ids.is_empty() { return }
+pub fn Center.start_rounds(edit self, plan: Map<Text, Round>, quiet_since: Moment) {
+  for tower, round in plan { @rounds.start(tower, round) }
 
-  // Only a tower whose agent is connected can have phones.
-  towers = @coverage.agents.all().keys().filter(tower => @is_in(tower, area))
-  for tower in towers { @rounds.start(tower, ids) }
-
-  @continue_rounds(towers, quiet_since)
+  @continue_rounds(plan.keys(), quiet_since)
 }
 
 pub fn Center.is_warning(self, area: Str) -> Bool {
@@ -88,10 +92,12 @@ fn Center.continue_round(edit self, tower: Str, limit: Int, quiet_since: Moment)
   ids = @alerts_at(tower).filter(id => round.alerts.has(id))
   count = if ids.is_empty() { 0 } else { limit.ceil_div(ids.size) }
   phones = @coverage.phones_at(tower, count, round.last_phone)
+  (copies, offers) = (@backlog.copies.size(), @lineup.count_at(tower))
   for phone in phones { @warn(phone, ids, quiet_since) }
 
   if phones.size == count and phones.last() is some(last) {
-    @rounds.advance(tower, last)
+    used = memory_for(tower, @backlog.copies.size() - copies, @lineup.count_at(tower) - offers)
+    @rounds.advance(tower, last, used)
   } else {
     @rounds.finish(tower)
   }

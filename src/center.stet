@@ -1,5 +1,5 @@
 // The message center's whole state, and the events that change it.
-part alerting, dispatch, promises, proofs/tournament, rules, validity
+part alerting, dispatch, footprint, promises, proofs/tournament, rules, validity
 
 import server/saved_state
 import server/store
@@ -9,8 +9,8 @@ import ./coverage { CallId, Coverage }
 import ./deliveries { Deliveries, Delivery, DeliveryId }
 import ./lineup { Candidate, Lineup, Offer }
 import ./network { Network, Node, hop_at, root, route_has_no_repeats, route_is_unique }
-import ./rounds { Rounds }
-import ./terms { Capacity, Name, Phone, Rejection }
+import ./rounds { Round, Rounds }
+import ./terms { Capacity, Name, Phone, Rejection, max_body_size }
 
 // The most deliveries that one change starts or times out, phones that it forgets, or copies of an
 // alert that it makes or drops, since other changes wait for it.
@@ -29,7 +29,7 @@ pub type Center {
   pub readonly network: Network = Network(),
   pub readonly coverage: Coverage = Coverage(),
   pub readonly deliveries: Deliveries = Deliveries(),
-  rounds: Rounds = Rounds(),
+  pub readonly rounds: Rounds = Rounds(),
   lineup: Lineup = Lineup(),
 }
 

@@ -5,6 +5,7 @@ import ./backlog { MessageId }
 import ./center { Center, batch_size }
 import ./protocol { Command }
 import ./reports
+import ./room { Limits }
 import ./terms { Rejection }
 
 // Work on an alert's copies that can outlast its command's change, and that the reply waits for.
@@ -29,7 +30,7 @@ pub fn respond_to_batch(
   edit tx: Tx,
   client: Client,
   lines: [List<u8>],
-  max_network_size: Int,
+  limits: Limits,
   quiet_time: Duration,
 ) -> Replies {
   claim center.follows_event(old center)
@@ -40,7 +41,7 @@ pub fn respond_to_batch(
   max_copies = center.backlog.copies.size() + batch_size
   var replies = Replies {}
   for line in lines {
-    reply = respond(edit center, edit tx, client, line, max_network_size, quiet_time)
+    reply = respond(edit center, edit tx, client, line, limits, quiet_time)
     replies.text.add("{reply.text}\n")
     replies.count += 1
     replies.chore = reply.chore
@@ -55,7 +56,7 @@ fn respond(
   edit tx: Tx,
   client: Client,
   line: [u8],
-  max_network_size: Int,
+  limits: Limits,
   quiet_time: Duration,
 ) -> Reply {
   claim center.follows_event(old center)
@@ -63,7 +64,7 @@ fn respond(
   command = protocol.parse(line) catch reason { return Reply { text: "ERR {reason.name}" } }
   chore = chore_of(center, command)
   ends_change = chore is not none
-  text = run(edit center, edit tx, client, command, max_network_size, quiet_time) catch reason {
+  text = run(edit center, edit tx, client, command, limits, quiet_time) catch reason {
     return Reply { text: "ERR {reason.name}", ends_change }
   }
 
@@ -85,7 +86,7 @@ fn run(
   edit tx: Tx,
   client: Client,
   command: Command,
-  max_network_size: Int,
+  limits: Limits,
   quiet_time: Duration,
 ) -> Text {
   claim center.follows_event(old center)
@@ -132,24 +133,21 @@ fn run(
 
   if not command.is_open_to(client.role) { fail Rejection.denied }
   growth = network_growth(center, command)
-  if growth > 0 and center.network_size() + growth > max_network_size { fail Rejection.full }
+  if growth > 0 and center.network_size() + growth > limits.network_size { fail Rejection.full }
 
+  copy_room = max(limits.copy_meter - center.copy_meter(), 0)
   quiet_since = tx.now - quiet_time
   match command {
     :submit(phone, message) => {
       center.forget_turns_of(phone, quiet_since)  // The timer may not have got to it yet.
       return "OK {center.submit(phone, message)}"
     }
-    :alert(alert) => {
-      id = center.raise_alert(alert, tx.now)
-      center.warn_area(alert.area, [id], quiet_since)
-      return "OK {id}"
-    }
+    :alert(alert) => return "OK {center.raise_alert(alert, copy_room, tx.now, quiet_since)}"
     :cancel(id) => center.cancel_alert(id, tx.now)
     :place(name, node) => {
-      ids = center.alerts_gained(name, node)
+      plan = center.plan_rounds(name, center.alerts_gained(name, node), copy_room)
       center.place(name, node)
-      center.warn_area(name, ids, quiet_since)
+      center.start_rounds(plan, quiet_since)
     }
     :set_capacity(name, capacity) => center.set_capacity(name, capacity)
     :show_phone(phone) => return "OK {reports.on_phone(center, phone)}"
@@ -157,6 +155,7 @@ fn run(
     :show_alert(id) => return "OK {reports.on_alert(center, id)}"
     :show_totals => return "OK {reports.totals(center)}"
     :reach(phones) => {
+      center.check_room_to_warn(client.name, phones, copy_room)
       center.reach(client.name, phones)
       center.warn_phones(client.name, phones, quiet_since)
     }

@@ -13,13 +13,13 @@ type Bench {
   center: Center = Center(),
   now: Moment = Moment.epoch(),
   stopwatch: Stopwatch = Stopwatch(30s),
-  max_network_size: Int = Int.max_value(),
+  limits: Limits = Limits {},
 }
 
 fn Bench.send(edit self, client: Client, line: Str) -> Text {
   var tx = saved_state.fake_tx("", @now)
   @center.expire_alerts(@now)
-  reply = respond(edit @center, edit tx, client, line, @max_network_size, quiet_time)
+  reply = respond(edit @center, edit tx, client, line, @limits, quiet_time)
   _ = @center.dispatch(@now)
   reply.text
 }
@@ -112,11 +112,11 @@ test "a phone is at the tower that reported it last, and only that tower can los
 
 test "with no room, nothing joins the network, but what's there can still move" {
   var bench = leyte(5, [])
-  bench.max_network_size = 4
+  bench.limits.network_size = 4
   expect bench.agent("palo", "REACH {ana} {ben}") == "ERR full"
   expect bench.agent("palo", "REACH {ana}") == "OK"
 
-  bench.max_network_size = each(4, 0)
+  bench.limits.network_size = each(4, 0)
   expect bench.operator("LINK samar - 5") == "ERR full"
   expect bench.operator("TOWER guiuan leyte 5") == "ERR full"
   expect bench.agent("tanauan", "REACH {ana} {ben}") == "ERR full"
@@ -525,6 +525,42 @@ test "a round stops if its alert ends or its tower leaves, and misses nobody if 
   for (id, held) in [(1, 2_502), (2, 0), (3, 2_501)] {
     expect bench.operator("STATUS {id}").contains(" held={held} ")
   }
+}
+
+test "with no room for copies, a command that would make one has no effect, and others work" {
+  var bench = leyte(0, ["TOWER tanauan - 0", "ALERT leyte 60 x surge"])
+  _ = bench.agent("palo", "REACH {ana}")
+  _ = bench.agent("tanauan", "REACH {ben}")
+  bench.limits.copy_meter = each(0, bench.center.copy_meter())
+  expect bench.operator("ALERT - 60 x flood") == "ERR full"
+  expect bench.operator("TOWER tanauan leyte 5") == "ERR full"
+  expect bench.operator("TOWER tanauan palo 5") == "ERR kind"
+  expect bench.operator("TOWER tanauan samar 5") == "ERR missing"
+  expect bench.agent("palo", "REACH {ana} {ben} {cora}") == "ERR full"
+  expect bench.operator("NODE tanauan") == "OK parent=- capacity=0 load=0 allowance=2 phones=1"
+  expect bench.operator("PHONE {cora}") == "OK held=0 tower=-"
+
+  for line in ["TOWER palo - 0", "TOWER palo leyte 0", "LINK samar leyte 1"] {
+    expect bench.operator(line) == "OK"
+  }
+
+  expect bench.agent("tanauan", "REACH {ana} {cora}") == "OK"
+  expect bench.agent("palo", "REACH {ana}") == "OK"
+  expect bench.operator("ALERT samar 60 x flood") == "OK 2"
+  expect bench.operator("TOTALS") == "OK held=1 delivered=0 abandoned=0"
+}
+
+test "the room for copies that have yet to be made isn't given out again" {
+  var bench = crowded_leyte()
+  _ = bench.operator("ALERT leyte 60 x surge")
+  reserved = bench.center.rounds.reserved_memory()
+  expect reserved > 1_500 * 80
+
+  bench.limits.copy_meter = bench.center.copy_meter()
+  expect bench.agent("tanauan", "REACH {ben}") == "ERR full"
+  bench.finish_alert_work()
+  expect bench.center.rounds.reserved_memory() == 0
+  expect bench.operator("TOTALS") == "OK held=2501 delivered=0 abandoned=0"
 }
 
 // ## Random storms, compared with a plain model

@@ -80,6 +80,15 @@ pub fn Coverage.phones_at(self, tower: Str, limit: Int, after: Phone? = none) ->
   @contacts.all_with_key(it => it.tower, tower).after(after).limit(limit).keys()
 }
 
+pub fn Coverage.count_where(self, tower: Str, is_counted: fn(Phone) -> Bool) -> Int {
+  var count = 0
+  for row in @contacts.all_with_key(it => it.tower, tower) {
+    if is_counted(row.key()) { count += 1 }
+  }
+
+  count
+}
+
 pub fn Coverage.total_phones(self) -> Int { @contacts.size() }
 
 // Returns the phones that weren't at this tower already.

@@ -37,12 +37,14 @@ pub fn Command.is_open_to(self, role: Role) -> Bool {
 pub fn submitted_kind(line: [u8]) -> Kind? {
   if line.starts_with("TEXT ") {
     :text
-  } else if line.starts_with("NOTICE ") or line.starts_with("ALERT ") {
+  } else if line.starts_with("NOTICE ") or is_alert(line) {
     :notice
   } else {
     none
   }
 }
+
+pub fn is_alert(line: [u8]) -> Bool { line.starts_with("ALERT ") }
 
 // Whether a line may add a link, a tower or a reachable phone, going by its first word alone.
 pub fn may_grow_network(line: [u8]) -> Bool {

@@ -4,7 +4,7 @@ import runtime
 import system
 import server/config
 import ./backlog { Kind }
-import ./center { database }
+import ./center { Center, database }
 
 // Each is a percentage of the memory limit. The store begins to refuse changes at 75.
 const quiet_ceiling = 45  // This is below the rest, since quiet phones' turns give way to anything.
@@ -19,37 +19,66 @@ const notice_reserve = 5
 // The most that a link, a tower or a reachable phone is taken to need while it's being added.
 const bytes_per_entry = 2_000
 
+const bytes_per_quiet_phone = 35  // The least that forgetting one is taken to free.
+
 pub fn has_room_for_message(kind: Kind) -> Bool {
   limit = runtime.read(:memory_limit) else return config.has_memory_for_growth()
-  has_reserve = database.state().backlog.notice_memory() < limit * notice_reserve / 100
-  ceiling = match kind {
+  is_below(limit, match kind {
     :text => text_ceiling
-    :notice => if has_reserve { library_ceiling } else { notice_ceiling }
-  }
-
-  config.has_memory_for_growth(limit * (library_ceiling - ceiling) / 100)
+    :notice => if reserve_left(limit) > 0 { library_ceiling } else { notice_ceiling }
+  })
 }
 
 // Whether the turns of phones with nothing held should be forgotten before their time.
 pub fn is_short() -> Bool {
   limit = runtime.read(:memory_limit) else return not config.has_memory_for_growth()
-  not config.has_memory_for_growth(limit * (library_ceiling - quiet_ceiling) / 100)
+  not is_below(limit, quiet_ceiling)
 }
 
-// When the network had `size` links, towers and reachable phones, there was room for `spare` more.
-pub type NetworkRoom { size: Int, spare: Int }
-
-pub fn for_network() -> NetworkRoom {
-  spare = match (runtime.read(:memory_limit), runtime.read(:memory_long_lived)) {
-    (some(limit), some(used)) => max(limit * network_ceiling / 100 - used, 0) / bytes_per_entry
-    else => system.no_limit
-  }
-
-  NetworkRoom { size: database.state().network_size(), spare }
+// The memory for copies that have yet to be made counts as used.
+fn is_below(limit: Int, ceiling: Int) -> Bool {
+  reserved = database.state().rounds.reserved_memory()
+  config.has_memory_for_growth(limit * (library_ceiling - ceiling) / 100 + reserved)
 }
 
-pub fn NetworkRoom.max_size(self) -> Int { @size + @spare }
+fn reserve_left(limit: Int) -> Int {
+  center = database.state()
+  limit * notice_reserve / 100 - center.backlog.notice_memory() - center.alert_memory()
+}
+
+// How far a change may take the center's `network_size` and `copy_meter`.
+pub data Limits { network_size: Int = system.no_limit, copy_meter: Int = system.no_limit }
+
+// When one of those stood at `size`, there was room for `spare` more.
+type Gauge { size: Int, spare: Int = system.no_limit }
 
 // Changes that wait their turn together were all told of the same room. Once others have taken half
-// of it, it's measured again, since an entry ends up far smaller than `bytes_per_entry`.
-pub fn NetworkRoom.is_stale(self, size_now: Int) -> Bool { 0 < @spare < 2 * (size_now - @size) }
+// of it, it's measured again, since what they add ends up far smaller than it's taken to be.
+fn Gauge.is_stale(self, size_now: Int) -> Bool { 0 < @spare < 2 * (size_now - @size) }
+
+pub type Room { network: Gauge, copies: Gauge }
+
+pub fn measure() -> Room {
+  center = database.state()
+  var network = Gauge { size: center.network_size() }, copies = Gauge { size: center.copy_meter() }
+  if runtime.read(:memory_limit) is some(limit) and runtime.read(:memory_long_lived) is some(held) {
+    used = held + center.rounds.reserved_memory()
+    network.spare = max(limit * network_ceiling / 100 - used, 0) / bytes_per_entry
+
+    // Quiet phones are forgotten to make way for a large alert.
+    usual =
+      limit * notice_ceiling / 100 - used + center.backlog.quiet.size() * bytes_per_quiet_phone
+    reserve = min(limit * library_ceiling / 100 - used, reserve_left(limit))
+    copies.spare = max(usual, reserve)
+  }
+
+  Room { network, copies }
+}
+
+pub fn Room.limits(self) -> Limits {
+  Limits { network_size: @network.size + @network.spare, copy_meter: @copies.size + @copies.spare }
+}
+
+pub fn Room.is_stale(self, center: Center) -> Bool {
+  @network.is_stale(center.network_size()) or @copies.is_stale(center.copy_meter())
+}

@@ -92,17 +92,17 @@ fn carry_out(
   quiet_time: Duration,
   call: CallId? = none,
 ) -> Replies {
-  may_grow = lines.any(line => protocol.may_grow_network(line))
+  may_grow = lines.any(line => protocol.may_grow_network(line) or protocol.is_alert(line))
   loop {
-    network_room = room.for_network()
+    measured = room.measure()
     replies = changes.apply((center, tx) => {
       if call is some(id) and not center.coverage.is_on_call(client.name, id) {
         fail Rejection.replaced
       }
 
-      if may_grow and network_room.is_stale(center.network_size()) { return none }
-      max_size = network_room.max_size()
-      some(commands.respond_to_batch(edit center, edit tx, client, lines, max_size, quiet_time))
+      if may_grow and measured.is_stale(center) { return none }
+      limits = measured.limits()
+      some(commands.respond_to_batch(edit center, edit tx, client, lines, limits, quiet_time))
     })
 
     return replies else continue

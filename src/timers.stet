@@ -53,10 +53,13 @@ pub fn work_on_alerts(quiet_time: Duration) {
     // wake.
     if not changes.progress.wait_until(1s, () => database.state().has_alert_work()) { continue }
 
-    tasks.isolated(() => changes.apply((center, tx) => {
-      tx.allow_when_full()
-      center.work_on_alerts(tx.now, tx.now - quiet_time)
-    })) catch e {
+    tasks.isolated(() => {
+      if database.state().rounds.reserved_memory() > 0 { changes.make_room() }
+      changes.apply((center, tx) => {
+        tx.allow_when_full()
+        center.work_on_alerts(tx.now, tx.now - quiet_time)
+      })
+    }) catch e {
       Log.line("can't make or drop an alert's copies: {e}")
       _ = tasks.sleep(pause_after_failure)
     }

@@ -28,6 +28,18 @@ pub fn Client.ask(edit self, commands: [Text]) -> List<Text> {
   deliveries
 }
 
+pub fn Client.reply_to(edit self, line: Str) -> Text {
+  @connection.send("{line}\n")
+  @connection.read_line(4_096).utf8_lossy()
+}
+
+pub fn Client.check(edit self, line: Str, expected: Str) {
+  reply = @reply_to(line)
+  if reply != expected {
+    panic("{line.first_bytes(20)} got {reply}, and not {expected}")
+  }
+}
+
 pub fn start_server(port: net.Port, settings: [exec.EnvVar] = []) -> exec.Child {
   program = Env.get("PROGRAM") else panic("PROGRAM isn't set")
   command = exec.any_program(program, [
