@@ -72,7 +72,8 @@ pub fn Center.alerts_gained(self, name: Name, node: Node) -> List<MessageId> {
 
 fn Center.is_in(self, tower: Str, area: Str) -> Bool { is_in_area(@network.route_to(tower), area) }
 
-fn Center.alerts_at(self, name: Str) -> List<MessageId> {
+// Returns the live alerts whose areas have this node.
+pub fn Center.alerts_at(self, name: Str) -> List<MessageId> {
   if @alerts.live.size() == 0 { [] } else { @alerts.over(@network.route_to(name)) }
 }
 

@@ -38,14 +38,15 @@ pub fn respond_to_batch(
   // The store's last reserve is for notices and for draining, and not for more texts.
   if lines.all(line => protocol.submitted_kind(line) != :text) { tx.allow_when_full() }
 
-  max_copies = center.backlog.copies.size() + batch_size
-  var replies = Replies {}
+  alert_count = if client.role is :tower { center.alerts_at(client.name).size } else { 0 }
+  var replies = Replies {}, phones = 0
   for line in lines {
     reply = respond(edit center, edit tx, client, line, limits, quiet_time)
     replies.text.add("{reply.text}\n")
     replies.count += 1
     replies.chore = reply.chore
-    if reply.ends_change or center.backlog.copies.size() >= max_copies { break }
+    phones += protocol.most_reached(line)
+    if reply.ends_change or phones * alert_count >= batch_size { break }
   }
 
   replies

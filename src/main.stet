@@ -1,5 +1,6 @@
 import cli
 import net
+import semaphore
 import system
 import tasks
 import server/listener
@@ -51,7 +52,8 @@ fn main() {
   options = cli.read<Options>("drain")
   roster = access.read_roster(options.tokens.path())
   address = options.listen
-  with saved_state.Store = database.open_in(options.data.path()) {
+  with saved_state.Store = database.open_in(options.data.path()),
+      talk.LargeReports = semaphore.Semaphore.new(1) {
     database.upkeep().run(() => {
       has_listened = listener.serve(
         address.host,

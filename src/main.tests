@@ -721,3 +721,56 @@ test "when alerts, reports and a move come at once, each phone gets one copy of 
     }
   })
 }
+
+test "towers that report crowds at once under an alert each get all their replies and copies" {
+  set_time_limit(120s)
+  with_area(() => {
+    expect send("ops", "CAPACITY leyte 0") == "OK"
+    expect send("ops", the_alert) == "OK 1"
+    replies = simulate(only: [], () => tasks.map_index(2, i => report_crowd(["ta", "tb"][i], i)))
+    expect replies.all(text => text.lines() == ["OK"; 5])
+    expect send("ops", "STATUS 1") == "OK state=live held=2500 delivered=0 abandoned=0 dropped=0"
+  })
+}
+
+// This runs many times, with a crash, a power loss or a bad disk at each write in turn.
+test "whatever fails, an alert's counts add up, and no copy comes twice or after a cancel" {
+  set_time_limit(120s)
+  with_area(() => {
+    expect send("ta", "REACH {ana} {ben}") == "OK"
+    expect send("ops", the_alert) == "OK 1"
+    expect receive("ta") == "DELIVER 1 1 notice {ana} NDRRMC Lumikas na"
+    (acknowledged, cancelled) = simulate(() => (send("ta", "ACK 1"), send("ops", "CANCEL 1")))
+
+    // Any delivery at ta times out and rests.
+    close("ta")
+    wait(36s)
+    move_clock(1m)
+    wait(6s)
+
+    sign_in("again", "tb")
+    var phones = List<Text>(), reply = send("again", "REACH {ana} {ben}")
+    while reply.words().list() is ["OK", "DELIVER", id, _, _, phone, ..] {
+      expect not phones.has(phone)
+      phones.push(phone)
+      reply = send("again", "ACK {id}")
+    }
+
+    if acknowledged.starts_with("OK") { expect not phones.has(ana) }
+    sign_in("later", "ops")
+    status = send("later", "STATUS 1")
+    if cancelled == "OK" or status.contains("cancelled") {
+      expect phones == []
+      delivered = if acknowledged.starts_with("OK") or status.contains("delivered=1") {
+        1
+      } else {
+        0
+      }
+
+      expect status
+        == "OK state=cancelled held=0 delivered={delivered} abandoned=0 dropped={2 - delivered}"
+    } else {
+      expect status == "OK state=live held=0 delivered=2 abandoned=0 dropped=0"
+    }
+  })
+}

@@ -46,6 +46,11 @@ pub fn submitted_kind(line: [u8]) -> Kind? {
 
 pub fn is_alert(line: [u8]) -> Bool { line.starts_with("ALERT ") }
 
+// The most phones that a line could report as reachable, going by its first word and its spaces.
+pub fn most_reached(line: [u8]) -> Int {
+  if line.starts_with("REACH ") { line.count(byte => byte.is_space()) } else { 0 }
+}
+
 // Whether a line may add a link, a tower or a reachable phone, going by its first word alone.
 pub fn may_grow_network(line: [u8]) -> Bool {
   ["LINK ", "TOWER ", "REACH "].any(verb => line.starts_with(verb))

@@ -1,10 +1,12 @@
 // Handles one connection. Nothing is sent to a client until the change behind it is on disk.
 import error
 import net
+import semaphore
+import tasks
 import server/listener
 import ./access { Client, Roster }
 import ./calls { Call }
-import ./center { database }
+import ./center { batch_size, database }
 import ./changes
 import ./commands { Replies }
 import ./coverage { CallId }
@@ -150,7 +152,30 @@ fn serve_agent(edit connection: listener.Connection, client: Client, quiet_time:
     }
 
     changes.make_room()
-    send_replies(edit connection, edit lines, carry_out(client, lines, quiet_time, call.id))
+    send_replies(edit connection, edit lines, carry_out_for_agent(client, lines, quiet_time, call))
+  }
+}
+
+pub shared port LargeReports = semaphore.Semaphore
+
+// Reports that may make many copies go one at a time. Otherwise, when many towers came back at
+// once, every other client would wait for all of them.
+fn carry_out_for_agent(
+  client: Client,
+  lines: [List<u8>],
+  quiet_time: Duration,
+  call: Call,
+) -> Replies {
+  phones = lines.sum(line => protocol.most_reached(line))
+  if phones == 0 or phones * database.state().alerts_at(call.tower).size < batch_size {
+    return carry_out(client, lines, quiet_time, call.id)
+  }
+
+  semaphore.with_permit(
+    LargeReports,
+    () => carry_out(client, lines, quiet_time, call.id),
+  ) catch tasks.CancelReason(_) {
+    fail listener.EndReason.aborted
   }
 }
 
