@@ -10,6 +10,11 @@ pub fn Center.raise_alert(
   now: Moment,
   quiet_since: Moment,
 ) -> MessageId {
+  claim @follows_event(old self)
+  claim @backlog.keeps_all_of(old @backlog)
+  claim @has_only_warned(old self, quiet_since)
+  claim if fails { identical(self, old self) }
+
   if alert.area != root and not @network.nodes.has(alert.area) { fail Rejection.missing }
   if @alerts.live.size() >= max_live_alerts { fail Rejection.full }
 
@@ -21,6 +26,10 @@ pub fn Center.raise_alert(
 }
 
 pub fn Center.cancel_alert(edit self, id: MessageId, now: Moment) {
+  claim @follows_event(old self)
+  claim @backlog.keeps_all_of(old @backlog)
+  claim if succeeds { @alerts.live.row(id) is none }
+
   if not @alerts.tallies.has(id) { fail Rejection.missing }
   @alerts.end(id, :cancelled)
   _ = @clear_alert(id, batch_size, now)
@@ -28,6 +37,9 @@ pub fn Center.cancel_alert(edit self, id: MessageId, now: Moment) {
 
 // Every change begins with this, so no event takes an alert to be live after its time.
 pub fn Center.expire_alerts(edit self, now: Moment) {
+  claim @follows_event(old self)
+  claim @backlog.keeps_all_of(old @backlog)
+
   if not @alerts.are_out_of_date(now) { return }
 
   @alerts.expire(now)
@@ -39,19 +51,72 @@ pub fn Center.has_alert_work(self) -> Bool {
 }
 
 pub fn Center.work_on_alerts(edit self, now: Moment, quiet_since: Moment) {
+  claim @follows_event(old self)
+  claim @backlog.keeps_all_of(old @backlog)
+
   @continue_rounds(@rounds.by_tower.all().limit(batch_size).keys(), quiet_since)
   @clear_alerts(now)
 }
 
+// The batches may not have got to the message that's next in line. If its alert has ended, this
+// drops it, and if a copy belongs ahead of it, this makes that. Returns whether it did either.
+fn Center.catch_up_with(edit self, message: MessageKey, route: [Text], now: Moment) -> Bool {
+  proved require @leads_to(message.0, route)
+  claim if not result {
+    identical(self, old self) and not @has_outlived_alert(message)
+  }
+
+  spec was_ready = (old self).is_valid() and (old self).is_ready(message)
+  claim if was_ready { @is_valid() }
+  claim every key: MessageKey {
+    if was_ready and (old self).is_fair(key) { @is_fair(key) }
+  }
+
+  claim if was_ready and result { not (old self).has_caught_up() }
+  claim if was_ready and not result and @kind_held(message) == :text {
+    @has_heard_all(message.0, route)
+  }
+
+  if @is_withdrawn(message) {
+    @drop_copy(message, now)
+    return true
+  }
+
+  (phone, _, _) = message
+  owed = @alerts.over(route).first_where(id => {
+    copy_key(phone, id) < message and not @alerts.has_warned(id, phone)
+  }) else return false
+
+  proof one_route_decides(self, hop_at(route, 0), route)
+  @give_copy(phone, owed)
+  true
+}
+
 // ## Giving out copies
+
+// No turns were forgotten before their time, and no phone became quiet.
+pub spec fn Center.has_only_warned(self, earlier: Center, quiet_since: Moment) -> Bool {
+  @backlog.keeps_turns_of(earlier.backlog, quiet_since) and every phone: Phone {
+    @backlog.quiet.row(phone) is none
+      or @backlog.quiet.row(phone) == earlier.backlog.quiet.row(phone)
+  }
+}
 
 // Gives each phone that a tower has just reported the copies that it's owed.
 pub fn Center.warn_phones(edit self, tower: Name, phones: [Phone], quiet_since: Moment) {
-  ids = @alerts_at(tower)
-  for phone in phones { @warn(phone, ids, quiet_since) }
+  proved require every phone in phones { @coverage.tower_of(phone) == tower }
+  claim @follows_event(old self)
+  claim @backlog.keeps_all_of(old @backlog)
+  claim @has_only_warned(old self, quiet_since)
+
+  @warn_all(tower, phones, @alerts_at(tower), quiet_since)
 }
 
 pub fn Center.start_rounds(edit self, plan: Map<Text, Round>, quiet_since: Moment) {
+  claim @follows_event(old self)
+  claim @backlog.keeps_all_of(old @backlog)
+  claim @has_only_warned(old self, quiet_since)
+
   for tower, round in plan { @rounds.start(tower, round) }
 
   @continue_rounds(plan.keys(), quiet_since)
@@ -74,12 +139,24 @@ fn Center.is_in(self, tower: Str, area: Str) -> Bool { is_in_area(@network.route
 
 // Returns the live alerts whose areas have this node.
 pub fn Center.alerts_at(self, name: Str) -> List<MessageId> {
-  if @alerts.live.size() == 0 { [] } else { @alerts.over(@network.route_to(name)) }
+  claim every id in result { @is_under(name, id) }
+
+  if @alerts.live.size() == 0 { return [] }
+
+  route = @network.route_to(name)
+  proof one_route_decides(self, name, route)
+  @alerts.over(route)
 }
 
 fn Center.continue_rounds(edit self, towers: [Text], quiet_since: Moment) {
+  claim @follows_event(old self)
+  claim @has_only_warned(old self, quiet_since)
+
   var left = batch_size
   for tower in towers {
+    invariant @follows_event(old self)
+    invariant @has_only_warned(old self, quiet_since)
+
     if left <= 0 { break }
     left -= @continue_round(tower, left, quiet_since)
   }
@@ -87,6 +164,9 @@ fn Center.continue_rounds(edit self, towers: [Text], quiet_since: Moment) {
 
 // Considers about `limit` copies, and returns how many it did.
 fn Center.continue_round(edit self, tower: Str, limit: Int, quiet_since: Moment) -> Int {
+  claim @follows_event(old self)
+  claim @has_only_warned(old self, quiet_since)
+
   round = @rounds.by_tower.get(tower) else return 0
 
   // Since the round began, an alert may have ended, or the tower may have left its area.
@@ -94,8 +174,7 @@ fn Center.continue_round(edit self, tower: Str, limit: Int, quiet_since: Moment)
   count = if ids.is_empty() { 0 } else { limit.ceil_div(ids.size) }
   phones = @coverage.phones_at(tower, count, round.last_phone)
   (copies, offers) = (@backlog.copies.size(), @lineup.count_at(tower))
-  for phone in phones { @warn(phone, ids, quiet_since) }
-
+  @warn_all(tower, phones, ids, quiet_since)
   if phones.size == count and phones.last() is some(last) {
     used = memory_for(tower, @backlog.copies.size() - copies, @lineup.count_at(tower) - offers)
     @rounds.advance(tower, last, used)
@@ -106,27 +185,49 @@ fn Center.continue_round(edit self, tower: Str, limit: Int, quiet_since: Moment)
   phones.size * ids.size
 }
 
-fn Center.warn(edit self, phone: Phone, ids: [MessageId], quiet_since: Moment) {
-  for id in ids {
-    if @alerts.has_warned(id, phone) { continue }
+fn Center.warn_all(edit self, tower: Str, phones: [Phone], ids: [MessageId], quiet_since: Moment) {
+  proved require every phone in phones { @coverage.tower_of(phone) == tower }
+  proved require every id in ids { @is_under(tower, id) }
+  claim @follows_event(old self)
+  claim @has_only_warned(old self, quiet_since)
 
-    @forget_turns_of(phone, quiet_since)  // The timer may not have got to it yet.
-    @give_copy(phone, id)
+  for id in ids {
+    invariant @follows_event(old self)
+    invariant @has_only_warned(old self, quiet_since)
+
+    for phone in phones {
+      invariant @follows_event(old self)
+      invariant @has_only_warned(old self, quiet_since)
+
+      if not @alerts.has_warned(id, phone) { @warn(phone, id, quiet_since) }
+    }
   }
 }
 
-fn Center.give_copy(edit self, phone: Phone, id: MessageId) {
-  @alerts.record_copy(id, phone)
-  @backlog.add_copy(phone, id)
-  @refresh_phone(phone)
+fn Center.warn(edit self, phone: Phone, id: MessageId, quiet_since: Moment) {
+  proved require @is_owed(phone, id)
+  claim @follows_event(old self)
+  claim @has_only_warned(old self, quiet_since)
+
+  @forget_turns_of(phone, quiet_since)  // The timer may not have got to it yet.
+  @give_copy(phone, id)
 }
 
-// Returns an alert whose copy belongs ahead of this message, but whose round has yet to make it.
-fn Center.alert_owed_before(self, message: MessageKey, route: [Text]) -> MessageId? {
-  (phone, _, _) = message
-  @alerts.over(route).first_where(id => {
-    copy_key(phone, id) < message and not @alerts.has_warned(id, phone)
-  })
+fn Center.give_copy(edit self, phone: Phone, id: MessageId) {
+  proved require @is_owed(phone, id)
+  claim @follows_event(old self)
+  claim @backlog.holds(copy_key(phone, id)) and @alerts.recipients.row((id, phone)) is not none
+  claim @backlog.copies.differs_only_at((old @backlog).copies, copy_key(phone, id))
+  claim every other: Phone {
+    @backlog.quiet.row(other) == if other == phone { none } else { (old @backlog).quiet.row(other) }
+  }
+
+  @alerts.record_copy(id, phone)
+  @backlog.add_copy(phone, id)
+  proof stays_current(old self, self)
+  prove if (old self).is_valid() { @has_valid_records() }
+  prove every source: Text { source == phone or @agrees_on(old self, source) }
+  @refresh_phone(phone)
 }
 
 // ## Dropping copies
@@ -137,14 +238,26 @@ pub fn Center.is_withdrawn(self, message: MessageKey) -> Bool {
 }
 
 fn Center.clear_alerts(edit self, now: Moment) {
+  claim @follows_event(old self)
+
   var left = batch_size
-  while left > 0 and @alerts.next_to_clear() is some(id) { left -= @clear_alert(id, left, now) }
+  while left > 0 and @alerts.next_to_clear() is some(id) {
+    invariant @follows_event(old self)
+
+    left -= @clear_alert(id, left, now)
+  }
 }
 
 // Drops the copies of at most `limit` of an ended alert's phones, and returns how many it visited.
 fn Center.clear_alert(edit self, id: MessageId, limit: Int, now: Moment) -> Int {
+  claim @follows_event(old self)
+
   phones = @alerts.recipients_of(id, limit)
-  for phone in phones { @drop_if_withdrawn(copy_key(phone, id), now) }
+  for phone in phones {
+    invariant @follows_event(old self)
+
+    @drop_if_withdrawn(copy_key(phone, id), now)
+  }
 
   @alerts.forget_recipients(id, phones)
   phones.size
@@ -152,11 +265,35 @@ fn Center.clear_alert(edit self, id: MessageId, limit: Int, now: Moment) -> Int 
 
 // A copy that's in flight is left until its delivery ends.
 fn Center.drop_if_withdrawn(edit self, message: MessageKey, now: Moment) {
-  if not @is_withdrawn(message) or @deliveries.latest.get(message)?.stage == :in_flight { return }
+  claim @follows_event(old self)
+  claim every key: MessageKey {
+    @deliveries.flight_of(key) == (old @deliveries).flight_of(key)
+  }
+
+  if not @is_withdrawn(message) { return }
+  if @deliveries.latest.get(message) is some(delivery) {
+    if delivery.stage is :in_flight { return }
+    @end_rest(message)
+  }
+
+  @drop_copy(message, now)
+}
+
+fn Center.drop_copy(edit self, message: MessageKey, now: Moment) {
+  proved require @has_outlived_alert(message)
+  claim @follows_event(old self)
+  claim @backlog.copies.row(message) is none
+  claim @backlog.copies.differs_only_at((old @backlog).copies, message)
+  claim every key: MessageKey { @backlog.turns_for(key) == (old @backlog).turns_for(key) }
+  claim every other: Phone {
+    @backlog.quiet.row(other) == (old @backlog).quiet.row(other) or @backlog.quiet.row(other) == now
+  }
 
   (phone, _, id) = message
-  @deliveries.end_rest(message)
   @backlog.drop_copy(message, now)
   @alerts.record_outcome(id, :dropped)
+  proof stays_current(old self, self)
+  prove if (old self).is_valid() { @has_valid_records() }
+  prove every source: Text { source == phone or @agrees_on(old self, source) }
   @refresh_phone(phone)
 }

@@ -34,13 +34,37 @@ pub Alerts is store.Tables
 
 pub fn Alerts.new() -> Alerts { Alerts {} }
 
+pub spec fn Alerts.has_ended(self, id: MessageId) -> Bool {
+  @endings.row(id) is not none and @live.row(id) is none
+}
+
+// What each edit claims: an ending is final, and a live alert forgets nobody.
+pub spec fn Alerts.follows(self, earlier: Alerts) -> Bool {
+  every id: MessageId {
+    if earlier.has_ended(id) {
+      @has_ended(id) and @endings.row(id) == earlier.endings.row(id)
+    }
+  }
+    and every key: (MessageId, Phone) {
+      if earlier.recipients.row(key) is not none and @live.row(key.0) is not none {
+        @recipients.row(key) is not none
+      }
+    }
+}
+
 pub fn Alerts.add(edit self, id: MessageId, alert: NewAlert, now: Moment) {
+  require not @endings.has(id)
+  claim @follows(old self)
+
   @live.insert(id, LiveAlert { area: alert.area, seconds: alert.seconds, since: now })
   @tallies.insert(id, Tally {})
   @notices.insert(id, alert.notice)
 }
 
 pub fn Alerts.end(edit self, id: MessageId, ending: Ending) {
+  claim @follows(old self)
+  claim if (old @live).row(id) is not none { @has_ended(id) and @endings.row(id) == ending }
+
   if not @live.has(id) { return }
 
   @live.remove(id)
@@ -49,8 +73,14 @@ pub fn Alerts.end(edit self, id: MessageId, ending: Ending) {
 
 // ## Copies
 
-// Returns the live alerts whose areas have the node at the bottom of this route.
+// Whether the alert is live, and its area has the node at the bottom of this route.
+pub spec fn Alerts.covers(self, id: MessageId, route: [Text]) -> Bool {
+  @live.row(id) is some(alert) and (alert.area == "-" or route.has(alert.area))
+}
+
 pub fn Alerts.over(self, route: [Text]) -> List<MessageId> {
+  claim every id: MessageId { result.has(id) == @covers(id, route) }
+
   @live.all()
     .to_list()
     .filter_map(((id, alert)) => if is_in_area(route, alert.area) { some(id) } else { none })
@@ -61,12 +91,16 @@ pub fn is_in_area(route: [Text], area: Str) -> Bool { area == root or route.has(
 pub fn Alerts.has_warned(self, id: MessageId, phone: Phone) -> Bool { @recipients.has((id, phone)) }
 
 pub fn Alerts.record_copy(edit self, id: MessageId, phone: Phone) {
+  claim @follows(old self)
+
   @recipients.insert((id, phone), true)
   _ = @tallies.update(id, tally => { tally.held += 1 })
 }
 
 // This does nothing for a message that isn't an alert.
 pub fn Alerts.record_outcome(edit self, id: MessageId, outcome: Outcome) {
+  claim @follows(old self)
+
   _ = @tallies.update(id, tally => {
     tally.held -= 1
     match outcome {
@@ -97,6 +131,7 @@ pub fn Alerts.next_to_clear(self) -> MessageId? {
 
 pub fn Alerts.forget_recipients(edit self, id: MessageId, phones: [Phone]) {
   require not @live.has(id)
+  claim @follows(old self)
 
   for phone in phones { @recipients.remove((id, phone)) }
 
@@ -106,12 +141,19 @@ pub fn Alerts.forget_recipients(edit self, id: MessageId, phones: [Phone]) {
 
 // ## Time
 
+// Whether this is an alert that has ended, or is past its time.
+pub fn Alerts.is_over(self, id: MessageId, now: Moment) -> Bool {
+  @endings.has(id) or (@live.get(id) is some(alert) and alert.is_due(now))
+}
+
 pub fn Alerts.are_out_of_date(self, now: Moment) -> Bool {
   @live.all().values().any(alert => alert.is_due(now) or alert.since > now)
 }
 
 // An expiry is saved, so that setting the clock back can't revive the alert.
 pub fn Alerts.expire(edit self, now: Moment) {
+  claim @follows(old self)
+
   for (id, alert) in @live.all().to_list() {
     if alert.is_due(now) {
       @end(id, :expired)

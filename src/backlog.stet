@@ -80,6 +80,14 @@ pub spec fn Backlog.is_valid(self) -> Bool {
       key.1 == message.kind.priority and key.2 <= @accepted and @quiet.row(key.0) is none
     }
   }
+    and every key: MessageKey {
+      if @copies.row(key) is not none {
+        key.1 == Kind.notice.priority
+          and key.2 <= @accepted
+          and @quiet.row(key.0) is none
+          and @messages.row(key) is none
+      }
+    }
 }
 
 pub spec fn Backlog.holds(self, key: MessageKey) -> Bool {
@@ -94,7 +102,8 @@ pub spec fn Backlog.keeps_all_of(self, earlier: Backlog) -> Bool {
 
 // How many more failures it would take to abandon the message.
 pub spec fn Backlog.tries_left(self, key: MessageKey) -> Int {
-  if @messages.row(key) is some(message) { message.retries_left + 1 } else { 0 }
+  if @messages.row(key) is some(message) { return message.retries_left + 1 }
+  if @copies.row(key) is some(retries_left) { retries_left + 1 } else { 0 }
 }
 
 pub fn Backlog.take_id(edit self) -> MessageId {
@@ -110,6 +119,8 @@ pub fn Backlog.add(edit self, phone: Phone, take message: NewMessage) -> Message
 }
 
 pub fn Backlog.add_copy(edit self, phone: Phone, alert: MessageId) {
+  require alert <= @accepted, not @messages.has(copy_key(phone, alert))
+
   @quiet.remove(phone)
   @copies.insert(copy_key(phone, alert), max_retries)
 }
@@ -151,17 +162,17 @@ pub fn Backlog.record_delivery(edit self, key: MessageKey, now: Moment) {
 pub type Fate = kept | abandoned
 
 pub fn Backlog.record_failure(edit self, key: MessageKey, now: Moment) -> Fate {
-  retries_left = @copies.get(key) else @message(key).retries_left
+  own = @messages.get(key)
+  retries_left = own?.retries_left else @copies.get(key) else panic("only a held message can fail")
   if retries_left == 0 {
     @abandoned += 1
     @remove(key, now)
     return :abandoned
   }
 
-  if @copies.has(key) {
-    @copies.put(key, retries_left - 1)
-  } else {
-    @messages.put(key, Message { ..@message(key), retries_left: retries_left - 1 })
+  match own {
+    some(message) => @messages.put(key, Message { ..message, retries_left: retries_left - 1 })
+    none => @copies.put(key, retries_left - 1)
   }
 
   :kept
@@ -169,7 +180,8 @@ pub fn Backlog.record_failure(edit self, key: MessageKey, now: Moment) -> Fate {
 
 fn Backlog.remove(edit self, key: MessageKey, now: Moment) {
   (phone, _, _) = key
-  if @copies.has(key) { @copies.remove(key) } else { @messages.remove(key) }
+  @messages.remove(key)
+  @copies.remove(key)
   if @next_for(phone) is none { @quiet.put(phone, now) }
 }
 

@@ -23,6 +23,7 @@ pub data Timing {
 }
 
 // Only `answer` can remove a message or spend a retry. Every other event claims to keep them all.
+// A copy of an alert can also go by `drop_copy`, once that alert has ended.
 pub type Center {
   pub readonly backlog: Backlog = Backlog(),
   pub readonly alerts: Alerts = Alerts(),
@@ -217,14 +218,32 @@ pub fn Center.answer(
   // An answer that's awaited is taken. An acknowledgment removes its message, and a failure at a
   // phone that stayed spends a retry, or removes a message that has none.
   claim every key: MessageKey {
-    if (old @deliveries).awaits(key, tower, id) {
+    if (old @deliveries).awaits(key, tower, id) and not (old self).has_outlived_alert(key) {
       succeeds and @deliveries.flight_of(key) is none and match answer {
-        :delivered => @backlog.messages.row(key) is none
+        :delivered => not @backlog.holds(key)
         :failed if (old self).has_stayed(key) =>
           @backlog.tries_left(key) == (old @backlog).tries_left(key) - 1
         :failed | :unreachable => @backlog.messages.row(key) == (old @backlog).messages.row(key)
+          and @backlog.copies.row(key) == (old @backlog).copies.row(key)
       }
     }
+  }
+
+  // Once its alert has ended, a copy goes at any answer in time, and a late one is refused.
+  claim every key: MessageKey {
+    if (old @deliveries).awaits(key, tower, id) and (old self).has_outlived_alert(key) {
+      if (old @deliveries).flight_of(key) is none {
+        fails
+      } else {
+        succeeds and @deliveries.flight_of(key) is none and @backlog.copies.row(key) is none
+      }
+    }
+  }
+
+  // No other copy is touched.
+  claim every key: MessageKey {
+    (old @deliveries).awaits(key, tower, id)
+      or @backlog.copies.row(key) == (old @backlog).copies.row(key)
   }
 
   // It frees no other delivery's place on a link.
@@ -289,9 +308,10 @@ pub fn Center.answer(
       @backlog.record_delivery(message, tx.now)
       @alerts.record_outcome(message.2, :delivered)
     }
-    :failed if @is_withdrawn(message) => @deliveries.remove(message)
-    :failed if @coverage.tower_of(phone) == tower and not delivery.was_interrupted =>
-      @retry_or_abandon(edit tx, message)
+    :failed
+      if @coverage.tower_of(phone) == tower
+        and not delivery.was_interrupted
+        and not @is_withdrawn(message) => @retry_or_abandon(edit tx, message)
 
     // A failure doesn't count if the phone had left the tower, since that may be what caused it.
     :failed => @deliveries.remove(message)
@@ -314,7 +334,7 @@ pub fn Center.answer(
   // Only this phone and its route can have gone stale.
   prove if (old self).is_valid() { @is_valid_but_for(phone, delivery.route) }
   @refresh_route(phone, delivery.route)
-  @drop_if_withdrawn(message, tx.now)
+  if @is_withdrawn(message) { @drop_copy(message, tx.now) }
 }
 
 fn Center.retry_or_abandon(edit self, edit tx: saved_state.Tx, message: MessageKey) {
@@ -400,6 +420,11 @@ pub fn Center.tend(edit self, timing: Timing, now: Moment) {
     invariant @has_charged_timeouts(old self)
 
     @time_out(message, delivery, now)
+  }
+
+  for (message, _) in overdue {
+    invariant @has_charged_timeouts(old self)
+
     @drop_if_withdrawn(message, now)
   }
 

@@ -89,3 +89,15 @@ test "what doesn't fit in one batch is left for the timer" {
   expect not center.needs_tending(timing, Moment.epoch())
   expect center.deliveries.latest.size() == batch_size + 1
 }
+
+test "the rules refuse a copy whose alert is cancelled, or is past its time" {
+  age = each(59s, 60s)
+  var center = waiting_center()
+  notice = Message { kind: :notice, sender: "x", body: "surge" }
+  since = Moment.epoch() - age
+  id = center.raise_alert(NewAlert { area: root, seconds: 60, notice }, 1_000, since, since)
+  expect rule_broken_by(center, [copy_key(phone(0), id)]).contains("has ended") == (age == 60s)
+
+  center.alerts.end(id, :cancelled)
+  expect rule_broken_by(center, [copy_key(phone(0), id)]).contains("has ended")
+}

@@ -680,7 +680,7 @@ test "the center starts exactly the deliveries that a plain model does" {
 
     storm.expect_agreement()
 
-    // This is the one rule of the store's that isn't proved to pass.
+    // This rule of the store's isn't proved to pass.
     expect storm.bench.center.deliveries.loads_add_up(before)
   }
 

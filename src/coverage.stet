@@ -77,6 +77,8 @@ pub fn Coverage.tower_of(self, phone: Phone) -> Text? { @contacts.get(phone)?.to
 pub fn Coverage.phone_count(self, tower: Str) -> Int { @contacts.count_by(it => it.tower, tower) }
 
 pub fn Coverage.phones_at(self, tower: Str, limit: Int, after: Phone? = none) -> List<Phone> {
+  claim every phone in result { @tower_of(phone) == tower }
+
   @contacts.all_with_key(it => it.tower, tower).after(after).limit(limit).keys()
 }
 

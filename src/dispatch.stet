@@ -24,8 +24,21 @@ pub fn Center.dispatch(edit self, now: Moment) -> Set<Text> {
     }
   }
 
-  // Nothing that could be sent is left waiting, short of a whole batch.
-  claim if (old self).is_valid() and @deliveries.last_id < (old @deliveries).last_id + batch_size {
+  // No copy is sent once its alert has ended.
+  claim before Center.send(center, message, _, _) { not center.has_outlived_alert(message) }
+
+  // A text only goes into a live alert's area if its phone has had a copy, and no longer holds it.
+  claim before Center.send(center, message, route, _) {
+    if (old self).is_valid() and center.kind_held(message) == :text {
+      center.has_heard_all(message.0, route)
+    }
+  }
+
+  // Nothing that could be sent is left waiting, short of a whole batch. Copies that it has to make
+  // or drop count toward that.
+  claim if (old self).is_valid()
+      and (old self).has_caught_up()
+      and @deliveries.last_id < (old @deliveries).last_id + batch_size {
     every key: MessageKey { not @can_send(key) }
   }
 
@@ -33,19 +46,15 @@ pub fn Center.dispatch(edit self, now: Moment) -> Set<Text> {
   for sent in 0..batch_size {
     invariant if (old self).is_valid() { @is_valid() and @has_started_fairly(old self) }
     invariant if (old self).is_valid() { @overloads_nothing(old self) }
-    invariant @deliveries.last_id == (old @deliveries).last_id + sent
+    invariant if (old self).is_valid() and (old self).has_caught_up() {
+      @has_caught_up() and @deliveries.last_id == (old @deliveries).last_id + sent
+    }
 
     (message, route) = @choose() else break
+    if @catch_up_with(message, route, now) { continue }
 
-    // A large alert's copies are made and dropped in batches, which may not have got this far.
-    if @is_withdrawn(message) {
-      @drop_if_withdrawn(message, now)
-    } else if @alert_owed_before(message, route) is some(id) {
-      @give_copy(message.0, id)
-    } else {
-      @send(message, route, now)
-      towers.add(route[0])
-    }
+    @send(message, route, now)
+    towers.add(route[0])
   }
 
   towers
@@ -53,6 +62,7 @@ pub fn Center.dispatch(edit self, now: Moment) -> Set<Text> {
 
 // Returns the next message to send, and its route.
 fn Center.choose(self) -> (MessageKey, List<Text>)? {
+  claim if result is some((message, route)) { @leads_to(message.0, route) }
   claim if @is_valid() {
     match result {
       some((message, route)) =>

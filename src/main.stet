@@ -6,6 +6,7 @@ import tasks
 import server/listener
 import server/saved_state
 import ./access
+import ./alerts { Alerts }
 import ./backlog { Backlog }
 import ./calls
 import ./center { Center, database }
@@ -24,6 +25,11 @@ claim never uses Backlog.count_turn except [Center.answer, Center.tend]
 claim never uses Backlog.forget_turns except [Center.forget_turns_of]
 claim never uses Coverage.record_success except [Center.answer]
 claim never uses Coverage.record_timeout except [Center.tend]
+
+// Nor round those of `give_copy` and `drop_copy`.
+claim never uses Backlog.add_copy except [Center.give_copy]
+claim never uses Alerts.record_copy except [Center.give_copy]
+claim never uses Backlog.drop_copy except [Center.drop_copy]
 
 type Delay = Duration where it > 0s, "has to be more than zero"
 

@@ -76,6 +76,42 @@ pub spec fn Center.overloads_nothing(self, earlier: Center) -> Bool {
   }
 }
 
+pub spec fn Center.has_outlived_alert(self, key: MessageKey) -> Bool {
+  @backlog.copies.row(key) is not none and @alerts.live.row(key.2) is none
+}
+
+// Whether the phone is reachable in a live alert's area, and has never had a copy of it.
+pub spec fn Center.is_owed(self, phone: Phone, id: MessageId) -> Bool {
+  @alerts.recipients.row((id, phone)) is none
+    and @coverage.tower_of(phone) is some(tower)
+    and @is_under(tower, id)
+}
+
+pub spec fn Center.is_under(self, name: Str, id: MessageId) -> Bool {
+  @alerts.live.row(id) is not none and every route: List<Text> {
+    if @network.is_route(name, route) { @alerts.covers(id, route) }
+  }
+}
+
+// Whether the phone has had a copy of each alert that covers the route, and holds none of them.
+pub spec fn Center.has_heard_all(self, phone: Phone, route: [Text]) -> Bool {
+  every id: MessageId {
+    if @alerts.covers(id, route) {
+      @alerts.recipients.row((id, phone)) is not none and not @backlog.holds(copy_key(phone, id))
+    }
+  }
+}
+
+// Whether no copy is waiting to be made or dropped.
+pub spec fn Center.has_caught_up(self) -> Bool {
+  every key: MessageKey {
+    not @has_outlived_alert(key) or @deliveries.flight_of(key) is not none
+  }
+    and every phone: Phone {
+      every id: MessageId { not @is_owed(phone, id) }
+    }
+}
+
 // A copy of an alert is a notice.
 pub spec fn Center.kind_held(self, key: MessageKey) -> Kind? {
   if @backlog.copies.row(key) is not none {

@@ -27,9 +27,12 @@ pub Center is saved_state.Stored {
 
     tx.guard_rule("a phone is only sent a message through the tower that reaches it", is_reachable)
 
+    is_timely = all_started(before, after, ((_, _, id), _) => not after.alerts.is_over(id, tx.now))
+    tx.guard_rule("no delivery of an alert starts after it has ended", is_timely)
+
     // Every change dispatches, so a dispatch that broke a rule would have every later change
-    // refused too. These lines prove that none does. Only the tests that break a rule on purpose
-    // skip them.
+    // refused too. These lines prove that none breaks the four that they name. Only the tests that
+    // break a rule on purpose skip them.
     if not tx.skips_proof {
       proved require if before.is_valid() { after.is_valid() and after.has_started_fairly(before) }
       proved require if before.is_valid() { fits_links }

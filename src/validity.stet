@@ -83,6 +83,7 @@ spec fn Center.agrees_on(self, earlier: Center, source: Str) -> Bool {
   @has_room(source) == earlier.has_room(source) and every key: MessageKey {
     if key.0 == source {
       @backlog.messages.row(key) == earlier.backlog.messages.row(key)
+        and @backlog.copies.row(key) == earlier.backlog.copies.row(key)
         and @backlog.turns_for(key) == earlier.backlog.turns_for(key)
         and @coverage.tower_of(key.0) == earlier.coverage.tower_of(key.0)
         and @deliveries.latest.row(key) == earlier.deliveries.latest.row(key)
@@ -105,3 +106,16 @@ spec fn Center.is_as_current_as(self, earlier: Center) -> Bool {
 }
 
 spec fn Center.has_room(self, name: Str) -> Bool { @deliveries.load_on(name) < @limit_of(name) }
+
+proof fn one_route_decides(center: Center, name: Str, route: [Text]) {
+  require center.network.is_route(name, route)
+  claim every id: MessageId {
+    if center.alerts.covers(id, route) { center.is_under(name, id) }
+  }
+
+  prove every other: List<Text> {
+    if center.network.is_route(name, other) { other == route }
+  } by {
+    route_is_unique(center.network, name, other, route)
+  }
+}
