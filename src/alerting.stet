@@ -108,6 +108,9 @@ pub fn Center.warn_phones(edit self, tower: Name, phones: [Phone], quiet_since: 
   claim @follows_event(old self)
   claim @backlog.keeps_all_of(old @backlog)
   claim @has_only_warned(old self, quiet_since)
+  claim every phone in phones {
+    every id: MessageId { not @is_owed(phone, id) }
+  }
 
   @warn_all(tower, phones, @alerts_at(tower), quiet_since)
 }
@@ -139,7 +142,7 @@ fn Center.is_in(self, tower: Str, area: Str) -> Bool { is_in_area(@network.route
 
 // Returns the live alerts whose areas have this node.
 pub fn Center.alerts_at(self, name: Str) -> List<MessageId> {
-  claim every id in result { @is_under(name, id) }
+  claim every id: MessageId { result.has(id) == @is_under(name, id) }
 
   if @alerts.live.size() == 0 { return [] }
 
@@ -185,17 +188,25 @@ fn Center.continue_round(edit self, tower: Str, limit: Int, quiet_since: Moment)
   phones.size * ids.size
 }
 
+spec fn Center.has_warned_all(self, id: MessageId, phones: [Phone]) -> Bool {
+  every phone in phones { @alerts.recipients.row((id, phone)) is not none }
+}
+
 fn Center.warn_all(edit self, tower: Str, phones: [Phone], ids: [MessageId], quiet_since: Moment) {
   proved require every phone in phones { @coverage.tower_of(phone) == tower }
   proved require every id in ids { @is_under(tower, id) }
   claim @follows_event(old self)
   claim @has_only_warned(old self, quiet_since)
+  claim every id in ids { @has_warned_all(id, phones) }
 
-  for id in ids {
+  for ids_done, id in ids {
+    invariant every earlier in ids[..ids_done] { @has_warned_all(earlier, phones) }
     invariant @follows_event(old self)
     invariant @has_only_warned(old self, quiet_since)
 
-    for phone in phones {
+    for done, phone in phones {
+      invariant every earlier in ids[..ids_done] { @has_warned_all(earlier, phones) }
+      invariant @has_warned_all(id, phones[..done])
       invariant @follows_event(old self)
       invariant @has_only_warned(old self, quiet_since)
 
@@ -208,6 +219,8 @@ fn Center.warn(edit self, phone: Phone, id: MessageId, quiet_since: Moment) {
   proved require @is_owed(phone, id)
   claim @follows_event(old self)
   claim @has_only_warned(old self, quiet_since)
+  claim @alerts.recipients.row((id, phone)) is not none
+  claim @alerts.recipients.differs_only_at((old @alerts).recipients, (id, phone))
 
   @forget_turns_of(phone, quiet_since)  // The timer may not have got to it yet.
   @give_copy(phone, id)
@@ -218,6 +231,7 @@ fn Center.give_copy(edit self, phone: Phone, id: MessageId) {
   claim @follows_event(old self)
   claim @backlog.holds(copy_key(phone, id)) and @alerts.recipients.row((id, phone)) is not none
   claim @backlog.copies.differs_only_at((old @backlog).copies, copy_key(phone, id))
+  claim @alerts.recipients.differs_only_at((old @alerts).recipients, (id, phone))
   claim every other: Phone {
     @backlog.quiet.row(other) == if other == phone { none } else { (old @backlog).quiet.row(other) }
   }

@@ -121,10 +121,20 @@ fn run(
     every phone in phones { center.coverage.tower_of(phone) == client.name }
   }
 
+  // By the reply, it has had a copy of every live alert over that tower.
+  claim if succeeds and command is :reach(phones) {
+    every phone in phones {
+      every id: MessageId { not center.is_owed(phone, id) }
+    }
+  }
+
   // A tower's report of lost phones is always taken, for every one of them.
   claim if command is :lose(phones) and client.role is :tower {
     succeeds and every phone in phones { center.coverage.tower_of(phone) != client.name }
   }
+
+  // A command that's refused has no effect, and uses no id.
+  claim if fails { identical(center, old center) }
 
   // Only a tower's answer can cost a message anything, and it's taken as that tower's own.
   claim center.backlog.keeps_all_of((old center).backlog) or command is :answer(_, _)
