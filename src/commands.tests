@@ -503,7 +503,8 @@ test "a copy that a large alert has yet to drop is neither sent nor answered lat
 
   expect bench.agent("tanauan", "ACK 1") == "ERR stale"
   _ = bench.operator("CAPACITY palo 5")
-  bench.wait(0s)
+  timing = Timing { last_overdue: 0, retry_delay: 1m, quiet_time }
+  while bench.center.needs_tending(timing, bench.now) { bench.wait(0s) }
   expect bench.in_flight() == ["hi"]
 
   bench.finish_alert_work()

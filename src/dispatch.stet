@@ -2,8 +2,12 @@
 // has to refresh that phone or node, or the lineup goes stale.
 part of center
 
+// The most copies that one dispatch makes or drops. It's far less than a batch, since every change
+// dispatches, and hundreds of agents' changes may be in line.
+const max_catch_ups = 50
+
 // Starts deliveries, best first, until there's no room for any that are waiting, and returns their
-// towers. If there's room for more than a batch, `needs_tending` stays true.
+// towers. If it has to stop sooner, `needs_tending` stays true.
 pub fn Center.dispatch(edit self, now: Moment) -> Set<Text> {
   claim if (old self).is_valid() { @is_valid() and @has_started_fairly(old self) }
   claim @backlog.keeps_all_of(old @backlog)
@@ -34,15 +38,15 @@ pub fn Center.dispatch(edit self, now: Moment) -> Set<Text> {
     }
   }
 
-  // Nothing that could be sent is left waiting, short of a whole batch. Copies that it has to make
-  // or drop count toward that.
+  // Nothing that could be sent is left waiting, short of a whole batch, unless there are copies to
+  // make or drop.
   claim if (old self).is_valid()
       and (old self).has_caught_up()
       and @deliveries.last_id < (old @deliveries).last_id + batch_size {
     every key: MessageKey { not @can_send(key) }
   }
 
-  var towers = Set<Text>()
+  var towers = Set<Text>(), catch_ups = 0
   for sent in 0..batch_size {
     invariant if (old self).is_valid() { @is_valid() and @has_started_fairly(old self) }
     invariant if (old self).is_valid() { @overloads_nothing(old self) }
@@ -51,7 +55,11 @@ pub fn Center.dispatch(edit self, now: Moment) -> Set<Text> {
     }
 
     (message, route) = @choose() else break
-    if @catch_up_with(message, route, now) { continue }
+    if @catch_up_with(message, route, now) {
+      catch_ups += 1
+      if catch_ups == max_catch_ups { break }
+      continue
+    }
 
     @send(message, route, now)
     towers.add(route[0])

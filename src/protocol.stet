@@ -56,6 +56,8 @@ pub fn may_grow_network(line: [u8]) -> Bool {
   ["LINK ", "TOWER ", "REACH "].any(verb => line.starts_with(verb))
 }
 
+pub fn may_add(line: [u8]) -> Bool { submitted_kind(line) is not none or may_grow_network(line) }
+
 pub fn parse(line: [u8]) -> Command {
   text = line.utf8() else fail Rejection.bad
   (verb, rest) = text.cut(' ')

@@ -23,22 +23,25 @@ const bytes_per_quiet_phone = 35  // The least that forgetting one is taken to f
 
 pub fn has_room_for_message(kind: Kind) -> Bool {
   limit = runtime.read(:memory_limit) else return config.has_memory_for_growth()
-  is_below(limit, match kind {
+  ceiling = match kind {
     :text => text_ceiling
     :notice => if reserve_left(limit) > 0 { library_ceiling } else { notice_ceiling }
-  })
+  }
+
+  is_below(limit, ceiling, reserved())
 }
 
 // Whether the turns of phones with nothing held should be forgotten before their time.
-pub fn is_short() -> Bool {
+pub fn is_short(extra_bytes: Int = 0) -> Bool {
   limit = runtime.read(:memory_limit) else return not config.has_memory_for_growth()
-  not is_below(limit, quiet_ceiling)
+  not is_below(limit, quiet_ceiling, extra_bytes)
 }
 
 // The memory for copies that have yet to be made counts as used.
-fn is_below(limit: Int, ceiling: Int) -> Bool {
-  reserved = database.state().rounds.reserved_memory()
-  config.has_memory_for_growth(limit * (library_ceiling - ceiling) / 100 + reserved)
+pub fn reserved() -> Int { database.state().rounds.reserved_memory() }
+
+fn is_below(limit: Int, ceiling: Int, extra_bytes: Int) -> Bool {
+  config.has_memory_for_growth(limit * (library_ceiling - ceiling) / 100 + extra_bytes)
 }
 
 fn reserve_left(limit: Int) -> Int {
@@ -62,7 +65,7 @@ pub fn measure() -> Room {
   center = database.state()
   var network = Gauge { size: center.network_size() }, copies = Gauge { size: center.copy_meter() }
   if runtime.read(:memory_limit) is some(limit) and runtime.read(:memory_long_lived) is some(held) {
-    used = held + center.rounds.reserved_memory()
+    used = held + reserved()
     network.spare = max(limit * network_ceiling / 100 - used, 0) / bytes_per_entry
 
     // Quiet phones are forgotten to make way for a large alert.

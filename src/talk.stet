@@ -62,7 +62,7 @@ fn serve_client(edit connection: listener.Connection, client: Client, quiet_time
       lines = read_batch(edit connection, connection.read_line(max_line_size))
     }
 
-    changes.make_room()
+    changes.make_room(lines.any(line => protocol.may_add(line)))
 
     // This ends the connection, so that a later text can't overtake one that was refused.
     if protocol.submitted_kind(lines[0]) is some(kind) and not room.has_room_for_message(kind) {
@@ -151,7 +151,7 @@ fn serve_agent(edit connection: listener.Connection, client: Client, quiet_time:
       lines = read_batch(edit connection, line)
     }
 
-    changes.make_room()
+    changes.make_room(lines.any(line => protocol.may_add(line)))
     send_replies(edit connection, edit lines, carry_out_for_agent(client, lines, quiet_time, call))
   }
 }

@@ -3,6 +3,7 @@
 import tasks
 import ./center { database, Timing }
 import ./changes
+import ./room
 import ./stopwatch { Stopwatch }
 
 const tick = 100ms
@@ -54,7 +55,7 @@ pub fn work_on_alerts(quiet_time: Duration) {
     if not changes.progress.wait_until(1s, () => database.state().has_alert_work()) { continue }
 
     tasks.isolated(() => {
-      if database.state().rounds.reserved_memory() > 0 { changes.make_room() }
+      if room.reserved() > 0 { changes.make_room(may_add: true) }
       changes.apply((center, tx) => {
         tx.allow_when_full()
         center.work_on_alerts(tx.now, tx.now - quiet_time)
