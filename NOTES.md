@@ -78,3 +78,8 @@ None.
 - An alert's counts are kept for ever. `TOTALS` doesn't count dropped copies.
 - An `ALERT` whose node isn't `-` or a well-formed name gets `ERR bad`, as does a `CANCEL` or a
   `STATUS` whose id isn't a number.
+- A large alert's copies are made a tower at a time, and those that are made can go before its reply.
+- While a large alert's copies are being dropped, messages that are behind them in line wait, even
+  outside its area. That's a few seconds for 200,000, and doesn't happen if the area's link is down.
+- An `ALERT`, a move or a `CANCEL` that's cut off before its reply may still have been saved. Its copies
+  are then made or dropped all the same.
