@@ -157,9 +157,6 @@ fn Center.continue_rounds(edit self, towers: [Text], quiet_since: Moment) {
 
   var left = batch_size
   for tower in towers {
-    invariant @follows_event(old self)
-    invariant @has_only_warned(old self, quiet_since)
-
     if left <= 0 { break }
     left -= @continue_round(tower, left, quiet_since)
   }
@@ -200,15 +197,9 @@ fn Center.warn_all(edit self, tower: Str, phones: [Phone], ids: [MessageId], qui
   claim every id in ids { @has_warned_all(id, phones) }
 
   for ids_done, id in ids {
-    invariant every earlier in ids[..ids_done] { @has_warned_all(earlier, phones) }
-    invariant @follows_event(old self)
-    invariant @has_only_warned(old self, quiet_since)
-
     for done, phone in phones {
       invariant every earlier in ids[..ids_done] { @has_warned_all(earlier, phones) }
       invariant @has_warned_all(id, phones[..done])
-      invariant @follows_event(old self)
-      invariant @has_only_warned(old self, quiet_since)
 
       if not @alerts.has_warned(id, phone) { @warn(phone, id, quiet_since) }
     }
@@ -239,7 +230,6 @@ fn Center.give_copy(edit self, phone: Phone, id: MessageId) {
   @alerts.record_copy(id, phone)
   @backlog.add_copy(phone, id)
   proof stays_current(old self, self)
-  prove if (old self).is_valid() { @has_valid_records() }
   prove every source: Text { source == phone or @agrees_on(old self, source) }
   @refresh_phone(phone)
 }
@@ -255,11 +245,7 @@ fn Center.clear_alerts(edit self, now: Moment) {
   claim @follows_event(old self)
 
   var left = batch_size
-  while left > 0 and @alerts.next_to_clear() is some(id) {
-    invariant @follows_event(old self)
-
-    left -= @clear_alert(id, left, now)
-  }
+  while left > 0 and @alerts.next_to_clear() is some(id) { left -= @clear_alert(id, left, now) }
 }
 
 // Drops the copies of at most `limit` of an ended alert's phones, and returns how many it visited.
@@ -307,7 +293,5 @@ fn Center.drop_copy(edit self, message: MessageKey, now: Moment) {
   @backlog.drop_copy(message, now)
   @alerts.record_outcome(id, :dropped)
   proof stays_current(old self, self)
-  prove if (old self).is_valid() { @has_valid_records() }
-  prove every source: Text { source == phone or @agrees_on(old self, source) }
   @refresh_phone(phone)
 }

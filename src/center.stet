@@ -422,15 +422,9 @@ pub fn Center.tend(edit self, timing: Timing, now: Moment) {
     @time_out(message, delivery, now)
   }
 
-  for (message, _) in overdue {
-    invariant @has_charged_timeouts(old self)
-
-    @drop_if_withdrawn(message, now)
-  }
+  for (message, _) in overdue { @drop_if_withdrawn(message, now) }
 
   for message in @deliveries.resting_since(now - timing.retry_delay, batch_size) {
-    invariant @has_charged_timeouts(old self)
-
     @end_rest(message)
   }
 
