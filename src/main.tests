@@ -774,3 +774,21 @@ test "whatever fails, an alert's counts add up, and no copy comes twice or after
     }
   })
 }
+
+test "when a cancel races an answer and a report, only the copies that were sent stay held" {
+  with_area(() => {
+    expect send("ta", "REACH {ana}") == "OK"
+    expect send("ops", the_alert) == "OK 1"
+    expect receive("ta") == "DELIVER 1 1 notice {ana} NDRRMC Lumikas na"
+    replies = simulate(only: [], () => tasks.map_index(3, i => match i {
+      0 => send("ops", "CANCEL 1")
+      1 => send("ta", "FAIL 1")
+      else => send("tb", "REACH {ben}")
+    }))
+
+    sent = (replies + [receive("ta"), receive("tb")]).sum(text => text.count("DELIVER"))
+    expect send("ops", "STATUS 1").starts_with("OK state=cancelled held={sent} delivered=0 ")
+    expect send("ops", "PHONE {ana}") == "OK held=0 tower=ta"
+    expect send("ops", "PHONE {ben}") == "OK held={sent} tower=tb"
+  })
+}
