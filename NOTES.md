@@ -1,7 +1,9 @@
 # Notes
 
 ## Open questions
-None.
+- Should a timeout use a retry if its phone was unreachable for part of the delivery? The ticket on
+  unanswered messages makes no exception, but rule 4 and SPEC.md forbid it, so it uses none. A phone or
+  an agent that drops out during every delivery can therefore still be retried for ever.
 
 ## Rules that must always hold
 1. A new delivery never pushes a shared link, or a tower, beyond its stated capacity.
@@ -21,12 +23,14 @@ None.
 10. Retries aside, nobody is sent an alert twice, or without having been in its area while it was
     live.
 11. No delivery of an alert starts after it has ended.
+12. No delivery uses more than one retry.
+13. A message is never abandoned while it has a retry left, or while its delivery can still be
+    answered.
 
 ## Other rules
 - A capacity is a number of deliveries in flight, and not a rate. One that times out is taken to have
   left the network.
-- A timeout uses no retry, and only an alert expires. So a text or a `NOTICE` that's never answered
-  is retried for ever.
+- Only an alert expires. A text or a `NOTICE` waits for an unreachable phone for ever.
 - A tower keeps its allowance through a capacity of 0.
 - A phone is written as `+` and 7 to 15 digits. Local forms, such as 0917…, are refused.
 - A name is up to 64 lower-case letters, digits and hyphens, and begins with a letter.
@@ -41,10 +45,13 @@ None.
 - A `FAIL` uses a retry only if the phone stayed at that tower from the delivery's start. A `LOST`, a
   `MISS`, a move, a hang-up, a new call or a restart breaks the stay, and a repeated `REACH` doesn't.
   Any other `FAIL` has no retry delay, and leaves the phone's reachability as it is.
-- A message is abandoned at the fifth failure that counts. That's logged and counted, but its
-  sender isn't told.
-- A delivery that timed out can still be answered until its retry delay ends. If it isn't, the
-  message is sent again, so a phone may get a second copy.
+- A delivery that timed out can still be answered until its retry delay ends, and the timeout then
+  uses nothing. Otherwise it uses a retry as that delay ends, and the message can be sent again at
+  once, so a phone may get a second copy.
+- A timeout is free if the phone's stay was broken at any time up to the end of the retry delay, as by
+  a restart. Cutting a capacity, even to 0, doesn't break a stay.
+- A message is abandoned at the fifth failure or timeout that counts. That's logged and counted, but
+  its sender isn't told. A copy of an alert that has ended is counted as dropped instead.
 - Submitting a message again makes a second message.
 - Any tower may claim any phone. A phone is at the tower that reported it last, and only that tower
   can report it lost.
