@@ -4,7 +4,9 @@ part alerting, dispatch, footprint, promises, proofs/tournament, rules, validity
 import server/saved_state
 import server/store
 import ./alerts { Alerts, NewAlert, is_in_area, max_live_alerts }
-import ./backlog { Backlog, Kind, Message, MessageId, MessageKey, NewMessage, copy_key, kind_of }
+import ./backlog {
+  Backlog, Fate, Kind, Message, MessageId, MessageKey, NewMessage, copy_key, kind_of,
+}
 import ./coverage { CallId, Coverage }
 import ./deliveries { Deliveries, Delivery, DeliveryId }
 import ./lineup { Candidate, Lineup, Offer }
@@ -22,8 +24,8 @@ pub data Timing {
   quiet_time: Duration,
 }
 
-// Only `answer` can remove a message or spend a retry. Every other event claims to keep them all.
-// A copy of an alert can also go by `drop_copy`, once that alert has ended.
+// Only `answer` and `end_retry_delays` can remove a message or spend a retry. Every other event
+// claims to keep them all. A copy of an alert can also go by `drop_copy`, once its alert has ended.
 pub type Center {
   pub readonly backlog: Backlog = Backlog(),
   pub readonly alerts: Alerts = Alerts(),
@@ -308,12 +310,10 @@ pub fn Center.answer(
       @backlog.record_delivery(message, tx.now)
       @alerts.record_outcome(message.2, :delivered)
     }
-    :failed
-      if @coverage.tower_of(phone) == tower
-        and not delivery.was_interrupted
-        and not @is_withdrawn(message) => @retry_or_abandon(edit tx, message)
-
-    // A failure doesn't count if the phone had left the tower, since that may be what caused it.
+    :failed if @counts_against(message, delivery) => match @use_retry(edit tx, message) {
+      :kept => @deliveries.rest(message, :failed, tx.now)
+      :abandoned => @deliveries.remove(message)
+    }
     :failed => @deliveries.remove(message)
     :unreachable => {
       @coverage.lose(tower, phone)
@@ -337,16 +337,25 @@ pub fn Center.answer(
   if @is_withdrawn(message) { @drop_copy(message, tx.now) }
 }
 
-fn Center.retry_or_abandon(edit self, edit tx: saved_state.Tx, message: MessageKey) {
-  match @backlog.record_failure(message, tx.now) {
-    :kept => @deliveries.rest(message, :failed, tx.now)
-    :abandoned => {
-      @deliveries.remove(message)
-      (_, _, id) = message
-      @alerts.record_outcome(id, :abandoned)
-      tx.log_after_commit("message {id} is out of retries, and was abandoned")
-    }
+// A failure or a timeout is free if the phone had left the tower, since that may be what caused it.
+// A copy of an alert that has ended is dropped, and never abandoned.
+fn Center.counts_against(self, message: MessageKey, delivery: Delivery) -> Bool {
+  (phone, _, _) = message
+  @coverage.tower_of(phone) == delivery.tower
+    and not delivery.was_interrupted
+    and not @is_withdrawn(message)
+}
+
+// Abandons a message that has no retry left.
+fn Center.use_retry(edit self, edit tx: saved_state.Tx, message: MessageKey) -> Fate {
+  fate = @backlog.record_failure(message, tx.now)
+  if fate is :abandoned {
+    (_, _, id) = message
+    @alerts.record_outcome(id, :abandoned)
+    tx.log_after_commit("message {id} is out of retries, and was abandoned")
   }
+
+  fate
 }
 
 // A timeout costs the phone a turn, or a few silent phones could keep a tower to themselves.
@@ -408,7 +417,7 @@ pub spec fn Center.has_charged_timeouts(self, earlier: Center) -> Bool {
     and every key: MessageKey { @backlog.turns_for(key) >= earlier.backlog.turns_for(key) }
 }
 
-// Ends a batch of the waits that are over.
+// Times out a batch of the overdue deliveries, and restarts waits that are dated in the future.
 pub fn Center.tend(edit self, timing: Timing, now: Moment) {
   claim @follows_event(old self)
   claim @backlog.keeps_all_of(old @backlog)
@@ -424,10 +433,6 @@ pub fn Center.tend(edit self, timing: Timing, now: Moment) {
 
   for (message, _) in overdue { @drop_if_withdrawn(message, now) }
 
-  for message in @deliveries.resting_since(now - timing.retry_delay, batch_size) {
-    @end_rest(message)
-  }
-
   // Otherwise, setting the clock back a day would hold up retries for a day.
   for message in @deliveries.dated_after(now, batch_size) {
     invariant @has_charged_timeouts(old self)
@@ -436,6 +441,31 @@ pub fn Center.tend(edit self, timing: Timing, now: Moment) {
   }
 
   for phone in @backlog.dated_after(now, batch_size) { @restart_quiet(phone, now) }
+}
+
+// Ends a batch of the retry delays that are over.
+pub fn Center.end_retry_delays(edit self, edit tx: saved_state.Tx, timing: Timing) {
+  claim @follows_event(old self)
+
+  for (message, delivery) in @deliveries.resting_since(tx.now - timing.retry_delay, batch_size) {
+    if delivery.stage is :timed_out and @counts_against(message, delivery) {
+      @end_unanswered(edit tx, message)
+    } else {
+      @end_rest(message)
+    }
+  }
+}
+
+// A timeout only uses its retry once it can't be answered, since a late answer takes its place.
+fn Center.end_unanswered(edit self, edit tx: saved_state.Tx, message: MessageKey) {
+  claim @follows_event(old self)
+
+  (phone, _, _) = message
+  @deliveries.end_rest(message)
+  _ = @use_retry(edit tx, message)
+  proof stays_current(old self, self)
+  prove every source: Text { source == phone or @agrees_on(old self, source) }
+  @refresh_phone(phone)
 }
 
 fn Center.end_rest(edit self, message: MessageKey) {

@@ -37,7 +37,10 @@ fn Bench.wait(edit self, time: Duration) {
   @stopwatch.start(@center.deliveries.last_id)
   @stopwatch.advance(time)
   @center.expire_alerts(@now)
-  @center.tend(Timing { last_overdue: @stopwatch.last_overdue, retry_delay: 1m, quiet_time }, @now)
+  timing = Timing { last_overdue: @stopwatch.last_overdue, retry_delay: 1m, quiet_time }
+  var tx = saved_state.fake_tx("", @now)
+  @center.tend(timing, @now)
+  @center.end_retry_delays(edit tx, timing)
   @center.forget_turns(@now - quiet_time)
   _ = @center.dispatch(@now)
 }
@@ -350,7 +353,7 @@ test "a failure that's reported twice counts once" {
   expect bench.agent("palo", "FAIL 1") == "ERR stale"
 }
 
-type Absence = missed | lost | moved | silent | tower_down
+type Absence = missed | lost | moved | lost_in_silence | tower_down
 
 test "however a phone is unreachable, and however often, its text keeps every retry" {
   absence = each(Absence.all)
@@ -369,7 +372,10 @@ test "however a phone is unreachable, and however often, its text keeps every re
         bench.answer("FAIL", "one")
         bench.answer("MISS", "one")
       }
-      :silent => bench.wait(30s)
+      :lost_in_silence => {
+        _ = bench.agent("palo", "LOST {ana}")
+        bench.wait(30s)
+      }
       :tower_down => {
         bench.center.hang_up("palo", 1)
         bench.wait(30s)
@@ -387,6 +393,21 @@ test "however a phone is unreachable, and however often, its text keeps every re
 
 type Lapse = lost | moved | hung_up | called_anew
 
+// Has Ana be away from Palo for a moment.
+fn Bench.drop_out(edit self, lapse: Lapse) {
+  match lapse {
+    :lost => _ = @agent("palo", "LOST {ana}")
+    :moved => _ = @agent("tanauan", "REACH {ana}")
+    :hung_up => {
+      @center.hang_up("palo", 1)
+      @center.call_in("palo", 1)
+    }
+    :called_anew => @center.call_in("palo", 1)
+  }
+
+  _ = @agent("palo", "REACH {ana}")
+}
+
 test "a failure is free if the phone was away during the delivery, even though it's back" {
   lapse = each(Lapse.all)
   is_late = each(false, true)
@@ -394,17 +415,7 @@ test "a failure is free if the phone was away during the delivery, even though i
   _ = bench.agent("palo", "REACH {ana}")
   for _ in 0..6 {
     if is_late { bench.wait(30s) }
-    match lapse {
-      :lost => _ = bench.agent("palo", "LOST {ana}")
-      :moved => _ = bench.agent("tanauan", "REACH {ana}")
-      :hung_up => {
-        bench.center.hang_up("palo", 1)
-        bench.center.call_in("palo", 1)
-      }
-      :called_anew => bench.center.call_in("palo", 1)
-    }
-
-    _ = bench.agent("palo", "REACH {ana}")
+    bench.drop_out(lapse)
     bench.answer("FAIL", "one")
     expect bench.in_flight() == ["one"]
   }
@@ -423,6 +434,73 @@ test "reporting a reachable phone again doesn't make a failure free" {
     bench.wait(1m)
   }
 
+  expect bench.operator("TOTALS") == "OK held=0 delivered=0 abandoned=1"
+}
+
+// ## Timeouts that are never answered
+
+// Lets the deliveries in flight time out, and their retry delays end.
+fn Bench.stay_silent(edit self) {
+  @wait(30s)
+  @wait(1m)
+}
+
+test "a message is abandoned just as its fifth timeout's retry delay ends, and the next one goes" {
+  first = each("TEXT {ana}", "NOTICE {ana}", "ALERT palo 3600")
+  var bench = leyte(1, ["{first} x one", "TEXT {ana} x two"])
+  for _ in 0..5 {
+    _ = bench.agent("palo", "REACH {ana}")  // Reporting it again doesn't make a timeout free.
+    expect bench.in_flight() == ["one"]
+    bench.wait(30s)
+    bench.wait(1m - 1ms)
+    expect bench.in_flight() == []
+    expect bench.operator("TOTALS") == "OK held=2 delivered=0 abandoned=0"
+    bench.wait(1ms)
+  }
+
+  expect bench.in_flight() == ["two"]
+  expect bench.operator("TOTALS") == "OK held=1 delivered=0 abandoned=1"
+}
+
+test "a timeout is free if the phone was away before its retry delay ended, even though it's back" {
+  lapse = each(Lapse.all)
+  is_late = each(false, true)
+  var bench = leyte(1, ["TEXT {ana} x one", "TEXT {ana} x two"])
+  _ = bench.agent("palo", "REACH {ana}")
+  for _ in 0..6 {
+    if not is_late { bench.drop_out(lapse) }
+    bench.wait(30s)
+    if is_late { bench.drop_out(lapse) }
+    bench.wait(1m)
+    expect bench.in_flight() == ["one"]
+  }
+
+  bench.fail_five_times()
+}
+
+test "a text's timeout is free if a notice misses its phone during the retry delay" {
+  var bench = leyte(1, ["TEXT {ana} x one"])
+  _ = bench.agent("palo", "REACH {ana}")
+  bench.wait(30s)
+  _ = bench.operator("NOTICE {ana} x surge")
+  bench.answer("MISS", "surge")
+  _ = bench.agent("palo", "REACH {ana}")
+  expect bench.agent("palo", "ACK 3") == "OK"
+  bench.wait(1m)
+  expect bench.center.message((ana, 1, 1)).retries_left == 4
+}
+
+test "a fifth timeout that's answered with a late MISS uses nothing" {
+  var bench = leyte(1, ["TEXT {ana} x one"])
+  _ = bench.agent("palo", "REACH {ana}")
+  for _ in 0..4 { bench.stay_silent() }
+
+  bench.wait(30s)
+  bench.answer("MISS", "one")
+  bench.wait(1m)
+  _ = bench.agent("palo", "REACH {ana}")
+  expect bench.in_flight() == ["one"]
+  bench.stay_silent()
   expect bench.operator("TOTALS") == "OK held=0 delivered=0 abandoned=1"
 }
 
@@ -509,6 +587,21 @@ test "a copy that a large alert has yet to drop is neither sent nor answered lat
 
   bench.finish_alert_work()
   expect bench.operator("STATUS 1").ends_with("held=0 delivered=0 abandoned=0 dropped=2501")
+}
+
+test "a fifth timeout doesn't abandon a copy that a large alert has yet to drop" {
+  var bench = crowded_leyte()
+  _ = bench.operator("ALERT leyte 450 x surge")
+  bench.finish_alert_work()
+  _ = bench.center.dispatch(bench.now)
+  for _ in 0..5 {
+    expect bench.in_flight() == ["surge"]
+    bench.stay_silent()
+  }
+
+  bench.finish_alert_work()
+  expect bench.operator("STATUS 1")
+    == "OK state=expired held=0 delivered=0 abandoned=0 dropped=2501"
 }
 
 test "a round stops if its alert ends or its tower leaves, and misses nobody if it starts again" {

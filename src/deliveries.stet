@@ -183,8 +183,8 @@ pub fn Deliveries.in_flight_up_to(
   @latest.all_by(it => it.in_flight).through(id).limit(limit).to_list()
 }
 
-pub fn Deliveries.resting_since(self, time: Moment, limit: Int) -> List<MessageKey> {
-  @latest.all_by(it => it.resting_since).through(time).limit(limit).keys()
+pub fn Deliveries.resting_since(self, time: Moment, limit: Int) -> List<(MessageKey, Delivery)> {
+  @latest.all_by(it => it.resting_since).through(time).limit(limit).to_list()
 }
 
 // Returns the resting deliveries that are dated in the future, as when the clock is set back.

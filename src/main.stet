@@ -15,12 +15,12 @@ import ./deliveries { Deliveries }
 import ./talk
 import ./timers
 
-// No other code can get round the claims of `dispatch`, `answer` and `tend`.
+// No other code can get round the claims of `dispatch`, `answer`, `tend` and `end_retry_delays`.
 claim never uses Deliveries.start except [Center.send]
 claim never uses Center.send except [Center.dispatch]
 claim never uses Deliveries.unload except [Center.answer, Center.tend]
-claim never uses Backlog.remove except [Center.answer]
-claim never uses Backlog.record_failure except [Center.answer]
+claim never uses Backlog.remove except [Center.answer, Center.end_retry_delays]
+claim never uses Backlog.record_failure except [Center.answer, Center.end_retry_delays]
 claim never uses Backlog.count_turn except [Center.answer, Center.tend]
 claim never uses Backlog.forget_turns except [Center.forget_turns_of]
 claim never uses Coverage.record_success except [Center.answer]

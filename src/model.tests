@@ -97,6 +97,15 @@ pub fn Model.lose(edit self, tower: Str, phone: Str) {
   if @towers.get(phone) == tower { @towers.swap_remove(phone) }
 }
 
+fn Model.has_ended(self, id: Int) -> Bool {
+  @alerts.get(id) is some(alert) and alert.state != "live"
+}
+
+fn Model.abandon(edit self, id: Int) {
+  @abandoned += 1
+  if edit @alerts.get(id) is some(alert) { alert.abandoned += 1 }
+}
+
 // Returns whether the answer is accepted.
 pub fn Model.answer(edit self, tower: Str, verb: Str, id: Int) -> Bool {
   at = @held.find_where(message => message.attempt?.id == id) else return false
@@ -105,8 +114,7 @@ pub fn Model.answer(edit self, tower: Str, verb: Str, id: Int) -> Bool {
 
   phone = @held[at].phone
   if attempt.is_in_flight { @turns.increment((phone, @held[at].is_notice)) }
-  has_ended = @alerts.get(@held[at].id) is some(alert) and alert.state != "live"
-  if verb == "MISS" or (verb == "FAIL" and (attempt.was_away or has_ended)) {
+  if verb == "MISS" or (verb == "FAIL" and (attempt.was_away or @has_ended(@held[at].id))) {
     if verb == "MISS" { @lose(tower, phone) }
     @held[at].attempt = none
     return true
@@ -118,8 +126,7 @@ pub fn Model.answer(edit self, tower: Str, verb: Str, id: Int) -> Bool {
     if edit @alerts.get(@held[at].id) is some(alert) { alert.delivered += 1 }
     _ = @held.remove(at)
   } else if @held[at].failures == 4 {
-    @abandoned += 1
-    if edit @alerts.get(@held[at].id) is some(alert) { alert.abandoned += 1 }
+    @abandon(@held[at].id)
     _ = @held.remove(at)
   } else {
     @held[at].failures += 1
@@ -143,6 +150,7 @@ pub fn Model.wait(edit self, time: Duration) {
   for message in @held { @last_held[message.phone] = @now }
 
   @turns.retain(((phone, _), _) => @now - @last_held[phone] < quiet_time)
+  ended = @alerts.keys().filter(id => @has_ended(id))
   for edit message in @held {
     attempt = copy message.attempt else continue
     if attempt.ends > @now { continue }
@@ -155,8 +163,14 @@ pub fn Model.wait(edit self, time: Duration) {
       }
 
       message.attempt = Attempt { ..attempt, is_in_flight: false, ends: @now + 1m }
+    } else if not attempt.is_answered and not attempt.was_away and not ended.has(message.id) {
+      message.failures += 1
     }
   }
+
+  for message in @held.filter(message => message.failures == 5) { @abandon(message.id) }
+
+  @held.retain(message => message.failures < 5)
 }
 
 // This is called after every step.

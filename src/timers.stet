@@ -39,6 +39,7 @@ fn catch_up(timing: Timing) {
     has_more = changes.apply((center, tx) => {
       tx.allow_when_full()
       center.tend(timing, tx.now)
+      center.end_retry_delays(edit tx, timing)
       center.forget_turns(tx.now - timing.quiet_time)
       center.needs_tending(timing, tx.now)
     })
