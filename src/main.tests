@@ -792,3 +792,164 @@ test "when a cancel races an answer and a report, only the copies that were sent
     expect send("ops", "PHONE {ben}") == "OK held={sent} tower=tb"
   })
 }
+
+// ## Timeouts that are never answered
+
+const dan = "+639170000004"
+
+// Starts a server with short times, whose tower ta has room for one delivery and reaches everyone.
+fn with_one_tower(scenario: fn()) {
+  with_server(["--timeout", "300ms", "--retry-delay", "400ms"], () => {
+    sign_in("ops", "ops")
+    expect send("ops", "TOWER ta - 1") == "OK"
+    sign_in("ta", "ta")
+    expect send("ta", "REACH {ana} {ben} {cora} {dan}") == "OK"
+    scenario()
+  })
+}
+
+// Expects ta to be sent Ana's first text as each of these deliveries, and doesn't answer them.
+fn expect_tries(ids: [Int]) {
+  for id in ids {
+    expect receive("ta") == "DELIVER {id} 1 text {ana} Nanay one"
+  }
+}
+
+// Waits until the delivery that ta was just sent is in its retry delay.
+fn wait_for_timeout() { wait(350ms) }
+
+fn expect_no_more_deliveries() { expect write_bytes("ta", "", 5s).bytes() == "" }
+
+test "a text that's never answered is abandoned and logged, and the next goes with no command" {
+  with_one_tower(() => {
+    since = checkpoint()
+    expect send("ops", "TEXT {ana} Nanay one\nTEXT {ana} Nanay two") == "OK 1\nOK 2"
+    expect_tries([1, 2, 3, 4, 5])
+    wait_for_timeout()
+    expect send("ops", "NODE ta\nTOTALS").lines()
+      == ["OK parent=- capacity=1 load=0 allowance=1 phones=4", "OK held=2 delivered=0 abandoned=0"]
+    expect not since.was_logged("abandoned")
+
+    expect receive("ta") == "DELIVER 6 2 text {ana} Nanay two"
+    expect since.was_logged("message 1 is out of retries, and was abandoned")
+    expect send("ta", "ACK 6") == "OK"
+    expect send("ops", "TOTALS") == "OK held=0 delivered=1 abandoned=1"
+  })
+}
+
+test "failures and timeouts use the same four retries" {
+  with_one_tower(() => {
+    expect send("ops", "TEXT {ana} Nanay one") == "OK 1"
+    for id in 1..=5 {
+      expect_tries([id])
+      if id is not 3..=4 { expect send("ta", "FAIL {id}") == "OK" }
+    }
+
+    expect send("ops", "TOTALS") == "OK held=0 delivered=0 abandoned=1"
+  })
+}
+
+test "a fifth timeout can be acknowledged during its retry delay, and no later" {
+  is_too_late = each(false, true)
+  with_one_tower(() => {
+    expect send("ops", "TEXT {ana} Nanay one") == "OK 1"
+    expect_tries([1, 2, 3, 4, 5])
+    wait_for_timeout()
+    if is_too_late {
+      wait(400ms)
+      expect send("ta", "ACK 5") == "ERR stale"
+      expect send("ops", "TOTALS") == "OK held=0 delivered=0 abandoned=1"
+    } else {
+      expect send("ta", "ACK 5") == "OK"
+      expect send("ops", "TOTALS") == "OK held=0 delivered=1 abandoned=0"
+    }
+  })
+}
+
+test "a delivery that times out and then fails uses just one retry" {
+  with_one_tower(() => {
+    expect send("ops", "TEXT {ana} Nanay one") == "OK 1"
+    for id in 1..=5 {
+      expect_tries([id])
+      wait_for_timeout()
+      expect send("ta", "FAIL {id}") == "OK"
+    }
+
+    expect_no_more_deliveries()
+    expect send("ops", "TOTALS") == "OK held=0 delivered=0 abandoned=1"
+  })
+}
+
+test "a copy that's never answered is abandoned, or dropped if its alert ends first" {
+  is_cancelled = each(false, true)
+  with_one_tower(() => {
+    expect send("ops", "ALERT ta 3600 NDRRMC Lumikas na") == "OK 1"
+    expect receive("ta") == "DELIVER 1 1 notice {ana} NDRRMC Lumikas na"
+    expect send("ops", "TEXT {ana} Nanay one") == "OK 2"
+
+    expect receive("ta") == "DELIVER 2 1 notice {ben} NDRRMC Lumikas na"
+    expect send("ta", "ACK 2") == "OK\nDELIVER 3 1 notice {cora} NDRRMC Lumikas na"
+    expect send("ta", "ACK 3") == "OK\nDELIVER 4 1 notice {dan} NDRRMC Lumikas na"
+    expect send("ta", "ACK 4") == "OK\nDELIVER 5 1 notice {ana} NDRRMC Lumikas na"
+    for id in 6..=8 {
+      expect receive("ta") == "DELIVER {id} 1 notice {ana} NDRRMC Lumikas na"
+    }
+
+    text = "DELIVER 9 2 text {ana} Nanay one"
+    wait_for_timeout()
+    if is_cancelled {
+      expect send("ops", "CANCEL 1") == "OK"
+      expect write_bytes("ta", "", 10ms).bytes() == "{text}\n"
+      expect send("ops", "STATUS 1")
+        == "OK state=cancelled held=0 delivered=3 abandoned=0 dropped=1"
+    } else {
+      expect receive("ta") == text
+      expect send("ops", "STATUS 1") == "OK state=live held=0 delivered=3 abandoned=1 dropped=0"
+    }
+  })
+}
+
+test "a retry that a timeout used survives a restart, but a delivery that spans one is free" {
+  // Delivery 2 is over, in flight or in its retry delay as the server is killed.
+  (pause, last_id) = each((2s, 5), (0s, 6), (300ms, 6))
+  with_one_tower(() => {
+    expect send("ops", "TEXT {ana} Nanay one") == "OK 1"
+    expect_tries([1, 2])
+    expect send("ops", "CAPACITY ta 0") == "OK"
+    wait(pause)
+    restart()
+    expect send("ta", "REACH {ana}") == "OK"
+    expect send("ops", "CAPACITY ta 1") == "OK"
+    for id in 3..=last_id { expect_tries([id]) }
+
+    expect_no_more_deliveries()
+    expect send("ops", "TOTALS") == "OK held=0 delivered=0 abandoned=1"
+  })
+}
+
+test "notices that are never answered hold up their neighbor's text for just five rounds" {
+  with_one_tower(() => {
+    phones = [ana, ben, cora]
+    lines = phones.map(phone => "NOTICE {phone} x surge") + ["TEXT {dan} Nanay hi"]
+    expect send("ops", lines.join("\n")) == "OK 1\nOK 2\nOK 3\nOK 4"
+    for i in 0..15 {
+      expect receive("ta") == "DELIVER {i + 1} {i % 3 + 1} notice {phones[i % 3]} x surge"
+    }
+
+    expect receive("ta") == "DELIVER 16 4 text {dan} Nanay hi"
+    expect send("ta", "ACK 16") == "OK"
+    expect_no_more_deliveries()
+    expect send("ops", "TOTALS") == "OK held=0 delivered=1 abandoned=3"
+  })
+}
+
+test "an agent whose connection dies without a word is dropped before a text is abandoned" {
+  with_towers(1, () => {
+    expect send("ops", "TEXT {ana} Nanay hi") == "OK 1"
+    expect send("palo", "REACH {ana}") == "OK\nDELIVER 1 1 text {ana} Nanay hi"
+    wait(9m)
+    expect receive("palo") == "DELIVER 2 1 text {ana} Nanay hi\nBYE idle"
+    sign_in("later", "ops")
+    expect send("later", "PHONE {ana}") == "OK held=1 tower=-"
+  })
+}
