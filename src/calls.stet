@@ -14,7 +14,7 @@ pub unique type Call { pub readonly tower: Name, pub readonly id: CallId }
 pub fn Call.new(tower: Name) -> Call { Call { tower, id: Random.below(1 << 62) } }
 
 // The calls that have ended, but that the store still takes to be open.
-pub shared port EndedCalls = CallSet { add, remove, first }
+pub shared port EndedCalls = CallSet { add, remove, first, ids }
 
 default EndedCalls = CallSet {}
 
@@ -29,6 +29,8 @@ fn CallSet.first(self) -> (Name, CallId)? {
 
   none
 }
+
+fn CallSet.ids(self) -> Set<CallId> { Set.of(@calls.map(call => call.1)) }
 
 fn hang_up(tower: Name, id: CallId) {
   EndedCalls.add(tower, id)  // This comes first, since a limit may stop the task in the change.

@@ -443,12 +443,19 @@ pub fn Center.tend(edit self, timing: Timing, now: Moment) {
   for phone in @backlog.dated_after(now, batch_size) { @restart_quiet(phone, now) }
 }
 
-// Ends a batch of the retry delays that are over.
-pub fn Center.end_retry_delays(edit self, edit tx: saved_state.Tx, timing: Timing) {
+// Ends a batch of the retry delays that are over. `ended_calls` are the hang-ups that have yet to
+// be recorded, whose phones are unreachable all the same.
+pub fn Center.end_retry_delays(
+  edit self,
+  edit tx: saved_state.Tx,
+  retry_delay: Duration,
+  ended_calls: Set<CallId>,
+) {
   claim @follows_event(old self)
 
-  for (message, delivery) in @deliveries.resting_since(tx.now - timing.retry_delay, batch_size) {
-    if delivery.stage is :timed_out and @counts_against(message, delivery) {
+  for (message, delivery) in @deliveries.resting_since(tx.now - retry_delay, batch_size) {
+    has_hung_up = @coverage.is_on_any(delivery.tower, ended_calls)
+    if delivery.stage is :timed_out and @counts_against(message, delivery) and not has_hung_up {
       @end_unanswered(edit tx, message)
     } else {
       @end_rest(message)

@@ -36,6 +36,10 @@ pub fn Coverage.is_on_call(self, tower: Str, call: CallId) -> Bool {
   @agents.get(tower)?.call == call
 }
 
+pub fn Coverage.is_on_any(self, tower: Str, calls: Set<CallId>) -> Bool {
+  @agents.get(tower) is some(agent) and calls.has(agent.call)
+}
+
 pub fn Coverage.connect(edit self, tower: Str, call: CallId) {
   @agents.insert(tower, Agent { call })
 }

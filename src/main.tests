@@ -953,3 +953,44 @@ test "an agent whose connection dies without a word is dropped before a text is 
     expect send("later", "PHONE {ana}") == "OK held=1 tower=-"
   })
 }
+
+test "a timeout is free if its agent hung up, even if the disk was failing just then" {
+  set_time_limit(120s)
+
+  // This decides whether the timer or the hang-up is tried first.
+  outage = 1s + 300ms * each(0..24)
+  fault = each(scenarios.DiskFault.error, :full)
+  with_one_tower(() => {
+    expect send("ops", "TEXT {ana} Nanay one") == "OK 1"
+    expect_tries([1, 2, 3, 4, 5])
+    wait_for_timeout()
+    set_disk_fault(fault)
+    _ = send("ops", "TEXT {ben} Nanay hi")
+    close("ta")
+    wait(outage)
+    set_disk_fault(:ok)
+    wait(30s)
+    sign_in("later", "ops")
+    expect send("later", "PHONE {ana}") == "OK held=1 tower=-"
+  })
+}
+
+test "what an agent does during a retry delay still counts if the disk stalls past its end" {
+  set_time_limit(120s)
+  action = each("ACK 5", "LOST {ana}", "hang up")
+  with_one_tower(() => {
+    since = checkpoint()
+    expect send("ops", "TEXT {ana} Nanay one") == "OK 1"
+    expect_tries([1, 2, 3, 4, 5])
+
+    // Ben's delivery keeps the timer at work, so one of its changes waits through the stall.
+    expect send("ops", "TEXT {ben} Nanay hi") == "OK 2"
+    expect receive("ta") == "DELIVER 6 2 text {ben} Nanay hi"
+    set_disk_fault(:slow(3s))
+    _ = write_bytes("ops", "TEXT {cora} Nanay hi\n", 150ms)
+    if action == "hang up" { close("ta") } else { _ = send("ta", action) }
+    set_disk_fault(:ok)
+    wait(10s)
+    expect not since.was_logged("message 1 is out of retries")
+  })
+}

@@ -1,6 +1,7 @@
 // Background work: times deliveries out, retries them, forgets turns, expires alerts, and finishes
 // a large dispatch or alert.
 import tasks
+import ./calls { EndedCalls }
 import ./center { database, Timing }
 import ./changes
 import ./room
@@ -36,10 +37,11 @@ pub fn run(timeout: Duration, retry_delay: Duration, quiet_time: Duration) {
 
 fn catch_up(timing: Timing) {
   loop {
+    ended_calls = EndedCalls.ids()
     has_more = changes.apply((center, tx) => {
       tx.allow_when_full()
       center.tend(timing, tx.now)
-      center.end_retry_delays(edit tx, timing)
+      center.end_retry_delays(edit tx, timing.retry_delay, ended_calls)
       center.forget_turns(tx.now - timing.quiet_time)
       center.needs_tending(timing, tx.now)
     })
