@@ -22,6 +22,7 @@ pub data Timing {
   last_overdue: DeliveryId,  // The deliveries up to this one have had their time to be answered.
   retry_delay: Duration,
   quiet_time: Duration,
+  limit: Int = batch_size,  // The most that one change times out, and retry delays that it ends.
 }
 
 // Only `answer` and `end_retry_delays` can remove a message or spend a retry. Every other event
@@ -423,7 +424,7 @@ pub fn Center.tend(edit self, timing: Timing, now: Moment) {
   claim @backlog.keeps_all_of(old @backlog)
   claim @has_charged_timeouts(old self)
 
-  overdue = @deliveries.in_flight_up_to(timing.last_overdue, batch_size)
+  overdue = @deliveries.in_flight_up_to(timing.last_overdue, timing.limit)
   for (message, delivery) in overdue {
     invariant every (key, sent) in overdue { @deliveries.goes_as(key, sent) }
     invariant @has_charged_timeouts(old self)
@@ -448,12 +449,12 @@ pub fn Center.tend(edit self, timing: Timing, now: Moment) {
 pub fn Center.end_retry_delays(
   edit self,
   edit tx: saved_state.Tx,
-  retry_delay: Duration,
+  timing: Timing,
   ended_calls: Set<CallId>,
 ) {
   claim @follows_event(old self)
 
-  for (message, delivery) in @deliveries.resting_since(tx.now - retry_delay, batch_size) {
+  for (message, delivery) in @deliveries.resting_since(tx.now - timing.retry_delay, timing.limit) {
     has_hung_up = @coverage.is_on_any(delivery.tower, ended_calls)
     if delivery.stage is :timed_out and @counts_against(message, delivery) and not has_hung_up {
       @end_unanswered(edit tx, message)

@@ -40,7 +40,7 @@ fn Bench.wait(edit self, time: Duration) {
   timing = Timing { last_overdue: @stopwatch.last_overdue, retry_delay: 1m, quiet_time }
   var tx = saved_state.fake_tx("", @now)
   @center.tend(timing, @now)
-  @center.end_retry_delays(edit tx, timing.retry_delay, Set())
+  @center.end_retry_delays(edit tx, timing, Set())
   @center.forget_turns(@now - quiet_time)
   _ = @center.dispatch(@now)
 }
@@ -484,7 +484,8 @@ test "a timeout is free if its agent's call has ended, even before that's record
   _ = bench.agent("palo", "REACH {ana}")
   bench.wait(30s)
   var tx = saved_state.fake_tx("", bench.now + 1m)
-  bench.center.end_retry_delays(edit tx, 1m, Set.of([ended_call]))
+  timing = Timing { last_overdue: 1, retry_delay: 1m, quiet_time }
+  bench.center.end_retry_delays(edit tx, timing, Set.of([ended_call]))
   expect bench.center.message((ana, 1, 1)).retries_left == if ended_call == 1 { 4 } else { 3 }
 }
 

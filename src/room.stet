@@ -4,7 +4,7 @@ import runtime
 import system
 import server/config
 import ./backlog { Kind }
-import ./center { Center, database }
+import ./center { Center, batch_size, database }
 
 // Each is a percentage of the memory limit. The store begins to refuse changes at 75.
 const quiet_ceiling = 45  // This is below the rest, since quiet phones' turns give way to anything.
@@ -18,6 +18,8 @@ const notice_reserve = 5
 
 // The most that a link, a tower or a reachable phone is taken to need while it's being added.
 const bytes_per_entry = 2_000
+
+const bytes_per_timer_batch = 16_000_000  // The most that a whole one is taken to need.
 
 const bytes_per_quiet_phone = 35  // The least that forgetting one is taken to free.
 
@@ -35,6 +37,12 @@ pub fn has_room_for_message(kind: Kind) -> Bool {
 pub fn is_short(extra_bytes: Int = 0) -> Bool {
   limit = runtime.read(:memory_limit) else return not config.has_memory_for_growth()
   not is_below(limit, quiet_ceiling, extra_bytes)
+}
+
+// Using a retry saves the whole message again. If the timer's batch didn't fit, it would be refused
+// at every try, and nothing would time out or be retried.
+pub fn timer_batch_size() -> Int {
+  if config.has_memory_for_growth(bytes_per_timer_batch) { batch_size } else { batch_size / 10 }
 }
 
 // The memory for copies that have yet to be made counts as used.

@@ -35,13 +35,14 @@ pub fn run(timeout: Duration, retry_delay: Duration, quiet_time: Duration) {
   }
 }
 
-fn catch_up(timing: Timing) {
+fn catch_up(times: Timing) {
   loop {
+    timing = Timing { ..times, limit: room.timer_batch_size() }
     ended_calls = EndedCalls.ids()
     has_more = changes.apply((center, tx) => {
       tx.allow_when_full()
       center.tend(timing, tx.now)
-      center.end_retry_delays(edit tx, timing.retry_delay, ended_calls)
+      center.end_retry_delays(edit tx, timing, ended_calls)
       center.forget_turns(tx.now - timing.quiet_time)
       center.needs_tending(timing, tx.now)
     })

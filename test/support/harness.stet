@@ -40,7 +40,12 @@ pub fn Client.check(edit self, line: Str, expected: Str) {
   }
 }
 
-pub fn start_server(port: net.Port, settings: [exec.EnvVar] = []) -> exec.Child {
+pub fn start_server(
+  port: net.Port,
+  settings: [exec.EnvVar] = [],
+  timeout: Duration = 10m,
+  retry_delay: Duration = 1m,
+) -> exec.Child {
   program = Env.get("PROGRAM") else panic("PROGRAM isn't set")
   command = exec.any_program(program, [
     "--listen",
@@ -50,7 +55,9 @@ pub fn start_server(port: net.Port, settings: [exec.EnvVar] = []) -> exec.Child 
     "--tokens",
     "tokens",
     "--timeout",
-    "10m",
+    "{timeout}",
+    "--retry-delay",
+    "{retry_delay}",
   ])
   :started(server) = exec.start(command, exec.Start { output: :pipe, error: :inherit, settings })
     else panic("the server didn't start")
