@@ -100,7 +100,17 @@ pub spec fn Backlog.keeps_all_of(self, earlier: Backlog) -> Bool {
   }
 }
 
-// How many more failures it would take to abandon the message.
+// Whether each message that's held was held earlier, with the same kind, sender and body.
+pub spec fn Backlog.alters_nothing_in(self, earlier: Backlog) -> Bool {
+  every key: MessageKey {
+    if @messages.row(key) is some(kept) {
+      earlier.messages.row(key) is some(was)
+        and kept == Message { ..was, retries_left: kept.retries_left }
+    }
+  }
+}
+
+// How many more failures or timeouts it would take to abandon the message.
 pub spec fn Backlog.tries_left(self, key: MessageKey) -> Int {
   if @messages.row(key) is some(message) { return message.retries_left + 1 }
   if @copies.row(key) is some(retries_left) { retries_left + 1 } else { 0 }

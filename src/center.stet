@@ -249,6 +249,9 @@ pub fn Center.answer(
       or @backlog.copies.row(key) == (old @backlog).copies.row(key)
   }
 
+  // A delivery that has been answered is over, so it can't use a second retry.
+  claim every key: MessageKey { fails or not @deliveries.awaits(key, tower, id) }
+
   // It frees no other delivery's place on a link.
   claim every key: MessageKey {
     (old @deliveries).awaits(key, tower, id)
@@ -454,23 +457,74 @@ pub fn Center.end_retry_delays(
 ) {
   claim @follows_event(old self)
 
-  for (message, delivery) in @deliveries.resting_since(tx.now - timing.retry_delay, timing.limit) {
-    has_hung_up = @coverage.is_on_any(delivery.tower, ended_calls)
-    if delivery.stage is :timed_out and @counts_against(message, delivery) and not has_hung_up {
-      @end_unanswered(edit tx, message)
-    } else {
-      @end_rest(message)
+  // Only a delivery whose whole delay has passed is ended, and no other is touched.
+  claim @deliveries.has_only_ended_rests(old @deliveries, tx.now - timing.retry_delay)
+
+  // A message loses just one try if its unanswered delivery has ended, and otherwise none.
+  claim every key: MessageKey {
+    if (old self).is_valid() { @has_charged_silence(key, old self, ended_calls) }
+  }
+
+  // Nothing is abandoned while it has a retry left, or while its delivery can still be answered.
+  claim every key: MessageKey {
+    if (old self).is_valid() and (old @backlog).holds(key) and not @backlog.holds(key) {
+      (old @backlog).tries_left(key) == 1 and @deliveries.latest.row(key) is none
     }
+  }
+
+  claim @backlog.alters_nothing_in(old @backlog)
+
+  // The turn was counted at the timeout, and no allowance moves either.
+  claim every key: MessageKey { @backlog.turns_for(key) == (old @backlog).turns_for(key) }
+  claim identical(@coverage, old @coverage)
+
+  for message in @deliveries.resting_since(tx.now - timing.retry_delay, timing.limit) {
+    invariant @deliveries.has_only_ended_rests(old @deliveries, tx.now - timing.retry_delay)
+    invariant every key: MessageKey {
+      if (old self).is_valid() { @has_charged_silence(key, old self, ended_calls) }
+    }
+
+    invariant every key: MessageKey {
+      @deliveries.latest.row(key) is none
+        or @has_met_silence(key, ended_calls) == (old self).has_met_silence(key, ended_calls)
+    }
+
+    invariant @backlog.alters_nothing_in(old @backlog)
+
+    @end_retry_delay(edit tx, message, ended_calls)
   }
 }
 
 // A timeout only uses its retry once it can't be answered, since a late answer takes its place.
-fn Center.end_unanswered(edit self, edit tx: saved_state.Tx, message: MessageKey) {
+fn Center.end_retry_delay(
+  edit self,
+  edit tx: saved_state.Tx,
+  message: MessageKey,
+  ended_calls: Set<CallId>,
+) {
   claim @follows_event(old self)
+  claim every key: MessageKey {
+    if (old self).is_valid() { @has_charged_silence(key, old self, ended_calls) }
+  }
+
+  claim (old @deliveries).latest.row(message) is not none
+  claim @backlog.alters_nothing_in(old @backlog)
+  claim @backlog.copies.differs_only_at((old @backlog).copies, message)
+  claim @deliveries.latest.differs_only_at((old @deliveries).latest, message)
+  claim @deliveries.latest.row(message) is none
+  claim every key: MessageKey {
+    key == message
+      or @has_met_silence(key, ended_calls) == (old self).has_met_silence(key, ended_calls)
+  }
 
   (phone, _, _) = message
+  delivery = @deliveries.latest.get(message) else panic("only a delivery has a retry delay")
+  uses_retry = delivery.stage is :timed_out
+    and @counts_against(message, delivery)
+    and not @coverage.is_on_any(delivery.tower, ended_calls)
+
   @deliveries.end_rest(message)
-  _ = @use_retry(edit tx, message)
+  if uses_retry { _ = @use_retry(edit tx, message) }
   proof stays_current(old self, self)
   prove every source: Text { source == phone or @agrees_on(old self, source) }
   @refresh_phone(phone)

@@ -52,8 +52,17 @@ DeliveryIndexes is store.Indexes<MessageKey, Delivery> {
 
     @in_flight.add(delivery.id)
     @in_flight_at.add((delivery.tower, delivery.id))
-    for hop in delivery.route { @in_flight_through.add(hop) }
+    add_hops(edit @in_flight_through, delivery.route)
   }
+}
+
+// A proof can't follow the other indexes if this loop is in `add_keys`.
+fn add_hops(edit index: store.Index<Text>, route: [Text]) {
+  claim every node: Text {
+    index.has(node) == ((old index).has(node) or route.has(node))
+  }
+
+  for hop in route { index.add(hop) }
 }
 
 // These are saved, since what was sent before a crash may still be on its links after the restart.
@@ -77,11 +86,12 @@ pub spec fn Deliveries.has_started(self, message: MessageKey, earlier: Deliverie
   @flight_of(message) is some(sent) and earlier.flight_of(message)?.id != sent.id
 }
 
-// Whether the message's delivery has the tower and the route of this one.
+// Whether the message's delivery is unanswered, and has the tower and the route of this one.
 pub spec fn Deliveries.goes_as(self, message: MessageKey, delivery: Delivery) -> Bool {
   @latest.row(message) is some(sent)
     and sent.tower == delivery.tower
     and sent.route == delivery.route
+    and sent.stage is not :failed
 }
 
 pub fn Deliveries.load_on(self, node: Str) -> Int { @loads.get(node) else 0 }
@@ -149,6 +159,15 @@ pub spec fn Deliveries.awaits(self, message: MessageKey, tower: Str, id: Deliver
     and sent.stage is not :failed
 }
 
+// Whether each delivery that can be answered could already be answered earlier.
+pub spec fn Deliveries.reopens_nothing(self, earlier: Deliveries) -> Bool {
+  every message: MessageKey {
+    if @latest.row(message) is some(sent) and sent.stage is not :failed {
+      earlier.awaits(message, sent.tower, sent.id)
+    }
+  }
+}
+
 pub fn Deliveries.find(self, tower: Str, id: DeliveryId) -> (MessageKey, Delivery)? {
   claim if result is some((message, delivery)) {
     @latest.row(message) == delivery and delivery.tower == tower and delivery.id == id
@@ -178,13 +197,31 @@ pub fn Deliveries.in_flight_up_to(
   id: DeliveryId,
   limit: Int,
 ) -> List<(MessageKey, Delivery)> {
-  claim every (message, delivery) in result { @latest.row(message) == delivery }
+  claim every (message, delivery) in result {
+    @latest.row(message) == delivery and delivery.stage is :in_flight
+  }
 
   @latest.all_by(it => it.in_flight).through(id).limit(limit).to_list()
 }
 
-pub fn Deliveries.resting_since(self, time: Moment, limit: Int) -> List<(MessageKey, Delivery)> {
-  @latest.all_by(it => it.resting_since).through(time).limit(limit).to_list()
+// Whether every delivery is as it was, except that some that were resting by this time are gone.
+pub spec fn Deliveries.has_only_ended_rests(self, earlier: Deliveries, time: Moment) -> Bool {
+  every message: MessageKey {
+    if @latest.row(message) != earlier.latest.row(message) {
+      @latest.row(message) is none
+        and earlier.latest.row(message) is some(sent)
+        and sent.stage is not :in_flight
+        and sent.since <= time
+    }
+  }
+}
+
+pub fn Deliveries.resting_since(self, time: Moment, limit: Int) -> List<MessageKey> {
+  claim every message in result {
+    @latest.row(message) is some(sent) and sent.stage is not :in_flight and sent.since <= time
+  }
+
+  @latest.all_by(it => it.resting_since).through(time).limit(limit).keys()
 }
 
 // Returns the resting deliveries that are dated in the future, as when the clock is set back.

@@ -31,6 +31,27 @@ pub spec fn Center.mends_no_stay(self, earlier: Center) -> Bool {
   }
 }
 
+// Whether the message's delivery has timed out and had no answer, at a phone that stayed, and isn't
+// a copy of an alert that has ended.
+pub spec fn Center.has_met_silence(self, key: MessageKey, ended_calls: Set<CallId>) -> Bool {
+  @deliveries.latest.row(key) is some(sent)
+    and sent.stage is :timed_out
+    and @has_stayed(key)
+    and not (@coverage.agents.row(sent.tower) is some(agent) and ended_calls.has(agent.call))
+    and not @has_outlived_alert(key)
+}
+
+// Whether the message has lost one try if such a delivery has ended, and none otherwise.
+pub spec fn Center.has_charged_silence(
+  self,
+  key: MessageKey,
+  earlier: Center,
+  ended_calls: Set<CallId>,
+) -> Bool {
+  is_charged = earlier.has_met_silence(key, ended_calls) and @deliveries.latest.row(key) is none
+  @backlog.tries_left(key) == earlier.backlog.tries_left(key) - if is_charged { 1 } else { 0 }
+}
+
 // The most that a link or a tower may be given to carry.
 pub spec fn Center.limit_of(self, name: Str) -> Int {
   node = @network.nodes.row(name) else return 0

@@ -6,12 +6,13 @@ pub spec fn Center.is_valid(self) -> Bool {
   @has_valid_records() and every source: Text { @is_current(source) }
 }
 
-// What each event claims: the center stays valid, nothing is put in flight, and a phone that left
-// during a delivery isn't taken to have stayed.
+// What each event claims: the center stays valid, nothing is put in flight, a delivery that's over
+// stays over, and a phone that left during a delivery isn't taken to have stayed.
 pub spec fn Center.follows_event(self, earlier: Center) -> Bool {
   if not earlier.is_valid() { return true }
   @is_valid()
     and @mends_no_stay(earlier)
+    and @deliveries.reopens_nothing(earlier.deliveries)
     and every key: MessageKey { not @deliveries.has_started(key, earlier.deliveries) }
 }
 
