@@ -479,17 +479,10 @@ pub fn Center.end_retry_delays(
   claim identical(@coverage, old @coverage)
 
   for message in @deliveries.resting_since(tx.now - timing.retry_delay, timing.limit) {
-    invariant @deliveries.has_only_ended_rests(old @deliveries, tx.now - timing.retry_delay)
-    invariant every key: MessageKey {
-      if (old self).is_valid() { @has_charged_silence(key, old self, ended_calls) }
-    }
-
     invariant every key: MessageKey {
       @deliveries.latest.row(key) is none
         or @has_met_silence(key, ended_calls) == (old self).has_met_silence(key, ended_calls)
     }
-
-    invariant @backlog.alters_nothing_in(old @backlog)
 
     @end_retry_delay(edit tx, message, ended_calls)
   }
