@@ -50,6 +50,9 @@
   once, so a phone may get a second copy.
 - A timeout is free if the phone's stay was broken at any time up to the end of the retry delay, as by
   a restart. Cutting a capacity, even to 0, doesn't break a stay.
+- An agent whose connection dies without a word is taken to reach its phones until it's dropped, two
+  minutes later. With the default times, that can cost a message up to two retries. If `--timeout` and
+  `--retry-delay` add up to 24 seconds or less, it can cost all five tries.
 - A message is abandoned at the fifth failure or timeout that counts. That's logged and counted, but
   its sender isn't told. A copy of an alert that has ended is counted as dropped instead.
 - Submitting a message again makes a second message.
