@@ -994,3 +994,53 @@ test "what an agent does during a retry delay still counts if the disk stalls pa
     expect not since.was_logged("message 1 is out of retries")
   })
 }
+
+// ## Agents that say nothing
+
+// Has ta send PING, and returns the deliveries that arrive in the next 100 ms or so.
+fn ping() -> Text {
+  send("ta", "PING").lines().filter(line => line != "OK").join("\n")
+}
+
+// Has ta PING until it's sent something, or this time has passed.
+fn receive_pinging(time: Duration = 1s) -> Text {
+  deadline = Clock.monotonic() + time
+  while Clock.monotonic() < deadline {
+    deliveries = ping()
+    if deliveries != "" { return deliveries }
+  }
+
+  ""
+}
+
+type Sequel = acknowledges | pings | calls_anew
+
+test "a notice keeps its retries while its agent says nothing, and can still be answered" {
+  sequel = each(Sequel.all)
+  with_one_tower(() => {
+    notice = "1 notice {ana} NDRRMC Lumikas na"
+    expect send("ops", "NOTICE {ana} NDRRMC Lumikas na") == "OK 1"
+    wait(5s)
+    expect receive("ta") == "DELIVER 1 {notice}"
+    expect send("ops", "TOTALS") == "OK held=1 delivered=0 abandoned=0"
+    match sequel {
+      :acknowledges => expect send("ta", "ACK 1") == "OK"
+      :pings => {
+        for id in 2..=5 { expect receive_pinging() == "DELIVER {id} {notice}" }
+        expect receive_pinging(5s) == ""
+      }
+      :calls_anew => {
+        sign_in("again", "ta")
+        var reply = send("again", "REACH {ana}")
+        for id in 2..=6 {
+          if reply == "OK" { reply.add("\n{receive("again")}") }
+          expect reply == "OK\nDELIVER {id} {notice}"
+          reply = send("again", "FAIL {id}")
+        }
+      }
+    }
+
+    delivered = if sequel is :acknowledges { 1 } else { 0 }
+    expect send("ops", "TOTALS") == "OK held=0 delivered={delivered} abandoned={1 - delivered}"
+  })
+}
