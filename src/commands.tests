@@ -19,9 +19,9 @@ type Bench {
 fn Bench.send(edit self, client: Client, line: Str) -> Text {
   var tx = saved_state.fake_tx("", @now)
   @center.expire_alerts(@now)
-  reply = respond(edit @center, edit tx, client, line, @limits, quiet_time)
+  replies = respond_to_batch(edit @center, edit tx, client, [copy line.bytes], @limits, quiet_time)
   _ = @center.dispatch(@now)
-  reply.text
+  replies.text.trim_end()
 }
 
 fn Bench.operator(edit self, line: Str) -> Text {
@@ -689,6 +689,11 @@ fn Storm.call_in(edit self, tower: Str) {
   @model.call_in(tower)
 }
 
+fn Storm.say(edit self, tower: Str, line: Str) -> Text {
+  @model.hear(tower)
+  @bench.agent(tower, line)
+}
+
 fn Storm.answer(edit self, tower: Str, failure_percent: Int) {
   verb = if @rng.below(100) < failure_percent {
     "FAIL"
@@ -700,7 +705,7 @@ fn Storm.answer(edit self, tower: Str, failure_percent: Int) {
   open = @model.in_flight().filter(sent => sent.2 == tower)
   id = open.get(@rng.below(open.size + 1))?.0 else (@model.attempt_count - @rng.below(6))
   reply = if @model.answer(tower, verb, id) { "OK" } else { "ERR stale" }
-  expect @bench.agent(tower, "{verb} {id}") == reply
+  expect @say(tower, "{verb} {id}") == reply
 }
 
 fn Storm.take_step(edit self, failure_percent: Int) {
@@ -729,13 +734,15 @@ fn Storm.take_step(edit self, failure_percent: Int) {
     29 => @call_in(tower)
     _ if not @model.allowances.has(tower) => {}
     30..=47 => {
-      expect @bench.agent(tower, "REACH {phone}") == "OK"
+      expect @say(tower, "REACH {phone}") == "OK"
       @model.towers[phone] = tower
     }
     48..=52 => {
-      expect @bench.agent(tower, "LOST {phone}") == "OK"
+      expect @say(tower, "LOST {phone}") == "OK"
       @model.lose(tower, phone)
     }
+    53 => expect @say(tower, "PING") == "OK"
+    54 => expect @say(tower, "HELP") == "ERR unknown"
     else => @answer(tower, failure_percent)
   }
 }

@@ -9,7 +9,8 @@ data Attempt {
   is_in_flight: Bool,
   is_answered: Bool,
   ends: Moment,
-  was_away: Bool = false,  // Whether its phone has ever been anywhere but at its tower.
+  was_away: Bool = false,   // Whether its phone has ever been anywhere but at its tower.
+  was_heard: Bool = false,  // Whether its tower's agent has sent a line during this retry delay.
 }
 
 data Held { id: Int, phone: Text, is_notice: Bool, failures: Int = 0, attempt: Attempt? = none }
@@ -97,6 +98,14 @@ pub fn Model.lose(edit self, tower: Str, phone: Str) {
   if @towers.get(phone) == tower { @towers.swap_remove(phone) }
 }
 
+// This is called for every line that an agent sends.
+pub fn Model.hear(edit self, tower: Str) {
+  for edit message in @held {
+    edit attempt = message.attempt else continue
+    if attempt.route[0] == tower and not attempt.is_in_flight { attempt.was_heard = true }
+  }
+}
+
 fn Model.has_ended(self, id: Int) -> Bool {
   @alerts.get(id) is some(alert) and alert.state != "live"
 }
@@ -164,7 +173,11 @@ pub fn Model.wait(edit self, time: Duration) {
 
       message.attempt = Attempt { ..attempt, is_in_flight: false, ends: @now + 1m }
     } else if not attempt.is_answered and not attempt.was_away and not ended.has(message.id) {
-      message.failures += 1
+      if attempt.was_heard {
+        message.failures += 1
+      } else {
+        message.attempt = Attempt { ..attempt, ends: @now + 1m }
+      }
     }
   }
 
