@@ -1,9 +1,7 @@
 # Notes
 
 ## Open questions
-- Should a timeout use a retry if its phone was unreachable for part of the delivery? The ticket on
-  unanswered messages makes no exception, but rule 4 and SPEC.md forbid it, so it uses none. A phone or
-  an agent that drops out during every delivery can therefore still be retried for ever.
+None.
 
 ## Rules that must always hold
 1. A new delivery never pushes a shared link, or a tower, beyond its stated capacity.
@@ -26,6 +24,7 @@
 12. No delivery uses more than one retry.
 13. A message is never abandoned while it has a retry left, or while its delivery can still be
     answered.
+14. A timeout uses no retry unless its agent has been heard from since.
 
 ## Other rules
 - A capacity is a number of deliveries in flight, and not a rate. One that times out is taken to have
@@ -46,13 +45,13 @@
   `MISS`, a move, a hang-up, a new call or a restart breaks the stay, and a repeated `REACH` doesn't.
   Any other `FAIL` has no retry delay, and leaves the phone's reachability as it is.
 - A delivery that timed out can still be answered until its retry delay ends, and the timeout then
-  uses nothing. Otherwise it uses a retry as that delay ends, and the message can be sent again at
-  once, so a phone may get a second copy.
+  uses nothing. If it uses a retry as that delay ends, the message can be sent again at once, so a
+  phone may get a second copy.
 - A timeout is free if the phone's stay was broken at any time up to the end of the retry delay, as by
-  a restart. Cutting a capacity, even to 0, doesn't break a stay.
+  a restart. So a phone that drops out during every delivery can be retried for ever. Cutting a
+  capacity, even to 0, doesn't break a stay.
 - An agent whose connection dies without a word is taken to reach its phones until it's dropped, two
-  minutes later. With the default times, that can cost a message up to two retries. If `--timeout` and
-  `--retry-delay` add up to 24 seconds or less, it can cost all five tries.
+  minutes later. Any whole line shows that it's alive, even one that gets `ERR`.
 - A message is abandoned at the fifth failure or timeout that counts. That's logged and counted, but
   its sender isn't told. A copy of an alert that has ended is counted as dropped instead.
 - Submitting a message again makes a second message.

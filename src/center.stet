@@ -140,6 +140,15 @@ fn Center.disconnect(edit self, tower: Name) {
   @refresh_node(tower)
 }
 
+// Any line shows that an agent's connection is alive, even one that's refused.
+pub fn Center.hear_from(edit self, tower: Name) {
+  claim @follows_event(old self)
+  claim @backlog.keeps_all_of(old @backlog)
+
+  @coverage.record_line(tower)
+  proof stays_current(old self, self)
+}
+
 pub fn Center.reach(edit self, tower: Name, phones: [Phone]) {
   claim @follows_event(old self)
   claim @backlog.keeps_all_of(old @backlog)
@@ -370,7 +379,7 @@ fn Center.time_out(edit self, message: MessageKey, delivery: Delivery, now: Mome
 
   (phone, _, _) = message
   @deliveries.rest(message, :timed_out, now)
-  @coverage.record_timeout(delivery.tower)
+  @coverage.record_timeout(delivery.tower, delivery.id)
   @backlog.count_turn(message)
   proof stays_current(old self, self)
   prove if was_valid { @has_valid_records() }
@@ -447,8 +456,9 @@ pub fn Center.tend(edit self, timing: Timing, now: Moment) {
   for phone in @backlog.dated_after(now, batch_size) { @restart_quiet(phone, now) }
 }
 
-// Ends a batch of the retry delays that are over. `ended_calls` are the hang-ups that have yet to
-// be recorded, whose phones are unreachable all the same.
+// Ends a batch of the retry delays that are over, or begins them again if their agents have said
+// nothing. `ended_calls` are the hang-ups that have yet to be recorded, whose phones are
+// unreachable all the same.
 pub fn Center.end_retry_delays(
   edit self,
   edit tx: saved_state.Tx,
@@ -515,6 +525,11 @@ fn Center.end_retry_delay(
   uses_retry = delivery.stage is :timed_out
     and @counts_against(message, delivery)
     and not @coverage.is_on_any(delivery.tower, ended_calls)
+
+  // The agent's connection may have died, and then its phones can't be reached.
+  if uses_retry and not @coverage.has_heard_since(delivery.tower, delivery.id) {
+    return @restart_wait(message, tx.now)
+  }
 
   @deliveries.end_rest(message)
   if uses_retry { _ = @use_retry(edit tx, message) }

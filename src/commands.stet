@@ -38,6 +38,8 @@ pub fn respond_to_batch(
   // The store's last reserve is for notices and for draining, and not for more texts.
   if lines.all(line => protocol.submitted_kind(line) != :text) { tx.allow_when_full() }
 
+  if client.role is :tower { center.hear_from(client.name) }
+
   alert_count = if client.role is :tower { center.alerts_at(client.name).size } else { 0 }
   var replies = Replies {}, phones = 0
   for line in lines {

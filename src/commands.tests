@@ -45,6 +45,12 @@ fn Bench.wait(edit self, time: Duration) {
   _ = @center.dispatch(@now)
 }
 
+// Lets the deliveries in flight time out, and then has Palo show that it's still there.
+fn Bench.time_out(edit self) {
+  @wait(30s)
+  expect @agent("palo", "PING") == "OK"
+}
+
 // Returns the bodies of the messages in flight, in the order that they were sent.
 fn Bench.in_flight(self) -> List<Text> {
   rows = @center.deliveries.latest.all().to_list().filter(row => row.1.stage is :in_flight)
@@ -440,8 +446,8 @@ test "reporting a reachable phone again doesn't make a failure free" {
 // ## Timeouts that are never answered
 
 // Lets the deliveries in flight time out, and their retry delays end.
-fn Bench.stay_silent(edit self) {
-  @wait(30s)
+fn Bench.leave_unanswered(edit self) {
+  @time_out()
   @wait(1m)
 }
 
@@ -451,7 +457,7 @@ test "a message is abandoned just as its fifth timeout's retry delay ends, and t
   for _ in 0..5 {
     _ = bench.agent("palo", "REACH {ana}")  // Reporting it again doesn't make a timeout free.
     expect bench.in_flight() == ["one"]
-    bench.wait(30s)
+    bench.time_out()
     bench.wait(1m - 1ms)
     expect bench.in_flight() == []
     expect bench.operator("TOTALS") == "OK held=2 delivered=0 abandoned=0"
@@ -462,6 +468,29 @@ test "a message is abandoned just as its fifth timeout's retry delay ends, and t
   expect bench.operator("TOTALS") == "OK held=1 delivered=0 abandoned=1"
 }
 
+test "a retry delay begins again until its own agent sends a line during it" {
+  first = each("TEXT {ana}", "NOTICE {ana}", "ALERT palo 3600")
+  line = each("PING", "HELP", "ACK 99")
+  var bench = leyte(1, ["{first} x one"])
+  _ = bench.agent("palo", "REACH {ana}")
+  _ = bench.agent("palo", "PING")  // This is before the timeout.
+  bench.wait(30s)
+  for _ in 0..6 {
+    _ = bench.agent("tanauan", "PING")
+    _ = bench.send(Client { name: "palo", role: :sender }, "PING")
+    bench.wait(1m)
+    expect bench.in_flight() == []
+  }
+
+  _ = bench.agent("palo", line)
+  bench.wait(1m - 1ms)
+  expect bench.in_flight() == []
+  bench.wait(1ms)
+  expect bench.in_flight() == ["one"]
+  expect bench.center.message((ana, if first.starts_with("TEXT") { 1 } else { 0 }, 1)).retries_left
+    == 3
+}
+
 test "a timeout is free if the phone was away before its retry delay ended, even though it's back" {
   lapse = each(Lapse.all)
   is_late = each(false, true)
@@ -469,7 +498,7 @@ test "a timeout is free if the phone was away before its retry delay ended, even
   _ = bench.agent("palo", "REACH {ana}")
   for _ in 0..6 {
     if not is_late { bench.drop_out(lapse) }
-    bench.wait(30s)
+    bench.time_out()
     if is_late { bench.drop_out(lapse) }
     bench.wait(1m)
     expect bench.in_flight() == ["one"]
@@ -482,7 +511,7 @@ test "a timeout is free if its agent's call has ended, even before that's record
   ended_call = each(1, 2)  // Palo is on call 1.
   var bench = leyte(1, ["TEXT {ana} x one"])
   _ = bench.agent("palo", "REACH {ana}")
-  bench.wait(30s)
+  bench.time_out()
   var tx = saved_state.fake_tx("", bench.now + 1m)
   timing = Timing { last_overdue: 1, retry_delay: 1m, quiet_time }
   bench.center.end_retry_delays(edit tx, timing, Set.of([ended_call]))
@@ -504,14 +533,14 @@ test "a text's timeout is free if a notice misses its phone during the retry del
 test "a fifth timeout that's answered with a late MISS uses nothing" {
   var bench = leyte(1, ["TEXT {ana} x one"])
   _ = bench.agent("palo", "REACH {ana}")
-  for _ in 0..4 { bench.stay_silent() }
+  for _ in 0..4 { bench.leave_unanswered() }
 
   bench.wait(30s)
   bench.answer("MISS", "one")
   bench.wait(1m)
   _ = bench.agent("palo", "REACH {ana}")
   expect bench.in_flight() == ["one"]
-  bench.stay_silent()
+  bench.leave_unanswered()
   expect bench.operator("TOTALS") == "OK held=0 delivered=0 abandoned=1"
 }
 
@@ -607,7 +636,9 @@ test "a fifth timeout doesn't abandon a copy that a large alert has yet to drop"
   _ = bench.center.dispatch(bench.now)
   for _ in 0..5 {
     expect bench.in_flight() == ["surge"]
-    bench.stay_silent()
+    bench.wait(30s)
+    _ = bench.agent("tanauan", "PING")
+    bench.wait(1m)
   }
 
   bench.finish_alert_work()

@@ -2,6 +2,7 @@
 // after a restart every agent has to call in and report again.
 import server/store
 import ./allowance { Allowance }
+import ./deliveries { DeliveryId }
 import ./terms { Capacity, Phone, Rejection }
 
 // This also limits the work of the one change that forgets a tower's phones.
@@ -10,7 +11,12 @@ const max_phones_per_tower = 50_000
 // Tells one connection of a tower's agent from the next.
 pub type CallId = Int
 
-pub data Agent { call: CallId, allowance: Allowance = allowance.initial }
+pub data Agent {
+  call: CallId,
+  allowance: Allowance = allowance.initial,
+  // The first delivery to time out since its last line. A tower's deliveries time out in order.
+  silent_from: DeliveryId? = none,
+}
 
 // The tower that last reported a phone as reachable.
 data Contact { tower: Text }
@@ -69,9 +75,25 @@ pub fn Coverage.record_success(edit self, tower: Str, capacity: Capacity) {
   })
 }
 
-pub fn Coverage.record_timeout(edit self, tower: Str) {
+pub fn Coverage.record_timeout(edit self, tower: Str, id: DeliveryId) {
   agent = @agents.get(tower) else return  // It has hung up since.
-  @agents.put(tower, Agent { ..agent, allowance: allowance.after_timeout(agent.allowance) })
+  @agents.put(tower, Agent {
+    ..agent,
+    allowance: allowance.after_timeout(agent.allowance),
+    silent_from: min(agent.silent_from else id, id),
+  })
+}
+
+pub fn Coverage.record_line(edit self, tower: Str) {
+  agent = @agents.get(tower) else return
+  if agent.silent_from is not none { @agents.put(tower, Agent { ..agent, silent_from: none }) }
+}
+
+// Whether the tower's agent has sent a line since this delivery timed out.
+pub fn Coverage.has_heard_since(self, tower: Str, id: DeliveryId) -> Bool {
+  agent = @agents.get(tower) else return false
+  first = agent.silent_from else return true
+  id < first
 }
 
 // ## Phones

@@ -350,7 +350,9 @@ test "setting the clock back doesn't hold up a retry" {
     expect send("ops", "TEXT {ana} Nanay hi") == "OK 1"
     expect send("palo", "REACH {ana}") == "OK\nDELIVER 1 1 text {ana} Nanay hi"
     move_clock(-24h)
-    wait(91s)
+    wait(45s)
+    expect send("palo", "PING") == "OK"
+    wait(46s)
     expect receive("palo") == "DELIVER 2 1 text {ana} Nanay hi"
   })
 }
@@ -808,17 +810,28 @@ fn with_one_tower(scenario: fn()) {
   })
 }
 
+// Has ta send PING every 100 ms, until it's sent a delivery or this time has passed.
+fn receive_pinging(time: Duration = 1s) -> Text {
+  deadline = Clock.monotonic() + time
+  while Clock.monotonic() < deadline {
+    deliveries = send("ta", "PING").lines().filter(line => line != "OK")
+    if not deliveries.is_empty() { return deliveries.join("\n") }
+  }
+
+  ""
+}
+
 // Expects ta to be sent Ana's first text as each of these deliveries, and doesn't answer them.
 fn expect_tries(ids: [Int]) {
   for id in ids {
-    expect receive("ta") == "DELIVER {id} 1 text {ana} Nanay one"
+    expect receive_pinging() == "DELIVER {id} 1 text {ana} Nanay one"
   }
 }
 
 // Waits until the delivery that ta was just sent is in its retry delay.
-fn wait_for_timeout() { wait(350ms) }
+fn wait_for_timeout() { expect receive_pinging(300ms) == "" }
 
-fn expect_no_more_deliveries() { expect write_bytes("ta", "", 5s).bytes() == "" }
+fn expect_no_more_deliveries() { expect receive_pinging(5s) == "" }
 
 test "a text that's never answered is abandoned and logged, and the next goes with no command" {
   with_one_tower(() => {
@@ -830,7 +843,7 @@ test "a text that's never answered is abandoned and logged, and the next goes wi
       == ["OK parent=- capacity=1 load=0 allowance=1 phones=4", "OK held=2 delivered=0 abandoned=0"]
     expect not since.was_logged("abandoned")
 
-    expect receive("ta") == "DELIVER 6 2 text {ana} Nanay two"
+    expect receive_pinging() == "DELIVER 6 2 text {ana} Nanay two"
     expect since.was_logged("message 1 is out of retries, and was abandoned")
     expect send("ta", "ACK 6") == "OK"
     expect send("ops", "TOTALS") == "OK held=0 delivered=1 abandoned=1"
@@ -856,7 +869,7 @@ test "a fifth timeout can be acknowledged during its retry delay, and no later" 
     expect_tries([1, 2, 3, 4, 5])
     wait_for_timeout()
     if is_too_late {
-      wait(400ms)
+      expect receive_pinging(400ms) == ""
       expect send("ta", "ACK 5") == "ERR stale"
       expect send("ops", "TOTALS") == "OK held=0 delivered=0 abandoned=1"
     } else {
@@ -884,15 +897,15 @@ test "a copy that's never answered is abandoned, or dropped if its alert ends fi
   is_cancelled = each(false, true)
   with_one_tower(() => {
     expect send("ops", "ALERT ta 3600 NDRRMC Lumikas na") == "OK 1"
-    expect receive("ta") == "DELIVER 1 1 notice {ana} NDRRMC Lumikas na"
+    expect receive_pinging() == "DELIVER 1 1 notice {ana} NDRRMC Lumikas na"
     expect send("ops", "TEXT {ana} Nanay one") == "OK 2"
 
-    expect receive("ta") == "DELIVER 2 1 notice {ben} NDRRMC Lumikas na"
+    expect receive_pinging() == "DELIVER 2 1 notice {ben} NDRRMC Lumikas na"
     expect send("ta", "ACK 2") == "OK\nDELIVER 3 1 notice {cora} NDRRMC Lumikas na"
     expect send("ta", "ACK 3") == "OK\nDELIVER 4 1 notice {dan} NDRRMC Lumikas na"
     expect send("ta", "ACK 4") == "OK\nDELIVER 5 1 notice {ana} NDRRMC Lumikas na"
     for id in 6..=8 {
-      expect receive("ta") == "DELIVER {id} 1 notice {ana} NDRRMC Lumikas na"
+      expect receive_pinging() == "DELIVER {id} 1 notice {ana} NDRRMC Lumikas na"
     }
 
     text = "DELIVER 9 2 text {ana} Nanay one"
@@ -903,7 +916,7 @@ test "a copy that's never answered is abandoned, or dropped if its alert ends fi
       expect send("ops", "STATUS 1")
         == "OK state=cancelled held=0 delivered=3 abandoned=0 dropped=1"
     } else {
-      expect receive("ta") == text
+      expect receive_pinging() == text
       expect send("ops", "STATUS 1") == "OK state=live held=0 delivered=3 abandoned=1 dropped=0"
     }
   })
@@ -916,7 +929,7 @@ test "a retry that a timeout used survives a restart, but a delivery that spans 
     expect send("ops", "TEXT {ana} Nanay one") == "OK 1"
     expect_tries([1, 2])
     expect send("ops", "CAPACITY ta 0") == "OK"
-    wait(pause)
+    expect receive_pinging(pause) == ""
     restart()
     expect send("ta", "REACH {ana}") == "OK"
     expect send("ops", "CAPACITY ta 1") == "OK"
@@ -933,10 +946,10 @@ test "notices that are never answered hold up their neighbor's text for just fiv
     lines = phones.map(phone => "NOTICE {phone} x surge") + ["TEXT {dan} Nanay hi"]
     expect send("ops", lines.join("\n")) == "OK 1\nOK 2\nOK 3\nOK 4"
     for i in 0..15 {
-      expect receive("ta") == "DELIVER {i + 1} {i % 3 + 1} notice {phones[i % 3]} x surge"
+      expect receive_pinging() == "DELIVER {i + 1} {i % 3 + 1} notice {phones[i % 3]} x surge"
     }
 
-    expect receive("ta") == "DELIVER 16 4 text {dan} Nanay hi"
+    expect receive_pinging() == "DELIVER 16 4 text {dan} Nanay hi"
     expect send("ta", "ACK 16") == "OK"
     expect_no_more_deliveries()
     expect send("ops", "TOTALS") == "OK held=0 delivered=1 abandoned=3"
@@ -948,7 +961,7 @@ test "an agent whose connection dies without a word is dropped before a text is 
     expect send("ops", "TEXT {ana} Nanay hi") == "OK 1"
     expect send("palo", "REACH {ana}") == "OK\nDELIVER 1 1 text {ana} Nanay hi"
     wait(9m)
-    expect receive("palo") == "DELIVER 2 1 text {ana} Nanay hi\nBYE idle"
+    expect receive("palo") == "BYE idle"
     sign_in("later", "ops")
     expect send("later", "PHONE {ana}") == "OK held=1 tower=-"
   })
@@ -985,7 +998,7 @@ test "what an agent does during a retry delay still counts if the disk stalls pa
 
     // Ben's delivery keeps the timer at work, so one of its changes waits through the stall.
     expect send("ops", "TEXT {ben} Nanay hi") == "OK 2"
-    expect receive("ta") == "DELIVER 6 2 text {ben} Nanay hi"
+    expect receive_pinging() == "DELIVER 6 2 text {ben} Nanay hi"
     set_disk_fault(:slow(3s))
     _ = write_bytes("ops", "TEXT {cora} Nanay hi\n", 150ms)
     if action == "hang up" { close("ta") } else { _ = send("ta", action) }
@@ -996,22 +1009,6 @@ test "what an agent does during a retry delay still counts if the disk stalls pa
 }
 
 // ## Agents that say nothing
-
-// Has ta send PING, and returns the deliveries that arrive in the next 100 ms or so.
-fn ping() -> Text {
-  send("ta", "PING").lines().filter(line => line != "OK").join("\n")
-}
-
-// Has ta PING until it's sent something, or this time has passed.
-fn receive_pinging(time: Duration = 1s) -> Text {
-  deadline = Clock.monotonic() + time
-  while Clock.monotonic() < deadline {
-    deliveries = ping()
-    if deliveries != "" { return deliveries }
-  }
-
-  ""
-}
 
 type Sequel = acknowledges | pings | calls_anew
 
