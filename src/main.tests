@@ -3,7 +3,7 @@ import net
 import tasks
 import server/scenarios {
   becomes_true, checkpoint, close, kill, move_clock, power_loss, send_sigterm, set_disk_fault,
-  start, wait, write_bytes,
+  start, wait, write_bytes, write_bytes_until,
 }
 
 with scenarios
@@ -1039,5 +1039,53 @@ test "a notice keeps its retries while its agent says nothing, and can still be 
 
     delivered = if sequel is :acknowledges { 1 } else { 0 }
     expect send("ops", "TOTALS") == "OK held=0 delivered={delivered} abandoned={1 - delivered}"
+  })
+}
+
+// ## A busy center
+
+// Keeps the disk slow, and always at work on other texts, for this many writes.
+fn keep_busy(write_time: Duration, writes: Int) {
+  sign_in("gateway", "gateway")
+  set_disk_fault(:slow(write_time))
+  _ = write_bytes("gateway", "TEXT {ana}0 Nanay hi\nPING\n".repeat(writes), 0s)
+}
+
+fn lines_of(reply: scenarios.Reply) -> List<Text> {
+  reply.bytes().utf8_lossy().lines().map(line => Text(line))
+}
+
+fn deliveries_in(lines: [Text]) -> List<Text> { lines.filter(line => line.starts_with("DELIVER")) }
+
+test "an answer that's sent in time is taken, however much waits ahead of it" {
+  set_time_limit(120s)
+  (timeout, retry_delay) = each((300ms, 400ms), (1s, 100ms))
+  (ahead, line_count) = each(("PING", 8_000), ("REACH {ben}", 3_000), ("HELP", 600))
+  write_time = each(50ms, 600ms)
+  is_late = each(false, true)
+  with_server(["--timeout", "{timeout}", "--retry-delay", "{retry_delay}"], () => {
+    sign_in("ops", "ops")
+    expect send("ops", "TOWER ta - 5\nTEXT {ana} Nanay one") == "OK\nOK 1"
+    sign_in("ta", "ta")
+    keep_busy(write_time, 40)
+
+    // The delivery starts while ta's later lines are still waiting.
+    lines = "REACH {ana}\n" + "{ahead}\n".repeat(line_count)
+    var heard =
+      lines_of(write_bytes_until("ta", lines, 1m, reply => reply.bytes().contains("DELIVER")))
+    wait(if is_late { timeout + retry_delay - 50ms } else { 0s })
+    left = line_count + 3 - heard.size
+    heard += lines_of(
+      write_bytes_until("ta", "ACK 1\n", 1m, reply => reply.bytes().count(it => it == '\n') >= left)
+    )
+
+    expect deliveries_in(heard) == ["DELIVER 1 1 text {ana} Nanay one"]
+    expect heard.last() == "OK"
+
+    // An answer in time isn't taken for a late one.
+    set_disk_fault(:ok)
+    wait(5s)
+    if not is_late { expect send("ops", "NODE ta").contains("allowance=3") }
+    expect send("ops", "PHONE {ana}") == "OK held=0 tower=ta"
   })
 }
