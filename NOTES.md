@@ -25,6 +25,7 @@ None.
 13. A message is never abandoned while it has a retry left, or while its delivery can still be
     answered.
 14. A timeout uses no retry unless its agent has been heard from since.
+15. If an agent answers a delivery in time, its answer is taken, however busy the center is.
 
 ## Other rules
 - A capacity is a number of deliveries in flight, and not a rate. One that times out is taken to have
@@ -63,8 +64,12 @@ None.
   until the old one has ended.
 - Cutting a capacity or moving a node recalls nothing. A delivery counts against the links that it
   was sent through.
-- A delivery's time to be answered begins once it's on disk, and begins again after a restart. A
-  stall of the server or its disk counts as half a second at most, and setting the date has no effect.
+- A delivery's time to be answered begins once it's written to its agent, and begins again after a
+  restart. A stall of the server or its disk counts as half a second at most, and setting the date has
+  no effect.
+- While the center is behind with an agent's lines, that tower's timeouts, and the ends of their retry
+  delays, come late. Other towers' don't. They stop waiting if a write to the agent is held up for
+  longer than `--timeout`, and a delivery can then time out without having been written.
 - Retry delays, quiet times and alerts go by the machine's date, so they run while the server is down.
   Setting the date forward ends them early, and setting it back to before one began restarts it.
 - A link or a tower is never removed. Set its capacity to 0.

@@ -1,8 +1,10 @@
 // However an agent's connection ends, its phones become unreachable. If the store can't take that
 // change at once, it's tried until it can.
 import tasks
+import ./center { database }
 import ./changes
 import ./coverage { CallId }
+import ./pace { Pace }
 import ./terms { Name }
 
 const retry_interval = 1s
@@ -11,7 +13,11 @@ const phones_per_change = 500
 pub unique type Call { pub readonly tower: Name, pub readonly id: CallId }
   cleanup hang_up(tower, id)
 
-pub fn Call.new(tower: Name) -> Call { Call { tower, id: Random.below(1 << 62) } }
+pub fn Call.new(tower: Name) -> Call {
+  call = Call { tower, id: Random.below(1 << 62) }
+  Pace.open(call.id, tower, database.state().deliveries.last_id)
+  call
+}
 
 // The calls that have ended, but that the store still takes to be open.
 pub shared port EndedCalls = CallSet { add, remove, first, ids }
@@ -34,6 +40,7 @@ fn CallSet.ids(self) -> Set<CallId> { Set.of(@calls.map(call => call.1)) }
 
 fn hang_up(tower: Name, id: CallId) {
   EndedCalls.add(tower, id)  // This comes first, since a limit may stop the task in the change.
+  Pace.close(id)
   record_hang_up(tower, id) catch e { Log.line("can't yet record that {tower} hung up: {e}") }
 }
 

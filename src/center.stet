@@ -8,7 +8,7 @@ import ./backlog {
   Backlog, Fate, Kind, Message, MessageId, MessageKey, NewMessage, copy_key, kind_of,
 }
 import ./coverage { CallId, Coverage }
-import ./deliveries { Deliveries, Delivery, DeliveryId }
+import ./deliveries { Cutoff, Deliveries, Delivery, DeliveryId }
 import ./lineup { Candidate, Lineup, Offer }
 import ./network { Network, Node, hop_at, root, route_has_no_repeats, route_is_unique }
 import ./rounds { Round, Rounds }
@@ -19,7 +19,8 @@ import ./terms { Capacity, Name, Phone, Rejection, max_body_size }
 pub const batch_size = 1_000
 
 pub data Timing {
-  last_overdue: DeliveryId,  // The deliveries up to this one have had their time to be answered.
+  // A tower that has none keeps its deliveries, apart from failed ones.
+  cutoffs: Map<Text, Cutoff>,
   retry_delay: Duration,
   quiet_time: Duration,
   limit: Int = batch_size,  // The most that one change times out, and retry delays that it ends.
@@ -406,8 +407,8 @@ pub fn Center.needs_tending(self, timing: Timing, now: Moment) -> Bool {
   }
 
   best is not none
-    or not @deliveries.in_flight_up_to(timing.last_overdue, 1).is_empty()
-    or not @deliveries.resting_since(now - timing.retry_delay, 1).is_empty()
+    or not @deliveries.overdue(timing.cutoffs, 1).is_empty()
+    or not @deliveries.rested(timing.cutoffs, timing.retry_delay, now, 1).is_empty()
     or not @deliveries.dated_after(now, 1).is_empty()
     or not @backlog.quiet_since(now - timing.quiet_time, 1).is_empty()
     or not @backlog.dated_after(now, 1).is_empty()
@@ -436,7 +437,7 @@ pub fn Center.tend(edit self, timing: Timing, now: Moment) {
   claim @backlog.keeps_all_of(old @backlog)
   claim @has_charged_timeouts(old self)
 
-  overdue = @deliveries.in_flight_up_to(timing.last_overdue, timing.limit)
+  overdue = @deliveries.overdue(timing.cutoffs, timing.limit)
   for (message, delivery) in overdue {
     invariant every (key, sent) in overdue { @deliveries.goes_as(key, sent) }
     invariant @has_charged_timeouts(old self)
@@ -488,7 +489,7 @@ pub fn Center.end_retry_delays(
   claim every key: MessageKey { @backlog.turns_for(key) == (old @backlog).turns_for(key) }
   claim identical(@coverage, old @coverage)
 
-  for message in @deliveries.resting_since(tx.now - timing.retry_delay, timing.limit) {
+  for message in @deliveries.rested(timing.cutoffs, timing.retry_delay, tx.now, timing.limit) {
     invariant every key: MessageKey {
       @deliveries.latest.row(key) is none
         or @has_met_silence(key, ended_calls) == (old self).has_met_silence(key, ended_calls)

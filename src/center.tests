@@ -74,7 +74,7 @@ test "the rules refuse a delivery that's counted twice in a load" {
 }
 
 test "what doesn't fit in one batch is left for the timer" {
-  timing = Timing { last_overdue: 0, retry_delay: 1m, quiet_time: 1h }
+  timing = Timing { cutoffs: Map(), retry_delay: 1m, quiet_time: 1h }
   var center = Center()
   for i in 0..=batch_size {
     center.place("tower-{i}", Node { kind: :tower, parent: root, capacity: 1 })

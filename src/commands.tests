@@ -2,6 +2,7 @@
 import random
 import server/saved_state
 import ./center { Timing }
+import ./deliveries { Cutoff }
 import ./model { Model, quiet_time }
 import ./stopwatch { Stopwatch }
 
@@ -32,12 +33,19 @@ fn Bench.agent(edit self, tower: Str, line: Str) -> Text {
   @send(Client { name: tower, role: :tower }, line)
 }
 
+// Every agent's call has caught up.
+fn Bench.timing(self, now: Moment) -> Timing {
+  cutoff = Cutoff { last_overdue: @stopwatch.last_overdue, at: now }
+  due = @center.deliveries.towers_due(cutoff, 1m).keys()
+  Timing { cutoffs: Map.of(due, tower => (tower, cutoff)), retry_delay: 1m, quiet_time }
+}
+
 fn Bench.wait(edit self, time: Duration) {
   @now += time
   @stopwatch.start(@center.deliveries.last_id)
   @stopwatch.advance(time)
   @center.expire_alerts(@now)
-  timing = Timing { last_overdue: @stopwatch.last_overdue, retry_delay: 1m, quiet_time }
+  timing = @timing(@now)
   var tx = saved_state.fake_tx("", @now)
   @center.tend(timing, @now)
   @center.end_retry_delays(edit tx, timing, Set())
@@ -513,8 +521,7 @@ test "a timeout is free if its agent's call has ended, even before that's record
   _ = bench.agent("palo", "REACH {ana}")
   bench.time_out()
   var tx = saved_state.fake_tx("", bench.now + 1m)
-  timing = Timing { last_overdue: 1, retry_delay: 1m, quiet_time }
-  bench.center.end_retry_delays(edit tx, timing, Set.of([ended_call]))
+  bench.center.end_retry_delays(edit tx, bench.timing(tx.now), Set.of([ended_call]))
   expect bench.center.message((ana, 1, 1)).retries_left == if ended_call == 1 { 4 } else { 3 }
 }
 
@@ -621,8 +628,7 @@ test "a copy that a large alert has yet to drop is neither sent nor answered lat
 
   expect bench.agent("tanauan", "ACK 1") == "ERR stale"
   _ = bench.operator("CAPACITY palo 5")
-  timing = Timing { last_overdue: 0, retry_delay: 1m, quiet_time }
-  while bench.center.needs_tending(timing, bench.now) { bench.wait(0s) }
+  while bench.center.needs_tending(bench.timing(bench.now), bench.now) { bench.wait(0s) }
   expect bench.in_flight() == ["hi"]
 
   bench.finish_alert_work()

@@ -23,6 +23,14 @@ pub data Delivery {
 
 pub spec fn Delivery.loads(self, node: Str) -> Bool { @stage is :in_flight and @route.has(node) }
 
+// How far time has gone for a tower. Its deliveries up to `last_overdue` have had their time to be
+// answered, and the retry delays of its timeouts have run until `at`.
+pub data Cutoff { last_overdue: DeliveryId, at: Moment }
+
+pub fn Cutoff.earlier(self, other: Cutoff) -> Cutoff {
+  Cutoff { last_overdue: min(@last_overdue, other.last_overdue), at: min(@at, other.at) }
+}
+
 spec fn has_no_repeats(route: [Text]) -> Bool {
   every j in 0..route.size {
     every i in 0..j { route[i] != route[j] }
@@ -32,7 +40,9 @@ spec fn has_no_repeats(route: [Text]) -> Bool {
 data DeliveryIndexes {
   by_tower: store.Index<(Text, DeliveryId)>,
   in_flight: store.Index<DeliveryId>,
-  resting_since: store.Index<Moment>,
+  failed_since: store.Index<Moment>,
+  timed_out_since: store.Index<Moment>,
+  timed_out_at: store.Index<(Text, Moment)>,
   in_flight_at: store.Index<(Text, DeliveryId)>,
   in_flight_through: store.Index<Text>,
 }
@@ -48,11 +58,18 @@ DeliveryIndexes is store.Indexes<MessageKey, Delivery> {
     }
 
     @by_tower.add_unique((delivery.tower, delivery.id))
-    if delivery.stage is not :in_flight { return @resting_since.add(delivery.since) }
-
-    @in_flight.add(delivery.id)
-    @in_flight_at.add((delivery.tower, delivery.id))
-    add_hops(edit @in_flight_through, delivery.route)
+    match delivery.stage {
+      :in_flight => {
+        @in_flight.add(delivery.id)
+        @in_flight_at.add((delivery.tower, delivery.id))
+        add_hops(edit @in_flight_through, delivery.route)
+      }
+      :timed_out => {
+        @timed_out_since.add(delivery.since)
+        @timed_out_at.add((delivery.tower, delivery.since))
+      }
+      :failed => @failed_since.add(delivery.since)
+    }
   }
 }
 
@@ -191,17 +208,58 @@ pub fn Deliveries.next_at(self, tower: Str, after: DeliveryId) -> (MessageKey, D
     .first()
 }
 
-// Returns at most `limit` of the deliveries in flight that have this id or an earlier one.
-pub fn Deliveries.in_flight_up_to(
+// Returns the towers that have a delivery to time out by this cutoff, or a timeout whose retry
+// delay is over.
+pub fn Deliveries.towers_due(self, cutoff: Cutoff, retry_delay: Duration) -> Set<Text> {
+  timed_out_by = cutoff.at - retry_delay
+  var towers = Set<Text>(), tower = ""
+  if @latest.all_by(it => it.in_flight).through(cutoff.last_overdue).limit(1).count() == 0
+      and @latest.all_by(it => it.timed_out_since).through(timed_out_by).limit(1).count() == 0 {
+    return towers
+  }
+
+  // This goes a tower at a time, since one that's held back may have thousands that are due.
+  while @latest.all_by(it => it.by_tower).after(tower).limit(1).values() is [next] {
+    tower = next.tower
+    if not @in_flight_up_to(tower, cutoff.last_overdue, 1).is_empty()
+        or not @timed_out_by(tower, timed_out_by, 1).is_empty() {
+      towers.add(tower)
+    }
+  }
+
+  towers
+}
+
+fn Deliveries.in_flight_up_to(
   self,
+  tower: Str,
   id: DeliveryId,
+  limit: Int,
+) -> List<(MessageKey, Delivery)> {
+  @latest.all_by(it => it.in_flight_at).under(tower).through((tower, id)).limit(limit).to_list()
+}
+
+fn Deliveries.timed_out_by(self, tower: Str, time: Moment, limit: Int) -> List<MessageKey> {
+  @latest.all_by(it => it.timed_out_at).under(tower).through((tower, time)).limit(limit).keys()
+}
+
+// Returns at most `limit` of the deliveries in flight that are overdue by their towers' cutoffs.
+pub fn Deliveries.overdue(
+  self,
+  cutoffs: Map<Text, Cutoff>,
   limit: Int,
 ) -> List<(MessageKey, Delivery)> {
   claim every (message, delivery) in result {
     @latest.row(message) == delivery and delivery.stage is :in_flight
   }
 
-  @latest.all_by(it => it.in_flight).through(id).limit(limit).to_list()
+  var found = List<(MessageKey, Delivery)>()
+  for tower, cutoff in cutoffs {
+    if found.size >= limit { break }
+    found.append(@in_flight_up_to(tower, cutoff.last_overdue, limit - found.size))
+  }
+
+  found
 }
 
 // Whether every delivery is as it was, except that some that were resting by this time are gone.
@@ -216,17 +274,34 @@ pub spec fn Deliveries.has_only_ended_rests(self, earlier: Deliveries, time: Mom
   }
 }
 
-pub fn Deliveries.resting_since(self, time: Moment, limit: Int) -> List<MessageKey> {
+// Returns at most `limit` of the deliveries whose retry delays are over. One that timed out can
+// still be answered, so it goes by its tower's cutoff too.
+pub fn Deliveries.rested(
+  self,
+  cutoffs: Map<Text, Cutoff>,
+  retry_delay: Duration,
+  now: Moment,
+  limit: Int,
+) -> List<MessageKey> {
   claim every message in result {
-    @latest.row(message) is some(sent) and sent.stage is not :in_flight and sent.since <= time
+    @latest.row(message) is some(sent)
+      and sent.stage is not :in_flight
+      and sent.since <= now - retry_delay
   }
 
-  @latest.all_by(it => it.resting_since).through(time).limit(limit).keys()
+  var found = @latest.all_by(it => it.failed_since).through(now - retry_delay).limit(limit).keys()
+  for tower, cutoff in cutoffs {
+    if found.size >= limit { break }
+    found.append(@timed_out_by(tower, min(cutoff.at, now) - retry_delay, limit - found.size))
+  }
+
+  found
 }
 
 // Returns the resting deliveries that are dated in the future, as when the clock is set back.
 pub fn Deliveries.dated_after(self, now: Moment, limit: Int) -> List<MessageKey> {
-  @latest.all_by(it => it.resting_since).after(now).limit(limit).keys()
+  failed = @latest.all_by(it => it.failed_since).after(now).limit(limit).keys()
+  failed + @latest.all_by(it => it.timed_out_since).after(now).limit(limit - failed.size).keys()
 }
 
 pub fn Deliveries.start(

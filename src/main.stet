@@ -12,6 +12,7 @@ import ./calls
 import ./center { Center, database }
 import ./coverage { Coverage }
 import ./deliveries { Deliveries }
+import ./pace
 import ./talk
 import ./timers
 
@@ -59,6 +60,7 @@ fn main() {
   roster = access.read_roster(options.tokens.path())
   address = options.listen
   with saved_state.Store = database.open_in(options.data.path()),
+      pace.Pace = pace.OpenCalls(options.timeout),
       talk.LargeReports = semaphore.Semaphore.new(1) {
     database.upkeep().run(() => {
       has_listened = listener.serve(

@@ -3,7 +3,7 @@ import net
 import tasks
 import server/scenarios {
   becomes_true, checkpoint, close, kill, move_clock, power_loss, send_sigterm, set_disk_fault,
-  start, wait, write_bytes, write_bytes_until,
+  start, wait, write_bytes,
 }
 
 with scenarios
@@ -1051,11 +1051,10 @@ fn keep_busy(write_time: Duration, writes: Int) {
   _ = write_bytes("gateway", "TEXT {ana}0 Nanay hi\nPING\n".repeat(writes), 0s)
 }
 
-fn lines_of(reply: scenarios.Reply) -> List<Text> {
-  reply.bytes().utf8_lossy().lines().map(line => Text(line))
+// Adds what ta is sent to `heard`, and stops within 100 ms of its being enough.
+fn listen_until(edit heard: Text, is_enough: fn(Str) -> Bool) {
+  while not is_enough(heard) { heard.add(write_bytes("ta", "", 1ms).bytes().utf8_lossy()) }
 }
-
-fn deliveries_in(lines: [Text]) -> List<Text> { lines.filter(line => line.starts_with("DELIVER")) }
 
 test "an answer that's sent in time is taken, however much waits ahead of it" {
   set_time_limit(120s)
@@ -1071,21 +1070,54 @@ test "an answer that's sent in time is taken, however much waits ahead of it" {
 
     // The delivery starts while ta's later lines are still waiting.
     lines = "REACH {ana}\n" + "{ahead}\n".repeat(line_count)
-    var heard =
-      lines_of(write_bytes_until("ta", lines, 1m, reply => reply.bytes().contains("DELIVER")))
-    wait(if is_late { timeout + retry_delay - 50ms } else { 0s })
-    left = line_count + 3 - heard.size
-    heard += lines_of(
-      write_bytes_until("ta", "ACK 1\n", 1m, reply => reply.bytes().count(it => it == '\n') >= left)
-    )
-
-    expect deliveries_in(heard) == ["DELIVER 1 1 text {ana} Nanay one"]
-    expect heard.last() == "OK"
+    var heard = write_bytes("ta", lines, 1ms).bytes().utf8_lossy()
+    listen_until(edit heard, text => text.contains("DELIVER"))
+    wait(if is_late { timeout + retry_delay - 150ms } else { 0s })
+    heard.add(write_bytes("ta", "ACK 1\n", 1ms).bytes().utf8_lossy())
+    listen_until(edit heard, text => text.count("\n") >= line_count + 3)
+    expect heard.count("DELIVER") == 1
+    expect heard.ends_with("\nOK\n")
 
     // An answer in time isn't taken for a late one.
     set_disk_fault(:ok)
     wait(5s)
     if not is_late { expect send("ops", "NODE ta").contains("allowance=3") }
     expect send("ops", "PHONE {ana}") == "OK held=0 tower=ta"
+  })
+}
+
+type Chatter = steady | unread
+
+test "an agent can't keep its link by talking without a pause, or by not reading" {
+  set_time_limit(120s)
+  chatter = each(Chatter.all)
+  with_towers(1, ["--timeout", "1s"], () => {
+    expect send("ops", "TEXT {ana} x one\nTEXT {ben} x two") == "OK 1\nOK 2"
+    expect send("palo", "REACH {ana}") == "OK\nDELIVER 1 1 text {ana} x one"
+    expect send("tanauan", "REACH {ben}") == "OK"
+    match chatter {
+      :steady => {
+        // Each PING waits for the disk, so the next has always arrived before it's answered.
+        keep_busy(300ms, 40)
+        deadline = Clock.monotonic() + 6s
+        while Clock.monotonic() < deadline { _ = write_bytes("palo", "PING\n", 50ms) }
+      }
+      :unread => {
+        _ = write_bytes("palo", "?\n".repeat(20_000), 0s)
+        wait(2s)
+      }
+    }
+
+    expect write_bytes("tanauan", "", 1ms).bytes() == "DELIVER 2 2 text {ben} x two\n"
+  })
+}
+
+test "an agent that keeps calling in anew doesn't keep an earlier call's delivery in flight" {
+  with_towers(1, ["--timeout", "1s"], () => {
+    expect send("ops", "TEXT {ana} x one") == "OK 1"
+    expect send("palo", "REACH {ana}") == "OK\nDELIVER 1 1 text {ana} x one"
+    for call in 0..12 { sign_in("{call}", "palo") }
+
+    expect send("ops", "NODE leyte") == "OK parent=- capacity=1 load=0"
   })
 }

@@ -9,10 +9,12 @@ pub type Stopwatch {
   timeout: Duration,
   elapsed: Duration = 0s,
   deadlines: Deque<Deadline> = Deque(),
-  pub readonly last_overdue: DeliveryId = 0,
+  pub readonly last_overdue: DeliveryId,
 }
 
-pub fn Stopwatch.new(timeout: Duration) -> Stopwatch { Stopwatch { timeout } }
+pub fn Stopwatch.new(timeout: Duration, last_overdue: DeliveryId = 0) -> Stopwatch {
+  Stopwatch { timeout, last_overdue }
+}
 
 pub fn Stopwatch.is_running(self) -> Bool { not @deadlines.is_empty() }
 

@@ -11,6 +11,7 @@ import ./changes
 import ./commands { Replies }
 import ./coverage { CallId }
 import ./deliveries { DeliveryId }
+import ./pace { Pace }
 import ./protocol
 import ./room
 import ./terms { Rejection }
@@ -140,10 +141,16 @@ fn serve_agent(edit connection: listener.Connection, client: Client, quiet_time:
 
   news = changes.news_for(call.tower)
   news.wake_all()  // An earlier call has to learn that it was replaced.
-  connection.send("OK tower {call.tower}\n")
-  var lines = List<List<u8>>()
+  var lines = List<List<u8>>(), replies = Replies { text: "OK tower {call.tower}\n" }
   loop {
-    send_deliveries(edit connection, call, edit last_sent)
+    write_to_agent(edit connection, call, replies.text, edit last_sent)
+    bytes_done = size_of(lines[..replies.count])
+    lines.remove_range(0, replies.count)
+    replies = Replies {}
+    if Pace.is_behind(call.id) {
+      Pace.count_input(call.id, bytes_done, bytes_waiting(edit connection, lines, news))
+    }
+
     if lines.is_empty() {
       connection.mark_idle()
       line =
@@ -152,8 +159,22 @@ fn serve_agent(edit connection: listener.Connection, client: Client, quiet_time:
     }
 
     changes.make_room(lines.any(line => protocol.may_add(line)))
-    send_replies(edit connection, edit lines, carry_out_for_agent(client, lines, quiet_time, call))
+    replies = carry_out_for_agent(client, lines, quiet_time, call)
   }
+}
+
+fn size_of(lines: [List<u8>]) -> Int { lines.sum(line => line.size + 1) }
+
+// Measures all the whole lines that have arrived and have yet to be carried out, unless there are
+// too many to hold.
+fn bytes_waiting(
+  edit connection: listener.Connection,
+  lines: [List<u8>],
+  news: tasks.Notify,
+) -> Int? {
+  _ = connection.wait_for(news, 0s, () => false)  // This buffers what has arrived, up to 64 KB.
+  if Net.peek(connection.socket) is not :quiet { return none }
+  size_of(lines) + (connection.buffered().find_last('\n').map(end => end + 1) else 0)
 }
 
 pub shared port LargeReports = semaphore.Semaphore
@@ -183,13 +204,25 @@ fn has_news(call: Call, last_sent: DeliveryId) -> Bool {
   center = database.state()
   not center.coverage.is_on_call(call.tower, call.id)
     or center.deliveries.next_at(call.tower, last_sent) is not none
+    or Pace.is_behind(call.id)
 }
 
-fn send_deliveries(edit connection: listener.Connection, call: Call, edit last_sent: DeliveryId) {
+// Sends the replies, and then any new deliveries.
+fn write_to_agent(
+  edit connection: listener.Connection,
+  call: Call,
+  replies: Str,
+  edit last_sent: DeliveryId,
+) {
+  Pace.begin_write(call.id)
+  connection.send(replies)
   while next_delivery(call, last_sent) is some((id, line)) {
     connection.send("{line}\n")
     last_sent = id
   }
+
+  connection.flush()
+  Pace.end_write(call.id, last_sent)
 }
 
 fn next_delivery(call: Call, after: DeliveryId) -> (DeliveryId, Text)? {

@@ -4,6 +4,8 @@ import tasks
 import ./calls { EndedCalls }
 import ./center { database, Timing }
 import ./changes
+import ./deliveries { Cutoff }
+import ./pace { Pace }
 import ./room
 import ./stopwatch { Stopwatch }
 
@@ -18,12 +20,15 @@ pub fn run(timeout: Duration, retry_delay: Duration, quiet_time: Duration) {
   var stopwatch = Stopwatch(timeout), last_tick = Clock.monotonic()
   while tasks.sleep(tick) is :woke {
     now = Clock.monotonic()
-    stopwatch.advance(min(now - last_tick, longest_tick))
+    time = min(now - last_tick, longest_tick)
+    stopwatch.advance(time)
+    Pace.advance(time)
     last_tick = now
 
-    // A delivery is sent once it's on disk, so that's when its time begins.
+    // A delivery is sent once it's on disk, so its time begins no sooner than that.
     stopwatch.start(database.state().deliveries.last_id)
-    timing = Timing { last_overdue: stopwatch.last_overdue, retry_delay, quiet_time }
+    cutoff = Cutoff { last_overdue: stopwatch.last_overdue, at: Clock.now() }
+    timing = Timing { cutoffs: cutoffs_for_towers(cutoff, retry_delay), retry_delay, quiet_time }
 
     // While the stopwatch runs, each tick waits its turn at the store, and so stalls with it.
     if stopwatch.is_running() or database.state().needs_tending(timing, Clock.now()) {
@@ -35,9 +40,18 @@ pub fn run(timeout: Duration, retry_delay: Duration, quiet_time: Duration) {
   }
 }
 
-fn catch_up(times: Timing) {
+fn cutoffs_for_towers(cutoff: Cutoff, retry_delay: Duration) -> Map<Text, Cutoff> {
+  towers = database.state().deliveries.towers_due(cutoff, retry_delay)
+  if towers.is_empty() { return Map() }
+
+  Pace.ask(towers, cutoff)
+  _ = tasks.sleep(1ms)  // A call that's idle catches up in this time. Others wait for a later tick.
+  Pace.hold_back(towers, cutoff)
+}
+
+fn catch_up(take timing: Timing) {
   loop {
-    timing = Timing { ..times, limit: room.timer_batch_size() }
+    timing.limit = room.timer_batch_size()
     ended_calls = EndedCalls.ids()
     has_more = changes.apply((center, tx) => {
       tx.allow_when_full()

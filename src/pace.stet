@@ -1,0 +1,109 @@
+// Keeps the timer from getting ahead of an agent's call. A busy center may be slow to write a
+// delivery, or to get to its answer, and neither is the tower's time. So before the timer acts on a
+// tower's deliveries, it asks the call to catch up with all that its agent had sent by then.
+import ./changes
+import ./coverage { CallId }
+import ./deliveries { Cutoff, DeliveryId }
+import ./stopwatch { Stopwatch }
+import ./terms { Name }
+
+// Otherwise an agent that never paused could keep its deliveries in flight for ever. A full tower's
+// report takes 1.2 MB at most, with one phone to a line.
+const max_bytes_ahead = 2 << 20
+
+// A call has reached this cutoff once it has carried out this much more of its input.
+data Goal { cutoff: Cutoff, bytes_ahead: Int = max_bytes_ahead }
+
+type CallPace {
+  tower: Name,
+  last_sent: DeliveryId,
+  stopwatch: Stopwatch,  // This times each delivery from when it was written.
+  time_writing: Duration? = none,
+  goal: Goal? = none,
+  reached: Cutoff? = none,
+}
+
+pub shared port Pace = OpenCalls {
+  open,
+  close,
+  begin_write,
+  end_write,
+  is_behind,
+  count_input,
+  advance,
+  ask,
+  hold_back,
+}
+
+pub type OpenCalls { timeout: Duration, calls: Map<CallId, CallPace> = Map() }
+
+pub fn OpenCalls.new(timeout: Duration) -> OpenCalls { OpenCalls { timeout } }
+
+// ## What a call says
+
+// The deliveries up to `last_id` are from before this call.
+fn OpenCalls.open(edit self, id: CallId, tower: Name, last_id: DeliveryId) {
+  @calls[id] = CallPace { tower, last_sent: last_id, stopwatch: Stopwatch(@timeout, last_id) }
+}
+
+fn OpenCalls.close(edit self, id: CallId) { @calls.swap_remove(id) }
+
+fn OpenCalls.begin_write(edit self, id: CallId) { @calls[id].time_writing = 0s }
+
+fn OpenCalls.end_write(edit self, id: CallId, last_sent: DeliveryId) {
+  edit call = @calls[id]
+  call.time_writing = none
+  call.last_sent = last_sent
+}
+
+fn OpenCalls.is_behind(self, id: CallId) -> Bool { @calls[id].goal is not none }
+
+// The call has carried out `done` more bytes. `left` is all that's still waiting, if that's known.
+fn OpenCalls.count_input(edit self, id: CallId, done: Int, left: Int?) {
+  edit call = @calls[id]
+  edit goal = call.goal else return
+  goal.bytes_ahead -= done
+  if left is some(bytes) { goal.bytes_ahead = min(goal.bytes_ahead, bytes) }
+  if goal.bytes_ahead > 0 { return }
+
+  call.reached = goal.cutoff
+  call.goal = none
+}
+
+// ## What the timer asks
+
+fn OpenCalls.advance(edit self, time: Duration) {
+  for _, edit call in @calls {
+    call.stopwatch.advance(time)
+    call.stopwatch.start(call.last_sent)
+    if edit call.time_writing is some(total) { total += time }
+  }
+}
+
+// Asks the calls of these towers to catch up, unless they're already doing so.
+fn OpenCalls.ask(edit self, towers: Set<Text>, cutoff: Cutoff) {
+  for _, edit call in @calls {
+    if call.goal is not none or not towers.has(call.tower) { continue }
+
+    last_overdue = min(cutoff.last_overdue, call.stopwatch.last_overdue)
+    call.goal = Goal { cutoff: Cutoff { ..cutoff, last_overdue } }
+    changes.news_for(call.tower).wake_all()
+  }
+}
+
+// Returns how far toward `cutoff` the timer may go at each of these towers, if at all.
+fn OpenCalls.hold_back(self, towers: Set<Text>, cutoff: Cutoff) -> Map<Text, Cutoff> {
+  var cutoffs = Map.of(towers.keys(), tower => (tower, cutoff))
+  for _, call in @calls {
+    // An agent that has stopped reading can't blame the center, and mustn't keep its link.
+    if call.time_writing is some(time) and time > @timeout { continue }
+
+    so_far = cutoffs.get(call.tower) else continue
+    match call.reached {
+      some(reached) => cutoffs[call.tower] = so_far.earlier(reached)
+      none => _ = cutoffs.swap_remove(call.tower)
+    }
+  }
+
+  cutoffs
+}
