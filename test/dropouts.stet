@@ -1,22 +1,36 @@
-// Has forty full towers hang up together, while another goes on being served.
+// Has many full towers lose all their phones together, in each way that they can. Their phones
+// have to become unreachable, while another tower goes on being served.
 import exec
+import io
+import net
 import settings
 import tasks
 import ./support/agents { phone }
-import ./support/bystander { Bystander }
+import ./support/bystander
 import ./support/harness { Client, start_server }
 
 const tower_count = 40
 const phones_per_tower = 50_000
+
+type Way = hang_up | call_anew | report_lost
 
 fn about_all_phones(verb: Str, tower: Int) -> List<Text> {
   phones = List.filled_by(phones_per_tower, i => phone(tower * phones_per_tower + i))
   phones.chunks(280).map(chunk => "{verb} {chunk.join(" ")}")
 }
 
-fn main() {
-  port = settings.port("PORT") else panic("PORT isn't set")
-  agents.save_tokens(tower_count + 1)
+fn drop_out(port: net.Port, way: Way, edit towers: List<Client>) {
+  _ = bystander.cue.wait()
+  match way {
+    :hang_up => towers.clear()
+    :call_anew => tasks.each(edit towers, (tower, client) => { client = Client(port, "t{tower}") })
+    :report_lost => tasks.each(edit towers, (tower, client) => {
+      _ = client.ask(about_all_phones("LOST", tower))
+    })
+  }
+}
+
+fn try_way(port: net.Port, way: Way) {
   server = start_server(port, timeout: 300ms, retry_delay: 400ms)
   var ops = Client(port, "ops"), towers = List<Client>()
   _ = ops.ask(["LINK cable - 1000"] + List.filled_by(tower_count, i => "TOWER t{i} cable 50"))
@@ -25,9 +39,22 @@ fn main() {
     _ = towers[tower].ask(about_all_phones("REACH", tower))
   }
 
-  var other = Bystander(port, tower_count)
-  towers.clear()
-  other.expect_service()
+  Console.print("trying {way.name}")
+  _ = tasks.all(
+    () => drop_out(port, way, edit towers),
+    () => bystander.expect_service(port, tower_count),
+  )
   ops.check("TOTALS", "OK held=0 delivered=2 abandoned=0")
+  for tower in 0..tower_count {
+    ops.check("PHONE {phone((tower + 1) * phones_per_tower - 1)}", "OK held=0 tower=-")
+  }
+
   if exec.stop(server, :kill, 30s) is :exited(_) { panic("the server had already stopped") }
+  io.remove_tree("data")
+}
+
+fn main() {
+  port = settings.port("PORT") else panic("PORT isn't set")
+  agents.save_tokens(tower_count + 1)
+  for way in Way.all { try_way(port, way) }
 }

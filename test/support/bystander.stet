@@ -7,38 +7,21 @@ import ./harness { Client }
 const first_phone = "+639179000000"
 const second_phone = "+639179000001"
 
-pub type Bystander { port: net.Port, ops: Client, agent: Client, delivery: Text = "" }
+pub const cue = tasks.Notify.new()  // Is woken when the others should drop out.
 
-// Returns just as the tower has read the delivery of a notice.
-pub fn Bystander.new(port: net.Port, tower: Int) -> Bystander {
+// Gives the cue as it reads one notice. A second later, a new notice and a new client are served.
+pub fn expect_service(port: net.Port, tower: Int) {
   var ops = Client(port, "ops")
   ops.check("TOWER t{tower} - 50", "OK")
-  var bystander = Bystander { port, ops, agent: Client(port, "t{tower}") }
-  bystander.agent.check("REACH {first_phone} {second_phone}", "OK")
-  bystander.send_notice(first_phone)
-  bystander
-}
+  var agent = Client(port, "t{tower}")
+  agent.check("REACH {first_phone} {second_phone}", "OK")
+  first = send_notice(edit ops, edit agent, first_phone)
+  cue.wake_all()
 
-fn Bystander.send_notice(edit self, phone: Str) {
-  _ = @ops.ask(["NOTICE {phone} NDRRMC Lumikas na"])
-  line = @agent.connection.read_line(4_096).utf8_lossy()
-  ["DELIVER", id, _, "notice", to, ..] = line.words().list() else panic("no notice was sent")
-  if to != phone { panic("a notice was sent twice") }
-  @delivery = id
-}
-
-fn Bystander.acknowledge(edit self) {
-  _ = tasks.sleep(100ms)
-  @agent.check("ACK {@delivery}", "OK")
-}
-
-// Answers that notice, and a second later, expects a new client and a new notice to be served.
-pub fn Bystander.expect_service(edit self) {
   start = Clock.monotonic() + 1s
-  @acknowledge()
+  acknowledge(edit agent, first)
   _ = tasks.sleep(start - Clock.monotonic())
-  port = @port
-  _ = tasks.all(() => @send_notice(second_phone), () => {
+  (second, _) = tasks.all(() => send_notice(edit ops, edit agent, second_phone), () => {
     var newcomer = Client(port, "ops")
     newcomer.check("PING", "OK")
   })
@@ -46,6 +29,20 @@ pub fn Bystander.expect_service(edit self) {
   wait = Clock.monotonic() - start
   Console.print("a notice and a PING waited {wait}")
   if wait > 2s { panic("the server kept other clients waiting") }
-  @acknowledge()
-  if not @ops.reply_to("TOTALS").ends_with(" abandoned=0") { panic("a message was abandoned") }
+  acknowledge(edit agent, second)
+  if not ops.reply_to("TOTALS").ends_with(" abandoned=0") { panic("a message was abandoned") }
+}
+
+// Returns the id of its delivery.
+fn send_notice(edit ops: Client, edit agent: Client, phone: Str) -> Text {
+  _ = ops.ask(["NOTICE {phone} NDRRMC Lumikas na"])
+  line = agent.connection.read_line(4_096).utf8_lossy()
+  ["DELIVER", id, _, "notice", to, ..] = line.words().list() else panic("no notice was sent")
+  if to != phone { panic("a notice was sent twice") }
+  id
+}
+
+fn acknowledge(edit agent: Client, id: Str) {
+  _ = tasks.sleep(100ms)
+  agent.check("ACK {id}", "OK")
 }
