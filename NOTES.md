@@ -60,8 +60,8 @@ None.
   can report it lost.
 - An agent's new call replaces its old one, and starts with no reachable phones. Deliveries from an
   earlier call, or from before a restart, hold their capacity until they're answered or time out.
-- If memory is too short to forget a large tower's phones at once, its agent's new calls are dropped
-  until the old one has ended.
+- An ended call's phones are unreachable at once, but their memory is freed a batch at a time, which
+  takes seconds for a million. The tower's next `REACH` waits until its own are gone.
 - Cutting a capacity or moving a node recalls nothing. A delivery counts against the links that it
   was sent through.
 - A delivery's time to be answered begins once it's written to its agent, and begins again after a

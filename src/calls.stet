@@ -1,14 +1,14 @@
 // However an agent's connection ends, its phones become unreachable. If the store can't take that
-// change at once, it's tried until it can.
+// change at once, it's tried until it can. They're forgotten afterward, a batch at a time.
 import tasks
 import ./center { database }
 import ./changes
 import ./coverage { CallId }
 import ./pace { Pace }
+import ./room
 import ./terms { Name }
 
 const retry_interval = 1s
-const phones_per_change = 500
 
 pub unique type Call { pub readonly tower: Name, pub readonly id: CallId }
   cleanup hang_up(tower, id)
@@ -53,30 +53,38 @@ fn record_hang_up(tower: Name, id: CallId) {
   EndedCalls.remove(tower, id)
 }
 
-// There may not be the memory to forget a large tower's phones in one change. Returns false once
-// the call has none.
-fn lose_some_phones(tower: Name, id: CallId) -> Bool {
-  changes.apply((center, tx) => {
-    if not center.coverage.is_on_call(tower, id) { return false }
-
-    tx.allow_when_full()
-    phones = center.coverage.phones_at(tower, phones_per_change)
-    center.lose(tower, phones)
-    not phones.is_empty()
-  })
-}
-
 pub fn retry_hang_ups() {
   while tasks.sleep(retry_interval) is :woke {
     if EndedCalls.first() is none { continue }
 
     tasks.isolated(() => {
-      while EndedCalls.first() is some((tower, id)) {
-        while lose_some_phones(tower, id) {}
-        record_hang_up(tower, id)
-      }
+      while EndedCalls.first() is some((tower, id)) { record_hang_up(tower, id) }
     }) catch e {
       Log.line("still can't record a hang-up: {e}")
     }
   }
+}
+
+pub fn forget_some_phones(tower: Text) {
+  limit = room.phones_to_forget()
+  changes.apply((center, tx) => {
+    tx.allow_when_full()
+    center.forget_phones(tower, limit)
+  })
+}
+
+// This makes one change at a time, so other clients never wait long, however many calls have ended.
+pub fn forget_stale_phones() {
+  while not tasks.is_canceled() {
+    _ = changes.progress.wait_until(retry_interval, () => first_stale_tower() is not none)
+    tower = first_stale_tower() else continue
+    tasks.isolated(() => forget_some_phones(tower)) catch e {
+      Log.line("can't yet forget the phones of {tower}: {e}")
+      _ = tasks.sleep(retry_interval)
+    }
+  }
+}
+
+fn first_stale_tower() -> Text? {
+  database.state().coverage.stale.all().limit(1).keys().first()
 }

@@ -79,8 +79,8 @@ pub fn Center.message(self, key: MessageKey) -> Message {
 
 // ## The network
 
-// Counts the links, the towers and the reachable phones.
-pub fn Center.network_size(self) -> Int { @network.nodes.size() + @coverage.total_phones() }
+// Counts the links, the towers and the phones that they have reported.
+pub fn Center.network_size(self) -> Int { @network.nodes.size() + @coverage.total_contacts() }
 
 pub fn Center.place(edit self, name: Name, take node: Node) {
   claim @follows_event(old self)
@@ -133,10 +133,19 @@ pub fn Center.hang_up(edit self, tower: Name, call: CallId) {
 fn Center.disconnect(edit self, tower: Name) {
   claim if @network.is_tower(tower) { @follows_event(old self) }
 
-  phones = @coverage.disconnect(tower)
-  proof stays_current(old self, self)
-  prove if (old self).names_are_known() { @names_are_known() }
+  @coverage.disconnect(tower)
+  @refresh_node(tower)
+}
 
+// Forgets at most `limit` of the phones that an ended call left at this tower. The tower can't
+// report any until they're all gone.
+pub fn Center.forget_phones(edit self, tower: Text, limit: Int) {
+  claim @follows_event(old self)
+  claim @backlog.keeps_all_of(old @backlog)
+
+  if not @coverage.stale.has(tower) { return }
+
+  phones = @coverage.forget(tower, limit)
   @refresh_phones(phones)
   @refresh_node(tower)
 }

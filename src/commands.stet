@@ -180,11 +180,11 @@ fn run(
   "OK"
 }
 
-// Counts the links, towers and reachable phones that a command would add.
+// Counts what a command would add to `network_size`.
 fn network_growth(center: Center, command: Command) -> Int {
   match command {
     :place(name, _) if not center.network.nodes.has(name) => 1
-    :reach(phones) => phones.count(phone => center.coverage.tower_of(phone) is none)
+    :reach(phones) => phones.count(phone => center.coverage.contact_of(phone) is none)
     else => 0
   }
 }

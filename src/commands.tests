@@ -20,6 +20,7 @@ type Bench {
 fn Bench.send(edit self, client: Client, line: Str) -> Text {
   var tx = saved_state.fake_tx("", @now)
   @center.expire_alerts(@now)
+  if line.starts_with("REACH ") { @center.forget_phones(client.name, 50_000) }
   replies = respond_to_batch(edit @center, edit tx, client, [copy line.bytes], @limits, quiet_time)
   _ = @center.dispatch(@now)
   replies.text.trim_end()
@@ -125,6 +126,24 @@ test "a phone is at the tower that reported it last, and only that tower can los
   expect bench.agent("palo", "LOST {ana} {ben}") == "OK"
   expect bench.operator("PHONE {ana}") == "OK held=0 tower=tanauan"
   expect bench.operator("PHONE {ben}") == "OK held=0 tower=-"
+}
+
+test "an ended call's phones are unreachable at once, before they're all forgotten" {
+  calls_anew = each(false, true)
+  var bench = leyte(0, ["TEXT {ana} x one", "TEXT {ben} x two"])
+  _ = bench.agent("palo", "REACH {ana} {ben} {cora}")
+  if calls_anew { bench.center.call_in("palo", 2) } else { bench.center.hang_up("palo", 1) }
+  bench.center.forget_phones("palo", each(0..=3))
+  for line in ["ALERT - 60 x surge", "CAPACITY leyte 5"] { _ = bench.operator(line) }
+
+  expect bench.operator("NODE palo").ends_with(" phones=0")
+  expect bench.operator("PHONE {cora}") == "OK held=0 tower=-"
+  expect bench.in_flight() == []
+
+  _ = bench.agent("tanauan", "REACH {ben}")
+  bench.center.forget_phones("palo", 3)
+  expect bench.operator("PHONE {ben}") == "OK held=2 tower=tanauan"
+  expect bench.center.coverage.total_contacts() == 1
 }
 
 test "with no room, nothing joins the network, but what's there can still move" {
@@ -769,8 +788,9 @@ fn Storm.take_step(edit self, failure_percent: Int) {
       @model.hang_up(tower)
     }
     29 => @call_in(tower)
+    30 => @bench.center.forget_phones(tower, 1)
     _ if not @model.allowances.has(tower) => {}
-    30..=47 => {
+    31..=47 => {
       expect @say(tower, "REACH {phone}") == "OK"
       @model.towers[phone] = tower
     }
@@ -809,6 +829,8 @@ fn Storm.expect_agreement(edit self) {
   expect in_flight.sorted() == @model.in_flight().sorted()
   expect @bench.operator("TOTALS")
     == "OK held={@model.held.size} delivered={@model.delivered} abandoned={@model.abandoned}"
+  phone = "{ana}{@rng.below(12)}"
+  expect @bench.operator("PHONE {phone}").ends_with(" tower={@model.towers.get(phone) else "-"}")
   for id in @model.alerts.keys() { expect @bench.operator("STATUS {id}") == @model.status(id) }
 }
 

@@ -5,7 +5,6 @@ import ./allowance { Allowance }
 import ./deliveries { DeliveryId }
 import ./terms { Capacity, Phone, Rejection }
 
-// This also limits the work of the one change that forgets a tower's phones.
 const max_phones_per_tower = 50_000
 
 // Tells one connection of a tower's agent from the next.
@@ -30,6 +29,9 @@ ContactIndexes is store.Indexes<Phone, Contact> {
 pub type Coverage {
   pub readonly agents: store.Table<Text, Agent, store.Unsaved> = store.Table(),
   contacts: store.Table<Phone, Contact, store.Unsaved, ContactIndexes> = store.Table(),
+  // The towers whose contacts are left over from a call that has ended. Their phones aren't
+  // reachable, but there may be too many to forget in one change. Only the keys matter.
+  pub readonly stale: store.Table<Text, Bool, store.Unsaved> = store.Table(),
 }
 
 pub Coverage is store.Tables
@@ -50,18 +52,25 @@ pub fn Coverage.connect(edit self, tower: Str, call: CallId) {
   @agents.insert(tower, Agent { call })
 }
 
-// Returns the phones that are no longer reachable.
-pub fn Coverage.disconnect(edit self, tower: Str) -> List<Phone> {
+pub fn Coverage.disconnect(edit self, tower: Str) {
   claim every phone: Phone {
-    @tower_of(phone) == if result.has(phone) { none } else { (old self).tower_of(phone) }
+    was = (old self).tower_of(phone)
+    @tower_of(phone) == if was == tower { none } else { was }
   }
 
-  claim every phone: Phone { result.has(phone) == ((old self).tower_of(phone) == tower) }
-
   @agents.remove(tower)
-  phones = @contacts.all_with_key(it => it.tower, tower).keys()
+  if not @contacts_at(tower, 1).is_empty() { @stale.put(tower, true) }
+}
+
+// Forgets at most `limit` of a stale tower's phones, and returns them.
+pub fn Coverage.forget(edit self, tower: Str, limit: Int) -> List<Phone> {
+  require @stale.has(tower)
+  claim every phone: Phone { @tower_of(phone) == (old self).tower_of(phone) }
+
+  phones = @contacts_at(tower, limit)
   for phone in phones { @contacts.remove(phone) }
 
+  if @contacts_at(tower, 1).is_empty() { @stale.remove(tower) }
   phones
 }
 
@@ -98,17 +107,33 @@ pub fn Coverage.has_heard_since(self, tower: Str, id: DeliveryId) -> Bool {
 
 // ## Phones
 
-pub fn Coverage.tower_of(self, phone: Phone) -> Text? { @contacts.get(phone)?.tower }
+pub fn Coverage.tower_of(self, phone: Phone) -> Text? {
+  tower = try @contact_of(phone)
+  if @stale.has(tower) { none } else { tower }
+}
 
-pub fn Coverage.phone_count(self, tower: Str) -> Int { @contacts.count_by(it => it.tower, tower) }
+// The tower may be stale.
+pub fn Coverage.contact_of(self, phone: Phone) -> Text? { @contacts.get(phone)?.tower }
+
+pub fn Coverage.phone_count(self, tower: Str) -> Int {
+  if @stale.has(tower) { 0 } else { @contact_count(tower) }
+}
+
+pub fn Coverage.contact_count(self, tower: Str) -> Int { @contacts.count_by(it => it.tower, tower) }
 
 pub fn Coverage.phones_at(self, tower: Str, limit: Int, after: Phone? = none) -> List<Phone> {
   claim every phone in result { @tower_of(phone) == tower }
 
+  if @stale.has(tower) { [] } else { @contacts_at(tower, limit, after) }
+}
+
+fn Coverage.contacts_at(self, tower: Str, limit: Int, after: Phone? = none) -> List<Phone> {
   @contacts.all_with_key(it => it.tower, tower).after(after).limit(limit).keys()
 }
 
 pub fn Coverage.count_where(self, tower: Str, is_counted: fn(Phone) -> Bool) -> Int {
+  require not @stale.has(tower)
+
   var count = 0
   for row in @contacts.all_with_key(it => it.tower, tower) {
     if is_counted(row.key()) { count += 1 }
@@ -117,11 +142,11 @@ pub fn Coverage.count_where(self, tower: Str, is_counted: fn(Phone) -> Bool) -> 
   count
 }
 
-pub fn Coverage.total_phones(self) -> Int { @contacts.size() }
+pub fn Coverage.total_contacts(self) -> Int { @contacts.size() }
 
 // Returns the phones that weren't at this tower already.
 pub fn Coverage.reach(edit self, tower: Str, phones: [Phone]) -> Set<Phone> {
-  require @agents.has(tower)
+  require @agents.has(tower), not @stale.has(tower)
   claim every phone: Phone {
     if succeeds and phones.has(phone) {
       @tower_of(phone) == tower

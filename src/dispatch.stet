@@ -145,6 +145,7 @@ fn Center.node_offer(self, name: Str) -> Offer? {
   load = @deliveries.load_on(name)
   if load >= node.capacity { return none }
   if node.kind is :tower and load >= @coverage.allowance_of(name) { return none }
+  if @coverage.stale.has(name) { return none }  // Its phones' offers have yet to be withdrawn.
   Offer { to: node.parent, candidate }
 }
 

@@ -38,6 +38,8 @@ pub fn Center.plan_rounds(self, area: Str, ids: [MessageId], room: Int) -> Map<T
   // Only a tower whose agent is connected can have phones.
   for tower in @coverage.agents.all().keys().filter(name => @is_in(name, area)) {
     phones = @coverage.phone_count(tower)
+    if phones == 0 { continue }
+
     idle_phones = phones - @lineup.count_at(tower)
 
     // Other changes would wait while each phone was looked up, so that's skipped if there's plenty.

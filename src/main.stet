@@ -49,6 +49,7 @@ fn work_in_background(options: Options) {
     () => timers.run(options.timeout, options.retry_delay, options.quiet_time),
     () => timers.work_on_alerts(options.quiet_time),
     calls.retry_hang_ups,
+    calls.forget_stale_phones,
   )
 }
 
@@ -61,7 +62,7 @@ fn main() {
   address = options.listen
   with saved_state.Store = database.open_in(options.data.path()),
       pace.Pace = pace.OpenCalls(options.timeout),
-      talk.LargeReports = semaphore.Semaphore.new(1) {
+      talk.LongWork = semaphore.Semaphore.new(1) {
     database.upkeep().run(() => {
       has_listened = listener.serve(
         address.host,

@@ -735,6 +735,22 @@ test "towers that report crowds at once under an alert each get all their replie
   })
 }
 
+test "when a call is replaced as its phones move, each is left where it was reported since" {
+  set_time_limit(120s)
+  with_area(() => {
+    expect report_crowd("ta", 0).count("OK") == 5
+    _ = simulate(only: [], () => tasks.map_index(3, i => match i {
+      0 => send_all("again", ["HELLO secret-token-of-ta", "REACH +639000000 {ana}"])
+      1 => send("tb", "REACH +639040249")
+      else => send("ops", "PING")
+    }))
+
+    expect send("ops", "NODE ta").ends_with(" phones=2")
+    expect send("ops", "PHONE +639000000\nPHONE +639000001\nPHONE +639040249").lines()
+      == ["OK held=0 tower=ta", "OK held=0 tower=-", "OK held=0 tower=tb"]
+  })
+}
+
 // This runs many times, with a crash, a power loss or a bad disk at each write in turn.
 test "whatever fails, an alert's counts add up, and no copy comes twice or after a cancel" {
   set_time_limit(120s)

@@ -51,6 +51,11 @@ pub fn most_reached(line: [u8]) -> Int {
   if line.starts_with("REACH ") { line.count(byte => byte.is_space()) } else { 0 }
 }
 
+// The same, for phones that it could report as lost.
+pub fn most_lost(line: [u8]) -> Int {
+  if line.starts_with("LOST ") { line.count(byte => byte.is_space()) } else { 0 }
+}
+
 // Whether a line may add a link, a tower or a reachable phone, going by its first word alone.
 pub fn may_grow_network(line: [u8]) -> Bool {
   ["LINK ", "TOWER ", "REACH "].any(verb => line.starts_with(verb))

@@ -45,6 +45,9 @@ pub fn timer_batch_size() -> Int {
   if config.has_memory_for_growth(bytes_per_timer_batch) { batch_size } else { batch_size / 10 }
 }
 
+// Forgetting a phone edits less than half as many rows as timing a delivery out.
+pub fn phones_to_forget() -> Int { 2 * timer_batch_size() }
+
 // The memory for copies that have yet to be made counts as used.
 pub fn reserved() -> Int { database.state().rounds.reserved_memory() }
 

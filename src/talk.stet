@@ -177,25 +177,37 @@ fn bytes_waiting(
   size_of(lines) + (connection.buffered().find_last('\n').map(end => end + 1) else 0)
 }
 
-pub shared port LargeReports = semaphore.Semaphore
-
-// Reports that may make many copies go one at a time. Otherwise, when many towers came back at
-// once, every other client would wait for all of them.
 fn carry_out_for_agent(
   client: Client,
   lines: [List<u8>],
   quiet_time: Duration,
   call: Call,
 ) -> Replies {
-  phones = lines.sum(line => protocol.most_reached(line))
-  if phones == 0 or phones * database.state().alerts_at(call.tower).size < batch_size {
-    return carry_out(client, lines, quiet_time, call.id)
-  }
+  reached = lines.sum(line => protocol.most_reached(line))
+  if reached > 0 { forget_earlier_phones(call) }
 
-  semaphore.with_permit(
-    LargeReports,
-    () => carry_out(client, lines, quiet_time, call.id),
-  ) catch tasks.CancelReason(_) {
+  copies = if reached > 0 { reached * database.state().alerts_at(call.tower).size } else { 0 }
+  phones = reached + lines.sum(line => protocol.most_lost(line))
+  take_turn(max(phones, copies), () => carry_out(client, lines, quiet_time, call.id))
+}
+
+// The tower may be far down the list of `calls.forget_stale_phones`, so its report doesn't wait for
+// that.
+fn forget_earlier_phones(call: Call) {
+  while database.state().coverage.stale.has(call.tower) {
+    phones = database.state().coverage.contact_count(call.tower)
+    take_turn(phones, () => calls.forget_some_phones(call.tower))
+  }
+}
+
+pub shared port LongWork = semaphore.Semaphore
+
+// Work on many phones or copies goes one change at a time. Otherwise, when many towers came or went
+// at once, every other client would wait for all of them.
+fn take_turn<R: Owned, E>(items: Int, work: fn() -> R fails E) -> R {
+  if items < batch_size { return work() }
+
+  semaphore.with_permit(LongWork, () => work()) catch tasks.CancelReason(_) {
     fail listener.EndReason.aborted
   }
 }

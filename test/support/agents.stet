@@ -15,6 +15,14 @@ pub fn save_tokens(tower_count: Int) {
   io.save("tokens", lines.join("") + "ops 2 the-secret-token-of-ops\n")
 }
 
+// Holds a text for each of the first phones.
+pub fn send_texts(port: net.Port, count: Int) {
+  var ops = Client(port, "ops")
+  for first in 0..count by 1_000 {
+    _ = ops.ask(List.filled_by(min(1_000, count - first), i => "TEXT {phone(first + i)} Nanay hi"))
+  }
+}
+
 // What the agents have seen between them.
 pub shared port Seen = Tally { count_delivery, deliveries, count_report, reports }
 

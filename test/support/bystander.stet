@@ -21,10 +21,13 @@ pub fn expect_service(port: net.Port, tower: Int) {
   start = Clock.monotonic() + 1s
   acknowledge(edit agent, first)
   _ = tasks.sleep(start - Clock.monotonic())
-  (second, _) = tasks.all(() => send_notice(edit ops, edit agent, second_phone), () => {
-    var newcomer = Client(port, "ops")
-    newcomer.check("PING", "OK")
-  })
+  (second, _) = tasks.all(
+    () => send_notice(edit ops, edit agent, second_phone),
+    () => {
+      var newcomer = Client(port, "ops")
+      newcomer.check("PING", "OK")
+    },
+  )
 
   wait = Clock.monotonic() - start
   Console.print("a notice and a PING waited {wait}")
