@@ -1,0 +1,88 @@
+// Drains one text for each of many phones, with the memory short. Notices have to be accepted and
+// delivered throughout, nobody may be cut off, and no text may be sent more often than it failed.
+import exec
+import io
+import net
+import tasks
+import ./agents { Habits, Seen, Tally, phone }
+import ./harness { Client, start_server }
+
+const notice_phone = 9_000_000
+
+pub data Drain {
+  memory: Setting,
+  texts: Int,  // This is a multiple of ten, and of the towers.
+  towers: Int,
+  tower_capacity: Int,
+  link_capacity: Int,
+  habits: Habits,
+  ballast: Int = 0,  // The longest texts, for a phone that's never reachable, fill the memory sooner.
+  waits_for_reports: Bool = false,  // Whether the top link is down until the agents have reported.
+  retry_delay: Duration = 1m,
+  notice_interval: Duration = 5s,
+}
+
+pub fn run(port: net.Port, drain: Drain) {
+  agents.save_tokens(drain.towers + 1)
+  settings = [exec.EnvVar { name: "STET_MEMORY", value: drain.memory }]
+  server = start_server(port, settings, timeout: 30s, retry_delay: drain.retry_delay)
+  build_network(port, drain)
+  add_ballast(port, "TEXT", drain.ballast)
+  agents.send_texts(port, drain.texts)
+
+  phones = drain.texts / drain.towers
+  with Seen = Tally() {
+    notices = tasks.cancel_when(() => operate(port, drain), () => {
+      tasks.each_index(drain.towers + 1, tower => {
+        if tower == drain.towers { return agents.play(port, tower, notice_phone, 1, Habits {}) }
+
+        _ = tasks.sleep(200ms)  // The notices' phone is reported first.
+        agents.play(port, tower, tower * phones, phones, drain.habits)
+      })
+    })
+
+    failures = drain.texts / 10 * drain.habits.failures_in_ten
+    if Seen.deliveries() != drain.texts + failures + notices { panic("a message was sent again") }
+  }
+
+  if exec.stop(server, :kill, 30s) is :exited(_) { panic("the server had already stopped") }
+  io.remove_tree("data")
+}
+
+fn build_network(port: net.Port, drain: Drain) {
+  var ops = Client(port, "ops")
+  _ = ops.ask([
+    "LINK cebu - {if drain.waits_for_reports { 0 } else { drain.link_capacity }}",
+    "LINK ormoc cebu {drain.link_capacity}",
+    "LINK leyte ormoc {drain.link_capacity}",
+    "TOWER t{drain.towers} - 5",
+  ])
+  _ = ops.ask(List.filled_by(drain.towers, tower => "TOWER t{tower} leyte {drain.tower_capacity}"))
+}
+
+fn add_ballast(port: net.Port, verb: Str, count: Int) {
+  var ops = Client(port, "ops")
+  line = "{verb} +639999999999 Nanay {"x".repeat(1_600)}"
+  for first in 0..count by 20 { _ = ops.ask(List.filled(min(20, count - first), line)) }
+}
+
+// Sends notices until only the ballast is held, and returns how many.
+fn operate(port: net.Port, drain: Drain) -> Int {
+  var ops = Client(port, "ops"), notices = 0
+  start = Clock.monotonic()
+  while tasks.sleep(drain.notice_interval) is :woke {
+    if Seen.reports() > drain.towers { ops.check("CAPACITY cebu {drain.link_capacity}", "OK") }
+
+    totals = ops.reply_to("TOTALS")
+    if totals.contains("held={drain.ballast} ") { break }
+    if Clock.monotonic() - start > 20m { panic("the drain has stalled") }
+
+    reply = ops.reply_to("NOTICE {phone(notice_phone)} NDRRMC Lumikas na")
+    if not reply.starts_with("OK") { panic("a notice was refused") }
+    notices += 1
+  }
+
+  ops.check("TOTALS", "OK held={drain.ballast} delivered={drain.texts + notices} abandoned=0")
+  Console.print("drained {drain.texts} texts in {(Clock.monotonic() - start).seconds()} s")
+  notices
+}
