@@ -1,4 +1,5 @@
-// Smaller and quicker versions of the drains in slow/drains.stet.
+// Drains backlogs with the memory short, in each way that deliveries can use it. The first two are
+// smaller versions of those in slow/drains.stet. Set DRAIN to run just one.
 import settings
 import ./support/agents { Habits }
 import ./support/drains { Drain }
@@ -26,8 +27,19 @@ fn main() {
     habits: Habits { least_delay: 700ms },
   }
 
-  chosen = settings.int("DRAIN", 1, 3)
-  for at, drain in [most_fail, slow_answers] {
+  // Notices are past their reserve, so they need the memory to be under 60%.
+  many_notices = Drain {
+    ..slow_answers,
+    ballast_verb: "NOTICE",
+    ballast: 14_000,
+    texts: 60_000,
+    towers: 40,
+  }
+
+  longest_routes = Drain { ..most_fail, texts: 20_000, links: 31, padding: 57, retry_delay: 8s }
+
+  chosen = settings.int("DRAIN", 1, 4)
+  for at, drain in [most_fail, slow_answers, many_notices, longest_routes] {
     if chosen is none or chosen == at + 1 { drains.run(port, drain) }
   }
 }

@@ -17,6 +17,9 @@ pub data Drain {
   link_capacity: Int,
   habits: Habits,
   ballast: Int = 0,  // The longest texts, for a phone that's never reachable, fill the memory sooner.
+  ballast_verb: Text = "TEXT",
+  links: Int = 3,  // They make a chain.
+  padding: Int = 0,  // This lengthens their names.
   waits_for_reports: Bool = false,  // Whether the top link is down until the agents have reported.
   retry_delay: Duration = 1m,
   notice_interval: Duration = 5s,
@@ -27,7 +30,7 @@ pub fn run(port: net.Port, drain: Drain) {
   settings = [exec.EnvVar { name: "STET_MEMORY", value: drain.memory }]
   server = start_server(port, settings, timeout: 30s, retry_delay: drain.retry_delay)
   build_network(port, drain)
-  add_ballast(port, "TEXT", drain.ballast)
+  add_ballast(port, drain.ballast_verb, drain.ballast)
   agents.send_texts(port, drain.texts)
 
   phones = drain.texts / drain.towers
@@ -49,15 +52,18 @@ pub fn run(port: net.Port, drain: Drain) {
   io.remove_tree("data")
 }
 
+fn Drain.link(self, at: Int) -> Text { "link-{at}{"x".repeat(@padding)}" }
+
 fn build_network(port: net.Port, drain: Drain) {
-  var ops = Client(port, "ops")
-  _ = ops.ask([
-    "LINK cebu - {if drain.waits_for_reports { 0 } else { drain.link_capacity }}",
-    "LINK ormoc cebu {drain.link_capacity}",
-    "LINK leyte ormoc {drain.link_capacity}",
-    "TOWER t{drain.towers} - 5",
-  ])
-  _ = ops.ask(List.filled_by(drain.towers, tower => "TOWER t{tower} leyte {drain.tower_capacity}"))
+  var ops = Client(port, "ops"), parent = "-"
+  for at in 0..drain.links {
+    capacity = if at == 0 and drain.waits_for_reports { 0 } else { drain.link_capacity }
+    ops.check("LINK {drain.link(at)} {parent} {capacity}", "OK")
+    parent = drain.link(at)
+  }
+
+  _ = ops.ask(List.filled_by(drain.towers, i => "TOWER t{i} {parent} {drain.tower_capacity}"))
+  ops.check("TOWER t{drain.towers} - 5", "OK")
 }
 
 fn add_ballast(port: net.Port, verb: Str, count: Int) {
@@ -71,7 +77,7 @@ fn operate(port: net.Port, drain: Drain) -> Int {
   var ops = Client(port, "ops"), notices = 0
   start = Clock.monotonic()
   while tasks.sleep(drain.notice_interval) is :woke {
-    if Seen.reports() > drain.towers { ops.check("CAPACITY cebu {drain.link_capacity}", "OK") }
+    if Seen.reports() > drain.towers { ops.check("CAPACITY {drain.link(0)} {drain.link_capacity}", "OK") }
 
     totals = ops.reply_to("TOTALS")
     if totals.contains("held={drain.ballast} ") { break }
