@@ -1,7 +1,9 @@
 # Notes
 
 ## Open questions
-None.
+- Should the deliveries of notices and copies be held back when memory is short? The ticket on storms
+  says that a notice doesn't wait, so they aren't. Hundreds of thousands of copies that all fail, or are
+  all in flight at once, can therefore still fill the memory.
 
 ## Rules that must always hold
 1. A new delivery never pushes a shared link, or a tower, beyond its stated capacity.
@@ -26,6 +28,8 @@ None.
     answered.
 14. A timeout uses no retry unless its agent has been heard from since.
 15. If an agent answers a delivery in time, its answer is taken, however busy the center is.
+16. Draining texts never takes the room kept for notices, or cuts off an agent, however their
+    deliveries end.
 
 ## Other rules
 - A capacity is a number of deliveries in flight, and not a rate. One that times out is taken to have
@@ -78,9 +82,10 @@ None.
   tower, a capacity of 1,000,000,000, and 4,096 bytes in a line.
 - The backlog is held in memory. Texts are refused once half of the memory limit (`STET_MEMORY`) is
   in use, and notices at 60%, or at 70% while notices hold less than 5%. All senders share that room.
+  Up to 10% that texts' deliveries take doesn't count toward that 60%.
 - So that there's room to drain, a new link, tower or reachable phone gets `ERR full` if it could
-  take the memory past 65%. No reachable phone is dropped to make room for another. These shares need
-  a limit of 64 MB or more.
+  take the memory past 65%, counting 40 bytes for each text in line, even behind a link that's down. No
+  reachable phone is dropped to make room for another. These shares need a limit of 64 MB or more.
 - Once 45% of the memory is in use, the turns of phones with nothing held are forgotten early, longest
   quiet first. That leaves their room to messages and phones, but live chat can then hold back a
   backlog.

@@ -1,6 +1,7 @@
 // The message center's whole state, and the events that change it.
 part alerting, dispatch, footprint, promises, proofs/tournament, rules, validity
 
+import system
 import server/saved_state
 import server/store
 import ./alerts { Alerts, NewAlert, is_in_area, max_live_alerts }
@@ -23,6 +24,7 @@ pub data Timing {
   cutoffs: Map<Text, Cutoff>,
   retry_delay: Duration,
   quiet_time: Duration,
+  text_room: Int = system.no_limit,  // As for `dispatch`.
   limit: Int = batch_size,  // The most that one change times out, and retry delays that it ends.
 }
 
@@ -314,7 +316,6 @@ pub fn Center.answer(
   }
 
   (message, delivery) = @deliveries.find(tower, id) else fail Rejection.stale
-  if delivery.stage is :failed { fail Rejection.stale }
   if delivery.stage is :timed_out and @is_withdrawn(message) { fail Rejection.stale }
 
   (phone, _, _) = message
@@ -415,7 +416,7 @@ pub fn Center.needs_tending(self, timing: Timing, now: Moment) -> Bool {
     if @is_valid() { nothing_is_overlooked(self, best) }
   }
 
-  best is not none
+  (best is some(next) and not @is_held_back(next.message, timing.text_room))
     or not @deliveries.overdue(timing.cutoffs, 1).is_empty()
     or not @deliveries.rested(timing.cutoffs, timing.retry_delay, now, 1).is_empty()
     or not @deliveries.dated_after(now, 1).is_empty()

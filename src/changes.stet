@@ -17,13 +17,14 @@ pub fn news_for(tower: Str) -> tasks.Notify { news.derive_from_text(tower) }
 // disk. If the task is stopped before it wakes their agents, they time out and are retried.
 pub fn apply<T: Copy + Owned, E: Copy + Owned>(event: saved_state.Edit<Center, T, E>) -> T {
   is_short = room.is_short()
+  text_room = room.for_text_deliveries()
   (outcome, towers) = database.change(rules.no_caller(), (center, tx) => {
     center.expire_alerts(tx.now)
     value = event(edit center, edit tx)
 
     // A quiet phone takes more memory than its last text did, so otherwise a drain would fill it.
     if is_short { center.forget_turns(tx.now) }
-    (value, center.dispatch(tx.now))
+    (value, center.dispatch(tx.now, text_room))
   })
 
   for tower in towers { news_for(tower).wake_all() }

@@ -1,5 +1,6 @@
 // The center's behavior, as its clients see it, with no disk or sockets.
 import random
+import system
 import server/saved_state
 import ./center { Timing }
 import ./deliveries { Cutoff }
@@ -15,6 +16,7 @@ type Bench {
   now: Moment = Moment.epoch(),
   stopwatch: Stopwatch = Stopwatch(30s),
   limits: Limits = Limits {},
+  text_room: Int = system.no_limit,
 }
 
 fn Bench.send(edit self, client: Client, line: Str) -> Text {
@@ -22,7 +24,7 @@ fn Bench.send(edit self, client: Client, line: Str) -> Text {
   @center.expire_alerts(@now)
   if line.starts_with("REACH ") { @center.forget_phones(client.name, 50_000) }
   replies = respond_to_batch(edit @center, edit tx, client, [copy line.bytes], @limits, quiet_time)
-  _ = @center.dispatch(@now)
+  _ = @center.dispatch(@now, @text_room)
   replies.text.trim_end()
 }
 
@@ -38,7 +40,8 @@ fn Bench.agent(edit self, tower: Str, line: Str) -> Text {
 fn Bench.timing(self, now: Moment) -> Timing {
   cutoff = Cutoff { last_overdue: @stopwatch.last_overdue, at: now }
   due = @center.deliveries.towers_due(cutoff, 1m).keys()
-  Timing { cutoffs: Map.of(due, tower => (tower, cutoff)), retry_delay: 1m, quiet_time }
+  cutoffs = Map.of(due, tower => (tower, cutoff))
+  Timing { cutoffs, retry_delay: 1m, quiet_time, text_room: @text_room }
 }
 
 fn Bench.wait(edit self, time: Duration) {
@@ -51,7 +54,7 @@ fn Bench.wait(edit self, time: Duration) {
   @center.tend(timing, @now)
   @center.end_retry_delays(edit tx, timing, Set())
   @center.forget_turns(@now - quiet_time)
-  _ = @center.dispatch(@now)
+  _ = @center.dispatch(@now, @text_room)
 }
 
 // Lets the deliveries in flight time out, and then has Palo show that it's still there.
@@ -292,6 +295,25 @@ test "a link whose capacity is cut takes nothing new until it's back under it" {
   expect bench.in_flight() == ["b"]
   bench.answer("ACK", "b")
   expect bench.in_flight() == ["c"]
+}
+
+test "with room for one text's delivery, the next waits until that's over, but notices don't" {
+  ending = each("ACK", "FAIL", "MISS", "timeout")
+  var bench = leyte(5, ["TEXT {ana} x one", "TEXT {ben} x two", "NOTICE {cora} x surge"])
+  bench.text_room = 1
+  _ = bench.agent("palo", "REACH {ana}")
+  _ = bench.agent("tanauan", "REACH {ben} {cora}")
+  expect bench.in_flight() == ["one", "surge"]
+  bench.answer("ACK", "surge")
+  expect not bench.center.needs_tending(bench.timing(bench.now), bench.now)
+
+  if ending == "timeout" { bench.time_out() } else { bench.answer(ending, "one") }
+  if ending is "FAIL" | "timeout" {
+    expect bench.in_flight() == []
+    bench.wait(1m)
+  }
+
+  expect bench.in_flight() == ["two"]
 }
 
 test "a delivery can be acknowledged only once, and only by its own tower" {

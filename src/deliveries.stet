@@ -1,6 +1,6 @@
 // The attempts to deliver messages, and the load that they put on the network.
 import server/store
-import ./backlog { MessageKey }
+import ./backlog { MessageKey, kind_of }
 import ./terms { Phone }
 
 // Each attempt has a new id, so an answer to one can't be taken for an answer to the next.
@@ -31,6 +31,16 @@ pub fn Cutoff.earlier(self, other: Cutoff) -> Cutoff {
   Cutoff { last_overdue: min(@last_overdue, other.last_overdue), at: min(@at, other.at) }
 }
 
+// Estimates the bytes that a delivery adds, less its phone's place in line.
+fn Delivery.memory(self) -> Size {
+  names = @route.sum(hop => hop.size)
+  match @stage {
+    :in_flight => 100 + 25 * @route.size + 2 * names
+    :timed_out => 120 + names
+    :failed => 60 + names
+  }
+}
+
 spec fn has_no_repeats(route: [Text]) -> Bool {
   every j in 0..route.size {
     every i in 0..j { route[i] != route[j] }
@@ -38,26 +48,29 @@ spec fn has_no_repeats(route: [Text]) -> Bool {
 }
 
 data DeliveryIndexes {
-  by_tower: store.Index<(Text, DeliveryId)>,
+  by_tower: store.Index<(Text, DeliveryId)>,  // Only those that can be answered.
   in_flight: store.Index<DeliveryId>,
   failed_since: store.Index<Moment>,
   timed_out_since: store.Index<Moment>,
   timed_out_at: store.Index<(Text, Moment)>,
   in_flight_at: store.Index<(Text, DeliveryId)>,
   in_flight_through: store.Index<Text>,
+  text_memory: store.Index<Int>,  // Every delivery of a text has the key 0.
 }
 
 DeliveryIndexes is store.Indexes<MessageKey, Delivery> {
   fn add_keys(edit self, message: MessageKey, delivery: Delivery) {
     claim every key: (Text, DeliveryId) {
-      @by_tower.has(key) == ((old @by_tower).has(key) or key == (delivery.tower, delivery.id))
+      is_added = delivery.stage is not :failed and key == (delivery.tower, delivery.id)
+      @by_tower.has(key) == ((old @by_tower).has(key) or is_added)
     }
 
     claim every node: Text {
       @in_flight_through.has(node) == ((old @in_flight_through).has(node) or delivery.loads(node))
     }
 
-    @by_tower.add_unique((delivery.tower, delivery.id))
+    if delivery.stage is not :failed { @by_tower.add_unique((delivery.tower, delivery.id)) }
+    if kind_of(message) is :text { @text_memory.add_amount(0, delivery.memory()) }
     match delivery.stage {
       :in_flight => {
         @in_flight.add(delivery.id)
@@ -112,6 +125,9 @@ pub spec fn Deliveries.goes_as(self, message: MessageKey, delivery: Delivery) ->
 }
 
 pub fn Deliveries.load_on(self, node: Str) -> Int { @loads.get(node) else 0 }
+
+// Estimates the bytes that texts' deliveries take, whether they're in flight or resting.
+pub fn Deliveries.text_memory(self) -> Int { @latest.sum_by(it => it.text_memory, 0) }
 
 // The number of deliveries in flight through a node, of which `loads` is a running total.
 pub spec fn Deliveries.true_load(self, node: Str) -> Int {
@@ -187,7 +203,7 @@ pub spec fn Deliveries.reopens_nothing(self, earlier: Deliveries) -> Bool {
 
 pub fn Deliveries.find(self, tower: Str, id: DeliveryId) -> (MessageKey, Delivery)? {
   claim if result is some((message, delivery)) {
-    @latest.row(message) == delivery and delivery.tower == tower and delivery.id == id
+    @latest.row(message) == delivery and @awaits(message, tower, id)
   }
 
   claim every message: MessageKey {

@@ -7,8 +7,9 @@ part of center
 const max_catch_ups = 50
 
 // Starts deliveries, best first, until there's no room for any that are waiting, and returns their
-// towers. If it has to stop sooner, `needs_tending` stays true.
-pub fn Center.dispatch(edit self, now: Moment) -> Set<Text> {
+// towers. If it has to stop sooner, `needs_tending` stays true. No text starts once texts'
+// deliveries take `text_room` bytes.
+pub fn Center.dispatch(edit self, now: Moment, text_room: Int = system.no_limit) -> Set<Text> {
   claim if (old self).is_valid() { @is_valid() and @has_started_fairly(old self) }
   claim @backlog.keeps_all_of(old @backlog)
 
@@ -61,11 +62,18 @@ pub fn Center.dispatch(edit self, now: Moment) -> Set<Text> {
       continue
     }
 
+    // Notices are ahead of texts, so none is left waiting.
+    if @is_held_back(message, text_room) { break }
+
     @send(message, route, now)
     towers.add(route[0])
   }
 
   towers
+}
+
+fn Center.is_held_back(self, message: MessageKey, text_room: Int) -> Bool {
+  kind_of(message) is :text and @deliveries.text_memory() >= text_room
 }
 
 // Returns the next message to send, and its route.

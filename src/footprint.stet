@@ -1,10 +1,17 @@
-// Estimates the memory for an alert's copies, so that a command can be refused before it makes any.
+// Estimates the memory for an alert's copies, so that a command can be refused before it makes any,
+// and the memory that the texts in line will need.
 part of center
 
 // These are in bytes, and a little over what README.md gives as measured.
 const bytes_per_copy = 45
 const bytes_per_offer = 60  // A phone's place in the lineup takes this, and its tower's name.
 const bytes_per_unsaved_copy = 400
+const bytes_to_drain_text = 40  // Its phone's turns take 16, and the rest is toward deliveries.
+
+// What has to be left free, if the texts that are in line are to be drained.
+pub fn Center.memory_to_drain(self) -> Int {
+  min(@lineup.size(), @backlog.messages.size()) * bytes_to_drain_text
+}
 
 // What the alerts take of the notices' room, or have reserved.
 pub fn Center.alert_memory(self) -> Int {

@@ -55,6 +55,8 @@ pub fn Lineup.best_at(self, node: Str) -> Candidate? {
   @offers.all_by(it => it.rank).under(node).limit(1).values().first()?.candidate
 }
 
+pub fn Lineup.size(self) -> Int { @offers.size() }
+
 pub fn Lineup.count_at(self, node: Str) -> Int { @offers.all_by(it => it.rank).under(node).count() }
 
 // Replaces or withdraws a source's offer, and returns the nodes whose best may have changed.

@@ -62,6 +62,7 @@ fn main() {
   address = options.listen
   with saved_state.Store = database.open_in(options.data.path()),
       pace.Pace = pace.OpenCalls(options.timeout),
+      talk.ShortWork = semaphore.Semaphore.new(talk.max_short_work),
       talk.LongWork = semaphore.Semaphore.new(1) {
     database.upkeep().run(() => {
       has_listened = listener.serve(

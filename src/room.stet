@@ -16,6 +16,15 @@ const library_ceiling = 70  // Where `config.has_memory_for_growth` turns false.
 // The network can take the notices' room, so they may pass their ceiling until they hold this much.
 const notice_reserve = 5
 
+// Texts' deliveries may take this much without its counting against the notices' ceiling.
+const delivery_share = library_ceiling - notice_ceiling
+
+// In a drain, the store takes up to this much more of that share, and for a few seconds after it.
+const churn_share = 3
+
+// What connections may take before texts make way for them. Tasks are stopped at 87 in all.
+const connection_share = 10
+
 // The most that a link, a tower or a reachable phone is taken to need while it's being added.
 const bytes_per_entry = 2_000
 
@@ -25,12 +34,11 @@ const bytes_per_quiet_phone = 35  // The least that forgetting one is taken to f
 
 pub fn has_room_for_message(kind: Kind) -> Bool {
   limit = runtime.read(:memory_limit) else return config.has_memory_for_growth()
-  ceiling = match kind {
-    :text => text_ceiling
-    :notice => if reserve_left(limit) > 0 { library_ceiling } else { notice_ceiling }
+  match kind {
+    :text => is_below(limit, text_ceiling, reserved())
+    :notice if reserve_left(limit) > 0 => is_below(limit, library_ceiling, reserved())
+    :notice => is_below(limit, notice_ceiling, reserved() - share_in_use(limit))
   }
-
-  is_below(limit, ceiling, reserved())
 }
 
 // Whether the turns of phones with nothing held should be forgotten before their time.
@@ -60,6 +68,48 @@ fn reserve_left(limit: Int) -> Int {
   limit * notice_reserve / 100 - center.backlog.notice_memory() - center.alert_memory()
 }
 
+// ## Draining texts
+
+// The bytes that texts' deliveries may take in all, by `Deliveries.text_memory`.
+pub fn for_text_deliveries() -> Int {
+  limit = runtime.read(:memory_limit) else return system.no_limit
+  held = runtime.read(:memory_long_lived) else return system.no_limit
+  used = max(held, (runtime.read(:memory) else held) - limit * connection_share / 100)
+  delivery_room(limit, used + reserved() - database.state().deliveries.text_memory())
+}
+
+// `others` is the bytes that everything else takes.
+fn delivery_room(limit: Size, others: Int) -> Int {
+  // Only a drain frees the memory, so it never quite stops.
+  spec trickle = limit / 200
+  claim result >= trickle
+
+  // Beyond that, it leaves the notices their reserve, and only has its share of their other room.
+  claim result == trickle or others + result <= limit * (library_ceiling - notice_reserve) / 100
+  claim result <= limit * delivery_share / 100 or others + result <= limit * notice_ceiling / 100
+
+  within_share = min(limit * network_ceiling / 100 - others, limit * delivery_share / 100)
+  max(max(limit * notice_ceiling / 100 - others, within_share), limit / 200)
+}
+
+fn share_in_use(limit: Int) -> Int {
+  churn = min(RecentDrain.peak(), limit * churn_share / 100)
+  min(database.state().deliveries.text_memory() + churn, limit * delivery_share / 100)
+}
+
+pub shared port RecentDrain = FadingPeak { record, peak }
+
+default RecentDrain = FadingPeak {}
+
+pub type FadingPeak { bytes: Int = 0 }
+
+// The timer calls this at each tick, so a peak halves in about seven seconds.
+fn FadingPeak.record(edit self, bytes: Int) { @bytes = max(bytes, @bytes * 99 / 100) }
+
+fn FadingPeak.peak(self) -> Int { @bytes }
+
+// ## Adding to the network, and making copies
+
 // How far a change may take the center's `network_size` and `copy_meter`.
 pub data Limits { network_size: Int = system.no_limit, copy_meter: Int = system.no_limit }
 
@@ -77,11 +127,12 @@ pub fn measure() -> Room {
   var network = Gauge { size: center.network_size() }, copies = Gauge { size: center.copy_meter() }
   if runtime.read(:memory_limit) is some(limit) and runtime.read(:memory_long_lived) is some(held) {
     used = held + reserved()
-    network.spare = max(limit * network_ceiling / 100 - used, 0) / bytes_per_entry
+    free = limit * network_ceiling / 100 - used - center.memory_to_drain()
+    network.spare = max(free, 0) / bytes_per_entry
 
     // Quiet phones are forgotten to make way for a large alert.
-    usual =
-      limit * notice_ceiling / 100 - used + center.backlog.quiet.size() * bytes_per_quiet_phone
+    quiet = center.backlog.quiet.size() * bytes_per_quiet_phone
+    usual = limit * notice_ceiling / 100 - used + share_in_use(limit) + quiet
     reserve = min(limit * library_ceiling / 100 - used, reserve_left(limit))
     copies.spare = max(usual, reserve)
   }

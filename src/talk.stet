@@ -200,14 +200,23 @@ fn forget_earlier_phones(call: Call) {
   }
 }
 
-pub shared port LongWork = semaphore.Semaphore
-
 // Work on many phones or copies goes one change at a time. Otherwise, when many towers came or went
 // at once, every other client would wait for all of them.
-fn take_turn<R: Owned, E>(items: Int, work: fn() -> R fails E) -> R {
-  if items < batch_size { return work() }
+pub shared port LongWork = semaphore.Semaphore
 
-  semaphore.with_permit(LongWork, () => work()) catch tasks.CancelReason(_) {
+// A change takes memory until it's saved, so hundreds of agents' at once could get some cut off.
+pub shared port ShortWork = semaphore.Semaphore
+
+pub const max_short_work = 32
+
+fn take_turn<R: Owned, E>(items: Int, work: fn() -> R fails E) -> R {
+  {
+    if items < batch_size {
+      semaphore.with_permit(ShortWork, () => work())
+    } else {
+      semaphore.with_permit(LongWork, () => work())
+    }
+  } catch tasks.CancelReason(_) {
     fail listener.EndReason.aborted
   }
 }

@@ -24,11 +24,13 @@ pub fn run(timeout: Duration, retry_delay: Duration, quiet_time: Duration) {
     stopwatch.advance(time)
     Pace.advance(time)
     last_tick = now
+    room.RecentDrain.record(database.state().deliveries.text_memory())
 
     // A delivery is sent once it's on disk, so its time begins no sooner than that.
     stopwatch.start(database.state().deliveries.last_id)
     cutoff = Cutoff { last_overdue: stopwatch.last_overdue, at: Clock.now() }
-    timing = Timing { cutoffs: cutoffs_for_towers(cutoff, retry_delay), retry_delay, quiet_time }
+    cutoffs = cutoffs_for_towers(cutoff, retry_delay)
+    timing = Timing { cutoffs, retry_delay, quiet_time, text_room: room.for_text_deliveries() }
 
     // While the stopwatch runs, each tick waits its turn at the store, and so stalls with it.
     if stopwatch.is_running() or database.state().needs_tending(timing, Clock.now()) {
@@ -51,6 +53,7 @@ fn cutoffs_for_towers(cutoff: Cutoff, retry_delay: Duration) -> Map<Text, Cutoff
 
 fn catch_up(take timing: Timing) {
   loop {
+    timing.text_room = room.for_text_deliveries()
     timing.limit = room.timer_batch_size()
     ended_calls = EndedCalls.ids()
     has_more = changes.apply((center, tx) => {

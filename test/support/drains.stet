@@ -16,10 +16,11 @@ pub data Drain {
   tower_capacity: Int,
   link_capacity: Int,
   habits: Habits,
-  ballast: Int = 0,  // The longest texts, for a phone that's never reachable, fill the memory sooner.
+  // The longest texts, for a phone that's never reachable, fill the memory sooner.
+  ballast: Int = 0,
   ballast_verb: Text = "TEXT",
-  links: Int = 3,  // They make a chain.
-  padding: Int = 0,  // This lengthens their names.
+  links: Int = 3,                   // They make a chain.
+  padding: Int = 0,                 // This lengthens their names.
   waits_for_reports: Bool = false,  // Whether the top link is down until the agents have reported.
   retry_delay: Duration = 1m,
   notice_interval: Duration = 5s,
@@ -35,14 +36,17 @@ pub fn run(port: net.Port, drain: Drain) {
 
   phones = drain.texts / drain.towers
   with Seen = Tally() {
-    notices = tasks.cancel_when(() => operate(port, drain), () => {
-      tasks.each_index(drain.towers + 1, tower => {
-        if tower == drain.towers { return agents.play(port, tower, notice_phone, 1, Habits {}) }
+    notices = tasks.cancel_when(
+      () => operate(port, drain),
+      () => {
+        tasks.each_index(drain.towers + 1, tower => {
+          if tower == drain.towers { return agents.play(port, tower, notice_phone, 1, Habits {}) }
 
-        _ = tasks.sleep(200ms)  // The notices' phone is reported first.
-        agents.play(port, tower, tower * phones, phones, drain.habits)
-      })
-    })
+          _ = tasks.sleep(200ms)  // The notices' phone is reported first.
+          agents.play(port, tower, tower * phones, phones, drain.habits)
+        })
+      },
+    )
 
     failures = drain.texts / 10 * drain.habits.failures_in_ten
     if Seen.deliveries() != drain.texts + failures + notices { panic("a message was sent again") }
@@ -77,7 +81,9 @@ fn operate(port: net.Port, drain: Drain) -> Int {
   var ops = Client(port, "ops"), notices = 0
   start = Clock.monotonic()
   while tasks.sleep(drain.notice_interval) is :woke {
-    if Seen.reports() > drain.towers { ops.check("CAPACITY {drain.link(0)} {drain.link_capacity}", "OK") }
+    if Seen.reports() > drain.towers {
+      ops.check("CAPACITY {drain.link(0)} {drain.link_capacity}", "OK")
+    }
 
     totals = ops.reply_to("TOTALS")
     if totals.contains("held={drain.ballast} ") { break }
