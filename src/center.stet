@@ -148,6 +148,14 @@ pub fn Center.forget_phones(edit self, tower: Text, limit: Int) {
   if not @coverage.stale.has(tower) { return }
 
   phones = @coverage.forget(tower, limit)
+  proof stays_current(old self, self)
+  prove if (old self).is_valid() { @has_valid_records() }
+  prove every source: Text {
+    if (old self).is_valid() and source != tower and not phones.any(phone => phone == source) {
+      @is_current(source)
+    }
+  }
+
   @refresh_phones(phones)
   @refresh_node(tower)
 }
@@ -408,15 +416,10 @@ fn Center.time_out(edit self, message: MessageKey, delivery: Delivery, now: Mome
 
 pub fn Center.needs_tending(self, timing: Timing, now: Moment) -> Bool {
   claim every key: MessageKey {
-    if @is_valid() and @can_send(key) { result }
+    if @is_valid() and @can_send(key) { result or @waits_for_memory(key, timing.text_room) }
   }
 
-  best = @lineup.best_at(root)
-  proof {
-    if @is_valid() { nothing_is_overlooked(self, best) }
-  }
-
-  (best is some(next) and not @is_held_back(next.message, timing.text_room))
+  (@choose() is some((message, _)) and not @is_held_back(message, timing.text_room))
     or not @deliveries.overdue(timing.cutoffs, 1).is_empty()
     or not @deliveries.rested(timing.cutoffs, timing.retry_delay, now, 1).is_empty()
     or not @deliveries.dated_after(now, 1).is_empty()
@@ -446,6 +449,13 @@ pub fn Center.tend(edit self, timing: Timing, now: Moment) {
   claim @follows_event(old self)
   claim @backlog.keeps_all_of(old @backlog)
   claim @has_charged_timeouts(old self)
+
+  // A delivery only times out once its tower's cutoff has passed it, and its agent is then unheard.
+  claim every key: MessageKey {
+    if (old @deliveries).flight_of(key) is some(sent) and @deliveries.flight_of(key) is none {
+      sent.is_overdue(timing.cutoffs) and @coverage.is_silent_from(sent.tower, sent.id)
+    }
+  }
 
   overdue = @deliveries.overdue(timing.cutoffs, timing.limit)
   for (message, delivery) in overdue {
@@ -479,7 +489,19 @@ pub fn Center.end_retry_delays(
   claim @follows_event(old self)
 
   // Only a delivery whose whole delay has passed is ended, and no other is touched.
-  claim @deliveries.has_only_ended_rests(old @deliveries, tx.now - timing.retry_delay)
+  claim @deliveries.has_only_ended_rests(
+    old @deliveries,
+    timing.cutoffs,
+    timing.retry_delay,
+    tx.now,
+  )
+
+  // A timeout uses no retry unless its agent has been heard from since.
+  claim every key: MessageKey {
+    if (old self).is_valid() and (old self).is_unheard(key) {
+      @backlog.tries_left(key) == (old @backlog).tries_left(key)
+    }
+  }
 
   // A message loses just one try if its unanswered delivery has ended, and otherwise none.
   claim every key: MessageKey {
@@ -500,6 +522,12 @@ pub fn Center.end_retry_delays(
   claim identical(@coverage, old @coverage)
 
   for message in @deliveries.rested(timing.cutoffs, timing.retry_delay, tx.now, timing.limit) {
+    invariant every key: MessageKey {
+      if (old self).has_met_silence(key, ended_calls) and (old self).is_unheard(key) {
+        @deliveries.latest.row(key) is not none
+      }
+    }
+
     invariant every key: MessageKey {
       @deliveries.latest.row(key) is none
         or @has_met_silence(key, ended_calls) == (old self).has_met_silence(key, ended_calls)
@@ -525,9 +553,17 @@ fn Center.end_retry_delay(
   claim @backlog.alters_nothing_in(old @backlog)
   claim @backlog.copies.differs_only_at((old @backlog).copies, message)
   claim @deliveries.latest.differs_only_at((old @deliveries).latest, message)
-  claim @deliveries.latest.row(message) is none
+
+  // The delay begins again just if it would cost a retry, and the agent hasn't been heard from.
+  spec begins_again =
+    (old self).has_met_silence(message, ended_calls) and (old self).is_unheard(message)
+  claim if (old @deliveries).latest.row(message) is some(sent) {
+    @deliveries.latest.row(message)
+      == if begins_again { some(Delivery { ..sent, since: tx.now }) } else { none }
+  }
+
   claim every key: MessageKey {
-    key == message
+    @deliveries.latest.row(key) is none
       or @has_met_silence(key, ended_calls) == (old self).has_met_silence(key, ended_calls)
   }
 

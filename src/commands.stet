@@ -35,6 +35,9 @@ pub fn respond_to_batch(
 ) -> Replies {
   claim center.follows_event(old center)
 
+  // Only its own agent's lines show that a tower is alive.
+  claim before Center.hear_from(_, tower) { client.role is :tower and tower == client.name }
+
   // The store's last reserve is for notices and for draining, and not for more texts.
   if lines.all(line => protocol.submitted_kind(line) != :text) { tx.allow_when_full() }
 

@@ -66,6 +66,12 @@ pub fn Coverage.disconnect(edit self, tower: Str) {
 pub fn Coverage.forget(edit self, tower: Str, limit: Int) -> List<Phone> {
   require @stale.has(tower)
   claim every phone: Phone { @tower_of(phone) == (old self).tower_of(phone) }
+  claim every phone: Phone {
+    @contact_of(phone) == if result.has(phone) { none } else { (old self).contact_of(phone) }
+  }
+
+  claim @stale.differs_only_at(old @stale, tower)
+  claim @stale.row(tower) is not none or every phone: Phone { @contact_of(phone) != tower }
 
   phones = @contacts_at(tower, limit)
   for phone in phones { @contacts.remove(phone) }
@@ -96,6 +102,12 @@ pub fn Coverage.record_timeout(edit self, tower: Str, id: DeliveryId) {
 pub fn Coverage.record_line(edit self, tower: Str) {
   agent = @agents.get(tower) else return
   if agent.silent_from is not none { @agents.put(tower, Agent { ..agent, silent_from: none }) }
+}
+
+// Whether the tower has no agent, or one that's taken to have said nothing since this timeout.
+pub spec fn Coverage.is_silent_from(self, tower: Str, id: DeliveryId) -> Bool {
+  agent = @agents.row(tower) else return true
+  agent.silent_from is some(first) and first <= id
 }
 
 // Whether the tower's agent has sent a line since this delivery timed out.

@@ -252,11 +252,29 @@ fn Deliveries.in_flight_up_to(
   id: DeliveryId,
   limit: Int,
 ) -> List<(MessageKey, Delivery)> {
+  claim every (message, sent) in result {
+    @latest.row(message) == sent
+      and sent.stage is :in_flight
+      and sent.tower == tower
+      and sent.id <= id
+  }
+
   @latest.all_by(it => it.in_flight_at).under(tower).through((tower, id)).limit(limit).to_list()
 }
 
 fn Deliveries.timed_out_by(self, tower: Str, time: Moment, limit: Int) -> List<MessageKey> {
+  claim every message in result {
+    @latest.row(message) is some(sent)
+      and sent.stage is :timed_out
+      and sent.tower == tower
+      and sent.since <= time
+  }
+
   @latest.all_by(it => it.timed_out_at).under(tower).through((tower, time)).limit(limit).keys()
+}
+
+pub spec fn Delivery.is_overdue(self, cutoffs: Map<Text, Cutoff>) -> Bool {
+  @stage is :in_flight and cutoffs.get(@tower) is some(cutoff) and @id <= cutoff.last_overdue
 }
 
 // Returns at most `limit` of the deliveries in flight that are overdue by their towers' cutoffs.
@@ -266,7 +284,7 @@ pub fn Deliveries.overdue(
   limit: Int,
 ) -> List<(MessageKey, Delivery)> {
   claim every (message, delivery) in result {
-    @latest.row(message) == delivery and delivery.stage is :in_flight
+    @latest.row(message) == delivery and delivery.is_overdue(cutoffs)
   }
 
   var found = List<(MessageKey, Delivery)>()
@@ -278,20 +296,41 @@ pub fn Deliveries.overdue(
   found
 }
 
-// Whether every delivery is as it was, except that some that were resting by this time are gone.
-pub spec fn Deliveries.has_only_ended_rests(self, earlier: Deliveries, time: Moment) -> Bool {
+// Whether this is a delivery whose retry delay is over. One that timed out can still be answered,
+// so it goes by its tower's cutoff too.
+pub spec fn Delivery.has_rested(
+  self,
+  cutoffs: Map<Text, Cutoff>,
+  retry_delay: Duration,
+  now: Moment,
+) -> Bool {
+  @since <= now - retry_delay and match @stage {
+    :in_flight => false
+    :timed_out => cutoffs.get(@tower) is some(cutoff) and @since <= cutoff.at - retry_delay
+    :failed => true
+  }
+}
+
+// Whether every delivery is as it was, except that some whose retry delays were over are gone, or
+// have begun them again.
+pub spec fn Deliveries.has_only_ended_rests(
+  self,
+  earlier: Deliveries,
+  cutoffs: Map<Text, Cutoff>,
+  retry_delay: Duration,
+  now: Moment,
+) -> Bool {
   every message: MessageKey {
     if @latest.row(message) != earlier.latest.row(message) {
-      @latest.row(message) is none
-        and earlier.latest.row(message) is some(sent)
-        and sent.stage is not :in_flight
-        and sent.since <= time
+      earlier.latest.row(message) is some(sent)
+        and sent.has_rested(cutoffs, retry_delay, now)
+        and (@latest.row(message) is none
+          or @latest.row(message) == Delivery { ..sent, since: now })
     }
   }
 }
 
-// Returns at most `limit` of the deliveries whose retry delays are over. One that timed out can
-// still be answered, so it goes by its tower's cutoff too.
+// Returns at most `limit` of the deliveries whose retry delays are over.
 pub fn Deliveries.rested(
   self,
   cutoffs: Map<Text, Cutoff>,
@@ -300,9 +339,7 @@ pub fn Deliveries.rested(
   limit: Int,
 ) -> List<MessageKey> {
   claim every message in result {
-    @latest.row(message) is some(sent)
-      and sent.stage is not :in_flight
-      and sent.since <= now - retry_delay
+    @latest.row(message) is some(sent) and sent.has_rested(cutoffs, retry_delay, now)
   }
 
   var found = @latest.all_by(it => it.failed_since).through(now - retry_delay).limit(limit).keys()

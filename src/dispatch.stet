@@ -39,12 +39,17 @@ pub fn Center.dispatch(edit self, now: Moment, text_room: Int = system.no_limit)
     }
   }
 
-  // Nothing that could be sent is left waiting, short of a whole batch, unless there are copies to
-  // make or drop.
+  // No text is sent once texts' deliveries have used up their room.
+  claim before Center.send(center, message, _, _) {
+    if (old self).is_valid() { not center.waits_for_memory(message, text_room) }
+  }
+
+  // Nothing else that could be sent is left waiting, short of a whole batch, unless there are
+  // copies to make or drop.
   claim if (old self).is_valid()
       and (old self).has_caught_up()
       and @deliveries.last_id < (old @deliveries).last_id + batch_size {
-    every key: MessageKey { not @can_send(key) }
+    every key: MessageKey { not @can_send(key) or @waits_for_memory(key, text_room) }
   }
 
   var towers = Set<Text>(), catch_ups = 0

@@ -10,6 +10,7 @@ import ./alerts { Alerts }
 import ./backlog { Backlog }
 import ./calls
 import ./center { Center, database }
+import ./commands
 import ./coverage { Coverage }
 import ./deliveries { Deliveries }
 import ./pace
@@ -26,6 +27,8 @@ claim never uses Backlog.count_turn except [Center.answer, Center.tend]
 claim never uses Backlog.forget_turns except [Center.forget_turns_of]
 claim never uses Coverage.record_success except [Center.answer]
 claim never uses Coverage.record_timeout except [Center.tend]
+claim never uses Coverage.record_line except [Center.hear_from]
+claim never uses Center.hear_from except [commands.respond_to_batch]
 
 // Nor round those of `give_copy` and `drop_copy`.
 claim never uses Backlog.add_copy except [Center.give_copy]

@@ -41,6 +41,13 @@ pub spec fn Center.has_met_silence(self, key: MessageKey, ended_calls: Set<CallI
     and not @has_outlived_alert(key)
 }
 
+// Whether the message's delivery has timed out since its agent's last line.
+pub spec fn Center.is_unheard(self, key: MessageKey) -> Bool {
+  @deliveries.latest.row(key) is some(sent)
+    and sent.stage is :timed_out
+    and @coverage.is_silent_from(sent.tower, sent.id)
+}
+
 // Whether the message has lost one try if such a delivery has ended, and none otherwise.
 pub spec fn Center.has_charged_silence(
   self,
@@ -55,6 +62,7 @@ pub spec fn Center.has_charged_silence(
 // The most that a link or a tower may be given to carry.
 pub spec fn Center.limit_of(self, name: Str) -> Int {
   node = @network.nodes.row(name) else return 0
+  if @coverage.stale.row(name) is not none { return 0 }
   if node.kind is :link { node.capacity } else { min(node.capacity, @coverage.allowance_of(name)) }
 }
 
@@ -64,6 +72,11 @@ pub spec fn Center.leads_to(self, phone: Phone, route: [Text]) -> Bool {
 
 pub spec fn Center.is_open(self, route: [Text]) -> Bool {
   every hop in route { @deliveries.true_load(hop) < @limit_of(hop) }
+}
+
+// Whether the message is a text, and texts' deliveries have used up their room in the memory.
+pub spec fn Center.waits_for_memory(self, key: MessageKey, text_room: Int) -> Bool {
+  @kind_held(key) == :text and @deliveries.text_memory() >= text_room
 }
 
 pub spec fn Center.can_send(self, key: MessageKey) -> Bool {

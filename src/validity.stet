@@ -43,8 +43,11 @@ spec fn Center.names_are_known(self) -> Bool {
     and every name: Text {
       if @coverage.agents.row(name) is not none { @network.is_tower(name) }
     }
+    and every name: Text {
+      if @coverage.stale.row(name) is not none { @network.is_tower(name) }
+    }
     and every phone: Phone {
-      if @coverage.tower_of(phone) is some(name) { @network.is_tower(name) }
+      if @coverage.contact_of(phone) is some(name) { @network.is_tower(name) }
     }
     and every source: Text {
       if @lineup.offer_from(source) is some(offer) { @network.knows(offer.to) }
@@ -59,8 +62,17 @@ spec fn Center.is_current(self, source: Str) -> Bool {
     (some(node), some(offer)) =>
       @has_room(source) and offer.to == node.parent and @lineup.is_best_at(source, offer.candidate)
     (some(_), none) => not @has_room(source) or @lineup.is_best_at(source, none)
-    (none, offer) => @is_phone_offer(source, offer)
+    (none, offer) => @is_phone_offer(source, offer) or @is_left_over(source, offer)
   }
+}
+
+// A phone's offer may outlast its tower's call, since a stale tower passes nothing on.
+spec fn Center.is_left_over(self, phone: Str, offer: Offer?) -> Bool {
+  made = offer else return false
+  key = made.candidate.message
+  key.0 == phone
+    and @coverage.contact_of(key.0) == made.to
+    and @coverage.stale.row(made.to) is not none
 }
 
 spec fn Center.is_phone_offer(self, phone: Str, offer: Offer?) -> Bool {
@@ -87,6 +99,7 @@ spec fn Center.agrees_on(self, earlier: Center, source: Str) -> Bool {
         and @backlog.copies.row(key) == earlier.backlog.copies.row(key)
         and @backlog.turns_for(key) == earlier.backlog.turns_for(key)
         and @coverage.tower_of(key.0) == earlier.coverage.tower_of(key.0)
+        and @coverage.contact_of(key.0) == earlier.coverage.contact_of(key.0)
         and @deliveries.latest.row(key) == earlier.deliveries.latest.row(key)
     }
   }
