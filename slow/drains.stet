@@ -9,10 +9,9 @@ fn main() {
   all_fail = Drain {
     memory: "128M",
     texts: 1_000_000,
-    towers: 20,
-    tower_capacity: 50,
-    link_capacity: 1_000,
+    waits_for_reports: false,
     habits: Habits { failures_in_ten: 10 },
+    notice_interval: 5s,
   }
 
   most_fail = Drain {

@@ -1026,6 +1026,24 @@ test "what an agent does during a retry delay still counts if the disk stalls pa
 
 // ## Agents that say nothing
 
+test "one line from an agent that then says nothing costs one retry, and its drop costs none" {
+  with_one_tower(() => {
+    expect send("ops", "TEXT {ana} Nanay one") == "OK 1"
+    expect receive("ta") == "DELIVER 1 1 text {ana} Nanay one"
+    wait(2s)
+    var heard = send("ta", "PING")
+    wait(125s)
+    heard.add("\n{receive("ta")}")
+    expect heard == "OK\nDELIVER 2 1 text {ana} Nanay one\nBYE idle"
+
+    close("ta")
+    sign_in("ta", "ta")
+    expect send("ta", "REACH {ana}") == "OK\nDELIVER 3 1 text {ana} Nanay one"
+    expect_tries([4, 5, 6])
+    expect_no_more_deliveries()
+  })
+}
+
 type Sequel = acknowledges | pings | calls_anew
 
 test "a notice keeps its retries while its agent says nothing, and can still be answered" {

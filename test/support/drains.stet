@@ -10,20 +10,20 @@ import ./harness { Client, start_server }
 const notice_phone = 9_000_000
 
 pub data Drain {
-  memory: Setting,
+  memory: Setting = "64M",
   texts: Int,  // This is a multiple of ten, and of the towers.
-  towers: Int,
-  tower_capacity: Int,
-  link_capacity: Int,
-  habits: Habits,
-  // The longest texts, for a phone that's never reachable, fill the memory sooner.
+  // This many of the longest messages, for a phone that's never reachable, fill the memory sooner.
   ballast: Int = 0,
   ballast_verb: Text = "TEXT",
-  links: Int = 3,                   // They make a chain.
-  padding: Int = 0,                 // This lengthens their names.
-  waits_for_reports: Bool = false,  // Whether the top link is down until the agents have reported.
+  towers: Int = 20,
+  tower_capacity: Int = 50,
+  links: Int = 3,  // They make a chain.
+  link_capacity: Int = 1_000,
+  padding: Int = 0,                // This lengthens the links' names.
+  waits_for_reports: Bool = true,  // Whether the top link is down until the agents have reported.
+  habits: Habits,
   retry_delay: Duration = 1m,
-  notice_interval: Duration = 5s,
+  notice_interval: Duration = 200ms,
 }
 
 pub fn run(port: net.Port, drain: Drain) {
