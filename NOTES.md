@@ -82,7 +82,7 @@
   tower, a capacity of 1,000,000,000, and 4,096 bytes in a line.
 - The backlog is held in memory. Texts are refused once half of the memory limit (`STET_MEMORY`) is
   in use, and notices at 60%, or at 70% while notices hold less than 5%. All senders share that room.
-  Up to 10% that texts' deliveries take doesn't count toward that 60%.
+  Up to 10% that texts' deliveries take doesn't count toward that 60%. Their phones' turns do.
 - So that there's room to drain, a new link, tower or reachable phone gets `ERR full` if it could
   take the memory past 65%, counting 40 bytes for each text in line, even behind a link that's down. No
   reachable phone is dropped to make room for another. These shares need a limit of 64 MB or more.

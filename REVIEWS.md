@@ -1,4 +1,5 @@
 # Reviews
+Bugs 1 to 4 have since been fixed, and a dead connection no longer costs all five tries.
 
 ## 2027-01-08, of f896c5a
 Two bugs, both seen in the built server on a machine with 4 cores.
