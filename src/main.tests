@@ -1120,6 +1120,17 @@ test "an answer that's sent in time is taken, however much waits ahead of it" {
   })
 }
 
+test "an answer isn't late just because a backlog of its agent's lines pauses on the way" {
+  with_one_tower(() => {
+    expect send("ops", "CAPACITY ta 5") == "OK"
+    expect send("ops", "TEXT {ana} Nanay one") == "OK 1"
+    _ = send("ta", "PING\n".repeat(8_000) + "PING")
+    wait(330ms)  // TCP takes this long to start the rest.
+    expect send("ta", "ACK 1") == "OK"
+    expect send("ops", "NODE ta").contains("allowance=3")
+  })
+}
+
 type Chatter = steady | unread
 
 test "an agent can't keep its link by talking without a pause, or by not reading" {
