@@ -11,6 +11,11 @@ import ./terms { Name }
 // report takes 1.2 MB at most, with one phone to a line.
 const max_bytes_ahead = 2 << 20
 
+// With this many bytes waiting, TCP may have held the agent back. The socket can then be empty for
+// a round trip, though there's more to come that was sent long ago.
+const backlog_size = 16 << 10
+const longest_pause = 600ms
+
 // A call has reached this cutoff once it has carried out this much more of its input.
 data Goal { cutoff: Cutoff, bytes_ahead: Int = max_bytes_ahead }
 
@@ -19,6 +24,7 @@ type CallPace {
   last_sent: DeliveryId,
   stopwatch: Stopwatch,  // This times each delivery from when it was written.
   time_writing: Duration? = none,
+  time_since_backlog: Duration = longest_pause,
   goal: Goal? = none,
   reached: Cutoff? = none,
 }
@@ -28,7 +34,7 @@ pub shared port Pace = OpenCalls {
   close,
   begin_write,
   end_write,
-  is_behind,
+  is_asked,
   count_input,
   advance,
   ask,
@@ -56,14 +62,23 @@ fn OpenCalls.end_write(edit self, id: CallId, last_sent: DeliveryId) {
   call.last_sent = last_sent
 }
 
-fn OpenCalls.is_behind(self, id: CallId) -> Bool { @calls[id].goal is not none }
+// Whether the call should find out how much of its input is waiting.
+fn OpenCalls.is_asked(self, id: CallId) -> Bool {
+  @calls[id].goal is not none and @calls[id].time_since_backlog >= longest_pause
+}
 
-// The call has carried out `done` more bytes. `left` is all that's still waiting, if that's known.
-fn OpenCalls.count_input(edit self, id: CallId, done: Int, left: Int?) {
+// The call has carried out `done` more bytes, and has read `waiting` more. `is_all` is whether it's
+// sure that no more has arrived.
+fn OpenCalls.count_input(edit self, id: CallId, done: Int, waiting: Int, is_all: Bool) {
   edit call = @calls[id]
+  if done + waiting >= backlog_size { call.time_since_backlog = 0s }
+
   edit goal = call.goal else return
   goal.bytes_ahead -= done
-  if left is some(bytes) { goal.bytes_ahead = min(goal.bytes_ahead, bytes) }
+  if is_all and call.time_since_backlog >= longest_pause {
+    goal.bytes_ahead = min(goal.bytes_ahead, waiting)
+  }
+
   if goal.bytes_ahead > 0 { return }
 
   call.reached = goal.cutoff
@@ -76,17 +91,21 @@ fn OpenCalls.advance(edit self, time: Duration) {
   for _, edit call in @calls {
     call.stopwatch.advance(time)
     call.stopwatch.start(call.last_sent)
+    call.time_since_backlog += time
     if edit call.time_writing is some(total) { total += time }
   }
 }
 
-// Asks the calls of these towers to catch up, unless they're already doing so.
+// Asks the calls of these towers to catch up. One that's still doing so keeps its earlier goal.
 fn OpenCalls.ask(edit self, towers: Set<Text>, cutoff: Cutoff) {
   for _, edit call in @calls {
-    if call.goal is not none or not towers.has(call.tower) { continue }
+    if not towers.has(call.tower) { continue }
 
     last_overdue = min(cutoff.last_overdue, call.stopwatch.last_overdue)
-    call.goal = Goal { cutoff: Cutoff { ..cutoff, last_overdue } }
+    if call.goal is none {
+      call.goal = Goal { cutoff: Cutoff { ..cutoff, last_overdue } }
+    }
+
     changes.news_for(call.tower).wake_all()
   }
 }

@@ -144,13 +144,9 @@ fn serve_agent(edit connection: listener.Connection, client: Client, quiet_time:
   var lines = List<List<u8>>(), replies = Replies { text: "OK tower {call.tower}\n" }
   loop {
     write_to_agent(edit connection, call, replies.text, edit last_sent)
-    bytes_done = size_of(lines[..replies.count])
+    report_progress(edit connection, call, lines, replies.count)
     lines.remove_range(0, replies.count)
     replies = Replies {}
-    if Pace.is_behind(call.id) {
-      Pace.count_input(call.id, bytes_done, bytes_waiting(edit connection, lines, news))
-    }
-
     if lines.is_empty() {
       connection.mark_idle()
       line =
@@ -163,18 +159,24 @@ fn serve_agent(edit connection: listener.Connection, client: Client, quiet_time:
   }
 }
 
+// Tells the timer that the first `count` of these lines are done, and what's still waiting.
+fn report_progress(
+  edit connection: listener.Connection,
+  call: Call,
+  lines: [List<u8>],
+  count: Int,
+) {
+  is_all = Pace.is_asked(call.id) and buffer_all_input(edit connection)
+  buffered = connection.buffered().find_last('\n').map(end => end + 1) else 0
+  Pace.count_input(call.id, size_of(lines[..count]), size_of(lines[count..]) + buffered, is_all)
+}
+
 fn size_of(lines: [List<u8>]) -> Int { lines.sum(line => line.size + 1) }
 
-// Measures all the whole lines that have arrived and have yet to be carried out, unless there are
-// too many to hold.
-fn bytes_waiting(
-  edit connection: listener.Connection,
-  lines: [List<u8>],
-  news: tasks.Notify,
-) -> Int? {
-  _ = connection.wait_for(news, 0s, () => false)  // This buffers what has arrived, up to 64 KB.
-  if Net.peek(connection.socket) is not :quiet { return none }
-  size_of(lines) + (connection.buffered().find_last('\n').map(end => end + 1) else 0)
+// Reads what has arrived, without waiting. Returns false if there's more, as past 64 KB.
+fn buffer_all_input(edit connection: listener.Connection) -> Bool {
+  _ = connection.wait_for(changes.progress, 0s, () => false)
+  Net.peek(connection.socket) is :quiet
 }
 
 fn carry_out_for_agent(
@@ -225,7 +227,7 @@ fn has_news(call: Call, last_sent: DeliveryId) -> Bool {
   center = database.state()
   not center.coverage.is_on_call(call.tower, call.id)
     or center.deliveries.next_at(call.tower, last_sent) is not none
-    or Pace.is_behind(call.id)
+    or Pace.is_asked(call.id)
 }
 
 // Sends the replies, and then any new deliveries.
