@@ -148,7 +148,6 @@ pub fn Center.forget_phones(edit self, tower: Text, limit: Int) {
   if not @coverage.stale.has(tower) { return }
 
   phones = @coverage.forget(tower, limit)
-  proof stays_current(old self, self)
   prove if (old self).is_valid() { @has_valid_records() }
   prove every source: Text {
     if (old self).is_valid() and source != tower and not phones.any(phone => phone == source) {
@@ -166,7 +165,6 @@ pub fn Center.hear_from(edit self, tower: Name) {
   claim @backlog.keeps_all_of(old @backlog)
 
   @coverage.record_line(tower)
-  proof stays_current(old self, self)
 }
 
 pub fn Center.reach(edit self, tower: Name, phones: [Phone]) {
@@ -522,17 +520,6 @@ pub fn Center.end_retry_delays(
   claim identical(@coverage, old @coverage)
 
   for message in @deliveries.rested(timing.cutoffs, timing.retry_delay, tx.now, timing.limit) {
-    invariant every key: MessageKey {
-      if (old self).has_met_silence(key, ended_calls) and (old self).is_unheard(key) {
-        @deliveries.latest.row(key) is not none
-      }
-    }
-
-    invariant every key: MessageKey {
-      @deliveries.latest.row(key) is none
-        or @has_met_silence(key, ended_calls) == (old self).has_met_silence(key, ended_calls)
-    }
-
     @end_retry_delay(edit tx, message, ended_calls)
   }
 }

@@ -134,9 +134,6 @@ fn Center.send(edit self, message: MessageKey, route: [Text], now: Moment) {
 
   @deliveries.start(message, route[0], route, now)
   proof stays_current(old self, self)
-  prove every source: Text {
-    if was_valid and source != phone and not route.has(source) { @agrees_on(old self, source) }
-  }
 
   @refresh_route(phone, route)
 }

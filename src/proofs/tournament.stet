@@ -89,7 +89,7 @@ proof fn offer_descends(
 
     // This is why the descent ends.
     route_has_no_repeats(center.network, source, longer)
-    prove unvisited.has(source)
+    prove unvisited.has(source)  // So `rest` is shorter.
 
     prove every child: Text {
       if center.lineup.offer_from(child) is some(made)
