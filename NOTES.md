@@ -71,10 +71,10 @@
 - A delivery's time to be answered begins once it's written to its agent, and begins again after a
   restart. A stall of the server or its disk counts as half a second at most, and setting the date has
   no effect.
-- While the center is behind with an agent's lines, that tower's timeouts, and the ends of their retry
-  delays, come late. So they do for about half a second after 16 KB of its lines were waiting. Other
-  towers' don't. They stop waiting if a write to the agent is held up for
-  longer than `--timeout`, and a delivery can then time out without having been written.
+- A tower's timeouts, and the ends of their retry delays, wait while the center is behind with its
+  agent's lines, and for about half a second after 16 KB of those were waiting. Other towers' don't.
+- If a write to an agent is held up for longer than `--timeout`, its deliveries time out regardless,
+  even those that it was never sent.
 - Retry delays, quiet times and alerts go by the machine's date, so they run while the server is down.
   Setting the date forward ends them early, and setting it back to before one began restarts it.
 - A link or a tower is never removed. Set its capacity to 0.
