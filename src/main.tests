@@ -2,59 +2,16 @@
 import net
 import tasks
 import server/scenarios {
-  becomes_true, checkpoint, close, kill, move_clock, power_loss, send_sigterm, set_disk_fault,
-  start, wait, write_bytes,
+  checkpoint, close, kill, move_clock, power_loss, send_sigterm, set_disk_fault, start, wait,
+  write_bytes,
+}
+import ./tests/support/phones { ana, ben, cora, dan }
+import ./tests/support/scene {
+  arguments, expect_refusal_to_start, quick_times, receive, restart, send, send_all, sign_in,
+  tokens, with_network, with_server,
 }
 
 with scenarios
-
-const ana = "+639170000001"
-const ben = "+639170000002"
-const cora = "+639170000003"
-
-const arguments: [Str] = ["--listen", "127.0.0.1:8090", "--data", "data", "--tokens", "tokens"]
-
-const tokens = """
-  palo 0 secret-token-of-palo
-  tanauan 0 secret-token-of-tanauan
-  ta 0 secret-token-of-ta
-  tb 0 secret-token-of-tb
-  tc 0 secret-token-of-tc
-  gateway 1 secret-token-of-gateway
-  ops 2 secret-token-of-ops
-  """
-
-fn with_server(options: [Str] = [], scenario: fn()) {
-  scenarios.run(main, settings: arguments + options, files: [("tokens", tokens)], scenario)
-}
-
-// Sends lines on the named connection, which stays open, and returns what comes back.
-fn send(connection: Str, lines: Str) -> Text {
-  write_bytes(connection, "{lines}\n", 1s).bytes().utf8_lossy().trim_end()
-}
-
-fn receive(connection: Str) -> Text {
-  write_bytes(connection, "", 1s).bytes().utf8_lossy().trim_end()
-}
-
-// Opens a connection, and signs in on it.
-fn sign_in(connection: Str, client: Str) {
-  expect send(connection, "HELLO secret-token-of-{client}").starts_with("OK ")
-}
-
-// Starts a server with two towers that share a link. Their agents and ops are signed in.
-fn with_towers(link_capacity: Int, options: [Str] = [], scenario: fn()) {
-  with_server(options, () => {
-    sign_in("ops", "ops")
-    expect send("ops", "LINK leyte - {link_capacity}") == "OK"
-    for tower in ["palo", "tanauan"] {
-      expect send("ops", "TOWER {tower} leyte 10") == "OK"
-      sign_in(tower, tower)
-    }
-
-    scenario()
-  })
-}
 
 test "a client that doesn't begin with a valid token is dropped" {
   greeting = each("HELLO secret-token-of-nobody", "HELLO", "TEXT {ana} Nanay hi")
@@ -93,19 +50,14 @@ test "a public address that keeps guessing gets BYE busy, but a long token still
 }
 
 test "the server doesn't start with a client whose name or role is unclear" {
-  line = each("palo 2", "Guiuan 0", "guiuan 3")
-  file = "{tokens}\n{line} one-more-secret-token\n"
-  scenarios.run(main, autostart: false, settings: arguments, files: [("tokens", file)], () => {
-    since = checkpoint()
-    start([])
-    expect since.exit_codes() == [2]
-  })
+  line = each("ta 2", "Guiuan 0", "guiuan 3")
+  expect_refusal_to_start([], "{tokens}\n{line} one-more-secret-token\n")
 }
 
 test "only an operator may send a notice, and a tower may send nothing" {
-  with_towers(1, () => {
+  with_network(() => {
     sign_in("gateway", "gateway")
-    expect send("palo", "TEXT {ana} Nanay hi") == "ERR denied"
+    expect send("ta", "TEXT {ana} Nanay hi") == "ERR denied"
     expect send("gateway", "NOTICE {ana} NDRRMC Lumikas na") == "ERR denied"
     expect send("ops", "NOTICE {ana} NDRRMC Lumikas na") == "OK 1"
   })
@@ -126,32 +78,32 @@ test "clients that submit at once each get a different id, which a restart doesn
 
 test "an agent can't call in for a tower that isn't in the network" {
   with_server(() => {
-    expect send("palo", "HELLO secret-token-of-palo") == "BYE missing"
+    expect send("ta", "HELLO secret-token-of-ta") == "BYE missing"
   })
 }
 
 test "a tower's phones become unreachable when its agent hangs up" {
-  with_towers(1, () => {
-    expect send("palo", "REACH {ana}") == "OK"
-    close("palo")
+  with_network(() => {
+    expect send("ta", "REACH {ana}") == "OK"
+    close("ta")
     wait(1s)
     expect send("ops", "PHONE {ana}") == "OK held=0 tower=-"
   })
 }
 
 test "a hang-up that comes while the disk is failing takes effect once it works again" {
-  with_towers(1, () => {
-    expect send("palo", "REACH {ana}") == "OK"
+  with_network(() => {
+    expect send("ta", "REACH {ana}") == "OK"
     sign_in("gateway", "gateway")
     set_disk_fault(:error)
     expect send("gateway", "TEXT {ana}1 Nanay hi") == "BYE unsure"
-    close("palo")
+    close("ta")
     wait(10s)
     set_disk_fault(:ok)
     wait(30s)
 
     expect send("ops", "NOTICE {ana} NDRRMC Lumikas na") == "OK 1"
-    expect send("ops", "NODE palo") == "OK parent=leyte capacity=10 load=0 allowance=0 phones=0"
+    expect send("ops", "NODE ta") == "OK parent=leyte capacity=5 load=0 allowance=0 phones=0"
   })
 }
 
@@ -162,74 +114,72 @@ test "however a call ends and whatever the disk does, only a connected agent rea
   ending = each(Ending.all)
   fault = each(scenarios.DiskFault.ok, :full, :error, :slow(8s))
   calls_again = each(false, true)
-  with_towers(1, () => {
-    expect send("palo", "REACH {ana}") == "OK"
+  with_network(() => {
+    expect send("ta", "REACH {ana}") == "OK"
     if ending is :silent { wait(115s) }
     set_disk_fault(fault)
     _ = send("ops", "TEXT {ana}1 Nanay hi")
     match ending {
-      :closed => close("palo")
-      :too_long => _ = send("palo", "x".repeat(4_097))
+      :closed => close("ta")
+      :too_long => _ = send("ta", "x".repeat(4_097))
       :silent => {}
     }
 
     wait(10s)
     set_disk_fault(:ok)
     if calls_again {
-      while send("again", "HELLO secret-token-of-palo") == "BYE unsaved" { close("again") }
+      while send("again", "HELLO secret-token-of-ta") == "BYE unsaved" { close("again") }
       expect send("again", "REACH {ana}") == "OK"
     }
 
     wait(30s)
     sign_in("later", "ops")
-    tower = if calls_again { "palo" } else { "-" }
+    tower = if calls_again { "ta" } else { "-" }
     expect send("later", "PHONE {ana}") == "OK held=0 tower={tower}"
   })
 }
 
 test "an agent's new call replaces its old one, and starts with no phones" {
-  with_towers(1, () => {
-    expect send("palo", "REACH {ana}") == "OK"
-    sign_in("again", "palo")
-    expect receive("palo") == "BYE replaced"
+  with_network(() => {
+    expect send("ta", "REACH {ana}") == "OK"
+    sign_in("again", "ta")
+    expect receive("ta") == "BYE replaced"
     expect send("ops", "PHONE {ana}") == "OK held=0 tower=-"
 
     expect send("again", "REACH {ana}") == "OK"
-    expect send("ops", "PHONE {ana}") == "OK held=0 tower=palo"
+    expect send("ops", "PHONE {ana}") == "OK held=0 tower=ta"
   })
 }
 
 test "a text is pushed to a waiting agent, and is held until it's acknowledged" {
-  with_towers(1, () => {
-    expect send("palo", "REACH {ana}") == "OK"
+  with_network(() => {
+    expect send("ta", "REACH {ana}") == "OK"
     expect send("ops", "TEXT {ana} Nanay Ligtas kami") == "OK 1"
-    expect receive("palo") == "DELIVER 1 1 text {ana} Nanay Ligtas kami"
-    expect send("ops", "PHONE {ana}") == "OK held=1 tower=palo"
-    expect send("palo", "ACK 1") == "OK"
-    expect send("ops", "PHONE {ana}") == "OK held=0 tower=palo"
+    expect receive("ta") == "DELIVER 1 1 text {ana} Nanay Ligtas kami"
+    expect send("ops", "PHONE {ana}") == "OK held=1 tower=ta"
+    expect send("ta", "ACK 1") == "OK"
+    expect send("ops", "PHONE {ana}") == "OK held=0 tower=ta"
   })
 }
 
 test "when two towers report at once, only one gets the last place on their link" {
-  with_towers(1, () => {
+  with_network(() => {
     for i in 0..2 { expect send("ops", "TEXT {ana}{i} Nanay hi") == "OK {i + 1}" }
-    replies = simulate(
-      only: [],
-      () => tasks.map_index(2, i => send(["palo", "tanauan"][i], "REACH {ana}{i}")),
-    )
-    everything = replies + [receive("palo"), receive("tanauan")]
+    replies =
+      simulate(only: [], () => tasks.map_index(2, i => send(["ta", "tb"][i], "REACH {ana}{i}")))
+    everything = replies + [receive("ta"), receive("tb")]
     expect everything.sum(text => text.count("DELIVER")) == 1
   })
 }
 
 test "a delivery keeps its place on the link through a power loss, until it times out" {
-  with_towers(1, () => {
+  with_network(() => {
     for i in 0..2 { expect send("ops", "TEXT {ana}{i} Nanay hi") == "OK {i + 1}" }
-    expect send("palo", "REACH {ana}0") == "OK\nDELIVER 1 1 text {ana}0 Nanay hi"
+    expect send("ta", "REACH {ana}0") == "OK\nDELIVER 1 1 text {ana}0 Nanay hi"
 
     power_loss()
     start([])
-    sign_in("again", "tanauan")
+    sign_in("again", "tb")
     expect send("again", "REACH {ana}1") == "OK"
     wait(30s)
     expect receive("again") == "DELIVER 2 2 text {ana}1 Nanay hi"
@@ -237,13 +187,13 @@ test "a delivery keeps its place on the link through a power loss, until it time
 }
 
 test "a failure is free if the server restarted during the delivery" {
-  with_towers(1, () => {
+  with_network(() => {
     expect send("ops", "TEXT {ana} Nanay hi") == "OK 1"
-    expect send("palo", "REACH {ana}") == "OK\nDELIVER 1 1 text {ana} Nanay hi"
+    expect send("ta", "REACH {ana}") == "OK\nDELIVER 1 1 text {ana} Nanay hi"
     for id in 1..=6 {
       power_loss()
       start([])
-      sign_in("{id}", "palo")
+      sign_in("{id}", "ta")
       expect send("{id}", "REACH {ana}") == "OK"
       expect send("{id}", "FAIL {id}") == "OK\nDELIVER {id + 1} 1 text {ana} Nanay hi"
     }
@@ -253,8 +203,8 @@ test "a failure is free if the server restarted during the delivery" {
 // Delivers Ana's only text, and then takes the link down.
 fn serve_ana_once() {
   expect send("ops", "TEXT {ana} Nanay hi") == "OK 1"
-  expect send("palo", "REACH {ana}") == "OK\nDELIVER 1 1 text {ana} Nanay hi"
-  expect send("palo", "ACK 1") == "OK"
+  expect send("ta", "REACH {ana}") == "OK\nDELIVER 1 1 text {ana} Nanay hi"
+  expect send("ta", "ACK 1") == "OK"
   expect send("ops", "CAPACITY leyte 0") == "OK"
 }
 
@@ -262,14 +212,14 @@ fn serve_ana_once() {
 fn first_served() -> Text {
   sign_in("later", "ops")
   expect send("later", "TEXT {ana} x hi\nTEXT {ben} x hi") == "OK 2\nOK 3"
-  sign_in("again", "palo")
+  sign_in("again", "ta")
   expect send("again", "REACH {ana} {ben}") == "OK"
   expect send("later", "CAPACITY leyte 1") == "OK"
   receive("again").words().get(4) else panic("nothing was delivered")
 }
 
 test "the turns of a phone with nothing held survive a restart" {
-  with_towers(1, () => {
+  with_network(() => {
     serve_ana_once()
     kill()
     start([])
@@ -279,7 +229,7 @@ test "the turns of a phone with nothing held survive a restart" {
 
 test "turns are kept for an hour, unless another quiet time is given" {
   has_passed = each(false, true)
-  with_towers(1, () => {
+  with_network(() => {
     serve_ana_once()
     move_clock(if has_passed { 1h } else { 59m })
     expect first_served() == if has_passed { ana } else { ben }
@@ -290,7 +240,7 @@ type Meanwhile = running | down | clock_set_back
 
 test "turns are forgotten after the quiet time, whatever happens meanwhile" {
   meanwhile = each(Meanwhile.all)
-  with_towers(1, ["--quiet-time", "2s"], () => {
+  with_network(["--quiet-time", "2s"], () => {
     serve_ana_once()
     if meanwhile is :down { kill() }
     if meanwhile is :clock_set_back { move_clock(-24h) }
@@ -301,25 +251,20 @@ test "turns are forgotten after the quiet time, whatever happens meanwhile" {
 }
 
 test "the server doesn't start with a quiet time of zero" {
-  settings = arguments + ["--quiet-time", "0s"]
-  scenarios.run(main, autostart: false, settings: settings, files: [("tokens", tokens)], () => {
-    since = checkpoint()
-    start([])
-    expect since.exit_codes() == [2]
-  })
+  expect_refusal_to_start(["--quiet-time", "0s"])
 }
 
 test "a delivery that was slow to be saved still keeps its place on the link once it's sent" {
-  with_towers(1, () => {
+  with_network(() => {
     for i in 0..2 { expect send("ops", "TEXT {ana}{i} Nanay hi") == "OK {i + 1}" }
     set_disk_fault(:slow(30s))
-    expect send("palo", "REACH {ana}0 {ana}1") == ""
+    expect send("ta", "REACH {ana}0 {ana}1") == ""
     set_disk_fault(:ok)
     wait(27s)
-    expect receive("palo") == ""
+    expect receive("ta") == ""
 
     wait(3s)
-    expect receive("palo") == "OK\nDELIVER 1 1 text {ana}0 Nanay hi"
+    expect receive("ta") == "OK\nDELIVER 1 1 text {ana}0 Nanay hi"
   })
 }
 
@@ -327,33 +272,33 @@ test "whatever the disk and the clock do, a tower has its time to answer what it
   set_time_limit(120s)
   (first_stall, second_stall) = (each(4s, 35s), each(2s, 35s))
   jump = each(0s, 1h, -40s, -1h)
-  with_towers(1, () => {
+  with_network(() => {
     sign_in("gateway", "gateway")
-    expect send("palo", "REACH {ana}0 {ana}1") == "OK"
+    expect send("ta", "REACH {ana}0 {ana}1") == "OK"
 
-    // The first write starts a delivery. Palo's connection is busy until the second is done.
+    // The first write starts a delivery. The connection of ta is busy until the second is done.
     set_disk_fault(:slow(first_stall))
     expect send("ops", "TEXT {ana}0 Nanay hi") == ""
     set_disk_fault(:slow(second_stall))
     expect send("gateway", "TEXT {ana}1 Nanay hi") == ""
     set_disk_fault(:ok)
-    expect write_bytes("palo", "PING\n", 80s).bytes() == "OK\nDELIVER 1 1 text {ana}0 Nanay hi\n"
+    expect write_bytes("ta", "PING\n", 80s).bytes() == "OK\nDELIVER 1 1 text {ana}0 Nanay hi\n"
 
     move_clock(jump)
-    expect write_bytes("palo", "", 29s).bytes() == ""
-    expect write_bytes("palo", "", 2s).bytes() == "DELIVER 2 2 text {ana}1 Nanay hi\n"
+    expect write_bytes("ta", "", 29s).bytes() == ""
+    expect write_bytes("ta", "", 2s).bytes() == "DELIVER 2 2 text {ana}1 Nanay hi\n"
   })
 }
 
 test "setting the clock back doesn't hold up a retry" {
-  with_towers(1, () => {
+  with_network(() => {
     expect send("ops", "TEXT {ana} Nanay hi") == "OK 1"
-    expect send("palo", "REACH {ana}") == "OK\nDELIVER 1 1 text {ana} Nanay hi"
+    expect send("ta", "REACH {ana}") == "OK\nDELIVER 1 1 text {ana} Nanay hi"
     move_clock(-24h)
     wait(45s)
-    expect send("palo", "PING") == "OK"
+    expect send("ta", "PING") == "OK"
     wait(46s)
-    expect receive("palo") == "DELIVER 2 1 text {ana} Nanay hi"
+    expect receive("ta") == "DELIVER 2 1 text {ana} Nanay hi"
   })
 }
 
@@ -367,59 +312,59 @@ test "lines that arrive together are each answered, up to one that's too long" {
 }
 
 test "an agent that falls silent is dropped, and a shutdown says goodbye to the others" {
-  with_towers(1, () => {
+  with_network(() => {
     wait(100s)
-    expect send("tanauan", "PING") == "OK"
+    expect send("tb", "PING") == "OK"
     wait(30s)
-    expect receive("palo") == "BYE idle"
+    expect receive("ta") == "BYE idle"
 
     since = checkpoint()
     send_sigterm()
     expect since.exit_codes() == [0]
-    expect receive("tanauan") == "BYE shutdown"
+    expect receive("tb") == "BYE shutdown"
   })
 }
 
 test "a text that can't be saved is neither confirmed nor delivered" {
-  with_towers(1, () => {
-    expect send("palo", "REACH {ana}") == "OK"
+  with_network(() => {
+    expect send("ta", "REACH {ana}") == "OK"
     set_disk_fault(:full)
     expect send("ops", "TEXT {ana} Nanay one") == "BYE unsaved"
     set_disk_fault(:ok)
 
     sign_in("gateway", "gateway")
     expect send("gateway", "TEXT {ana} Nanay two") == "OK 1"
-    expect receive("palo") == "DELIVER 1 1 text {ana} Nanay two"
+    expect receive("ta") == "DELIVER 1 1 text {ana} Nanay two"
   })
 }
 
 test "a text whose write can't be confirmed gets BYE unsure, and isn't sent meanwhile" {
-  with_towers(1, () => {
-    expect send("palo", "REACH {ana}") == "OK"
+  with_network(() => {
+    expect send("ta", "REACH {ana}") == "OK"
     set_disk_fault(:error)
     reply = write_bytes("ops", "TEXT {ana} Nanay one\n", 10s)
     expect reply.bytes().utf8_lossy() == "BYE unsure\n"
     expect reply.is_closed()
-    expect not receive("palo").contains("DELIVER")
+    expect not receive("ta").contains("DELIVER")
   })
 }
 
 // This runs many times, with a crash, a power loss or a bad disk at each write in turn.
 test "whatever fails, a confirmed text still arrives, and an acknowledged one isn't sent again" {
   set_time_limit(120s)
-  with_towers(1, () => {
+  with_network(() => {
     expect send("ops", "TEXT {ana} Nanay one") == "OK 1"
-    expect send("palo", "REACH {ana}") == "OK\nDELIVER 1 1 text {ana} Nanay one"
+    expect send("ta", "REACH {ana}") == "OK\nDELIVER 1 1 text {ana} Nanay one"
     (submitted, acknowledged) =
-      simulate(() => (send("ops", "TEXT {ana} Nanay two"), send("palo", "ACK 1")))
+      simulate(() => (send("ops", "TEXT {ana} Nanay two"), send("ta", "ACK 1")))
 
-    // Ana leaves Palo, and any delivery there times out and rests.
-    close("palo")
+    // Ana leaves ta, and any delivery there times out and rests.
+    close("ta")
     wait(36s)
     move_clock(1m)
     wait(6s)
 
-    sign_in("again", "tanauan")
+    sign_in("again", "tb")
     var bodies = List<Text>(), reply = send("again", "REACH {ana}")
     while reply.words().list() is ["OK", "DELIVER", id, _, _, _, _, body] {
       bodies.push(body)
@@ -432,19 +377,19 @@ test "whatever fails, a confirmed text still arrives, and an acknowledged one is
   })
 }
 
-// Returns all that's told to everyone but Palo, while a text is delivered there.
+// Returns all that's told to everyone but ta, while a text is delivered there.
 fn overheard(body: Str) -> List<Text> {
   var replies = List<Text>()
-  with_towers(1, () => {
+  with_network(() => {
     since = checkpoint()
     sign_in("gateway", "gateway")
     replies.push(send("gateway", "TEXT {ana} Nanay {body}"))
-    expect send("palo", "REACH {ana}") == "OK\nDELIVER 1 1 text {ana} Nanay {body}"
-    for client in ["gateway", "tanauan", "ops"] {
-      replies.push(send(client, "PHONE {ana}\nNODE palo\nTOTALS\nFAIL 1\nLOST {ana}"))
+    expect send("ta", "REACH {ana}") == "OK\nDELIVER 1 1 text {ana} Nanay {body}"
+    for client in ["gateway", "tb", "ops"] {
+      replies.push(send(client, "PHONE {ana}\nNODE ta\nTOTALS\nFAIL 1\nLOST {ana}"))
     }
 
-    expect send("palo", "FAIL 1") == "OK"
+    expect send("ta", "FAIL 1") == "OK"
     expect since.places_reached(body) == []
     expect since.places_reached("secret-token") == []
   })
@@ -460,33 +405,8 @@ test "only the tower that reaches a phone learns what its text says, and no toke
 
 const the_alert = "ALERT leyte 3600 NDRRMC Lumikas na"
 
-// Starts a server whose towers ta and tb share Leyte's link, and whose tower tc doesn't.
-fn with_area(options: [Str] = [], scenario: fn()) {
-  with_server(options, () => {
-    sign_in("ops", "ops")
-    for line in ["LINK leyte - 1", "TOWER ta leyte 5", "TOWER tb leyte 5", "TOWER tc - 5"] {
-      expect send("ops", line) == "OK"
-    }
-
-    for tower in ["ta", "tb", "tc"] { sign_in(tower, tower) }
-
-    scenario()
-  })
-}
-
-// Kills the server and starts it again, with ops and ta signed in.
-fn restart(downtime: Duration = 0s) {
-  kill()
-  wait(downtime)
-  start([])
-  for client in ["ops", "ta"] {
-    close(client)
-    sign_in(client, client)
-  }
-}
-
 test "an alert that's malformed, denied or one too many is refused, and uses no id" {
-  with_area(() => {
+  with_network(() => {
     for rest in ["0 x hi", "604801 x hi", "1h x hi", "60 x", "60 x ", "60 x a\u{2028}b"] {
       expect send("ops", "ALERT leyte {rest}") == "ERR bad"
     }
@@ -512,15 +432,15 @@ test "an alert that's malformed, denied or one too many is refused, and uses no 
 
 test "an alert expires whatever happens meanwhile, and an ending is final" {
   meanwhile = each(Meanwhile.all)
-  with_area(() => {
+  with_network(() => {
     for id in 1..=2 { expect send("ops", "ALERT - 5 x hi") == "OK {id}" }
     expect send("ops", "CANCEL 2") == "OK"
     expect send("ops", "STATUS 1") == "OK state=live held=0 delivered=0 abandoned=0 dropped=0"
     if meanwhile is :clock_set_back { move_clock(-24h) }
-    if meanwhile is :down { restart(6s) } else { wait(6s) }
+    if meanwhile is :down { restart(["ops"], 6s) } else { wait(6s) }
 
     move_clock(-1h)
-    restart()
+    restart(["ops"])
     expect send("ops", "CANCEL 1") == "OK"
     expect send("ops", "STATUS 1").starts_with("OK state=expired ")
     expect send("ops", "STATUS 2").starts_with("OK state=cancelled ")
@@ -528,7 +448,7 @@ test "an alert expires whatever happens meanwhile, and an ending is final" {
 }
 
 test "each phone in an alert's area gets a copy, and copies that tie go by their phones" {
-  with_area(() => {
+  with_network(() => {
     for (tower, phone) in [("ta", ben), ("tb", ana), ("tc", cora)] {
       expect send(tower, "REACH {phone}") == "OK"
     }
@@ -555,7 +475,7 @@ test "each phone in an alert's area gets a copy, and copies that tie go by their
 }
 
 test "a phone that's reported later gets a copy with the alert's age, and never another" {
-  with_area(() => {
+  with_network(() => {
     expect send("ops", "TEXT {ana} x hi") == "OK 1"
     expect send("ops", the_alert) == "OK 2"
     expect send("ops", "NOTICE {ana} x surge") == "OK 3"
@@ -565,7 +485,7 @@ test "a phone that's reported later gets a copy with the alert's age, and never 
     expect send("ta", "ACK 3\nLOST {ana}") == "OK\nOK"
     expect send("tb", "REACH {ana}") == "OK"
 
-    restart()
+    restart(["ops", "ta"])
     expect send("ta", "REACH {ana}") == "OK"
     expect send("ta", "REACH {ben}") == "OK\nDELIVER 4 2 notice {ben} NDRRMC Lumikas na"
     expect send("ops", "STATUS 2") == "OK state=live held=1 delivered=1 abandoned=0 dropped=0"
@@ -573,7 +493,7 @@ test "a phone that's reported later gets a copy with the alert's age, and never 
 }
 
 test "a copy follows its phone out of the area, and a tower that's moved in gets copies" {
-  with_area(() => {
+  with_network(() => {
     expect send("ops", "CAPACITY leyte 0") == "OK"
     expect send("ta", "REACH {ana}") == "OK"
     expect send("tc", "REACH {cora}") == "OK"
@@ -591,7 +511,7 @@ test "a copy follows its phone out of the area, and a tower that's moved in gets
 }
 
 test "a copy has its own retries, and isn't made again once it's abandoned" {
-  with_area(["--retry-delay", "200ms"], () => {
+  with_network(["--retry-delay", "200ms"], () => {
     expect send("ta", "REACH {ana} {ben}") == "OK"
     expect send("ops", the_alert) == "OK 1"
     expect receive("ta") == "DELIVER 1 1 notice {ana} NDRRMC Lumikas na"
@@ -611,7 +531,7 @@ test "a copy has its own retries, and isn't made again once it's abandoned" {
 
 test "a cancel drops the waiting copies, and leaves one in flight until it ends" {
   ending = each("ACK", "FAIL", "MISS", "timeout")
-  with_area(() => {
+  with_network(() => {
     expect send("ta", "REACH {ana} {ben}") == "OK"
     expect send("ops", the_alert) == "OK 1"
     expect receive("ta") == "DELIVER 1 1 notice {ana} NDRRMC Lumikas na"
@@ -638,7 +558,7 @@ test "a cancel drops the waiting copies, and leaves one in flight until it ends"
 
 test "an expiry frees the text behind a resting copy, even if the server was down for it" {
   is_killed = each(false, true)
-  with_area(() => {
+  with_network(() => {
     expect send("ta", "REACH {ana}") == "OK"
     expect send("ops", "ALERT ta 2 NDRRMC Lumikas na") == "OK 1"
     expect send("ops", "TEXT {ana} x hi") == "OK 2"
@@ -648,7 +568,7 @@ test "an expiry frees the text behind a resting copy, even if the server was dow
 
     text = "DELIVER 2 2 text {ana} x hi"
     if is_killed {
-      restart(3s)
+      restart(["ops", "ta"], 3s)
       expect send("ta", "REACH {ana}") == "OK\n{text}"
     } else {
       wait(1s)
@@ -670,18 +590,8 @@ fn report_crowd(tower: Str, prefix: Int) -> Text {
   send_all(tower, lines)
 }
 
-// Sends the lines together, and waits for all their replies.
-fn send_all(connection: Str, lines: [Text]) -> Text {
-  var replies = send(connection, lines.join("\n"))
-  for _ in lines {
-    if replies.lines().size < lines.size { replies.add("\n{receive(connection)}") }
-  }
-
-  replies
-}
-
 test "a reply, and the lines that came with it, wait until its copies are made or dropped" {
-  with_area(() => {
+  with_network(() => {
     expect send("ops", "CAPACITY leyte 0") == "OK"
     for prefix, tower in ["ta", "tc"] { expect report_crowd(tower, prefix).count("OK") == 5 }
     lines: List<Text> = [
@@ -705,7 +615,7 @@ test "a reply, and the lines that came with it, wait until its copies are made o
 
 test "when alerts, reports and a move come at once, each phone gets one copy of each" {
   set_time_limit(120s)
-  with_area(() => {
+  with_network(() => {
     expect send("ops", "CAPACITY leyte 0") == "OK"
     expect report_crowd("tc", 0).count("OK") == 5
     for name in ["second", "third"] { sign_in(name, "ops") }
@@ -726,7 +636,7 @@ test "when alerts, reports and a move come at once, each phone gets one copy of 
 
 test "towers that report crowds at once under an alert each get all their replies and copies" {
   set_time_limit(120s)
-  with_area(() => {
+  with_network(() => {
     expect send("ops", "CAPACITY leyte 0") == "OK"
     expect send("ops", the_alert) == "OK 1"
     replies = simulate(only: [], () => tasks.map_index(2, i => report_crowd(["ta", "tb"][i], i)))
@@ -737,7 +647,7 @@ test "towers that report crowds at once under an alert each get all their replie
 
 test "when a call is replaced as its phones move, each is left where it was reported since" {
   set_time_limit(120s)
-  with_area(() => {
+  with_network(() => {
     expect report_crowd("ta", 0).count("OK") == 5
     _ = simulate(only: [], () => tasks.map_index(3, i => match i {
       0 => send_all("again", ["HELLO secret-token-of-ta", "REACH +639000000 {ana}"])
@@ -754,7 +664,7 @@ test "when a call is replaced as its phones move, each is left where it was repo
 // This runs many times, with a crash, a power loss or a bad disk at each write in turn.
 test "whatever fails, an alert's counts add up, and no copy comes twice or after a cancel" {
   set_time_limit(120s)
-  with_area(() => {
+  with_network(() => {
     expect send("ta", "REACH {ana} {ben}") == "OK"
     expect send("ops", the_alert) == "OK 1"
     expect receive("ta") == "DELIVER 1 1 notice {ana} NDRRMC Lumikas na"
@@ -794,7 +704,7 @@ test "whatever fails, an alert's counts add up, and no copy comes twice or after
 }
 
 test "when a cancel races an answer and a report, only the copies that were sent stay held" {
-  with_area(() => {
+  with_network(() => {
     expect send("ta", "REACH {ana}") == "OK"
     expect send("ops", the_alert) == "OK 1"
     expect receive("ta") == "DELIVER 1 1 notice {ana} NDRRMC Lumikas na"
@@ -813,14 +723,9 @@ test "when a cancel races an answer and a report, only the copies that were sent
 
 // ## Timeouts that are never answered
 
-const dan = "+639170000004"
-
-// Starts a server with short times, whose tower ta has room for one delivery and reaches everyone.
-fn with_one_tower(scenario: fn()) {
-  with_server(["--timeout", "300ms", "--retry-delay", "400ms"], () => {
-    sign_in("ops", "ops")
-    expect send("ops", "TOWER ta - 1") == "OK"
-    sign_in("ta", "ta")
+// Starts a server with quick times, whose tower ta reaches everyone.
+fn with_quick_times(scenario: fn()) {
+  with_network(quick_times, () => {
     expect send("ta", "REACH {ana} {ben} {cora} {dan}") == "OK"
     scenario()
   })
@@ -850,13 +755,15 @@ fn wait_for_timeout() { expect receive_pinging(300ms) == "" }
 fn expect_no_more_deliveries() { expect receive_pinging(5s) == "" }
 
 test "a text that's never answered is abandoned and logged, and the next goes with no command" {
-  with_one_tower(() => {
+  with_quick_times(() => {
     since = checkpoint()
     expect send("ops", "TEXT {ana} Nanay one\nTEXT {ana} Nanay two") == "OK 1\nOK 2"
     expect_tries([1, 2, 3, 4, 5])
     wait_for_timeout()
-    expect send("ops", "NODE ta\nTOTALS").lines()
-      == ["OK parent=- capacity=1 load=0 allowance=1 phones=4", "OK held=2 delivered=0 abandoned=0"]
+    expect send("ops", "NODE ta\nTOTALS").lines() == [
+      "OK parent=leyte capacity=5 load=0 allowance=1 phones=4",
+      "OK held=2 delivered=0 abandoned=0",
+    ]
     expect not since.was_logged("abandoned")
 
     expect receive_pinging() == "DELIVER 6 2 text {ana} Nanay two"
@@ -867,7 +774,7 @@ test "a text that's never answered is abandoned and logged, and the next goes wi
 }
 
 test "failures and timeouts use the same four retries" {
-  with_one_tower(() => {
+  with_quick_times(() => {
     expect send("ops", "TEXT {ana} Nanay one") == "OK 1"
     for id in 1..=5 {
       expect_tries([id])
@@ -880,7 +787,7 @@ test "failures and timeouts use the same four retries" {
 
 test "a fifth timeout can be acknowledged during its retry delay, and no later" {
   is_too_late = each(false, true)
-  with_one_tower(() => {
+  with_quick_times(() => {
     expect send("ops", "TEXT {ana} Nanay one") == "OK 1"
     expect_tries([1, 2, 3, 4, 5])
     wait_for_timeout()
@@ -896,7 +803,7 @@ test "a fifth timeout can be acknowledged during its retry delay, and no later" 
 }
 
 test "a delivery that times out and then fails uses just one retry" {
-  with_one_tower(() => {
+  with_quick_times(() => {
     expect send("ops", "TEXT {ana} Nanay one") == "OK 1"
     for id in 1..=5 {
       expect_tries([id])
@@ -911,7 +818,7 @@ test "a delivery that times out and then fails uses just one retry" {
 
 test "a copy that's never answered is abandoned, or dropped if its alert ends first" {
   is_cancelled = each(false, true)
-  with_one_tower(() => {
+  with_quick_times(() => {
     expect send("ops", "ALERT ta 3600 NDRRMC Lumikas na") == "OK 1"
     expect receive_pinging() == "DELIVER 1 1 notice {ana} NDRRMC Lumikas na"
     expect send("ops", "TEXT {ana} Nanay one") == "OK 2"
@@ -941,12 +848,12 @@ test "a copy that's never answered is abandoned, or dropped if its alert ends fi
 test "a retry that a timeout used survives a restart, but a delivery that spans one is free" {
   // Delivery 2 is over, in flight or in its retry delay as the server is killed.
   (pause, last_id) = each((2s, 5), (0s, 6), (300ms, 6))
-  with_one_tower(() => {
+  with_quick_times(() => {
     expect send("ops", "TEXT {ana} Nanay one") == "OK 1"
     expect_tries([1, 2])
     expect send("ops", "CAPACITY ta 0") == "OK"
     expect receive_pinging(pause) == ""
-    restart()
+    restart(["ops", "ta"])
     expect send("ta", "REACH {ana}") == "OK"
     expect send("ops", "CAPACITY ta 1") == "OK"
     for id in 3..=last_id { expect_tries([id]) }
@@ -957,7 +864,7 @@ test "a retry that a timeout used survives a restart, but a delivery that spans 
 }
 
 test "notices that are never answered hold up their neighbor's text for just five rounds" {
-  with_one_tower(() => {
+  with_quick_times(() => {
     phones = [ana, ben, cora]
     lines = phones.map(phone => "NOTICE {phone} x surge") + ["TEXT {dan} Nanay hi"]
     expect send("ops", lines.join("\n")) == "OK 1\nOK 2\nOK 3\nOK 4"
@@ -973,11 +880,11 @@ test "notices that are never answered hold up their neighbor's text for just fiv
 }
 
 test "an agent whose connection dies without a word is dropped before a text is abandoned" {
-  with_towers(1, () => {
+  with_network(() => {
     expect send("ops", "TEXT {ana} Nanay hi") == "OK 1"
-    expect send("palo", "REACH {ana}") == "OK\nDELIVER 1 1 text {ana} Nanay hi"
+    expect send("ta", "REACH {ana}") == "OK\nDELIVER 1 1 text {ana} Nanay hi"
     wait(9m)
-    expect receive("palo") == "BYE idle"
+    expect receive("ta") == "BYE idle"
     sign_in("later", "ops")
     expect send("later", "PHONE {ana}") == "OK held=1 tower=-"
   })
@@ -989,7 +896,7 @@ test "a timeout is free if its agent hung up, even if the disk was failing just 
   // This decides whether the timer or the hang-up is tried first.
   outage = 1s + 300ms * each(0..24)
   fault = each(scenarios.DiskFault.error, :full)
-  with_one_tower(() => {
+  with_quick_times(() => {
     expect send("ops", "TEXT {ana} Nanay one") == "OK 1"
     expect_tries([1, 2, 3, 4, 5])
     wait_for_timeout()
@@ -1007,7 +914,7 @@ test "a timeout is free if its agent hung up, even if the disk was failing just 
 test "what an agent does during a retry delay still counts if the disk stalls past its end" {
   set_time_limit(120s)
   action = each("ACK 5", "LOST {ana}", "hang up")
-  with_one_tower(() => {
+  with_quick_times(() => {
     since = checkpoint()
     expect send("ops", "TEXT {ana} Nanay one") == "OK 1"
     expect_tries([1, 2, 3, 4, 5])
@@ -1027,7 +934,7 @@ test "what an agent does during a retry delay still counts if the disk stalls pa
 // ## Agents that say nothing
 
 test "one line from an agent that then says nothing costs one retry, and its drop costs none" {
-  with_one_tower(() => {
+  with_quick_times(() => {
     expect send("ops", "TEXT {ana} Nanay one") == "OK 1"
     expect receive("ta") == "DELIVER 1 1 text {ana} Nanay one"
     wait(2s)
@@ -1048,7 +955,7 @@ type Sequel = acknowledges | pings | calls_anew
 
 test "a notice keeps its retries while its agent says nothing, and can still be answered" {
   sequel = each(Sequel.all)
-  with_one_tower(() => {
+  with_quick_times(() => {
     notice = "1 notice {ana} NDRRMC Lumikas na"
     expect send("ops", "NOTICE {ana} NDRRMC Lumikas na") == "OK 1"
     wait(5s)
@@ -1096,10 +1003,8 @@ test "an answer that's sent in time is taken, however much waits ahead of it" {
   (ahead, line_count) = each(("PING", 8_000), ("REACH {ben}", 3_000), ("HELP", 600))
   write_time = each(50ms, 600ms)
   is_late = each(false, true)
-  with_server(["--timeout", "{timeout}", "--retry-delay", "{retry_delay}"], () => {
-    sign_in("ops", "ops")
-    expect send("ops", "TOWER ta - 5\nTEXT {ana} Nanay one") == "OK\nOK 1"
-    sign_in("ta", "ta")
+  with_network(["--timeout", "{timeout}", "--retry-delay", "{retry_delay}"], () => {
+    expect send("ops", "TEXT {ana} Nanay one") == "OK 1"
     keep_busy(write_time, 40)
 
     // The delivery starts while ta's later lines are still waiting.
@@ -1121,8 +1026,7 @@ test "an answer that's sent in time is taken, however much waits ahead of it" {
 }
 
 test "an answer isn't late just because a backlog of its agent's lines pauses on the way" {
-  with_one_tower(() => {
-    expect send("ops", "CAPACITY ta 5") == "OK"
+  with_quick_times(() => {
     expect send("ops", "TEXT {ana} Nanay one") == "OK 1"
     _ = send("ta", "PING\n".repeat(8_000) + "PING")
     wait(330ms)  // TCP takes this long to start the rest.
@@ -1136,32 +1040,32 @@ type Chatter = steady | unread
 test "an agent can't keep its link by talking without a pause, or by not reading" {
   set_time_limit(120s)
   chatter = each(Chatter.all)
-  with_towers(1, ["--timeout", "1s"], () => {
+  with_network(["--timeout", "1s"], () => {
     expect send("ops", "TEXT {ana} x one\nTEXT {ben} x two") == "OK 1\nOK 2"
-    expect send("palo", "REACH {ana}") == "OK\nDELIVER 1 1 text {ana} x one"
-    expect send("tanauan", "REACH {ben}") == "OK"
+    expect send("ta", "REACH {ana}") == "OK\nDELIVER 1 1 text {ana} x one"
+    expect send("tb", "REACH {ben}") == "OK"
     match chatter {
       :steady => {
         // Each PING waits for the disk, so the next has always arrived before it's answered.
         keep_busy(300ms, 40)
         deadline = Clock.monotonic() + 6s
-        while Clock.monotonic() < deadline { _ = write_bytes("palo", "PING\n", 50ms) }
+        while Clock.monotonic() < deadline { _ = write_bytes("ta", "PING\n", 50ms) }
       }
       :unread => {
-        _ = write_bytes("palo", "?\n".repeat(20_000), 0s)
+        _ = write_bytes("ta", "?\n".repeat(20_000), 0s)
         wait(2s)
       }
     }
 
-    expect write_bytes("tanauan", "", 1ms).bytes() == "DELIVER 2 2 text {ben} x two\n"
+    expect write_bytes("tb", "", 1ms).bytes() == "DELIVER 2 2 text {ben} x two\n"
   })
 }
 
 test "an agent that keeps calling in anew doesn't keep an earlier call's delivery in flight" {
-  with_towers(1, ["--timeout", "1s"], () => {
+  with_network(["--timeout", "1s"], () => {
     expect send("ops", "TEXT {ana} x one") == "OK 1"
-    expect send("palo", "REACH {ana}") == "OK\nDELIVER 1 1 text {ana} x one"
-    for call in 0..12 { sign_in("{call}", "palo") }
+    expect send("ta", "REACH {ana}") == "OK\nDELIVER 1 1 text {ana} x one"
+    for call in 0..12 { sign_in("{call}", "ta") }
 
     expect send("ops", "NODE leyte") == "OK parent=- capacity=1 load=0"
   })
