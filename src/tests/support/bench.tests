@@ -1,0 +1,90 @@
+// Runs the center's commands and its timer by hand, with no disk or sockets.
+import system
+import server/saved_state
+import /src/access { Client }
+import /src/center { Center, Timing }
+import /src/commands { respond_to_batch }
+import /src/deliveries { Cutoff }
+import /src/room { Limits }
+import /src/stopwatch { Stopwatch }
+import ./model { quiet_time }
+
+pub data Bench {
+  center: Center = Center(),
+  now: Moment = Moment.epoch(),
+  stopwatch: Stopwatch = Stopwatch(30s),
+  limits: Limits = Limits {},
+  text_room: Int = system.no_limit,
+}
+
+pub fn Bench.send(edit self, client: Client, line: Str) -> Text {
+  var tx = saved_state.fake_tx("", @now)
+  @center.expire_alerts(@now)
+  if line.starts_with("REACH ") { @center.forget_phones(client.name, 50_000) }
+  replies = respond_to_batch(edit @center, edit tx, client, [copy line.bytes], @limits, quiet_time)
+  _ = @center.dispatch(@now, @text_room)
+  replies.text.trim_end()
+}
+
+pub fn Bench.operator(edit self, line: Str) -> Text {
+  @send(Client { name: "ops", role: :operator }, line)
+}
+
+pub fn Bench.agent(edit self, tower: Str, line: Str) -> Text {
+  @send(Client { name: tower, role: :tower }, line)
+}
+
+// Every agent's call has caught up.
+pub fn Bench.timing(self, now: Moment) -> Timing {
+  cutoff = Cutoff { last_overdue: @stopwatch.last_overdue, at: now }
+  due = @center.deliveries.towers_due(cutoff, 1m).keys()
+  cutoffs = Map.of(due, tower => (tower, cutoff))
+  Timing { cutoffs, retry_delay: 1m, quiet_time, text_room: @text_room }
+}
+
+pub fn Bench.wait(edit self, time: Duration) {
+  @now += time
+  @stopwatch.start(@center.deliveries.last_id)
+  @stopwatch.advance(time)
+  @center.expire_alerts(@now)
+  timing = @timing(@now)
+  var tx = saved_state.fake_tx("", @now)
+  @center.tend(timing, @now)
+  @center.end_retry_delays(edit tx, timing, Set())
+  @center.forget_turns(@now - quiet_time)
+  _ = @center.dispatch(@now, @text_room)
+}
+
+// Lets the deliveries in flight time out, and then has ta show that it's still there.
+pub fn Bench.time_out(edit self) {
+  @wait(30s)
+  expect @agent("ta", "PING") == "OK"
+}
+
+// Returns the bodies of the messages in flight, in the order that they were sent.
+pub fn Bench.in_flight(self) -> List<Text> {
+  rows = @center.deliveries.latest.all().to_list().filter(row => row.1.stage is :in_flight)
+  rows.sorted_by(row => row.1.id).map(row => Text(@center.message(row.0).body))
+}
+
+// Has a tower answer the latest delivery of the message with this body.
+pub fn Bench.answer(edit self, verb: Str, body: Str) {
+  rows = @center.deliveries.latest.all().to_list()
+  (_, delivery) = rows.first_where(row => @center.message(row.0).body == body)
+    else panic("that message hasn't been sent")
+  expect @agent(delivery.tower, "{verb} {delivery.id}") == "OK"
+}
+
+// Starts with two connected towers that share a link, and then runs the operator's lines.
+pub fn leyte(capacity: Int, lines: [Str]) -> Bench {
+  var bench = Bench {}
+  expect bench.operator("LINK leyte - {capacity}") == "OK"
+  for tower in ["ta", "tb"] {
+    expect bench.operator("TOWER {tower} leyte 10") == "OK"
+    bench.center.call_in(tower, 1)
+  }
+
+  for line in lines { expect bench.operator(line).starts_with("OK") }
+
+  bench
+}
