@@ -1,5 +1,4 @@
 // The center's behavior, as its clients see it, with no disk or sockets.
-import server/saved_state
 import ./tests/support/bench { Bench, leyte }
 import ./tests/support/model { quiet_time }
 import ./tests/support/phones { ana, ben, cora }
@@ -238,30 +237,6 @@ test "a delivery can be acknowledged only once, and only by its own tower" {
   expect bench.in_flight() == ["two"]
 }
 
-test "a timeout frees the link, and the text is retried later with nothing overtaking it" {
-  var bench = leyte(1, ["TEXT {ana} x ana-1", "TEXT {ana} x ana-2", "TEXT {ben} x ben-1"])
-  _ = bench.agent("ta", "REACH {ana} {ben}")
-  bench.wait(30s - 1ms)
-  expect bench.in_flight() == ["ana-1"]
-  bench.wait(1ms)
-  expect bench.in_flight() == ["ben-1"]
-
-  bench.answer("ACK", "ben-1")
-  bench.wait(1m - 1ms)
-  expect bench.in_flight() == []
-  bench.wait(1ms)
-  expect bench.in_flight() == ["ana-1"]
-  expect bench.agent("ta", "ACK 1") == "ERR stale"
-}
-
-test "a late acknowledgment saves the phone a second copy" {
-  var bench = leyte(1, ["TEXT {ana} x one", "TEXT {ana} x two"])
-  _ = bench.agent("ta", "REACH {ana}")
-  bench.wait(40s)
-  bench.answer("ACK", "one")
-  expect bench.in_flight() == ["two"]
-}
-
 test "a notice doesn't wait out the retry delay of a text" {
   var bench = leyte(1, ["TEXT {ana} x hello"])
   _ = bench.agent("ta", "REACH {ana}")
@@ -292,206 +267,6 @@ test "an allowance grows to the tower's capacity, halves with each timeout, and 
   bench.answer("ACK", "0")  // A late success earns nothing.
   expect bench.operator("NODE ta").contains("load=1 allowance=1 ")
   expect bench.operator("NODE tb").contains("load=0 allowance=2 ")
-}
-
-// Expects Ana's text "one" to have all its retries, and uses them up.
-fn Bench.fail_five_times(edit self) {
-  for _ in 0..4 {
-    @answer("FAIL", "one")
-    expect @in_flight() == []
-    @wait(1m)
-    expect @in_flight() == ["one"]
-  }
-
-  @answer("FAIL", "one")
-  expect @in_flight() == ["two"]
-  expect @operator("TOTALS") == "OK held=1 delivered=0 abandoned=1"
-}
-
-test "a text that keeps failing at a reachable phone is abandoned, and the next one goes" {
-  var bench = leyte(5, ["TEXT {ana} x one", "TEXT {ana} x two"])
-  _ = bench.agent("ta", "REACH {ana}")
-  bench.fail_five_times()
-}
-
-test "a failure that's reported twice counts once" {
-  var bench = leyte(5, ["TEXT {ana} x one"])
-  _ = bench.agent("ta", "REACH {ana}")
-  expect bench.agent("ta", "FAIL 1") == "OK"
-  expect bench.agent("ta", "FAIL 1") == "ERR stale"
-}
-
-// The ways that Ana can stop being reachable at ta.
-type Absence = lost | moved | hung_up | called_anew
-
-fn Bench.leave(edit self, absence: Absence) {
-  match absence {
-    :lost => _ = @agent("ta", "LOST {ana}")
-    :moved => _ = @agent("tb", "REACH {ana}")
-    :hung_up => @center.hang_up("ta", 1)
-    :called_anew => @center.call_in("ta", 1)
-  }
-}
-
-// Has Ana be away from ta for a moment.
-fn Bench.drop_out(edit self, absence: Absence) {
-  @leave(absence)
-  if absence is :hung_up { @center.call_in("ta", 1) }
-  _ = @agent("ta", "REACH {ana}")
-}
-
-test "however a phone is unreachable, and however often, its text keeps every retry" {
-  (absence, ending) = each(
-    (none, "MISS"),
-    (some(Absence.lost), "FAIL"),
-    (some(Absence.moved), "FAIL"),
-    (some(Absence.lost), "timeout"),
-    (some(Absence.hung_up), "timeout"),
-  )
-  var bench = leyte(5, ["TEXT {ana} x one", "TEXT {ana} x two"])
-  for _ in 0..10 {
-    _ = bench.agent("ta", "REACH {ana}")
-    expect bench.in_flight() == ["one"]
-    if absence is some(way) { bench.leave(way) }
-    if ending == "timeout" { bench.wait(30s) } else { bench.answer(ending, "one") }
-    if absence == :moved { bench.answer("MISS", "one") }  // It has been sent again, to tb.
-    if absence == :hung_up { bench.center.call_in("ta", 1) }
-
-    expect bench.in_flight() == []
-    bench.wait(1m)
-  }
-
-  _ = bench.agent("ta", "REACH {ana}")
-  bench.fail_five_times()
-}
-
-test "a failure is free if the phone was away during the delivery, even though it's back" {
-  absence = each(Absence.all)
-  is_late = each(false, true)
-  var bench = leyte(1, ["TEXT {ana} x one", "TEXT {ana} x two"])
-  _ = bench.agent("ta", "REACH {ana}")
-  for _ in 0..6 {
-    if is_late { bench.wait(30s) }
-    bench.drop_out(absence)
-    bench.answer("FAIL", "one")
-    expect bench.in_flight() == ["one"]
-  }
-
-  expect bench.operator("TOTALS") == "OK held=2 delivered=0 abandoned=0"
-  bench.fail_five_times()
-}
-
-test "reporting a reachable phone again doesn't make a failure free" {
-  var bench = leyte(1, ["TEXT {ana} x one"])
-  _ = bench.agent("ta", "REACH {ana}")
-  for _ in 0..5 {
-    _ = bench.agent("ta", "REACH {ana}")
-    bench.answer("FAIL", "one")
-    expect bench.in_flight() == []
-    bench.wait(1m)
-  }
-
-  expect bench.operator("TOTALS") == "OK held=0 delivered=0 abandoned=1"
-}
-
-// ## Timeouts that are never answered
-
-// Lets the deliveries in flight time out, and their retry delays end.
-fn Bench.leave_unanswered(edit self) {
-  @time_out()
-  @wait(1m)
-}
-
-test "a message is abandoned just as its fifth timeout's retry delay ends, and the next one goes" {
-  first = each("TEXT {ana}", "NOTICE {ana}", "ALERT ta 3600")
-  var bench = leyte(1, ["{first} x one", "TEXT {ana} x two"])
-  for _ in 0..5 {
-    _ = bench.agent("ta", "REACH {ana}")  // Reporting it again doesn't make a timeout free.
-    expect bench.in_flight() == ["one"]
-    bench.time_out()
-    bench.wait(1m - 1ms)
-    expect bench.in_flight() == []
-    expect bench.operator("TOTALS") == "OK held=2 delivered=0 abandoned=0"
-    bench.wait(1ms)
-  }
-
-  expect bench.in_flight() == ["two"]
-  expect bench.operator("TOTALS") == "OK held=1 delivered=0 abandoned=1"
-}
-
-test "a retry delay begins again until its own agent sends a line during it" {
-  first = each("TEXT {ana}", "NOTICE {ana}", "ALERT ta 3600")
-  line = each("PING", "HELP", "ACK 99")
-  var bench = leyte(1, ["{first} x one"])
-  _ = bench.agent("ta", "REACH {ana}")
-  _ = bench.agent("ta", "PING")  // This is before the timeout.
-  bench.wait(30s)
-  for _ in 0..6 {
-    _ = bench.agent("tb", "PING")
-    _ = bench.send(Client { name: "ta", role: :sender }, "PING")
-    bench.wait(1m)
-    expect bench.in_flight() == []
-  }
-
-  _ = bench.agent("ta", line)
-  bench.wait(1m - 1ms)
-  expect bench.in_flight() == []
-  bench.wait(1ms)
-  expect bench.in_flight() == ["one"]
-  expect bench.center.message((ana, if first.starts_with("TEXT") { 1 } else { 0 }, 1)).retries_left
-    == 3
-}
-
-test "a timeout is free if the phone was away before its retry delay ended, even though it's back" {
-  absence = each(Absence.all)
-  is_late = each(false, true)
-  var bench = leyte(1, ["TEXT {ana} x one", "TEXT {ana} x two"])
-  _ = bench.agent("ta", "REACH {ana}")
-  for _ in 0..6 {
-    if not is_late { bench.drop_out(absence) }
-    bench.time_out()
-    if is_late { bench.drop_out(absence) }
-    bench.wait(1m)
-    expect bench.in_flight() == ["one"]
-  }
-
-  bench.fail_five_times()
-}
-
-test "a timeout is free if its agent's call has ended, even before that's recorded" {
-  ended_call = each(1, 2)  // The agent of ta is on call 1.
-  var bench = leyte(1, ["TEXT {ana} x one"])
-  _ = bench.agent("ta", "REACH {ana}")
-  bench.time_out()
-  var tx = saved_state.fake_tx("", bench.now + 1m)
-  bench.center.end_retry_delays(edit tx, bench.timing(tx.now), Set.of([ended_call]))
-  expect bench.center.message((ana, 1, 1)).retries_left == if ended_call == 1 { 4 } else { 3 }
-}
-
-test "a text's timeout is free if a notice misses its phone during the retry delay" {
-  var bench = leyte(1, ["TEXT {ana} x one"])
-  _ = bench.agent("ta", "REACH {ana}")
-  bench.wait(30s)
-  _ = bench.operator("NOTICE {ana} x surge")
-  bench.answer("MISS", "surge")
-  _ = bench.agent("ta", "REACH {ana}")
-  expect bench.agent("ta", "ACK 3") == "OK"
-  bench.wait(1m)
-  expect bench.center.message((ana, 1, 1)).retries_left == 4
-}
-
-test "a fifth timeout that's answered with a late MISS uses nothing" {
-  var bench = leyte(1, ["TEXT {ana} x one"])
-  _ = bench.agent("ta", "REACH {ana}")
-  for _ in 0..4 { bench.leave_unanswered() }
-
-  bench.wait(30s)
-  bench.answer("MISS", "one")
-  bench.wait(1m)
-  _ = bench.agent("ta", "REACH {ana}")
-  expect bench.in_flight() == ["one"]
-  bench.leave_unanswered()
-  expect bench.operator("TOTALS") == "OK held=0 delivered=0 abandoned=1"
 }
 
 // ## Alerts

@@ -6,9 +6,12 @@ import server/scenarios {
   write_bytes,
 }
 import ./tests/support/phones { ana, ben, cora, dan }
+import ./tests/support/pinging {
+  expect_no_more_deliveries, receive_pinging, wait_for_timeout, with_quick_times,
+}
 import ./tests/support/scene {
-  arguments, expect_refusal_to_start, quick_times, receive, restart, send, send_all, sign_in,
-  tokens, with_network, with_server,
+  arguments, expect_refusal_to_start, receive, restart, send, send_all, sign_in, tokens,
+  with_network, with_server,
 }
 
 with scenarios
@@ -186,20 +189,6 @@ test "a delivery keeps its place on the link through a power loss, until it time
   })
 }
 
-test "a failure is free if the server restarted during the delivery" {
-  with_network(() => {
-    expect send("ops", "TEXT {ana} Nanay hi") == "OK 1"
-    expect send("ta", "REACH {ana}") == "OK\nDELIVER 1 1 text {ana} Nanay hi"
-    for id in 1..=6 {
-      power_loss()
-      start([])
-      sign_in("{id}", "ta")
-      expect send("{id}", "REACH {ana}") == "OK"
-      expect send("{id}", "FAIL {id}") == "OK\nDELIVER {id + 1} 1 text {ana} Nanay hi"
-    }
-  })
-}
-
 // Delivers Ana's only text, and then takes the link down.
 fn serve_ana_once() {
   expect send("ops", "TEXT {ana} Nanay hi") == "OK 1"
@@ -265,40 +254,6 @@ test "a delivery that was slow to be saved still keeps its place on the link onc
 
     wait(3s)
     expect receive("ta") == "OK\nDELIVER 1 1 text {ana}0 Nanay hi"
-  })
-}
-
-test "whatever the disk and the clock do, a tower has its time to answer what it's sent" {
-  set_time_limit(120s)
-  (first_stall, second_stall) = (each(4s, 35s), each(2s, 35s))
-  jump = each(0s, 1h, -40s, -1h)
-  with_network(() => {
-    sign_in("gateway", "gateway")
-    expect send("ta", "REACH {ana}0 {ana}1") == "OK"
-
-    // The first write starts a delivery. The connection of ta is busy until the second is done.
-    set_disk_fault(:slow(first_stall))
-    expect send("ops", "TEXT {ana}0 Nanay hi") == ""
-    set_disk_fault(:slow(second_stall))
-    expect send("gateway", "TEXT {ana}1 Nanay hi") == ""
-    set_disk_fault(:ok)
-    expect write_bytes("ta", "PING\n", 80s).bytes() == "OK\nDELIVER 1 1 text {ana}0 Nanay hi\n"
-
-    move_clock(jump)
-    expect write_bytes("ta", "", 29s).bytes() == ""
-    expect write_bytes("ta", "", 2s).bytes() == "DELIVER 2 2 text {ana}1 Nanay hi\n"
-  })
-}
-
-test "setting the clock back doesn't hold up a retry" {
-  with_network(() => {
-    expect send("ops", "TEXT {ana} Nanay hi") == "OK 1"
-    expect send("ta", "REACH {ana}") == "OK\nDELIVER 1 1 text {ana} Nanay hi"
-    move_clock(-24h)
-    wait(45s)
-    expect send("ta", "PING") == "OK"
-    wait(46s)
-    expect receive("ta") == "DELIVER 2 1 text {ana} Nanay hi"
   })
 }
 
@@ -721,101 +676,6 @@ test "when a cancel races an answer and a report, only the copies that were sent
   })
 }
 
-// ## Timeouts that are never answered
-
-// Starts a server with quick times, whose tower ta reaches everyone.
-fn with_quick_times(scenario: fn()) {
-  with_network(quick_times, () => {
-    expect send("ta", "REACH {ana} {ben} {cora} {dan}") == "OK"
-    scenario()
-  })
-}
-
-// Has ta send PING every 100 ms, until it's sent a delivery or this time has passed.
-fn receive_pinging(time: Duration = 1s) -> Text {
-  deadline = Clock.monotonic() + time
-  while Clock.monotonic() < deadline {
-    deliveries = send("ta", "PING").lines().filter(line => line != "OK")
-    if not deliveries.is_empty() { return deliveries.join("\n") }
-  }
-
-  ""
-}
-
-// Expects ta to be sent Ana's first text as each of these deliveries, and doesn't answer them.
-fn expect_tries(ids: [Int]) {
-  for id in ids {
-    expect receive_pinging() == "DELIVER {id} 1 text {ana} Nanay one"
-  }
-}
-
-// Waits until the delivery that ta was just sent is in its retry delay.
-fn wait_for_timeout() { expect receive_pinging(300ms) == "" }
-
-fn expect_no_more_deliveries() { expect receive_pinging(5s) == "" }
-
-test "a text that's never answered is abandoned and logged, and the next goes with no command" {
-  with_quick_times(() => {
-    since = checkpoint()
-    expect send("ops", "TEXT {ana} Nanay one\nTEXT {ana} Nanay two") == "OK 1\nOK 2"
-    expect_tries([1, 2, 3, 4, 5])
-    wait_for_timeout()
-    expect send("ops", "NODE ta\nTOTALS").lines() == [
-      "OK parent=leyte capacity=5 load=0 allowance=1 phones=4",
-      "OK held=2 delivered=0 abandoned=0",
-    ]
-    expect not since.was_logged("abandoned")
-
-    expect receive_pinging() == "DELIVER 6 2 text {ana} Nanay two"
-    expect since.was_logged("message 1 is out of retries, and was abandoned")
-    expect send("ta", "ACK 6") == "OK"
-    expect send("ops", "TOTALS") == "OK held=0 delivered=1 abandoned=1"
-  })
-}
-
-test "failures and timeouts use the same four retries" {
-  with_quick_times(() => {
-    expect send("ops", "TEXT {ana} Nanay one") == "OK 1"
-    for id in 1..=5 {
-      expect_tries([id])
-      if id is not 3..=4 { expect send("ta", "FAIL {id}") == "OK" }
-    }
-
-    expect send("ops", "TOTALS") == "OK held=0 delivered=0 abandoned=1"
-  })
-}
-
-test "a fifth timeout can be acknowledged during its retry delay, and no later" {
-  is_too_late = each(false, true)
-  with_quick_times(() => {
-    expect send("ops", "TEXT {ana} Nanay one") == "OK 1"
-    expect_tries([1, 2, 3, 4, 5])
-    wait_for_timeout()
-    if is_too_late {
-      expect receive_pinging(400ms) == ""
-      expect send("ta", "ACK 5") == "ERR stale"
-      expect send("ops", "TOTALS") == "OK held=0 delivered=0 abandoned=1"
-    } else {
-      expect send("ta", "ACK 5") == "OK"
-      expect send("ops", "TOTALS") == "OK held=0 delivered=1 abandoned=0"
-    }
-  })
-}
-
-test "a delivery that times out and then fails uses just one retry" {
-  with_quick_times(() => {
-    expect send("ops", "TEXT {ana} Nanay one") == "OK 1"
-    for id in 1..=5 {
-      expect_tries([id])
-      wait_for_timeout()
-      expect send("ta", "FAIL {id}") == "OK"
-    }
-
-    expect_no_more_deliveries()
-    expect send("ops", "TOTALS") == "OK held=0 delivered=0 abandoned=1"
-  })
-}
-
 test "a copy that's never answered is abandoned, or dropped if its alert ends first" {
   is_cancelled = each(false, true)
   with_quick_times(() => {
@@ -845,24 +705,6 @@ test "a copy that's never answered is abandoned, or dropped if its alert ends fi
   })
 }
 
-test "a retry that a timeout used survives a restart, but a delivery that spans one is free" {
-  // Delivery 2 is over, in flight or in its retry delay as the server is killed.
-  (pause, last_id) = each((2s, 5), (0s, 6), (300ms, 6))
-  with_quick_times(() => {
-    expect send("ops", "TEXT {ana} Nanay one") == "OK 1"
-    expect_tries([1, 2])
-    expect send("ops", "CAPACITY ta 0") == "OK"
-    expect receive_pinging(pause) == ""
-    restart(["ops", "ta"])
-    expect send("ta", "REACH {ana}") == "OK"
-    expect send("ops", "CAPACITY ta 1") == "OK"
-    for id in 3..=last_id { expect_tries([id]) }
-
-    expect_no_more_deliveries()
-    expect send("ops", "TOTALS") == "OK held=0 delivered=0 abandoned=1"
-  })
-}
-
 test "notices that are never answered hold up their neighbor's text for just five rounds" {
   with_quick_times(() => {
     phones = [ana, ben, cora]
@@ -876,197 +718,5 @@ test "notices that are never answered hold up their neighbor's text for just fiv
     expect send("ta", "ACK 16") == "OK"
     expect_no_more_deliveries()
     expect send("ops", "TOTALS") == "OK held=0 delivered=1 abandoned=3"
-  })
-}
-
-test "an agent whose connection dies without a word is dropped before a text is abandoned" {
-  with_network(() => {
-    expect send("ops", "TEXT {ana} Nanay hi") == "OK 1"
-    expect send("ta", "REACH {ana}") == "OK\nDELIVER 1 1 text {ana} Nanay hi"
-    wait(9m)
-    expect receive("ta") == "BYE idle"
-    sign_in("later", "ops")
-    expect send("later", "PHONE {ana}") == "OK held=1 tower=-"
-  })
-}
-
-test "a timeout is free if its agent hung up, even if the disk was failing just then" {
-  set_time_limit(120s)
-
-  // This decides whether the timer or the hang-up is tried first.
-  outage = 1s + 300ms * each(0..24)
-  fault = each(scenarios.DiskFault.error, :full)
-  with_quick_times(() => {
-    expect send("ops", "TEXT {ana} Nanay one") == "OK 1"
-    expect_tries([1, 2, 3, 4, 5])
-    wait_for_timeout()
-    set_disk_fault(fault)
-    _ = send("ops", "TEXT {ben} Nanay hi")
-    close("ta")
-    wait(outage)
-    set_disk_fault(:ok)
-    wait(30s)
-    sign_in("later", "ops")
-    expect send("later", "PHONE {ana}") == "OK held=1 tower=-"
-  })
-}
-
-test "what an agent does during a retry delay still counts if the disk stalls past its end" {
-  set_time_limit(120s)
-  action = each("ACK 5", "LOST {ana}", "hang up")
-  with_quick_times(() => {
-    since = checkpoint()
-    expect send("ops", "TEXT {ana} Nanay one") == "OK 1"
-    expect_tries([1, 2, 3, 4, 5])
-
-    // Ben's delivery keeps the timer at work, so one of its changes waits through the stall.
-    expect send("ops", "TEXT {ben} Nanay hi") == "OK 2"
-    expect receive_pinging() == "DELIVER 6 2 text {ben} Nanay hi"
-    set_disk_fault(:slow(3s))
-    _ = write_bytes("ops", "TEXT {cora} Nanay hi\n", 150ms)
-    if action == "hang up" { close("ta") } else { _ = send("ta", action) }
-    set_disk_fault(:ok)
-    wait(10s)
-    expect not since.was_logged("message 1 is out of retries")
-  })
-}
-
-// ## Agents that say nothing
-
-test "one line from an agent that then says nothing costs one retry, and its drop costs none" {
-  with_quick_times(() => {
-    expect send("ops", "TEXT {ana} Nanay one") == "OK 1"
-    expect receive("ta") == "DELIVER 1 1 text {ana} Nanay one"
-    wait(2s)
-    var heard = send("ta", "PING")
-    wait(125s)
-    heard.add("\n{receive("ta")}")
-    expect heard == "OK\nDELIVER 2 1 text {ana} Nanay one\nBYE idle"
-
-    close("ta")
-    sign_in("ta", "ta")
-    expect send("ta", "REACH {ana}") == "OK\nDELIVER 3 1 text {ana} Nanay one"
-    expect_tries([4, 5, 6])
-    expect_no_more_deliveries()
-  })
-}
-
-type Sequel = acknowledges | pings | calls_anew
-
-test "a notice keeps its retries while its agent says nothing, and can still be answered" {
-  sequel = each(Sequel.all)
-  with_quick_times(() => {
-    notice = "1 notice {ana} NDRRMC Lumikas na"
-    expect send("ops", "NOTICE {ana} NDRRMC Lumikas na") == "OK 1"
-    wait(5s)
-    expect receive("ta") == "DELIVER 1 {notice}"
-    expect send("ops", "TOTALS") == "OK held=1 delivered=0 abandoned=0"
-    match sequel {
-      :acknowledges => expect send("ta", "ACK 1") == "OK"
-      :pings => {
-        for id in 2..=5 { expect receive_pinging() == "DELIVER {id} {notice}" }
-        expect receive_pinging(5s) == ""
-      }
-      :calls_anew => {
-        sign_in("again", "ta")
-        var reply = send("again", "REACH {ana}")
-        for id in 2..=6 {
-          if reply == "OK" { reply.add("\n{receive("again")}") }
-          expect reply == "OK\nDELIVER {id} {notice}"
-          reply = send("again", "FAIL {id}")
-        }
-      }
-    }
-
-    delivered = if sequel is :acknowledges { 1 } else { 0 }
-    expect send("ops", "TOTALS") == "OK held=0 delivered={delivered} abandoned={1 - delivered}"
-  })
-}
-
-// ## A busy center
-
-// Keeps the disk slow, and always at work on other texts, for this many writes.
-fn keep_busy(write_time: Duration, writes: Int) {
-  sign_in("gateway", "gateway")
-  set_disk_fault(:slow(write_time))
-  _ = write_bytes("gateway", "TEXT {ana}0 Nanay hi\nPING\n".repeat(writes), 0s)
-}
-
-// Adds what ta is sent to `heard`, and stops within 100 ms of its being enough.
-fn listen_until(edit heard: Text, is_enough: fn(Str) -> Bool) {
-  while not is_enough(heard) { heard.add(write_bytes("ta", "", 1ms).bytes().utf8_lossy()) }
-}
-
-test "an answer that's sent in time is taken, however much waits ahead of it" {
-  set_time_limit(120s)
-  (timeout, retry_delay) = each((300ms, 400ms), (1s, 100ms))
-  (ahead, line_count) = each(("PING", 8_000), ("REACH {ben}", 3_000), ("HELP", 600))
-  write_time = each(50ms, 600ms)
-  is_late = each(false, true)
-  with_network(["--timeout", "{timeout}", "--retry-delay", "{retry_delay}"], () => {
-    expect send("ops", "TEXT {ana} Nanay one") == "OK 1"
-    keep_busy(write_time, 40)
-
-    // The delivery starts while ta's later lines are still waiting.
-    lines = "REACH {ana}\n" + "{ahead}\n".repeat(line_count)
-    var heard = write_bytes("ta", lines, 1ms).bytes().utf8_lossy()
-    listen_until(edit heard, text => text.contains("DELIVER"))
-    wait(if is_late { timeout + retry_delay - 150ms } else { 0s })
-    heard.add(write_bytes("ta", "ACK 1\n", 1ms).bytes().utf8_lossy())
-    listen_until(edit heard, text => text.count("\n") >= line_count + 3)
-    expect heard.count("DELIVER") == 1
-    expect heard.ends_with("\nOK\n")
-
-    // An answer in time isn't taken for a late one.
-    set_disk_fault(:ok)
-    wait(5s)
-    if not is_late { expect send("ops", "NODE ta").contains("allowance=3") }
-    expect send("ops", "PHONE {ana}") == "OK held=0 tower=ta"
-  })
-}
-
-test "an answer isn't late just because a backlog of its agent's lines pauses on the way" {
-  with_quick_times(() => {
-    expect send("ops", "TEXT {ana} Nanay one") == "OK 1"
-    _ = send("ta", "PING\n".repeat(8_000) + "PING")
-    wait(330ms)  // TCP takes this long to start the rest.
-    expect send("ta", "ACK 1") == "OK"
-    expect send("ops", "NODE ta").contains("allowance=3")
-  })
-}
-
-type Chatter = steady | unread
-
-test "an agent can't keep its link by talking without a pause, or by not reading" {
-  set_time_limit(120s)
-  chatter = each(Chatter.all)
-  with_network(["--timeout", "1s"], () => {
-    expect send("ops", "TEXT {ana} x one\nTEXT {ben} x two") == "OK 1\nOK 2"
-    expect send("ta", "REACH {ana}") == "OK\nDELIVER 1 1 text {ana} x one"
-    expect send("tb", "REACH {ben}") == "OK"
-    match chatter {
-      :steady => {
-        // Each PING waits for the disk, so the next has always arrived before it's answered.
-        keep_busy(300ms, 40)
-        deadline = Clock.monotonic() + 6s
-        while Clock.monotonic() < deadline { _ = write_bytes("ta", "PING\n", 50ms) }
-      }
-      :unread => {
-        _ = write_bytes("ta", "?\n".repeat(20_000), 0s)
-        wait(2s)
-      }
-    }
-
-    expect write_bytes("tb", "", 1ms).bytes() == "DELIVER 2 2 text {ben} x two\n"
-  })
-}
-
-test "an agent that keeps calling in anew doesn't keep an earlier call's delivery in flight" {
-  with_network(["--timeout", "1s"], () => {
-    expect send("ops", "TEXT {ana} x one") == "OK 1"
-    expect send("ta", "REACH {ana}") == "OK\nDELIVER 1 1 text {ana} x one"
-    for call in 0..12 { sign_in("{call}", "ta") }
-
-    expect send("ops", "NODE leyte") == "OK parent=- capacity=1 load=0"
   })
 }

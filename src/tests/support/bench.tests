@@ -8,6 +8,7 @@ import /src/deliveries { Cutoff }
 import /src/room { Limits }
 import /src/stopwatch { Stopwatch }
 import ./model { quiet_time }
+import ./phones { ana }
 
 pub data Bench {
   center: Center = Center(),
@@ -87,4 +88,39 @@ pub fn leyte(capacity: Int, lines: [Str]) -> Bench {
   for line in lines { expect bench.operator(line).starts_with("OK") }
 
   bench
+}
+
+// ## Failures and absences
+
+// Expects Ana's text "one" to have all its retries, and uses them up.
+pub fn Bench.fail_five_times(edit self) {
+  for _ in 0..4 {
+    @answer("FAIL", "one")
+    expect @in_flight() == []
+    @wait(1m)
+    expect @in_flight() == ["one"]
+  }
+
+  @answer("FAIL", "one")
+  expect @in_flight() == ["two"]
+  expect @operator("TOTALS") == "OK held=1 delivered=0 abandoned=1"
+}
+
+// The ways that Ana can stop being reachable at ta.
+pub type Absence = lost | moved | hung_up | called_anew
+
+pub fn Bench.leave(edit self, absence: Absence) {
+  match absence {
+    :lost => _ = @agent("ta", "LOST {ana}")
+    :moved => _ = @agent("tb", "REACH {ana}")
+    :hung_up => @center.hang_up("ta", 1)
+    :called_anew => @center.call_in("ta", 1)
+  }
+}
+
+// Has Ana be away from ta for a moment.
+pub fn Bench.drop_out(edit self, absence: Absence) {
+  @leave(absence)
+  if absence is :hung_up { @center.call_in("ta", 1) }
+  _ = @agent("ta", "REACH {ana}")
 }
