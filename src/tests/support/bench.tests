@@ -124,3 +124,19 @@ pub fn Bench.drop_out(edit self, absence: Absence) {
   if absence is :hung_up { @center.call_in("ta", 1) }
   _ = @agent("ta", "REACH {ana}")
 }
+
+// ## Large alerts
+
+pub fn crowd(number: Int) -> Text { "+63918{number.zero_pad(7)}" }
+
+// The tower ta reaches more phones than one change deals with, and its round comes before tb's.
+pub fn crowded_leyte() -> Bench {
+  var bench = leyte(5, ["CAPACITY ta 0"])
+  expect bench.agent("ta", "REACH {List.filled_by(2_500, crowd).join(" ")}") == "OK"
+  expect bench.agent("tb", "REACH {ana}") == "OK"
+  bench
+}
+
+pub fn Bench.finish_alert_work(edit self) {
+  while @center.has_alert_work() { @center.work_on_alerts(@now, @now - quiet_time) }
+}

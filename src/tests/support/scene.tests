@@ -4,6 +4,7 @@ import /src/main
 
 pub const arguments: [Str] = ["--listen", "127.0.0.1:8090", "--data", "data", "--tokens", "tokens"]
 pub const quick_times: [Str] = ["--timeout", "300ms", "--retry-delay", "400ms"]
+pub const the_alert = "ALERT leyte 3600 NDRRMC Lumikas na"
 
 pub const tokens = """
   ta 0 secret-token-of-ta
@@ -12,6 +13,9 @@ pub const tokens = """
   gateway 1 secret-token-of-gateway
   ops 2 secret-token-of-ops
   """
+
+// What happens to the server while a time runs out.
+pub type Meanwhile = running | down | clock_set_back
 
 // ## Starting the server
 
@@ -79,4 +83,13 @@ pub fn send_all(connection: Str, lines: [Text]) -> Text {
   }
 
   replies
+}
+
+// Reports 1,250 phones, which is more than one change gives copies to.
+pub fn report_crowd(tower: Str, prefix: Int) -> Text {
+  lines = List.filled_by(5, line => {
+    "REACH {List.filled_by(250, i => "+639{prefix}{line}{i.zero_pad(4)}").join(" ")}"
+  })
+
+  send_all(tower, lines)
 }
