@@ -13,8 +13,8 @@ test "the server doesn't start with a client whose name or role is unclear" {
   expect_refusal_to_start([], "{tokens}\n{line} one-more-secret-token\n")
 }
 
-test "the server doesn't start with a quiet time of zero" {
-  expect_refusal_to_start(["--quiet-time", "0s"])
+test "the server doesn't start with a time of zero" {
+  expect_refusal_to_start([each("--timeout", "--retry-delay", "--quiet-time"), "0s"])
 }
 
 test "lines that arrive together are each answered, up to one that's too long" {

@@ -75,3 +75,12 @@ test "only an operator may send a notice, and a tower may send nothing" {
 test "only the tower that reaches a phone learns what its text says, and no token is logged" {
   expect overheard("Ligtas kami") == overheard("Nasa evacuation center kami")
 }
+
+test "a client that has signed in can't change its role, even after the longest line" {
+  with_server(() => {
+    sign_in("gateway", "gateway")
+    expect send("gateway", "x".repeat(4_096)) == "ERR unknown"
+    expect send("gateway", "HELLO secret-token-of-ops") == "ERR unknown"
+    expect send("gateway", "NOTICE {ana} NDRRMC Lumikas na") == "ERR denied"
+  })
+}

@@ -1,9 +1,11 @@
 // Which phones are reachable, as agents report them, hang up and call in again.
 import tasks
-import server/scenarios { close, set_disk_fault, wait }
+import server/scenarios { close, set_disk_fault, wait, write_bytes }
 import ./support/bench { leyte }
 import ./support/phones { ana, ben, cora }
-import ./support/scene { receive, report_crowd, send, send_all, sign_in, with_network, with_server }
+import ./support/scene {
+  receive, report_crowd, send, send_all, sign_in, with_network, with_nodes, with_server,
+}
 
 with scenarios
 
@@ -43,6 +45,15 @@ test "an ended call's phones are unreachable at once, before they're all forgott
 test "an agent can't call in for a tower that isn't in the network" {
   with_server(() => {
     expect send("ta", "HELLO secret-token-of-ta") == "BYE missing"
+  })
+}
+
+test "an agent can't call in for a link" {
+  with_nodes(["LINK ta - 1"], () => {
+    reply = write_bytes("ta", "HELLO secret-token-of-ta\n", 1s)
+    expect reply.bytes() == "BYE kind\n"
+    expect reply.is_closed()
+    expect send("ops", "NODE ta") == "OK parent=- capacity=1 load=0"
   })
 }
 

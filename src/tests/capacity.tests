@@ -3,7 +3,7 @@ import tasks
 import server/scenarios { power_loss, set_disk_fault, start, wait }
 import ./support/bench { leyte }
 import ./support/phones { ana, ben, cora }
-import ./support/scene { receive, send, sign_in, with_network }
+import ./support/scene { receive, send, sign_in, with_network, with_nodes }
 
 with scenarios
 
@@ -81,5 +81,44 @@ test "a delivery that was slow to be saved still keeps its place on the link onc
 
     wait(3s)
     expect receive("ta") == "OK\nDELIVER 1 1 text {ana}0 Nanay hi"
+  })
+}
+
+test "a delivery counts against the link that it was sent through, even once its tower has moved" {
+  with_nodes(["LINK la - 1", "LINK lb - 1", "TOWER ta la 5", "TOWER tb la 5"], () => {
+    expect send("ta", "REACH {ana}") == "OK"
+    expect send("tb", "REACH {ben}") == "OK"
+    expect send("ops", "TEXT {ana} x one\nTEXT {ben} x two") == "OK 1\nOK 2"
+    expect receive("ta") == "DELIVER 1 1 text {ana} x one"
+
+    expect send("ops", "TOWER ta lb 5") == "OK"
+    expect send("ops", "NODE la") == "OK parent=- capacity=1 load=1"
+    expect send("ops", "NODE lb") == "OK parent=- capacity=1 load=0"
+    expect receive("tb") == ""
+    expect send("ta", "ACK 1") == "OK"
+    expect receive("tb") == "DELIVER 2 2 text {ben} x two"
+  })
+}
+
+test "a tower keeps its allowance through a capacity of 0" {
+  with_nodes(["TOWER ta - 5"], () => {
+    phones = List.filled_by(10, i => "{ana}{i}")
+    expect send("ta", "REACH {phones.join(" ")}") == "OK"
+    for id in 1..=3 {
+      expect send("ops", "TEXT {phones[id - 1]} x hi") == "OK {id}"
+      expect receive("ta") == "DELIVER {id} {id} text {phones[id - 1]} x hi"
+      expect send("ta", "ACK {id}") == "OK"
+    }
+
+    expect send("ops", "CAPACITY ta 0") == "OK"
+    for id in 4..=10 {
+      expect send("ops", "TEXT {phones[id - 1]} x hi") == "OK {id}"
+    }
+
+    expect send("ops", "NODE ta") == "OK parent=- capacity=0 load=0 allowance=5 phones=10"
+
+    expect send("ops", "CAPACITY ta 9") == "OK"
+    expect receive("ta").lines().map(line => line.words().list()[1]) == ["4", "5", "6", "7", "8"]
+    expect receive("ta") == ""
   })
 }

@@ -6,7 +6,7 @@ import ./support/phones { ana }
 import ./support/pinging {
   expect_no_more_deliveries, expect_tries, receive_pinging, with_quick_times,
 }
-import ./support/scene { receive, send, sign_in, with_network }
+import ./support/scene { quick_times, receive, send, sign_in, with_network, with_nodes }
 
 with scenarios
 
@@ -95,5 +95,45 @@ test "a notice keeps its retries while its agent says nothing, and can still be 
 
     delivered = if sequel is :acknowledges { 1 } else { 0 }
     expect send("ops", "TOTALS") == "OK held=0 delivered={delivered} abandoned={1 - delivered}"
+  })
+}
+
+test "a notice follows its phone from an agent that says nothing, and has all its retries" {
+  with_nodes(["TOWER ta - 1", "TOWER tb - 1"], quick_times, () => {
+    notice = "1 notice {ana} NDRRMC Lumikas na"
+    expect send("ta", "REACH {ana}") == "OK"
+    expect send("ops", "NOTICE {ana} NDRRMC Lumikas na") == "OK 1"
+    wait(2s)
+
+    var line = "REACH {ana}"
+    for id in 2..=6 {
+      sent_at = Clock.monotonic()
+      var reply = send("tb", line)
+      if reply == "OK" { reply.add("\n{receive("tb")}") }
+      expect reply == "OK\nDELIVER {id} {notice}"
+      expect Clock.monotonic() - sent_at < 1s
+      line = "FAIL {id}"
+    }
+
+    expect send("tb", line) == "OK"
+    expect receive("ta") == "DELIVER 1 {notice}"
+    expect send("ta", "ACK 1") == "ERR stale"
+    expect send("ops", "TOTALS") == "OK held=0 delivered=0 abandoned=1"
+  })
+}
+
+test "a copy is held while its agent says nothing, until a cancel frees the text behind it" {
+  with_nodes(["TOWER ta - 1"], quick_times, () => {
+    expect send("ta", "REACH {ana}") == "OK"
+    expect send("ops", "ALERT ta 3600 NDRRMC Lumikas na") == "OK 1"
+    expect send("ops", "TEXT {ana} x hi") == "OK 2"
+    wait(2s)
+    expect receive("ta") == "DELIVER 1 1 notice {ana} NDRRMC Lumikas na"
+    expect send("ops", "STATUS 1") == "OK state=live held=1 delivered=0 abandoned=0 dropped=0"
+
+    expect send("ops", "CANCEL 1") == "OK"
+    expect send("ops", "STATUS 1") == "OK state=cancelled held=0 delivered=0 abandoned=0 dropped=1"
+    expect receive("ta") == "DELIVER 2 2 text {ana} x hi"
+    expect send("ta", "ACK 1\nACK 2") == "ERR stale\nOK"
   })
 }

@@ -23,16 +23,20 @@ pub fn with_server(options: [Str] = [], scenario: fn()) {
   scenarios.run(main.main, settings: arguments + options, files: [("tokens", tokens)], scenario)
 }
 
-// The towers ta and tb share Leyte's link, which carries one delivery, and tc doesn't. Their agents
-// and ops are signed in.
+// The towers ta and tb share Leyte's link, which carries one delivery, and tc doesn't.
 pub fn with_network(options: [Str] = [], scenario: fn()) {
+  nodes: [Str] = ["LINK leyte - 1", "TOWER ta leyte 5", "TOWER tb leyte 5", "TOWER tc - 5"]
+  with_nodes(nodes, options, scenario)
+}
+
+// Signs in ops, which adds these links and towers, and then each tower's agent.
+pub fn with_nodes(lines: [Str], options: [Str] = [], scenario: fn()) {
   with_server(options, () => {
     sign_in("ops", "ops")
-    for line in ["LINK leyte - 1", "TOWER ta leyte 5", "TOWER tb leyte 5", "TOWER tc - 5"] {
+    for line in lines {
       expect send("ops", line) == "OK"
+      if line.words().list() is ["TOWER", tower, ..] { sign_in(tower, tower) }
     }
-
-    for tower in ["ta", "tb", "tc"] { sign_in(tower, tower) }
 
     scenario()
   })
