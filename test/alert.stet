@@ -1,34 +1,33 @@
 // Runs large alerts through the built server, and checks that it stays responsive and keeps their
 // copies within the notices' room.
-import exec
-import io
 import net
 import settings
 import tasks
-import ./support/harness { Client, start_server }
+import ./support/harness { Client, Setup }
+import ./support/traffic { flood, longest_message, phone_at }
 
 const tower_count = 8
+const outsider = phone_at(tower_count, 0)  // No tower below Leyte reports this phone.
 
 fn alert(seconds: Int = 3_600) -> Text { "ALERT leyte {seconds} NDRRMC {"x".repeat(1_600)}" }
 
 fn report(tower: Int, part: Int) -> Text {
-  "REACH {List.filled_by(250, i => "+639{tower}{(part * 250 + i).zero_pad(8)}").join(" ")}"
+  "REACH {List.filled_by(250, i => phone_at(tower, part * 250 + i)).join(" ")}"
 }
 
 // Runs a new server whose towers below Leyte reach this many phones, and can't be sent anything.
 fn with_area<E>(port: net.Port, memory: Setting, phones: Int, scenario: fn(edit Client) fails E) {
-  server = start_server(port, [exec.EnvVar { name: "STET_MEMORY", value: memory }])
-  var ops = Client(port, "ops"), agents = List<Client>()
-  _ = ops.ask(["LINK leyte - 0", "TOWER tc - 0"])
-  for tower in 0..tower_count {
-    _ = ops.ask(["TOWER tower-{tower} leyte 5"])
-    agents.push(Client(port, "tower-{tower}"))
-    _ = agents[tower].ask(List.filled_by(phones / tower_count / 250, part => report(tower, part)))
-  }
+  harness.with_server(port, Setup { memory, ends_by_kill: true }, () => {
+    var ops = Client(port, "ops"), agents = List<Client>()
+    _ = ops.ask(["LINK leyte - 0", "TOWER tc - 0"])
+    for tower in 0..tower_count {
+      _ = ops.ask(["TOWER tower-{tower} leyte 5"])
+      agents.push(Client(port, "tower-{tower}"))
+      _ = agents[tower].ask(List.filled_by(phones / tower_count / 250, part => report(tower, part)))
+    }
 
-  scenario(edit ops)
-  if exec.stop(server, :kill, 30s) is :exited(_) { panic("the server had already stopped") }
-  io.remove_tree("data")
+    scenario(edit ops)
+  })
 }
 
 fn keep_pinging(port: net.Port) {
@@ -58,24 +57,13 @@ fn cancel_and_expire(port: net.Port) {
   ops.check("STATUS 2", "OK state=expired held=0 delivered=0 abandoned=0 dropped=200000")
 }
 
-// Sends the longest messages until the server is full.
-fn flood(port: net.Port, verb: Str) {
-  var ops = Client(port, "ops")
-  loop {
-    ops.connection.send("{verb} +639999999999 Nanay {"x".repeat(1_600)}\n".repeat(20))
-    for _ in 0..20 {
-      if ops.connection.read_line(4_096) == "BYE full" { return }
-    }
-  }
-}
-
 fn run_out_of_room(port: net.Port, edit ops: Client) {
   var agent = Client(port, "tc")
   ops.check("LINK samar - 0", "OK")
   for id in 1..=60 { ops.check("ALERT samar 3600 PAGASA Signal 4", "OK {id}") }
 
   // That leaves a tenth of the memory, which is too little for a copy for each of Leyte's phones.
-  flood(port, "TEXT")
+  _ = flood(port, _ => longest_message("TEXT"))
   ops.check("TOWER tc samar 0", "OK")
   totals = ops.reply_to("TOTALS")
   ops.check(alert(), "ERR full")
@@ -83,17 +71,17 @@ fn run_out_of_room(port: net.Port, edit ops: Client) {
   ops.check("NODE leyte", "OK parent=- capacity=0 load=0")
   ops.check("TOTALS", totals)
   _ = ops.ask(["ALERT tower-0 3600 NDRRMC Lumikas na"])
-  agent.check("REACH +639170000001", "OK")
+  agent.check("REACH {outsider}", "OK")
 
-  flood(port, "NOTICE")
+  _ = flood(port, _ => longest_message("NOTICE"))
   agent.check(report(9, 0), "ERR full")
-  agent.check("REACH +639170000001", "OK")
+  agent.check("REACH {outsider}", "OK")
   ops.check("NODE tc", "OK parent=samar capacity=0 load=0 allowance=2 phones=1")
 
   // The memory in use wavers, so it may take a few more to stay full.
   for _ in 0..20 {
     if ops.reply_to(alert()) == "BYE full" { return }
-    flood(port, "NOTICE")
+    _ = flood(port, _ => longest_message("NOTICE"))
   }
 
   panic("ALERT wasn't refused as NOTICE was")
@@ -101,9 +89,7 @@ fn run_out_of_room(port: net.Port, edit ops: Client) {
 
 fn main() {
   port = settings.port("PORT") else panic("PORT isn't set")
-  names = List.filled_by(tower_count, tower => "tower-{tower}") + ["tc"]
-  agents = names.map(name => "{name} 0 the-secret-token-of-{name}\n").join("")
-  io.save("tokens", agents + "ops 2 the-secret-token-of-ops\n")
+  harness.save_tokens(List.filled_by(tower_count, tower => "tower-{tower}") + ["tc"])
 
   with_area(port, "128M", 200_000, _ => {
     _ = tasks.cancel_when(

@@ -1,22 +1,19 @@
 // Has 400 towers hang up in the middle of a drain, while another goes on being served. Set
 // PHONES_PER_TOWER for a larger backlog, such as 5000.
-import exec
+import net
 import settings
 import tasks
 import ./support/agents { Habits, Seen, Tally }
 import ./support/bystander
-import ./support/harness { Client, start_server }
+import ./support/harness { Client }
+import ./support/traffic
 
 const tower_count = 400
 
-fn main() {
-  port = settings.port("PORT") else panic("PORT isn't set")
-  phones_per_tower = settings.int("PHONES_PER_TOWER", 1, 20_000) else 1_500
-  agents.save_tokens(tower_count + 1)
-  server = start_server(port, timeout: 300ms, retry_delay: 400ms)
+fn cut_cable(port: net.Port, phones_per_tower: Int) {
   var ops = Client(port, "ops")
   _ = ops.ask(["LINK cable - 0"] + List.filled_by(tower_count, i => "TOWER t{i} cable 50"))
-  agents.send_texts(port, tower_count * phones_per_tower)
+  traffic.send_texts(port, tower_count * phones_per_tower)
 
   with Seen = Tally() {
     _ = tasks.all(
@@ -38,6 +35,11 @@ fn main() {
       },
     )
   }
+}
 
-  if exec.stop(server, :kill, 30s) is :exited(_) { panic("the server had already stopped") }
+fn main() {
+  port = settings.port("PORT") else panic("PORT isn't set")
+  phones_per_tower = settings.int("PHONES_PER_TOWER", 1, 20_000) else 1_500
+  harness.save_tokens(agents.names(tower_count + 1))
+  harness.with_server(port, harness.quick_times, () => cut_cable(port, phones_per_tower))
 }

@@ -1,13 +1,12 @@
 // Has many full towers lose all their phones together, in each way that they can. Their phones
 // have to become unreachable, while another tower goes on being served.
-import exec
-import io
 import net
 import settings
 import tasks
-import ./support/agents { phone }
+import ./support/agents
 import ./support/bystander
-import ./support/harness { Client, start_server }
+import ./support/harness { Client }
+import ./support/traffic { phone }
 
 const tower_count = 40
 const phones_per_tower = 50_000
@@ -15,8 +14,7 @@ const phones_per_tower = 50_000
 type Way = hang_up | call_anew | report_lost
 
 fn about_all_phones(verb: Str, tower: Int) -> List<Text> {
-  phones = List.filled_by(phones_per_tower, i => phone(tower * phones_per_tower + i))
-  phones.chunks(280).map(chunk => "{verb} {chunk.join(" ")}")
+  traffic.about_phones(verb, tower * phones_per_tower, phones_per_tower)
 }
 
 fn drop_out(port: net.Port, way: Way, edit towers: List<Client>) {
@@ -31,7 +29,6 @@ fn drop_out(port: net.Port, way: Way, edit towers: List<Client>) {
 }
 
 fn try_way(port: net.Port, way: Way) {
-  server = start_server(port, timeout: 300ms, retry_delay: 400ms)
   var ops = Client(port, "ops"), towers = List<Client>()
   _ = ops.ask(["LINK cable - 1000"] + List.filled_by(tower_count, i => "TOWER t{i} cable 50"))
   for tower in 0..tower_count {
@@ -48,13 +45,12 @@ fn try_way(port: net.Port, way: Way) {
   for tower in 0..tower_count {
     ops.check("PHONE {phone((tower + 1) * phones_per_tower - 1)}", "OK held=0 tower=-")
   }
-
-  if exec.stop(server, :kill, 30s) is :exited(_) { panic("the server had already stopped") }
-  io.remove_tree("data")
 }
 
 fn main() {
   port = settings.port("PORT") else panic("PORT isn't set")
-  agents.save_tokens(tower_count + 1)
-  for way in Way.all { try_way(port, way) }
+  harness.save_tokens(agents.names(tower_count + 1))
+  for way in Way.all {
+    harness.with_server(port, harness.quick_times, () => try_way(port, way))
+  }
 }

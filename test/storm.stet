@@ -1,17 +1,14 @@
 // Drains a large backlog through the built server, over real sockets, after killing it once. Set
 // PHONES_PER_TOWER for a larger storm.
-import exec
-import io
 import net
 import settings
-import ./support/harness { Client, start_server }
+import ./support/harness { Client, Setup }
+import ./support/traffic { phone_at }
 
 const link_count = 10
 const link_capacity = 300
 const tower_count = 100
 const texts_per_phone = 5
-
-fn phone(tower: Int, number: Int) -> Text { "+639{tower.zero_pad(3)}{number.zero_pad(6)}" }
 
 fn build_backlog(port: net.Port, phones_per_tower: Int) {
   var ops = Client(port, "ops")
@@ -19,7 +16,7 @@ fn build_backlog(port: net.Port, phones_per_tower: Int) {
   for tower in 0..tower_count {
     _ = ops.ask(["TOWER tower-{tower} link-{tower % link_count} 100"])
     for text in 0..texts_per_phone {
-      _ = ops.ask(List.filled_by(phones_per_tower, i => "TEXT {phone(tower, i)} Nanay {text}"))
+      _ = ops.ask(List.filled_by(phones_per_tower, i => "TEXT {phone_at(tower, i)} Nanay {text}"))
     }
   }
 }
@@ -31,7 +28,7 @@ fn drain(port: net.Port, phones_per_tower: Int) {
   for tower in 0..tower_count {
     agents.push(Client(port, "tower-{tower}"))
     holding.push(
-      agents[tower].ask(List.filled_by(phones_per_tower, i => "REACH {phone(tower, i)}"))
+      agents[tower].ask(List.filled_by(phones_per_tower, i => "REACH {phone_at(tower, i)}"))
     )
   }
 
@@ -63,18 +60,8 @@ fn receive(edit received: Map<Text, Int>, line: Str) -> Text {
 fn main() {
   port = settings.port("PORT") else panic("PORT isn't set")
   phones_per_tower = settings.int("PHONES_PER_TOWER", 1, 50_000) else 200
-  names = List.filled_by(tower_count, tower => "tower-{tower}")
-  io.save(
-    "tokens",
-    names.map(name => "{name} 0 the-secret-token-of-{name}\n").join("")
-      + "ops 2 the-secret-token-of-ops\n",
-  )
-
-  first = start_server(port)
-  build_backlog(port, phones_per_tower)
-  _ = exec.stop(first, :kill, 10s)
-
-  second = start_server(port)
-  drain(port, phones_per_tower)
-  if exec.stop(second, :term, 30s) is not :exited(0) { panic("the server didn't stop cleanly") }
+  harness.save_tokens(List.filled_by(tower_count, tower => "tower-{tower}"))
+  first_run = Setup { ends_by_kill: true, keeps_data: true }
+  harness.with_server(port, first_run, () => build_backlog(port, phones_per_tower))
+  harness.with_server(port, Setup {}, () => drain(port, phones_per_tower))
 }

@@ -1,27 +1,13 @@
 // Plays the agents of many towers against the built server. An agent panics if it's cut off, or if
 // one of its answers is refused.
-import io
 import net
 import tasks
 import ./harness { Client }
+import ./traffic
 
-const phones_per_line = 280
 const no_news = tasks.Notify.new()
 
-pub fn phone(number: Int) -> Text { "+{639_170_000_000 + number}" }
-
-pub fn save_tokens(tower_count: Int) {
-  lines = List.filled_by(tower_count, tower => "t{tower} 0 the-secret-token-of-t{tower}\n")
-  io.save("tokens", lines.join("") + "ops 2 the-secret-token-of-ops\n")
-}
-
-// Holds a text for each of the first phones.
-pub fn send_texts(port: net.Port, count: Int) {
-  var ops = Client(port, "ops")
-  for first in 0..count by 1_000 {
-    _ = ops.ask(List.filled_by(min(1_000, count - first), i => "TEXT {phone(first + i)} Nanay hi"))
-  }
-}
+pub fn names(tower_count: Int) -> List<Text> { List.filled_by(tower_count, tower => "t{tower}") }
 
 // What the agents have seen between them.
 pub shared port Seen = Tally { count_delivery, deliveries, count_report, reports }
@@ -66,8 +52,7 @@ type Agent {
 
 // Reports these phones and answers deliveries, until it's canceled.
 pub fn play(port: net.Port, tower: Int, first_phone: Int, phone_count: Int, habits: Habits) {
-  phones = List.filled_by(phone_count, i => phone(first_phone + i))
-  reports = phones.chunks(phones_per_line).map(chunk => "REACH {chunk.join(" ")}\n")
+  reports = traffic.about_phones("REACH", first_phone, phone_count)
   var agent = Agent { habits, reports, report_at: Clock.monotonic(), ping_at: Clock.monotonic() }
   {
     var client = Client(port, "t{tower}")
@@ -92,7 +77,7 @@ fn Agent.next_lines(edit self) -> Text {
   var lines = ""
   while @reports_sent < @reports.size and now >= @report_at {
     if @habits.waits_for_replies and @reports_sent > @reports_taken { break }
-    lines.add(@reports[@reports_sent])
+    lines.add("{@reports[@reports_sent]}\n")
     @reports_sent += 1
     @awaited.push_back(true)
   }

@@ -1,11 +1,10 @@
 // Drains one text for each of many phones, with the memory short. Notices have to be accepted and
 // delivered throughout, nobody may be cut off, and no text may be sent more often than it failed.
-import exec
-import io
 import net
 import tasks
-import ./agents { Habits, Seen, Tally, phone }
-import ./harness { Client, start_server }
+import ./agents { Habits, Seen, Tally }
+import ./harness { Client, Setup }
+import ./traffic { longest_message, phone }
 
 const notice_phone = 9_000_000
 
@@ -27,13 +26,23 @@ pub data Drain {
 }
 
 pub fn run(port: net.Port, drain: Drain) {
-  agents.save_tokens(drain.towers + 1)
-  settings = [exec.EnvVar { name: "STET_MEMORY", value: drain.memory }]
-  server = start_server(port, settings, timeout: 30s, retry_delay: drain.retry_delay)
-  build_network(port, drain)
-  add_ballast(port, drain.ballast_verb, drain.ballast)
-  agents.send_texts(port, drain.texts)
+  harness.save_tokens(agents.names(drain.towers + 1))
+  setup = Setup {
+    memory: drain.memory,
+    timeout: 30s,
+    retry_delay: drain.retry_delay,
+    ends_by_kill: true,
+  }
 
+  harness.with_server(port, setup, () => {
+    build_network(port, drain)
+    add_ballast(port, drain.ballast_verb, drain.ballast)
+    traffic.send_texts(port, drain.texts)
+    play_everyone(port, drain)
+  })
+}
+
+fn play_everyone(port: net.Port, drain: Drain) {
   phones = drain.texts / drain.towers
   with Seen = Tally() {
     notices = tasks.cancel_when(
@@ -51,9 +60,6 @@ pub fn run(port: net.Port, drain: Drain) {
     failures = drain.texts / 10 * drain.habits.failures_in_ten
     if Seen.deliveries() != drain.texts + failures + notices { panic("a message was sent again") }
   }
-
-  if exec.stop(server, :kill, 30s) is :exited(_) { panic("the server had already stopped") }
-  io.remove_tree("data")
 }
 
 fn Drain.link(self, at: Int) -> Text { "link-{at}{"x".repeat(@padding)}" }
@@ -72,7 +78,7 @@ fn build_network(port: net.Port, drain: Drain) {
 
 fn add_ballast(port: net.Port, verb: Str, count: Int) {
   var ops = Client(port, "ops")
-  line = "{verb} +639999999999 Nanay {"x".repeat(1_600)}"
+  line = longest_message(verb)
   for first in 0..count by 20 { _ = ops.ask(List.filled(min(20, count - first), line)) }
 }
 

@@ -1,5 +1,6 @@
 // Starts the built server for a script, and talks to it.
 import exec
+import io
 import net
 import server/listener
 
@@ -40,12 +41,39 @@ pub fn Client.check(edit self, line: Str, expected: Str) {
   }
 }
 
-pub fn start_server(
-  port: net.Port,
-  settings: [exec.EnvVar] = [],
+// Gives a token to ops, and to each of these towers.
+pub fn save_tokens(towers: [Text]) {
+  lines = towers.map(tower => "{tower} 0 the-secret-token-of-{tower}\n")
+  io.save("tokens", lines.join("") + "ops 2 the-secret-token-of-ops\n")
+}
+
+pub data Setup {
+  memory: Setting? = none,
   timeout: Duration = 10m,
   retry_delay: Duration = 1m,
-) -> exec.Child {
+  ends_by_kill: Bool = false,  // Otherwise it has to stop cleanly.
+  keeps_data: Bool = false,    // For the next server.
+}
+
+pub const quick_times = Setup { timeout: 300ms, retry_delay: 400ms, ends_by_kill: true }
+
+// Runs the server for as long as the scenario takes. It has to be running still at the end.
+pub fn with_server<E>(port: net.Port, setup: Setup, scenario: fn() fails E) {
+  server = start_server(port, setup)
+  scenario()
+  if setup.ends_by_kill {
+    if exec.stop(server, :kill, 30s) is :exited(_) { panic("the server had already stopped") }
+  } else if exec.stop(server, :term, 30s) is not :exited(0) {
+    panic("the server didn't stop cleanly")
+  }
+
+  if not setup.keeps_data { io.remove_tree("data") }
+}
+
+fn start_server(port: net.Port, setup: Setup) -> exec.Child {
+  var settings = List<exec.EnvVar>()
+  if setup.memory is some(value) { settings.push(exec.EnvVar { name: "STET_MEMORY", value }) }
+
   program = Env.get("PROGRAM") else panic("PROGRAM isn't set")
   command = exec.any_program(program, [
     "--listen",
@@ -55,9 +83,9 @@ pub fn start_server(
     "--tokens",
     "tokens",
     "--timeout",
-    "{timeout}",
+    "{setup.timeout}",
     "--retry-delay",
-    "{retry_delay}",
+    "{setup.retry_delay}",
   ])
   :started(server) = exec.start(command, exec.Start { output: :pipe, error: :inherit, settings })
     else panic("the server didn't start")
