@@ -1,36 +1,10 @@
 #!/bin/bash
 # Fills the built server's memory with texts and then with reachable phones. Checks that `REACH` is
-# refused, and that notices still have room. The test runner sets PROGRAM and PORT.
-set -e
-trap 'kill "$server" 2> /dev/null || true' EXIT
+# refused, and that notices still have room.
+source "$(dirname "$0")/support/harness.sh"
 
-# Reads a line from the descriptor $1, and fails unless it matches the pattern $2.
-expect() {
-  read -r -t 30 line <&"$1" || line='no reply'
-  [[ $line == $2 ]] || { echo "expected $2, but got $line"; exit 1; }
-}
-
-# Sends the line $2 on the descriptor $1, and expects the reply to match $3.
-ask() {
-  echo "$2" >&"$1"
-  expect "$1" "$3"
-}
-
-# Connects as the client $1, and leaves the descriptor in $socket.
-sign_in() {
-  exec {socket}<> "/dev/tcp/127.0.0.1/$PORT"
-  ask "$socket" "HELLO the-secret-token-of-$1" 'OK *'
-}
-
-body=$(printf '%01600d' 0)
-padding=${body::50}  # Long names fill the memory sooner.
-echo 'ops 2 the-secret-token-of-ops' > tokens
-for name in palo tower-{10..39}-$padding; do echo "$name 0 the-secret-token-of-$name"; done >> tokens
-mkfifo output
-STET_MEMORY=64M "$PROGRAM" --listen "127.0.0.1:$PORT" --data data --tokens tokens > output &
-server=$!
-exec 3< output
-expect 3 'listening on *'
+save_tokens palo tower-{10..39}-$padding
+STET_MEMORY=64M start_server
 
 sign_in ops
 ops=$socket
@@ -40,9 +14,7 @@ palo=$socket
 ask "$palo" 'REACH +639170000001' OK
 
 # Texts are the quickest way to fill the first half.
-sign_in ops
-yes "TEXT +639170000002 Nanay $body" | head -n 100000 >&"$socket" 2> /dev/null &
-expect 0 'BYE full' < <(grep -m 1 -v '^OK' <&"$socket")
+fill 100000 'BYE full' < <(yes "TEXT +639170000002 Nanay $longest_body")
 
 # No tower comes near its quota of phones, so only the memory can refuse them.
 for tower in {10..39}; do
@@ -58,8 +30,7 @@ echo "took $(((tower - 10) * 20000 + count)) phones"
 ask "$ops" "NODE tower-$tower-$padding" "OK * phones=$count"
 
 # The phones have taken the memory past the notices' usual 60%.
-for _ in {1..200}; do ask "$ops" "NOTICE +639170000001 NDRRMC $body" 'OK *'; done
+for _ in {1..200}; do ask "$ops" "NOTICE +639170000001 NDRRMC $longest_body" 'OK *'; done
 expect "$palo" 'DELIVER 1 * notice *'
 
-kill "$server"
-wait "$server"
+stop_server
