@@ -41,10 +41,22 @@ pub fn Client.check(edit self, line: Str, expected: Str) {
   }
 }
 
-// Gives a token to ops, and to each of these towers.
+// Closes its sending side, and returns the lines that the server sends before it closes too.
+pub fn Client.close_and_read_rest(edit self) -> List<Text> {
+  @connection.flush()
+  Net.shutdown(@socket)
+  var lines = List<Text>()
+  loop {
+    line = @connection.read_line(4_096) catch :closed { return lines }
+    lines.push(line.utf8_lossy())
+  }
+}
+
+// Gives a token to the operator ops, the sender gateway, and each of these towers.
 pub fn save_tokens(towers: [Text]) {
-  lines = towers.map(tower => "{tower} 0 the-secret-token-of-{tower}\n")
-  io.save("tokens", lines.join("") + "ops 2 the-secret-token-of-ops\n")
+  clients = towers.map(tower => (tower, 0)) + [("gateway", 1), ("ops", 2)]
+  lines = clients.map(((name, role)) => "{name} {role} the-secret-token-of-{name}\n")
+  io.save("tokens", lines.join(""))
 }
 
 pub data Setup {
