@@ -176,7 +176,8 @@ fn Center.continue_round(edit self, tower: Str, limit: Int, quiet_since: Moment)
   (copies, offers) = (@backlog.copies.size(), @lineup.count_at(tower))
   @warn_all(tower, phones, ids, quiet_since)
   if phones.size == count and phones.last() is some(last) {
-    used = memory_for(tower, @backlog.copies.size() - copies, @lineup.count_at(tower) - offers)
+    made = @backlog.copies.size() - copies
+    used = footprint.of_copies(tower, made, @lineup.count_at(tower) - offers)
     @rounds.advance(tower, last, used)
   } else {
     @rounds.finish(tower)
@@ -232,6 +233,48 @@ fn Center.give_copy(edit self, phone: Phone, id: MessageId) {
   proof stays_current(old self, self)
   prove every source: Text { source == phone or @agrees_on(old self, source) }
   @refresh_phone(phone)
+}
+
+// ## Whether new copies would fit
+
+// Fails unless the copies that these phones would get fit in `room` bytes, all in one change.
+pub fn Center.check_room_to_warn(self, tower: Name, phones: [Phone], room: Int) {
+  copies = @alerts_at(tower).sum(id => phones.count(phone => not @alerts.has_warned(id, phone)))
+  if copies * footprint.per_unsaved_copy > room { fail Rejection.full }
+}
+
+// Returns the rounds that would give an area its copies of these alerts, by tower. Fails unless
+// those fit in `room` bytes.
+pub fn Center.plan_rounds(self, area: Str, ids: [MessageId], room: Int) -> Map<Text, Round> {
+  var plan = Map<Text, Round>(), total = 0
+  if ids.is_empty() { return plan }
+
+  // Only a tower whose agent is connected can have phones.
+  for tower in @coverage.agents.all().keys().filter(name => @is_in(name, area)) {
+    phones = @coverage.phone_count(tower)
+    if phones == 0 { continue }
+
+    idle_phones = phones - @lineup.count_at(tower)
+
+    // Other changes would wait while each phone was looked up, so that's skipped if there's plenty.
+    has_plenty = total + footprint.of_copies(tower, phones * ids.size, idle_phones) < room / 10
+    var copies = 0, memory = 0
+    for id in ids {
+      copies += if has_plenty { phones } else { @count_unwarned_at(tower, id) }
+      memory = footprint.of_copies(tower, copies, min(copies, idle_phones))
+      if total + memory > room { fail Rejection.full }
+    }
+
+    total += memory
+    if copies > 0 { plan[tower] = Round { alerts: ids, memory } }
+  }
+
+  plan
+}
+
+fn Center.count_unwarned_at(self, tower: Str, id: MessageId) -> Int {
+  if not @alerts.has_recipients(id) { return @coverage.phone_count(tower) }
+  @coverage.count_where(tower, phone => not @alerts.has_warned(id, phone))
 }
 
 // ## Dropping copies

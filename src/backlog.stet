@@ -1,5 +1,6 @@
 // The messages that have yet to be delivered, by recipient.
 import server/store
+import ./footprint
 import ./terms { Body, Phone, Sender }
 
 // Ids count from 1, in the order that messages were accepted.
@@ -35,16 +36,13 @@ pub data Message { kind: Kind, sender: Sender, body: Body, retries_left: Retries
 pub type NewMessage = Message
   where not it.body.chars.any(char => char is '\u{85}' | '\u{2028}' | '\u{2029}')
 
-const message_overhead = 100  // About what a message's keys and other fields take, in bytes.
-
 data MessageIndexes { memory: store.Index<Int> }  // By priority.
 
 MessageIndexes is store.Indexes<MessageKey, Message> {
   // Texts are left out, since an entry takes as much memory as a short one does.
   fn add_keys(edit self, _key: MessageKey, message: Message) {
     if message.kind is :notice {
-      size = message_overhead + message.sender.size + message.body.size
-      @memory.add_amount(message.kind.priority, size)
+      @memory.add_amount(message.kind.priority, footprint.of_notice(message))
     }
   }
 }

@@ -1,5 +1,5 @@
 // The message center's whole state, and the events that change it.
-part alerting, dispatch, footprint, promises, proofs/tournament, rules, validity
+part alerting, dispatch, promises, proofs/tournament, rules, validity
 
 import system
 import server/saved_state
@@ -10,10 +10,11 @@ import ./backlog {
 }
 import ./coverage { CallId, Coverage }
 import ./deliveries { Cutoff, Deliveries, Delivery, DeliveryId }
+import ./footprint
 import ./lineup { Candidate, Lineup, Offer }
 import ./network { Network, Node, hop_at, root, route_has_no_repeats, route_is_unique }
 import ./rounds { Round, Rounds }
-import ./terms { Capacity, Name, Phone, Rejection, max_body_size }
+import ./terms { Capacity, Name, Phone, Rejection }
 
 // The most deliveries that one change starts or times out, phones that it forgets, or copies of an
 // alert that it makes or drops, since other changes wait for it.
@@ -37,7 +38,7 @@ pub type Center {
   pub readonly coverage: Coverage = Coverage(),
   pub readonly deliveries: Deliveries = Deliveries(),
   pub readonly rounds: Rounds = Rounds(),
-  lineup: Lineup = Lineup(),
+  pub readonly lineup: Lineup = Lineup(),
 }
 
 pub Center is store.Tables

@@ -151,7 +151,7 @@ fn run(
   growth = network_growth(center, command)
   if growth > 0 and center.network_size() + growth > limits.network_size { fail Rejection.full }
 
-  copy_room = max(limits.copy_meter - center.copy_meter(), 0)
+  copy_room = max(limits.copy_meter - room.copy_meter(center), 0)
   quiet_since = tx.now - quiet_time
   match command {
     :submit(phone, message) => {

@@ -1,6 +1,7 @@
 // The attempts to deliver messages, and the load that they put on the network.
 import server/store
 import ./backlog { MessageKey, kind_of }
+import ./footprint
 import ./terms { Phone }
 
 // Each attempt has a new id, so an answer to one can't be taken for an answer to the next.
@@ -29,16 +30,6 @@ pub data Cutoff { last_overdue: DeliveryId, at: Moment }
 
 pub fn Cutoff.earlier(self, other: Cutoff) -> Cutoff {
   Cutoff { last_overdue: min(@last_overdue, other.last_overdue), at: min(@at, other.at) }
-}
-
-// Estimates the bytes that a delivery adds, less its phone's place in line.
-fn Delivery.memory(self) -> Size {
-  names = @route.sum(hop => hop.size)
-  match @stage {
-    :in_flight => 100 + 25 * @route.size + 2 * names
-    :timed_out => 120 + names
-    :failed => 60 + names
-  }
 }
 
 spec fn has_no_repeats(route: [Text]) -> Bool {
@@ -70,7 +61,7 @@ DeliveryIndexes is store.Indexes<MessageKey, Delivery> {
     }
 
     if delivery.stage is not :failed { @by_tower.add_unique((delivery.tower, delivery.id)) }
-    if kind_of(message) is :text { @text_memory.add_amount(0, delivery.memory()) }
+    if kind_of(message) is :text { @text_memory.add_amount(0, footprint.of_delivery(delivery)) }
     match delivery.stage {
       :in_flight => {
         @in_flight.add(delivery.id)

@@ -5,6 +5,7 @@ import system
 import server/config
 import ./backlog { Kind }
 import ./center { Center, batch_size, database }
+import ./footprint
 
 // Each is a percentage of the memory limit. The store begins to refuse changes at 75.
 const quiet_ceiling = 45  // This is below the rest, since quiet phones' turns give way to anything.
@@ -25,13 +26,6 @@ const churn_share = 3
 // What connections may take before texts make way for them. Tasks are stopped at 87 in all.
 const connection_share = 10
 
-// The most that a link, a tower or a reachable phone is taken to need while it's being added.
-const bytes_per_entry = 2_000
-
-const bytes_per_timer_batch = 16_000_000  // The most that a whole one is taken to need.
-
-const bytes_per_quiet_phone = 35  // The least that forgetting one is taken to free.
-
 pub fn has_room_for_message(kind: Kind) -> Bool {
   limit = runtime.read(:memory_limit) else return config.has_memory_for_growth()
   match kind {
@@ -50,7 +44,7 @@ pub fn is_short(extra_bytes: Int = 0) -> Bool {
 // Using a retry saves the whole message again. If the timer's batch didn't fit, it would be refused
 // at every try, and nothing would time out or be retried.
 pub fn timer_batch_size() -> Int {
-  if config.has_memory_for_growth(bytes_per_timer_batch) { batch_size } else { batch_size / 10 }
+  if config.has_memory_for_growth(footprint.per_timer_batch) { batch_size } else { batch_size / 10 }
 }
 
 // Forgetting a phone edits less than half as many rows as timing a delivery out.
@@ -65,7 +59,7 @@ fn is_below(limit: Int, ceiling: Int, extra_bytes: Int) -> Bool {
 
 fn reserve_left(limit: Int) -> Int {
   center = database.state()
-  limit * notice_reserve / 100 - center.backlog.notice_memory() - center.alert_memory()
+  limit * notice_reserve / 100 - center.backlog.notice_memory() - alert_memory(center)
 }
 
 // ## Draining texts
@@ -124,14 +118,14 @@ pub type Room { network: Gauge, copies: Gauge }
 
 pub fn measure() -> Room {
   center = database.state()
-  var network = Gauge { size: center.network_size() }, copies = Gauge { size: center.copy_meter() }
+  var network = Gauge { size: center.network_size() }, copies = Gauge { size: copy_meter(center) }
   if runtime.read(:memory_limit) is some(limit) and runtime.read(:memory_long_lived) is some(held) {
     used = held + reserved()
-    free = limit * network_ceiling / 100 - used - center.memory_to_drain()
-    network.spare = max(free, 0) / bytes_per_entry
+    free = limit * network_ceiling / 100 - used - memory_to_drain(center)
+    network.spare = max(free, 0) / footprint.per_network_entry
 
     // Quiet phones are forgotten to make way for a large alert.
-    quiet = center.backlog.quiet.size() * bytes_per_quiet_phone
+    quiet = center.backlog.quiet.size() * footprint.per_quiet_phone
     usual = limit * notice_ceiling / 100 - used + share_in_use(limit) + quiet
     reserve = min(limit * library_ceiling / 100 - used, reserve_left(limit))
     copies.spare = max(usual, reserve)
@@ -145,5 +139,23 @@ pub fn Room.limits(self) -> Limits {
 }
 
 pub fn Room.is_stale(self, center: Center) -> Bool {
-  @network.is_stale(center.network_size()) or @copies.is_stale(center.copy_meter())
+  @network.is_stale(center.network_size()) or @copies.is_stale(copy_meter(center))
+}
+
+// What has to be left free, if the texts that are in line are to be drained.
+fn memory_to_drain(center: Center) -> Int {
+  min(center.lineup.size(), center.backlog.messages.size()) * footprint.per_text_in_line
+}
+
+// What the alerts take of the notices' room, or have reserved.
+fn alert_memory(center: Center) -> Int {
+  center.alerts.recipients.size() * footprint.per_copy
+    + center.alerts.notices.size() * footprint.per_alert
+    + center.rounds.reserved_memory()
+}
+
+// A meter that rises by the most that new copies could take. Only the difference between two
+// readings means anything, since it counts every copy as if it had yet to be saved.
+pub fn copy_meter(center: Center) -> Int {
+  center.alerts.recipients.size() * footprint.per_unsaved_copy + center.rounds.reserved_memory()
 }

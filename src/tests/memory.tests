@@ -1,5 +1,6 @@
 // Rule 13 of NOTES.md, and what's refused once there's no room. A scene has no memory limit, so the
 // scripts in test/ do the rest.
+import /src/room
 import ./support/bench { crowded_leyte, leyte }
 import ./support/phones { ana, ben, cora }
 
@@ -43,7 +44,7 @@ test "with no room for copies, a command that would make one has no effect, and 
   var bench = leyte(0, ["TOWER tb - 0", "ALERT leyte 60 x surge"])
   _ = bench.agent("ta", "REACH {ana}")
   _ = bench.agent("tb", "REACH {ben}")
-  bench.limits.copy_meter = each(0, bench.center.copy_meter())
+  bench.limits.copy_meter = each(0, room.copy_meter(bench.center))
   expect bench.operator("ALERT - 60 x flood") == "ERR full"
   expect bench.operator("TOWER tb leyte 5") == "ERR full"
   expect bench.operator("TOWER tb ta 5") == "ERR kind"
@@ -68,7 +69,7 @@ test "the room for copies that have yet to be made isn't given out again" {
   reserved = bench.center.rounds.reserved_memory()
   expect reserved > 1_500 * 80
 
-  bench.limits.copy_meter = bench.center.copy_meter()
+  bench.limits.copy_meter = room.copy_meter(bench.center)
   expect bench.agent("tb", "REACH {ben}") == "ERR full"
   bench.finish_alert_work()
   expect bench.center.rounds.reserved_memory() == 0
