@@ -36,7 +36,7 @@ pub fn apply<T: Copy + Owned, E: Copy + Owned>(event: saved_state.Edit<Center, T
 // Forgets quiet phones for as long as memory is short, so that nothing is refused for their sake.
 // Only what may add something waits while they make way for a large alert's copies too.
 pub fn make_room(may_add: Bool) {
-  while room.is_short(if may_add { room.reserved() } else { 0 })
+  while room.is_short(counts_reserved: may_add)
       and not database.state().backlog.quiet_since(Clock.now(), 1).is_empty() {
     apply((center, tx) => {
       tx.allow_when_full()

@@ -5,7 +5,7 @@ import ./backlog { MessageId }
 import ./center { Center, batch_size }
 import ./protocol { Command }
 import ./reports
-import ./room { Limits }
+import ./room { Room }
 import ./terms { Rejection }
 
 // Work on an alert's copies that can outlast its command's change, and that the reply waits for.
@@ -30,7 +30,7 @@ pub fn respond_to_batch(
   edit tx: Tx,
   client: Client,
   lines: [List<u8>],
-  limits: Limits,
+  room: Room,
   quiet_time: Duration,
 ) -> Replies {
   claim center.follows_event(old center)
@@ -46,7 +46,7 @@ pub fn respond_to_batch(
   alert_count = if client.role is :tower { center.alerts_at(client.name).size } else { 0 }
   var replies = Replies {}, phones = 0
   for line in lines {
-    reply = respond(edit center, edit tx, client, line, limits, quiet_time)
+    reply = respond(edit center, edit tx, client, line, room, quiet_time)
     replies.text.add("{reply.text}\n")
     replies.count += 1
     replies.chore = reply.chore
@@ -62,7 +62,7 @@ fn respond(
   edit tx: Tx,
   client: Client,
   line: [u8],
-  limits: Limits,
+  room: Room,
   quiet_time: Duration,
 ) -> Reply {
   claim center.follows_event(old center)
@@ -70,7 +70,7 @@ fn respond(
   command = protocol.parse(line) catch reason { return Reply { text: "ERR {reason.name}" } }
   chore = chore_of(center, command)
   ends_change = chore is not none
-  text = run(edit center, edit tx, client, command, limits, quiet_time) catch reason {
+  text = run(edit center, edit tx, client, command, room, quiet_time) catch reason {
     return Reply { text: "ERR {reason.name}", ends_change }
   }
 
@@ -92,7 +92,7 @@ fn run(
   edit tx: Tx,
   client: Client,
   command: Command,
-  limits: Limits,
+  room: Room,
   quiet_time: Duration,
 ) -> Text {
   claim center.follows_event(old center)
@@ -148,10 +148,9 @@ fn run(
   }
 
   if not command.is_open_to(client.role) { fail Rejection.denied }
-  growth = network_growth(center, command)
-  if growth > 0 and center.network_size() + growth > limits.network_size { fail Rejection.full }
+  if network_growth(center, command) > room.entries_left(center) { fail Rejection.full }
 
-  copy_room = max(limits.copy_meter - room.copy_meter(center), 0)
+  copy_room = room.copy_bytes_left(center)
   quiet_since = tx.now - quiet_time
   match command {
     :submit(phone, message) => {

@@ -1,75 +1,82 @@
-// What clients may still add as memory fills. Draining needs memory too, so if anything could fill
-// it, the backlog would never be delivered.
+// What may still be added as memory fills. Draining needs memory too, so if anything could fill it,
+// the backlog would never be delivered. footprint.stet has the estimates of what each thing takes.
 import runtime
 import system
-import server/config
 import ./backlog { Kind }
 import ./center { Center, batch_size, database }
 import ./footprint
 
-// Each is a percentage of the memory limit. The store begins to refuse changes at 75.
-const quiet_ceiling = 45  // This is below the rest, since quiet phones' turns give way to anything.
-const text_ceiling = 50
-const notice_ceiling = 60
-const network_ceiling = 65  // This is above the messages', which can't drain without phones.
-const library_ceiling = 70  // Where `config.has_memory_for_growth` turns false.
+// How full the memory may be before each thing gives way. Quiet phones' turns give way to anything,
+// and the network is above the messages, which can't drain without phones. The store begins to
+// refuse changes at 75%.
+table Ceiling | percent: Int {
+  quiet_turns | 45
+  texts       | 50
+  notices     | 60
+  network     | 65
+  everything  | 70
+}
 
-// The network can take the notices' room, so they may pass their ceiling until they hold this much.
-const notice_reserve = 5
+// ## Reading the memory
 
-// Texts' deliveries may take this much without its counting against the notices' ceiling.
-const delivery_share = library_ceiling - notice_ceiling
+// Every rule here goes by one of these readings, which is in bytes.
+type Memory { limit: Size, used: Int }
 
-// In a drain, the store takes up to this much more of that share, and for a few seconds after it.
-const churn_share = 3
+// This counts what's reserved for the copies that have yet to be made as used.
+fn read_memory() -> Memory {
+  memory = read_memory_in_use()
+  Memory { ..memory, used: memory.used + database.state().rounds.reserved_memory() }
+}
 
-// What connections may take before texts make way for them. Tasks are stopped at 87 in all.
-const connection_share = 10
+fn read_memory_in_use() -> Memory {
+  limit = runtime.read(:memory_limit) else system.no_limit
+  Memory { limit, used: runtime.read(:memory_long_lived) else 0 }
+}
+
+fn Memory.share(self, percent: Int) -> Int { @limit * percent / 100 }
+
+// This is negative once the memory is past that ceiling.
+fn Memory.free_below(self, ceiling: Ceiling) -> Int { @share(ceiling.percent) - @used }
+
+// ## Messages
 
 pub fn has_room_for_message(kind: Kind) -> Bool {
-  limit = runtime.read(:memory_limit) else return config.has_memory_for_growth()
+  memory = read_memory()
   match kind {
-    :text => is_below(limit, text_ceiling, reserved())
-    :notice if reserve_left(limit) > 0 => is_below(limit, library_ceiling, reserved())
-    :notice => is_below(limit, notice_ceiling, reserved() - share_in_use(limit))
+    :text => memory.free_below(:texts) > 0
+    :notice => memory.free_for_notices(database.state()) > 0
   }
 }
 
-// Whether the turns of phones with nothing held should be forgotten before their time.
-pub fn is_short(extra_bytes: Int = 0) -> Bool {
-  limit = runtime.read(:memory_limit) else return not config.has_memory_for_growth()
-  not is_below(limit, quiet_ceiling, extra_bytes)
+// The network can take the notices' room, so they may pass their ceiling until they hold this
+// percentage.
+const notice_reserve = 5
+
+// What notices and copies may still take between them. `giving_way` is the bytes that would be
+// freed for their sake.
+fn Memory.free_for_notices(self, center: Center, giving_way: Int = 0) -> Int {
+  usual = @free_below(:notices) + @taken_by_drain(center) + giving_way
+  reserve_left = @share(notice_reserve) - center.backlog.notice_memory() - alert_memory(center)
+  max(usual, min(reserve_left, @free_below(:everything)))
 }
 
-// Using a retry saves the whole message again. If the timer's batch didn't fit, it would be refused
-// at every try, and nothing would time out or be retried.
-pub fn timer_batch_size() -> Int {
-  if config.has_memory_for_growth(footprint.per_timer_batch) { batch_size } else { batch_size / 10 }
-}
-
-// Forgetting a phone edits less than half as many rows as timing a delivery out.
-pub fn phones_to_forget() -> Int { 2 * timer_batch_size() }
-
-// The memory for copies that have yet to be made counts as used.
-pub fn reserved() -> Int { database.state().rounds.reserved_memory() }
-
-fn is_below(limit: Int, ceiling: Int, extra_bytes: Int) -> Bool {
-  config.has_memory_for_growth(limit * (library_ceiling - ceiling) / 100 + extra_bytes)
-}
-
-fn reserve_left(limit: Int) -> Int {
-  center = database.state()
-  limit * notice_reserve / 100 - center.backlog.notice_memory() - alert_memory(center)
+// What the alerts take of the notices' room, or have reserved.
+fn alert_memory(center: Center) -> Int {
+  center.alerts.recipients.size() * footprint.per_copy
+    + center.alerts.notices.size() * footprint.per_alert
+    + center.rounds.reserved_memory()
 }
 
 // ## Draining texts
 
+// Texts' deliveries may take this percentage without its counting against the notices' ceiling.
+const delivery_share = Ceiling.everything.percent - Ceiling.notices.percent
+
 // The bytes that texts' deliveries may take in all, by `Deliveries.text_memory`.
 pub fn for_text_deliveries() -> Int {
-  limit = runtime.read(:memory_limit) else return system.no_limit
-  held = runtime.read(:memory_long_lived) else return system.no_limit
-  used = max(held, (runtime.read(:memory) else held) - limit * connection_share / 100)
-  delivery_room(limit, used + reserved() - database.state().deliveries.text_memory())
+  memory = read_memory()
+  others = memory.used + memory.excess_of_connections() - database.state().deliveries.text_memory()
+  delivery_room(memory.limit, others)
 }
 
 // `others` is the bytes that everything else takes.
@@ -79,16 +86,30 @@ fn delivery_room(limit: Size, others: Int) -> Int {
   claim result >= trickle
 
   // Beyond that, it leaves the notices their reserve, and only has its share of their other room.
-  claim result == trickle or others + result <= limit * (library_ceiling - notice_reserve) / 100
-  claim result <= limit * delivery_share / 100 or others + result <= limit * notice_ceiling / 100
+  claim result == trickle
+    or others + result <= limit * (Ceiling.everything.percent - notice_reserve) / 100
+  claim result <= limit * delivery_share / 100
+    or others + result <= limit * Ceiling.notices.percent / 100
 
-  within_share = min(limit * network_ceiling / 100 - others, limit * delivery_share / 100)
-  max(max(limit * notice_ceiling / 100 - others, within_share), limit / 200)
+  memory = Memory { limit, used: others }
+  within_share = min(memory.free_below(:network), memory.share(delivery_share))
+  max(max(memory.free_below(:notices), within_share), limit / 200)
 }
 
-fn share_in_use(limit: Int) -> Int {
-  churn = min(RecentDrain.peak(), limit * churn_share / 100)
-  min(database.state().deliveries.text_memory() + churn, limit * delivery_share / 100)
+// What the connections take beyond their share, which only texts' deliveries make way for. Tasks
+// are stopped at 87% in all.
+fn Memory.excess_of_connections(self) -> Int {
+  connection_share = 10
+  total = runtime.read(:memory) else return 0
+  max(total - read_memory_in_use().used - @share(connection_share), 0)
+}
+
+// How much of `delivery_share` is in use.
+fn Memory.taken_by_drain(self, center: Center) -> Int {
+  // In a drain, and for a few seconds after it, the store itself takes up to this percentage.
+  churn_share = 3
+  churn = min(RecentDrain.peak(), @share(churn_share))
+  min(center.deliveries.text_memory() + churn, @share(delivery_share))
 }
 
 pub shared port RecentDrain = FadingPeak { record, peak }
@@ -104,58 +125,78 @@ fn FadingPeak.peak(self) -> Int { @bytes }
 
 // ## Adding to the network, and making copies
 
-// How far a change may take the center's `network_size` and `copy_meter`.
-pub data Limits { network_size: Int = system.no_limit, copy_meter: Int = system.no_limit }
+// What a change may add. It's measured before the change is made, so it keeps how large the center
+// was then, and whatever has been added since comes off.
+pub type Room {
+  entries: Int,  // Links, towers and reachable phones.
+  copy_bytes: Int,
+  entries_then: Int,
+  copy_bytes_then: Int,
+}
 
-// When one of those stood at `size`, there was room for `spare` more.
-type Gauge { size: Int, spare: Int = system.no_limit }
-
-// Changes that wait their turn together were all told of the same room. Once others have taken half
-// of it, it's measured again, since what they add ends up far smaller than it's taken to be.
-fn Gauge.is_stale(self, size_now: Int) -> Bool { 0 < @spare < 2 * (size_now - @size) }
-
-pub type Room { network: Gauge, copies: Gauge }
+pub fn Room.new(
+  center: Center,
+  entries: Int = system.no_limit,
+  copy_bytes: Int = system.no_limit,
+) -> Room {
+  Room {
+    entries,
+    copy_bytes,
+    entries_then: center.network_size(),
+    copy_bytes_then: most_bytes_in_copies(center),
+  }
+}
 
 pub fn measure() -> Room {
+  memory = read_memory()
   center = database.state()
-  var network = Gauge { size: center.network_size() }, copies = Gauge { size: copy_meter(center) }
-  if runtime.read(:memory_limit) is some(limit) and runtime.read(:memory_long_lived) is some(held) {
-    used = held + reserved()
-    free = limit * network_ceiling / 100 - used - memory_to_drain(center)
-    network.spare = max(free, 0) / footprint.per_network_entry
+  texts_in_line = min(center.lineup.size(), center.backlog.messages.size())
+  for_network = memory.free_below(:network) - texts_in_line * footprint.per_text_in_line
 
-    // Quiet phones are forgotten to make way for a large alert.
-    quiet = center.backlog.quiet.size() * footprint.per_quiet_phone
-    usual = limit * notice_ceiling / 100 - used + share_in_use(limit) + quiet
-    reserve = min(limit * library_ceiling / 100 - used, reserve_left(limit))
-    copies.spare = max(usual, reserve)
-  }
-
-  Room { network, copies }
+  // Quiet phones are forgotten as a large alert's copies are made, so their memory counts as free.
+  // For a single notice it doesn't, since `changes.make_room` has just forgotten all that it could.
+  quiet = center.backlog.quiet.size() * footprint.per_quiet_phone
+  for_copies = memory.free_for_notices(center, giving_way: quiet)
+  Room(center, max(for_network, 0) / footprint.per_network_entry, for_copies)
 }
 
-pub fn Room.limits(self) -> Limits {
-  Limits { network_size: @network.size + @network.spare, copy_meter: @copies.size + @copies.spare }
+pub fn Room.entries_left(self, center: Center) -> Int { max(@entries - @entries_taken(center), 0) }
+
+pub fn Room.copy_bytes_left(self, center: Center) -> Int {
+  max(@copy_bytes - @copy_bytes_taken(center), 0)
 }
 
-pub fn Room.is_stale(self, center: Center) -> Bool {
-  @network.is_stale(center.network_size()) or @copies.is_stale(copy_meter(center))
+// Changes that wait for the store together were all told of the same room. Once others have taken
+// half of it, it's measured again, since what they add ends up far smaller than it's taken to be.
+pub fn Room.is_half_taken(self, center: Center) -> Bool {
+  0 < @entries < 2 * @entries_taken(center) or 0 < @copy_bytes < 2 * @copy_bytes_taken(center)
 }
 
-// What has to be left free, if the texts that are in line are to be drained.
-fn memory_to_drain(center: Center) -> Int {
-  min(center.lineup.size(), center.backlog.messages.size()) * footprint.per_text_in_line
+fn Room.entries_taken(self, center: Center) -> Int { center.network_size() - @entries_then }
+
+fn Room.copy_bytes_taken(self, center: Center) -> Int {
+  most_bytes_in_copies(center) - @copy_bytes_then
 }
 
-// What the alerts take of the notices' room, or have reserved.
-fn alert_memory(center: Center) -> Int {
-  center.alerts.recipients.size() * footprint.per_copy
-    + center.alerts.notices.size() * footprint.per_alert
-    + center.rounds.reserved_memory()
-}
-
-// A meter that rises by the most that new copies could take. Only the difference between two
-// readings means anything, since it counts every copy as if it had yet to be saved.
-pub fn copy_meter(center: Center) -> Int {
+// This counts every copy as if it had yet to be saved, as a new one has.
+fn most_bytes_in_copies(center: Center) -> Int {
   center.alerts.recipients.size() * footprint.per_unsaved_copy + center.rounds.reserved_memory()
 }
+
+// ## Freeing memory
+
+// Whether the turns of phones with nothing held should be forgotten before their time.
+pub fn is_short(counts_reserved: Bool = false) -> Bool {
+  memory = if counts_reserved { read_memory() } else { read_memory_in_use() }
+  memory.free_below(:quiet_turns) <= 0
+}
+
+// Using a retry saves the whole message again. If the timer's batch didn't fit, it would be refused
+// at every try, and nothing would time out or be retried.
+pub fn timer_batch_size() -> Int {
+  has_room = read_memory_in_use().free_below(:everything) > footprint.per_timer_batch
+  if has_room { batch_size } else { batch_size / 10 }
+}
+
+// Forgetting a phone edits less than half as many rows as timing a delivery out.
+pub fn phones_to_forget() -> Int { 2 * timer_batch_size() }

@@ -103,9 +103,8 @@ fn carry_out(
         fail Rejection.replaced
       }
 
-      if may_grow and measured.is_stale(center) { return none }
-      limits = measured.limits()
-      some(commands.respond_to_batch(edit center, edit tx, client, lines, limits, quiet_time))
+      if may_grow and measured.is_half_taken(center) { return none }
+      some(commands.respond_to_batch(edit center, edit tx, client, lines, measured, quiet_time))
     })
 
     return replies else continue

@@ -76,7 +76,7 @@ pub fn work_on_alerts(quiet_time: Duration) {
     if not changes.progress.wait_until(1s, () => database.state().has_alert_work()) { continue }
 
     tasks.isolated(() => {
-      if room.reserved() > 0 { changes.make_room(may_add: true) }
+      if database.state().rounds.reserved_memory() > 0 { changes.make_room(may_add: true) }
       changes.apply((center, tx) => {
         tx.allow_when_full()
         center.work_on_alerts(tx.now, tx.now - quiet_time)

@@ -1,6 +1,7 @@
 // Rule 13 of NOTES.md, and what's refused once there's no room. A scene has no memory limit, so the
 // scripts in test/ do the rest.
-import /src/room
+import /src/center { Center }
+import /src/room { Room }
 import ./support/bench { crowded_leyte, leyte }
 import ./support/phones { ana, ben, cora }
 
@@ -25,11 +26,12 @@ test "with room for one text's delivery, the next waits until that's over, but n
 
 test "with no room, nothing joins the network, but what's there can still move" {
   var bench = leyte(5, [])
-  bench.limits.network_size = 4
+  bench.room = Room(bench.center, entries: 1)
   expect bench.agent("ta", "REACH {ana} {ben}") == "ERR full"
   expect bench.agent("ta", "REACH {ana}") == "OK"
 
-  bench.limits.network_size = each(4, 0)
+  // The room has just been used up, or other changes have overrun it.
+  if each(false, true) { bench.room = Room(Center(), entries: 0) }
   expect bench.operator("LINK samar - 5") == "ERR full"
   expect bench.operator("TOWER tc leyte 5") == "ERR full"
   expect bench.agent("tb", "REACH {ana} {ben}") == "ERR full"
@@ -44,7 +46,9 @@ test "with no room for copies, a command that would make one has no effect, and 
   var bench = leyte(0, ["TOWER tb - 0", "ALERT leyte 60 x surge"])
   _ = bench.agent("ta", "REACH {ana}")
   _ = bench.agent("tb", "REACH {ben}")
-  bench.limits.copy_meter = each(0, room.copy_meter(bench.center))
+
+  // Other changes have overrun the room, or there was none to begin with.
+  bench.room = Room(if each(true, false) { Center() } else { copy bench.center }, copy_bytes: 0)
   expect bench.operator("ALERT - 60 x flood") == "ERR full"
   expect bench.operator("TOWER tb leyte 5") == "ERR full"
   expect bench.operator("TOWER tb ta 5") == "ERR kind"
@@ -69,7 +73,7 @@ test "the room for copies that have yet to be made isn't given out again" {
   reserved = bench.center.rounds.reserved_memory()
   expect reserved > 1_500 * 80
 
-  bench.limits.copy_meter = room.copy_meter(bench.center)
+  bench.room = Room(bench.center, copy_bytes: 0)
   expect bench.agent("tb", "REACH {ben}") == "ERR full"
   bench.finish_alert_work()
   expect bench.center.rounds.reserved_memory() == 0

@@ -5,7 +5,7 @@ import /src/access { Client }
 import /src/center { Center, Timing }
 import /src/commands { respond_to_batch }
 import /src/deliveries { Cutoff }
-import /src/room { Limits }
+import /src/room { Room }
 import /src/stopwatch { Stopwatch }
 import ./model { quiet_time }
 import ./phones { ana }
@@ -14,7 +14,7 @@ pub data Bench {
   center: Center = Center(),
   now: Moment = Moment.epoch(),
   stopwatch: Stopwatch = Stopwatch(30s),
-  limits: Limits = Limits {},
+  room: Room = Room(Center()),
   text_room: Int = system.no_limit,
 }
 
@@ -22,7 +22,7 @@ pub fn Bench.send(edit self, client: Client, line: Str) -> Text {
   var tx = saved_state.fake_tx("", @now)
   @center.expire_alerts(@now)
   if line.starts_with("REACH ") { @center.forget_phones(client.name, 50_000) }
-  replies = respond_to_batch(edit @center, edit tx, client, [copy line.bytes], @limits, quiet_time)
+  replies = respond_to_batch(edit @center, edit tx, client, [copy line.bytes], @room, quiet_time)
   _ = @center.dispatch(@now, @text_room)
   replies.text.trim_end()
 }
