@@ -60,7 +60,7 @@ pub fn Center.work_on_alerts(edit self, now: Moment, quiet_since: Moment) {
 
 // The batches may not have got to the message that's next in line. If its alert has ended, this
 // drops it, and if a copy belongs ahead of it, this makes that. Returns whether it did either.
-fn Center.catch_up_with(edit self, message: MessageKey, route: [Text], now: Moment) -> Bool {
+fn Center.settle_copies_for(edit self, message: MessageKey, route: [Text], now: Moment) -> Bool {
   proved require @leads_to(message.0, route)
   claim if not result {
     identical(self, old self) and not @has_outlived_alert(message)
@@ -72,9 +72,9 @@ fn Center.catch_up_with(edit self, message: MessageKey, route: [Text], now: Mome
     if was_ready and (old self).is_fair(key) { @is_fair(key) }
   }
 
-  claim if was_ready and result { not (old self).has_caught_up() }
+  claim if was_ready and result { not (old self).has_settled_copies() }
   claim if was_ready and not result and @kind_held(message) == :text {
-    @has_heard_all(message.0, route)
+    @has_had_all_copies(message.0, route)
   }
 
   if @is_withdrawn(message) {

@@ -158,7 +158,7 @@ pub fn Center.answer(
     }
   }
 
-  // Only this phone and its route can have gone stale.
+  // Only this phone and its route can have outdated offers.
   prove if (old self).is_valid() { @is_valid_but_for(phone, delivery.route) }
   @refresh_route(phone, delivery.route)
   if @is_withdrawn(message) { @drop_copy(message, tx.now) }

@@ -74,10 +74,10 @@ pub fn forget_some_phones(tower: Text) {
 }
 
 // This makes one change at a time, so other clients never wait long, however many calls have ended.
-pub fn forget_stale_phones() {
+pub fn forget_leftover_phones() {
   while not tasks.is_canceled() {
-    _ = changes.progress.wait_until(retry_interval, () => first_stale_tower() is not none)
-    tower = first_stale_tower() else continue
+    _ = changes.progress.wait_until(retry_interval, () => first_with_leftovers() is not none)
+    tower = first_with_leftovers() else continue
     tasks.isolated(() => forget_some_phones(tower)) catch e {
       Log.line("can't yet forget the phones of {tower}: {e}")
       _ = tasks.sleep(retry_interval)
@@ -85,6 +85,6 @@ pub fn forget_stale_phones() {
   }
 }
 
-fn first_stale_tower() -> Text? {
-  database.state().coverage.stale.all().limit(1).keys().first()
+fn first_with_leftovers() -> Text? {
+  database.state().coverage.leftovers.all().limit(1).keys().first()
 }

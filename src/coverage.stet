@@ -31,7 +31,7 @@ pub type Coverage {
   contacts: store.Table<Phone, Contact, store.Unsaved, ContactIndexes> = store.Table(),
   // The towers whose contacts are left over from a call that has ended. Their phones aren't
   // reachable, but there may be too many to forget in one change. Only the keys matter.
-  pub readonly stale: store.Table<Text, Bool, store.Unsaved> = store.Table(),
+  pub readonly leftovers: store.Table<Text, Bool, store.Unsaved> = store.Table(),
 }
 
 pub Coverage is store.Tables
@@ -59,24 +59,24 @@ pub fn Coverage.disconnect(edit self, tower: Str) {
   }
 
   @agents.remove(tower)
-  if not @contacts_at(tower, 1).is_empty() { @stale.put(tower, true) }
+  if not @contacts_at(tower, 1).is_empty() { @leftovers.put(tower, true) }
 }
 
-// Forgets at most `limit` of a stale tower's phones, and returns them.
+// Forgets at most `limit` of a tower's leftover phones, and returns them.
 pub fn Coverage.forget(edit self, tower: Str, limit: Int) -> List<Phone> {
-  require @stale.has(tower)
+  require @leftovers.has(tower)
   claim every phone: Phone { @tower_of(phone) == (old self).tower_of(phone) }
   claim every phone: Phone {
     @contact_of(phone) == if result.has(phone) { none } else { (old self).contact_of(phone) }
   }
 
-  claim @stale.differs_only_at(old @stale, tower)
-  claim @stale.row(tower) is not none or every phone: Phone { @contact_of(phone) != tower }
+  claim @leftovers.differs_only_at(old @leftovers, tower)
+  claim @leftovers.row(tower) is not none or every phone: Phone { @contact_of(phone) != tower }
 
   phones = @contacts_at(tower, limit)
   for phone in phones { @contacts.remove(phone) }
 
-  if @contacts_at(tower, 1).is_empty() { @stale.remove(tower) }
+  if @contacts_at(tower, 1).is_empty() { @leftovers.remove(tower) }
   phones
 }
 
@@ -121,14 +121,14 @@ pub fn Coverage.has_heard_since(self, tower: Str, id: DeliveryId) -> Bool {
 
 pub fn Coverage.tower_of(self, phone: Phone) -> Text? {
   tower = try @contact_of(phone)
-  if @stale.has(tower) { none } else { tower }
+  if @leftovers.has(tower) { none } else { tower }
 }
 
-// The tower may be stale.
+// The phone may be left over from a call that has ended.
 pub fn Coverage.contact_of(self, phone: Phone) -> Text? { @contacts.get(phone)?.tower }
 
 pub fn Coverage.phone_count(self, tower: Str) -> Int {
-  if @stale.has(tower) { 0 } else { @contact_count(tower) }
+  if @leftovers.has(tower) { 0 } else { @contact_count(tower) }
 }
 
 pub fn Coverage.contact_count(self, tower: Str) -> Int { @contacts.count_by(it => it.tower, tower) }
@@ -136,7 +136,7 @@ pub fn Coverage.contact_count(self, tower: Str) -> Int { @contacts.count_by(it =
 pub fn Coverage.phones_at(self, tower: Str, limit: Int, after: Phone? = none) -> List<Phone> {
   claim every phone in result { @tower_of(phone) == tower }
 
-  if @stale.has(tower) { [] } else { @contacts_at(tower, limit, after) }
+  if @leftovers.has(tower) { [] } else { @contacts_at(tower, limit, after) }
 }
 
 fn Coverage.contacts_at(self, tower: Str, limit: Int, after: Phone? = none) -> List<Phone> {
@@ -144,7 +144,7 @@ fn Coverage.contacts_at(self, tower: Str, limit: Int, after: Phone? = none) -> L
 }
 
 pub fn Coverage.count_where(self, tower: Str, is_counted: fn(Phone) -> Bool) -> Int {
-  require not @stale.has(tower)
+  require not @leftovers.has(tower)
 
   var count = 0
   for row in @contacts.all_with_key(it => it.tower, tower) {
@@ -158,7 +158,7 @@ pub fn Coverage.total_contacts(self) -> Int { @contacts.size() }
 
 // Returns the phones that weren't at this tower already.
 pub fn Coverage.reach(edit self, tower: Str, phones: [Phone]) -> Set<Phone> {
-  require @agents.has(tower), not @stale.has(tower)
+  require @agents.has(tower), not @leftovers.has(tower)
   claim every phone: Phone {
     if succeeds and phones.has(phone) {
       @tower_of(phone) == tower

@@ -225,7 +225,7 @@ pub fn Deliveries.towers_due(self, cutoff: Cutoff, retry_delay: Duration) -> Set
     return towers
   }
 
-  // This goes a tower at a time, since one that's held back may have thousands that are due.
+  // This goes a tower at a time, since one whose call is behind may have thousands that are due.
   while @latest.all_by(it => it.by_tower).after(tower).limit(1).values() is [next] {
     tower = next.tower
     if not @in_flight_up_to(tower, cutoff.last_overdue, 1).is_empty()

@@ -1,10 +1,10 @@
 // Decides what to send next. Whatever changes the facts that `phone_offer` or `node_offer` reads
-// has to refresh that phone or node, or the lineup goes stale.
+// has to refresh that phone or node, or its offer is left out of date.
 part of center
 
 // The most copies that one dispatch makes or drops. It's far less than a batch, since every change
 // dispatches, and hundreds of agents' changes may be in line.
-const max_catch_ups = 50
+const max_copies_settled = 50
 
 // Starts deliveries, best first, until there's no room for any that are waiting, and returns their
 // towers. If it has to stop sooner, `needs_tending` stays true. No text starts once texts'
@@ -35,7 +35,7 @@ pub fn Center.dispatch(edit self, now: Moment, text_room: Int = system.no_limit)
   // A text only goes into a live alert's area if its phone has had a copy, and no longer holds it.
   claim before Center.send(center, message, route, _) {
     if (old self).is_valid() and center.kind_held(message) == :text {
-      center.has_heard_all(message.0, route)
+      center.has_had_all_copies(message.0, route)
     }
   }
 
@@ -47,23 +47,23 @@ pub fn Center.dispatch(edit self, now: Moment, text_room: Int = system.no_limit)
   // Nothing else that could be sent is left waiting, short of a whole batch, unless there are
   // copies to make or drop.
   claim if (old self).is_valid()
-      and (old self).has_caught_up()
+      and (old self).has_settled_copies()
       and @deliveries.last_id < (old @deliveries).last_id + batch_size {
     every key: MessageKey { not @can_send(key) or @waits_for_memory(key, text_room) }
   }
 
-  var towers = Set<Text>(), catch_ups = 0
+  var towers = Set<Text>(), copies_settled = 0
   for sent in 0..batch_size {
     invariant if (old self).is_valid() { @is_valid() and @has_started_fairly(old self) }
     invariant if (old self).is_valid() { @overloads_nothing(old self) }
-    invariant if (old self).is_valid() and (old self).has_caught_up() {
-      @has_caught_up() and @deliveries.last_id == (old @deliveries).last_id + sent
+    invariant if (old self).is_valid() and (old self).has_settled_copies() {
+      @has_settled_copies() and @deliveries.last_id == (old @deliveries).last_id + sent
     }
 
     (message, route) = @choose() else break
-    if @catch_up_with(message, route, now) {
-      catch_ups += 1
-      if catch_ups == max_catch_ups { break }
+    if @settle_copies_for(message, route, now) {
+      copies_settled += 1
+      if copies_settled == max_copies_settled { break }
       continue
     }
 
@@ -155,7 +155,7 @@ fn Center.node_offer(self, name: Str) -> Offer? {
   load = @deliveries.load_on(name)
   if load >= node.capacity { return none }
   if node.kind is :tower and load >= @coverage.allowance_of(name) { return none }
-  if @coverage.stale.has(name) { return none }  // Its phones' offers have yet to be withdrawn.
+  if @coverage.leftovers.has(name) { return none }  // Its phones' offers have yet to be withdrawn.
   Offer { to: node.parent, candidate }
 }
 

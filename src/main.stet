@@ -52,7 +52,7 @@ fn work_in_background(options: Options) {
     () => timers.run(options.timeout, options.retry_delay, options.quiet_time),
     () => timers.work_on_alerts(options.quiet_time),
     calls.retry_hang_ups,
-    calls.forget_stale_phones,
+    calls.forget_leftover_phones,
   )
 }
 

@@ -11,7 +11,7 @@ import ./terms { Name }
 // report takes 1.2 MB at most, with one phone to a line.
 const max_bytes_ahead = 2 << 20
 
-// With this many bytes waiting, TCP may have held the agent back. The socket can then be empty for
+// With this many bytes waiting, TCP may have made the agent pause. The socket can then be empty for
 // a round trip, though there's more to come that was sent long ago.
 const backlog_size = 16 << 10
 const longest_pause = 600ms
@@ -38,7 +38,7 @@ pub shared port Pace = OpenCalls {
   count_input,
   advance,
   ask,
-  hold_back,
+  cutoffs_reached,
 }
 
 pub type OpenCalls { timeout: Duration, calls: Map<CallId, CallPace> = Map() }
@@ -111,7 +111,7 @@ fn OpenCalls.ask(edit self, towers: Set<Text>, cutoff: Cutoff) {
 }
 
 // Returns how far toward `cutoff` the timer may go at each of these towers, if at all.
-fn OpenCalls.hold_back(self, towers: Set<Text>, cutoff: Cutoff) -> Map<Text, Cutoff> {
+fn OpenCalls.cutoffs_reached(self, towers: Set<Text>, cutoff: Cutoff) -> Map<Text, Cutoff> {
   var cutoffs = Map.of(towers.keys(), tower => (tower, cutoff))
   for _, call in @calls {
     // An agent that has stopped reading can't blame the center, and mustn't keep its link.

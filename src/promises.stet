@@ -33,7 +33,7 @@ pub spec fn Center.mends_no_stay(self, earlier: Center) -> Bool {
 
 // Whether the message's delivery has timed out and had no answer, at a phone that stayed, and isn't
 // a copy of an alert that has ended.
-pub spec fn Center.has_met_silence(self, key: MessageKey, ended_calls: Set<CallId>) -> Bool {
+pub spec fn Center.went_unanswered(self, key: MessageKey, ended_calls: Set<CallId>) -> Bool {
   @deliveries.latest.row(key) is some(sent)
     and sent.stage is :timed_out
     and @has_stayed(key)
@@ -42,27 +42,27 @@ pub spec fn Center.has_met_silence(self, key: MessageKey, ended_calls: Set<CallI
 }
 
 // Whether the message's delivery has timed out since its agent's last line.
-pub spec fn Center.is_unheard(self, key: MessageKey) -> Bool {
+pub spec fn Center.has_silent_agent(self, key: MessageKey) -> Bool {
   @deliveries.latest.row(key) is some(sent)
     and sent.stage is :timed_out
     and @coverage.is_silent_from(sent.tower, sent.id)
 }
 
 // Whether the message has lost one try if such a delivery has ended, and none otherwise.
-pub spec fn Center.has_charged_silence(
+pub spec fn Center.has_charged_unanswered(
   self,
   key: MessageKey,
   earlier: Center,
   ended_calls: Set<CallId>,
 ) -> Bool {
-  is_charged = earlier.has_met_silence(key, ended_calls) and @deliveries.latest.row(key) is none
+  is_charged = earlier.went_unanswered(key, ended_calls) and @deliveries.latest.row(key) is none
   @backlog.tries_left(key) == earlier.backlog.tries_left(key) - if is_charged { 1 } else { 0 }
 }
 
 // The most that a link or a tower may be given to carry.
 pub spec fn Center.limit_of(self, name: Str) -> Int {
   node = @network.nodes.row(name) else return 0
-  if @coverage.stale.row(name) is not none { return 0 }
+  if @coverage.leftovers.row(name) is not none { return 0 }
   if node.kind is :link { node.capacity } else { min(node.capacity, @coverage.allowance_of(name)) }
 }
 
@@ -128,7 +128,7 @@ pub spec fn Center.is_under(self, name: Str, id: MessageId) -> Bool {
 }
 
 // Whether the phone has had a copy of each alert that covers the route, and holds none of them.
-pub spec fn Center.has_heard_all(self, phone: Phone, route: [Text]) -> Bool {
+pub spec fn Center.has_had_all_copies(self, phone: Phone, route: [Text]) -> Bool {
   every id: MessageId {
     if @alerts.covers(id, route) {
       @alerts.recipients.row((id, phone)) is not none and not @backlog.holds(copy_key(phone, id))
@@ -137,7 +137,7 @@ pub spec fn Center.has_heard_all(self, phone: Phone, route: [Text]) -> Bool {
 }
 
 // Whether no copy is waiting to be made or dropped.
-pub spec fn Center.has_caught_up(self) -> Bool {
+pub spec fn Center.has_settled_copies(self) -> Bool {
   every key: MessageKey {
     not @has_outlived_alert(key) or @deliveries.flight_of(key) is not none
   }

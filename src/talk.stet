@@ -118,7 +118,7 @@ fn send_replies(
   replies: Replies,
 ) {
   if replies.chore is some(chore) {
-    connection.flush()  // Earlier replies may have been held back.
+    connection.flush()  // Earlier replies may still be in the buffer.
     is_done = changes.progress.wait_until(forever, () => chore.is_done(database.state()))
     if not is_done { fail listener.EndReason.aborted }
   }
@@ -189,15 +189,15 @@ fn carry_out_for_agent(
 
   copies = if reached > 0 { reached * database.state().alerts_at(call.tower).size } else { 0 }
   phones = reached + lines.sum(line => protocol.most_lost(line))
-  take_turn(max(phones, copies), () => carry_out(client, lines, quiet_time, call.id))
+  with_permit(max(phones, copies), () => carry_out(client, lines, quiet_time, call.id))
 }
 
-// The tower may be far down the list of `calls.forget_stale_phones`, so its report doesn't wait for
-// that.
+// The tower may be far down the list of `calls.forget_leftover_phones`, so its report doesn't wait
+// for that.
 fn forget_earlier_phones(call: Call) {
-  while database.state().coverage.stale.has(call.tower) {
+  while database.state().coverage.leftovers.has(call.tower) {
     phones = database.state().coverage.contact_count(call.tower)
-    take_turn(phones, () => calls.forget_some_phones(call.tower))
+    with_permit(phones, () => calls.forget_some_phones(call.tower))
   }
 }
 
@@ -210,7 +210,7 @@ pub shared port ShortWork = semaphore.Semaphore
 
 pub const max_short_work = 32
 
-fn take_turn<R: Owned, E>(items: Int, work: fn() -> R fails E) -> R {
+fn with_permit<R: Owned, E>(items: Int, work: fn() -> R fails E) -> R {
   {
     if items < batch_size {
       semaphore.with_permit(ShortWork, () => work())

@@ -46,7 +46,7 @@ pub fn Center.tend(edit self, timing: Timing, now: Moment) {
   claim @backlog.keeps_all_of(old @backlog)
   claim @has_charged_timeouts(old self)
 
-  // A delivery only times out once its tower's cutoff has passed it, and its agent is then unheard.
+  // A delivery only times out once its tower's cutoff has passed it, and its agent is then silent.
   claim every key: MessageKey {
     if (old @deliveries).flight_of(key) is some(sent) and @deliveries.flight_of(key) is none {
       sent.is_overdue(timing.cutoffs) and @coverage.is_silent_from(sent.tower, sent.id)
@@ -73,7 +73,8 @@ pub fn Center.tend(edit self, timing: Timing, now: Moment) {
   for phone in @backlog.dated_after(now, batch_size) { @restart_quiet(phone, now) }
 }
 
-// A timeout costs the phone a turn, or a few silent phones could keep a tower to themselves.
+// A timeout costs the phone a turn, or a few phones that never answer could keep a tower to
+// themselves.
 fn Center.time_out(edit self, message: MessageKey, delivery: Delivery, now: Moment) {
   claim @backlog.turns_for(message) == (old @backlog).turns_for(message) + 1
   spec was_valid = (old self).is_valid() and (old @deliveries).goes_as(message, delivery)
@@ -116,14 +117,14 @@ pub fn Center.end_retry_delays(
 
   // A timeout uses no retry unless its agent has been heard from since.
   claim every key: MessageKey {
-    if (old self).is_valid() and (old self).is_unheard(key) {
+    if (old self).is_valid() and (old self).has_silent_agent(key) {
       @backlog.tries_left(key) == (old @backlog).tries_left(key)
     }
   }
 
   // A message loses just one try if its unanswered delivery has ended, and otherwise none.
   claim every key: MessageKey {
-    if (old self).is_valid() { @has_charged_silence(key, old self, ended_calls) }
+    if (old self).is_valid() { @has_charged_unanswered(key, old self, ended_calls) }
   }
 
   // Nothing is abandoned while it has a retry left, or while its delivery can still be answered.
@@ -153,7 +154,7 @@ fn Center.end_retry_delay(
 ) {
   claim @follows_event(old self)
   claim every key: MessageKey {
-    if (old self).is_valid() { @has_charged_silence(key, old self, ended_calls) }
+    if (old self).is_valid() { @has_charged_unanswered(key, old self, ended_calls) }
   }
 
   claim (old @deliveries).latest.row(message) is not none
@@ -163,7 +164,7 @@ fn Center.end_retry_delay(
 
   // The delay begins again just if it would cost a retry, and the agent hasn't been heard from.
   spec begins_again =
-    (old self).has_met_silence(message, ended_calls) and (old self).is_unheard(message)
+    (old self).went_unanswered(message, ended_calls) and (old self).has_silent_agent(message)
   claim if (old @deliveries).latest.row(message) is some(sent) {
     @deliveries.latest.row(message)
       == if begins_again { some(Delivery { ..sent, since: tx.now }) } else { none }
@@ -171,7 +172,7 @@ fn Center.end_retry_delay(
 
   claim every key: MessageKey {
     @deliveries.latest.row(key) is none
-      or @has_met_silence(key, ended_calls) == (old self).has_met_silence(key, ended_calls)
+      or @went_unanswered(key, ended_calls) == (old self).went_unanswered(key, ended_calls)
   }
 
   (phone, _, _) = message

@@ -32,9 +32,9 @@ pub fn run(timeout: Duration, retry_delay: Duration, quiet_time: Duration) {
     cutoffs = cutoffs_for_towers(cutoff, retry_delay)
     timing = Timing { cutoffs, retry_delay, quiet_time, text_room: room.for_text_deliveries() }
 
-    // While the stopwatch runs, each tick waits its turn at the store, and so stalls with it.
+    // While the stopwatch runs, each tick waits in line at the store, and so stalls with it.
     if stopwatch.is_running() or database.state().needs_tending(timing, Clock.now()) {
-      tasks.isolated(() => catch_up(timing)) catch e {
+      tasks.isolated(() => tend(timing)) catch e {
         Log.line("can't tend to deliveries: {e}")
         _ = tasks.sleep(pause_after_failure)
       }
@@ -48,10 +48,10 @@ fn cutoffs_for_towers(cutoff: Cutoff, retry_delay: Duration) -> Map<Text, Cutoff
 
   Pace.ask(towers, cutoff)
   _ = tasks.sleep(1ms)  // A call that's idle catches up in this time. Others wait for a later tick.
-  Pace.hold_back(towers, cutoff)
+  Pace.cutoffs_reached(towers, cutoff)
 }
 
-fn catch_up(take timing: Timing) {
+fn tend(take timing: Timing) {
   loop {
     timing.text_room = room.for_text_deliveries()
     timing.limit = room.timer_batch_size()

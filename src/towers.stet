@@ -67,7 +67,7 @@ pub fn Center.forget_phones(edit self, tower: Text, limit: Int) {
   claim @follows_event(old self)
   claim @backlog.keeps_all_of(old @backlog)
 
-  if not @coverage.stale.has(tower) { return }
+  if not @coverage.leftovers.has(tower) { return }
 
   phones = @coverage.forget(tower, limit)
   prove if (old self).is_valid() { @has_valid_records() }

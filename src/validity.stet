@@ -44,7 +44,7 @@ spec fn Center.names_are_known(self) -> Bool {
       if @coverage.agents.row(name) is not none { @network.is_tower(name) }
     }
     and every name: Text {
-      if @coverage.stale.row(name) is not none { @network.is_tower(name) }
+      if @coverage.leftovers.row(name) is not none { @network.is_tower(name) }
     }
     and every phone: Phone {
       if @coverage.contact_of(phone) is some(name) { @network.is_tower(name) }
@@ -54,7 +54,7 @@ spec fn Center.names_are_known(self) -> Bool {
     }
 }
 
-// ## The lineup is never stale
+// ## The lineup is always current
 
 // Whether the lineup has just the offer that a phone or a node should be making.
 spec fn Center.is_current(self, source: Str) -> Bool {
@@ -66,13 +66,13 @@ spec fn Center.is_current(self, source: Str) -> Bool {
   }
 }
 
-// A phone's offer may outlast its tower's call, since a stale tower passes nothing on.
+// A phone's offer may outlast its tower's call, since a tower with leftovers passes nothing on.
 spec fn Center.is_left_over(self, phone: Str, offer: Offer?) -> Bool {
   made = offer else return false
   key = made.candidate.message
   key.0 == phone
     and @coverage.contact_of(key.0) == made.to
-    and @coverage.stale.row(made.to) is not none
+    and @coverage.leftovers.row(made.to) is not none
 }
 
 spec fn Center.is_phone_offer(self, phone: Str, offer: Offer?) -> Bool {
@@ -112,7 +112,7 @@ proof fn stays_current(before: Center, after: Center) {
   }
 }
 
-// A refresh makes nothing else stale.
+// A refresh leaves every other offer current.
 spec fn Center.is_as_current_as(self, earlier: Center) -> Bool {
   @names_are_known() and every source: Text {
     if earlier.is_current(source) { @is_current(source) }
