@@ -316,7 +316,7 @@ fn Center.drop_if_withdrawn(edit self, message: MessageKey, now: Moment) {
   if not @is_withdrawn(message) { return }
   if @deliveries.latest.get(message) is some(delivery) {
     if delivery.stage is :in_flight { return }
-    @end_rest(message)
+    @end_retry_delay(message)
   }
 
   @drop_copy(message, now)

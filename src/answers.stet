@@ -138,7 +138,7 @@ pub fn Center.answer(
       @alerts.record_outcome(message.2, :delivered)
     }
     :failed if @counts_against(message, delivery) => match @use_retry(edit tx, message) {
-      :kept => @deliveries.rest(message, :failed, tx.now)
+      :kept => @deliveries.begin_retry_delay(message, :failed, tx.now)
       :abandoned => @deliveries.remove(message)
     }
     :failed => @deliveries.remove(message)

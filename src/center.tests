@@ -58,13 +58,13 @@ test "the rules refuse a route that isn't the tower's, though it has room" {
   expect rule_broken_by(waiting_center(), [text(1)], hops).contains("every link")
 }
 
-test "the rules refuse a notice while its phone has a text in flight, but not one that's resting" {
+test "the rules refuse a notice while its phone has a text in flight, but not in a retry delay" {
   var center = waiting_center()
   center.deliveries.start(text(1), "palo", palo_route, Moment.epoch())
   id = center.submit(phone(0), Message { kind: :notice, sender: "x", body: "surge" })
   expect rule_broken_by(center, [(phone(0), 0, id)]).contains("one at a time")
 
-  center.deliveries.rest(text(1), :timed_out, Moment.epoch())
+  center.deliveries.begin_retry_delay(text(1), :timed_out, Moment.epoch())
   expect rule_broken_by(center, [(phone(0), 0, id)]) == ""
 }
 

@@ -7,8 +7,8 @@ import ./terms { Phone }
 // Each attempt has a new id, so an answer to one can't be taken for an answer to the next.
 pub type DeliveryId = Int
 
-// Only a delivery in flight loads the network. The others are resting, until their messages are due
-// to be tried again. One that timed out can still be answered until then.
+// Only a delivery in flight loads the network. The others are in their retry delays, and one that
+// timed out can still be answered until that ends.
 pub type Stage = in_flight | timed_out | failed
 
 pub data Delivery {
@@ -117,7 +117,7 @@ pub spec fn Deliveries.goes_as(self, message: MessageKey, delivery: Delivery) ->
 
 pub fn Deliveries.load_on(self, node: Str) -> Int { @loads.get(node) else 0 }
 
-// Estimates the bytes that texts' deliveries take, whether they're in flight or resting.
+// Estimates the bytes that texts' deliveries take, whether they're in flight or in retry delays.
 pub fn Deliveries.text_memory(self) -> Int { @latest.sum_by(it => it.text_memory, 0) }
 
 // The number of deliveries in flight through a node, of which `loads` is a running total.
@@ -289,7 +289,7 @@ pub fn Deliveries.overdue(
 
 // Whether this is a delivery whose retry delay is over. One that timed out can still be answered,
 // so it goes by its tower's cutoff too.
-pub spec fn Delivery.has_rested(
+pub spec fn Delivery.is_past_retry_delay(
   self,
   cutoffs: Map<Text, Cutoff>,
   retry_delay: Duration,
@@ -304,7 +304,7 @@ pub spec fn Delivery.has_rested(
 
 // Whether every delivery is as it was, except that some whose retry delays were over are gone, or
 // have begun them again.
-pub spec fn Deliveries.has_only_ended_rests(
+pub spec fn Deliveries.has_only_ended_retry_delays(
   self,
   earlier: Deliveries,
   cutoffs: Map<Text, Cutoff>,
@@ -314,7 +314,7 @@ pub spec fn Deliveries.has_only_ended_rests(
   every message: MessageKey {
     if @latest.row(message) != earlier.latest.row(message) {
       earlier.latest.row(message) is some(sent)
-        and sent.has_rested(cutoffs, retry_delay, now)
+        and sent.is_past_retry_delay(cutoffs, retry_delay, now)
         and (@latest.row(message) is none
           or @latest.row(message) == Delivery { ..sent, since: now })
     }
@@ -322,7 +322,7 @@ pub spec fn Deliveries.has_only_ended_rests(
 }
 
 // Returns at most `limit` of the deliveries whose retry delays are over.
-pub fn Deliveries.rested(
+pub fn Deliveries.past_retry_delay(
   self,
   cutoffs: Map<Text, Cutoff>,
   retry_delay: Duration,
@@ -330,7 +330,7 @@ pub fn Deliveries.rested(
   limit: Int,
 ) -> List<MessageKey> {
   claim every message in result {
-    @latest.row(message) is some(sent) and sent.has_rested(cutoffs, retry_delay, now)
+    @latest.row(message) is some(sent) and sent.is_past_retry_delay(cutoffs, retry_delay, now)
   }
 
   var found = @latest.all_by(it => it.failed_since).through(now - retry_delay).limit(limit).keys()
@@ -342,7 +342,7 @@ pub fn Deliveries.rested(
   found
 }
 
-// Returns the resting deliveries that are dated in the future, as when the clock is set back.
+// Returns the retry delays that are dated in the future, as when the clock is set back.
 pub fn Deliveries.dated_after(self, now: Moment, limit: Int) -> List<MessageKey> {
   failed = @latest.all_by(it => it.failed_since).after(now).limit(limit).keys()
   failed + @latest.all_by(it => it.timed_out_since).after(now).limit(limit - failed.size).keys()
@@ -363,7 +363,7 @@ pub fn Deliveries.start(
   @latest.insert(message, Delivery { id: @last_id, tower, route, stage: :in_flight, since: now })
 }
 
-// Marks each delivery to these phones, including those that are resting.
+// Marks each delivery to these phones, including those that are in their retry delays.
 pub fn Deliveries.interrupt(edit self, phones: Set<Phone>) {
   claim if (old self).is_valid() { @is_valid() }
   claim every key: MessageKey { @is_marked_if(phones.has(key.0), key, old self) }
@@ -401,7 +401,7 @@ pub spec fn Deliveries.is_marked_if(
   @latest.row(message) == Delivery { ..was, was_interrupted: was.was_interrupted or should_be }
 }
 
-pub fn Deliveries.rest(edit self, message: MessageKey, stage: Stage, now: Moment) {
+pub fn Deliveries.begin_retry_delay(edit self, message: MessageKey, stage: Stage, now: Moment) {
   require stage is not :in_flight
   claim if (old self).is_valid() { @is_valid() }
 
@@ -412,14 +412,14 @@ pub fn Deliveries.rest(edit self, message: MessageKey, stage: Stage, now: Moment
   })
 }
 
-pub fn Deliveries.end_rest(edit self, message: MessageKey) {
+pub fn Deliveries.end_retry_delay(edit self, message: MessageKey) {
   require @latest.get(message)?.stage != :in_flight
   claim if (old self).is_valid() { @is_valid() }
 
   @latest.remove(message)
 }
 
-pub fn Deliveries.restart_wait(edit self, message: MessageKey, now: Moment) {
+pub fn Deliveries.restart_retry_delay(edit self, message: MessageKey, now: Moment) {
   claim if (old self).is_valid() { @is_valid() }
 
   _ = @latest.update(message, delivery => { delivery.since = now })

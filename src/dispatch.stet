@@ -144,8 +144,8 @@ fn Center.phone_offer(self, phone: Phone) -> Offer? {
 
   tower = try @coverage.tower_of(phone)
   message = try @backlog.next_for(phone)
-  is_resting = @deliveries.latest.has(message)
-  if is_resting or @deliveries.in_flight_to(phone) > 0 { return none }
+  has_delivery = @deliveries.latest.has(message)
+  if has_delivery or @deliveries.in_flight_to(phone) > 0 { return none }
   Offer { to: tower, candidate: Candidate { message, turns: @backlog.turns_for(message) } }
 }
 

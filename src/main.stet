@@ -43,7 +43,7 @@ data Options is cli.Cli {
   data: cli.File,           // the folder that holds the backlog
   tokens: cli.File,         // a file with a line for each client: its name, role and token
   timeout: Delay = 30s,     // how long a tower has to answer a delivery
-  retry_delay: Delay = 1m,  // how long a message waits before it's tried again
+  retry_delay: Delay = 1m,  // the time before a message is tried again
   quiet_time: Delay = 1h,   // how long a phone's turns are kept once it has nothing held
 }
 

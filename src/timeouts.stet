@@ -17,7 +17,7 @@ pub fn Center.needs_tending(self, timing: Timing, now: Moment) -> Bool {
 
   (@choose() is some((message, _)) and not @is_held_back(message, timing.text_room))
     or not @deliveries.overdue(timing.cutoffs, 1).is_empty()
-    or not @deliveries.rested(timing.cutoffs, timing.retry_delay, now, 1).is_empty()
+    or not @deliveries.past_retry_delay(timing.cutoffs, timing.retry_delay, now, 1).is_empty()
     or not @deliveries.dated_after(now, 1).is_empty()
     or not @backlog.quiet_since(now - timing.quiet_time, 1).is_empty()
     or not @backlog.dated_after(now, 1).is_empty()
@@ -40,7 +40,8 @@ pub spec fn Center.has_charged_timeouts(self, earlier: Center) -> Bool {
     and every key: MessageKey { @backlog.turns_for(key) >= earlier.backlog.turns_for(key) }
 }
 
-// Times out a batch of the overdue deliveries, and restarts waits that are dated in the future.
+// Times out a batch of the overdue deliveries, and restarts the retry delays and quiet times that
+// are dated in the future.
 pub fn Center.tend(edit self, timing: Timing, now: Moment) {
   claim @follows_event(old self)
   claim @backlog.keeps_all_of(old @backlog)
@@ -67,7 +68,7 @@ pub fn Center.tend(edit self, timing: Timing, now: Moment) {
   for message in @deliveries.dated_after(now, batch_size) {
     invariant @has_charged_timeouts(old self)
 
-    @restart_wait(message, now)
+    @restart_retry_delay(message, now)
   }
 
   for phone in @backlog.dated_after(now, batch_size) { @restart_quiet(phone, now) }
@@ -81,7 +82,7 @@ fn Center.time_out(edit self, message: MessageKey, delivery: Delivery, now: Mome
   claim if was_valid { @follows_event(old self) }
 
   (phone, _, _) = message
-  @deliveries.rest(message, :timed_out, now)
+  @deliveries.begin_retry_delay(message, :timed_out, now)
   @coverage.record_timeout(delivery.tower, delivery.id)
   @backlog.count_turn(message)
   proof stays_current(old self, self)
@@ -108,7 +109,7 @@ pub fn Center.end_retry_delays(
   claim @follows_event(old self)
 
   // Only a delivery whose whole delay has passed is ended, and no other is touched.
-  claim @deliveries.has_only_ended_rests(
+  claim @deliveries.has_only_ended_retry_delays(
     old @deliveries,
     timing.cutoffs,
     timing.retry_delay,
@@ -140,13 +141,15 @@ pub fn Center.end_retry_delays(
   claim every key: MessageKey { @backlog.turns_for(key) == (old @backlog).turns_for(key) }
   claim identical(@coverage, old @coverage)
 
-  for message in @deliveries.rested(timing.cutoffs, timing.retry_delay, tx.now, timing.limit) {
-    @end_retry_delay(edit tx, message, ended_calls)
+  for message in @deliveries.past_retry_delay(
+    timing.cutoffs, timing.retry_delay, tx.now, timing.limit,
+  ) {
+    @end_or_restart_retry_delay(edit tx, message, ended_calls)
   }
 }
 
 // A timeout only uses its retry once it can't be answered, since a late answer takes its place.
-fn Center.end_retry_delay(
+fn Center.end_or_restart_retry_delay(
   edit self,
   edit tx: saved_state.Tx,
   message: MessageKey,
@@ -175,7 +178,6 @@ fn Center.end_retry_delay(
       or @went_unanswered(key, ended_calls) == (old self).went_unanswered(key, ended_calls)
   }
 
-  (phone, _, _) = message
   delivery = @deliveries.latest.get(message) else panic("only a delivery has a retry delay")
   uses_retry = delivery.stage is :timed_out
     and @counts_against(message, delivery)
@@ -183,29 +185,30 @@ fn Center.end_retry_delay(
 
   // The agent's connection may have died, and then its phones can't be reached.
   if uses_retry and not @coverage.has_heard_since(delivery.tower, delivery.id) {
-    return @restart_wait(message, tx.now)
+    return @restart_retry_delay(message, tx.now)
   }
 
-  @deliveries.end_rest(message)
   if uses_retry { _ = @use_retry(edit tx, message) }
   proof stays_current(old self, self)
-  prove every source: Text { source == phone or @agrees_on(old self, source) }
-  @refresh_phone(phone)
+  prove every source: Text { source == message.0 or @agrees_on(old self, source) }
+  @end_retry_delay(message)
 }
 
-fn Center.end_rest(edit self, message: MessageKey) {
+// Its phone's offer may be outdated, as when the message has just been abandoned.
+fn Center.end_retry_delay(edit self, message: MessageKey) {
   claim @follows_event(old self)
+  claim if (old self).is_valid_but_for(message.0, []) { @is_valid() }
 
   (phone, _, _) = message
-  @deliveries.end_rest(message)
+  @deliveries.end_retry_delay(message)
   proof stays_current(old self, self)
   prove every source: Text { source == phone or @agrees_on(old self, source) }
   @refresh_phone(phone)
 }
 
-fn Center.restart_wait(edit self, message: MessageKey, now: Moment) {
+fn Center.restart_retry_delay(edit self, message: MessageKey, now: Moment) {
   claim @follows_event(old self)
 
-  @deliveries.restart_wait(message, now)
+  @deliveries.restart_retry_delay(message, now)
   prove every key: MessageKey { @is_ready(key) == (old self).is_ready(key) }
 }

@@ -230,7 +230,7 @@ test "a cancel drops the waiting copies, and leaves one in flight until it ends"
   })
 }
 
-test "an expiry frees the text behind a resting copy, even if the server was down for it" {
+test "an expiry frees the text behind a copy's retry delay, even if the server was down for it" {
   is_killed = each(false, true)
   with_network(() => {
     expect send("ta", "REACH {ana}") == "OK"
@@ -264,7 +264,7 @@ test "whatever fails, an alert's counts add up, and no copy comes twice or after
     expect receive("ta") == "DELIVER 1 1 notice {ana} NDRRMC Lumikas na"
     (acknowledged, cancelled) = simulate(() => (send("ta", "ACK 1"), send("ops", "CANCEL 1")))
 
-    // Any delivery at ta times out and rests.
+    // Any delivery at ta times out, and its retry delay ends.
     close("ta")
     wait(36s)
     move_clock(1m)

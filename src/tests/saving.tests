@@ -63,7 +63,7 @@ test "whatever fails, a confirmed text still arrives, and an acknowledged one is
     (submitted, acknowledged) =
       simulate(() => (send("ops", "TEXT {ana} Nanay two"), send("ta", "ACK 1")))
 
-    // Ana leaves ta, and any delivery there times out and rests.
+    // Ana leaves ta, and any delivery there times out and has its retry delay.
     close("ta")
     wait(36s)
     move_clock(1m)
