@@ -1,6 +1,6 @@
 // The message center's whole state. The events that change it are in its parts, apart from the one
 // that adds a message.
-part alerting, answers, dispatch, timeouts, towers, turns
+part alerting, answers, dispatch, tending, timeouts, towers, turns
 part promises, proofs/tournament, rules, validity
 
 import system
@@ -11,7 +11,8 @@ import ./backlog {
   Backlog, Fate, Kind, Message, MessageId, MessageKey, NewMessage, copy_key, kind_of,
 }
 import ./coverage { CallId, Coverage }
-import ./deliveries { Cutoff, Deliveries, Delivery, DeliveryId }
+import ./cutoffs { Cutoffs, RetryClock }
+import ./deliveries { Deliveries, Delivery, DeliveryId }
 import ./footprint
 import ./lineup { Candidate, Lineup, Offer }
 import ./network { Network, Node, hop_at, root, route_has_no_repeats, route_is_unique }

@@ -74,7 +74,8 @@ test "the rules refuse a delivery that's counted twice in a load" {
 }
 
 test "what doesn't fit in one batch is left for the timer" {
-  timing = Timing { cutoffs: Map(), retry_delay: 1m, quiet_time: 1h }
+  cutoffs = Cutoffs()
+  clock = RetryClock { delay: 1m, now: Moment.epoch(), cutoffs }
   var center = Center()
   for i in 0..=batch_size {
     center.place("tower-{i}", Node { kind: :tower, parent: root, capacity: 1 })
@@ -84,9 +85,9 @@ test "what doesn't fit in one batch is left for the timer" {
   }
 
   _ = center.dispatch(Moment.epoch())
-  expect center.needs_tending(timing, Moment.epoch())
+  expect center.needs_tending(clock, 1h, system.no_limit)
   _ = center.dispatch(Moment.epoch())
-  expect not center.needs_tending(timing, Moment.epoch())
+  expect not center.needs_tending(clock, 1h, system.no_limit)
   expect center.deliveries.latest.size() == batch_size + 1
 }
 

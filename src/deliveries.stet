@@ -1,6 +1,7 @@
 // The attempts to deliver messages, and the load that they put on the network.
 import server/store
 import ./backlog { MessageKey, kind_of }
+import ./cutoffs { Cutoff, Cutoffs, RetryClock }
 import ./footprint
 import ./terms { Phone }
 
@@ -23,14 +24,6 @@ pub data Delivery {
 }
 
 pub spec fn Delivery.loads(self, node: Str) -> Bool { @stage is :in_flight and @route.has(node) }
-
-// How far time has gone for a tower. Its deliveries up to `last_overdue` have had their time to be
-// answered, and the retry delays of its timeouts have run until `at`.
-pub data Cutoff { last_overdue: DeliveryId, at: Moment }
-
-pub fn Cutoff.earlier(self, other: Cutoff) -> Cutoff {
-  Cutoff { last_overdue: min(@last_overdue, other.last_overdue), at: min(@at, other.at) }
-}
 
 spec fn has_no_repeats(route: [Text]) -> Bool {
   every j in 0..route.size {
@@ -264,16 +257,12 @@ fn Deliveries.timed_out_by(self, tower: Str, time: Moment, limit: Int) -> List<M
   @latest.all_by(it => it.timed_out_at).under(tower).through((tower, time)).limit(limit).keys()
 }
 
-pub spec fn Delivery.is_overdue(self, cutoffs: Map<Text, Cutoff>) -> Bool {
+pub spec fn Delivery.is_overdue(self, cutoffs: Cutoffs) -> Bool {
   @stage is :in_flight and cutoffs.get(@tower) is some(cutoff) and @id <= cutoff.last_overdue
 }
 
 // Returns at most `limit` of the deliveries in flight that are overdue by their towers' cutoffs.
-pub fn Deliveries.overdue(
-  self,
-  cutoffs: Map<Text, Cutoff>,
-  limit: Int,
-) -> List<(MessageKey, Delivery)> {
+pub fn Deliveries.overdue(self, cutoffs: Cutoffs, limit: Int) -> List<(MessageKey, Delivery)> {
   claim every (message, delivery) in result {
     @latest.row(message) == delivery and delivery.is_overdue(cutoffs)
   }
@@ -287,17 +276,10 @@ pub fn Deliveries.overdue(
   found
 }
 
-// Whether this is a delivery whose retry delay is over. One that timed out can still be answered,
-// so it goes by its tower's cutoff too.
-pub spec fn Delivery.is_past_retry_delay(
-  self,
-  cutoffs: Map<Text, Cutoff>,
-  retry_delay: Duration,
-  now: Moment,
-) -> Bool {
-  @since <= now - retry_delay and match @stage {
+pub spec fn Delivery.is_past_retry_delay(self, clock: RetryClock) -> Bool {
+  @since <= clock.now - clock.delay and match @stage {
     :in_flight => false
-    :timed_out => cutoffs.get(@tower) is some(cutoff) and @since <= cutoff.at - retry_delay
+    :timed_out => clock.cutoffs.get(@tower) is some(cutoff) and @since <= cutoff.at - clock.delay
     :failed => true
   }
 }
@@ -307,36 +289,29 @@ pub spec fn Delivery.is_past_retry_delay(
 pub spec fn Deliveries.has_only_ended_retry_delays(
   self,
   earlier: Deliveries,
-  cutoffs: Map<Text, Cutoff>,
-  retry_delay: Duration,
-  now: Moment,
+  clock: RetryClock,
 ) -> Bool {
   every message: MessageKey {
     if @latest.row(message) != earlier.latest.row(message) {
       earlier.latest.row(message) is some(sent)
-        and sent.is_past_retry_delay(cutoffs, retry_delay, now)
+        and sent.is_past_retry_delay(clock)
         and (@latest.row(message) is none
-          or @latest.row(message) == Delivery { ..sent, since: now })
+          or @latest.row(message) == Delivery { ..sent, since: clock.now })
     }
   }
 }
 
 // Returns at most `limit` of the deliveries whose retry delays are over.
-pub fn Deliveries.past_retry_delay(
-  self,
-  cutoffs: Map<Text, Cutoff>,
-  retry_delay: Duration,
-  now: Moment,
-  limit: Int,
-) -> List<MessageKey> {
+pub fn Deliveries.past_retry_delay(self, clock: RetryClock, limit: Int) -> List<MessageKey> {
   claim every message in result {
-    @latest.row(message) is some(sent) and sent.is_past_retry_delay(cutoffs, retry_delay, now)
+    @latest.row(message) is some(sent) and sent.is_past_retry_delay(clock)
   }
 
-  var found = @latest.all_by(it => it.failed_since).through(now - retry_delay).limit(limit).keys()
-  for tower, cutoff in cutoffs {
+  failed_by = clock.now - clock.delay
+  var found = @latest.all_by(it => it.failed_since).through(failed_by).limit(limit).keys()
+  for tower, cutoff in clock.cutoffs {
     if found.size >= limit { break }
-    found.append(@timed_out_by(tower, min(cutoff.at, now) - retry_delay, limit - found.size))
+    found.append(@timed_out_by(tower, min(cutoff.at, clock.now) - clock.delay, limit - found.size))
   }
 
   found

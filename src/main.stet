@@ -15,18 +15,19 @@ import ./coverage { Coverage }
 import ./deliveries { Deliveries }
 import ./pace
 import ./talk
-import ./timers
+import ./timers { Times }
 
-// No other code can get round the claims of `dispatch`, `answer`, `tend` and `end_retry_delays`.
+// No other code can get round the claims of `dispatch`, `answer`, `time_out_overdue` and
+// `end_retry_delays`.
 claim never uses Deliveries.start except [Center.send]
 claim never uses Center.send except [Center.dispatch]
-claim never uses Deliveries.unload except [Center.answer, Center.tend]
+claim never uses Deliveries.unload except [Center.answer, Center.time_out_overdue]
 claim never uses Backlog.remove except [Center.answer, Center.end_retry_delays]
 claim never uses Backlog.record_failure except [Center.answer, Center.end_retry_delays]
-claim never uses Backlog.count_turn except [Center.answer, Center.tend]
+claim never uses Backlog.count_turn except [Center.answer, Center.time_out_overdue]
 claim never uses Backlog.forget_turns except [Center.forget_turns_of]
 claim never uses Coverage.record_success except [Center.answer]
-claim never uses Coverage.record_timeout except [Center.tend]
+claim never uses Coverage.record_timeout except [Center.time_out_overdue]
 claim never uses Coverage.record_line except [Center.hear_from]
 claim never uses Center.hear_from except [commands.respond_to_batch]
 
@@ -48,9 +49,10 @@ data Options is cli.Cli {
 }
 
 fn work_in_background(options: Options) {
+  Options { timeout, retry_delay, quiet_time, .. } = options
   _ = tasks.all(
-    () => timers.run(options.timeout, options.retry_delay, options.quiet_time),
-    () => timers.work_on_alerts(options.quiet_time),
+    () => timers.run(Times { timeout, retry_delay, quiet_time }),
+    () => timers.work_on_alerts(quiet_time),
     calls.retry_hang_ups,
     calls.forget_leftover_phones,
   )

@@ -3,7 +3,8 @@
 // tower's deliveries, it asks the call to catch up with all that its agent had sent by then.
 import ./changes
 import ./coverage { CallId }
-import ./deliveries { Cutoff, DeliveryId }
+import ./cutoffs { Cutoff, Cutoffs }
+import ./deliveries { DeliveryId }
 import ./stopwatch { Stopwatch }
 import ./terms { Name }
 
@@ -22,7 +23,7 @@ data Goal { cutoff: Cutoff, bytes_ahead: Int = max_bytes_ahead }
 type CallPace {
   tower: Name,
   last_sent: DeliveryId,
-  stopwatch: Stopwatch,  // This times each delivery from when it was written.
+  stopwatch: Stopwatch,  // timers.stet says why it needs one of its own.
   time_writing: Duration? = none,
   time_since_backlog: Duration = longest_pause,
   goal: Goal? = none,
@@ -111,7 +112,7 @@ fn OpenCalls.ask(edit self, towers: Set<Text>, cutoff: Cutoff) {
 }
 
 // Returns how far toward `cutoff` the timer may go at each of these towers, if at all.
-fn OpenCalls.cutoffs_reached(self, towers: Set<Text>, cutoff: Cutoff) -> Map<Text, Cutoff> {
+fn OpenCalls.cutoffs_reached(self, towers: Set<Text>, cutoff: Cutoff) -> Cutoffs {
   var cutoffs = Map.of(towers.keys(), tower => (tower, cutoff))
   for _, call in @calls {
     // An agent that has stopped reading can't blame the center, and mustn't keep its link.

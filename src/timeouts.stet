@@ -1,29 +1,6 @@
 // The events that time deliveries out, and end their retry delays. timers.stet says when.
 part of center
 
-pub data Timing {
-  // A tower that has none keeps its deliveries, apart from failed ones.
-  cutoffs: Map<Text, Cutoff>,
-  retry_delay: Duration,
-  quiet_time: Duration,
-  text_room: Int = system.no_limit,  // As for `dispatch`.
-  limit: Int = batch_size,  // The most that one change times out, and retry delays that it ends.
-}
-
-pub fn Center.needs_tending(self, timing: Timing, now: Moment) -> Bool {
-  claim every key: MessageKey {
-    if @is_valid() and @can_send(key) { result or @waits_for_memory(key, timing.text_room) }
-  }
-
-  (@choose() is some((message, _)) and not @is_held_back(message, timing.text_room))
-    or not @deliveries.overdue(timing.cutoffs, 1).is_empty()
-    or not @deliveries.past_retry_delay(timing.cutoffs, timing.retry_delay, now, 1).is_empty()
-    or not @deliveries.dated_after(now, 1).is_empty()
-    or not @backlog.quiet_since(now - timing.quiet_time, 1).is_empty()
-    or not @backlog.dated_after(now, 1).is_empty()
-    or @alerts.are_out_of_date(now)
-}
-
 // Each delivery that was in flight, and no longer is, has cost its phone a turn and lowered its
 // tower's allowance, unless that was down to 1. No allowance has grown, or fallen to nothing.
 pub spec fn Center.has_charged_timeouts(self, earlier: Center) -> Bool {
@@ -40,9 +17,8 @@ pub spec fn Center.has_charged_timeouts(self, earlier: Center) -> Bool {
     and every key: MessageKey { @backlog.turns_for(key) >= earlier.backlog.turns_for(key) }
 }
 
-// Times out a batch of the overdue deliveries, and restarts the retry delays and quiet times that
-// are dated in the future.
-pub fn Center.tend(edit self, timing: Timing, now: Moment) {
+// Times out at most `limit` of the overdue deliveries.
+pub fn Center.time_out_overdue(edit self, cutoffs: Cutoffs, limit: Int, now: Moment) {
   claim @follows_event(old self)
   claim @backlog.keeps_all_of(old @backlog)
   claim @has_charged_timeouts(old self)
@@ -50,11 +26,11 @@ pub fn Center.tend(edit self, timing: Timing, now: Moment) {
   // A delivery only times out once its tower's cutoff has passed it, and its agent is then silent.
   claim every key: MessageKey {
     if (old @deliveries).flight_of(key) is some(sent) and @deliveries.flight_of(key) is none {
-      sent.is_overdue(timing.cutoffs) and @coverage.is_silent_from(sent.tower, sent.id)
+      sent.is_overdue(cutoffs) and @coverage.is_silent_from(sent.tower, sent.id)
     }
   }
 
-  overdue = @deliveries.overdue(timing.cutoffs, timing.limit)
+  overdue = @deliveries.overdue(cutoffs, limit)
   for (message, delivery) in overdue {
     invariant every (key, sent) in overdue { @deliveries.goes_as(key, sent) }
     invariant @has_charged_timeouts(old self)
@@ -63,15 +39,6 @@ pub fn Center.tend(edit self, timing: Timing, now: Moment) {
   }
 
   for (message, _) in overdue { @drop_if_withdrawn(message, now) }
-
-  // Otherwise, setting the clock back a day would hold up retries for a day.
-  for message in @deliveries.dated_after(now, batch_size) {
-    invariant @has_charged_timeouts(old self)
-
-    @restart_retry_delay(message, now)
-  }
-
-  for phone in @backlog.dated_after(now, batch_size) { @restart_quiet(phone, now) }
 }
 
 // A timeout costs the phone a turn, or a few phones that never answer could keep a tower to
@@ -97,24 +64,21 @@ fn Center.time_out(edit self, message: MessageKey, delivery: Delivery, now: Mome
   @refresh_route(phone, delivery.route)
 }
 
-// Ends a batch of the retry delays that are over, or begins them again if their agents have said
-// nothing. `ended_calls` are the hang-ups that have yet to be recorded, whose phones are
+// Ends at most `limit` of the retry delays that are over, or begins them again if their agents have
+// said nothing. `ended_calls` are the hang-ups that have yet to be recorded, whose phones are
 // unreachable all the same.
 pub fn Center.end_retry_delays(
   edit self,
   edit tx: saved_state.Tx,
-  timing: Timing,
+  clock: RetryClock,
   ended_calls: Set<CallId>,
+  limit: Int,
 ) {
+  require clock.now == tx.now
   claim @follows_event(old self)
 
   // Only a delivery whose whole delay has passed is ended, and no other is touched.
-  claim @deliveries.has_only_ended_retry_delays(
-    old @deliveries,
-    timing.cutoffs,
-    timing.retry_delay,
-    tx.now,
-  )
+  claim @deliveries.has_only_ended_retry_delays(old @deliveries, clock)
 
   // A timeout uses no retry unless its agent has been heard from since.
   claim every key: MessageKey {
@@ -141,9 +105,7 @@ pub fn Center.end_retry_delays(
   claim every key: MessageKey { @backlog.turns_for(key) == (old @backlog).turns_for(key) }
   claim identical(@coverage, old @coverage)
 
-  for message in @deliveries.past_retry_delay(
-    timing.cutoffs, timing.retry_delay, tx.now, timing.limit,
-  ) {
+  for message in @deliveries.past_retry_delay(clock, limit) {
     @end_or_restart_retry_delay(edit tx, message, ended_calls)
   }
 }

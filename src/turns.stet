@@ -24,9 +24,3 @@ pub fn Center.forget_turns_of(edit self, phone: Phone, quiet_since: Moment) {
     @backlog.forget_turns(phone)
   }
 }
-
-fn Center.restart_quiet(edit self, phone: Phone, now: Moment) {
-  claim @follows_event(old self)
-
-  @backlog.restart_quiet(phone, now)
-}

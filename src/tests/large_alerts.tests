@@ -32,7 +32,7 @@ test "a copy that a large alert has yet to drop is neither sent nor answered lat
 
   expect bench.agent("tb", "ACK 1") == "ERR stale"
   _ = bench.operator("CAPACITY ta 5")
-  while bench.center.needs_tending(bench.timing(bench.now), bench.now) { bench.wait(0s) }
+  while bench.needs_tending() { bench.wait(0s) }
   expect bench.in_flight() == ["hi"]
 
   bench.finish_alert_work()

@@ -13,7 +13,7 @@ test "with room for one text's delivery, the next waits until that's over, but n
   _ = bench.agent("tb", "REACH {ben} {cora}")
   expect bench.in_flight() == ["one", "surge"]
   bench.answer("ACK", "surge")
-  expect not bench.center.needs_tending(bench.timing(bench.now), bench.now)
+  expect not bench.needs_tending()
 
   if ending == "timeout" { bench.time_out() } else { bench.answer(ending, "one") }
   if ending is "FAIL" | "timeout" {

@@ -1,5 +1,4 @@
 // Rules 4 and 5 of NOTES.md: what a timeout costs a message, while its agent keeps talking.
-import server/saved_state
 import server/scenarios { checkpoint, close, move_clock, set_disk_fault, wait, write_bytes }
 import ./support/bench { Absence, Bench, leyte }
 import ./support/phones { ana, ben, cora }
@@ -80,8 +79,7 @@ test "a timeout is free if its agent's call has ended, even before that's record
   var bench = leyte(1, ["TEXT {ana} x one"])
   _ = bench.agent("ta", "REACH {ana}")
   bench.time_out()
-  var tx = saved_state.fake_tx("", bench.now + 1m)
-  bench.center.end_retry_delays(edit tx, bench.timing(tx.now), Set.of([ended_call]))
+  bench.wait(1m, [ended_call])
   expect bench.center.message((ana, 1, 1)).retries_left == if ended_call == 1 { 4 } else { 3 }
 }
 

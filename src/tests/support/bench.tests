@@ -2,9 +2,9 @@
 import system
 import server/saved_state
 import /src/access { Client }
-import /src/center { Center, Timing }
+import /src/center { Center, batch_size }
 import /src/commands { respond_to_batch }
-import /src/deliveries { Cutoff }
+import /src/cutoffs { Cutoff, Cutoffs, RetryClock }
 import /src/room { Room }
 import /src/stopwatch { Stopwatch }
 import ./model { quiet_time }
@@ -36,22 +36,28 @@ pub fn Bench.agent(edit self, tower: Str, line: Str) -> Text {
 }
 
 // Every agent's call has caught up.
-pub fn Bench.timing(self, now: Moment) -> Timing {
-  cutoff = Cutoff { last_overdue: @stopwatch.last_overdue, at: now }
-  due = @center.deliveries.towers_due(cutoff, 1m).keys()
-  cutoffs = Map.of(due, tower => (tower, cutoff))
-  Timing { cutoffs, retry_delay: 1m, quiet_time, text_room: @text_room }
+fn Bench.cutoffs(self) -> Cutoffs {
+  cutoff = Cutoff { last_overdue: @stopwatch.last_overdue, at: @now }
+  Map.of(@center.deliveries.towers_due(cutoff, 1m).keys(), tower => (tower, cutoff))
 }
 
-pub fn Bench.wait(edit self, time: Duration) {
+pub fn Bench.needs_tending(self) -> Bool {
+  cutoffs = @cutoffs()
+  @center.needs_tending(RetryClock { delay: 1m, now: @now, cutoffs }, quiet_time, @text_room)
+}
+
+// `ended_calls` are the hang-ups that have yet to be recorded.
+pub fn Bench.wait(edit self, time: Duration, ended_calls: [Int] = []) {
   @now += time
   @stopwatch.start(@center.deliveries.last_id)
   @stopwatch.advance(time)
   @center.expire_alerts(@now)
-  timing = @timing(@now)
+  cutoffs = @cutoffs()
+  clock = RetryClock { delay: 1m, now: @now, cutoffs }
   var tx = saved_state.fake_tx("", @now)
-  @center.tend(timing, @now)
-  @center.end_retry_delays(edit tx, timing, Set())
+  @center.time_out_overdue(cutoffs, batch_size, @now)
+  @center.restart_future_dates(@now)
+  @center.end_retry_delays(edit tx, clock, Set.of(ended_calls), batch_size)
   @center.forget_turns(@now - quiet_time)
   _ = @center.dispatch(@now, @text_room)
 }
