@@ -5,6 +5,7 @@ import ./center { database }
 import ./changes
 import ./coverage { CallId }
 import ./pace { Pace }
+import ./permits { with_permit }
 import ./room
 import ./terms { Name }
 
@@ -65,7 +66,9 @@ pub fn retry_hang_ups() {
   }
 }
 
-pub fn forget_some_phones(tower: Text) {
+// ## Forgetting an ended call's phones
+
+fn forget_some_phones(tower: Text) {
   limit = room.phones_to_forget()
   changes.apply((center, tx) => {
     tx.allow_when_full()
@@ -82,6 +85,15 @@ pub fn forget_leftover_phones() {
       Log.line("can't yet forget the phones of {tower}: {e}")
       _ = tasks.sleep(retry_interval)
     }
+  }
+}
+
+// The tower may be far down the list of `forget_leftover_phones`, so its report doesn't wait for
+// that.
+pub fn forget_earlier_phones(tower: Name) {
+  while database.state().coverage.leftovers.has(tower) {
+    phones = database.state().coverage.contact_count(tower)
+    with_permit(phones, () => forget_some_phones(tower))
   }
 }
 

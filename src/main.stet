@@ -14,6 +14,7 @@ import ./commands
 import ./coverage { Coverage }
 import ./deliveries { Deliveries }
 import ./pace
+import ./permits
 import ./talk
 import ./timers { Times }
 
@@ -67,8 +68,8 @@ fn main() {
   address = options.listen
   with saved_state.Store = database.open_in(options.data.path()),
       pace.Pace = pace.OpenCalls(options.timeout),
-      talk.ShortWork = semaphore.Semaphore.new(talk.max_short_work),
-      talk.LongWork = semaphore.Semaphore.new(1) {
+      permits.ShortWork = semaphore.Semaphore.new(permits.max_short_work),
+      permits.LongWork = semaphore.Semaphore.new(1) {
     database.upkeep().run(() => {
       has_listened = listener.serve(
         address.host,

@@ -1,6 +1,8 @@
 // Keeps the timer from getting ahead of an agent's call. A busy center may be slow to write a
 // delivery, or to get to its answer, and neither is the tower's time. So before the timer acts on a
 // tower's deliveries, it asks the call to catch up with all that its agent had sent by then.
+import net
+import server/listener
 import ./changes
 import ./coverage { CallId }
 import ./cutoffs { Cutoff, Cutoffs }
@@ -84,6 +86,26 @@ fn OpenCalls.count_input(edit self, id: CallId, done: Int, waiting: Int, is_all:
 
   call.reached = goal.cutoff
   call.goal = none
+}
+
+// Tells the timer that the first `count` of these lines are done, and what's still waiting.
+pub fn report_progress(
+  edit connection: listener.Connection,
+  id: CallId,
+  lines: [List<u8>],
+  count: Int,
+) {
+  is_all = Pace.is_asked(id) and buffer_all_input(edit connection)
+  buffered = connection.buffered().find_last('\n').map(end => end + 1) else 0
+  Pace.count_input(id, size_of(lines[..count]), size_of(lines[count..]) + buffered, is_all)
+}
+
+fn size_of(lines: [List<u8>]) -> Int { lines.sum(line => line.size + 1) }
+
+// Reads what has arrived, without waiting. Returns false if there's more, as past 64 KB.
+fn buffer_all_input(edit connection: listener.Connection) -> Bool {
+  _ = connection.wait_for(changes.progress, 0s, () => false)
+  Net.peek(connection.socket) is :quiet
 }
 
 // ## What the timer asks
