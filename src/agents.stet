@@ -47,7 +47,7 @@ fn carry_out(client: Client, lines: [List<u8>], quiet_time: Duration, call: Call
   reached = lines.sum(line => protocol.most_reached(line))
   if reached > 0 { calls.forget_earlier_phones(call.tower) }
 
-  copies = if reached > 0 { reached * database.state().alerts_at(call.tower).size } else { 0 }
+  copies = commands.most_copies(database.state(), client, lines).sum()
   phones = reached + lines.sum(line => protocol.most_lost(line))
   with_permit(max(phones, copies), () => batches.carry_out(client, lines, quiet_time, call.id))
 }

@@ -43,18 +43,26 @@ pub fn respond_to_batch(
 
   if client.role is :tower { center.hear_from(client.name) }
 
-  alert_count = if client.role is :tower { center.alerts_at(client.name).size } else { 0 }
-  var replies = Replies {}, phones = 0
-  for line in lines {
+  copies_by_line = most_copies(center, client, lines)
+  var replies = Replies {}, copies = 0
+  for at, line in lines {
     reply = respond(edit center, edit tx, client, line, room, quiet_time)
     replies.text.add("{reply.text}\n")
     replies.count += 1
     replies.chore = reply.chore
-    phones += protocol.most_reached(line)
-    if reply.ends_change or phones * alert_count >= batch_size { break }
+    copies += copies_by_line[at]
+    if reply.ends_change or copies >= batch_size { break }
   }
 
   replies
+}
+
+// Returns the most copies that each line could make by reporting phones.
+pub fn most_copies(center: Center, client: Client, lines: [List<u8>]) -> List<Int> {
+  phones = lines.map(line => protocol.most_reached(line))
+  is_report = client.role is :tower and phones.any(count => count > 0)
+  alert_count = if is_report { center.alerts_at(client.name).size } else { 0 }
+  phones.map(count => count * alert_count)
 }
 
 fn respond(
