@@ -12,10 +12,7 @@ pub Center is saved_state.Stored {
     fits_links = all_started(before, after, (_, delivery) => fits_network(after, delivery))
     tx.guard_rule("a new delivery fits every link on its way", fits_links)
 
-    fits_allowance = all_started(before, after, (_, delivery) => {
-      after.deliveries.load_on(delivery.tower) <= after.coverage.allowance_of(delivery.tower)
-    })
-
+    fits_allowance = all_started(before, after, (_, sent) => is_within_allowance(after, sent.tower))
     tx.guard_rule("a new delivery fits its tower's allowance", fits_allowance)
 
     is_in_order = all_started(before, after, (message, _) => is_first_and_alone(after, message))
@@ -68,6 +65,18 @@ fn fits_network(center: Center, delivery: Delivery) -> Bool {
 
   delivery.route == route
     and route.all(hop => center.deliveries.load_on(hop) <= center.network.node(hop).capacity)
+}
+
+fn is_within_allowance(center: Center, tower: Text) -> Bool {
+  claim every key: MessageKey {
+    if center.is_valid()
+        and center.is_fair(key)
+        and center.deliveries.flight_of(key)?.tower == tower {
+      result
+    }
+  }
+
+  center.deliveries.load_on(tower) <= center.coverage.allowance_of(tower)
 }
 
 fn is_first_and_alone(center: Center, message: MessageKey) -> Bool {
