@@ -65,7 +65,7 @@ These are the ones that neither SPEC.md nor README.md gives.
   texts in line includes those behind a link that's down. No reachable phone is dropped to make room
   for another.
 - Once 45% of the memory is in use, the turns of phones with nothing held are forgotten early, longest
-  quiet first. That leaves their room to messages and phones, but live chat can then hold back a
+  quiet first. That leaves their room to messages and phones, but live chat can then delay a
   backlog. The turns of a phone that has a message held are never forgotten, so if those fill the
   memory, `REACH` is refused until the limit is raised.
 - A command that makes no copy of an alert is never refused for lack of room for copies.
